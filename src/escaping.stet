@@ -1,0 +1,147 @@
+// What escaping steps do to the characters that matter in markup and in links.
+//
+// Each character is followed separately. That's how a chain of `replace` calls is recognized as
+// one complete escape, or as a double one if it does the ampersand last.
+
+pub table Special | byte: u8 | references: Str {
+  ampersand       | '&'      | "&amp; &#38; &#038; &#x26;"
+  less_than       | '<'      | "&lt; &#60; &#060; &#x3c;"
+  greater_than    | '>'      | "&gt; &#62; &#062; &#x3e;"
+  double_quote    | '"'      | "&quot; &#34; &#034; &#x22;"
+  single_quote    | '\''     | "&apos; &#39; &#039; &#x27;"
+  space           | ' '      | "&nbsp; &#32; &#160; &#x20;"
+  colon           | ':'      | "&colon; &#58; &#x3a;"
+  slash           | '/'      | "&sol; &#47; &#x2f;"
+  question        | '?'      | "&quest; &#63; &#x3f;"
+  hash            | '#'      | "&num; &#35; &#x23;"
+  percent_sign    | '%'      | "&percnt; &#37; &#x25;"
+  semicolon       | ';'      | "&semi; &#59; &#x3b;"
+}
+
+pub fn specials_in(text: Str) -> List<Special> {
+  Special.all.filter(special => text.bytes.has(special.byte))
+}
+
+pub fn specials_except(safe: Str) -> List<Special> {
+  Special.all.filter(special => not safe.bytes.has(special.byte))
+}
+
+// What a special character has become.
+pub type Form =
+  | raw
+  | entity   // &amp;
+  | percent  // %26
+  | plus     // + for a space, which only a query understands
+  | removed
+  | twice    // &amp;amp; or %2526
+  | mixed    // %26amp%3B
+  | damaged  // &am
+  | unknown
+
+pub data Encoding {
+  specials: List<Special>,
+  space_is_plus: Bool = false,
+  // A whole link that goes inside another link rightly has its own parts encoded again.
+  wraps_link: Bool = false,
+}
+
+pub type Step =
+  | to_entities(List<Special>)
+  | from_entities(List<Special>)
+  | to_percent(Encoding)
+  | from_percent
+  | remove(Special)
+  | cut     // may keep just a part of an entity
+  | opaque  // code that can't be followed
+
+pub fn html_escape(quotes: Bool) -> Step {
+  if quotes {
+    :to_entities([:ampersand, :less_than, :greater_than, :double_quote, :single_quote])
+  } else {
+    :to_entities([:ampersand, :less_than, :greater_than])
+  }
+}
+
+// Returns whether the list has a character that entities are spelled with.
+fn touches_entities(specials: [Special]) -> Bool {
+  specials.has(:ampersand) or specials.has(:semicolon) or specials.has(:hash)
+}
+
+fn Encoding.apply(self, special: Special, form: Form) -> Form {
+  match form {
+    :raw if special is :space and @space_is_plus => :plus
+    :raw if @specials.has(special) => :percent
+    :entity if touches_entities(@specials) => :mixed
+    :percent | :plus if @specials.has(:percent_sign) => if @wraps_link { :percent } else { :twice }
+    else => form
+  }
+}
+
+pub fn Step.apply(self, special: Special, form: Form) -> Form {
+  match self {
+    :to_entities(specials) => match form {
+      :raw if specials.has(special) => :entity
+      :entity if touches_entities(specials) => :twice
+      else => form
+    }
+    :from_entities(specials) => match form {
+      // The value may have held an entity of its own, which brings a removed character back.
+      :entity | :removed if specials.has(special) => :raw
+      :twice if specials.has(:ampersand) => :unknown
+      else => form
+    }
+    :to_percent(encoding) => encoding.apply(special, form)
+    :from_percent => match form {
+      :percent | :removed => :raw
+      :plus | :twice | :mixed => :unknown
+      else => form
+    }
+    :remove(removed) => match form {
+      :raw if special == removed => :removed
+      :entity if touches_entities([removed]) => :damaged
+      :percent if removed is :percent_sign => :damaged
+      else => form
+    }
+    :cut => if form is :entity | :percent { :damaged } else { form }
+    :opaque => :unknown
+  }
+}
+
+pub fn form_after(steps: [Step], special: Special) -> Form {
+  var form = Form.raw
+  for step in steps { form = step.apply(special, form) }
+  form
+}
+
+// Returns what `value.replace(from, to)` does to the value's special characters, if anything.
+pub fn replacement_step(from: Str, to: Str) -> Step? {
+  for special in Special.all {
+    character = "{Char(special.byte)}"
+    if from == character {
+      if is_reference(special, to) { return :to_entities([special]) }
+      if to.equals_no_case_ascii("%{Int(special.byte).hex(2)}") {
+        return :to_percent(Encoding { specials: [special] })
+      }
+
+      if special is :space and to == "+" {
+        return :to_percent(Encoding { specials: [special], space_is_plus: true })
+      }
+
+      if not to.contains(character) { return :remove(special) }
+    }
+
+    if to == character and is_reference(special, from) { return :from_entities([special]) }
+  }
+
+  if can_split_entity(from) { :cut } else { none }
+}
+
+fn is_reference(special: Special, text: Str) -> Bool {
+  special.references.words().any(reference => reference.equals_no_case_ascii(text))
+}
+
+// Returns whether the text is a part of one of the entities that escaping functions write.
+pub fn can_split_entity(text: Str) -> Bool {
+  not text.is_empty() and "&amp; &lt; &gt; &quot; &#x27; &#39; &#34;".words()
+    .any(entity => { entity != text and entity.contains(text) })
+}
