@@ -1,0 +1,223 @@
+// Scans literal HTML, a piece at a time, to find the position of the blanks between the pieces.
+//
+// This follows the HTML standard's tokenizer, but can stop anywhere and keeps only what decides a
+// position. States are plain values, so branches that end up in the same one can be merged.
+
+pub type Quote = double | single
+
+pub type Position =
+  | text
+  | comment
+  | attribute(Quote)
+  | link(Quote)  // at the start of a link, so that the blank is the whole address
+  | link_path(Quote)
+  | link_query(Quote)
+  | unquoted_attribute
+  | tag
+  | code            // in a script or style element, where entities aren't decoded
+  | code_attribute  // in an event handler or a srcdoc, which are decoded and then run
+  | unknown
+
+pub fn Position.describe(self) -> Text {
+  match self {
+    :text => "text"
+    :comment => "a comment"
+    :attribute(quote) => "a {quote.name}-quoted attribute"
+    :link(quote) => "a {quote.name}-quoted link"
+    :link_path(quote) => "the path of a {quote.name}-quoted link"
+    :link_query(quote) => "the query of a {quote.name}-quoted link"
+    :unquoted_attribute => "an unquoted attribute"
+    :tag => "a tag"
+    :code => "a script or style element"
+    :code_attribute => "an attribute that holds code"
+    :unknown => "markup that can't be seen"
+  }
+}
+
+// The elements whose content runs to their end tag, whatever else is in it.
+pub type Element = ordinary | script | style | title | textarea
+
+pub type Attribute = plain | link_start | link_path | link_query | code
+
+pub type State =
+  | text
+  | tag_open
+  | end_tag_open
+  | tag_name(Text)
+  | in_tag(Element)
+  | attribute_name(Element, Text)
+  | after_attribute_name(Element, Attribute)
+  | before_value(Element, Attribute)
+  | quoted_value(Element, Attribute, Quote)
+  | unquoted_value(Element)
+  | markup_open(Text)  // what has been read of `--[if` after `<!`
+  | comment(Text)      // what has been read of `-->` or `--!>`
+  | declaration
+  | raw_text(Element, Text)  // what has been read of the end tag
+
+const link_attributes = "href src srcset action formaction background poster cite data xlink:href"
+
+// Outlook reads the inside of <!--[if mso]> … <![endif]--> as markup, so it's scanned as markup.
+const conditional_comment = "--[if"
+
+fn element_named(name: Str) -> Element { Element.from_name(name) else :ordinary }
+
+fn attribute_named(name: Str) -> Attribute {
+  if link_attributes.words().has(name) { return :link_start }
+  if name.starts_with("on") or name == "srcdoc" { :code } else { :plain }
+}
+
+fn content_of(element: Element) -> State {
+  if element is :ordinary { :text } else { :raw_text(element, "") }
+}
+
+fn is_space(byte: u8) -> Bool { byte is ' ' | '\t' | '\n' | '\r' | 12 }
+
+fn extended(name: Str, byte: u8) -> Text { "{name}{Char(byte.lower_ascii())}" }
+
+fn Attribute.after(self, byte: u8) -> Attribute {
+  match self {
+    :link_start if is_space(byte) => self
+    :link_start | :link_path => if byte is '?' | '#' { :link_query } else { :link_path }
+    :plain | :link_query | :code => self
+  }
+}
+
+fn after_in_tag(element: Element, byte: u8) -> State {
+  if byte == '>' { return content_of(element) }
+  if is_space(byte) or byte == '/' { return :in_tag(element) }
+  :attribute_name(element, extended("", byte))
+}
+
+fn after_attribute_name(element: Element, attribute: Attribute, byte: u8) -> State {
+  if byte == '=' { return :before_value(element, attribute) }
+  if is_space(byte) { return :after_attribute_name(element, attribute) }
+  after_in_tag(element, byte)
+}
+
+fn after_markup_open(seen: Str, byte: u8) -> State {
+  longer = extended(seen, byte)
+  if longer == conditional_comment { return :declaration }
+  if conditional_comment.starts_with(longer) { return :markup_open(longer) }
+  if not seen.starts_with("--") {
+    return if byte == '>' { :text } else { :declaration }
+  }
+
+  after_comment(if seen == "--" and byte != '!' { "--" } else { "" }, byte)
+}
+
+fn after_comment(seen: Str, byte: u8) -> State {
+  match byte {
+    '>' if seen.starts_with("--") => :text
+    '-' => :comment(if seen == "-" or seen == "--" { "--" } else { "-" })
+    '!' if seen == "--" => :comment("--!")
+    else => :comment("")
+  }
+}
+
+fn after_raw_text(element: Element, seen: Str, byte: u8) -> State {
+  end_tag = "</{element.name}"
+  if seen == end_tag and (is_space(byte) or byte is '/' | '>') {
+    return after_in_tag(:ordinary, byte)
+  }
+
+  longer = extended(seen, byte)
+  if end_tag.starts_with(longer) { return :raw_text(element, longer) }
+  :raw_text(element, if byte == '<' { "<" } else { "" })
+}
+
+fn State.after(self, byte: u8) -> State {
+  ends_name = is_space(byte) or byte is '/' | '>'
+  match self {
+    :text => if byte == '<' { :tag_open } else { :text }
+    :tag_open => match byte {
+      'a'..='z' | 'A'..='Z' => :tag_name(extended("", byte))
+      '/' => :end_tag_open
+      '!' => :markup_open("")
+      '?' => :declaration
+      '<' => :tag_open
+      else => :text
+    }
+    :end_tag_open if byte.is_letter() => :tag_name(extended("/", byte))
+    :end_tag_open | :declaration => if byte == '>' { :text } else { :declaration }
+    :tag_name(name) if ends_name => after_in_tag(element_named(name), byte)
+    :tag_name(name) => :tag_name(extended(name, byte))
+    :in_tag(element) => after_in_tag(element, byte)
+    :attribute_name(element, name) if ends_name or byte == '=' =>
+      after_attribute_name(element, attribute_named(name), byte)
+    :attribute_name(element, name) => :attribute_name(element, extended(name, byte))
+    :after_attribute_name(element, attribute) => after_attribute_name(element, attribute, byte)
+    :before_value(element, attribute) => match byte {
+      '"' => :quoted_value(element, attribute, :double)
+      '\'' => :quoted_value(element, attribute, :single)
+      '>' => content_of(element)
+      else => if is_space(byte) { self } else { :unquoted_value(element) }
+    }
+    :quoted_value(element, _, :double) if byte == '"' => :in_tag(element)
+    :quoted_value(element, _, :single) if byte == '\'' => :in_tag(element)
+    :quoted_value(element, attribute, quote) => :quoted_value(element, attribute.after(byte), quote)
+    :unquoted_value(element) if is_space(byte) or byte == '>' => after_in_tag(element, byte)
+    :unquoted_value(_) => self
+    :markup_open(seen) => after_markup_open(seen, byte)
+    :comment(seen) => after_comment(seen, byte)
+    :raw_text(element, seen) => after_raw_text(element, seen, byte)
+  }
+}
+
+pub fn State.after_text(self, text: [u8]) -> State {
+  var state = self
+  for byte in text { state = state.after(byte) }
+  state
+}
+
+// A value is taken to leave the markup as a word would. Whether it does is judged separately.
+pub fn State.after_value(self) -> State { @after('x') }
+
+pub fn State.position(self) -> Position {
+  match self {
+    :text | :raw_text(:title | :textarea, "") => :text
+    :raw_text(:script | :style, _) => :code
+    :markup_open(seen) if seen.starts_with("--") => :comment
+    :comment(_) => :comment
+    :before_value(_, _) | :unquoted_value(_) => :unquoted_attribute
+    :quoted_value(_, attribute, quote) => match attribute {
+      :plain => :attribute(quote)
+      :link_start => :link(quote)
+      :link_path => :link_path(quote)
+      :link_query => :link_query(quote)
+      :code => :code_attribute
+    }
+    :tag_open | :end_tag_open | :tag_name(_) | :in_tag(_) | :attribute_name(_, _) => :tag
+    :after_attribute_name(_, _) | :markup_open(_) | :declaration | :raw_text(_, _) => :tag
+  }
+}
+
+const element_names = """
+  a abbr address area article aside audio b base big blockquote body br button caption center cite
+  code col dd del details div dl dt em embed figcaption figure font footer form h h1 h2 h3 h4 h5 h6
+  head header hr html i iframe img input ins label li link main mark meta nav object ol option p
+  picture pre q s script section select small source span strong style sub summary sup table tbody
+  td textarea tfoot th thead time title tr u ul video
+  """
+
+const name_bytes = ascii_set_where(byte => byte.is_letter() or byte.is_digit() or byte is '-' | ':')
+
+// Tells HTML from other text with angle brackets, such as `Ann <ann@example.com>` or `<file>`.
+pub fn has_tag(text: Str) -> Bool {
+  for at, byte in text.bytes {
+    if byte != '<' { continue }
+    rest = text.bytes[at + 1..]
+    if rest.starts_with("/") or rest.starts_with("!") { return true }
+
+    size = rest.skip(0, name_bytes)
+    next = rest.get(size) else ' '
+    if not (is_space(next) or next is '/' | '>' | '{' | '%' | '$') { continue }
+    if element_names.words().any(name => name.bytes.equals_no_case_ascii(rest[..size])) {
+      return true
+    }
+
+    if size > 0 and rest[size..].cut('>').0.contains("=\"") { return true }
+  }
+
+  false
+}

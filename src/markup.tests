@@ -1,0 +1,92 @@
+import html
+
+fn position_after(text: Str) -> Position { State.text.after_text(text).position() }
+
+test "a blank is in text, an attribute or a link" {
+  expect position_after("<h1 class='big'>") == :text
+  expect position_after("1 < 2 ") == :text
+  expect position_after(`<img alt="`) == :attribute(:double)
+  expect position_after(`<img alt = 'a "b" > `) == :attribute(:single)
+  expect position_after(`<A HREF=" `) == :link(:double)
+  expect position_after(`<a href="https://example.com/`) == :link_path(:double)
+  expect position_after(`<a href='/search?q=`) == :link_query(:single)
+  expect position_after(`<a href="/" title="`) == :attribute(:double)
+}
+
+test "some positions have no quotes to protect them" {
+  expect position_after(each("<a href=", "<td width=1")) == :unquoted_attribute
+  expect position_after(each("<", "</", "<h", "<td ", `<td a="b"`, "<title></ti")) == :tag
+  expect position_after(each("<script>a<b; '", "<style media='x'></styles>")) == :code
+  expect position_after(`<a onclick="`) == :code_attribute
+}
+
+test "a title and a comment hide the tags in them" {
+  expect position_after(`<title><a href="`) == :text
+  expect position_after(`<title></TITLE ><a href="`) == :link(:double)
+  expect position_after(each("<!--", `<!-- <a href="`, "<!-- -> ", "<!--!>")) == :comment
+  expect position_after(each("<!-- -->", "<!-->", "<!--->", "<!-- --!>", "<!DOCTYPE html>"))
+    == :text
+}
+
+test "Outlook's conditional comments are markup" {
+  expect position_after(`<!--[if mso]><v:roundrect href="`) == :link(:double)
+  expect position_after("<!--[if mso]><td><![endif]-->") == :text
+  expect position_after("<!--[if !mso]><!--><td><!--<![endif]-->") == :text
+}
+
+test "a value at the start of a link leaves the rest for its path" {
+  expect State.text.after_text(`<a href="`).after_value().position() == :link_path(:double)
+}
+
+test "HTML is told from other angle brackets" {
+  expect has_tag(each("<p>", "a<BR/>", "</x>", "<td ", "<h", "<!DOCTYPE", `<mj-image src="`))
+  expect not has_tag(each("", "1 < 2", "Ann <", "<a@example.com>", "usage: send <file>"))
+}
+
+table Piece   | text: Str {
+  open        | "<"
+  open_tag    | "<p "
+  close       | ">"
+  slash       | "/"
+  name        | "alt"
+  equals      | "="
+  attribute   | " alt="
+  double      | "\""
+  single      | "'"
+  space       | " "
+  bang        | "!"
+  dash        | "-"
+  comment     | "<!--"
+  comment_end | "-->"
+  title       | "<title>"
+  title_end   | "</title"
+}
+
+test "positions agree with the library's HTML tokenizer" (pieces: List<Piece>) {
+  before = pieces.map(piece => piece.text).join("")
+  position = position_after(before)
+  ending = match position {
+    :attribute(:double) => "\">"
+    :attribute(:single) => "'>"
+    else => ">"
+  }
+
+  var found = "tag"
+  var tokens = html.tokenizer("{before}MARK{ending}")
+  while tokens.next() is some(token) {
+    match token {
+      :text(text) if text.contains("MARK") => found = "text"
+      :comment(text) if text.contains("MARK") => found = "comment"
+      :start(tag) if tag.attributes.any(((_, value)) => value.contains("MARK")) => found = "value"
+      else => {}
+    }
+  }
+
+  // The tokenizer drops a repeated attribute, and an end tag's, so a value may show as "tag".
+  match position {
+    :text => expect found == "text"
+    :comment => expect found == "comment"
+    :attribute(_) | :unquoted_attribute => expect found == "value" or found == "tag"
+    else => expect found != "value"
+  }
+}
