@@ -1,0 +1,130 @@
+// Decides whether the routes to a blank escape its value as its position requires.
+import ./escaping { Form, Special, Step, form_after }
+import ./markup { Position, Quote }
+
+pub type Kind = missing | repeated | unsuitable | uncertain
+
+// `adds_escaping` marks each fix that asks for the value to be escaped or encoded.
+pub table Problem       | kind: Kind  | adds_escaping: Bool | message: Str                                       | fix: Str {
+  not_escaped           | :missing    | true                | "isn't escaped"                                    | "escape the value once, with html.escape"
+  not_encoded           | :missing    | true                | "isn't percent-encoded"                            | "encode the value once, with urllib.parse.quote"
+  not_escaped_or_quoted | :missing    | true                | "isn't escaped"                                    | "put quotes around the attribute, and escape the value once"
+  escaped_again         | :repeated   | false               | "is escaped more than once"                        | "remove the extra step"
+  partly_escaped        | :unsuitable | true                | "has a special character left unescaped"           | "use html.escape, with its default quote=True, in place of these steps"
+  needs_encoding        | :unsuitable | true                | "isn't encoded as a part of a link"                | "use urllib.parse.quote, with its default safe characters, in place of these steps"
+  needs_entities        | :unsuitable | true                | "is percent-encoded where HTML escaping is needed" | "use html.escape in place of the percent-encoding"
+  wrong_order           | :unsuitable | false               | "has its entities percent-encoded"                 | "remove the HTML escaping that comes before the percent-encoding"
+  cut_entity            | :unsuitable | false               | "is changed after it's escaped, which can break an entity" | "make the change first"
+  needs_quotes          | :unsuitable | false               | "can end the attribute with a space"               | "put quotes around the attribute"
+  no_escaping_suits     | :unsuitable | false               | "can't be made safe there by escaping"             | "move the value into text or a quoted attribute"
+  markup_escaped        | :unsuitable | false               | "is markup that gets escaped, so its tags show as text" | "remove the step that's applied to the markup"
+  markup_in_attribute   | :unsuitable | false               | "is trusted markup, whose quotes can end the attribute" | "move the markup out of the attribute"
+  branches_differ       | :uncertain  | false               | "depends on which branch ran"                      | "make every branch leave the markup in the same state"
+  unseen_template       | :uncertain  | false               | "has no known position"                            | "put the template, and the names of its blanks, in the script"
+  unseen_step           | :uncertain  | false               | "goes through code that can't be followed"         | "add that code's script to the command, or move the step earlier"
+  unclear_trust         | :uncertain  | false               | "is inside trusted markup, and may not be safe there" | "if the value is markup, declare the value itself as trusted"
+}
+
+pub type Trust =
+  | untrusted
+  | inside_trusted  // a value that was put in markup which was then declared as trusted
+  | trusted
+  | built_markup  // the script's own markup, as it arrives at an escaping step
+
+// One way for a value to reach a blank.
+pub data Route {
+  trust: Trust = :untrusted,
+  holds: List<Special>,  // the special characters that the value may have
+  steps: List<Step>,
+}
+
+fn is_delimiter(special: Special, quote: Quote) -> Bool {
+  match quote {
+    :double => special is :double_quote
+    :single => special is :single_quote
+  }
+}
+
+// Returns whether the character changes the markup or the link if it's left as it is.
+fn is_significant(special: Special, position: Position) -> Bool {
+  match position {
+    :text => special is :ampersand | :less_than
+    :comment => special is :greater_than
+    :attribute(quote) | :link(quote) => special is :ampersand or is_delimiter(special, quote)
+    :link_path(quote) | :link_query(quote) => divides_link(special) or is_delimiter(special, quote)
+    :unquoted_attribute | :tag | :code | :code_attribute | :unknown => true
+  }
+}
+
+fn divides_link(special: Special) -> Bool {
+  special is :ampersand | :question | :hash | :percent_sign | :space
+}
+
+fn is_link_syntax(special: Special) -> Bool {
+  special is :ampersand | :question | :hash | :percent_sign | :colon | :slash
+}
+
+pub fn suits(position: Position, special: Special, form: Form) -> Bool {
+  if position is :unquoted_attribute | :tag | :code | :code_attribute | :unknown { return false }
+  is_link_part = position is :link_path(_) | :link_query(_)
+  match form {
+    :raw => not is_significant(special, position)
+    :entity => not (is_link_part and divides_link(special))
+    :percent => is_link_part or (position is :link(_) and not is_link_syntax(special))
+    :plus => position is :link_query(_)
+    :removed => true
+    :twice | :mixed | :damaged | :unknown => false
+  }
+}
+
+pub fn Route.suits(self, position: Position) -> Bool {
+  @holds.all(special => suits(position, special, form_after(@steps, special)))
+}
+
+fn Route.has_form(self, form: Form) -> Bool {
+  @holds.any(special => form_after(@steps, special) == form)
+}
+
+fn Route.is_escaped(self) -> Bool {
+  @has_form(:entity) or @has_form(:percent) or @has_form(:plus)
+}
+
+// Says why a route doesn't suit its position.
+fn Route.diagnose(self, position: Position) -> Problem {
+  if @has_form(:twice) { return :escaped_again }
+  if position is :tag | :code | :code_attribute { return :no_escaping_suits }
+  if @has_form(:unknown) { return :unseen_step }
+  if @has_form(:mixed) { return :wrong_order }
+  if @has_form(:damaged) { return :cut_entity }
+  match position {
+    :unquoted_attribute => if @is_escaped() { :needs_quotes } else { :not_escaped_or_quoted }
+    :link_path(_) | :link_query(_) => if @is_escaped() { :needs_encoding } else { :not_encoded }
+    else => {
+      is_wrongly_encoded = @holds.any(special => {
+        form = form_after(@steps, special)
+        form is :percent | :plus and not suits(position, special, form)
+      })
+
+      if is_wrongly_encoded { return :needs_entities }
+      if @has_form(:entity) { :partly_escaped } else { :not_escaped }
+    }
+  }
+}
+
+fn Route.markup_problem(self, position: Position) -> Problem? {
+  if @has_form(:unknown) { return :unseen_step }
+  if not @holds.all(special => form_after(@steps, special) is :raw) { return :markup_escaped }
+  if position is :text | :comment | :tag | :code { none } else { :markup_in_attribute }
+}
+
+// `positions` has each different position that the branches before the blank can leave it in.
+pub fn Route.problem(self, positions: [Position]) -> Problem? {
+  if positions.size > 1 { return :branches_differ }
+  [position] = positions else return :unseen_template
+  if position is :unknown { return :unseen_template }
+  if @trust is :trusted | :built_markup { return @markup_problem(position) }
+  if @suits(position) { return none }
+
+  problem = @diagnose(position)
+  if @trust is :inside_trusted and problem.adds_escaping { :unclear_trust } else { problem }
+}
