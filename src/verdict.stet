@@ -1,5 +1,5 @@
 // Decides whether the routes to a blank escape its value as its position requires.
-import ./escaping { Form, Special, Step, form_after }
+import ./escaping { Form, Special, Step, form_after, html_escape }
 import ./markup { Position, Quote }
 
 pub type Kind = missing | repeated | unsuitable | uncertain
@@ -119,6 +119,13 @@ fn Route.markup_problem(self, position: Position) -> Problem? {
 
 // `positions` has each different position that the branches before the blank can leave it in.
 pub fn Route.problem(self, positions: [Position]) -> Problem? {
+  claim if positions.size > 1 { result is some(problem) and problem.kind is :uncertain }
+  claim if @trust is not :untrusted and result is some(problem) { not problem.adds_escaping }
+  claim if @trust is :untrusted | :inside_trusted {
+    (result is none)
+      == (positions.size == 1 and positions[0] is not :unknown and @suits(positions[0]))
+  }
+
   if positions.size > 1 { return :branches_differ }
   [position] = positions else return :unseen_template
   if position is :unknown { return :unseen_template }
@@ -127,4 +134,51 @@ pub fn Route.problem(self, positions: [Position]) -> Problem? {
 
   problem = @diagnose(position)
   if @trust is :inside_trusted and problem.adds_escaping { :unclear_trust } else { problem }
+}
+
+// The harm that the checks exist to prevent, stated without reference to `suits`.
+pub proof fn passing_value_arrives_intact(route: Route, position: Position, special: Special) {
+  require route.trust is :untrusted | :inside_trusted
+  require route.holds.has(special) and route.problem([position]) is none
+
+  spec form = form_after(route.steps, special)
+
+  // Nothing is garbled, and no ampersand is left to start an entity.
+  claim form is :raw | :entity | :percent | :plus | :removed
+  claim if special is :ampersand and position is not :comment { form is not :raw }
+
+  // A reader never sees percent-encoding, and a whole link keeps its punctuation.
+  claim if position is :text | :attribute(_) { form is not :percent | :plus }
+  claim if position is :link(_) and special is :colon | :slash | :question | :hash | :ampersand {
+    form is :raw | :entity | :removed
+  }
+
+  // The value can't open a tag, end its attribute, or cut its link short.
+  claim if position is :text and special is :less_than { form is not :raw }
+  claim if position is :attribute(quote) | :link(quote) | :link_path(quote) | :link_query(quote) {
+    if (quote is :double and special.byte == 34) or (quote is :single and special.byte == 39) {
+      form is not :raw
+    }
+  }
+
+  claim if position is :link_path(_) | :link_query(_)
+      and special is :ampersand | :question | :hash {
+    form is :percent | :plus | :removed
+  }
+
+  claim position is not :unquoted_attribute | :tag | :code | :code_attribute | :unknown
+}
+
+pub proof fn once_passes_and_twice_is_repeated(holds: List<Special>, position: Position) {
+  require position is :text | :attribute(_) | :link(_)
+  claim Route { holds, steps: [html_escape(true)] }.problem([position]) is none
+  claim if holds.has(:ampersand) {
+    Route { holds, steps: [] }.problem([position]) is some(problem) and problem.kind is :missing
+  }
+
+  claim if holds.has(:ampersand) {
+    Route { holds, steps: [html_escape(true), html_escape(true)] }.problem([position])
+        is some(problem)
+      and problem.kind is :repeated
+  }
 }
