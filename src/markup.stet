@@ -16,7 +16,6 @@ pub type Position =
   | tag
   | code            // in a script or style element, where entities aren't decoded
   | code_attribute  // in an event handler or a srcdoc, which are decoded and then run
-  | unknown
 
 pub fn Position.describe(self) -> Text {
   match self {
@@ -30,7 +29,6 @@ pub fn Position.describe(self) -> Text {
     :tag => "a tag"
     :code => "a script or style element"
     :code_attribute => "an attribute that holds code"
-    :unknown => "markup that can't be seen"
   }
 }
 
@@ -220,4 +218,21 @@ pub fn has_tag(text: Str) -> Bool {
   }
 
   false
+}
+
+const entity_bytes = ascii_set_where(byte => byte.is_letter() or byte.is_digit() or byte == '#')
+
+// Returns the text with each entity, such as &amp; or &#39;, left out.
+pub fn without_entities(text: Str) -> Text {
+  var plain = ""
+  for index, piece in text.split('&') {
+    size = piece.bytes.skip(0, entity_bytes)
+    if index > 0 and size > 0 and piece.get(size) == ';' {
+      plain.add(piece[size + 1..])
+    } else {
+      plain.add(if index > 0 { "&{piece}" } else { piece })
+    }
+  }
+
+  plain
 }

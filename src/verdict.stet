@@ -52,7 +52,7 @@ fn is_significant(special: Special, position: Position) -> Bool {
     :comment => special is :greater_than
     :attribute(quote) | :link(quote) => special is :ampersand or is_delimiter(special, quote)
     :link_path(quote) | :link_query(quote) => divides_link(special) or is_delimiter(special, quote)
-    :unquoted_attribute | :tag | :code | :code_attribute | :unknown => true
+    :unquoted_attribute | :tag | :code | :code_attribute => true
   }
 }
 
@@ -65,7 +65,7 @@ fn is_link_syntax(special: Special) -> Bool {
 }
 
 pub fn suits(position: Position, special: Special, form: Form) -> Bool {
-  if position is :unquoted_attribute | :tag | :code | :code_attribute | :unknown { return false }
+  if position is :unquoted_attribute | :tag | :code | :code_attribute { return false }
   is_link_part = position is :link_path(_) | :link_query(_)
   match form {
     :raw => not is_significant(special, position)
@@ -118,17 +118,17 @@ fn Route.markup_problem(self, position: Position) -> Problem? {
 }
 
 // `positions` has each different position that the branches before the blank can leave it in.
+// It's empty if the template can't be seen.
 pub fn Route.problem(self, positions: [Position]) -> Problem? {
   claim if positions.size > 1 { result is some(problem) and problem.kind is :uncertain }
   claim if @trust is not :untrusted and result is some(problem) { not problem.adds_escaping }
   claim if @trust is :untrusted | :inside_trusted {
     (result is none)
-      == (positions.size == 1 and positions[0] is not :unknown and @suits(positions[0]))
+      == (positions.size == 1 and @suits(positions[0]))
   }
 
   if positions.size > 1 { return :branches_differ }
   [position] = positions else return :unseen_template
-  if position is :unknown { return :unseen_template }
   if @trust is :trusted | :built_markup { return @markup_problem(position) }
   if @suits(position) { return none }
 
@@ -166,7 +166,7 @@ pub proof fn passing_value_arrives_intact(route: Route, position: Position, spec
     form is :percent | :plus | :removed
   }
 
-  claim position is not :unquoted_attribute | :tag | :code | :code_attribute | :unknown
+  claim position is not :unquoted_attribute | :tag | :code | :code_attribute
 }
 
 pub proof fn once_passes_and_twice_is_repeated(holds: List<Special>, position: Position) {

@@ -67,7 +67,7 @@ test "trusted markup is left as it is" {
 
 test "a blank without one known position is uncertain" {
   expect value([html_escape(true)]).problem([:text, :attribute(:double)]) == :branches_differ
-  expect value([html_escape(true)]).problem([:unknown]) == :unseen_template
+  expect value([html_escape(true)]).problem([]) == :unseen_template
 }
 
 // The claim about trusted markup reads the column, so this ties the column to the words.

@@ -1,0 +1,183 @@
+// Scans each page from its start, and lists what can fill each blank and where that blank is.
+import ./escaping { Special, Step, form_after, specials_except, specials_in }
+import ./markup { Position, State }
+import ./strings { Id, Literal, Site, Strings }
+import ./verdict { Route, Trust }
+
+pub data Filling {
+  blank: Site,
+  positions: List<Position>,
+  source: Site,
+  route: Route,
+  step_sites: List<Site>,
+}
+
+// What's known on the way down from a page to one of its parts.
+data Context {
+  // The innermost blank that's outside every step, since that's where the result meets the markup.
+  blank: Site? = none,
+  steps: List<Step> = [],  // in the order that they're applied
+}
+
+// The states that the markup may be in, by the branches so far. None means that it can't be seen.
+type States = List<State>
+
+type Scan {
+  fillings: Set<Filling> = Set(),
+  done: Map<(Id, States, Context), States> = Map(),
+  // These aren't in the Context, so routes that differ only in the lines of their steps are
+  // scanned once. There can be exponentially many of them.
+  step_sites: List<Site> = [],
+}
+
+pub fn fillings(strings: Strings) -> List<Filling> {
+  var scan = Scan {}
+  for page in strings.pages() { _ = scan.visit(strings, page, [:text], Context {}) }
+  scan.fillings.keys()
+}
+
+fn distinct<T: Key + Copy>(items: [T]) -> List<T> {
+  var kept = List<T>()
+  for item in items { kept.push_unique(item) }
+  kept
+}
+
+// Scans one node, and returns the states that it can leave.
+fn Scan.visit(edit self, strings: Strings, id: Id, states: States, outer: Context) -> States {
+  is_in_use = strings.traits(id).is_bare or not outer.steps.is_empty()
+  context = if is_in_use { outer } else { Context {} }
+  key = (id, copy states, context)
+  if @done.get(key) is some(after) { return copy after }
+
+  after: States = match strings.node(id) {
+    :literal(literal) => @visit_literal(literal, states, context)
+    :value(site, trust) => @visit_value(site, trust, specials_except(""), states, context)
+    :number(site) => @visit_value(site, :untrusted, [], states, context)
+    :concat(pieces) => {
+      var current = copy states
+      for piece in pieces { current = @visit(strings, piece, current, context) }
+      current
+    }
+    :choice(options) =>
+      distinct(options.flat_map(option => @visit(strings, option, states, context)))
+    :blank(site, inner) if context.steps.is_empty() =>
+      @visit(strings, inner, states, Context { blank: site })
+    :blank(_, inner) | :tidied(inner) => @visit(strings, inner, states, context)
+    :step(step, site, inner) => @visit_step(strings, step, site, inner, states, context)
+    :unplaced(inner) => {
+      _ = @visit(strings, inner, [], context)
+      copy states
+    }
+  }
+
+  @done[key] = copy after
+  after
+}
+
+fn Scan.visit_step(
+  edit self,
+  strings: Strings,
+  step: Step,
+  site: Site,
+  inner: Id,
+  states: States,
+  outer: Context,
+) -> States {
+  context = Context { blank: outer.blank else site, steps: [step] + outer.steps }
+  @step_sites.insert(0, site)
+
+  // A constant with a tag in it may well be meant as an example, but markup with blanks isn't.
+  traits = strings.traits(inner)
+  if traits.is_markup and traits.has_value and step.apply(:less_than, :raw) is :entity {
+    route = Route { trust: :built_markup, holds: [:less_than], steps: context.steps }
+    @record(site, route, states, context)
+  }
+
+  after = @visit(strings, inner, states, context)
+  _ = @step_sites.remove(0)
+  after
+}
+
+fn Scan.visit_value(
+  edit self,
+  source: Site,
+  trust: Trust,
+  holds: [Special],
+  states: States,
+  context: Context,
+) -> States {
+  @record(source, Route { trust, holds, steps: context.steps }, states, context)
+  distinct(states.map(state => state.after_value()))
+}
+
+fn Scan.record(edit self, source: Site, take route: Route, states: States, context: Context) {
+  @fillings.add(Filling {
+    blank: context.blank else source,
+    positions: distinct(states.map(state => state.position())),
+    source,
+    route,
+    step_sites: @step_sites,
+  })
+}
+
+fn Scan.visit_literal(edit self, literal: Literal, states: States, context: Context) -> States {
+  if context.blank is not none {
+    positions = states.map(state => state.position())
+    for route in constant_routes(literal, context.steps, positions) {
+      @record(literal.site, route, states, context)
+    }
+  }
+
+  var shown = copy literal.text.bytes
+  for special in specials_in(literal.text) {
+    if form_after(context.steps, special) is not :raw { shown = shown.replace([special.byte], "x") }
+  }
+
+  distinct(states.map(state => state.after_text(shown)))
+}
+
+// Returns whether a constant is a piece of the markup itself, such as `<b>`, ` alt="` or `">`.
+fn is_markup_syntax(text: Str) -> Bool {
+  markup.has_tag(text)
+    or ["=\"", "='", "\">", "'>"].any(syntax => text.contains(syntax))
+    or text.trim_chars(ascii_set("\"'<>/ \n")).is_empty()
+}
+
+fn is_link_syntax(text: Str) -> Bool {
+  text.contains("://") or text.starts_with("&") or text.find_in(ascii_set("=?#%")) is not none
+}
+
+// A constant in a blank is judged by the characters that it has. Where it's a piece of markup or of
+// a link, its punctuation is meant, and only counts if a step spoils it.
+fn constant_routes(literal: Literal, steps: [Step], positions: [Position]) -> List<Route> {
+  trust = literal.trust
+  is_in_code = positions.all(position => position is :tag | :code | :code_attribute)
+  is_markup = is_markup_syntax(literal.text)
+  if steps.is_empty() and (trust is :trusted or is_markup or is_in_code) { return [] }
+  if trust is :trusted {
+    return [Route { trust, holds: specials_in(literal.text), steps }]
+  }
+
+  plain = markup.without_entities(literal.text)
+  var routes: List<Route> = [Route { trust, holds: specials_in(plain), steps }]
+  if plain != literal.text {
+    routes.push(Route {
+      trust,
+      holds: [:ampersand],
+      steps: [Step.to_entities([:ampersand])] + steps,
+    })
+  }
+
+  is_link = is_link_syntax(literal.text)
+    and positions.any(position => position is :link(_) | :link_path(_) | :link_query(_))
+  if is_markup or is_link {
+    for edit route in routes {
+      route.holds = route.holds.filter(special => {
+        form_after(route.steps, special) is not :raw | :entity
+          or (not markup.has_tag(literal.text) and special is :double_quote | :single_quote)
+      })
+    }
+  }
+
+  routes
+}

@@ -1,0 +1,90 @@
+import ./escaping { html_escape }
+import ./verdict { Problem }
+
+fn site(expression: Int) -> Site { Site { script: 0, expression } }
+
+fn Strings.text(edit self, text: Str) -> Id { @literal(text, site(0)) }
+
+fn Strings.escaped(edit self, id: Id) -> Id { @add(:step(html_escape(true), site(2), id)) }
+
+fn Strings.outside(edit self) -> Id { @add(:value(site(1), :untrusted)) }
+
+fn Strings.fill(edit self, before: Id, id: Id) -> Id {
+  @add(:concat([before, @blank(site(3), id)]))
+}
+
+fn problems(strings: Strings) -> List<Problem> {
+  fillings(strings).filter_map(filling => filling.route.problem(filling.positions))
+}
+
+fn constant_problems(before: Str, text: Str, escapes: Int) -> List<Problem> {
+  var strings = Strings.new()
+  var id = strings.text(text)
+  for _ in 0..escapes { id = strings.escaped(id) }
+  _ = strings.fill(strings.text(before), id)
+  problems(strings)
+}
+
+test "a filling has its blank, position, source and steps" {
+  var strings = Strings.new()
+  _ = strings.fill(strings.text(`<a href="`), strings.escaped(strings.outside()))
+  expect fillings(strings) == [
+    Filling {
+      blank: site(3),
+      positions: [:link(:double)],
+      source: site(1),
+      route: Route { holds: specials_except(""), steps: [html_escape(true)] },
+      step_sites: [site(2)],
+    },
+  ]
+}
+
+test "text without markup isn't a page" {
+  var strings = Strings.new()
+  _ = strings.fill(strings.text("Subject: "), strings.outside())
+  expect fillings(strings).is_empty()
+}
+
+test "a fragment is only scanned where it's used" {
+  var strings = Strings.new()
+  tail = strings.fill(strings.text(""), strings.escaped(strings.outside()))
+  fragment = strings.fill(tail, strings.text(`"></a>`))
+  _ = strings.fill(strings.text(`<a title="`), fragment)
+  expect fillings(strings).map(filling => filling.positions) == [[Position.attribute(:double)]]
+}
+
+test "branches are uncertain only if they leave different positions" {
+  (other, expected) = each(("<i>", 0), (`<a title="`, 1))
+  var strings = Strings.new()
+  before = strings.choice([strings.text("<b>"), strings.text(other)])
+  _ = strings.fill(before, strings.escaped(strings.outside()))
+  expect problems(strings) == List.filled(expected, Problem.branches_differ)
+}
+
+test "two hundred branches in a row are scanned once each" {
+  var strings = Strings.new()
+  var page = strings.text("<p>")
+  for _ in 0..200 {
+    page = strings.choice([page, strings.fill(page, strings.outside())])
+  }
+
+  expect problems(strings) == [:not_escaped]
+}
+
+test "a constant is judged by the characters that it has" {
+  expect constant_problems("<p>", "Hello", each(0..3)) == []
+  expect constant_problems("<p>", "Q&A", 0) == [:not_escaped]
+  expect constant_problems("<p>", "Q&A", 1) == []
+  expect constant_problems("<p>", "Q&A", 2) == [:escaped_again]
+  expect constant_problems("<p>", "Q&amp;A", 0) == []
+  expect constant_problems("<p>", "Q&amp;A", 1) == [:escaped_again]
+  expect constant_problems(`<img alt="`, `a "hit"`, 0) == [:not_escaped]
+}
+
+test "a constant's punctuation is meant if it's markup or a link" {
+  expect constant_problems(`<p class="a`, each(`">`, `"`, `" id="`), 0) == []
+  expect constant_problems("<p>", "<b>new</b>", each(0, 1)) == []
+  expect constant_problems(`<a href="/x`, "?a=1&b=2", each(0, 1)) == []
+  expect constant_problems(`<a href="/x`, "?a=1&b=2", 2) == [:escaped_again]
+  expect constant_problems(`<a href="/x?q=`, "R&D", 1) == [:needs_encoding]
+}

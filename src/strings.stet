@@ -1,0 +1,155 @@
+// Every string that the scripts can build, as one graph.
+//
+// A node never changes and only refers to older ones. Branches share what came before them, so a
+// page with n independent branches takes about n nodes, and not 2^n.
+import ./escaping { Step }
+import ./markup
+import ./verdict { Trust }
+
+// Identifies an expression in a script. Reports turn it into a line and a piece of source.
+pub data Site { script: Int, expression: Int }
+
+pub type Id = Int
+
+pub data Literal { text: Text, site: Site, trust: Trust = :untrusted }
+
+pub type Node =
+  | literal(Literal)
+  | value(Site, Trust)  // text that comes from outside the scripts
+  | number(Site)
+  | concat(List<Id>)
+  | choice(List<Id>)
+  | blank(Site, Id)  // the place where an expression is put into a larger string
+  | step(Step, Site, Id)
+  | tidied(Id)    // changed in a way that leaves markup and escaping alone, such as by `strip`
+  | unplaced(Id)  // put in a template that isn't in the scripts
+
+pub data Traits {
+  is_markup: Bool = false,
+  has_value: Bool = false,
+  // Some part is escaped, trusted or opaque, so the string can't be taken for plain text.
+  is_processed: Bool = false,
+  // Some alternative is a single value, rather than a template with blanks of its own.
+  is_bare: Bool = false,
+}
+
+data Entry { node: Node, traits: Traits }
+
+pub type Strings { entries: List<Entry> = [], outputs: Set<Id> = Set() }
+
+pub fn Strings.new() -> Strings { Strings {} }
+
+pub fn Strings.node(self, id: Id) -> read Node { @entries[id].node }
+
+pub fn Strings.traits(self, id: Id) -> Traits { @entries[id].traits }
+
+pub fn Node.children(self) -> List<Id> {
+  match self {
+    :literal(_) | :value(_, _) | :number(_) => []
+    :concat(ids) | :choice(ids) => ids
+    :blank(_, id) | :step(_, _, id) | :tidied(id) | :unplaced(id) => [id]
+  }
+}
+
+fn Strings.traits_of(self, node: Node) -> Traits {
+  inner = node.children().map(id => @traits(id))
+  joint = Traits {
+    is_markup: inner.any(traits => traits.is_markup),
+    has_value: inner.any(traits => traits.has_value),
+    is_processed: inner.any(traits => traits.is_processed),
+    is_bare: inner.any(traits => traits.is_bare),
+  }
+
+  match node {
+    :literal(literal) => Traits {
+      is_markup: markup.has_tag(literal.text),
+      is_processed: literal.trust is :trusted or markup.without_entities(literal.text) != literal.text,
+      is_bare: not literal.text.is_blank(),
+    }
+    :value(_, trust) => Traits {
+      is_markup: trust is :trusted,
+      has_value: true,
+      is_processed: trust is :trusted,
+      is_bare: true,
+    }
+    :number(_) => Traits { is_bare: true }
+    :concat(ids) => Traits { ..joint, is_markup: joint.is_markup or @spells_tag(ids), is_bare: false }
+    :choice(_) | :tidied(_) => joint
+    :blank(_, _) => Traits { ..joint, is_bare: false }
+    :step(step, _, _) => Traits {
+      ..joint,
+      is_markup: joint.is_markup and step.apply(:less_than, :raw) is :raw,
+      is_processed: joint.is_processed or step is :to_entities(_) | :to_percent(_) | :opaque,
+      is_bare: true,
+    }
+    :unplaced(_) => Traits { ..joint, is_markup: true, is_bare: true }
+  }
+}
+
+// Finds a tag whose name is a constant in a blank, as in f"<{name}>".
+fn Strings.spells_tag(self, ids: [Id]) -> Bool {
+  for at in 1..ids.size {
+    if @node(ids[at - 1]) is :literal(before) and before.text.ends_with("<") {
+      if @constant(ids[at]) is some(name) and markup.has_tag("<{name}") { return true }
+    }
+  }
+
+  false
+}
+
+pub fn Strings.add(edit self, take node: Node) -> Id {
+  traits = @traits_of(node)
+  @entries.push(Entry { node, traits })
+  @entries.size - 1
+}
+
+pub fn Strings.literal(edit self, text: Str, site: Site) -> Id {
+  @add(:literal(Literal { text, site }))
+}
+
+pub fn Strings.choice(edit self, ids: [Id]) -> Id {
+  different = Set.of(ids).keys()
+  if different is [only] { only } else { @add(:choice(different)) }
+}
+
+// A literal that's written in place is a part of the template, and not a blank.
+pub fn Strings.blank(edit self, site: Site, id: Id) -> Id {
+  if @node(id) is :literal(literal) and literal.site == site { return id }
+  if @traits(id).is_bare { @add(:blank(site, id)) } else { id }
+}
+
+// Returns the string's text, if there's only one that it can be.
+pub fn Strings.constant(self, id: Id) -> Text? {
+  if @traits(id).has_value { return none }
+  match @node(id) {
+    :literal(literal) => literal.text
+    :blank(_, inner) => @constant(inner)
+    :concat(ids) => {
+      var text = ""
+      for piece in ids { text.add(try @constant(piece)) }
+      text
+    }
+    :value(_, _) | :number(_) | :choice(_) | :step(_, _, _) | :tidied(_) | :unplaced(_) => none
+  }
+}
+
+// Records that a string leaves the scripts, so it's checked as a whole page if it's markup.
+pub fn Strings.output(edit self, site: Site, id: Id) {
+  if @traits(id).is_markup { @outputs.add(@blank(site, id)) }
+}
+
+// Returns the markup that leaves the scripts, and all other markup that isn't a part of something
+// larger. So a page is checked even if it's sent in a way that isn't recognized.
+pub fn Strings.pages(self) -> List<Id> {
+  var is_covered = List.filled(@entries.size, false), pages = List<Id>()
+  for id, entry in reverse @entries {
+    is_template = entry.node is :concat(_) and entry.traits.is_markup
+    is_page = @outputs.has(id) or (is_template and not is_covered[id])
+    if is_page { pages.push(id) }
+    if is_page or is_covered[id] {
+      for child in entry.node.children() { is_covered[child] = true }
+    }
+  }
+
+  pages.reversed()
+}
