@@ -45,7 +45,7 @@ fn distinct<T: Key + Copy>(items: [T]) -> List<T> {
 // Scans one node, and returns the states that it can leave.
 fn Scan.visit(edit self, strings: Strings, id: Id, states: States, outer: Context) -> States {
   is_in_use = strings.traits(id).is_bare or not outer.steps.is_empty()
-  context = if is_in_use { outer } else { Context {} }
+  context = if is_in_use { copy outer } else { Context {} }
   key = (id, copy states, context)
   if @done.get(key) is some(after) { return copy after }
 

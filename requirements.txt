@@ -1,0 +1,1 @@
+# src/python.py uses only Python's standard library.

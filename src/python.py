@@ -1,0 +1,364 @@
+"""The Python side of python.stet. It parses a script and reshapes the tree, and runs none of it."""
+
+import ast
+import importlib.util
+import io
+import itertools
+import re
+import sys
+import tokenize
+import warnings
+
+from stet import (
+    Annotation, Argument, Attempt, Excerpt, Expression, Field, Function, Jump, Operator,
+    Parameter, ParameterKind, Passing, Script, Shape, Statement, Unreadable,
+)
+
+# A script's warnings, such as for an odd backslash, aren't ours to print.
+warnings.simplefilter("ignore")
+# Reshaping takes a few frames for each level of a tree that Python itself accepts.
+sys.setrecursionlimit(10_000)
+
+EXCERPT_SIZE = 60
+OPERATORS = {
+    ast.Add: Operator.add, ast.Mod: Operator.modulo,
+    ast.Mult: Operator.multiply, ast.BitOr: Operator.merge,
+}
+ANNOTATIONS = {
+    "int": Annotation.number, "float": Annotation.number, "bool": Annotation.number,
+    "Markup": Annotation.markup, "SafeString": Annotation.markup,
+}
+JUMPS = {ast.Break: Jump.breaking, ast.Continue: Jump.continuing}
+
+
+def parse(source):
+    try:
+        text = importlib.util.decode_source(source)
+        return Lowering(text).script(ast.parse(text))
+    except SyntaxError as error:
+        raise Unreadable(error.lineno or None, valid_text(error.msg))
+    except (ValueError, LookupError) as error:
+        raise Unreadable(None, valid_text(str(error)))
+    except (RecursionError, MemoryError):
+        raise Unreadable(None, "the script is nested too deeply")
+
+
+def valid_text(text):
+    return text.encode(errors="replace").decode()
+
+
+def trusted_lines(text):
+    if "trusted" not in text:
+        return set()
+    tokens = tokenize.generate_tokens(io.StringIO(text).readline)
+    return {
+        token.start[0] for token in tokens
+        if token.type == tokenize.COMMENT and re.search(r"#\s*html:\s*trusted\b", token.string)
+    }
+
+
+def annotation_of(node):
+    name = getattr(node, "id", None) or getattr(node, "attr", None)
+    return ANNOTATIONS.get(name, Annotation.other)
+
+
+class Scope:
+    def __init__(self):
+        self.globals, self.nonlocals, self.is_generator = [], [], False
+
+
+class Lowering:
+    def __init__(self, text):
+        self.lines = [line.encode() for line in text.split("\n")]
+        self.trusted = trusted_lines(text)
+        self.open_trust = set()  # lines whose comment is for the arguments or items that end there
+        self.used_trust = set()
+        self.excerpts, self.functions, self.scope = [], [], Scope()
+        self.f_string_depth = 0
+
+    def script(self, module):
+        return Script(self.block(module.body), self.functions, self.excerpts)
+
+    def site(self, node):
+        if self.f_string_depth:
+            text = ast.unparse(node)  # Before Python 3.12, columns in an f-string are unreliable.
+        else:
+            is_whole = node.lineno == node.end_lineno
+            line = self.lines[node.lineno - 1]
+            end = min(node.end_col_offset if is_whole else len(line), node.col_offset + 8 * EXCERPT_SIZE)
+            text = line[node.col_offset:end].decode(errors="ignore") + ("" if is_whole else "…")
+        if len(text) > EXCERPT_SIZE:
+            text = text[:EXCERPT_SIZE - 1] + "…"
+        self.excerpts.append(Excerpt(node.lineno, valid_text(text)))
+        return len(self.excerpts) - 1
+
+    def at(self, node, shape):
+        return Expression(self.site(node), shape)
+
+    # Trust
+
+    def declared(self, statement, node):
+        """Lowers a statement's value, which is trusted by a comment on its first or last line."""
+        self.open_trust = set(range(statement.lineno, statement.end_lineno)) & self.trusted
+        value = self.expression(node)
+        self.open_trust = set()
+        lines = {statement.lineno, statement.end_lineno} & self.trusted
+        return self.at(node, Shape.trusted(value)) if lines - self.used_trust else value
+
+    def element(self, node):
+        """Lowers an argument, item or operand, which is trusted by a comment where it ends."""
+        line = node.end_lineno
+        if line not in self.open_trust or self.f_string_depth:
+            return self.expression(node)
+        self.open_trust.remove(line)
+        value = self.expression(node)
+        self.open_trust.add(line)
+        self.used_trust.add(line)
+        return self.at(node, Shape.trusted(value))
+
+    # Statements
+
+    def block(self, nodes):
+        return [statement for node in nodes for statement in self.statements(node)]
+
+    def assign(self, node, name, value):
+        return Statement.assign([self.at(node, Shape.variable(name))], value)
+
+    def statements(self, node):
+        match node:
+            case ast.Expr(ast.Call() as call):
+                self.open_trust = set(range(node.lineno, node.end_lineno + 1)) & self.trusted
+                yield Statement.evaluate(self.expression(call))
+                self.open_trust = set()
+            case ast.Expr(ast.Constant()):
+                pass
+            case ast.Expr(value) | ast.Assert(value):
+                yield Statement.evaluate(self.declared(node, value))
+            case ast.Assign(targets, value):
+                yield Statement.assign(self.expressions(targets), self.declared(node, value))
+            case ast.AnnAssign(target, _, value) if value:
+                yield Statement.assign([self.expression(target)], self.declared(node, value))
+            case ast.AugAssign(target, op, value):
+                operator = OPERATORS.get(type(op), Operator.arithmetic)
+                yield Statement.update(self.expression(target), operator, self.declared(node, value))
+            case ast.Return(value):
+                yield Statement.give(self.declared(node, value) if value else self.at(node, Shape.nothing))
+            case ast.Raise(error):
+                if error:
+                    yield Statement.evaluate(self.expression(error))
+                yield Statement.jump(Jump.raising)
+            case ast.Break() | ast.Continue():
+                yield Statement.jump(JUMPS[type(node)])
+            case ast.If(test, body, orelse):
+                yield Statement.branch(self.expression(test), self.block(body), self.block(orelse))
+            case ast.While(test, body, orelse):
+                yield Statement.while_loop(self.expression(test), self.block(body), self.block(orelse))
+            case ast.For(target, items, body, orelse) | ast.AsyncFor(target, items, body, orelse):
+                yield Statement.for_loop(
+                    self.expression(target), self.declared(items, items), self.block(body), self.block(orelse))
+            case ast.With(items, body) | ast.AsyncWith(items, body):
+                for item in items:
+                    targets = self.expressions([item.optional_vars])
+                    yield Statement.assign(targets, self.declared(item.context_expr, item.context_expr))
+                yield from self.block(body)
+            case ast.Try() | ast.TryStar():
+                handlers = [self.handler(handler) for handler in node.handlers]
+                yield Statement.attempt(Attempt(
+                    self.block(node.body), handlers, self.block(node.orelse), self.block(node.finalbody)))
+            case ast.Match(subject, cases):
+                yield self.assign(subject, "<subject>", self.expression(subject))
+                yield from self.cases(subject, cases)
+            case ast.FunctionDef() | ast.AsyncFunctionDef():
+                yield self.definition(node, self.function(node))
+            case ast.ClassDef(_, bases, _, body):
+                fields = [each.target.id for each in body if isinstance(each, ast.AnnAssign) and each.simple]
+                yield self.definition(node, Shape.class_of(self.expressions(bases), fields, self.block(body)))
+            case ast.Import(names):
+                for alias in names:
+                    top = alias.name.partition(".")[0]
+                    module = self.at(alias, Shape.imported(0, alias.name if alias.asname else top))
+                    yield self.assign(alias, alias.asname or top, module)
+            case ast.ImportFrom(name, names, level):
+                for alias in names:
+                    module = self.at(node, Shape.imported(level, name or ""))
+                    if alias.name == "*":
+                        yield Statement.import_all(module)
+                    else:
+                        member = self.at(alias, Shape.attribute(module, alias.name))
+                        yield self.assign(alias, alias.asname or alias.name, member)
+            case ast.Global(names):
+                self.scope.globals += names
+            case ast.Nonlocal(names):
+                self.scope.nonlocals += names
+
+    def handler(self, node):
+        error = self.at(node, Shape.variable("<error>"))
+        return ([self.assign(node, node.name, error)] if node.name else []) + self.block(node.body)
+
+    def cases(self, subject, cases):
+        """Turns a match into a chain of branches, any of which may be taken."""
+        chain = []
+        for case in reversed(cases):
+            body = []
+            for pattern in ast.walk(case.pattern):
+                name = getattr(pattern, "name", None) or getattr(pattern, "rest", None)
+                if name:
+                    value = self.at(subject, Shape.variable("<subject>"))
+                    if pattern is not case.pattern:
+                        value = self.at(pattern, Shape.part_of(value))
+                    body.append(self.assign(pattern, name, value))
+            test = self.at(case.pattern, Shape.comparison(self.expressions([case.guard])))
+            is_default = isinstance(case.pattern, ast.MatchAs) and not case.pattern.pattern and not case.guard
+            block = self.block(case.body)
+            chain = body + (block if is_default else [Statement.branch(test, block, chain)])
+        return chain
+
+    def definition(self, node, shape):
+        value = self.at(node, shape)
+        for decorator in reversed(node.decorator_list):
+            value = self.at(decorator, Shape.decorated(self.expression(decorator), value))
+        return self.assign(node, node.name, value)
+
+    def function(self, node):
+        parameters = self.parameters(node)
+        outer, self.scope = self.scope, Scope()
+        if isinstance(node, ast.Lambda):
+            body = [Statement.give(self.expression(node.body))]
+        else:
+            body = self.block(node.body)
+        scope, self.scope = self.scope, outer
+        self.functions.append(Function(parameters, body, scope.globals, scope.nonlocals, scope.is_generator))
+        return Shape.function(len(self.functions) - 1)
+
+    def parameters(self, function):
+        arguments = function.args
+        ordinary = arguments.posonlyargs + arguments.args
+        defaults = [None] * (len(ordinary) - len(arguments.defaults)) + arguments.defaults
+        rows = [
+            *zip(ordinary, itertools.repeat(ParameterKind.ordinary), defaults),
+            (arguments.vararg, ParameterKind.extra_positions, None),
+            *zip(arguments.kwonlyargs, itertools.repeat(ParameterKind.keyword_only), arguments.kw_defaults),
+            (arguments.kwarg, ParameterKind.extra_keywords, None),
+        ]
+        return [
+            Parameter(
+                self.site(node), node.arg, kind, default and self.expression(default),
+                annotation_of(node.annotation), node.lineno != function.lineno and node.lineno in self.trusted)
+            for node, kind, default in rows if node
+        ]
+
+    # Expressions
+
+    def expressions(self, nodes):
+        return [self.expression(node) for node in nodes if node]
+
+    def expression(self, node):
+        return self.at(node, self.shape(node))
+
+    def argument(self, node):
+        if isinstance(node, ast.Starred):
+            return Argument(Passing.spread, self.element(node.value))
+        return Argument(Passing.position, self.element(node))
+
+    def pair(self, key, value):
+        items = [Argument(Passing.position, self.expression(key)), self.argument(value)]
+        return Argument(Passing.position, self.at(key, Shape.tuple_of(items)))
+
+    def shape(self, node):
+        match node:
+            case ast.Constant(str(text)):
+                return Shape.text(valid_text(text))
+            case ast.Constant(bytes(data)):
+                return Shape.text(data.decode(errors="replace"))
+            case ast.Constant(bool(truth)):
+                return Shape.truth(truth)
+            case ast.Constant(None):
+                return Shape.nothing
+            case ast.Constant(number):
+                return Shape.number(number if isinstance(number, int) and number < 2**63 else None)
+            case ast.UnaryOp(ast.USub(), ast.Constant(int(number))) if number < 2**63:
+                return Shape.number(-number)
+            case ast.UnaryOp(ast.Not(), operand):
+                return Shape.negation(self.expression(operand))
+            case ast.UnaryOp(_, operand):
+                return Shape.operation(Operator.arithmetic, [self.at(node, Shape.number(0)), self.expression(operand)])
+            case ast.Name(name):
+                return Shape.variable(name)
+            case ast.Attribute(value, name):
+                return Shape.attribute(self.expression(value), name)
+            case ast.Subscript(value, ast.Slice(lower, upper, step)):
+                return Shape.sliced(self.expression(value), self.expressions([lower, upper, step]))
+            case ast.Subscript(value, key):
+                return Shape.subscript(self.expression(value), self.expression(key))
+            case ast.Call(function, arguments, keywords):
+                return Shape.call(self.expression(function), [*map(self.argument, arguments), *(
+                    Argument(Passing.keyword(each.arg) if each.arg else Passing.spread_keywords, self.element(each.value))
+                    for each in keywords)])
+            case ast.JoinedStr(pieces):
+                self.f_string_depth += 1
+                fields = [self.field(piece) for piece in pieces]
+                self.f_string_depth -= 1
+                return Shape.formatted(fields)
+            case ast.BinOp(_, op):
+                operands = []
+                while isinstance(node, ast.BinOp) and type(node.op) is type(op):
+                    operands.append(node.right)
+                    node = node.left
+                operands = [self.element(operand) for operand in [node, *reversed(operands)]]
+                return Shape.operation(OPERATORS.get(type(op), Operator.arithmetic), operands)
+            case ast.IfExp(test, body, orelse):
+                return Shape.conditional(*self.expressions([test, body, orelse]))
+            case ast.BoolOp(op, [first, *rest]):
+                right = rest[0] if len(rest) == 1 else ast.copy_location(ast.BoolOp(op, rest), rest[0])
+                combine = Shape.conjunction if isinstance(op, ast.And) else Shape.disjunction
+                return combine(self.expression(first), self.expression(right))
+            case ast.Compare(left, [ast.Eq() | ast.Is()], [right]):
+                return Shape.equality(self.expression(left), self.expression(right))
+            case ast.Compare(left, [ast.NotEq() | ast.IsNot()], [right]):
+                return Shape.negation(self.at(node, Shape.equality(self.expression(left), self.expression(right))))
+            case ast.Compare(left, _, rest):
+                return Shape.comparison(self.expressions([left, *rest]))
+            case ast.List(items) | ast.Set(items):
+                return Shape.list_of([self.argument(item) for item in items])
+            case ast.Tuple(items):
+                return Shape.tuple_of([self.argument(item) for item in items])
+            case ast.Dict(keys, values):
+                return Shape.dict_of([
+                    self.pair(key, value) if key else Argument(Passing.spread_keywords, self.element(value))
+                    for key, value in zip(keys, values)])
+            case ast.ListComp(item) | ast.SetComp(item) | ast.GeneratorExp(item):
+                return self.comprehension(node, self.argument(item))
+            case ast.DictComp(key, value):
+                pairs = self.at(node, self.comprehension(node, self.pair(key, value)))
+                return Shape.dict_of([Argument(Passing.spread, pairs)])
+            case ast.Yield(value):
+                self.scope.is_generator = True
+                item = self.expression(value) if value else self.at(node, Shape.nothing)
+                return Shape.yielded(Argument(Passing.position, item))
+            case ast.YieldFrom(value):
+                self.scope.is_generator = True
+                return Shape.yielded(Argument(Passing.spread, self.expression(value)))
+            case ast.NamedExpr(target, value):
+                return Shape.bound(self.expression(target), self.expression(value))
+            case ast.Lambda():
+                return self.function(node)
+            case ast.Await(value):
+                return self.shape(value)
+        return Shape.variable("<unknown>")
+
+    def field(self, node):
+        if isinstance(node, ast.Constant):
+            return Field(self.expression(node), False, "")
+        # A width or a precision that's worked out at run time does to text what any other would.
+        pieces = node.format_spec.values if node.format_spec else []
+        spec = "".join(piece.value if isinstance(piece, ast.Constant) else "1" for piece in pieces)
+        is_repr = node.conversion in (ord("r"), ord("a"))
+        return Field(self.expression(node.value), is_repr, valid_text(spec))
+
+    def comprehension(self, node, item):
+        body = [Statement.evaluate(self.at(node, Shape.yielded(item)))]
+        for clause in reversed(node.generators):
+            for test in reversed(clause.ifs):
+                body = [Statement.branch(self.expression(test), body, [])]
+            body = [Statement.for_loop(self.expression(clause.target), self.expression(clause.iter), body, [])]
+        return Shape.comprehension(body)

@@ -1,0 +1,100 @@
+// A script's syntax tree, cut down to what decides where text goes. python.py answers the port with
+// Python's ast module, and never runs the script.
+
+pub data Script {
+  body: List<Statement>,
+  functions: List<Function>,
+  excerpts: List<Excerpt>,  // by each expression's id
+}
+
+pub data Excerpt { line: Int, text: Text }
+
+pub data Function {
+  parameters: List<Parameter>,
+  body: List<Statement>,
+  globals: List<Text>,
+  nonlocals: List<Text>,
+  is_generator: Bool,
+}
+
+pub type ParameterKind = ordinary | keyword_only | extra_positions | extra_keywords
+
+pub type Annotation = other | number | markup
+
+pub data Parameter {
+  id: Int,
+  name: Text,
+  kind: ParameterKind,
+  default: Expression?,
+  annotation: Annotation,
+  is_trusted: Bool,
+}
+
+pub type Statement =
+  | evaluate(Expression)
+  | assign(targets: List<Expression>, source: Expression)
+  | update(target: Expression, operator: Operator, source: Expression)
+  | branch(condition: Expression, then: List<Statement>, otherwise: List<Statement>)
+  | for_loop(target: Expression, items: Expression, body: List<Statement>, after: List<Statement>)
+  | while_loop(condition: Expression, body: List<Statement>, after: List<Statement>)
+  | attempt(Attempt)
+  | give(Expression)  // return
+  | jump(Jump)
+  | import_all(Expression)
+
+pub type Jump = returning | breaking | continuing | raising
+
+pub data Attempt {
+  body: List<Statement>,
+  handlers: List<List<Statement>>,
+  on_success: List<Statement>,
+  cleanup: List<Statement>,
+}
+
+pub data Expression { id: Int, shape: Shape }
+
+pub type Operator = add | modulo | multiply | merge | arithmetic
+
+pub type Shape =
+  | text(Text)
+  | number(Int?)
+  | truth(Bool)
+  | nothing
+  | variable(Text)
+  | attribute(Expression, Text)
+  | subscript(Expression, Expression)
+  | sliced(Expression, bounds: List<Expression>)
+  | call(Expression, List<Argument>)
+  | formatted(List<Field>)
+  | operation(Operator, List<Expression>)  // applied from the left
+  | conditional(condition: Expression, then: Expression, otherwise: Expression)
+  | conjunction(Expression, Expression)
+  | disjunction(Expression, Expression)
+  | negation(Expression)
+  | equality(Expression, Expression)
+  | comparison(List<Expression>)  // any other test, which may go either way
+  | list_of(List<Argument>)
+  | tuple_of(List<Argument>)
+  | dict_of(List<Argument>)         // each is a pair, or is spread
+  | comprehension(List<Statement>)  // the list of what these statements yield
+  | yielded(Argument)
+  | bound(target: Expression, source: Expression)
+  | function(index: Int)
+  | decorated(decorator: Expression, target: Expression)
+  | class_of(bases: List<Expression>, fields: List<Text>, body: List<Statement>)
+  | imported(level: Int, dotted_name: Text)
+  | part_of(Expression)  // what a pattern captures
+  | trusted(Expression)
+
+// A piece of an f-string.
+pub data Field { source: Expression, is_repr: Bool, format: Text }
+
+pub type Passing = position | keyword(Text) | spread | spread_keywords
+
+pub data Argument { passing: Passing, source: Expression }
+
+pub data Unreadable { line: Int?, message: Text }
+
+pub port Parser {
+  parse(source: [u8]) readonly -> Script fails Unreadable
+}
