@@ -43,9 +43,12 @@ fn distinct<T: Key + Copy>(items: [T]) -> List<T> {
 }
 
 // Scans one node, and returns the states that it can leave.
-fn Scan.visit(edit self, strings: Strings, id: Id, states: States, outer: Context) -> States {
-  is_in_use = strings.traits(id).is_bare or not outer.steps.is_empty()
-  context = if is_in_use { copy outer } else { Context {} }
+fn Scan.visit(edit self, strings: Strings, id: Id, states: States, context: Context) -> States {
+  // A template has blanks of its own, so it needn't be scanned again for each blank that it's in.
+  if context.blank is not none and context.steps.is_empty() and not strings.traits(id).is_bare {
+    return @visit(strings, id, states, Context {})
+  }
+
   key = (id, copy states, context)
   if @done.get(key) is some(after) { return copy after }
 

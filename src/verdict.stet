@@ -19,8 +19,8 @@ pub table Problem       | kind: Kind  | adds_escaping: Bool | message: Str      
   no_escaping_suits     | :unsuitable | false               | "can't be made safe there by escaping"             | "move the value into text or a quoted attribute"
   markup_escaped        | :unsuitable | false               | "is markup that gets escaped, so its tags show as text" | "remove the step that's applied to the markup"
   markup_in_attribute   | :unsuitable | false               | "is trusted markup, whose quotes can end the attribute" | "move the markup out of the attribute"
-  branches_differ       | :uncertain  | false               | "depends on which branch ran"                      | "make every branch leave the markup in the same state"
-  unseen_template       | :uncertain  | false               | "has no known position"                            | "put the template, and the names of its blanks, in the script"
+  branches_differ       | :uncertain  | false               | "is in a position that depends on which branch ran"                      | "make every branch leave the markup in the same state"
+  unseen_template       | :uncertain  | false               | "goes into a template that can't be seen"                            | "put the template, and the names of its blanks, in the script"
   unseen_step           | :uncertain  | false               | "goes through code that can't be followed"         | "add that code's script to the command, or move the step earlier"
   unclear_trust         | :uncertain  | false               | "is inside trusted markup, and may not be safe there" | "if the value is markup, declare the value itself as trusted"
 }

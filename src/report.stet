@@ -1,0 +1,88 @@
+// Turns the fillings of the blanks into what the command prints, and its exit code.
+import printf
+import ./pages { Filling }
+import ./python { Excerpt }
+import ./strings { Site }
+import ./verdict { Problem }
+
+pub data Listing { path: Text, excerpts: List<Excerpt> }
+
+data Finding { filling: Filling, problem: Problem }
+
+fn problem_of(filling: Filling) -> Problem? { filling.route.problem(filling.positions) }
+
+fn findings(fillings: [Filling]) -> List<Finding> {
+  claim result.is_empty() == fillings.all(filling => problem_of(filling) is none)
+
+  fillings.filter_map(filling => problem_of(filling).map(problem => Finding { filling, problem }))
+}
+
+// A blank, and everything that can fill it.
+data Blank { site: Site, fillings: List<Filling> }
+
+fn Blank.passes(self) -> Bool {
+  claim result == every filling in @fillings { filling.route.problem(filling.positions) is none }
+
+  findings(@fillings).is_empty()
+}
+
+pub fn exit_code(fillings: [Filling]) -> u8 {
+  claim (result == 0)
+    == every filling in fillings { filling.route.problem(filling.positions) is none }
+
+  if findings(fillings).is_empty() { 0 } else { 1 }
+}
+
+fn excerpt(listings: [Listing], site: Site) -> read Excerpt {
+  listings[site.script].excerpts[site.expression]
+}
+
+fn location(listings: [Listing], site: Site) -> Text {
+  "{printf.replace_control_chars(listings[site.script].path)}:{excerpt(listings, site).line}"
+}
+
+fn label(listings: [Listing], site: Site) -> Text {
+  printf.replace_control_chars("`{excerpt(listings, site).text}`")
+}
+
+fn mention(listings: [Listing], site: Site) -> Text {
+  "{label(listings, site)} at {location(listings, site)}"
+}
+
+fn in_positions(fillings: [Filling]) -> Text {
+  names = Set.of(fillings.flat_map(filling => filling.positions.map(each => each.describe())))
+  if names.is_empty() { "" } else { " in {names.keys().sorted().join(" or ")}" }
+}
+
+fn Finding.text(self, listings: [Listing]) -> Text {
+  blank = @filling.blank
+  var text = "{location(listings, blank)}: {@problem.kind.name}: "
+  text.add("{label(listings, blank)}{in_positions([@filling])} {@problem.message}\n")
+  text.add("  value: {mention(listings, @filling.source)}\n")
+  for site in @filling.step_sites { text.add("  step: {mention(listings, site)}\n") }
+  text + "  fix: {@problem.fix}\n"
+}
+
+fn Blank.text(self, listings: [Listing], shows_passes: Bool) -> Text {
+  if not @passes() {
+    return Set.of(findings(@fillings).map(finding => finding.text(listings))).keys().join("")
+  }
+
+  if not shows_passes { return "" }
+  "{location(listings, @site)}: ok: {label(listings, @site)}{in_positions(@fillings)}\n"
+}
+
+pub fn text(listings: [Listing], fillings: [Filling], shows_passes: Bool) -> Text {
+  var blanks = List<Blank>()
+  for site, group in fillings.group_by(filling => filling.blank) {
+    blanks.push(Blank { site, fillings: group })
+  }
+
+  blanks.sort_by(blank => {
+    (blank.site.script, excerpt(listings, blank.site).line, blank.site.expression)
+  })
+
+  passed = blanks.count(blank => blank.passes())
+  summary = "{blanks.size.with_noun("blank", "blanks")} checked: {passed} passed, {blanks.size - passed} reported\n"
+  blanks.map(blank => blank.text(listings, shows_passes)).join("") + summary
+}

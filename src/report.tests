@@ -1,0 +1,44 @@
+import ./escaping { Step, html_escape, specials_except }
+import ./markup { Position }
+import ./verdict { Route }
+
+fn site(expression: Int) -> Site { Site { script: 0, expression } }
+
+fn listings() -> List<Listing> {
+  excerpts = [(1, "story.title"), (2, "escape(title)"), (3, "title"), (4, "a\tb")]
+  [Listing { path: "a.py", excerpts: excerpts.map(((line, text)) => Excerpt { line, text }) }]
+}
+
+fn filling(blank: Int, escapes: Int, positions: [Position] = [:text]) -> Filling {
+  steps: List<Step> = List.filled(escapes, html_escape(true))
+  route = Route { holds: specials_except(""), steps }
+  Filling {
+    blank: site(blank),
+    positions,
+    source: site(0),
+    route,
+    step_sites: List.filled(escapes, site(1)),
+  }
+}
+
+test "one bad route is enough to report a blank, with each of its steps" {
+  fillings = [filling(2, 1), filling(2, 2)]
+  expect exit_code(fillings) == 1
+  expect text(listings(), fillings, true) == """
+    a.py:3: repeated: `title` in text is escaped more than once
+      value: `story.title` at a.py:1
+      step: `escape(title)` at a.py:2
+      step: `escape(title)` at a.py:2
+      fix: remove the extra step
+    1 blank checked: 0 passed, 1 reported
+
+    """
+}
+
+test "passing blanks are listed on request, in order and without control characters" {
+  fillings = [filling(3, 1), filling(2, 1), filling(2, 1, [:link(:double)])]
+  expect exit_code(fillings) == 0
+  expect text(listings(), fillings, false) == "2 blanks checked: 2 passed, 0 reported\n"
+  expect text(listings(), fillings, true).lines()[..2]
+    == ["a.py:3: ok: `title` in a double-quoted link or text", "a.py:4: ok: `a\u{fffd}b` in text"]
+}
