@@ -49,7 +49,7 @@ fn Scan.visit(edit self, strings: Strings, id: Id, states: States, context: Cont
     return @visit(strings, id, states, Context {})
   }
 
-  key = (id, copy states, context)
+  key = (id, copy states, copy context)
   if @done.get(key) is some(after) { return copy after }
 
   after: States = match strings.node(id) {

@@ -63,7 +63,8 @@ fn Strings.traits_of(self, node: Node) -> Traits {
   match node {
     :literal(literal) => Traits {
       is_markup: markup.has_tag(literal.text),
-      is_processed: literal.trust is :trusted or markup.without_entities(literal.text) != literal.text,
+      is_processed: literal.trust is :trusted
+        or markup.without_entities(literal.text) != literal.text,
       is_bare: not literal.text.is_blank(),
     }
     :value(_, trust) => Traits {
@@ -73,7 +74,11 @@ fn Strings.traits_of(self, node: Node) -> Traits {
       is_bare: true,
     }
     :number(_) => Traits { is_bare: true }
-    :concat(ids) => Traits { ..joint, is_markup: joint.is_markup or @spells_tag(ids), is_bare: false }
+    :concat(ids) => Traits {
+      ..joint,
+      is_markup: joint.is_markup or @spells_tag(ids),
+      is_bare: false,
+    }
     :choice(_) | :tidied(_) => joint
     :blank(_, _) => Traits { ..joint, is_bare: false }
     :step(step, _, _) => Traits {

@@ -5,23 +5,23 @@ import ./markup { Position, Quote }
 pub type Kind = missing | repeated | unsuitable | uncertain
 
 // `adds_escaping` marks each fix that asks for the value to be escaped or encoded.
-pub table Problem       | kind: Kind  | adds_escaping: Bool | message: Str                                       | fix: Str {
-  not_escaped           | :missing    | true                | "isn't escaped"                                    | "escape the value once, with html.escape"
-  not_encoded           | :missing    | true                | "isn't percent-encoded"                            | "encode the value once, with urllib.parse.quote"
-  not_escaped_or_quoted | :missing    | true                | "isn't escaped"                                    | "put quotes around the attribute, and escape the value once"
-  escaped_again         | :repeated   | false               | "is escaped more than once"                        | "remove the extra step"
-  partly_escaped        | :unsuitable | true                | "has a special character left unescaped"           | "use html.escape, with its default quote=True, in place of these steps"
-  needs_encoding        | :unsuitable | true                | "isn't encoded as a part of a link"                | "use urllib.parse.quote, with its default safe characters, in place of these steps"
-  needs_entities        | :unsuitable | true                | "is percent-encoded where HTML escaping is needed" | "use html.escape in place of the percent-encoding"
-  wrong_order           | :unsuitable | false               | "has its entities percent-encoded"                 | "remove the HTML escaping that comes before the percent-encoding"
+pub table Problem       | kind: Kind  | adds_escaping: Bool | message: Str                                        | fix: Str {
+  not_escaped           | :missing    | true                | "isn't escaped"                                     | "escape the value once, with html.escape"
+  not_encoded           | :missing    | true                | "isn't percent-encoded"                             | "encode the value once, with urllib.parse.quote"
+  not_escaped_or_quoted | :missing    | true                | "isn't escaped"                                     | "put quotes around the attribute, and escape the value once"
+  escaped_again         | :repeated   | false               | "is escaped more than once"                         | "remove the extra step"
+  partly_escaped        | :unsuitable | true                | "has a special character left unescaped"            | "use html.escape, with its default quote=True, in place of these steps"
+  needs_encoding        | :unsuitable | true                | "isn't encoded as a part of a link"                 | "use urllib.parse.quote, with its default safe characters, in place of these steps"
+  needs_entities        | :unsuitable | true                | "is percent-encoded where HTML escaping is needed"  | "use html.escape in place of the percent-encoding"
+  wrong_order           | :unsuitable | false               | "has its entities percent-encoded"                  | "remove the HTML escaping that comes before the percent-encoding"
   cut_entity            | :unsuitable | false               | "is changed after it's escaped, which can break an entity" | "make the change first"
-  needs_quotes          | :unsuitable | false               | "can end the attribute with a space"               | "put quotes around the attribute"
-  no_escaping_suits     | :unsuitable | false               | "can't be made safe there by escaping"             | "move the value into text or a quoted attribute"
+  needs_quotes          | :unsuitable | false               | "can end the attribute with a space"                | "put quotes around the attribute"
+  no_escaping_suits     | :unsuitable | false               | "can't be made safe there by escaping"              | "move the value into text or a quoted attribute"
   markup_escaped        | :unsuitable | false               | "is markup that gets escaped, so its tags show as text" | "remove the step that's applied to the markup"
   markup_in_attribute   | :unsuitable | false               | "is trusted markup, whose quotes can end the attribute" | "move the markup out of the attribute"
-  branches_differ       | :uncertain  | false               | "is in a position that depends on which branch ran"                      | "make every branch leave the markup in the same state"
-  unseen_template       | :uncertain  | false               | "goes into a template that can't be seen"                            | "put the template, and the names of its blanks, in the script"
-  unseen_step           | :uncertain  | false               | "goes through code that can't be followed"         | "add that code's script to the command, or move the step earlier"
+  branches_differ       | :uncertain  | false               | "is in a position that depends on which branch ran" | "make every branch leave the markup in the same state"
+  unseen_template       | :uncertain  | false               | "goes into a template that can't be seen"           | "put the template, and the names of its blanks, in the script"
+  unseen_step           | :uncertain  | false               | "goes through code that can't be followed"          | "add that code's script to the command, or move the step earlier"
   unclear_trust         | :uncertain  | false               | "is inside trusted markup, and may not be safe there" | "if the value is markup, declare the value itself as trusted"
 }
 
@@ -123,8 +123,7 @@ pub fn Route.problem(self, positions: [Position]) -> Problem? {
   claim if positions.size > 1 { result is some(problem) and problem.kind is :uncertain }
   claim if @trust is not :untrusted and result is some(problem) { not problem.adds_escaping }
   claim if @trust is :untrusted | :inside_trusted {
-    (result is none)
-      == (positions.size == 1 and @suits(positions[0]))
+    (result is none) == (positions.size == 1 and @suits(positions[0]))
   }
 
   if positions.size > 1 { return :branches_differ }

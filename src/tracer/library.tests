@@ -1,0 +1,43 @@
+import /src/checking { check }
+
+test "a value is followed through variables" {
+  expect check(`t = story.title; page = f"<h1>{t}</h1>"`) == "t: not_escaped"
+  expect check(`t = escape(story.title); page = f"<h1>{t}</h1>"`) == "t: ok"
+  expect check(`t = escape(x); page = "<h1>"; page += html.escape(t)`)
+    == "html.escape(t): escaped_again"
+}
+
+test "an escaping function is known by where it comes from, and not by its name" {
+  expect check(`from html import escape as e; page = "<p>" + e(x)`) == "e(x): ok"
+  expect check(`from re import escape; page = "<p>" + escape(x)`) == "escape(x): not_escaped"
+}
+
+test "an option that isn't known may be either" {
+  expect check(`t = escape(x, quote=False); f"<p>{t}"`) == "t: ok"
+  expect check(`t = escape(x, False); f'<img alt="{t}">'`) == "t: partly_escaped"
+  expect check(`t = escape(x, option); f'<img alt="{t}">'`) == "t: partly_escaped"
+  expect check(`t = quote(x, safe=option); f'<a href="/{t}">'`) == "t: unseen_step"
+}
+
+test "links need one kind of escaping, and their parts another" {
+  expect check(`u = escape(x); q = quote(y); f'<a href="{u}?q={q}">'`) == "u: ok; q: ok"
+  expect check(`u = quote(x); q = escape(y); f'<a href="{u}?q={q}">'`)
+    == "u: needs_entities; q: needs_encoding"
+  expect check(`u = f"/s?a=1&q={quote(x)}"; f'<a href="{escape(u)}">'`) == "escape(u): ok"
+  expect check(`u = f"/s?q={x}"; f'<a href="{escape(u)}">'`) == "escape(u): needs_encoding"
+}
+
+test "unseen code gives plain text, unless it was given escaped text" {
+  expect check(`t = escape(tidy(x)); f"<p>{t}"`) == "t: ok"
+  expect check(`t = tidy(escape(x)); f"<p>{t}"`) == "t: unseen_step"
+  expect check(`t = escape(tidy(escape(x)).title); f"<p>{t}"`) == "t: unseen_step"
+}
+
+test "a page that unseen code sends is checked as it's handed over" {
+  expect check(`t = escape(x); m = MIMEText(f"<p>{t}", "html"); send(m.as_string())`) == "t: ok"
+}
+
+test "escaping a piece of markup is reported" {
+  expect check(`b = f"<b>{escape(x)}</b>"; f"<p>{escape(b)}"`)
+    == "escape(b): escaped_again markup_escaped"
+}

@@ -1,0 +1,54 @@
+// Data and code that the scripts don't show.
+part of tracer
+
+fn Tracer.new_outside(edit self, site: Site, origin: Origin = :plain) -> Value {
+  [:outside(Outside { object: @allocate(:outside(none)), site, origin })]
+}
+
+// Returns what a dotted name such as html.escape stands for, when it isn't in the scripts.
+fn Tracer.library(edit self, name: Str, site: Site) -> Value {
+  if not @libraries.has(name) { @libraries[name] = @allocate(:outside(name)) }
+  [:outside(Outside { object: @libraries[name], site })]
+}
+
+fn Tracer.library_name(self, thing: Thing) -> Text? {
+  :outside(outside) = thing else return none
+  :outside(name) = @objects[outside.object] else return none
+  name
+}
+
+fn Tracer.outside_field(edit self, owner: Outside, key: Str, site: Site) -> Value {
+  if @library_name(:outside(owner)) is some(name) { return @library("{name}.{key}", site) }
+  @new_outside(site, owner.origin)
+}
+
+fn Tracer.is_processed(self, value: Value) -> Bool {
+  value.any(thing => {
+    if thing is :outside(outside) { return outside.origin is :opaque }
+    traits = @strings.traits(thing.text_id() else return false)
+    traits.is_processed or (traits.is_markup and traits.has_value)
+  })
+}
+
+// Returns what unseen code makes of these inputs. That's plain text if they are, but otherwise
+// nobody can say whether it's escaped.
+fn Tracer.derived(edit self, inputs: [Value], site: Site) -> Value {
+  @new_outside(site, if inputs.any(input => @is_processed(input)) { :opaque } else { :plain })
+}
+
+fn Tracer.send_out(edit self, passed: Passed) {
+  for thing in passed.value {
+    if thing.text_id() is some(id) { @strings.output(passed.site, id) }
+  }
+}
+
+// `subject` is the function, or the object whose method it is.
+fn Tracer.call_unseen(edit self, subject: Value, arguments: Arguments, site: Site) -> Value {
+  var inputs: List<Value> = [subject]
+  for passed in arguments.all() {
+    @send_out(passed)
+    inputs.push(passed.value)
+  }
+
+  @derived(inputs, site)
+}

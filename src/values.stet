@@ -1,0 +1,31 @@
+// What the tracer knows about a Python value.
+import ./strings { Id, Site }
+
+pub type ObjectId = Int
+
+// Everything that a value may be, over all the routes so far. It's empty if there's no route.
+pub type Value = List<Thing>
+
+pub type Thing = text(Id) | number(Int?) | truth(Bool) | nothing | outside(Outside)
+
+// Data or code that the scripts don't show, such as a parameter, a JSON field or a library.
+pub data Outside { object: ObjectId, site: Site, origin: Origin = :plain }
+
+pub type Origin =
+  | plain
+  | opaque  // unseen code made it from something that was already escaped, or was markup
+
+pub data Passed { value: Value, site: Site }
+
+pub data Arguments { positional: List<Passed> = [], keywords: List<(Text, Passed)> = [] }
+
+pub fn Arguments.get(self, index: Int, name: Str = "") -> Passed? {
+  if @positional.get(index) is some(passed) { return passed }
+  @keywords.first_where(((keyword, _)) => keyword == name)?.1
+}
+
+pub fn Arguments.all(self) -> List<Passed> { @positional + @keywords.map(((_, passed)) => passed) }
+
+pub fn Thing.text_id(self) -> Id? {
+  if self is :text(id) { id } else { none }
+}
