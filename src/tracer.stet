@@ -1,9 +1,15 @@
 // Follows the scripts' statements without running them, and collects each string that they can
 // build.
-part tracer/expressions, tracer/library, tracer/outside, tracer/statements, tracer/text
+part tracer/conditions
+part tracer/expressions
+part tracer/library
+part tracer/outside
+part tracer/routes
+part tracer/statements
+part tracer/text
 
 import ./escaping { Encoding, Special, Step, html_escape, specials_except }
-import ./memory { Memory }
+import ./memory { Cell, Changes, Mark, Memory }
 import ./python { Argument, Expression, Field, Operator, Script, Statement }
 import ./strings { Id, Site, Strings }
 import ./values { Arguments, ObjectId, Origin, Outside, Passed, Thing, Value }
@@ -18,6 +24,7 @@ type Tracer {
   objects: List<Object> = [],
   libraries: Map<Text, ObjectId> = Map(),
   frames: List<Frame> = [],
+  is_live: Bool = true,  // false once the current route has left by a jump
 }
 
 pub fn trace(scripts: [Script]) -> Strings {
@@ -56,15 +63,4 @@ fn Tracer.union(edit self, values: [Value]) -> Value {
 
   if not texts.is_empty() { others.add(:text(@strings.choice(texts))) }
   others.keys()
-}
-
-// Does an operation on each thing that a value may be.
-fn Tracer.for_each_thing(
-  edit self,
-  value: Value,
-  operate: fn(edit Tracer, Thing) -> Value,
-) -> Value {
-  var results = List<Value>()
-  for thing in value { results.push(operate(edit self, thing)) }
-  @union(results)
 }

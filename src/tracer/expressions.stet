@@ -30,6 +30,25 @@ fn Tracer.evaluate_shape(edit self, expression: Expression, site: Site) -> Value
 
       take total.value
     }
+    :conditional(condition, then, otherwise) => @branch(
+      @test(condition),
+      (edit tracer, is_true) => {
+        if is_true { tracer.evaluate(then) } else { tracer.evaluate(otherwise) }
+      },
+    )
+    :conjunction(left, right) => @short_circuit(left, right, stops_on: false)
+    :disjunction(left, right) => @short_circuit(left, right, stops_on: true)
+    :negation(operand) => truth_value(@test(operand).map(truth => not truth))
+    :equality(left, right) => truth_value(@equals(left, right))
+    :comparison(operands) => {
+      for operand in operands { _ = @evaluate(operand) }
+      truth_value(none)
+    }
+    :bound(target, source) => {
+      value = @evaluate(source)
+      @assign(target, value)
+      value
+    }
     :imported(_, name) => @library(name, site)
     else => []
   }

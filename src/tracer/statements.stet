@@ -16,6 +16,10 @@ fn Tracer.run(edit self, statement: Statement) {
       right = @pass(source)
       @assign(target, @operate(operator, left, right))
     }
+    :branch(condition, then, otherwise) => _ = @branch(@test(condition), (edit tracer, is_true) => {
+      if is_true { tracer.run_block(then) } else { tracer.run_block(otherwise) }
+      []
+    })
     else => {}
   }
 }

@@ -1,0 +1,65 @@
+// Deciding which ways a condition can go.
+part of tracer
+
+fn truth_value(truth: Bool?) -> Value {
+  if truth is some(known) { [:truth(known)] } else { [:truth(false), :truth(true)] }
+}
+
+// Settings and sample data get edited, so a branch isn't ruled out by what they happen to be today.
+fn Tracer.is_settled(self, expression: Expression) -> Bool {
+  match expression.shape {
+    :text(_) | :number(_) | :truth(_) | :nothing | :negation(_) | :equality(_, _) => true
+    :conjunction(left, right) | :disjunction(left, right) =>
+      @is_settled(left) and @is_settled(right)
+    else => false
+  }
+}
+
+fn Tracer.truth_of(self, thing: Thing) -> Bool? {
+  match thing {
+    :truth(truth) => truth
+    :nothing => false
+    :number(number) => number.map(known => known != 0)
+    else => @constant([thing]).map(text => not text.is_empty())
+  }
+}
+
+// Returns the condition's truth, if it's the same on every route.
+fn Tracer.known_truth(self, condition: Expression, value: Value) -> Bool? {
+  if not @is_settled(condition) { return none }
+  truth = try @truth_of(value[0])
+  if value.all(thing => @truth_of(thing) == truth) { truth } else { none }
+}
+
+fn Tracer.test(edit self, condition: Expression) -> Bool? {
+  value = @evaluate(condition)
+  @known_truth(condition, value)
+}
+
+fn Tracer.equals(edit self, left: Expression, right: Expression) -> Bool? {
+  first = @evaluate(left)
+  second = @evaluate(right)
+  if not (@is_settled(left) and @is_settled(right)) { return none }
+  if first is [:truth(one)] and second is [:truth(other)] { return one == other }
+  if second is [:nothing] {
+    if first is [:nothing] { return true }
+    return if first.any(thing => thing is :nothing | :outside(_)) { none } else { false }
+  }
+
+  (try @constant(first)) == (try @constant(second))
+}
+
+// Evaluates `and`, which stops on a false value, or `or`, which stops on a true one.
+fn Tracer.short_circuit(edit self, left: Expression, right: Expression, stops_on: Bool) -> Value {
+  first = @evaluate(left)
+  @branch(@known_truth(left, first), (edit tracer, truth) => {
+    if truth != stops_on { return tracer.evaluate(right) }
+
+    // False text is empty, so it needs no escaping.
+    if not truth {
+      return [if first.any(thing => thing is :truth(_)) { Thing.truth(false) } else { :nothing }]
+    }
+
+    first.filter(thing => thing is not :nothing | :truth(false))
+  })
+}
