@@ -227,7 +227,8 @@ class Lowering:
         else:
             body = self.block(node.body)
         scope, self.scope = self.scope, outer
-        self.functions.append(Function(parameters, body, scope.globals, scope.nonlocals, scope.is_generator))
+        self.functions.append(Function(
+            self.site(node), parameters, body, scope.globals, scope.nonlocals, scope.is_generator))
         return Shape.function(len(self.functions) - 1)
 
     def parameters(self, function):

@@ -10,6 +10,7 @@ pub data Script {
 pub data Excerpt { line: Int, text: Text }
 
 pub data Function {
+  id: Int,
   parameters: List<Parameter>,
   body: List<Statement>,
   globals: List<Text>,

@@ -138,10 +138,8 @@ pub fn Strings.constant(self, id: Id) -> Text? {
   }
 }
 
-// Records that a string leaves the scripts, so it's checked as a whole page if it's markup.
-pub fn Strings.output(edit self, site: Site, id: Id) {
-  if @traits(id).is_markup { @outputs.add(@blank(site, id)) }
-}
+// Records that some markup leaves the scripts, so that it's checked as a whole page.
+pub fn Strings.output(edit self, id: Id) { @outputs.add(id) }
 
 // Returns the markup that leaves the scripts, and all other markup that isn't a part of something
 // larger. So a page is checked even if it's sent in a way that isn't recognized.

@@ -1,39 +1,50 @@
 // Follows the scripts' statements without running them, and collects each string that they can
 // build.
-part tracer/conditions
-part tracer/expressions
-part tracer/library
-part tracer/outside
-part tracer/routes
-part tracer/statements
-part tracer/text
+part tracer/conditions, tracer/entries, tracer/expressions, tracer/facts, tracer/functions
+part tracer/library, tracer/outside, tracer/routes, tracer/statements, tracer/text
 
-import ./escaping { Encoding, Special, Step, html_escape, specials_except }
+import ./digests { Digest, Digests }
+import ./escaping { Encoding, Step, html_escape, specials_except }
 import ./memory { Cell, Changes, Mark, Memory }
-import ./python { Argument, Expression, Field, Operator, Script, Statement }
+import ./python {
+  Argument, Expression, Field, Function, Jump, Operator, Parameter, Script, Statement,
+}
 import ./strings { Id, Site, Strings }
-import ./values { Arguments, ObjectId, Origin, Outside, Passed, Thing, Value }
+import ./values { Arguments, Closure, FunctionId, ObjectId, Origin, Outside, Passed, Thing, Value }
 
-type Object = scope | outside(library_name: Text?)
+type Object = scope(parent: ObjectId?) | outside(library_name: Text?)
 
-data Frame { script: Int, scope: ObjectId }
+data Call { closure: Closure, arguments: Arguments }
+
+data Frame { script: Int, scope: ObjectId, call: Call? = none }
 
 type Tracer {
+  functions: List<List<Frozen<Function>>>,
   strings: Strings = Strings.new(),
+  digests: Digests = Digests.new(),
   memory: Memory = Memory.new(),
   objects: List<Object> = [],
   libraries: Map<Text, ObjectId> = Map(),
+  captured_scopes: Set<ObjectId> = Set(),  // those that a nested function can still read
+  defined: Map<FunctionId, Closure> = Map(),
+  called: Set<FunctionId> = Set(),
   frames: List<Frame> = [],
+  catchers: List<Catcher> = [],
   is_live: Bool = true,  // false once the current route has left by a jump
 }
 
 pub fn trace(scripts: [Script]) -> Strings {
-  var tracer = Tracer {}
-  for index, script in scripts {
-    tracer.frames = [Frame { script: index, scope: tracer.allocate(:scope) }]
-    tracer.run_block(script.body)
+  var tracer = Tracer {
+    functions: scripts.map(script => script.functions.map(function => Frozen.of(function))),
   }
 
+  for index, script in scripts {
+    tracer.frames = [Frame { script: index, scope: tracer.allocate(:scope(none)) }]
+    tracer.run_block(script.body)
+    tracer.is_live = true
+  }
+
+  tracer.run_entries()
   take tracer.strings
 }
 
@@ -50,7 +61,7 @@ fn Tracer.site(self, expression: Expression) -> Site {
 
 // Returns a value that may be any of these. Its strings become one choice, so it stays small.
 fn Tracer.union(edit self, values: [Value]) -> Value {
-  if values is [only] { return only }
+  if values is [only] and only.size <= 1 { return only }
   var texts = List<Id>(), others = Set<Thing>()
   for value in values {
     for thing in value {

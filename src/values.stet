@@ -6,7 +6,17 @@ pub type ObjectId = Int
 // Everything that a value may be, over all the routes so far. It's empty if there's no route.
 pub type Value = List<Thing>
 
-pub type Thing = text(Id) | number(Int?) | truth(Bool) | nothing | outside(Outside)
+pub type Thing =
+  | text(Id)
+  | number(Int?)
+  | truth(Bool)
+  | nothing
+  | outside(Outside)
+  | function(Closure)
+
+pub data FunctionId { script: Int, index: Int }
+
+pub data Closure { id: FunctionId, scope: ObjectId, defaults: List<Passed?> }
 
 // Data or code that the scripts don't show, such as a parameter, a JSON field or a library.
 pub data Outside { object: ObjectId, site: Site, origin: Origin = :plain }
@@ -17,10 +27,18 @@ pub type Origin =
 
 pub data Passed { value: Value, site: Site }
 
-pub data Arguments { positional: List<Passed> = [], keywords: List<(Text, Passed)> = [] }
+pub data Arguments {
+  positional: List<Passed> = [],
+  keywords: List<(Text, Passed)> = [],
+  unseen: Origin? = none,  // set if unseen code makes the call, and may pass anything else
+}
 
 pub fn Arguments.get(self, index: Int, name: Str = "") -> Passed? {
   if @positional.get(index) is some(passed) { return passed }
+  @keyword(name)
+}
+
+pub fn Arguments.keyword(self, name: Str) -> Passed? {
   @keywords.first_where(((keyword, _)) => keyword == name)?.1
 }
 

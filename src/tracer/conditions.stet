@@ -6,11 +6,14 @@ fn truth_value(truth: Bool?) -> Value {
 }
 
 // Settings and sample data get edited, so a branch isn't ruled out by what they happen to be today.
+// A helper's parameter does count, since that's how a caller picks one of its options.
 fn Tracer.is_settled(self, expression: Expression) -> Bool {
   match expression.shape {
     :text(_) | :number(_) | :truth(_) | :nothing | :negation(_) | :equality(_, _) => true
     :conjunction(left, right) | :disjunction(left, right) =>
       @is_settled(left) and @is_settled(right)
+    :variable(name) => @frame().call is some(call)
+      and @function(call.closure.id).parameters.any(parameter => parameter.name == name)
     else => false
   }
 }
@@ -46,7 +49,8 @@ fn Tracer.equals(edit self, left: Expression, right: Expression) -> Bool? {
     return if first.any(thing => thing is :nothing | :outside(_)) { none } else { false }
   }
 
-  (try @constant(first)) == (try @constant(second))
+  expected = try @constant(second)
+  first is not [:nothing] and (try @constant(first)) == expected
 }
 
 // Evaluates `and`, which stops on a false value, or `or`, which stops on a true one.

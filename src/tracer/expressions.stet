@@ -49,20 +49,26 @@ fn Tracer.evaluate_shape(edit self, expression: Expression, site: Site) -> Value
       @assign(target, value)
       value
     }
+    :function(index) => @define_function(index)
+    :decorated(decorator, target) => @decorate(@evaluate(decorator), @pass(target), site)
     :imported(_, name) => @library(name, site)
     else => []
   }
 }
 
 fn Tracer.variable(edit self, name: Str, site: Site) -> Value {
-  value = @memory.get(@frame().scope, name)
-  if value.is_empty() { @library("builtins.{name}", site) } else { value }
+  for scope in @visible_scopes() {
+    value = @memory.get(scope, name)
+    if not value.is_empty() { return value }
+  }
+
+  @library("builtins.{name}", site)
 }
 
 fn Tracer.attribute(edit self, owner: Value, name: Str, site: Site) -> Value {
   @for_each_thing(owner, (edit tracer, thing) => match thing {
     :outside(outside) => tracer.outside_field(outside, name, site)
-    :text(_) => tracer.derived([[thing]], site)
+    :text(_) | :function(_) => tracer.derived([[thing]], site)
     :number(_) | :truth(_) | :nothing => []
   })
 }
@@ -95,8 +101,13 @@ fn Tracer.evaluate_arguments(edit self, given: [Argument]) -> Arguments {
 fn Tracer.evaluate_call(edit self, callee: Expression, given: [Argument], site: Site) -> Value {
   function = @evaluate(callee)
   arguments = @evaluate_arguments(given)
-  @for_each_thing(function, (edit tracer, thing) => {
-    if tracer.call_library(thing, arguments, site) is some(result) { return result }
-    tracer.call_unseen([thing], arguments, site)
+  @call(function, arguments, site)
+}
+
+// A decorator that the scripts don't show is taken to leave the function's result alone.
+fn Tracer.decorate(edit self, decorator: Value, target: Passed, site: Site) -> Value {
+  @for_each_thing(decorator, (edit tracer, thing) => {
+    if thing is :outside(_) { return target.value }
+    tracer.call([thing], Arguments { positional: [target] }, site)
   })
 }

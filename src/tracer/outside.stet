@@ -33,13 +33,20 @@ fn Tracer.is_processed(self, value: Value) -> Bool {
 // Returns what unseen code makes of these inputs. That's plain text if they are, but otherwise
 // nobody can say whether it's escaped.
 fn Tracer.derived(edit self, inputs: [Value], site: Site) -> Value {
-  @new_outside(site, if inputs.any(input => @is_processed(input)) { :opaque } else { :plain })
+  @new_outside(site, @origin_after(inputs))
 }
 
+fn Tracer.origin_after(self, inputs: [Value]) -> Origin {
+  if inputs.any(input => @is_processed(input)) { :opaque } else { :plain }
+}
+
+fn Tracer.is_markup(self, value: Value) -> Bool {
+  value.any(thing => thing.text_id() is some(id) and @strings.traits(id).is_markup)
+}
+
+// What's markup on one route is taken to be used as markup on all of them.
 fn Tracer.send_out(edit self, passed: Passed) {
-  for thing in passed.value {
-    if thing.text_id() is some(id) { @strings.output(passed.site, id) }
-  }
+  if @is_markup(passed.value) { @strings.output(@to_blank(passed)) }
 }
 
 // `subject` is the function, or the object whose method it is.
@@ -48,6 +55,22 @@ fn Tracer.call_unseen(edit self, subject: Value, arguments: Arguments, site: Sit
   for passed in arguments.all() {
     @send_out(passed)
     inputs.push(passed.value)
+  }
+
+  // It may call a function that it's given, with parts of its other inputs.
+  origin = @origin_after(inputs)
+  for thing in arguments.all().flat_map(passed => passed.value) {
+    :function(closure) = thing else continue
+    value = @branch(none, (edit tracer, is_called) => {
+      if is_called {
+        tracer.call_function(closure, Arguments { unseen: origin }, site)
+      } else {
+        []
+      }
+    })
+
+    @send_out(Passed { value, site })
+    inputs.push(value)
   }
 
   @derived(inputs, site)

@@ -58,3 +58,27 @@ fn Tracer.for_each_thing(
 ) -> Value {
   @fork(value.size, (edit tracer, index) => operate(edit tracer, value[index]))
 }
+
+data Exit { jump: Jump, outcome: Outcome }
+
+// Collects the routes that leave a piece of code by some kinds of jump.
+data Catcher { jumps: List<Jump>, mark: Mark, exits: List<Exit> = [] }
+
+// The outcomes that this returns are since the mark at which it was called.
+fn Tracer.catch_jumps(edit self, jumps: [Jump], run: fn(edit Tracer)) -> List<Exit> {
+  @catchers.push(Catcher { jumps, mark: @memory.mark() })
+  run(edit self)
+  catcher = @catchers.pop() else panic("catchers are nested")
+  take catcher.exits
+}
+
+// Ends the current route, which goes on from wherever the jump is caught.
+fn Tracer.jump(edit self, jump: Jump, value: Value = []) {
+  if @catchers.find_last_where(catcher => catcher.jumps.has(jump)) is some(at) {
+    for outcome in @outcome(@catchers[at].mark, value) {
+      @catchers[at].exits.push(Exit { jump, outcome })
+    }
+  }
+
+  @is_live = false
+}

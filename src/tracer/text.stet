@@ -10,6 +10,7 @@ fn Tracer.to_text(edit self, value: Value, site: Site) -> Id {
       :number(_) | :truth(_) => @strings.add(:number(site))
       :nothing => @strings.literal("None", site)
       :outside(outside) => @outside_text(outside)
+      :function(_) => @to_text(@derived([[thing]], site), site)
     })
   }
 

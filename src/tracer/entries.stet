@@ -1,0 +1,52 @@
+// Checks the functions that nothing in the scripts calls, as if unseen code called them with any
+// data.
+part of tracer
+
+fn Tracer.run_entries(edit self) {
+  loop {
+    entries = @find_entries()
+    if entries.is_empty() { return }
+
+    // They may be called in any order, so a second round shows each what the others have stored.
+    if @run_round(entries) { _ = @run_round(entries) }
+  }
+}
+
+// A helper is only judged by what its callers pass, so each function is first tried on a copy of
+// the tracer, to see which others it calls. Callers tend to come last, so they're tried first.
+fn Tracer.find_entries(self) -> List<FunctionId> {
+  waiting = @defined.keys().filter(id => not @called.has(id))
+  if waiting.size <= 1 { return waiting }
+
+  var trial = copy self, helpers = Set<FunctionId>(), entries = List<FunctionId>()
+  for id in reverse waiting {
+    if helpers.has(id) { continue }
+    mark = trial.memory.mark()
+    trial.called = Set()
+    trial.run_entry(id)
+    trial.memory.rewind(mark)
+    helpers.add_all(trial.called.filter(other => other != id))
+    entries.push(id)
+  }
+
+  entries.filter(id => not helpers.has(id)).reversed()
+}
+
+// Returns whether any of the functions changed something that the others can see.
+fn Tracer.run_round(edit self, entries: [FunctionId]) -> Bool {
+  mark = @memory.mark()
+  shared_objects = @objects.size
+  _ = @fork(entries.size + 1, (edit tracer, index) => {
+    if entries.get(index) is some(id) { tracer.run_entry(id) }
+    []
+  })
+
+  @memory.changes_since(mark).any((cell, _) => cell.object < shared_objects)
+}
+
+fn Tracer.run_entry(edit self, id: FunctionId) {
+  closure = copy @defined[id]
+  site = Site { script: id.script, expression: @function(id).id }
+  value = @call_function(closure, Arguments { unseen: :plain }, site)
+  @send_out(Passed { value, site })
+}

@@ -1,0 +1,131 @@
+// Following a call into the scripts' own functions.
+part of tracer
+
+fn Tracer.function(self, id: FunctionId) -> read Frozen<Function> {
+  @functions[id.script][id.index]
+}
+
+fn Tracer.define_function(edit self, index: Int) -> Value {
+  id = FunctionId { script: @frame().script, index }
+  function = copy @function(id)
+  var defaults = List<Passed?>()
+  for parameter in function.parameters {
+    defaults.push(if parameter.default is some(default) { @pass(default) } else { none })
+  }
+
+  closure = Closure { id, scope: @frame().scope, defaults }
+  @captured_scopes.add(closure.scope)
+  if not @defined.has(id) { @defined[id] = closure }
+  [:function(closure)]
+}
+
+fn Tracer.call(edit self, callee: Value, arguments: Arguments, site: Site) -> Value {
+  @for_each_thing(callee, (edit tracer, thing) => match thing {
+    :function(closure) => tracer.call_function(closure, arguments, site)
+    :nothing => []
+    else =>
+      tracer.call_library(thing, arguments, site) else tracer.call_unseen([thing], arguments, site)
+  })
+}
+
+fn Tracer.call_function(edit self, closure: Closure, arguments: Arguments, site: Site) -> Value {
+  if @repeats_itself(closure, arguments) {
+    @is_live = false
+    return []
+  }
+
+  @called.add(closure.id)
+  function = copy @function(closure.id)
+  scope = @allocate(:scope(closure.scope))
+  @frames.push(Frame { script: closure.id.script, scope, call: Call { closure, arguments } })
+  result = @run_scope(scope, (edit tracer) => {
+    tracer.bind_parameters(closure, function.parameters, arguments)
+    tracer.run_block(function.body)
+  })
+
+  _ = @frames.pop()
+  if @is_live { return result }
+
+  // The function never returns, as a stub that only raises doesn't. Its caller is still checked.
+  @is_live = true
+  @new_outside(site)
+}
+
+// Runs a function's body, and merges the routes by which it returns.
+fn Tracer.run_scope(edit self, scope: ObjectId, run: fn(edit Tracer)) -> Value {
+  mark = @memory.mark()
+  exits = @catch_jumps([:returning], run)
+  var outcomes = exits.map(exit => exit.outcome) + @outcome(mark, [:nothing])
+  if not @captured_scopes.has(scope) {
+    for edit outcome in outcomes { outcome.changes.retain((cell, _) => cell.object != scope) }
+  }
+
+  @merge(mark, outcomes)
+}
+
+fn Tracer.bind_parameters(
+  edit self,
+  closure: Closure,
+  parameters: [Parameter],
+  arguments: Arguments,
+) {
+  for index, parameter in parameters {
+    site = Site { script: closure.id.script, expression: parameter.id }
+    given = match parameter.kind {
+      :ordinary => arguments.get(index, parameter.name)
+      :keyword_only => arguments.keyword(parameter.name)
+      :extra_positions | :extra_keywords => none
+    }
+
+    value = if given is some(passed) {
+      passed.value
+    } else {
+      @missing_argument(parameter, closure.defaults[index], arguments, site)
+    }
+
+    @memory.set(@frame().scope, parameter.name, value)
+  }
+}
+
+fn Tracer.missing_argument(
+  edit self,
+  parameter: Parameter,
+  default: Passed?,
+  arguments: Arguments,
+  site: Site,
+) -> Value {
+  if default is some(passed) {
+    // An unseen caller may pass any data, but is taken to leave a default such as html.escape
+    // alone.
+    is_code = passed.value.all(thing => thing is :function(_) or @library_name(thing) is not none)
+    if arguments.unseen is none or is_code { return passed.value }
+  }
+
+  if parameter.annotation is :number { return [:number(none)] }
+  @new_outside(site, arguments.unseen else :plain)
+}
+
+// A recursion is followed for two levels, and then for as long as its arguments bring something
+// new.
+fn Tracer.repeats_itself(edit self, closure: Closure, arguments: Arguments) -> Bool {
+  active = @frames.filter(frame => {
+    frame.call is some(call)
+      and call.closure.id == closure.id
+      and call.closure.scope == closure.scope
+  })
+
+  if active.size < 2 { return false }
+  var seen = Set<Fact>()
+  for frame in active {
+    if frame.call is some(call) { _ = @note_arguments(edit seen, call.arguments) }
+  }
+
+  not @note_arguments(edit seen, arguments)
+}
+
+fn Tracer.note_arguments(edit self, edit seen: Set<Fact>, arguments: Arguments) -> Bool {
+  before = seen.size
+  for index, passed in arguments.positional { @note(edit seen, "{index}", passed.value) }
+  for (name, passed) in arguments.keywords { @note(edit seen, name, passed.value) }
+  seen.size > before
+}
