@@ -10,7 +10,11 @@ pub type Changes = Map<Cell, Value>
 // A point that the memory can be taken back to.
 pub type Mark = Int
 
-pub type Memory { cells: Map<Cell, Value> = Map(), overwritten: List<(Cell, Value)> = [] }
+pub type Memory {
+  cells: Map<Cell, Value> = Map(),
+  overwritten: List<(Cell, Value)> = [],
+  known_keys: Map<ObjectId, List<Text>> = Map(),
+}
 
 pub fn Memory.new() -> Memory { Memory {} }
 
@@ -20,9 +24,31 @@ pub fn Memory.get(self, object: ObjectId, key: Str) -> Value {
 }
 
 pub fn Memory.set(edit self, object: ObjectId, key: Str, take value: Value) {
-  cell = Cell { object, key }
-  before = replace(edit @cells.get_or_insert(cell, []), value)
+  cell = @open(object, key)
+  before = replace(edit @cells[cell], value)
   @overwritten.push((cell, before))
+}
+
+// Gives an unset cell the value that it has had all along, on every route.
+pub fn Memory.seed(edit self, object: ObjectId, key: Str, take value: Value) {
+  cell = @open(object, key)
+  @cells[cell] = value
+}
+
+fn Memory.open(edit self, object: ObjectId, key: Str) -> Cell {
+  cell = Cell { object, key }
+  if not @cells.has(cell) {
+    @cells[cell] = []
+    @known_keys.get_or_insert(object, []).push(key)
+  }
+
+  cell
+}
+
+// Returns the keys of an object's cells that are set, in the order that they first were.
+pub fn Memory.keys(self, object: ObjectId) -> List<Text> {
+  keys = @known_keys.get(object) else return []
+  keys.filter(key => not @cells[Cell { object, key }].is_empty())
 }
 
 pub fn Memory.mark(self) -> Mark { @overwritten.size }

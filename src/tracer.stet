@@ -1,7 +1,12 @@
 // Follows the scripts' statements without running them, and collects each string that they can
 // build.
-part tracer/conditions, tracer/entries, tracer/expressions, tracer/facts, tracer/functions
-part tracer/library, tracer/outside, tracer/routes, tracer/statements, tracer/text
+part tracer/access
+part tracer/conditions
+part tracer/entries
+part tracer/expressions
+part tracer/facts
+part tracer/functions
+part tracer/library, tracer/lists, tracer/outside, tracer/routes, tracer/statements, tracer/text
 
 import ./digests { Digest, Digests }
 import ./escaping { Encoding, Step, html_escape, specials_except }
@@ -9,10 +14,11 @@ import ./memory { Cell, Changes, Mark, Memory }
 import ./python {
   Argument, Expression, Field, Function, Jump, Operator, Parameter, Script, Statement,
 }
+import ./sequences { Absence, Branch, SequenceId, Sequences }
 import ./strings { Id, Site, Strings }
 import ./values { Arguments, Closure, FunctionId, ObjectId, Origin, Outside, Passed, Thing, Value }
 
-type Object = scope(parent: ObjectId?) | outside(library_name: Text?)
+type Object = scope(parent: ObjectId?) | outside(Unseen) | list(made_at: Site, is_tuple: Bool)
 
 data Call { closure: Closure, arguments: Arguments }
 
@@ -22,12 +28,14 @@ type Tracer {
   functions: List<List<Frozen<Function>>>,
   strings: Strings = Strings.new(),
   digests: Digests = Digests.new(),
+  sequences: Sequences = Sequences.new(),
   memory: Memory = Memory.new(),
   objects: List<Object> = [],
   libraries: Map<Text, ObjectId> = Map(),
   captured_scopes: Set<ObjectId> = Set(),  // those that a nested function can still read
   defined: Map<FunctionId, Closure> = Map(),
   called: Set<FunctionId> = Set(),
+  appended: List<Value> = [],  // everything that has been added to a list
   frames: List<Frame> = [],
   catchers: List<Catcher> = [],
   is_live: Bool = true,  // false once the current route has left by a jump

@@ -13,13 +13,16 @@ pub type Thing =
   | nothing
   | outside(Outside)
   | function(Closure)
+  | list(ObjectId)
+  | method(Thing, Text)  // a built-in method that's kept to be called later
+  | items(Int)           // a list's sequence, which is only ever in that list's cell
 
 pub data FunctionId { script: Int, index: Int }
 
 pub data Closure { id: FunctionId, scope: ObjectId, defaults: List<Passed?> }
 
 // Data or code that the scripts don't show, such as a parameter, a JSON field or a library.
-pub data Outside { object: ObjectId, site: Site, origin: Origin = :plain }
+pub data Outside { object: ObjectId, site: Site }
 
 pub type Origin =
   | plain
@@ -46,4 +49,12 @@ pub fn Arguments.all(self) -> List<Passed> { @positional + @keywords.map(((_, pa
 
 pub fn Thing.text_id(self) -> Id? {
   if self is :text(id) { id } else { none }
+}
+
+pub fn Thing.object(self) -> ObjectId? {
+  match self {
+    :list(object) => object
+    :outside(outside) => outside.object
+    else => none
+  }
 }

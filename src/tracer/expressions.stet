@@ -1,10 +1,8 @@
 part of tracer
 
-// Whatever can't be worked out counts as outside data, so that it's never passed by default.
 fn Tracer.evaluate(edit self, expression: Expression) -> Value {
   site = @site(expression)
-  value = @evaluate_shape(expression, site)
-  if value.is_empty() { @new_outside(site) } else { value }
+  @or_outside(@evaluate_shape(expression, site), site)
 }
 
 fn Tracer.pass(edit self, expression: Expression) -> Passed {
@@ -19,6 +17,15 @@ fn Tracer.evaluate_shape(edit self, expression: Expression, site: Site) -> Value
     :nothing => [:nothing]
     :variable(name) => @variable(name, site)
     :attribute(owner, name) => @attribute(@evaluate(owner), name, site)
+    :subscript(owner, key) => @subscript(@evaluate(owner), @evaluate(key), site)
+    :sliced(owner, bounds) => {
+      value = @evaluate(owner)
+      for bound in bounds { _ = @evaluate(bound) }
+      @slice(value, site)
+    }
+    :part_of(whole) => @subscript(@evaluate(whole), @new_outside(site), site)
+    :list_of(items) => @new_list(@evaluate_items(items), site)
+    :tuple_of(items) => @new_list(@evaluate_items(items), site, is_tuple: true)
     :call(callee, arguments) => @evaluate_call(callee, arguments, site)
     :formatted(fields) => @f_string(fields)
     :operation(operator, operands) => {
@@ -45,9 +52,9 @@ fn Tracer.evaluate_shape(edit self, expression: Expression, site: Site) -> Value
       truth_value(none)
     }
     :bound(target, source) => {
-      value = @evaluate(source)
-      @assign(target, value)
-      value
+      passed = @pass(source)
+      @assign(target, passed)
+      passed.value
     }
     :function(index) => @define_function(index)
     :decorated(decorator, target) => @decorate(@evaluate(decorator), @pass(target), site)
@@ -65,20 +72,24 @@ fn Tracer.variable(edit self, name: Str, site: Site) -> Value {
   @library("builtins.{name}", site)
 }
 
-fn Tracer.attribute(edit self, owner: Value, name: Str, site: Site) -> Value {
-  @for_each_thing(owner, (edit tracer, thing) => match thing {
-    :outside(outside) => tracer.outside_field(outside, name, site)
-    :text(_) | :function(_) => tracer.derived([[thing]], site)
-    :number(_) | :truth(_) | :nothing => []
-  })
+fn is_numeric(value: Value) -> Bool { value.all(thing => thing is :number(_) | :truth(_)) }
+
+fn is_list(value: Value) -> Bool {
+  value.any(thing => thing is :list(_)) and not value.any(thing => thing.text_id() is not none)
 }
 
-fn is_numeric(value: Value) -> Bool { value.all(thing => thing is :number(_) | :truth(_)) }
+fn Tracer.is_tuple(self, value: Value) -> Bool {
+  value.all(thing => thing is :list(list) and @objects[list] is :list(_, true))
+}
 
 fn Tracer.operate(edit self, operator: Operator, left: Passed, right: Passed) -> Value {
   has_number = is_numeric(left.value) or is_numeric(right.value)
   match operator {
     :add | :arithmetic if has_number => [:number(none)]
+    :add | :merge if is_list(left.value) or is_list(right.value) => {
+      first = @sequence_of(left)
+      @new_list(@sequences.append(first, @sequence_of(right)), left.site, @is_tuple(left.value))
+    }
     :add => @concatenate(left, right)
     _ if is_numeric(left.value) and is_numeric(right.value) => [:number(none)]
     else => @derived([copy left.value, copy right.value], left.site)
@@ -99,6 +110,11 @@ fn Tracer.evaluate_arguments(edit self, given: [Argument]) -> Arguments {
 }
 
 fn Tracer.evaluate_call(edit self, callee: Expression, given: [Argument], site: Site) -> Value {
+  if callee.shape is :attribute(owner, name) {
+    passed = @pass(owner)
+    return @call_method(passed, name, @evaluate_arguments(given), site)
+  }
+
   function = @evaluate(callee)
   arguments = @evaluate_arguments(given)
   @call(function, arguments, site)

@@ -5,18 +5,30 @@ part of tracer
 // Says that a variable can hold a certain kind of thing.
 data Fact { name: Text, gist: Gist }
 
-type Gist = text(Digest) | outside(Origin) | function(FunctionId) | plain(Thing)
+type Gist = text(Digest) | outside(Origin) | function(FunctionId) | made_at(Site) | plain(Thing)
 
-fn Tracer.note(edit self, edit seen: Set<Fact>, name: Str, value: Value) {
+// Objects with ids below `old_objects` are told apart. Newer ones are known by where they're made.
+data Facts { old_objects: Int, seen: Set<Fact> = Set() }
+
+fn Tracer.note(edit self, edit facts: Facts, name: Str, value: Value) {
   for thing in value {
     gists: List<Gist> = match thing {
       :text(id) => @digests.of(@strings, id).map(digest => Gist.text(digest))
-      :outside(outside) => [:outside(outside.origin)]
+      :outside(outside) => [:outside(@unseen(outside.object).origin)]
       :function(closure) => [:function(closure.id)]
+      :list(object) => [if object < facts.old_objects { :plain(thing) } else { @gist_of(object) }]
       :number(_) => [:plain(:number(none))]
       :truth(_) | :nothing => [:plain(thing)]
+      :method(_, _) | :items(_) => []
     }
 
-    for gist in gists { seen.add(Fact { name, gist }) }
+    for gist in gists { facts.seen.add(Fact { name, gist }) }
+  }
+}
+
+fn Tracer.gist_of(self, object: ObjectId) -> Gist {
+  match @objects[object] {
+    :list(site, _) => :made_at(site)
+    :scope(_) | :outside(_) => panic("only the scripts' own data is known by where it's made")
   }
 }

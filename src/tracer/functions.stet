@@ -23,8 +23,12 @@ fn Tracer.call(edit self, callee: Value, arguments: Arguments, site: Site) -> Va
   @for_each_thing(callee, (edit tracer, thing) => match thing {
     :function(closure) => tracer.call_function(closure, arguments, site)
     :nothing => []
-    else =>
-      tracer.call_library(thing, arguments, site) else tracer.call_unseen([thing], arguments, site)
+    :method(owner, name) =>
+      tracer.call_method(Passed { value: [owner], site }, name, arguments, site)
+    else => {
+      name = tracer.library_name(thing) else return tracer.call_unseen([thing], arguments, site)
+      tracer.call_library(name, arguments, site) else tracer.call_unseen([thing], arguments, site)
+    }
   })
 }
 
@@ -115,17 +119,18 @@ fn Tracer.repeats_itself(edit self, closure: Closure, arguments: Arguments) -> B
   })
 
   if active.size < 2 { return false }
-  var seen = Set<Fact>()
+  var facts = Facts { old_objects: active[0].scope }
   for frame in active {
-    if frame.call is some(call) { _ = @note_arguments(edit seen, call.arguments) }
+    if frame.call is some(call) { _ = @note_arguments(edit facts, call.arguments) }
   }
 
-  not @note_arguments(edit seen, arguments)
+  not @note_arguments(edit facts, arguments)
 }
 
-fn Tracer.note_arguments(edit self, edit seen: Set<Fact>, arguments: Arguments) -> Bool {
-  before = seen.size
-  for index, passed in arguments.positional { @note(edit seen, "{index}", passed.value) }
-  for (name, passed) in arguments.keywords { @note(edit seen, name, passed.value) }
-  seen.size > before
+// Returns whether they bring a new fact.
+fn Tracer.note_arguments(edit self, edit facts: Facts, arguments: Arguments) -> Bool {
+  before = facts.seen.size
+  for index, passed in arguments.positional { @note(edit facts, "{index}", passed.value) }
+  for (name, passed) in arguments.keywords { @note(edit facts, name, passed.value) }
+  facts.seen.size > before
 }

@@ -1,30 +1,82 @@
 // Data and code that the scripts don't show.
 part of tracer
 
+data Unseen { origin: Origin = :plain, library_name: Text? = none, parent: ObjectId? = none }
+
+fn Tracer.unseen(self, object: ObjectId) -> read Unseen {
+  :outside(unseen) = @objects[object] else panic("an Outside's object is made in this file")
+  unseen
+}
+
 fn Tracer.new_outside(edit self, site: Site, origin: Origin = :plain) -> Value {
-  [:outside(Outside { object: @allocate(:outside(none)), site, origin })]
+  [:outside(Outside { object: @allocate(:outside(Unseen { origin })), site })]
+}
+
+// Whatever can't be worked out counts as outside data, so that it's never passed by default.
+fn Tracer.or_outside(edit self, take value: Value, site: Site) -> Value {
+  if value.is_empty() { @new_outside(site) } else { value }
 }
 
 // Returns what a dotted name such as html.escape stands for, when it isn't in the scripts.
 fn Tracer.library(edit self, name: Str, site: Site) -> Value {
-  if not @libraries.has(name) { @libraries[name] = @allocate(:outside(name)) }
+  if not @libraries.has(name) {
+    @libraries[name] = @allocate(:outside(Unseen { library_name: name }))
+  }
+
   [:outside(Outside { object: @libraries[name], site })]
 }
 
 fn Tracer.library_name(self, thing: Thing) -> Text? {
   :outside(outside) = thing else return none
-  :outside(name) = @objects[outside.object] else return none
-  name
+  @unseen(outside.object).library_name
 }
 
-fn Tracer.outside_field(edit self, owner: Outside, key: Str, site: Site) -> Value {
-  if @library_name(:outside(owner)) is some(name) { return @library("{name}.{key}", site) }
-  @new_outside(site, owner.origin)
+fn Tracer.new_part(edit self, parent: ObjectId, site: Site) -> Outside {
+  Outside { object: @allocate(:outside(Unseen { origin: @unseen(parent).origin, parent })), site }
+}
+
+fn Tracer.is_part_of(self, object: ObjectId, whole: ObjectId) -> Bool {
+  object == whole
+    or (@objects[object] is :outside(Unseen { parent: some(parent), .. })
+      and @is_part_of(parent, whole))
+}
+
+fn Tracer.outside_field(edit self, owner: ObjectId, key: Str, site: Site) -> Value {
+  if @unseen(owner).library_name is some(name) { return @library("{name}.{key}", site) }
+  [:outside(@new_part(owner, site))]
+}
+
+// Every loop over the same outside data meets the same elements, and sees what others did to them.
+fn Tracer.outside_items(edit self, owner: ObjectId, site: Site) -> SequenceId {
+  if @memory.get(owner, items_key).is_empty() {
+    first = @new_part(owner, site)
+    second = @new_part(owner, site)
+    sequence = @sequences.open_ended(
+      Passed { value: [:outside(first)], site },
+      Passed { value: [:outside(second)], site },
+      [first.object, second.object],
+    )
+
+    @memory.seed(owner, items_key, [:items(sequence)])
+  }
+
+  @items(owner)
+}
+
+fn Tracer.outside_method(
+  edit self,
+  owner: Outside,
+  name: Str,
+  arguments: Arguments,
+  site: Site,
+) -> Value? {
+  library_name = try @unseen(owner.object).library_name
+  @call_library("{library_name}.{name}", arguments, site)
 }
 
 fn Tracer.is_processed(self, value: Value) -> Bool {
-  value.any(thing => {
-    if thing is :outside(outside) { return outside.origin is :opaque }
+  @contents(value).any(thing => {
+    if thing is :outside(outside) { return @unseen(outside.object).origin is :opaque }
     traits = @strings.traits(thing.text_id() else return false)
     traits.is_processed or (traits.is_markup and traits.has_value)
   })
@@ -45,8 +97,22 @@ fn Tracer.is_markup(self, value: Value) -> Bool {
 }
 
 // What's markup on one route is taken to be used as markup on all of them.
-fn Tracer.send_out(edit self, passed: Passed) {
+fn Tracer.send_text(edit self, passed: Passed) {
   if @is_markup(passed.value) { @strings.output(@to_blank(passed)) }
+}
+
+// Hands a value to unseen code. A list is taken for the pieces of one page, but a tuple isn't.
+fn Tracer.send_out(edit self, passed: Passed) {
+  @send_text(passed)
+  for thing in @contents(passed.value) {
+    :list(list) = thing else continue
+    items = @sequences.items(@items(list))
+    if @objects[list] is :list(_, true) {
+      for item in items { @send_text(item) }
+    } else if items.any(item => @is_markup(item.value)) {
+      @strings.output(@join(@strings.literal("", passed.site), @items(list), passed.site))
+    }
+  }
 }
 
 // `subject` is the function, or the object whose method it is.
@@ -61,12 +127,9 @@ fn Tracer.call_unseen(edit self, subject: Value, arguments: Arguments, site: Sit
   origin = @origin_after(inputs)
   for thing in arguments.all().flat_map(passed => passed.value) {
     :function(closure) = thing else continue
-    value = @branch(none, (edit tracer, is_called) => {
-      if is_called {
-        tracer.call_function(closure, Arguments { unseen: origin }, site)
-      } else {
-        []
-      }
+    var value = Value()
+    @maybe((edit tracer) => {
+      value = tracer.call_function(closure, Arguments { unseen: origin }, site)
     })
 
     @send_out(Passed { value, site })

@@ -2,11 +2,12 @@
 part of tracer
 
 // Where one route has got to since a mark.
-data Outcome { changes: Changes, value: Value = [] }
+data Outcome { changes: Changes, value: Value, object_count: Int, absent: List<Absence> = [] }
 
 // Returns the current route's outcome, or none if it has already left by a jump.
 fn Tracer.outcome(self, mark: Mark, value: Value = []) -> List<Outcome> {
-  if @is_live { [Outcome { changes: @memory.changes_since(mark), value }] } else { [] }
+  if not @is_live { return [] }
+  [Outcome { changes: @memory.changes_since(mark), value, object_count: @objects.size }]
 }
 
 // Carries on from all of these outcomes at once, and returns what their values may be.
@@ -14,21 +15,55 @@ fn Tracer.merge(edit self, mark: Mark, take outcomes: List<Outcome>) -> Value {
   @memory.rewind(mark)
   @is_live = not outcomes.is_empty()
 
-  var written = Map<Cell, List<Value>>()
-  for outcome in outcomes {
-    for cell, value in outcome.changes { written.get_or_insert(cell, []).push(value) }
+  var writers = Map<Cell, List<Int>>()
+  for at, outcome in outcomes {
+    for cell, _ in outcome.changes { writers.get_or_insert(cell, []).push(at) }
   }
 
-  for cell, values in written {
-    unchanged = if values.size < outcomes.size { @memory.get(cell.object, cell.key) } else { [] }
-    @memory.set(cell.object, cell.key, @union([unchanged] + values))
+  for cell, indexes in writers {
+    before = @memory.get(cell.object, cell.key)
+    var values = indexes.map(at => (at, outcomes[at].changes[cell]))
+    if not before.is_empty() {
+      for at, outcome in outcomes {
+        if outcome.changes.has(cell) or @is_absent(cell.object, outcome.absent) { continue }
+        values.push((at, before))
+      }
+    }
+
+    @memory.set(cell.object, cell.key, @merge_cell(values, outcomes))
   }
 
   @union(outcomes.map(outcome => outcome.value))
 }
 
-// Follows `count` routes from here, and merges them.
-fn Tracer.fork(edit self, count: Int, follow: fn(edit Tracer, Int) -> Value) -> Value {
+// Each value comes with the index of the outcome that has it.
+fn Tracer.merge_cell(edit self, values: [(Int, Value)], outcomes: [Outcome]) -> Value {
+  options = values.filter_map(((at, value)) => {
+    [:items(sequence)] = value else return none
+    later = Absence.made_between(outcomes[at].object_count, @objects.size)
+    (sequence, outcomes[at].absent + [later])
+  })
+
+  if options.is_empty() { return @union(values.map(((_, value)) => value)) }
+  [:items(@sequences.either(options))]
+}
+
+fn Tracer.is_absent(self, object: ObjectId, absent: [Absence]) -> Bool {
+  absent.any(absence => match absence {
+    // Outside data gets its object when it's first read, but it existed before that.
+    :made_between(from, to) => from <= object < to and @objects[object] is not :outside(_)
+    :element(element) => @is_part_of(object, element)
+  })
+}
+
+// Follows `count` routes from here, and merges them. `absences` has a list for each route, or is
+// empty.
+fn Tracer.fork(
+  edit self,
+  count: Int,
+  follow: fn(edit Tracer, Int) -> Value,
+  absences: [List<Absence>] = [],
+) -> Value {
   if count == 0 or not @is_live { return [] }
   if count == 1 { return follow(edit self, 0) }
 
@@ -38,10 +73,20 @@ fn Tracer.fork(edit self, count: Int, follow: fn(edit Tracer, Int) -> Value) -> 
     @memory.rewind(mark)
     @is_live = true
     value = follow(edit self, index)
-    outcomes.append(@outcome(mark, value))
+    for outcome in take @outcome(mark, value) {
+      outcomes.push(Outcome { ..outcome, absent: absences.get(index) else [] })
+    }
   }
 
   @merge(mark, outcomes)
+}
+
+// Follows one route that does this, and one that doesn't.
+fn Tracer.maybe(edit self, run: fn(edit Tracer)) {
+  _ = @fork(2, (edit tracer, index) => {
+    if index == 1 { run(edit tracer) }
+    []
+  })
 }
 
 // Follows the way that a condition goes, or both ways if that isn't known.

@@ -11,14 +11,10 @@ fn Tracer.run(edit self, statement: Statement) {
   match statement {
     :evaluate(expression) => _ = @evaluate(expression)
     :assign(targets, source) => {
-      value = @evaluate(source)
-      for target in targets { @assign(target, value) }
+      passed = @pass(source)
+      for target in targets { @assign(target, passed) }
     }
-    :update(target, operator, source) => {
-      left = @pass(target)
-      right = @pass(source)
-      @assign(target, @operate(operator, left, right))
-    }
+    :update(target, operator, source) => @update(target, operator, source)
     :branch(condition, then, otherwise) => _ = @branch(@test(condition), (edit tracer, is_true) => {
       if is_true { tracer.run_block(then) } else { tracer.run_block(otherwise) }
       []
@@ -29,9 +25,26 @@ fn Tracer.run(edit self, statement: Statement) {
   }
 }
 
-fn Tracer.assign(edit self, target: Expression, value: Value) {
+// `+=` changes a list in place, which other names for it see too.
+fn Tracer.update(edit self, target: Expression, operator: Operator, source: Expression) {
+  left = @pass(target)
+  right = @pass(source)
+  if operator is :add | :merge and is_list(left.value) and not @is_tuple(left.value) {
+    _ = @call_method(left, "extend", Arguments { positional: [right] }, left.site)
+  } else {
+    @assign(target, Passed { value: @operate(operator, left, right), site: left.site })
+  }
+}
+
+fn Tracer.assign(edit self, target: Expression, source: Passed) {
   match target.shape {
-    :variable(name) => @memory.set(@scope_to_assign(name), name, value)
+    :variable(name) => @memory.set(@scope_to_assign(name), name, source.value)
+    :subscript(owner, key) => @set_subscript(@evaluate(owner), @evaluate(key), source)
+    :sliced(owner, _) => {
+      item = Passed { value: @any_item(@sequence_of(source)), site: source.site }
+      @set_subscript(@evaluate(owner), [:number(none)], item)
+    }
+    :list_of(targets) | :tuple_of(targets) => @unpack(targets, source)
     else => {}
   }
 }

@@ -10,7 +10,7 @@ fn Tracer.to_text(edit self, value: Value, site: Site) -> Id {
       :number(_) | :truth(_) => @strings.add(:number(site))
       :nothing => @strings.literal("None", site)
       :outside(outside) => @outside_text(outside)
-      :function(_) => @to_text(@derived([[thing]], site), site)
+      else => @to_text(@derived([[thing]], site), site)
     })
   }
 
@@ -19,7 +19,7 @@ fn Tracer.to_text(edit self, value: Value, site: Site) -> Id {
 
 fn Tracer.outside_text(edit self, outside: Outside) -> Id {
   value = @strings.add(:value(outside.site, :untrusted))
-  match outside.origin {
+  match @unseen(outside.object).origin {
     :plain => value
     :opaque => @strings.add(:step(:opaque, outside.site, value))
   }
@@ -41,4 +41,21 @@ fn Tracer.f_string(edit self, fields: [Field]) -> Value {
   var pieces = List<Id>()
   for field in fields { pieces.push(@to_blank(@pass(field.source))) }
   [:text(@strings.add(:concat(pieces)))]
+}
+
+fn Tracer.text_method(
+  edit self,
+  owner: Thing,
+  owner_site: Site,
+  name: Str,
+  arguments: Arguments,
+  site: Site,
+) -> Value? {
+  match (name, arguments.positional[..]) {
+    ("join", [items]) => {
+      separator = @to_blank(Passed { value: [owner], site: owner_site })
+      [:text(@join(separator, @sequence_of(items), site))]
+    }
+    else => none
+  }
 }

@@ -1,0 +1,126 @@
+// The contents of lists. A sequence never changes, and shares its start with the one that it
+// extends, so appending is cheap and two branches can be merged at the point where they parted.
+import ./values { ObjectId, Passed }
+
+pub type SequenceId = Int
+
+pub const empty: SequenceId = 0
+
+// Objects that don't exist on a route. When a loop escapes a field of each item in place, this is
+// why the route on which the list was empty doesn't leave an unescaped item behind.
+pub type Absence = made_between(ObjectId, ObjectId) | element(ObjectId)
+
+// The parts that `to` has beyond `from`.
+pub data Branch { from: SequenceId, to: SequenceId, absent: List<Absence> = [] }
+
+pub type Part = item(Passed) | either(List<Branch>)
+
+data Link { previous: SequenceId, last: Part, is_exact: Bool }
+
+pub type Sequences { links: List<Link> = [] }
+
+pub fn Sequences.new() -> Sequences { Sequences {} }
+
+fn Sequences.link(self, id: SequenceId) -> read Link { @links[id - 1] }
+
+// Returns whether the sequence has the same items on every route.
+pub fn Sequences.is_exact(self, id: SequenceId) -> Bool { id == empty or @link(id).is_exact }
+
+pub fn Sequences.push(edit self, id: SequenceId, take last: Part) -> SequenceId {
+  is_exact = @is_exact(id) and last is :item(_)
+  @links.push(Link { previous: id, last, is_exact })
+  @links.size
+}
+
+pub fn Sequences.append(edit self, id: SequenceId, other: SequenceId) -> SequenceId {
+  var joined = id
+  for each in take @parts(empty, other) { joined = @push(joined, each) }
+  joined
+}
+
+pub fn Sequences.of(edit self, items: [Passed]) -> SequenceId {
+  var id = empty
+  for item in items { id = @push(id, :item(item)) }
+  id
+}
+
+// Returns a sequence that stands for any number of items, by having none, the first or both.
+pub fn Sequences.open_ended(
+  edit self,
+  first: Passed,
+  second: Passed,
+  ids: [ObjectId] = [],
+) -> SequenceId {
+  absent = ids.map(id => Absence.element(id))
+  one = @of([first])
+  two = @push(one, :item(second))
+  rest = [
+    Branch { from: one, to: one, absent: absent.last_items(1) },
+    Branch { from: one, to: two },
+  ]
+  some_items = @push(one, :either(rest))
+  @push(empty, :either([
+    Branch { from: empty, to: empty, absent },
+    Branch { from: empty, to: some_items },
+  ]))
+}
+
+// Returns a sequence that may be any of these.
+pub fn Sequences.either(edit self, options: [(SequenceId, List<Absence>)]) -> SequenceId {
+  var different = Map<SequenceId, List<Absence>>()
+  for (id, absent) in options {
+    different[id] = if different.has(id) { [] } else { absent }
+  }
+
+  if different.keys() is [only] { return only }
+
+  var from = different.keys().first() else return empty
+  for id, _ in different { from = @common_start(from, id) }
+  @push(from, :either(different.map((to, absent) => Branch { from, to, absent })))
+}
+
+fn Sequences.common_start(self, first: SequenceId, second: SequenceId) -> SequenceId {
+  var older = min(first, second), newer = max(first, second)
+  while older != newer {
+    previous = @link(newer).previous
+    newer = max(previous, older)
+    older = min(previous, older)
+  }
+
+  older
+}
+
+pub fn Sequences.parts(self, from: SequenceId, to: SequenceId) -> List<Part> {
+  var parts = List<Part>(), at = to
+  while at != from {
+    parts.push(@link(at).last)
+    at = @link(at).previous
+  }
+
+  parts.reverse()
+  parts
+}
+
+// Returns the sequence without its last item, and that item, if it's the same on every route.
+pub fn Sequences.pop(self, id: SequenceId) -> (SequenceId, Passed)? {
+  if id == empty { return none }
+  :item(item) = @link(id).last else return none
+  (@link(id).previous, item)
+}
+
+// Returns every item that the sequence may have. They're in order if it's exact.
+pub fn Sequences.items(self, id: SequenceId) -> List<Passed> {
+  var items = List<Passed>(), visited = Set<SequenceId>(), waiting: List<SequenceId> = [id]
+  while waiting.pop() is some(at) {
+    if at == empty or visited.has(at) { continue }
+    visited.add(at)
+    waiting.push(@link(at).previous)
+    match @link(at).last {
+      :item(item) => items.push(item)
+      :either(branches) => waiting.extend(branches.map(branch => branch.to))
+    }
+  }
+
+  items.reverse()
+  items
+}

@@ -1,0 +1,76 @@
+// Reading and writing the parts of a value, and calling its methods.
+part of tracer
+
+fn Tracer.attribute(edit self, owner: Value, name: Str, site: Site) -> Value {
+  @for_each_thing(owner, (edit tracer, thing) => match thing {
+    :outside(outside) => tracer.outside_field(outside.object, name, site)
+    :list(_) => [:method(thing, name)]
+    :number(_) | :truth(_) | :nothing => []
+    else => tracer.derived([[thing]], site)
+  })
+}
+
+fn Tracer.subscript(edit self, owner: Value, key: Value, site: Site) -> Value {
+  @for_each_thing(owner, (edit tracer, thing) => match thing {
+    :list(list) => tracer.item_at(tracer.items(list), key)
+    :nothing => []
+    else => tracer.derived([[thing]], site)
+  })
+}
+
+fn Tracer.set_subscript(edit self, owner: Value, key: Value, source: Passed) {
+  _ = @for_each_thing(owner, (edit tracer, thing) => {
+    if thing is :list(list) { tracer.set_item(list, key, source) }
+    []
+  })
+}
+
+fn Tracer.slice(edit self, owner: Value, site: Site) -> Value {
+  @for_each_thing(owner, (edit tracer, thing) => match thing {
+    :list(list) => tracer.some_of(tracer.items(list), site)
+    :text(_) if not tracer.is_markup([thing]) => [:text(tracer.apply_step(:cut, [thing], site))]
+    :nothing => []
+    else => tracer.derived([[thing]], site)
+  })
+}
+
+fn Tracer.call_method(
+  edit self,
+  owner: Passed,
+  name: Str,
+  arguments: Arguments,
+  site: Site,
+) -> Value {
+  @for_each_thing(owner.value, (edit tracer, thing) => {
+    known = match thing {
+      :nothing => return []
+      :list(list) => tracer.list_method(list, name, arguments, site)
+      :text(_) => tracer.text_method(thing, owner.site, name, arguments, site)
+      :outside(outside) => tracer.outside_method(outside, name, arguments, site)
+      else => none
+    }
+
+    known else tracer.call_unseen([thing], arguments, site)
+  })
+}
+
+// Returns what the value may be, and everything that can be reached from there.
+fn Tracer.contents(self, value: Value) -> List<Thing> {
+  var found = List<Thing>(), visited = Set<ObjectId>(), waiting = copy value
+  while waiting.pop() is some(thing) {
+    if thing is :items(sequence) {
+      for item in @sequences.items(sequence) { waiting.extend(item.value) }
+      continue
+    }
+
+    if thing.object() is some(object) {
+      if visited.has(object) { continue }
+      visited.add(object)
+      for key in @memory.keys(object) { waiting.extend(@memory.get(object, key)) }
+    }
+
+    found.push(thing)
+  }
+
+  found
+}

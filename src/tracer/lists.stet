@@ -1,0 +1,207 @@
+// Lists, tuples and sets.
+part of tracer
+
+// The cell of an object that holds its sequence.
+const items_key = "<items>"
+
+fn Tracer.new_list(edit self, sequence: SequenceId, site: Site, is_tuple: Bool = false) -> Value {
+  list = @allocate(:list(site, is_tuple))
+  @set_items(list, sequence)
+  [:list(list)]
+}
+
+fn Tracer.items(self, list: ObjectId) -> SequenceId {
+  if @memory.get(list, items_key) is [:items(sequence)] { sequence } else { sequences.empty }
+}
+
+fn Tracer.set_items(edit self, list: ObjectId, sequence: SequenceId) {
+  @memory.set(list, items_key, [:items(sequence)])
+}
+
+fn Tracer.push_item(edit self, list: ObjectId, item: Passed) {
+  @appended.push(item.value)
+  @set_items(list, @sequences.push(@items(list), :item(item)))
+}
+
+fn Tracer.extend_items(edit self, list: ObjectId, items: Passed) {
+  more = @sequence_of(items)
+  @set_items(list, @sequences.append(@items(list), more))
+}
+
+// Returns what a loop over the value would be given.
+fn Tracer.sequence_of(edit self, passed: Passed) -> SequenceId {
+  var options = List<(SequenceId, List<Absence>)>()
+  for thing in passed.value {
+    sequence = match thing {
+      :list(list) => @items(list)
+      :outside(outside) => @outside_items(outside.object, passed.site)
+      :nothing => continue
+      else => @any_number_of(@derived([[thing]], passed.site), passed.site)
+    }
+
+    options.push((sequence, []))
+  }
+
+  @sequences.either(options)
+}
+
+fn Tracer.any_number_of(edit self, value: Value, site: Site) -> SequenceId {
+  item = Passed { value, site }
+  if value.is_empty() { sequences.empty } else { @sequences.open_ended(item, item) }
+}
+
+fn Tracer.any_item(edit self, sequence: SequenceId) -> Value {
+  @union(@sequences.items(sequence).map(item => item.value))
+}
+
+// Returns the items in an order that isn't known. That only matters if they're pieces of markup.
+fn Tracer.shuffled(edit self, sequence: SequenceId, site: Site) -> SequenceId {
+  if not @sequences.items(sequence).any(item => @is_markup(item.value)) { return sequence }
+  @any_number_of(@any_item(sequence), site)
+}
+
+fn Tracer.evaluate_items(edit self, given: [Argument]) -> SequenceId {
+  var sequence = sequences.empty
+  for item in given {
+    passed = @pass(item.source)
+    sequence = if item.passing is :spread {
+      @sequences.append(sequence, @sequence_of(passed))
+    } else {
+      @sequences.push(sequence, :item(passed))
+    }
+  }
+
+  sequence
+}
+
+// Returns the position that an index stands for, if that's the same on every route.
+fn Tracer.position_in(self, sequence: SequenceId, index: Value) -> Int? {
+  [:number(some(number))] = index else return none
+  if not @sequences.is_exact(sequence) { return none }
+  size = @sequences.items(sequence).size
+  if 0 <= number < size { number } else if -size <= number < 0 { number + size } else { none }
+}
+
+fn Tracer.item_at(edit self, sequence: SequenceId, index: Value) -> Value {
+  at = @position_in(sequence, index) else return @any_item(sequence)
+  @sequences.items(sequence)[at].value
+}
+
+fn Tracer.set_item(edit self, list: ObjectId, index: Value, item: Passed) {
+  at = @position_in(@items(list), index) else return @insert_anywhere(list, item)
+  var items = @sequences.items(@items(list))
+  items[at] = item
+  @set_items(list, @sequences.of(items))
+}
+
+fn Tracer.insert_anywhere(edit self, list: ObjectId, item: Passed) {
+  @push_item(list, item)
+  @set_items(list, @any_number_of(@any_item(@items(list)), item.site))
+}
+
+// Assigns to targets such as `first, *rest`.
+fn Tracer.unpack(edit self, targets: [Argument], source: Passed) {
+  star = targets.find_where(target => target.passing is :spread)
+  for at, target in targets {
+    site = @site(target.source)
+    value = if star == at {
+      @slice(source.value, site)
+    } else {
+      index = if star is some(before) and before < at { at - targets.size } else { at }
+      @subscript(source.value, [:number(index)], site)
+    }
+
+    @assign(target.source, Passed { value: @or_outside(value, site), site })
+  }
+}
+
+fn Tracer.list_method(
+  edit self,
+  list: ObjectId,
+  name: Str,
+  arguments: Arguments,
+  site: Site,
+) -> Value? {
+  sequence = @items(list)
+  match (name, arguments.positional[..]) {
+    ("append" | "add", [item]) => @push_item(list, item)
+    ("extend" | "update", [items]) => @extend_items(list, items)
+    ("insert", [Passed { value: [:number(0)], .. }, item]) | ("appendleft", [item]) =>
+      @set_items(list, @sequences.append(@sequences.of([item]), sequence))
+    ("insert", [_, item]) => @insert_anywhere(list, item)
+    ("sort" | "reverse", []) => @set_items(list, @shuffled(sequence, site))
+    ("clear", []) => @set_items(list, sequences.empty)
+    ("copy", []) => return @new_list(sequence, site)
+    ("index" | "count", _) => return [:number(none)]
+    ("pop", []) if @sequences.pop(sequence) is some((rest, last)) => {
+      @set_items(list, rest)
+      return last.value
+    }
+    // Which item goes isn't known, so each is still checked.
+    ("pop" | "popleft" | "remove" | "discard", _) => return @any_item(sequence)
+    else => return none
+  }
+
+  [:nothing]
+}
+
+// The text that `join` has made so far, which is none on routes that have had no item yet.
+data Joined { text: Id?, can_be_empty: Bool }
+
+fn Tracer.join(edit self, separator: Id, sequence: SequenceId, site: Site) -> Id {
+  start = Joined { text: none, can_be_empty: true }
+  joined = @join_parts(separator, Branch { from: sequences.empty, to: sequence }, start, site)
+  text = joined.text else return @strings.literal("", site)
+  if joined.can_be_empty { @strings.choice([text, @strings.literal("", site)]) } else { text }
+}
+
+fn Tracer.join_parts(
+  edit self,
+  separator: Id,
+  branch: Branch,
+  start: Joined,
+  site: Site,
+) -> Joined {
+  var joined = start
+  for run in @sequences.parts(branch.from, branch.to).chunks_by(each => each is :item(_)) {
+    var pieces = List<Id>()
+    for each in run {
+      match each {
+        :item(item) => {
+          pieces.push(
+            if pieces.is_empty() { @before_item(separator, joined, site) } else { separator }
+          )
+          pieces.push(@to_blank(item))
+        }
+        :either(branches) => {
+          var ends = List<Joined>()
+          for inner in branches { ends.push(@join_parts(separator, inner, joined, site)) }
+          texts = ends.filter_map(end => end.text)
+          text = if texts.is_empty() { none } else { some(@strings.choice(texts)) }
+          joined = Joined { text, can_be_empty: ends.any(end => end.can_be_empty) }
+        }
+      }
+    }
+
+    if not pieces.is_empty() {
+      joined = Joined { text: @strings.add(:concat(pieces)), can_be_empty: false }
+    }
+  }
+
+  joined
+}
+
+fn Tracer.before_item(edit self, separator: Id, joined: Joined, site: Site) -> Id {
+  text = joined.text else return @strings.literal("", site)
+  separated = @strings.add(:concat([text, separator]))
+  if joined.can_be_empty {
+    @strings.choice([separated, @strings.literal("", site)])
+  } else {
+    separated
+  }
+}
+
+// Returns a list that has any of the items, as a slice or a filter does.
+fn Tracer.some_of(edit self, sequence: SequenceId, site: Site) -> Value {
+  @new_list(@any_number_of(@any_item(sequence), site), site)
+}

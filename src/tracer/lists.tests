@@ -1,0 +1,43 @@
+import /src/checking { check }
+
+test "the pieces of a list are scanned in order" {
+  expect check(`p = ['<a href="/', quote(u), '">']; p.append(escape(t)); "".join(p)`)
+    == "quote(u): ok; escape(t): ok"
+  expect check(`p = [escape(u)]; p.insert(0, '<a href="/'); "".join(p)`)
+    == "escape(u): needs_encoding"
+  expect check(`'<a href="' + '">'.join([escape(u), t])`) == "escape(u): ok; t: not_escaped"
+}
+
+test "a list is changed through any of its names" {
+  expect check("def add(out): out.append(t)\np = ['<p>']; add(p); ''.join(p)") == "t: not_escaped"
+  expect check(`p = ['<p>']; q = p; q += [t]; "".join(p)`) == "t: not_escaped"
+  expect check(`p = ['<p>']; add = p.append; add(t); "".join(p)`) == "t: not_escaped"
+  expect check(`p = ['<p>']; q = p.copy(); q.append(t); "".join(p + [u])`) == "u: not_escaped"
+}
+
+test "what a branch appends stays together" {
+  link = "p = ['<p>']\nif c: p.extend(['<a href=\"', escape(u), '\">'])\n"
+  expect check("{link}p.append(escape(t)); ''.join(p)") == "escape(u): ok; escape(t): ok"
+  expect check("p = []\nif c: p.append('<a href=\"')\np.append(escape(t)); ''.join(p)")
+    == "escape(t): branches_differ"
+}
+
+test "items are told apart by position, when that's known" {
+  expect check(`a, *_, b = escape(x), 1, y; f"<p>{a}{b}"`) == "a: ok; b: not_escaped"
+  expect check(`p = [x, y]; p[0] = escape(x); f"<p>{p[-2]}{p[i]}"`)
+    == "p[-2]: ok; p[i]: not_escaped"
+}
+
+test "a returned list is one page, and a returned tuple isn't" {
+  expect check("def f(t): return ['<p>', t]") == "t: not_escaped"
+  expect check("def f(t): return t, '<p>' + escape(t)") == "escape(t): ok"
+}
+
+test "cutting escaped text can split an entity" {
+  expect check(`f"<p>{escape(t[:9])}{escape(t)[:9]}"`)
+    == "escape(t[:9]): ok; escape(t)[:9]: cut_entity"
+}
+
+test "unseen code that's given a list is given its items" {
+  expect check(`t = pick([[escape(x)]]); "<p>" + escape(t)`) == "escape(t): unseen_step"
+}
