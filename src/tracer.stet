@@ -6,7 +6,13 @@ part tracer/entries
 part tracer/expressions
 part tracer/facts
 part tracer/functions
-part tracer/library, tracer/lists, tracer/outside, tracer/routes, tracer/statements, tracer/text
+part tracer/library
+part tracer/lists
+part tracer/loops
+part tracer/outside
+part tracer/routes
+part tracer/statements
+part tracer/text
 
 import ./digests { Digest, Digests }
 import ./escaping { Encoding, Step, html_escape, specials_except }
@@ -22,7 +28,7 @@ type Object = scope(parent: ObjectId?) | outside(Unseen) | list(made_at: Site, i
 
 data Call { closure: Closure, arguments: Arguments }
 
-data Frame { script: Int, scope: ObjectId, call: Call? = none }
+data Frame { script: Int, scope: ObjectId, call: Call? = none, yields: ObjectId? = none }
 
 type Tracer {
   functions: List<List<Frozen<Function>>>,

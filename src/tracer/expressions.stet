@@ -26,6 +26,11 @@ fn Tracer.evaluate_shape(edit self, expression: Expression, site: Site) -> Value
     :part_of(whole) => @subscript(@evaluate(whole), @new_outside(site), site)
     :list_of(items) => @new_list(@evaluate_items(items), site)
     :tuple_of(items) => @new_list(@evaluate_items(items), site, is_tuple: true)
+    :comprehension(body) => @run_comprehension(body, site)
+    :yielded(item) => {
+      @run_yield(item)
+      []
+    }
     :call(callee, arguments) => @evaluate_call(callee, arguments, site)
     :formatted(fields) => @f_string(fields)
     :operation(operator, operands) => {

@@ -33,7 +33,7 @@ fn Tracer.call(edit self, callee: Value, arguments: Arguments, site: Site) -> Va
 }
 
 fn Tracer.call_function(edit self, closure: Closure, arguments: Arguments, site: Site) -> Value {
-  if @repeats_itself(closure, arguments) {
+  if not @is_live or @repeats_itself(closure, arguments) {
     @is_live = false
     return []
   }
@@ -41,14 +41,23 @@ fn Tracer.call_function(edit self, closure: Closure, arguments: Arguments, site:
   @called.add(closure.id)
   function = copy @function(closure.id)
   scope = @allocate(:scope(closure.scope))
-  @frames.push(Frame { script: closure.id.script, scope, call: Call { closure, arguments } })
+  yields = if function.is_generator { some(@allocate_list(sequences.empty, site)) } else { none }
+  @frames.push(Frame {
+    script: closure.id.script,
+    scope,
+    call: Call { closure, arguments },
+    yields,
+  })
+
   result = @run_scope(scope, (edit tracer) => {
     tracer.bind_parameters(closure, function.parameters, arguments)
     tracer.run_block(function.body)
   })
 
   _ = @frames.pop()
-  if @is_live { return result }
+  if @is_live {
+    return if yields is some(list) { [:list(list)] } else { result }
+  }
 
   // The function never returns, as a stub that only raises doesn't. Its caller is still checked.
   @is_live = true

@@ -4,10 +4,19 @@ part of tracer
 // The cell of an object that holds its sequence.
 const items_key = "<items>"
 
-fn Tracer.new_list(edit self, sequence: SequenceId, site: Site, is_tuple: Bool = false) -> Value {
+fn Tracer.allocate_list(
+  edit self,
+  sequence: SequenceId,
+  site: Site,
+  is_tuple: Bool = false,
+) -> ObjectId {
   list = @allocate(:list(site, is_tuple))
   @set_items(list, sequence)
-  [:list(list)]
+  list
+}
+
+fn Tracer.new_list(edit self, sequence: SequenceId, site: Site, is_tuple: Bool = false) -> Value {
+  [:list(@allocate_list(sequence, site, is_tuple))]
 }
 
 fn Tracer.items(self, list: ObjectId) -> SequenceId {
@@ -199,9 +208,4 @@ fn Tracer.before_item(edit self, separator: Id, joined: Joined, site: Site) -> I
   } else {
     separated
   }
-}
-
-// Returns a list that has any of the items, as a slice or a filter does.
-fn Tracer.some_of(edit self, sequence: SequenceId, site: Site) -> Value {
-  @new_list(@any_number_of(@any_item(sequence), site), site)
 }

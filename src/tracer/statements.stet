@@ -19,6 +19,8 @@ fn Tracer.run(edit self, statement: Statement) {
       if is_true { tracer.run_block(then) } else { tracer.run_block(otherwise) }
       []
     })
+    :for_loop(target, items, body, after) => @run_for(target, items, body, after)
+    :while_loop(condition, body, after) => @run_while(condition, body, after)
     :give(source) => @jump(:returning, @evaluate(source))
     :jump(jump) => @jump(jump)
     else => {}
