@@ -1,10 +1,12 @@
 // Follows the scripts' statements without running them, and collects each string that they can
 // build.
 part tracer/access
+part tracer/arguments
 part tracer/conditions
 part tracer/entries
 part tracer/expressions
 part tracer/facts
+part tracer/fields
 part tracer/functions
 part tracer/library
 part tracer/lists
@@ -24,7 +26,11 @@ import ./sequences { Absence, Branch, SequenceId, Sequences }
 import ./strings { Id, Site, Strings }
 import ./values { Arguments, Closure, FunctionId, ObjectId, Origin, Outside, Passed, Thing, Value }
 
-type Object = scope(parent: ObjectId?) | outside(Unseen) | list(made_at: Site, is_tuple: Bool)
+type Object =
+  | scope(parent: ObjectId?)
+  | outside(Unseen)
+  | list(made_at: Site, is_tuple: Bool)
+  | dict(made_at: Site)
 
 data Call { closure: Closure, arguments: Arguments }
 

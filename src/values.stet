@@ -14,6 +14,7 @@ pub type Thing =
   | outside(Outside)
   | function(Closure)
   | list(ObjectId)
+  | dict(ObjectId)
   | method(Thing, Text)  // a built-in method that's kept to be called later
   | items(Int)           // a list's sequence, which is only ever in that list's cell
 
@@ -33,7 +34,9 @@ pub data Passed { value: Value, site: Site }
 pub data Arguments {
   positional: List<Passed> = [],
   keywords: List<(Text, Passed)> = [],
-  unseen: Origin? = none,  // set if unseen code makes the call, and may pass anything else
+  rest: Passed? = none,         // a list of further positional ones, whose number isn't known
+  mappings: List<Passed> = [],  // those that follow **
+  unseen: Origin? = none,       // set if unseen code makes the call, and may pass anything else
 }
 
 pub fn Arguments.get(self, index: Int, name: Str = "") -> Passed? {
@@ -45,7 +48,11 @@ pub fn Arguments.keyword(self, name: Str) -> Passed? {
   @keywords.first_where(((keyword, _)) => keyword == name)?.1
 }
 
-pub fn Arguments.all(self) -> List<Passed> { @positional + @keywords.map(((_, passed)) => passed) }
+pub fn Arguments.all(self) -> List<Passed> {
+  var all = @positional + @keywords.map(((_, passed)) => passed) + @mappings
+  if @rest is some(rest) { all.push(rest) }
+  all
+}
 
 pub fn Thing.text_id(self) -> Id? {
   if self is :text(id) { id } else { none }
@@ -53,7 +60,7 @@ pub fn Thing.text_id(self) -> Id? {
 
 pub fn Thing.object(self) -> ObjectId? {
   match self {
-    :list(object) => object
+    :list(object) | :dict(object) => object
     :outside(outside) => outside.object
     else => none
   }

@@ -3,8 +3,8 @@ part of tracer
 
 fn Tracer.attribute(edit self, owner: Value, name: Str, site: Site) -> Value {
   @for_each_thing(owner, (edit tracer, thing) => match thing {
-    :outside(outside) => tracer.outside_field(outside.object, name, site)
-    :list(_) => [:method(thing, name)]
+    :outside(outside) => tracer.field(outside.object, name, site)
+    :list(_) | :dict(_) => [:method(thing, name)]
     :number(_) | :truth(_) | :nothing => []
     else => tracer.derived([[thing]], site)
   })
@@ -13,6 +13,9 @@ fn Tracer.attribute(edit self, owner: Value, name: Str, site: Site) -> Value {
 fn Tracer.subscript(edit self, owner: Value, key: Value, site: Site) -> Value {
   @for_each_thing(owner, (edit tracer, thing) => match thing {
     :list(list) => tracer.item_at(tracer.items(list), key)
+    :outside(outside) if tracer.has_items(outside.object) and is_numeric(key) =>
+      tracer.any_item(tracer.items(outside.object))
+    :outside(Outside { object, .. }) | :dict(object) => tracer.look_up(object, key, site)
     :nothing => []
     else => tracer.derived([[thing]], site)
   })
@@ -20,7 +23,19 @@ fn Tracer.subscript(edit self, owner: Value, key: Value, site: Site) -> Value {
 
 fn Tracer.set_subscript(edit self, owner: Value, key: Value, source: Passed) {
   _ = @for_each_thing(owner, (edit tracer, thing) => {
-    if thing is :list(list) { tracer.set_item(list, key, source) }
+    match thing {
+      :list(list) => tracer.set_item(list, key, source)
+      :outside(Outside { object, .. }) | :dict(object) => tracer.store(object, key, source)
+      else => {}
+    }
+
+    []
+  })
+}
+
+fn Tracer.set_attribute(edit self, owner: Value, name: Str, source: Passed) {
+  _ = @for_each_thing(owner, (edit tracer, thing) => {
+    if thing is :outside(outside) { tracer.set_field(outside.object, name, source) }
     []
   })
 }
@@ -28,6 +43,8 @@ fn Tracer.set_subscript(edit self, owner: Value, key: Value, source: Passed) {
 fn Tracer.slice(edit self, owner: Value, site: Site) -> Value {
   @for_each_thing(owner, (edit tracer, thing) => match thing {
     :list(list) => tracer.some_of(tracer.items(list), site)
+    :outside(outside) if tracer.has_items(outside.object) =>
+      tracer.some_of(tracer.items(outside.object), site)
     :text(_) if not tracer.is_markup([thing]) => [:text(tracer.apply_step(:cut, [thing], site))]
     :nothing => []
     else => tracer.derived([[thing]], site)
@@ -45,6 +62,7 @@ fn Tracer.call_method(
     known = match thing {
       :nothing => return []
       :list(list) => tracer.list_method(list, name, arguments, site)
+      :dict(dict) => tracer.dict_method(dict, name, arguments, site)
       :text(_) => tracer.text_method(thing, owner.site, name, arguments, site)
       :outside(outside) => tracer.outside_method(outside, name, arguments, site)
       else => none

@@ -26,6 +26,7 @@ fn Tracer.evaluate_shape(edit self, expression: Expression, site: Site) -> Value
     :part_of(whole) => @subscript(@evaluate(whole), @new_outside(site), site)
     :list_of(items) => @new_list(@evaluate_items(items), site)
     :tuple_of(items) => @new_list(@evaluate_items(items), site, is_tuple: true)
+    :dict_of(entries) => @evaluate_dict(entries, site)
     :comprehension(body) => @run_comprehension(body, site)
     :yielded(item) => {
       @run_yield(item)
@@ -83,6 +84,8 @@ fn is_list(value: Value) -> Bool {
   value.any(thing => thing is :list(_)) and not value.any(thing => thing.text_id() is not none)
 }
 
+fn is_dict(value: Value) -> Bool { value.any(thing => thing is :dict(_)) }
+
 fn Tracer.is_tuple(self, value: Value) -> Bool {
   value.all(thing => thing is :list(list) and @objects[list] is :list(_, true))
 }
@@ -95,23 +98,12 @@ fn Tracer.operate(edit self, operator: Operator, left: Passed, right: Passed) ->
       first = @sequence_of(left)
       @new_list(@sequences.append(first, @sequence_of(right)), left.site, @is_tuple(left.value))
     }
+    :merge if is_dict(left.value) or is_dict(right.value) =>
+      @new_dict(Arguments { positional: [copy left, copy right] }, left.site)
     :add => @concatenate(left, right)
     _ if is_numeric(left.value) and is_numeric(right.value) => [:number(none)]
     else => @derived([copy left.value, copy right.value], left.site)
   }
-}
-
-fn Tracer.evaluate_arguments(edit self, given: [Argument]) -> Arguments {
-  var arguments = Arguments {}
-  for argument in given {
-    passed = @pass(argument.source)
-    match argument.passing {
-      :keyword(name) => arguments.keywords.push((name, passed))
-      else => arguments.positional.push(passed)
-    }
-  }
-
-  arguments
 }
 
 fn Tracer.evaluate_call(edit self, callee: Expression, given: [Argument], site: Site) -> Value {

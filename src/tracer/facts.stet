@@ -16,7 +16,9 @@ fn Tracer.note(edit self, edit facts: Facts, name: Str, value: Value) {
       :text(id) => @digests.of(@strings, id).map(digest => Gist.text(digest))
       :outside(outside) => [:outside(@unseen(outside.object).origin)]
       :function(closure) => [:function(closure.id)]
-      :list(object) => [if object < facts.old_objects { :plain(thing) } else { @gist_of(object) }]
+      :list(object) | :dict(object) => [
+        if object < facts.old_objects { :plain(thing) } else { @gist_of(object) },
+      ]
       :number(_) => [:plain(:number(none))]
       :truth(_) | :nothing => [:plain(thing)]
       :method(_, _) | :items(_) => []
@@ -28,7 +30,7 @@ fn Tracer.note(edit self, edit facts: Facts, name: Str, value: Value) {
 
 fn Tracer.gist_of(self, object: ObjectId) -> Gist {
   match @objects[object] {
-    :list(site, _) => :made_at(site)
+    :list(site, _) | :dict(site) => :made_at(site)
     :scope(_) | :outside(_) => panic("only the scripts' own data is known by where it's made")
   }
 }

@@ -76,48 +76,6 @@ fn Tracer.run_scope(edit self, scope: ObjectId, run: fn(edit Tracer)) -> Value {
   @merge(mark, outcomes)
 }
 
-fn Tracer.bind_parameters(
-  edit self,
-  closure: Closure,
-  parameters: [Parameter],
-  arguments: Arguments,
-) {
-  for index, parameter in parameters {
-    site = Site { script: closure.id.script, expression: parameter.id }
-    given = match parameter.kind {
-      :ordinary => arguments.get(index, parameter.name)
-      :keyword_only => arguments.keyword(parameter.name)
-      :extra_positions | :extra_keywords => none
-    }
-
-    value = if given is some(passed) {
-      passed.value
-    } else {
-      @missing_argument(parameter, closure.defaults[index], arguments, site)
-    }
-
-    @memory.set(@frame().scope, parameter.name, value)
-  }
-}
-
-fn Tracer.missing_argument(
-  edit self,
-  parameter: Parameter,
-  default: Passed?,
-  arguments: Arguments,
-  site: Site,
-) -> Value {
-  if default is some(passed) {
-    // An unseen caller may pass any data, but is taken to leave a default such as html.escape
-    // alone.
-    is_code = passed.value.all(thing => thing is :function(_) or @library_name(thing) is not none)
-    if arguments.unseen is none or is_code { return passed.value }
-  }
-
-  if parameter.annotation is :number { return [:number(none)] }
-  @new_outside(site, arguments.unseen else :plain)
-}
-
 // A recursion is followed for two levels, and then for as long as its arguments bring something
 // new.
 fn Tracer.repeats_itself(edit self, closure: Closure, arguments: Arguments) -> Bool {
@@ -141,5 +99,6 @@ fn Tracer.note_arguments(edit self, edit facts: Facts, arguments: Arguments) -> 
   before = facts.seen.size
   for index, passed in arguments.positional { @note(edit facts, "{index}", passed.value) }
   for (name, passed) in arguments.keywords { @note(edit facts, name, passed.value) }
+  for passed in arguments.mappings { @note(edit facts, "**", passed.value) }
   facts.seen.size > before
 }

@@ -19,6 +19,10 @@ fn Tracer.new_list(edit self, sequence: SequenceId, site: Site, is_tuple: Bool =
   [:list(@allocate_list(sequence, site, is_tuple))]
 }
 
+fn Tracer.new_tuple(edit self, values: [Value], site: Site) -> Value {
+  @new_list(@sequences.of(values.map(value => Passed { value, site })), site, is_tuple: true)
+}
+
 fn Tracer.items(self, list: ObjectId) -> SequenceId {
   if @memory.get(list, items_key) is [:items(sequence)] { sequence } else { sequences.empty }
 }
@@ -44,6 +48,7 @@ fn Tracer.sequence_of(edit self, passed: Passed) -> SequenceId {
     sequence = match thing {
       :list(list) => @items(list)
       :outside(outside) => @outside_items(outside.object, passed.site)
+      :dict(dict) => @view(dict, :keys, passed.site)
       :nothing => continue
       else => @any_number_of(@derived([[thing]], passed.site), passed.site)
     }

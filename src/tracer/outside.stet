@@ -8,13 +8,19 @@ fn Tracer.unseen(self, object: ObjectId) -> read Unseen {
   unseen
 }
 
+// Returns whether the scripts have looped over some outside data, which shows that it's a list.
+fn Tracer.has_items(self, object: ObjectId) -> Bool {
+  not @memory.get(object, items_key).is_empty()
+}
+
 fn Tracer.new_outside(edit self, site: Site, origin: Origin = :plain) -> Value {
   [:outside(Outside { object: @allocate(:outside(Unseen { origin })), site })]
 }
 
 // Whatever can't be worked out counts as outside data, so that it's never passed by default.
 fn Tracer.or_outside(edit self, take value: Value, site: Site) -> Value {
-  if value.is_empty() { @new_outside(site) } else { value }
+  if not value.is_empty() { return value }
+  if @is_live { @new_outside(site) } else { [:nothing] }
 }
 
 // Returns what a dotted name such as html.escape stands for, when it isn't in the scripts.
@@ -41,14 +47,9 @@ fn Tracer.is_part_of(self, object: ObjectId, whole: ObjectId) -> Bool {
       and @is_part_of(parent, whole))
 }
 
-fn Tracer.outside_field(edit self, owner: ObjectId, key: Str, site: Site) -> Value {
-  if @unseen(owner).library_name is some(name) { return @library("{name}.{key}", site) }
-  [:outside(@new_part(owner, site))]
-}
-
 // Every loop over the same outside data meets the same elements, and sees what others did to them.
 fn Tracer.outside_items(edit self, owner: ObjectId, site: Site) -> SequenceId {
-  if @memory.get(owner, items_key).is_empty() {
+  if not @has_items(owner) {
     first = @new_part(owner, site)
     second = @new_part(owner, site)
     sequence = @sequences.open_ended(
@@ -70,8 +71,11 @@ fn Tracer.outside_method(
   arguments: Arguments,
   site: Site,
 ) -> Value? {
-  library_name = try @unseen(owner.object).library_name
-  @call_library("{library_name}.{name}", arguments, site)
+  if @unseen(owner.object).library_name is some(library) {
+    return @call_library("{library}.{name}", arguments, site)
+  }
+
+  @mapping_method(owner.object, name, arguments, site)
 }
 
 fn Tracer.is_processed(self, value: Value) -> Bool {
@@ -105,6 +109,12 @@ fn Tracer.send_text(edit self, passed: Passed) {
 fn Tracer.send_out(edit self, passed: Passed) {
   @send_text(passed)
   for thing in @contents(passed.value) {
+    if thing is :dict(dict) {
+      for key in @memory.keys(dict) {
+        @send_text(Passed { value: @memory.get(dict, key), site: passed.site })
+      }
+    }
+
     :list(list) = thing else continue
     items = @sequences.items(@items(list))
     if @objects[list] is :list(_, true) {

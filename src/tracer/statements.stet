@@ -33,6 +33,8 @@ fn Tracer.update(edit self, target: Expression, operator: Operator, source: Expr
   right = @pass(source)
   if operator is :add | :merge and is_list(left.value) and not @is_tuple(left.value) {
     _ = @call_method(left, "extend", Arguments { positional: [right] }, left.site)
+  } else if operator is :merge and is_dict(left.value) {
+    _ = @call_method(left, "update", Arguments { positional: [right] }, left.site)
   } else {
     @assign(target, Passed { value: @operate(operator, left, right), site: left.site })
   }
@@ -41,6 +43,7 @@ fn Tracer.update(edit self, target: Expression, operator: Operator, source: Expr
 fn Tracer.assign(edit self, target: Expression, source: Passed) {
   match target.shape {
     :variable(name) => @memory.set(@scope_to_assign(name), name, source.value)
+    :attribute(owner, name) => @set_attribute(@evaluate(owner), name, source)
     :subscript(owner, key) => @set_subscript(@evaluate(owner), @evaluate(key), source)
     :sliced(owner, _) => {
       item = Passed { value: @any_item(@sequence_of(source)), site: source.site }

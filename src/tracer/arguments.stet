@@ -1,0 +1,99 @@
+// Matching a call's arguments with a function's parameters.
+part of tracer
+
+fn Tracer.evaluate_arguments(edit self, given: [Argument]) -> Arguments {
+  var arguments = Arguments {}
+  positional = @evaluate_items(given.filter(each => each.passing is :position | :spread))
+  var rest = sequences.empty
+  for each in @sequences.parts(sequences.empty, positional) {
+    if each is :item(item) and rest == sequences.empty {
+      arguments.positional.push(item)
+    } else {
+      rest = @sequences.push(rest, each)
+    }
+  }
+
+  if rest != sequences.empty {
+    site = @site(given[0].source)
+    arguments.rest = Passed { value: @new_list(rest, site, is_tuple: true), site }
+  }
+
+  for argument in given {
+    match argument.passing {
+      :keyword(name) => arguments.keywords.push((name, @pass(argument.source)))
+      :spread_keywords => arguments.mappings.push(@pass(argument.source))
+      :position | :spread => {}
+    }
+  }
+
+  arguments
+}
+
+// Returns the positional arguments from `start` on.
+fn Tracer.positional_from(edit self, arguments: Arguments, start: Int) -> SequenceId {
+  known = @sequences.of(arguments.positional[min(start, arguments.positional.size)..])
+  rest = arguments.rest else return known
+  @sequences.append(known, @sequence_of(rest))
+}
+
+// Returns what the arguments after * and ** may give to a parameter that has none of its own.
+fn Tracer.spread_argument(edit self, arguments: Arguments, name: Str, by_position: Bool) -> Value {
+  var values = List<Value>()
+  if by_position and arguments.rest is some(rest) { values.push(@any_item(@sequence_of(rest))) }
+  for mapping in arguments.mappings {
+    key: Value = [:text(@strings.literal(name, mapping.site))]
+    values.push(@subscript(mapping.value, key, mapping.site))
+  }
+
+  @union(values)
+}
+
+fn Tracer.bind_parameters(
+  edit self,
+  closure: Closure,
+  parameters: [Parameter],
+  arguments: Arguments,
+) {
+  for index, parameter in parameters {
+    site = Site { script: closure.id.script, expression: parameter.id }
+    value = match parameter.kind {
+      :ordinary if arguments.get(index, parameter.name) is some(passed) => passed.value
+      :keyword_only if arguments.keyword(parameter.name) is some(passed) => passed.value
+      :ordinary | :keyword_only =>
+        @missing_argument(parameter, closure.defaults[index], arguments, site)
+      _ if arguments.unseen is some(origin) => @new_outside(site, origin)
+      :extra_positions => @new_list(@positional_from(arguments, index), site, is_tuple: true)
+      :extra_keywords => {
+        keywords =
+          arguments.keywords.filter(((name, _)) => not parameters.any(each => each.name == name))
+        @new_dict(Arguments { keywords, mappings: copy arguments.mappings }, site)
+      }
+    }
+
+    @memory.set(@frame().scope, parameter.name, value)
+  }
+}
+
+fn Tracer.missing_argument(
+  edit self,
+  parameter: Parameter,
+  default: Passed?,
+  arguments: Arguments,
+  site: Site,
+) -> Value {
+  origin = arguments.unseen else {
+    spread = @spread_argument(arguments, parameter.name, parameter.kind is :ordinary)
+    return @or_outside(@union([spread, default?.value else []]), site)
+  }
+
+  // An unseen caller may pass any data, but is taken to leave a default such as html.escape alone.
+  if default is some(passed) and passed.value.all(thing => @may_be_function(thing)) {
+    return passed.value
+  }
+
+  if parameter.annotation is :number { [:number(none)] } else { @new_outside(site, origin) }
+}
+
+fn Tracer.may_be_function(self, thing: Thing) -> Bool {
+  thing is :function(_) or @library_name(thing) is not none
+}

@@ -1,0 +1,188 @@
+// Dictionaries, and the keys and attributes of outside data.
+part of tracer
+
+// A known key's cell has a prefix, so that it can't be mistaken for one of the tracer's own.
+const field_prefix = ":"
+
+// These cells hold whatever was stored under keys that aren't known, and those keys.
+const any_field = "<any field>"
+const any_key = "<any key>"
+
+fn Tracer.key_name(self, key: Value) -> Text? {
+  if key is [:number(some(number))] { "#{number}" } else { @constant(key) }
+}
+
+fn Tracer.field_names(self, object: ObjectId) -> List<Text> {
+  @memory.keys(object).filter_map(key => key.strip_prefix(field_prefix).map(name => copy name))
+}
+
+// Returns a field's cell, having given it what it held before anything was stored there.
+fn Tracer.open_field(edit self, object: ObjectId, name: Str, site: Site) -> Text {
+  key = "{field_prefix}{name}"
+  if @memory.get(object, key).is_empty() {
+    var value = @memory.get(object, any_field)
+    if @objects[object] is :outside(Unseen { library_name, .. }) {
+      value.append(
+        if library_name is some(library) {
+          @library("{library}.{name}", site)
+        } else {
+          [:outside(@new_part(object, site))]
+        }
+      )
+    }
+
+    if not value.is_empty() { @memory.seed(object, key, value) }
+  }
+
+  key
+}
+
+fn Tracer.field(edit self, object: ObjectId, name: Str, site: Site) -> Value {
+  key = @open_field(object, name, site)
+
+  // A report should show where a field was read this time, and not where it first was.
+  @memory.get(object, key).map(thing => match thing {
+    :outside(outside) if @objects[object] is :outside(_) =>
+      Thing.outside(Outside { ..outside, site })
+    else => thing
+  })
+}
+
+fn Tracer.set_field(edit self, object: ObjectId, name: Str, source: Passed) {
+  key = @open_field(object, name, source.site)
+  @memory.set(object, key, source.value)
+}
+
+fn Tracer.any_field_value(edit self, object: ObjectId, site: Site) -> Value {
+  var values: List<Value> = [@memory.get(object, any_field)]
+  if @objects[object] is :outside(_) { values.push(@field(object, any_field, site)) }
+  for name in @field_names(object) { values.push(@field(object, name, site)) }
+  @union(values)
+}
+
+fn Tracer.look_up(edit self, object: ObjectId, key: Value, site: Site) -> Value {
+  name = @key_name(key) else return @any_field_value(object, site)
+  @field(object, name, site)
+}
+
+fn Tracer.store(edit self, object: ObjectId, key: Value, source: Passed) {
+  if @key_name(key) is some(name) { return @set_field(object, name, source) }
+
+  // The key may be any that the object has, or a new one.
+  for cell in @field_names(object).map(name => "{field_prefix}{name}") + [copy any_field] {
+    @memory.set(object, cell, @union([@memory.get(object, cell), copy source.value]))
+  }
+
+  @memory.set(object, any_key, @union([@memory.get(object, any_key), key]))
+}
+
+fn Tracer.evaluate_dict(edit self, entries: [Argument], site: Site) -> Value {
+  dict = @allocate(:dict(site))
+  for entry in entries {
+    passed = @pass(entry.source)
+    if entry.passing is :position { @store_pair(dict, passed) } else { @update_dict(dict, passed) }
+  }
+
+  [:dict(dict)]
+}
+
+fn Tracer.store_pair(edit self, dict: ObjectId, pair: Passed) {
+  key = @subscript(pair.value, [:number(0)], pair.site)
+  value = @subscript(pair.value, [:number(1)], pair.site)
+  @store(dict, key, Passed { value, site: pair.site })
+}
+
+// Copies in a mapping or a list of pairs.
+fn Tracer.update_dict(edit self, dict: ObjectId, source: Passed) {
+  _ = @for_each_thing(source.value, (edit tracer, thing) => {
+    match thing {
+      :list(list) => tracer.for_each_item(tracer.items(list), (edit inner, pair) => {
+        inner.store_pair(dict, pair)
+      })
+      else => if thing.object() is some(mapping) { tracer.copy_fields(mapping, dict, source.site) }
+    }
+
+    []
+  })
+}
+
+fn Tracer.copy_fields(edit self, from: ObjectId, to: ObjectId, site: Site) {
+  var others = @memory.get(from, any_field), keys = @memory.get(from, any_key)
+  if @objects[from] is :outside(_) {
+    others.append(@field(from, any_field, site))
+    keys.append(@new_outside(site))
+  }
+
+  if not others.is_empty() { @store(to, keys, Passed { value: others, site }) }
+  for name in @field_names(from) {
+    @set_field(to, name, Passed { value: @field(from, name, site), site })
+  }
+}
+
+type View = keys | values | items
+
+fn Tracer.view(edit self, dict: ObjectId, view: View, site: Site) -> SequenceId {
+  var known = List<Passed>()
+  for name in @field_names(dict) {
+    key: Value = [:text(@strings.literal(name, site))]
+    known.push(@view_item(view, key, @field(dict, name, site), site))
+  }
+
+  sequence = @sequences.of(known)
+  others = @memory.get(dict, any_field)
+  if others.is_empty() { return sequence }
+  item = @view_item(view, @or_outside(@memory.get(dict, any_key), site), others, site)
+  @sequences.append(sequence, @any_number_of(item.value, site))
+}
+
+fn Tracer.view_item(edit self, view: View, key: Value, value: Value, site: Site) -> Passed {
+  match view {
+    :keys => Passed { value: key, site }
+    :values => Passed { value, site }
+    :items => Passed { value: @new_tuple([key, value], site), site }
+  }
+}
+
+// Handles the methods that outside data has too, if it's a mapping.
+fn Tracer.mapping_method(
+  edit self,
+  object: ObjectId,
+  name: Str,
+  arguments: Arguments,
+  site: Site,
+) -> Value? {
+  match (name, arguments.positional[..]) {
+    ("get" | "pop", [key]) => @union([@look_up(object, key.value, site), [:nothing]])
+    ("get" | "pop", [key, default]) => @union([@look_up(object, key.value, site), default.value])
+    ("setdefault", [key, default]) => {
+      value = @union([@look_up(object, key.value, site), default.value])
+      @store(object, key.value, Passed { value, site })
+      value
+    }
+    ("update", _) => {
+      for source in arguments.positional + arguments.mappings { @update_dict(object, source) }
+      for (keyword, source) in arguments.keywords { @set_field(object, keyword, source) }
+      [:nothing]
+    }
+    else => none
+  }
+}
+
+fn Tracer.dict_method(
+  edit self,
+  dict: ObjectId,
+  name: Str,
+  arguments: Arguments,
+  site: Site,
+) -> Value? {
+  if View.from_name(name) is some(view) { return @new_list(@view(dict, view, site), site) }
+  if name != "copy" { return @mapping_method(dict, name, arguments, site) }
+  @new_dict(Arguments { positional: [Passed { value: [:dict(dict)], site }] }, site)
+}
+
+// Does what Python's `dict` does.
+fn Tracer.new_dict(edit self, arguments: Arguments, site: Site) -> Value {
+  dict = @allocate(:dict(site))
+  _ = @mapping_method(dict, "update", arguments, site)
+  [:dict(dict)]
+}
