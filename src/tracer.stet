@@ -2,6 +2,7 @@
 // build.
 part tracer/access
 part tracer/arguments
+part tracer/builtins
 part tracer/conditions
 part tracer/entries
 part tracer/expressions

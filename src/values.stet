@@ -13,6 +13,7 @@ pub type Thing =
   | nothing
   | outside(Outside)
   | function(Closure)
+  | partial(Value, Arguments)  // a function with some of its arguments
   | list(ObjectId)
   | dict(ObjectId)
   | method(Thing, Text)  // a built-in method that's kept to be called later
@@ -63,5 +64,14 @@ pub fn Thing.object(self) -> ObjectId? {
     :list(object) | :dict(object) => object
     :outside(outside) => outside.object
     else => none
+  }
+}
+
+pub fn Arguments.followed_by(self, later: Arguments) -> Arguments {
+  Arguments {
+    ..later,
+    positional: @positional + later.positional,
+    keywords: later.keywords + @keywords,
+    mappings: later.mappings + @mappings,
   }
 }

@@ -3,6 +3,7 @@ part of tracer
 
 fn Tracer.attribute(edit self, owner: Value, name: Str, site: Site) -> Value {
   @for_each_thing(owner, (edit tracer, thing) => match thing {
+    :outside(_) if name == "write" or name == "append" => [:method(thing, name)]
     :outside(outside) => tracer.field(outside.object, name, site)
     :list(_) | :dict(_) => [:method(thing, name)]
     :number(_) | :truth(_) | :nothing => []

@@ -95,5 +95,5 @@ fn Tracer.missing_argument(
 }
 
 fn Tracer.may_be_function(self, thing: Thing) -> Bool {
-  thing is :function(_) or @library_name(thing) is not none
+  thing is :function(_) | :partial(_, _) or @library_name(thing) is not none
 }

@@ -41,12 +41,21 @@ fn Tracer.run_round(edit self, entries: [FunctionId]) -> Bool {
     []
   })
 
-  @memory.changes_since(mark).any((cell, _) => cell.object < shared_objects)
+  @memory.changes_since(mark)
+    .any((cell, _) => cell.object < shared_objects and cell.key != written_key)
 }
 
 fn Tracer.run_entry(edit self, id: FunctionId) {
   closure = copy @defined[id]
   site = Site { script: id.script, expression: @function(id).id }
+
+  // What each one prints is a separate page.
+  for thing in @library("sys.stdout", site) {
+    if thing.object() is some(stream) {
+      @memory.set(stream, written_key, [:text(@strings.literal("", site))])
+    }
+  }
+
   value = @call_function(closure, Arguments { unseen: :plain }, site)
   @send_out(Passed { value, site })
 }

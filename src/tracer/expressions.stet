@@ -80,9 +80,9 @@ fn Tracer.variable(edit self, name: Str, site: Site) -> Value {
 
 fn is_numeric(value: Value) -> Bool { value.all(thing => thing is :number(_) | :truth(_)) }
 
-fn is_list(value: Value) -> Bool {
-  value.any(thing => thing is :list(_)) and not value.any(thing => thing.text_id() is not none)
-}
+fn is_text(value: Value) -> Bool { value.any(thing => thing.text_id() is not none) }
+
+fn is_list(value: Value) -> Bool { value.any(thing => thing is :list(_)) and not is_text(value) }
 
 fn is_dict(value: Value) -> Bool { value.any(thing => thing is :dict(_)) }
 
@@ -100,6 +100,11 @@ fn Tracer.operate(edit self, operator: Operator, left: Passed, right: Passed) ->
     }
     :merge if is_dict(left.value) or is_dict(right.value) =>
       @new_dict(Arguments { positional: [copy left, copy right] }, left.site)
+    :multiply if has_number and (is_text(left.value) or is_text(right.value)) => {
+      once = @to_blank(if is_text(left.value) { left } else { right })
+      twice = @strings.add(:concat([once, once]))
+      [:text(@strings.choice([@strings.literal("", left.site), once, twice]))]
+    }
     :add => @concatenate(left, right)
     _ if is_numeric(left.value) and is_numeric(right.value) => [:number(none)]
     else => @derived([copy left.value, copy right.value], left.site)

@@ -21,6 +21,10 @@ fn Tracer.note(edit self, edit facts: Facts, name: Str, value: Value) {
       ]
       :number(_) => [:plain(:number(none))]
       :truth(_) | :nothing => [:plain(thing)]
+      :partial(function, _) => {
+        @note(edit facts, name, function)
+        []
+      }
       :method(_, _) | :items(_) => []
     }
 

@@ -22,6 +22,7 @@ fn Tracer.define_function(edit self, index: Int) -> Value {
 fn Tracer.call(edit self, callee: Value, arguments: Arguments, site: Site) -> Value {
   @for_each_thing(callee, (edit tracer, thing) => match thing {
     :function(closure) => tracer.call_function(closure, arguments, site)
+    :partial(function, first) => tracer.call(function, first.followed_by(arguments), site)
     :nothing => []
     :method(owner, name) =>
       tracer.call_method(Passed { value: [owner], site }, name, arguments, site)

@@ -71,11 +71,17 @@ fn Tracer.outside_method(
   arguments: Arguments,
   site: Site,
 ) -> Value? {
-  if @unseen(owner.object).library_name is some(library) {
-    return @call_library("{library}.{name}", arguments, site)
+  library = copy @unseen(owner.object).library_name
+  if library is some(prefix) and @call_library("{prefix}.{name}", arguments, site) is some(result) {
+    return result
   }
 
-  @mapping_method(owner.object, name, arguments, site)
+  if @stream_method(owner.object, name, arguments, site) is some(result) { return result }
+  if @text_method(:outside(owner), owner.site, name, arguments, site) is some(result) {
+    return result
+  }
+
+  if library is none { @mapping_method(owner.object, name, arguments, site) } else { none }
 }
 
 fn Tracer.is_processed(self, value: Value) -> Bool {

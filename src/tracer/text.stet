@@ -43,6 +43,25 @@ fn Tracer.f_string(edit self, fields: [Field]) -> Value {
   [:text(@strings.add(:concat(pieces)))]
 }
 
+fn Tracer.tidy(edit self, value: Value) -> Value {
+  @for_each_thing(value, (edit tracer, thing) => match thing {
+    :text(id) => [:text(tracer.strings.add(:tidied(id)))]
+    else => [thing]
+  })
+}
+
+// Returns what's left of some text that's split or trimmed at a separator.
+fn Tracer.split_at(edit self, owner: Thing, separator: Passed, site: Site) -> Value {
+  is_harmless = @constant(separator.value) is some(text)
+    and not (escaping.can_split_entity(text) or text.has('&') or text.has(';'))
+  if is_harmless or not @is_processed([owner]) { @tidy([owner]) } else { @slice([owner], site) }
+}
+
+// A date has no special characters but those of its format.
+fn Tracer.date_text(edit self, format: Str, site: Site) -> Id {
+  @strings.add(:tidied(@strings.literal(format.replace("%", ""), site)))
+}
+
 fn Tracer.text_method(
   edit self,
   owner: Thing,
@@ -56,6 +75,26 @@ fn Tracer.text_method(
       separator = @to_blank(Passed { value: [owner], site: owner_site })
       [:text(@join(separator, @sequence_of(items), site))]
     }
+    ("strip" | "lstrip" | "rstrip" | "removeprefix" | "removesuffix", [removed]) =>
+      @split_at(owner, removed, site)
+    ("strip" | "lstrip" | "rstrip" | "lower" | "upper" | "casefold" | "capitalize", [])
+      | ("encode" | "decode" | "expandtabs" | "center" | "ljust" | "rjust" | "zfill", _) =>
+        @tidy([owner])
+    ("title" | "swapcase", []) => @slice([owner], site)  // &Amp; isn't an entity.
+    ("split" | "rsplit" | "splitlines" | "partition" | "rpartition", _)
+        if owner is not :outside(_) => {
+      piece = if arguments.get(0, "sep") is some(separator) {
+        @split_at(owner, separator, site)
+      } else {
+        @tidy([owner])
+      }
+
+      @new_list(@any_number_of(piece, site), site)
+    }
+    ("strftime", [format]) => [:text(@date_text(try @constant(format.value), site))]
+    ("isoformat", _) => [:number(none)]
+    ("count" | "find", _) if owner is not :outside(_) => [:number(none)]
+    ("startswith" | "endswith", _) => truth_value(none)
     else => none
   }
 }

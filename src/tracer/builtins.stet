@@ -1,0 +1,158 @@
+// The functions of Python and its libraries that pass values along without escaping them.
+part of tracer
+
+fn Tracer.call_builtin(edit self, name: Str, arguments: Arguments, site: Site) -> Value? {
+  match (name.trim_prefix("builtins."), arguments.positional[..]) {
+    ("len" | "int" | "float" | "round" | "abs" | "ord" | "hash", _) | ("sum", [_]) => [
+      :number(none),
+    ]
+    ("bool" | "any" | "all" | "hasattr" | "callable" | "isinstance", _) => truth_value(none)
+    ("range", _) => @new_list(@any_number_of([:number(none)], site), site)
+    ("str", [subject, ..]) => [:text(@to_text(subject.value, site))]
+    ("textwrap.dedent" | "textwrap.fill" | "textwrap.indent" | "inspect.cleandoc", [subject, ..]) =>
+      @tidy(subject.value)
+    ("textwrap.shorten", [subject, ..]) => @slice(subject.value, site)
+    ("print", _) => @print(arguments, site)
+    ("dict" | "collections.OrderedDict", _) => @new_dict(arguments, site)
+    ("collections.defaultdict", [factory]) => {
+      dict = @allocate(:dict(site))
+      @memory.set(dict, any_field, @call(factory.value, Arguments {}, site))
+      [:dict(dict)]
+    }
+    ("getattr", [owner, key, ..]) => {
+      value = if @constant(key.value) is some(attribute) {
+        @attribute(owner.value, attribute, site)
+      } else {
+        @derived([owner.value], site)
+      }
+
+      @union([value, arguments.get(2)?.value else []])
+    }
+    ("functools.partial", [function, ..]) => [
+      :partial(function.value, Arguments { ..arguments, positional: arguments.positional[1..] }),
+    ]
+    ("typing.cast", [_, subject]) => subject.value
+    (plain_name, _) => @call_on_items(plain_name, arguments, site)
+  }
+}
+
+fn Tracer.call_on_items(edit self, name: Str, arguments: Arguments, site: Site) -> Value? {
+  match (name, arguments.positional[..]) {
+    ("list" | "set" | "collections.deque", []) => @new_list(sequences.empty, site)
+    ("list" | "iter" | "collections.deque", [items]) => @new_list(@sequence_of(items), site)
+    ("tuple", [items]) => @new_list(@sequence_of(items), site, is_tuple: true)
+    ("sorted" | "reversed" | "set", [items]) =>
+      @new_list(@shuffled(@sequence_of(items), site), site)
+    ("filter", [_, items]) | ("itertools.islice", [items, ..]) =>
+      @some_of(@sequence_of(items), site)
+    ("itertools.chain", [_, ..]) => {
+      list = @allocate_list(sequences.empty, site)
+      for items in arguments.positional { @extend_items(list, items) }
+      [:list(list)]
+    }
+    ("min" | "max" | "random.choice", [items]) | ("next", [items, ..]) => {
+      item = @any_item(@sequence_of(items))
+      @union([item, arguments.get(1, "default")?.value else []])
+    }
+    ("min" | "max", [_, _, ..]) => @union(arguments.positional.map(passed => passed.value))
+    ("map", [function, items]) => @map_items(items, site, (edit tracer, item) => {
+      tracer.call(function.value, Arguments { positional: [item] }, function.site)
+    })
+    ("enumerate", [items, ..]) => @map_items(items, site, (edit tracer, item) => {
+      tracer.new_tuple([[:number(none)], item.value], site)
+    })
+    ("zip", [items, ..]) => @zip(items, arguments.positional[1..], site)
+    else => none
+  }
+}
+
+fn Tracer.map_items(
+  edit self,
+  items: Passed,
+  site: Site,
+  make: fn(edit Tracer, Passed) -> Value,
+) -> Value {
+  list = @allocate_list(sequences.empty, site)
+  @for_each_item(@sequence_of(items), (edit tracer, item) => {
+    value = make(edit tracer, item)
+    tracer.push_item(list, Passed { value: tracer.or_outside(value, site), site })
+  })
+
+  [:list(list)]
+}
+
+fn Tracer.zip(edit self, first: Passed, others: [Passed], site: Site) -> Value {
+  is_exact = @sequences.is_exact(@sequence_of(first))
+  var count = 0
+  @map_items(first, site, (edit tracer, item) => {
+    index: Value = [:number(if is_exact { count } else { none })]
+    var row: List<Value> = [item.value]
+    for other in others { row.push(tracer.item_at(tracer.sequence_of(other), index)) }
+    count += 1
+    tracer.new_tuple(row, site)
+  })
+}
+
+// The cell of a file or another stream that holds all that has been written to it.
+const written_key = "<written>"
+
+fn Tracer.written(edit self, stream: ObjectId, site: Site) -> Value {
+  if @memory.get(stream, written_key).is_empty() {
+    @memory.seed(stream, written_key, [:text(@strings.literal("", site))])
+  }
+
+  @memory.get(stream, written_key)
+}
+
+fn Tracer.write(edit self, stream: ObjectId, passed: Passed) {
+  before = @to_text(@written(stream, passed.site), passed.site)
+  after = @strings.add(:concat([before, @to_blank(passed)]))
+  @memory.set(stream, written_key, [:text(after)])
+}
+
+fn Tracer.stream_method(
+  edit self,
+  stream: ObjectId,
+  name: Str,
+  arguments: Arguments,
+  site: Site,
+) -> Value? {
+  match (name, arguments.positional[..]) {
+    ("getvalue", []) => return @written(stream, site)
+    ("write", [text]) => @write(stream, text)
+    ("writelines", [lines]) => {
+      text = @join(@strings.literal("", site), @sequence_of(lines), site)
+      @write(stream, Passed { value: [:text(text)], site })
+    }
+    // Whoever owns an unseen list is taken to join it.
+    ("append", [item]) => {
+      _ = @outside_items(stream, site)
+      @push_item(stream, item)
+      @write(stream, item)
+    }
+    else => return none
+  }
+
+  [:nothing]
+}
+
+fn Tracer.print(edit self, arguments: Arguments, site: Site) -> Value {
+  separator = @print_option(arguments, "sep", " ", site)
+  line = @join(separator, @positional_from(arguments, 0), site)
+  text = @strings.add(:concat([line, @print_option(arguments, "end", "\n", site)]))
+  stream = arguments.keyword("file") else Passed { value: @library("sys.stdout", site), site }
+  @call_method(
+    stream,
+    "write",
+    Arguments { positional: [Passed { value: [:text(text)], site }] },
+    site,
+  )
+}
+
+fn Tracer.print_option(edit self, arguments: Arguments, name: Str, default: Str, site: Site) -> Id {
+  if arguments.keyword(name) is some(passed) {
+    @to_blank(passed)
+  } else {
+    @strings.literal(default, site)
+  }
+}

@@ -1,0 +1,56 @@
+import /src/checking { check }
+
+test "what's written to a stream is one page" {
+  expect check(`f = open(p, "w"); f.write('<a href="/'); f.write(escape(u))`)
+    == "escape(u): needs_encoding"
+  expect check(`print("<p>", a, end='<i title="'); print(escape(b, False))`)
+    == "a: not_escaped; escape(b, False): partly_escaped"
+  expect check(`import io; b = io.StringIO(); w = b.write; w(t); "<p>" + b.getvalue()`)
+    == "t: not_escaped"
+  expect check("def f(out, t): out.append('<p>'); out.append(t)") == "t: not_escaped"
+}
+
+test "separate streams aren't mixed" {
+  expect check(`import sys; print("<p>"); print(name, file=sys.stderr)`) == ""
+  expect check("def page(): print('<p>')\ndef log(message): print(message)") == ""
+}
+
+test "numbers and dates need no escaping" {
+  expect check(`f"<td width={len(x) * 2}>{n + 1}{day.strftime('%d %B')}"`)
+    == "len(x) * 2: ok; n + 1: ok; day.strftime('%d %B'): ok"
+  expect check(`"<p>" + feed.find("title")`) == `feed.find("title"): not_escaped`
+  expect check(`"<p>" + day.strftime(format)`) == "day.strftime(format): not_escaped"
+  expect check(`"<p>" + x * 2 + "&nbsp;" * n`).starts_with("x * 2: not_escaped;")
+}
+
+test "tidying keeps a value's escaping, but splitting an entity doesn't" {
+  expect check(`t = str(escape(x)).strip().upper().rstrip("."); "<p>" + t`) == "t: ok"
+  expect check(`t = escape(x).split("\n")[0]; "<p>" + t`) == "t: ok"
+  expect check("t = escape(x).{each("split(';')[0]", "title()", "rstrip('.;')")}; '<p>' + t")
+    == "t: cut_entity"
+}
+
+test "items are followed through the built-in functions" {
+  items = each(
+    "sorted(e)",
+    "reversed(e)",
+    "filter(None, e)",
+    "[max(e)]",
+    "[b for a, b in enumerate(e)]",
+    "[b for a, b in zip(xs, e)]",
+    "e[1:]",
+  )
+  expect check("e = list(map(escape, xs))\nfor t in {items}: '<p>' + t + escape(t)")
+    == "t: ok; escape(t): escaped_again"
+}
+
+test "a partial function keeps its options" {
+  script = `import functools; e = functools.partial(escape, quote=False); '<a title="' + e(x)`
+  expect check(script) == "e(x): partly_escaped"
+}
+
+test "a defaultdict has whatever was put in it" {
+  script =
+    "from collections import defaultdict\nd = defaultdict(list)\nfor s in xs: d[s.k].append(s.t)\n"
+  expect check("{script}'<p>' + ''.join(d['top'])") == "s.t: not_escaped"
+}
