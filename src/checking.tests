@@ -7,17 +7,18 @@ import ./tracer
 pub fn check(source: Str) -> Text {
   script =
     Parser.parse("import html; from html import escape; from urllib.parse import quote\n{source}")
-  var results = Map<Int, Set<Text>>()
+  var results = Map<(Int, Text), Set<Text>>()
   for filling in pages.fillings(tracer.trace([script])) {
-    edit problems = results.get_or_insert(filling.blank.expression, Set())
+    edit problems = results.get_or_insert((filling.blank.expression, filling.blank.field), Set())
     if filling.route.problem(filling.positions) is some(problem) { problems.add(problem.name) }
   }
 
   results.keys()
     .sorted()
-    .map(id => {
-      problems = results[id].keys().sorted().join(" ")
-      "{script.excerpts[id].text}: {if problems.is_empty() { "ok" } else { problems }}"
+    .map(key => {
+      problems = results[key].keys().sorted().join(" ")
+      field = if key.1.is_empty() { "" } else { "/{key.1}" }
+      "{script.excerpts[key.0].text}{field}: {if problems.is_empty() { "ok" } else { problems }}"
     })
     .join("; ")
 }

@@ -42,7 +42,8 @@ fn location(listings: [Listing], site: Site) -> Text {
 }
 
 fn label(listings: [Listing], site: Site) -> Text {
-  printf.replace_control_chars("`{excerpt(listings, site).text}`")
+  field = if site.field.is_empty() { "" } else { " (field {site.field})" }
+  printf.replace_control_chars("`{excerpt(listings, site).text}`{field}")
 }
 
 fn mention(listings: [Listing], site: Site) -> Text {

@@ -7,7 +7,15 @@ import ./markup
 import ./verdict { Trust }
 
 // Identifies an expression in a script. Reports turn it into a line and a piece of source.
-pub data Site { script: Int, expression: Int }
+pub data Site {
+  script: Int,
+  expression: Int,
+  field: Text = "",  // the part of the expression's value that a template picks out
+}
+
+pub fn Site.with_field(self, name: Str) -> Site {
+  Site { ..self, field: if @field.is_empty() { name } else { "{@field}.{name}" } }
+}
 
 pub type Id = Int
 
@@ -29,11 +37,12 @@ pub data Traits {
   has_value: Bool = false,
   // Some part is escaped, trusted or opaque, so the string can't be taken for plain text.
   is_processed: Bool = false,
+  has_entities: Bool = false,  // some part has had HTML escaping
   // Some alternative is a single value, rather than a template with blanks of its own.
   is_bare: Bool = false,
 }
 
-data Entry { node: Node, traits: Traits }
+data Entry { node: Node, traits: Traits, is_superseded: Bool = false }
 
 pub type Strings { entries: List<Entry> = [], outputs: Set<Id> = Set() }
 
@@ -57,6 +66,7 @@ fn Strings.traits_of(self, node: Node) -> Traits {
     is_markup: inner.any(traits => traits.is_markup),
     has_value: inner.any(traits => traits.has_value),
     is_processed: inner.any(traits => traits.is_processed),
+    has_entities: inner.any(traits => traits.has_entities),
     is_bare: inner.any(traits => traits.is_bare),
   }
 
@@ -85,6 +95,7 @@ fn Strings.traits_of(self, node: Node) -> Traits {
       ..joint,
       is_markup: joint.is_markup and step.apply(:less_than, :raw) is :raw,
       is_processed: joint.is_processed or step is :to_entities(_) | :to_percent(_) | :opaque,
+      has_entities: joint.has_entities or step is :to_entities(_),
       is_bare: true,
     }
     :unplaced(_) => Traits { ..joint, is_markup: true, is_bare: true }
@@ -123,6 +134,23 @@ pub fn Strings.blank(edit self, site: Site, id: Id) -> Id {
   if @traits(id).is_bare { @add(:blank(site, id)) } else { id }
 }
 
+// Returns a node like this one, but with other children.
+pub fn Strings.with_children(edit self, id: Id, children: [Id]) -> Id {
+  if children == @node(id).children() { return id }
+  match copy @node(id) {
+    :concat(_) => @add(:concat(children))
+    :choice(_) => @choice(children)
+    :blank(site, _) => @blank(site, children[0])
+    :step(step, site, _) => @add(:step(step, site, children[0]))
+    :tidied(_) => @add(:tidied(children[0]))
+    :unplaced(_) => @add(:unplaced(children[0]))
+    :literal(_) | :value(_, _) | :number(_) => panic("this node has no children")
+  }
+}
+
+// Records that a changed copy of a string takes its place, so that it isn't a page in itself.
+pub fn Strings.supersede(edit self, id: Id) { @entries[id].is_superseded = true }
+
 // Returns the string's text, if there's only one that it can be.
 pub fn Strings.constant(self, id: Id) -> Text? {
   if @traits(id).has_value { return none }
@@ -146,6 +174,7 @@ pub fn Strings.output(edit self, id: Id) { @outputs.add(id) }
 pub fn Strings.pages(self) -> List<Id> {
   var is_covered = List.filled(@entries.size, false), pages = List<Id>()
   for id, entry in reverse @entries {
+    if entry.is_superseded { is_covered[id] = true }
     is_template = entry.node is :concat(_) and entry.traits.is_markup
     is_page = @outputs.has(id) or (is_template and not is_covered[id])
     if is_page { pages.push(id) }

@@ -15,16 +15,19 @@ part tracer/loops
 part tracer/outside
 part tracer/routes
 part tracer/statements
+part tracer/templates
 part tracer/text
 
 import ./digests { Digest, Digests }
 import ./escaping { Encoding, Step, html_escape, specials_except }
 import ./memory { Cell, Changes, Mark, Memory }
+import ./placeholders { Notation, Placeholder }
 import ./python {
   Argument, Expression, Field, Function, Jump, Operator, Parameter, Script, Statement,
 }
+import ./rewriting
 import ./sequences { Absence, Branch, SequenceId, Sequences }
-import ./strings { Id, Site, Strings }
+import ./strings { Id, Literal, Site, Strings }
 import ./values { Arguments, Closure, FunctionId, ObjectId, Origin, Outside, Passed, Thing, Value }
 
 type Object =

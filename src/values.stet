@@ -28,6 +28,7 @@ pub data Outside { object: ObjectId, site: Site }
 
 pub type Origin =
   | plain
+  | file    // a file's whole text, which may be a template
   | opaque  // unseen code made it from something that was already escaped, or was markup
 
 pub data Passed { value: Value, site: Site }

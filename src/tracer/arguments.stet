@@ -41,8 +41,8 @@ fn Tracer.spread_argument(edit self, arguments: Arguments, name: Str, by_positio
   var values = List<Value>()
   if by_position and arguments.rest is some(rest) { values.push(@any_item(@sequence_of(rest))) }
   for mapping in arguments.mappings {
-    key: Value = [:text(@strings.literal(name, mapping.site))]
-    values.push(@subscript(mapping.value, key, mapping.site))
+    site = mapping.site.with_field(name)
+    values.push(@subscript(mapping.value, @key_of(name, site), site))
   }
 
   @union(values)

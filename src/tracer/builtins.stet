@@ -12,6 +12,9 @@ fn Tracer.call_builtin(edit self, name: Str, arguments: Arguments, site: Site) -
     ("textwrap.dedent" | "textwrap.fill" | "textwrap.indent" | "inspect.cleandoc", [subject, ..]) =>
       @tidy(subject.value)
     ("textwrap.shorten", [subject, ..]) => @slice(subject.value, site)
+    ("string.Template", [template]) => template.value
+    ("repr", [subject]) => [:text(@present(subject, true, ""))]
+    ("format", [subject, format]) => [:text(@present(subject, false, try @constant(format.value)))]
     ("print", _) => @print(arguments, site)
     ("dict" | "collections.OrderedDict", _) => @new_dict(arguments, site)
     ("collections.defaultdict", [factory]) => {
@@ -118,6 +121,8 @@ fn Tracer.stream_method(
   site: Site,
 ) -> Value? {
   match (name, arguments.positional[..]) {
+    ("read" | "read_text", _) if not @is_processed([:outside(Outside { object: stream, site })]) =>
+      return @new_outside(site, :file)
     ("getvalue", []) => return @written(stream, site)
     ("write", [text]) => @write(stream, text)
     ("writelines", [lines]) => {

@@ -105,6 +105,13 @@ fn Tracer.operate(edit self, operator: Operator, left: Passed, right: Passed) ->
       twice = @strings.add(:concat([once, once]))
       [:text(@strings.choice([@strings.literal("", left.site), once, twice]))]
     }
+    :modulo if is_text(left.value) or not has_number => {
+      arguments = @percent_arguments(right)
+      @for_each_thing(
+        left.value,
+        (edit tracer, thing) => tracer.format(thing, :percent, arguments, left.site),
+      )
+    }
     :add => @concatenate(left, right)
     _ if is_numeric(left.value) and is_numeric(right.value) => [:number(none)]
     else => @derived([copy left.value, copy right.value], left.site)

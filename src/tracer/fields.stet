@@ -124,8 +124,7 @@ type View = keys | values | items
 fn Tracer.view(edit self, dict: ObjectId, view: View, site: Site) -> SequenceId {
   var known = List<Passed>()
   for name in @field_names(dict) {
-    key: Value = [:text(@strings.literal(name, site))]
-    known.push(@view_item(view, key, @field(dict, name, site), site))
+    known.push(@view_item(view, @key_of(name, site), @field(dict, name, site), site))
   }
 
   sequence = @sequences.of(known)

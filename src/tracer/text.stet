@@ -20,7 +20,7 @@ fn Tracer.to_text(edit self, value: Value, site: Site) -> Id {
 fn Tracer.outside_text(edit self, outside: Outside) -> Id {
   value = @strings.add(:value(outside.site, :untrusted))
   match @unseen(outside.object).origin {
-    :plain => value
+    :plain | :file => value
     :opaque => @strings.add(:step(:opaque, outside.site, value))
   }
 }
@@ -35,12 +35,6 @@ fn Tracer.apply_step(edit self, step: Step, value: Value, site: Site) -> Id {
 
 fn Tracer.concatenate(edit self, left: Passed, right: Passed) -> Value {
   [:text(@strings.add(:concat([@to_blank(left), @to_blank(right)])))]
-}
-
-fn Tracer.f_string(edit self, fields: [Field]) -> Value {
-  var pieces = List<Id>()
-  for field in fields { pieces.push(@to_blank(@pass(field.source))) }
-  [:text(@strings.add(:concat(pieces)))]
 }
 
 fn Tracer.tidy(edit self, value: Value) -> Value {
@@ -91,6 +85,14 @@ fn Tracer.text_method(
 
       @new_list(@any_number_of(piece, site), site)
     }
+    ("format", _) => @format(owner, :braces, arguments, site)
+    ("format_map", [mapping]) => @format(owner, :braces, Arguments { mappings: [mapping] }, site)
+    ("substitute" | "safe_substitute", mappings) => @format(
+      owner,
+      :dollar,
+      Arguments { keywords: arguments.keywords, mappings: mappings + arguments.mappings },
+      site,
+    )
     ("strftime", [format]) => [:text(@date_text(try @constant(format.value), site))]
     ("isoformat", _) => [:number(none)]
     ("count" | "find", _) if owner is not :outside(_) => [:number(none)]

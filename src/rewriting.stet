@@ -1,0 +1,48 @@
+// Makes a new string from one that's in the graph, by swapping some of its pieces.
+import ./strings { Id, Literal, Node, Strings }
+
+// Returns the pieces of a string in order, without going inside an escaping step. Each has whether
+// it's fixed, which means that it comes exactly once on every route.
+pub fn leaves(strings: Strings, id: Id) -> Map<Id, Bool> {
+  var visited = Map<Id, Bool>()
+  visit(strings, id, true, edit visited)
+  visited.filter((each, _) => is_leaf(strings.node(each)))
+}
+
+fn is_leaf(node: Node) -> Bool {
+  node is not :concat(_) | :choice(_) | :blank(_, _) | :tidied(_)
+}
+
+fn visit(strings: Strings, id: Id, is_fixed: Bool, edit visited: Map<Id, Bool>) {
+  if visited.get(id) == false { return }
+  is_still_fixed = is_fixed and not visited.has(id)
+  visited[id] = is_still_fixed
+
+  node = strings.node(id)
+  if is_leaf(node) { return }
+  for child in node.children() {
+    visit(strings, child, is_still_fixed and node is not :choice(_), edit visited)
+  }
+}
+
+// Returns the string with some of its leaves swapped. The result is checked in place of the
+// original.
+pub fn swap_leaves(edit strings: Strings, id: Id, take swaps: Map<Id, Id>) -> Id {
+  swapped = rebuild(edit strings, id, edit swaps)
+  if swapped != id { strings.supersede(id) }
+  swapped
+}
+
+fn rebuild(edit strings: Strings, id: Id, edit done: Map<Id, Id>) -> Id {
+  if done.get(id) is some(known) { return known }
+  if is_leaf(strings.node(id)) { return id }
+
+  var children = List<Id>()
+  for child in strings.node(id).children() {
+    children.push(rebuild(edit strings, child, edit done))
+  }
+
+  rebuilt = strings.with_children(id, children)
+  done[id] = rebuilt
+  rebuilt
+}

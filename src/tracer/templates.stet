@@ -1,0 +1,191 @@
+// Filling in templates, by an f-string, `format`, `%` or `substitute`.
+part of tracer
+
+fn Tracer.f_string(edit self, fields: [Field]) -> Value {
+  var pieces = List<Id>()
+  for field in fields {
+    pieces.push(@present(@pass(field.source), field.is_repr, field.format))
+  }
+
+  [:text(@strings.add(:concat(pieces)))]
+}
+
+// Returns the blank that a value makes, in the format that it's given.
+fn Tracer.present(edit self, passed: Passed, is_repr: Bool, format: Str) -> Id {
+  site = passed.site
+  value: Value = match placeholders.presentation(format) {
+    :whole => passed.value
+    :truncated => @slice(passed.value, site)
+    :number => [:number(none)]
+    :date => [:text(@date_text(format, site))]
+  }
+
+  blank = @to_blank(Passed { value, site })
+  if not is_repr or is_numeric(value) { return blank }
+  quote = @strings.literal("'", site)
+  @strings.add(:concat([quote, blank, quote]))
+}
+
+fn Tracer.percent_arguments(self, operand: Passed) -> Arguments {
+  if operand.value is [:list(list)]
+      and @is_tuple(operand.value)
+      and @sequences.is_exact(@items(list)) {
+    return Arguments { positional: @sequences.items(@items(list)) }
+  }
+
+  if @is_tuple(operand.value) { return Arguments { rest: operand } }
+  Arguments { positional: [operand], rest: operand, mappings: [operand] }
+}
+
+// The state of one call that fills a template.
+data Filling { arguments: Arguments, next_position: Int = 0, used: Set<Site> = Set() }
+
+fn Tracer.format(
+  edit self,
+  owner: Thing,
+  notation: Notation,
+  arguments: Arguments,
+  site: Site,
+) -> Value {
+  template = @to_text([owner], site)
+  leaves = rewriting.leaves(@strings, template)
+  if not @has_fixed_positions(leaves, notation) {
+    :choice(options) =
+      copy @strings.node(template) else return @add_unplaced(owner, template, arguments.all(), site)
+
+    return @for_each_thing(options.map(id => Thing.text(id)), (edit tracer, option) => {
+      tracer.format(option, notation, arguments, site)
+    })
+  }
+
+  var filling = Filling { arguments: copy arguments }
+  var swaps = Map<Id, Id>()
+  var has_unseen_text = false
+  for leaf, _ in leaves {
+    match copy @strings.node(leaf) {
+      :literal(literal) =>
+        swaps[leaf] = @fill_literal(literal, notation, edit filling) else continue
+      :number(_) => {}
+      else => has_unseen_text = true
+    }
+  }
+
+  filled = rewriting.swap_leaves(edit @strings, template, swaps)
+  unused = arguments.all().filter(passed => not filling.used.has(passed.site))
+  if has_unseen_text { @add_unplaced(owner, filled, unused, site) } else { [:text(filled)] }
+}
+
+// Returns whether each placeholder that takes the next argument takes the same one on every route.
+fn Tracer.has_fixed_positions(self, leaves: Map<Id, Bool>, notation: Notation) -> Bool {
+  leaves.all((leaf, is_fixed) => {
+    :literal(literal) = @strings.node(leaf) else return true
+    is_fixed or not placeholders.split(literal.text, notation).any(piece => {
+      piece is :placeholder(placeholder) and placeholder.name.is_empty()
+    })
+  })
+}
+
+// Returns none if the literal stays as it is.
+fn Tracer.fill_literal(
+  edit self,
+  literal: Literal,
+  notation: Notation,
+  edit filling: Filling,
+) -> Id? {
+  parts = placeholders.split(literal.text, notation)
+  if parts is [:text(text)] and text == literal.text { return none }
+
+  var pieces = List<Id>()
+  for piece in parts {
+    pieces.push(match piece {
+      :text(text) => @strings.add(:literal(Literal { ..literal, text }))
+      :placeholder(placeholder) => match @argument_for(placeholder, edit filling) {
+        some(passed) => @present(passed, placeholder.is_repr, placeholder.format)
+        // safe_substitute leaves it for a later call, and the others raise an error.
+        none => @strings.add(:literal(Literal { ..literal, text: "$\{{placeholder.name}}" }))
+      }
+    })
+  }
+
+  @strings.add(:concat(pieces))
+}
+
+fn Tracer.argument_for(edit self, placeholder: Placeholder, edit filling: Filling) -> Passed? {
+  var passed = if placeholder.name.is_empty() {
+    filling.next_position += 1
+    try @argument_at(filling.next_position - 1, filling.arguments)
+  } else if placeholder.name.to_int() is some(position) {
+    try @argument_at(position, filling.arguments)
+  } else {
+    try @argument_named(placeholder.name, filling.arguments)
+  }
+
+  filling.used.add(Site { ..passed.site, field: "" })
+  for name in placeholder.path {
+    site = passed.site.with_field(name)
+    key: Value = if name.to_int() is some(index) { [:number(index)] } else { @key_of(name, site) }
+    passed = Passed { value: @or_outside(@subscript(passed.value, key, site), site), site }
+  }
+
+  passed
+}
+
+fn Tracer.key_of(edit self, name: Str, site: Site) -> Value {
+  [:text(@strings.literal(name, site))]
+}
+
+fn Tracer.argument_at(edit self, position: Int, arguments: Arguments) -> Passed? {
+  if arguments.positional.get(position) is some(passed) { return passed }
+  rest = try arguments.rest
+  index = position - arguments.positional.size
+  site = rest.site.with_field("{position}")
+  Passed { value: @or_outside(@subscript(rest.value, [:number(index)], site), site), site }
+}
+
+fn Tracer.argument_named(edit self, name: Str, arguments: Arguments) -> Passed? {
+  if arguments.keyword(name) is some(passed) { return passed }
+  site = (try arguments.mappings.first()).site.with_field(name)
+  var values = List<Value>()
+  for mapping in arguments.mappings {
+    values.push(@subscript(mapping.value, @key_of(name, site), site))
+  }
+
+  value = @union(values)
+  if value.is_empty() { none } else { Passed { value, site } }
+}
+
+// Returns a template with values that go somewhere in its unseen text.
+fn Tracer.add_unplaced(
+  edit self,
+  owner: Thing,
+  template: Id,
+  given: [Passed],
+  site: Site,
+) -> Value {
+  var fills = List<Id>()
+  for passed in given {
+    if is_numeric(passed.value) { continue }
+    is_collection = passed.value.any(thing => thing is :dict(_) | :list(_))
+    value = if is_collection {
+      @subscript(passed.value, @new_outside(site), passed.site)
+    } else {
+      passed.value
+    }
+
+    fills.push(@to_blank(Passed { value: @or_outside(value, site), site: passed.site }))
+  }
+
+  if fills.is_empty() { return [:text(template)] }
+  traits = @strings.traits(template)
+  is_page = traits.is_markup
+    or (owner is :outside(outside) and @unseen(outside.object).origin is :file)
+    or fills.any(fill => @strings.traits(fill).has_entities or @strings.traits(fill).is_markup)
+
+  // In a mere line of text, each value is in the same position wherever it goes.
+  if not is_page { return [:text(@strings.add(:concat([template] + fills)))] }
+
+  // The unseen text is the page's markup, so it isn't a value that needs escaping.
+  var pieces: List<Id> = if owner is :outside(_) and not traits.is_markup { [] } else { [template] }
+  for fill in fills { pieces.push(@strings.add(:unplaced(fill))) }
+  [:text(@strings.add(:concat(pieces)))]
+}

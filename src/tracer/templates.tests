@@ -1,0 +1,48 @@
+import /src/checking { check }
+
+test "each kind of template puts its values in the same places" {
+  call = each(
+    `'<a href="/{}">{}'.format(escape(u), t)`,
+    `'<a href="/{0}">{t}'.format(escape(u), t=t)`,
+    `'<a href="/%s">%s' % (escape(u), t)`,
+    `Template('<a href="/$u">${t}').substitute(u=escape(u), t=t)`,
+    `dedent('<a href="/' + '{}">{}').strip().format(escape(u), t)`,
+  )
+
+  expect check("from string import Template; from textwrap import dedent\n{call}")
+    == "escape(u): needs_encoding; t: not_escaped"
+}
+
+test "a template can pick fields from its arguments" {
+  call = each(
+    `"<p>{a}{b}".format(**d)`,
+    `"<p>{a}{b}".format_map(d)`,
+    `"<p>%(a)s%(b)s" % d`,
+    `"<p>{0[a]}{0[b]}".format(d)`,
+  )
+  expect check("d = dict(a=escape(x), b=y)\n{call}") == "d/a: ok; d/b: not_escaped"
+  expect check(`"<p>{s.by.name}".format(s=story)`) == "story/by.name: not_escaped"
+  expect check(`"<p>%s%s" % row`) == "row: not_escaped; row/1: not_escaped"
+}
+
+test "a format can make a number or a date, or cut text short" {
+  expect check(`f"<p>{a:.2f}{b:%B %d}{escape(c):.9}{d:>9}" + "%d" % e`)
+    == "a: ok; b: ok; escape(c): cut_entity; d: not_escaped; e: ok"
+}
+
+test "a template may be chosen by a branch, or filled in two goes" {
+  expect check(`("<p>{}" if c else '<a href="/{}">').format(escape(x))`)
+    == "escape(x): needs_encoding"
+  expect check(`"<p>{}{{}}".format(escape(x)).format(y)`) == "escape(x): ok; y: not_escaped"
+  expect check(
+    `import string; t = string.Template("<p>$a$b").safe_substitute(a=1); string.Template(t).substitute(b=y)`
+  ) == "1: ok; y: not_escaped"
+}
+
+test "a blank whose template can't be seen is uncertain" {
+  expect check(`open(p).read().format(title=t)`) == "t: unseen_template"
+  expect check(`template % escape(t)`) == "escape(t): unseen_template"
+  expect check(`(("<p>%s" if c else "<p>") + "%s") % t`) == "t: unseen_template"
+  expect check(`send(subject.format(name))`) == ""
+  expect check(`"<p>" + escape(greeting).format(name)`) == "escape(greeting): ok; name: not_escaped"
+}
