@@ -67,6 +67,10 @@ fn Scan.visit(edit self, strings: Strings, id: Id, states: States, context: Cont
       @visit(strings, inner, states, Context { blank: site })
     :blank(_, inner) | :tidied(inner) => @visit(strings, inner, states, context)
     :step(step, site, inner) => @visit_step(strings, step, site, inner, states, context)
+    :inserted(value, constant) => {
+      without = @visit(strings, value, states, context)
+      distinct(without + @visit(strings, constant, without, context))
+    }
     :unplaced(inner) => {
       _ = @visit(strings, inner, [], context)
       copy states

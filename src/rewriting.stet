@@ -46,3 +46,28 @@ fn rebuild(edit strings: Strings, id: Id, edit done: Map<Id, Id>) -> Id {
   done[id] = rebuilt
   rebuilt
 }
+
+// Puts `fill` wherever a literal has `needle`. Returns none if no literal has.
+pub fn replace_in_literals(edit strings: Strings, id: Id, needle: Str, fill: Id) -> Id? {
+  var swaps = Map<Id, Id>()
+  for leaf, _ in leaves(strings, id) {
+    :literal(literal) = copy strings.node(leaf) else continue
+    if not literal.text.contains(needle) { continue }
+
+    if strings.node(fill) is :literal(other) {
+      text = literal.text.replace(needle, other.text)
+      swaps[leaf] = strings.add(:literal(Literal { ..literal, text }))
+      continue
+    }
+
+    var pieces = List<Id>()
+    for text in literal.text.split_text(needle) {
+      if not pieces.is_empty() { pieces.push(fill) }
+      pieces.push(strings.add(:literal(Literal { ..literal, text })))
+    }
+
+    swaps[leaf] = strings.add(:concat(pieces))
+  }
+
+  if swaps.is_empty() { none } else { swap_leaves(edit strings, id, swaps) }
+}

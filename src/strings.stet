@@ -29,8 +29,9 @@ pub type Node =
   | choice(List<Id>)
   | blank(Site, Id)  // the place where an expression is put into a larger string
   | step(Step, Site, Id)
-  | tidied(Id)    // changed in a way that leaves markup and escaping alone, such as by `strip`
-  | unplaced(Id)  // put in a template that isn't in the scripts
+  | tidied(Id)        // changed in a way that leaves markup and escaping alone, such as by `strip`
+  | inserted(Id, Id)  // a value, and a constant that may turn up inside it
+  | unplaced(Id)      // put in a template that isn't in the scripts
 
 pub data Traits {
   is_markup: Bool = false,
@@ -56,6 +57,7 @@ pub fn Node.children(self) -> List<Id> {
   match self {
     :literal(_) | :value(_, _) | :number(_) => []
     :concat(ids) | :choice(ids) => ids
+    :inserted(value, constant) => [value, constant]
     :blank(_, id) | :step(_, _, id) | :tidied(id) | :unplaced(id) => [id]
   }
 }
@@ -98,6 +100,7 @@ fn Strings.traits_of(self, node: Node) -> Traits {
       has_entities: joint.has_entities or step is :to_entities(_),
       is_bare: true,
     }
+    :inserted(_, _) => Traits { ..joint, is_bare: true }
     :unplaced(_) => Traits { ..joint, is_markup: true, is_bare: true }
   }
 }
@@ -143,6 +146,7 @@ pub fn Strings.with_children(edit self, id: Id, children: [Id]) -> Id {
     :blank(site, _) => @blank(site, children[0])
     :step(step, site, _) => @add(:step(step, site, children[0]))
     :tidied(_) => @add(:tidied(children[0]))
+    :inserted(_, _) => @add(:inserted(children[0], children[1]))
     :unplaced(_) => @add(:unplaced(children[0]))
     :literal(_) | :value(_, _) | :number(_) => panic("this node has no children")
   }
@@ -162,7 +166,7 @@ pub fn Strings.constant(self, id: Id) -> Text? {
       for piece in ids { text.add(try @constant(piece)) }
       text
     }
-    :value(_, _) | :number(_) | :choice(_) | :step(_, _, _) | :tidied(_) | :unplaced(_) => none
+    else => none
   }
 }
 

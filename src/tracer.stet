@@ -13,6 +13,7 @@ part tracer/library
 part tracer/lists
 part tracer/loops
 part tracer/outside
+part tracer/replacing
 part tracer/routes
 part tracer/statements
 part tracer/templates
@@ -52,6 +53,7 @@ type Tracer {
   defined: Map<FunctionId, Closure> = Map(),
   called: Set<FunctionId> = Set(),
   appended: List<Value> = [],  // everything that has been added to a list
+  replacements: Map<Id, Replacement> = Map(),
   frames: List<Frame> = [],
   catchers: List<Catcher> = [],
   is_live: Bool = true,  // false once the current route has left by a jump
@@ -96,6 +98,6 @@ fn Tracer.union(edit self, values: [Value]) -> Value {
     }
   }
 
-  if not texts.is_empty() { others.add(:text(@strings.choice(texts))) }
+  if not texts.is_empty() { others.add(:text(@choose_text(texts))) }
   others.keys()
 }

@@ -65,6 +65,11 @@ fn Tracer.text_method(
   site: Site,
 ) -> Value? {
   match (name, arguments.positional[..]) {
+    ("encode", _)
+        if arguments.all().any(passed => @constant(passed.value) == "xmlcharrefreplace") => {
+      entity = @strings.literal("&#233;", site)
+      [:text(@insert_in_values(@to_text([owner], site), entity))]
+    }
     ("join", [items]) => {
       separator = @to_blank(Passed { value: [owner], site: owner_site })
       [:text(@join(separator, @sequence_of(items), site))]
@@ -85,6 +90,9 @@ fn Tracer.text_method(
 
       @new_list(@any_number_of(piece, site), site)
     }
+    ("replace", [sought, given]) => @replace_text(owner, sought, given, site)
+    // With a count, the rest stay as they were.
+    ("replace", [sought, given, _]) => @union([[owner], @replace_text(owner, sought, given, site)])
     ("format", _) => @format(owner, :braces, arguments, site)
     ("format_map", [mapping]) => @format(owner, :braces, Arguments { mappings: [mapping] }, site)
     ("substitute" | "safe_substitute", mappings) => @format(

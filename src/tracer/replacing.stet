@@ -1,0 +1,98 @@
+// `replace`, which scripts use to escape by hand, to fill in templates and to add markup to text.
+part of tracer
+
+// How a string was made from another by filling in a placeholder.
+data Replacement { original: Id, needle: Literal, fill: Id }
+
+fn Tracer.replace_text(
+  edit self,
+  owner: Thing,
+  sought: Passed,
+  given: Passed,
+  site: Site,
+) -> Value {
+  subject = @to_text([owner], site)
+  needle = @constant(sought.value) else return @replace_unknown(owner, subject, given, site)
+  fill_text = @constant(given.value)
+  step = escaping.replacement_step(needle, fill_text else "")
+  if step is some(coding) and coding is :to_entities(_) | :from_entities(_) | :to_percent(_) {
+    return [:text(@strings.add(:step(coding, site, subject)))]
+  }
+
+  fill = @to_blank(given)
+  changed = if step is some(other) { @step_on_values(subject, other, site) } else { subject }
+  if rewriting.replace_in_literals(edit @strings, changed, needle, fill) is some(filled) {
+    literal = Literal { text: needle, site: sought.site }
+    if step is none {
+      @replacements[filled] = Replacement { original: subject, needle: literal, fill }
+    }
+
+    return [:text(filled)]
+  }
+
+  // No literal has the needle, but a value may.
+  if not @has_unseen_text(subject) { return [:text(changed)] }
+  text = fill_text else return @add_unplaced(owner, changed, [given], site)
+  if text.find_in(ascii_set("&<\"'")) is not none {
+    return [:text(@insert_in_values(changed, fill))]
+  }
+
+  if changed == subject { [owner] } else { [:text(changed)] }
+}
+
+fn Tracer.has_unseen_text(self, id: Id) -> Bool {
+  rewriting.leaves(@strings, id).any((leaf, _) => @holds_unseen_text(leaf))
+}
+
+fn Tracer.holds_unseen_text(self, leaf: Id) -> Bool {
+  @strings.node(leaf) is not :literal(_) | :number(_)
+}
+
+fn Tracer.replace_unknown(
+  edit self,
+  owner: Thing,
+  subject: Id,
+  given: Passed,
+  site: Site,
+) -> Value {
+  if @strings.traits(subject).is_markup or not @is_processed([owner]) {
+    return @add_unplaced(owner, subject, [given], site)
+  }
+
+  @derived([[owner], given.value], site)
+}
+
+fn Tracer.step_on_values(edit self, subject: Id, step: Step, site: Site) -> Id {
+  var swaps = Map<Id, Id>()
+  for leaf, _ in rewriting.leaves(@strings, subject) {
+    if @holds_unseen_text(leaf) { swaps[leaf] = @strings.add(:step(step, site, leaf)) }
+  }
+
+  rewriting.swap_leaves(edit @strings, subject, swaps)
+}
+
+// Returns the string with something that may turn up in any of its values, as <br> does for a
+// newline.
+fn Tracer.insert_in_values(edit self, subject: Id, insertion: Id) -> Id {
+  var swaps = Map<Id, Id>()
+  for leaf, _ in rewriting.leaves(@strings, subject) {
+    if @holds_unseen_text(leaf) { swaps[leaf] = @strings.add(:inserted(leaf, insertion)) }
+  }
+
+  rewriting.swap_leaves(edit @strings, subject, swaps)
+}
+
+// When a placeholder is filled on one route only, the choice is put at the placeholder. Between two
+// whole pages, it would double the work of each later replacement.
+fn Tracer.choose_text(edit self, ids: [Id]) -> Id {
+  [one, other] = ids else return @strings.choice(ids)
+  filled = max(one, other)
+  replacement = copy @replacements.get(filled) else return @strings.choice(ids)
+  if replacement.original != min(one, other) { return @strings.choice(ids) }
+
+  @strings.supersede(filled)
+  needle = replacement.needle.text
+  optional = @strings.choice([@strings.add(:literal(replacement.needle)), replacement.fill])
+  rewriting.replace_in_literals(edit @strings, replacement.original, needle, optional)
+    else panic("the needle was found before")
+}

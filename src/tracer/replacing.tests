@@ -1,0 +1,50 @@
+import /src/checking { check }
+
+test "a hand-written escape is judged by what it replaces" {
+  amp = `.replace("&", "&amp;")`
+  less = `.replace("<", "&lt;")`
+  expect check("t = x{amp}{less}; '<p>' + t") == "t: ok"
+  expect check("t = x{less}{amp}; '<p>' + t") == "t: escaped_again"
+  expect check("t = x{amp}; '<p>' + t") == "t: partly_escaped"
+  expect check("t = x{amp}{less}; '<img alt=\"' + t") == "t: partly_escaped"
+  expect check("t = escape(x, False).replace('\"', '&quot;'); '<img alt=\"' + t") == "t: ok"
+  expect check(
+    "t = x\nfor a, b in \{'&': '&amp;', '<': '&lt;'}.items(): t = t.replace(a, b)\n'<p>' + t"
+  ) == "t: ok"
+}
+
+test "markup and entities are added after escaping, and not before" {
+  expect check(`t = escape(x).replace("\n", "<br>"); "<p>" + t`) == "t: ok"
+  expect check(`t = escape(x.replace("\n", "<br>")); "<p>" + t`) == "t: markup_escaped"
+  expect check(`t = escape(x.replace("--", "&mdash;")); "<p>" + t`) == "t: escaped_again"
+  expect check(`t = escape(x.encode("ascii", "xmlcharrefreplace").decode()); "<p>" + t`)
+    == "t: escaped_again"
+  expect check(`t = x.replace("\n", "<br>"); "<p>" + t`) == "t: not_escaped"
+}
+
+test "changing escaped text can undo or break it" {
+  expect check(`t = escape(x).replace("&amp;", "&"); "<p>" + t`) == "t: partly_escaped"
+  expect check(`t = escape(x).replace("&", "and"); "<p>" + t`) == "t: cut_entity"
+  expect check(`t = escape(x).replace(a, b); "<p>" + t`) == "t: unseen_step"
+  expect check(`t = escape(x).replace("\n", " "); "<p>" + t`) == "t: ok"
+}
+
+test "a placeholder is filled where it stands" {
+  expect check(`'<a href="/@u">@t'.replace("@u", escape(u)).replace("@t", t)`)
+    == "escape(u): needs_encoding; t: not_escaped"
+  expect check("p = '<p>[t]'\nfor k, v in \{'t': x}.items(): p = p.replace('[' + k + ']', v)")
+    == "v: not_escaped"
+}
+
+test "a placeholder that can't be found is uncertain" {
+  expect check("p = '<p>[t]'\nfor k, v in s.items(): p = p.replace(k, escape(v))")
+    == "escape(v): unseen_template"
+  expect check(`f.read().replace("@y", "2027").replace("@a", a).replace("@b", b)`)
+    == "a: unseen_template; b: unseen_template"
+}
+
+test "sixty optional replacements don't multiply" {
+  names = List.filled_by(60, n => "[{n}]")
+  steps = names.map(name => "if c: p = p.replace('{name}', t)\n").join("")
+  expect check("t = escape(x); p = '<p>{names.join(" ")}'\n{steps}").count("t: ok") == 60
+}
