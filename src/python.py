@@ -228,7 +228,8 @@ class Lowering:
             body = self.block(node.body)
         scope, self.scope = self.scope, outer
         self.functions.append(Function(
-            self.site(node), parameters, body, scope.globals, scope.nonlocals, scope.is_generator))
+            self.site(node), parameters, body, scope.globals, scope.nonlocals, scope.is_generator,
+            not isinstance(node, ast.Lambda) and node.lineno in self.trusted))
         return Shape.function(len(self.functions) - 1)
 
     def parameters(self, function):

@@ -16,6 +16,7 @@ pub data Function {
   globals: List<Text>,
   nonlocals: List<Text>,
   is_generator: Bool,
+  is_trusted: Bool,  // of its result
 }
 
 pub type ParameterKind = ordinary | keyword_only | extra_positions | extra_keywords

@@ -1,5 +1,6 @@
 // Makes a new string from one that's in the graph, by swapping some of its pieces.
 import ./strings { Id, Literal, Node, Strings }
+import ./verdict { Trust }
 
 // Returns the pieces of a string in order, without going inside an escaping step. Each has whether
 // it's fixed, which means that it comes exactly once on every route.
@@ -70,4 +71,52 @@ pub fn replace_in_literals(edit strings: Strings, id: Id, needle: Str, fill: Id)
   }
 
   if swaps.is_empty() { none } else { swap_leaves(edit strings, id, swaps) }
+}
+
+// Returns the string as it is once it has been declared as trusted.
+pub fn declare_trusted(edit strings: Strings, id: Id) -> Id {
+  var done = Map<(Id, Cover), Id>()
+  trusted = apply_trust(edit strings, id, :everything, edit done)
+  if trusted != id { strings.supersede(id) }
+  trusted
+}
+
+// What a declaration is sure to mean, in one part of a string. The values in the script's own
+// markup are still checked, and so is whatever the script has tried to escape.
+type Cover = everything | literals | nothing
+
+fn apply_trust(edit strings: Strings, id: Id, cover: Cover, edit done: Map<(Id, Cover), Id>) -> Id {
+  if done.get((id, cover)) is some(known) { return known }
+
+  node = copy strings.node(id)
+  traits = strings.traits(id)
+  trusted = match node {
+    :literal(Literal { trust: :trusted, .. }) | :value(_, :trusted) => id
+    :literal(literal) =>
+      strings.add(:literal(Literal { ..literal, trust: trust_if(cover is not :nothing) }))
+    :value(site, _) => strings.add(:value(site, trust_if(cover is :everything)))
+    :step(step, site, _) if cover is :everything and step is not :to_entities(_) | :to_percent(_) =>
+      strings.add(:value(site, :trusted))
+    else => {
+      inner_cover: Cover = match node {
+        :step(_, _, _) => :nothing
+        :concat(_) | :inserted(_, _) if traits.is_markup and cover is :everything => :literals
+        else => cover
+      }
+
+      var children = List<Id>()
+      for child in node.children() {
+        children.push(apply_trust(edit strings, child, inner_cover, edit done))
+      }
+
+      strings.with_children(id, children)
+    }
+  }
+
+  done[(id, cover)] = trusted
+  trusted
+}
+
+fn trust_if(is_covered: Bool) -> Trust {
+  if is_covered { :trusted } else { :inside_trusted }
 }

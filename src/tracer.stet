@@ -18,9 +18,11 @@ part tracer/routes
 part tracer/statements
 part tracer/templates
 part tracer/text
+part tracer/trust
 
 import ./digests { Digest, Digests }
 import ./escaping { Encoding, Step, html_escape, specials_except }
+import ./markup
 import ./memory { Cell, Changes, Mark, Memory }
 import ./placeholders { Notation, Placeholder }
 import ./python {
@@ -88,16 +90,18 @@ fn Tracer.site(self, expression: Expression) -> Site {
 // Returns a value that may be any of these. Its strings become one choice, so it stays small.
 fn Tracer.union(edit self, values: [Value]) -> Value {
   if values is [only] and only.size <= 1 { return only }
-  var texts = List<Id>(), others = Set<Thing>()
+  var texts = List<Id>(), safes = List<Id>(), others = Set<Thing>()
   for value in values {
     for thing in value {
       match thing {
         :text(id) => texts.push(id)
+        :safe(id) => safes.push(id)
         else => others.add(thing)
       }
     }
   }
 
   if not texts.is_empty() { others.add(:text(@choose_text(texts))) }
+  if not safes.is_empty() { others.add(:safe(@choose_text(safes))) }
   others.keys()
 }

@@ -8,6 +8,7 @@ pub type Value = List<Thing>
 
 pub type Thing =
   | text(Id)
+  | safe(Id)  // markupsafe's Markup
   | number(Int?)
   | truth(Bool)
   | nothing
@@ -28,7 +29,8 @@ pub data Outside { object: ObjectId, site: Site }
 
 pub type Origin =
   | plain
-  | file    // a file's whole text, which may be a template
+  | file  // a file's whole text, which may be a template
+  | trusted
   | opaque  // unseen code made it from something that was already escaped, or was markup
 
 pub data Passed { value: Value, site: Site }
@@ -57,7 +59,7 @@ pub fn Arguments.all(self) -> List<Passed> {
 }
 
 pub fn Thing.text_id(self) -> Id? {
-  if self is :text(id) { id } else { none }
+  if self is :text(id) | :safe(id) { id } else { none }
 }
 
 pub fn Thing.object(self) -> ObjectId? {

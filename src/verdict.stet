@@ -113,7 +113,10 @@ fn Route.diagnose(self, position: Position) -> Problem {
 
 fn Route.markup_problem(self, position: Position) -> Problem? {
   if @has_form(:unknown) { return :unseen_step }
-  if not @holds.all(special => form_after(@steps, special) is :raw) { return :markup_escaped }
+  if not @holds.all(special => form_after(@steps, special) is :raw | :removed) {
+    return :markup_escaped
+  }
+
   if position is :text | :comment | :tag | :code { none } else { :markup_in_attribute }
 }
 

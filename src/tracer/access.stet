@@ -46,7 +46,8 @@ fn Tracer.slice(edit self, owner: Value, site: Site) -> Value {
     :list(list) => tracer.some_of(tracer.items(list), site)
     :outside(outside) if tracer.has_items(outside.object) =>
       tracer.some_of(tracer.items(outside.object), site)
-    :text(_) if not tracer.is_markup([thing]) => [:text(tracer.apply_step(:cut, [thing], site))]
+    :text(_) | :safe(_) if not tracer.is_markup([thing]) =>
+      keeping_safety(thing, [:text(tracer.apply_step(:cut, [thing], site))])
     :nothing => []
     else => tracer.derived([[thing]], site)
   })
@@ -64,7 +65,8 @@ fn Tracer.call_method(
       :nothing => return []
       :list(list) => tracer.list_method(list, name, arguments, site)
       :dict(dict) => tracer.dict_method(dict, name, arguments, site)
-      :text(_) => tracer.text_method(thing, owner.site, name, arguments, site)
+      :text(_) | :safe(_) => tracer.text_method(thing, owner.site, name, arguments, site)
+        .map(result => keeping_safety(thing, result))
       :outside(outside) => tracer.outside_method(outside, name, arguments, site)
       else => none
     }

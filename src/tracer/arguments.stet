@@ -70,7 +70,8 @@ fn Tracer.bind_parameters(
       }
     }
 
-    @memory.set(@frame().scope, parameter.name, value)
+    declared = if parameter.is_trusted { @declare_trusted(value, site) } else { value }
+    @memory.set(@frame().scope, parameter.name, declared)
   }
 }
 
@@ -91,7 +92,11 @@ fn Tracer.missing_argument(
     return passed.value
   }
 
-  if parameter.annotation is :number { [:number(none)] } else { @new_outside(site, origin) }
+  match parameter.annotation {
+    :number => [:number(none)]
+    :markup => @new_markup(@new_outside(site), site)
+    :other => @new_outside(site, origin)
+  }
 }
 
 fn Tracer.may_be_function(self, thing: Thing) -> Bool {

@@ -14,6 +14,7 @@ fn Tracer.is_settled(self, expression: Expression) -> Bool {
       @is_settled(left) and @is_settled(right)
     :variable(name) => @frame().call is some(call)
       and @function(call.closure.id).parameters.any(parameter => parameter.name == name)
+    :call(Expression { shape: :variable("isinstance"), .. }, _) => true
     else => false
   }
 }

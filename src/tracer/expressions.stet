@@ -27,6 +27,7 @@ fn Tracer.evaluate_shape(edit self, expression: Expression, site: Site) -> Value
     :list_of(items) => @new_list(@evaluate_items(items), site)
     :tuple_of(items) => @new_list(@evaluate_items(items), site, is_tuple: true)
     :dict_of(entries) => @evaluate_dict(entries, site)
+    :trusted(source) => @declare_trusted(@evaluate(source), site)
     :comprehension(body) => @run_comprehension(body, site)
     :yielded(item) => {
       @run_yield(item)
@@ -109,7 +110,10 @@ fn Tracer.operate(edit self, operator: Operator, left: Passed, right: Passed) ->
       arguments = @percent_arguments(right)
       @for_each_thing(
         left.value,
-        (edit tracer, thing) => tracer.format(thing, :percent, arguments, left.site),
+        (edit tracer, thing) => keeping_safety(
+          thing,
+          tracer.format(thing, :percent, arguments, left.site),
+        ),
       )
     }
     :add => @concatenate(left, right)

@@ -13,7 +13,7 @@ data Facts { old_objects: Int, seen: Set<Fact> = Set() }
 fn Tracer.note(edit self, edit facts: Facts, name: Str, value: Value) {
   for thing in value {
     gists: List<Gist> = match thing {
-      :text(id) => @digests.of(@strings, id).map(digest => Gist.text(digest))
+      :text(id) | :safe(id) => @digests.of(@strings, id).map(digest => Gist.text(digest))
       :outside(outside) => [:outside(@unseen(outside.object).origin)]
       :function(closure) => [:function(closure.id)]
       :list(object) | :dict(object) => [

@@ -57,12 +57,13 @@ fn Tracer.call_function(edit self, closure: Closure, arguments: Arguments, site:
 
   _ = @frames.pop()
   if @is_live {
-    return if yields is some(list) { [:list(list)] } else { result }
+    value: Value = if yields is some(list) { [:list(list)] } else { result }
+    return if function.is_trusted { @declare_trusted(value, site) } else { value }
   }
 
   // The function never returns, as a stub that only raises doesn't. Its caller is still checked.
   @is_live = true
-  @new_outside(site)
+  @new_outside(site, if function.is_trusted { :trusted } else { :plain })
 }
 
 // Runs a function's body, and merges the routes by which it returns.

@@ -3,6 +3,7 @@ part of tracer
 
 // Returns none for any other function, or for arguments that don't fit.
 fn Tracer.call_library(edit self, name: Str, arguments: Arguments, site: Site) -> Value? {
+  if @call_markup_function(name, arguments, site) is some(result) { return result }
   if @call_builtin(name, arguments, site) is some(result) { return result }
   subject = try (arguments.get(0) else arguments.all().first())
   steps = try @escaping_steps(name, arguments)

@@ -1,6 +1,9 @@
 // Data and code that the scripts don't show.
 part of tracer
 
+// These only hand over parts of some data, so they keep it trusted.
+const part_methods = "items values copy split splitlines read read_text"
+
 data Unseen { origin: Origin = :plain, library_name: Text? = none, parent: ObjectId? = none }
 
 fn Tracer.unseen(self, object: ObjectId) -> read Unseen {
@@ -76,6 +79,10 @@ fn Tracer.outside_method(
     return result
   }
 
+  if @unseen(owner.object).origin is :trusted and part_methods.words().has(name) {
+    return @new_outside(site, :trusted)
+  }
+
   if @stream_method(owner.object, name, arguments, site) is some(result) { return result }
   if @text_method(:outside(owner), owner.site, name, arguments, site) is some(result) {
     return result
@@ -86,7 +93,7 @@ fn Tracer.outside_method(
 
 fn Tracer.is_processed(self, value: Value) -> Bool {
   @contents(value).any(thing => {
-    if thing is :outside(outside) { return @unseen(outside.object).origin is :opaque }
+    if thing is :outside(outside) { return @unseen(outside.object).origin is :opaque | :trusted }
     traits = @strings.traits(thing.text_id() else return false)
     traits.is_processed or (traits.is_markup and traits.has_value)
   })

@@ -19,7 +19,7 @@ fn Tracer.replace_text(
     return [:text(@strings.add(:step(coding, site, subject)))]
   }
 
-  fill = @to_blank(given)
+  fill = @to_fill(given, owner is :safe(_))
   changed = if step is some(other) { @step_on_values(subject, other, site) } else { subject }
   if rewriting.replace_in_literals(edit @strings, changed, needle, fill) is some(filled) {
     literal = Literal { text: needle, site: sought.site }

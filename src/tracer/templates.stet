@@ -11,7 +11,13 @@ fn Tracer.f_string(edit self, fields: [Field]) -> Value {
 }
 
 // Returns the blank that a value makes, in the format that it's given.
-fn Tracer.present(edit self, passed: Passed, is_repr: Bool, format: Str) -> Id {
+fn Tracer.present(
+  edit self,
+  passed: Passed,
+  is_repr: Bool,
+  format: Str,
+  is_in_markup: Bool = false,
+) -> Id {
   site = passed.site
   value: Value = match placeholders.presentation(format) {
     :whole => passed.value
@@ -20,7 +26,7 @@ fn Tracer.present(edit self, passed: Passed, is_repr: Bool, format: Str) -> Id {
     :date => [:text(@date_text(format, site))]
   }
 
-  blank = @to_blank(Passed { value, site })
+  blank = @to_fill(Passed { value, site }, is_in_markup)
   if not is_repr or is_numeric(value) { return blank }
   quote = @strings.literal("'", site)
   @strings.add(:concat([quote, blank, quote]))
@@ -38,7 +44,12 @@ fn Tracer.percent_arguments(self, operand: Passed) -> Arguments {
 }
 
 // The state of one call that fills a template.
-data Filling { arguments: Arguments, next_position: Int = 0, used: Set<Site> = Set() }
+data Filling {
+  arguments: Arguments,
+  is_markup: Bool,
+  next_position: Int = 0,
+  used: Set<Site> = Set(),
+}
 
 fn Tracer.format(
   edit self,
@@ -53,12 +64,13 @@ fn Tracer.format(
     :choice(options) =
       copy @strings.node(template) else return @add_unplaced(owner, template, arguments.all(), site)
 
-    return @for_each_thing(options.map(id => Thing.text(id)), (edit tracer, option) => {
-      tracer.format(option, notation, arguments, site)
-    })
+    return @for_each_thing(
+      keeping_safety(owner, options.map(id => Thing.text(id))),
+      (edit tracer, option) => { tracer.format(option, notation, arguments, site) },
+    )
   }
 
-  var filling = Filling { arguments: copy arguments }
+  var filling = Filling { arguments: copy arguments, is_markup: owner is :safe(_) }
   var swaps = Map<Id, Id>()
   var has_unseen_text = false
   for leaf, _ in leaves {
@@ -100,7 +112,7 @@ fn Tracer.fill_literal(
     pieces.push(match piece {
       :text(text) => @strings.add(:literal(Literal { ..literal, text }))
       :placeholder(placeholder) => match @argument_for(placeholder, edit filling) {
-        some(passed) => @present(passed, placeholder.is_repr, placeholder.format)
+        some(passed) => @present(passed, placeholder.is_repr, placeholder.format, filling.is_markup)
         // safe_substitute leaves it for a later call, and the others raise an error.
         none => @strings.add(:literal(Literal { ..literal, text: "$\{{placeholder.name}}" }))
       }
@@ -172,7 +184,9 @@ fn Tracer.add_unplaced(
       passed.value
     }
 
-    fills.push(@to_blank(Passed { value: @or_outside(value, site), site: passed.site }))
+    fills.push(
+      @to_fill(Passed { value: @or_outside(value, site), site: passed.site }, owner is :safe(_))
+    )
   }
 
   if fills.is_empty() { return [:text(template)] }

@@ -6,7 +6,7 @@ fn Tracer.to_text(edit self, value: Value, site: Site) -> Id {
   var options = List<Id>()
   for thing in value {
     options.push(match thing {
-      :text(id) => id
+      :text(id) | :safe(id) => id
       :number(_) | :truth(_) => @strings.add(:number(site))
       :nothing => @strings.literal("None", site)
       :outside(outside) => @outside_text(outside)
@@ -18,11 +18,9 @@ fn Tracer.to_text(edit self, value: Value, site: Site) -> Id {
 }
 
 fn Tracer.outside_text(edit self, outside: Outside) -> Id {
-  value = @strings.add(:value(outside.site, :untrusted))
-  match @unseen(outside.object).origin {
-    :plain | :file => value
-    :opaque => @strings.add(:step(:opaque, outside.site, value))
-  }
+  origin = @unseen(outside.object).origin
+  value = @strings.add(:value(outside.site, if origin is :trusted { :trusted } else { :untrusted }))
+  if origin is :opaque { @strings.add(:step(:opaque, outside.site, value)) } else { value }
 }
 
 fn Tracer.to_blank(edit self, passed: Passed) -> Id {
@@ -33,13 +31,29 @@ fn Tracer.apply_step(edit self, step: Step, value: Value, site: Site) -> Id {
   @strings.add(:step(step, site, @to_text(value, site)))
 }
 
+// Adding a Markup to plain text escapes that, so the two kinds that each side may be are kept
+// apart.
 fn Tracer.concatenate(edit self, left: Passed, right: Passed) -> Value {
-  [:text(@strings.add(:concat([@to_blank(left), @to_blank(right)])))]
+  var results = List<Value>()
+  for is_left_safe, first in left.value.group_by(thing => thing is :safe(_)) {
+    for is_right_safe, second in right.value.group_by(thing => thing is :safe(_)) {
+      is_safe = is_left_safe or is_right_safe
+      pieces = [
+        @to_fill(Passed { value: first, site: left.site }, is_safe),
+        @to_fill(Passed { value: copy second, site: right.site }, is_safe),
+      ]
+
+      id = @strings.add(:concat(pieces))
+      results.push([if is_safe { :safe(id) } else { :text(id) }])
+    }
+  }
+
+  @union(results)
 }
 
 fn Tracer.tidy(edit self, value: Value) -> Value {
   @for_each_thing(value, (edit tracer, thing) => match thing {
-    :text(id) => [:text(tracer.strings.add(:tidied(id)))]
+    :text(id) | :safe(id) => keeping_safety(thing, [:text(tracer.strings.add(:tidied(id)))])
     else => [thing]
   })
 }
@@ -72,7 +86,13 @@ fn Tracer.text_method(
     }
     ("join", [items]) => {
       separator = @to_blank(Passed { value: [owner], site: owner_site })
-      [:text(@join(separator, @sequence_of(items), site))]
+      value = if owner is not :safe(_) {
+        items.value
+      } else {
+        @map_items(items, items.site, (edit tracer, item) => [:text(tracer.to_fill(item, true))])
+      }
+
+      [:text(@join(separator, @sequence_of(Passed { value, site: items.site }), site))]
     }
     ("strip" | "lstrip" | "rstrip" | "removeprefix" | "removesuffix", [removed]) =>
       @split_at(owner, removed, site)

@@ -1,0 +1,76 @@
+// Declaring markup as trusted, and markupsafe's Markup, which escapes the plain text that it meets.
+part of tracer
+
+const markup_classes: List<Text> = ["markupsafe.Markup", "flask.Markup", "jinja2.Markup"]
+
+// A list or a dictionary is copied, so that the declaration covers only the name that it's on.
+fn Tracer.declare_trusted(edit self, value: Value, site: Site, within: [ObjectId] = []) -> Value {
+  @for_each_thing(value, (edit tracer, thing) => match thing {
+    :text(id) => [:text(rewriting.declare_trusted(edit tracer.strings, id))]
+    :safe(id) => [:safe(rewriting.declare_trusted(edit tracer.strings, id))]
+    :outside(_) => tracer.new_outside(site, :trusted)
+    :list(object) | :dict(object) if within.has(object) => [thing]
+    :list(list) => tracer.map_items(Passed { value: [thing], site }, site, (edit inner, item) => {
+      inner.declare_trusted(item.value, item.site, within + [list])
+    })
+    :dict(dict) => {
+      trusted = tracer.allocate(:dict(site))
+      for key in tracer.memory.keys(dict) {
+        field = tracer.memory.get(dict, key)
+        tracer.memory.set(
+          trusted,
+          key,
+          if key == any_key { field } else { tracer.declare_trusted(field, site, within + [dict]) },
+        )
+      }
+
+      [:dict(trusted)]
+    }
+    else => [thing]
+  })
+}
+
+fn Tracer.new_markup(edit self, value: Value, site: Site) -> Value {
+  [:safe(@to_text(@declare_trusted(value, site), site))]
+}
+
+fn Tracer.call_markup_function(edit self, name: Str, arguments: Arguments, site: Site) -> Value? {
+  match (name, arguments.positional[..]) {
+    (_, []) if markup_classes.has(name) => [:safe(@strings.literal("", site))]
+    (_, [subject]) if markup_classes.has(name) => @new_markup(subject.value, site)
+    ("django.utils.safestring.mark_safe", [subject]) => @declare_trusted(subject.value, site)
+    (
+      "markupsafe.escape" | "markupsafe.Markup.escape" | "flask.escape" | "jinja2.escape",
+      [subject],
+    ) => @escape_unless_safe(subject.value, site)
+    ("builtins.isinstance", [subject, class]) => {
+      [thing] = class.value else return none
+      if not markup_classes.has(try @library_name(thing)) { return none }
+      subject.value.map(each => Thing.truth(each is :safe(_)))
+    }
+    else => none
+  }
+}
+
+fn Tracer.escape_unless_safe(edit self, value: Value, site: Site) -> Value {
+  plain = value.filter(thing => thing is not :safe(_))
+  if plain.is_empty() { return value }
+  escaped: Value = [:safe(@apply_step(html_escape(true), plain, site))]
+  @union([value.filter(thing => thing is :safe(_)), escaped])
+}
+
+// Returns the blank that a value makes in some text, which escapes it if that's a Markup.
+fn Tracer.to_fill(edit self, passed: Passed, is_in_markup: Bool) -> Id {
+  if not is_in_markup { return @to_blank(passed) }
+
+  // Nobody asked for this step, so a constant with a tag in it was meant as markup.
+  is_tag =
+    passed.value is [:text(_)] and @constant(passed.value) is some(text) and markup.has_tag(text)
+  value = if is_tag { @declare_trusted(passed.value, passed.site) } else { passed.value }
+  @to_blank(Passed { value: @escape_unless_safe(value, passed.site), site: passed.site })
+}
+
+// A Markup's methods give a Markup.
+fn keeping_safety(owner: Thing, result: Value) -> Value {
+  result.map(thing => if owner is :safe(_) and thing is :text(id) { Thing.safe(id) } else { thing })
+}

@@ -1,0 +1,56 @@
+import /src/checking { check }
+
+fn with_markup(source: Str) -> Text {
+  check("import markupsafe; from markupsafe import Markup\n{source}")
+}
+
+table Declaration | source: Str {
+  by_class        | "b = Markup(story.body)"
+  by_comment      | "b = story.body  # html: trusted"
+  by_function     | "def f():  # html: trusted\n  return render(escape(x))\nb = f()"
+  by_parameter    | "def f(\n  a,  # html: trusted\n): return a\nb = f(x)"
+  of_its_whole    | "all = load()  # html: trusted\nfor _, b in all.items(): pass"
+  of_a_dict       | "d = \{'a': [x]}  # html: trusted\nb = d['a'][0].strip()"
+}
+
+test "trusted markup passes in text, and is reported if it's escaped or in an attribute" {
+  source = each(Declaration.all).source
+  expect with_markup("{source}\nf'<div>\{b}'") == "b: ok"
+  expect with_markup("{source}\nf'<div>\{escape(b)}'") == "escape(b): markup_escaped"
+  expect with_markup("{source}\nf'<a title=\"\{b}\">'") == "b: markup_in_attribute"
+}
+
+test "trust covers only what it's declared for" {
+  expect check("a = x  # html: trusted\nf'<p>\{a}\{x}'") == "a: ok; x: not_escaped"
+  expect check("'<p>\{}\{}'.format(\n  a,  # html: trusted\n  b,\n)") == "a: ok; b: not_escaped"
+  expect with_markup("t = Markup(x) if c else x; '<p>' + str(t)") == "str(t): not_escaped"
+  expect with_markup("def page(a: Markup, b): return f'<p>\{a}\{b}'") == "a: ok; b: not_escaped"
+}
+
+test "escaping isn't asked for inside trusted markup" {
+  expect with_markup(`Markup(f"<b>{x}</b>")`) == "x: unclear_trust"
+  expect with_markup(`Markup(f"<b>{escape(x)}</b>")`) == "escape(x): ok"
+  expect with_markup(`t = Markup(x.replace("\n", "<br>")); f"<p>{t}"`) == "t: unclear_trust"
+  expect with_markup(`t = tidy(Markup(x)); f"<p>{t}"`) == "Markup(x): ok; t: unseen_step"
+  expect with_markup(`t = Markup("Q&A"); f"<p>{t}"`) == ""
+}
+
+test "markupsafe escapes only once, until its Markup becomes plain text" {
+  once = "t = markupsafe.escape(x).strip()"
+  expect with_markup("{once}; u = markupsafe.escape(t); f'<p>\{u}'") == "u: ok"
+  expect with_markup("{once}; u = markupsafe.escape(f'\{t}!'); f'<p>\{u}'") == "u: escaped_again"
+  expect with_markup("{once}; u = t if isinstance(t, Markup) else escape(t); f'<p>\{u}'") == "u: ok"
+}
+
+test "a Markup escapes the plain text that it meets" {
+  use = each(
+    `Markup("<p>{}").format(t)`,
+    `Markup("<p>%s") % t`,
+    `Markup("<p>") + t`,
+    `Markup("<p>@").replace("@", t)`,
+  )
+  expect with_markup("t = x; {use}") == "t: ok"
+  expect with_markup("t = escape(x); {use}") == "t: escaped_again"
+  expect with_markup(`Markup("<br>").join([x, escape(y)])`) == "x: ok; escape(y): escaped_again"
+  expect with_markup(`Markup("<p>") + "<br>"`) == `"<br>": markup_escaped`
+}
