@@ -1,33 +1,93 @@
-// The functions of Python and its libraries whose effect on text is known.
+// The escaping functions of Python and its libraries.
 part of tracer
 
-// Returns none for any other function, or for arguments that don't fit.
+// Returns none for a function that isn't known, or for arguments that don't fit.
 fn Tracer.call_library(edit self, name: Str, arguments: Arguments, site: Site) -> Value? {
   if @call_markup_function(name, arguments, site) is some(result) { return result }
   if @call_builtin(name, arguments, site) is some(result) { return result }
-  subject = try (arguments.get(0) else arguments.all().first())
-  steps = try @escaping_steps(name, arguments)
-  var options = List<Id>()
-  for step in steps { options.push(@apply_step(step, subject.value, site)) }
-  [:text(@strings.choice(options))]
+
+  subject = try @subject_of(arguments)
+  text = match name {
+    "urllib.parse.urlencode" => @encode_query(subject, arguments, site)
+    "urllib.parse.urljoin" => {
+      // A relative link that has been encoded is a part of the result. Any other may be all of it.
+      relative = try arguments.get(1, "url")
+      if not @is_processed(relative.value) { return none }
+      @strings.add(:concat([@to_blank(subject), @to_blank(relative)]))
+    }
+    "xml.sax.saxutils.escape" => @escape_xml(subject, arguments, site)
+    "xml.sax.saxutils.quoteattr" => {
+      // It picks whichever quotes the value lacks, which is as safe as escaping double ones.
+      quote = @strings.literal("\"", site)
+      escaped = @apply_step(escape_double_quotes(), subject.value, site)
+      @strings.add(:concat([quote, @strings.blank(site, escaped), quote]))
+    }
+    else => {
+      var options = List<Id>()
+      for step in try @escaping_steps(name, subject, arguments) {
+        options.push(@apply_step(step, subject.value, site))
+      }
+
+      @strings.choice(options)
+    }
+  }
+
+  [:text(text)]
+}
+
+fn Tracer.subject_of(self, arguments: Arguments) -> Passed? {
+  if arguments.positional.first() is some(first) { return first }
+  if arguments.rest is some(rest) {
+    items = rest.value.flat_map(thing => if thing is :list(list) {
+      @sequences.items(@items(list))
+    } else {
+      []
+    })
+
+    return Passed { value: items.flat_map(item => item.value), site: rest.site }
+  }
+
+  "s string data query base text".words().filter_map(name => arguments.keyword(name)).first()
+}
+
+fn escape_double_quotes() -> Step {
+  :to_entities([:ampersand, :less_than, :greater_than, :double_quote])
 }
 
 // Returns each step that a call may be, since its options can depend on the route.
-fn Tracer.escaping_steps(self, name: Str, arguments: Arguments) -> List<Step>? {
+fn Tracer.escaping_steps(self, name: Str, subject: Passed, arguments: Arguments) -> List<Step>? {
   match name {
-    "html.escape" =>
-      possible_truths(arguments.get(1, "quote"), true).map(quotes => html_escape(quotes))
+    "html.escape" => possible_truths(arguments, true).map(quotes => html_escape(quotes))
+    "cgi.escape" => possible_truths(arguments, false).map(quotes => {
+      if quotes { escape_double_quotes() } else { html_escape(false) }
+    })
+    "django.utils.html.escape" => [html_escape(true)]
     "html.unescape" => [:from_entities(specials_except(""))]
-    "urllib.parse.quote" | "requests.utils.quote" => [@percent_step(arguments, "/", false)]
-    "urllib.parse.quote_plus" => [@percent_step(arguments, "", true)]
+    "xml.sax.saxutils.unescape" => [:from_entities([:ampersand, :less_than, :greater_than])]
+    "urllib.parse.quote" | "requests.utils.quote" => [
+      @percent_step(subject.value, arguments, "/", false),
+    ]
+    "urllib.parse.quote_plus" => [@percent_step(subject.value, arguments, "", true)]
     "urllib.parse.unquote" | "urllib.parse.unquote_plus" => [:from_percent]
     else => none
   }
 }
 
-fn possible_truths(option: Passed?, default: Bool) -> List<Bool> {
-  passed = option else return [default]
-  if passed.value is [:truth(truth)] { [truth] } else { [true, false] }
+// Returns what the option `quote` may be.
+fn possible_truths(arguments: Arguments, default: Bool) -> List<Bool> {
+  passed = arguments.get(1, "quote") else {
+    return if arguments.mappings.is_empty() and arguments.rest is none {
+      [default]
+    } else {
+      [true, false]
+    }
+  }
+
+  match passed.value[..] {
+    [:truth(truth)] => [truth]
+    [:number(some(number))] => [number != 0]
+    else => [true, false]
+  }
 }
 
 fn Tracer.constant(self, value: Value) -> Text? {
@@ -35,8 +95,44 @@ fn Tracer.constant(self, value: Value) -> Text? {
   @strings.constant(try thing.text_id())
 }
 
-fn Tracer.percent_step(self, arguments: Arguments, default_safe: Str, space_is_plus: Bool) -> Step {
+fn Tracer.percent_step(
+  self,
+  subject: Value,
+  arguments: Arguments,
+  default_safe: Str,
+  space_is_plus: Bool,
+) -> Step {
+  if not arguments.mappings.is_empty() { return :opaque }
   var safe = copy default_safe
   if arguments.get(1, "safe") is some(passed) { safe = @constant(passed.value) else return :opaque }
-  :to_percent(Encoding { specials: specials_except(safe), space_is_plus })
+  wraps_link = subject.any(thing => thing.text_id() is some(id) and @strings.traits(id).is_link)
+  :to_percent(Encoding { specials: specials_except(safe), space_is_plus, wraps_link })
+}
+
+// Returns the query that urlencode makes, as any one of its encoded values and a separator.
+fn Tracer.encode_query(edit self, query: Passed, arguments: Arguments, site: Site) -> Id {
+  options = Arguments { keywords: arguments.keywords }
+  space_is_plus = arguments.keyword("quote_via") is none
+  var values: List<Id> = [@strings.literal("", site)]
+  for thing in @contents(query.value) {
+    if thing is :list(_) | :dict(_) { continue }
+    step = @percent_step([thing], options, "", space_is_plus)
+    values.push(@apply_step(step, [thing], site))
+  }
+
+  value = @strings.blank(site, @strings.choice(values))
+  @strings.add(:concat([@strings.literal("key=", site), value, @strings.literal("&", site)]))
+}
+
+fn Tracer.escape_xml(edit self, subject: Passed, arguments: Arguments, site: Site) -> Id {
+  var text = @apply_step(html_escape(false), subject.value, site)
+  entities = arguments.get(1, "entities") else return text
+  [:dict(dict)] = entities.value else return @strings.add(:step(:opaque, site, text))
+  for name in @field_names(dict) {
+    sought = Passed { value: @key_of(name, site), site }
+    given = Passed { value: @field(dict, name, site), site }
+    text = @to_text(@replace_text(:text(text), sought, given, site), site)
+  }
+
+  text
 }

@@ -41,3 +41,39 @@ test "escaping a piece of markup is reported" {
   expect check(`b = f"<b>{escape(x)}</b>"; f"<p>{escape(b)}"`)
     == "escape(b): escaped_again markup_escaped"
 }
+
+test "urlencode encodes each value of a query" {
+  start = "from urllib.parse import urlencode\n'<a href=\"/s?' + "
+  expect check("{start}urlencode(\{'q': x, 'page': 2})") == "urlencode(\{'q': x, 'page': 2}): ok"
+  expect check("{start}escape(urlencode(x))") == "escape(urlencode(x)): ok"
+  expect check("{start}escape(escape(urlencode(x)))")
+    == "escape(escape(urlencode(x))): escaped_again"
+  expect check("{start}urlencode([('q', quote(x))])")
+    == "urlencode([('q', quote(x))]): escaped_again"
+  expect check("{start}urlencode(dict(q=escape(x)))") == "urlencode(dict(q=escape(x))): wrong_order"
+}
+
+test "a link inside a link is rightly encoded a second time" {
+  inner = "u = 'https://example.com/?q=' + quote(x)\n'<a href=\"/go?to=' + "
+  expect check("{inner}quote(u, safe='')") == "quote(u, safe=''): ok"
+  expect check("{inner}quote(quote(u))") == "quote(quote(u)): escaped_again"
+}
+
+test "urljoin keeps an encoded part" {
+  start = "from urllib.parse import urljoin\nu = escape(urljoin('https://example.com/', "
+  expect check("{start}{each("quote(x)", "x")})); '<a href=\"' + u") == "u: ok"
+}
+
+test "the XML functions leave quotes alone unless they're told otherwise" {
+  start = "from xml.sax import saxutils\nt = saxutils."
+  expect check("{start}escape(x); '<img alt=\"' + t") == "t: partly_escaped"
+  expect check("{start}escape(x, \{'\"': '&quot;'}); '<img alt=\"' + t") == "t: ok"
+  expect check("{start}quoteattr(x); '<img alt=' + t") == "saxutils.quoteattr(x): ok"
+  expect check("{start}quoteattr(x); '<img alt=\"' + t")
+    == "saxutils.quoteattr(x): no_escaping_suits"
+}
+
+test "options may come by name or be spread" {
+  expect check(`t = escape(quote=False, s=x); "<p>" + t`) == "t: ok"
+  expect check(`t = escape(x, **options); '<img alt="' + t`) == "t: partly_escaped"
+}
