@@ -3,6 +3,7 @@
 part tracer/access
 part tracer/arguments
 part tracer/builtins
+part tracer/classes
 part tracer/conditions
 part tracer/entries
 part tracer/expressions
@@ -31,13 +32,16 @@ import ./python {
 import ./rewriting
 import ./sequences { Absence, Branch, SequenceId, Sequences }
 import ./strings { Id, Literal, Site, Strings }
-import ./values { Arguments, Closure, FunctionId, ObjectId, Origin, Outside, Passed, Thing, Value }
+import ./values {
+  Arguments, Binding, Closure, FunctionId, ObjectId, Origin, Outside, Passed, Thing, Value,
+}
 
 type Object =
   | scope(parent: ObjectId?)
   | outside(Unseen)
   | list(made_at: Site, is_tuple: Bool)
   | dict(made_at: Site)
+  | instance(class: ObjectId, made_at: Site)
 
 data Call { closure: Closure, arguments: Arguments }
 
@@ -52,6 +56,8 @@ type Tracer {
   objects: List<Object> = [],
   libraries: Map<Text, ObjectId> = Map(),
   captured_scopes: Set<ObjectId> = Set(),  // those that a nested function can still read
+  classes: Map<ObjectId, Class> = Map(),
+  latest_instances: Map<ObjectId, ObjectId> = Map(),  // by class
   defined: Map<FunctionId, Closure> = Map(),
   called: Set<FunctionId> = Set(),
   appended: List<Value> = [],  // everything that has been added to a list

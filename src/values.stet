@@ -17,12 +17,25 @@ pub type Thing =
   | partial(Value, Arguments)  // a function with some of its arguments
   | list(ObjectId)
   | dict(ObjectId)
-  | method(Thing, Text)  // a built-in method that's kept to be called later
-  | items(Int)           // a list's sequence, which is only ever in that list's cell
+  | class(ObjectId)
+  | instance(ObjectId)
+  | inherited(ObjectId, Thing)  // what super() gives in a class, for an instance
+  | factory(Value)              // makes the default of a dataclass's field
+  | method(Thing, Text)         // a built-in method that's kept to be called later
+  | items(Int)                  // a list's sequence, which is only ever in that list's cell
 
 pub data FunctionId { script: Int, index: Int }
 
-pub data Closure { id: FunctionId, scope: ObjectId, defaults: List<Passed?> }
+pub data Closure {
+  id: FunctionId,
+  scope: ObjectId,
+  defaults: List<Passed?>,
+  owner: ObjectId? = none,  // the class that it's defined in
+  binding: Binding = :instance,
+}
+
+// What a function is given as its first argument, when it's read from a class.
+pub type Binding = instance | class | static | property(setter: Value)
 
 // Data or code that the scripts don't show, such as a parameter, a JSON field or a library.
 pub data Outside { object: ObjectId, site: Site }
@@ -64,7 +77,7 @@ pub fn Thing.text_id(self) -> Id? {
 
 pub fn Thing.object(self) -> ObjectId? {
   match self {
-    :list(object) | :dict(object) => object
+    :list(object) | :dict(object) | :instance(object) => object
     :outside(outside) => outside.object
     else => none
   }

@@ -4,7 +4,15 @@ part of tracer
 fn Tracer.attribute(edit self, owner: Value, name: Str, site: Site) -> Value {
   @for_each_thing(owner, (edit tracer, thing) => match thing {
     :outside(_) if name == "write" or name == "append" => [:method(thing, name)]
-    :outside(outside) => tracer.field(outside.object, name, site)
+    :outside(outside) => {
+      instances = tracer.guessed_instances(outside.object, name, wants_property: true)
+      field = tracer.field(outside.object, name, site)
+      if instances.is_empty() { field } else { tracer.attribute(instances, name, site) }
+    }
+    :instance(instance) => tracer.instance_attribute(instance, name, site)
+    :class(_) => tracer.bind(tracer.class_member(thing, name), thing, site)
+    :inherited(class, receiver) => tracer.inherited_member(class, receiver, name, site)
+    :function(_) if name == "setter" => [:method(thing, name)]
     :list(_) | :dict(_) => [:method(thing, name)]
     :number(_) | :truth(_) | :nothing => []
     else => tracer.derived([[thing]], site)
@@ -17,6 +25,15 @@ fn Tracer.subscript(edit self, owner: Value, key: Value, site: Site) -> Value {
     :outside(outside) if tracer.has_items(outside.object) and is_numeric(key) =>
       tracer.any_item(tracer.items(outside.object))
     :outside(Outside { object, .. }) | :dict(object) => tracer.look_up(object, key, site)
+    :instance(_)
+      if tracer.call_special(
+        thing,
+        "__getitem__",
+        Arguments { positional: [Passed { value: key, site }] },
+        site,
+      ) is some(item) => item
+    // A template's path doesn't say whether a name is a key or an attribute.
+    :instance(_) if tracer.constant(key) is some(name) => tracer.attribute([thing], name, site)
     :nothing => []
     else => tracer.derived([[thing]], site)
   })
@@ -36,7 +53,13 @@ fn Tracer.set_subscript(edit self, owner: Value, key: Value, source: Passed) {
 
 fn Tracer.set_attribute(edit self, owner: Value, name: Str, source: Passed) {
   _ = @for_each_thing(owner, (edit tracer, thing) => {
-    if thing is :outside(outside) { tracer.set_field(outside.object, name, source) }
+    match thing {
+      :outside(outside) => tracer.set_field(outside.object, name, source)
+      :instance(instance) => tracer.set_instance_attribute(instance, name, source)
+      :class(class) => tracer.memory.set(class, name, source.value)
+      else => {}
+    }
+
     []
   })
 }
@@ -63,6 +86,10 @@ fn Tracer.call_method(
   @for_each_thing(owner.value, (edit tracer, thing) => {
     known = match thing {
       :nothing => return []
+      :instance(_) | :class(_) | :inherited(_, _) => {
+        method = tracer.or_outside(tracer.attribute([thing], name, site), site)
+        tracer.call(method, arguments, site)
+      }
       :list(list) => tracer.list_method(list, name, arguments, site)
       :dict(dict) => tracer.dict_method(dict, name, arguments, site)
       :text(_) | :safe(_) => tracer.text_method(thing, owner.site, name, arguments, site)

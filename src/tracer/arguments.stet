@@ -61,7 +61,7 @@ fn Tracer.bind_parameters(
       :keyword_only if arguments.keyword(parameter.name) is some(passed) => passed.value
       :ordinary | :keyword_only =>
         @missing_argument(parameter, closure.defaults[index], arguments, site)
-      _ if arguments.unseen is some(origin) => @new_outside(site, origin)
+      _ if arguments.unseen is some(origin) => @new_parameter(site, origin)
       :extra_positions => @new_list(@positional_from(arguments, index), site, is_tuple: true)
       :extra_keywords => {
         keywords =
@@ -95,7 +95,7 @@ fn Tracer.missing_argument(
   match parameter.annotation {
     :number => [:number(none)]
     :markup => @new_markup(@new_outside(site), site)
-    :other => @new_outside(site, origin)
+    :other => @new_parameter(site, origin)
   }
 }
 

@@ -7,6 +7,8 @@ fn Tracer.run_entries(edit self) {
     entries = @find_entries()
     if entries.is_empty() { return }
 
+    for id in entries { _ = @receivers(id) }  // They share these, so they're made first.
+
     // They may be called in any order, so a second round shows each what the others have stored.
     if @run_round(entries) { _ = @run_round(entries) }
   }
@@ -23,13 +25,17 @@ fn Tracer.find_entries(self) -> List<FunctionId> {
     if helpers.has(id) { continue }
     mark = trial.memory.mark()
     trial.called = Set()
+    trial.latest_instances = copy @latest_instances
     trial.run_entry(id)
     trial.memory.rewind(mark)
     helpers.add_all(trial.called.filter(other => other != id))
     entries.push(id)
   }
 
-  entries.filter(id => not helpers.has(id)).reversed()
+  // Methods wait, so that they're given the instances that the functions make.
+  found = entries.filter(id => not helpers.has(id)).reversed()
+  functions = found.filter(id => @defined[id].owner is none)
+  if functions.is_empty() { found } else { functions }
 }
 
 // Returns whether any of the functions changed something that the others can see.
@@ -56,6 +62,36 @@ fn Tracer.run_entry(edit self, id: FunctionId) {
     }
   }
 
-  value = @call_function(closure, Arguments { unseen: :plain }, site)
-  @send_out(Passed { value, site })
+  receivers = @receivers(id)
+  @called.add(id)
+  _ = @fork(max(receivers.size, 1), (edit tracer, index) => {
+    positional: List<Passed> = if receivers.get(index) is some(first) {
+      [Passed { value: [first], site }]
+    } else {
+      []
+    }
+
+    value = tracer.call_function(closure, Arguments { positional, unseen: :plain }, site)
+    tracer.send_out(Passed { value, site })
+    []
+  })
+}
+
+// Returns what a method may be called on, which is its class or any that inherits from that.
+fn Tracer.receivers(edit self, id: FunctionId) -> List<Thing> {
+  owner = @defined[id].owner else return []
+  classes = @concrete(@classes.keys().filter(class => @lineage(class).has(owner)))
+  match @defined[id].binding {
+    :static => []
+    :class => classes.map(class => Thing.class(class))
+    :instance | :property(_) => {
+      var instances = Value()
+      for class in classes {
+        if not @latest_instances.has(class) { _ = @unseen_instance(class) }
+        instances.push(:instance(@latest_instances[class]))
+      }
+
+      instances
+    }
+  }
 }

@@ -64,9 +64,9 @@ fn Tracer.evaluate_shape(edit self, expression: Expression, site: Site) -> Value
       passed.value
     }
     :function(index) => @define_function(index)
+    :class_of(bases, fields, body) => @define_class(bases, fields, body, site)
     :decorated(decorator, target) => @decorate(@evaluate(decorator), @pass(target), site)
     :imported(_, name) => @library(name, site)
-    else => []
   }
 }
 
@@ -136,6 +136,18 @@ fn Tracer.evaluate_call(edit self, callee: Expression, given: [Argument], site: 
 // A decorator that the scripts don't show is taken to leave the function's result alone.
 fn Tracer.decorate(edit self, decorator: Value, target: Passed, site: Site) -> Value {
   @for_each_thing(decorator, (edit tracer, thing) => {
+    if target.value is [:function(closure)] {
+      if tracer.binding_for(thing) is some(binding) {
+        bound = Closure { ..closure, binding }
+        tracer.defined[closure.id] = bound
+        return [:function(bound)]
+      }
+
+      if thing is :method(:function(getter), "setter") {
+        return [:function(Closure { ..getter, binding: :property(target.value) })]
+      }
+    }
+
     if thing is :outside(_) { return target.value }
     tracer.call([thing], Arguments { positional: [target] }, site)
   })

@@ -16,16 +16,21 @@ fn Tracer.note(edit self, edit facts: Facts, name: Str, value: Value) {
       :text(id) | :safe(id) => @digests.of(@strings, id).map(digest => Gist.text(digest))
       :outside(outside) => [:outside(@unseen(outside.object).origin)]
       :function(closure) => [:function(closure.id)]
-      :list(object) | :dict(object) => [
+      :list(object) | :dict(object) | :instance(object) => [
         if object < facts.old_objects { :plain(thing) } else { @gist_of(object) },
       ]
+      :class(class) => [:made_at(@classes[class].site)]
       :number(_) => [:plain(:number(none))]
       :truth(_) | :nothing => [:plain(thing)]
-      :partial(function, _) => {
-        @note(edit facts, name, function)
+      :partial(function, arguments) => {
+        @note(
+          edit facts,
+          name,
+          function + arguments.positional.flat_map(passed => copy passed.value),
+        )
         []
       }
-      :method(_, _) | :items(_) => []
+      :inherited(_, _) | :factory(_) | :method(_, _) | :items(_) => []
     }
 
     for gist in gists { facts.seen.add(Fact { name, gist }) }
@@ -34,7 +39,7 @@ fn Tracer.note(edit self, edit facts: Facts, name: Str, value: Value) {
 
 fn Tracer.gist_of(self, object: ObjectId) -> Gist {
   match @objects[object] {
-    :list(site, _) | :dict(site) => :made_at(site)
+    :list(site, _) | :dict(site) | :instance(_, site) => :made_at(site)
     :scope(_) | :outside(_) => panic("only the scripts' own data is known by where it's made")
   }
 }

@@ -13,7 +13,14 @@ fn Tracer.define_function(edit self, index: Int) -> Value {
     defaults.push(if parameter.default is some(default) { @pass(default) } else { none })
   }
 
-  closure = Closure { id, scope: @frame().scope, defaults }
+  // A method doesn't see its class's names.
+  scopes = @visible_scopes()
+  closure = if @classes.has(scopes[0]) {
+    Closure { id, scope: scopes[1], defaults, owner: scopes[0] }
+  } else {
+    Closure { id, scope: scopes[0], defaults }
+  }
+
   @captured_scopes.add(closure.scope)
   if not @defined.has(id) { @defined[id] = closure }
   [:function(closure)]
@@ -23,6 +30,9 @@ fn Tracer.call(edit self, callee: Value, arguments: Arguments, site: Site) -> Va
   @for_each_thing(callee, (edit tracer, thing) => match thing {
     :function(closure) => tracer.call_function(closure, arguments, site)
     :partial(function, first) => tracer.call(function, first.followed_by(arguments), site)
+    :class(class) => tracer.instantiate(class, arguments, site)
+    :instance(_) if tracer.call_special(thing, "__call__", arguments, site) is some(result) =>
+      result
     :nothing => []
     :method(owner, name) =>
       tracer.call_method(Passed { value: [owner], site }, name, arguments, site)

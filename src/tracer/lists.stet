@@ -49,6 +49,9 @@ fn Tracer.sequence_of(edit self, passed: Passed) -> SequenceId {
       :list(list) => @items(list)
       :outside(outside) => @outside_items(outside.object, passed.site)
       :dict(dict) => @view(dict, :keys, passed.site)
+      :instance(_)
+        if @call_special(thing, "__iter__", Arguments {}, passed.site) is some(items)
+          and items is [:list(list)] => @items(list)
       :nothing => continue
       else => @any_number_of(@derived([[thing]], passed.site), passed.site)
     }

@@ -4,7 +4,12 @@ part of tracer
 // These only hand over parts of some data, so they keep it trusted.
 const part_methods = "items values copy split splitlines read read_text"
 
-data Unseen { origin: Origin = :plain, library_name: Text? = none, parent: ObjectId? = none }
+data Unseen {
+  origin: Origin = :plain,
+  library_name: Text? = none,
+  parent: ObjectId? = none,
+  is_parameter: Bool = false,  // it's from an unseen caller, or is a part of what is
+}
 
 fn Tracer.unseen(self, object: ObjectId) -> read Unseen {
   :outside(unseen) = @objects[object] else panic("an Outside's object is made in this file")
@@ -18,6 +23,10 @@ fn Tracer.has_items(self, object: ObjectId) -> Bool {
 
 fn Tracer.new_outside(edit self, site: Site, origin: Origin = :plain) -> Value {
   [:outside(Outside { object: @allocate(:outside(Unseen { origin })), site })]
+}
+
+fn Tracer.new_parameter(edit self, site: Site, origin: Origin) -> Value {
+  [:outside(Outside { object: @allocate(:outside(Unseen { origin, is_parameter: true })), site })]
 }
 
 // Whatever can't be worked out counts as outside data, so that it's never passed by default.
@@ -41,7 +50,8 @@ fn Tracer.library_name(self, thing: Thing) -> Text? {
 }
 
 fn Tracer.new_part(edit self, parent: ObjectId, site: Site) -> Outside {
-  Outside { object: @allocate(:outside(Unseen { origin: @unseen(parent).origin, parent })), site }
+  unseen = Unseen { ..@unseen(parent), library_name: none, parent }
+  Outside { object: @allocate(:outside(unseen)), site }
 }
 
 fn Tracer.is_part_of(self, object: ObjectId, whole: ObjectId) -> Bool {
@@ -88,7 +98,12 @@ fn Tracer.outside_method(
     return result
   }
 
-  if library is none { @mapping_method(owner.object, name, arguments, site) } else { none }
+  if library is not none { return none }
+  if @mapping_method(owner.object, name, arguments, site) is some(result) { return result }
+
+  instances = @guessed_instances(owner.object, name, wants_property: false)
+  if instances.is_empty() { return none }
+  @call_method(Passed { value: instances, site: owner.site }, name, arguments, site)
 }
 
 fn Tracer.is_processed(self, value: Value) -> Bool {
@@ -122,7 +137,7 @@ fn Tracer.send_text(edit self, passed: Passed) {
 fn Tracer.send_out(edit self, passed: Passed) {
   @send_text(passed)
   for thing in @contents(passed.value) {
-    if thing is :dict(dict) {
+    if thing is :dict(dict) | :instance(dict) {
       for key in @memory.keys(dict) {
         @send_text(Passed { value: @memory.get(dict, key), site: passed.site })
       }

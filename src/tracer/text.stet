@@ -10,6 +10,8 @@ fn Tracer.to_text(edit self, value: Value, site: Site) -> Id {
       :number(_) | :truth(_) => @strings.add(:number(site))
       :nothing => @strings.literal("None", site)
       :outside(outside) => @outside_text(outside)
+      :instance(_) if @call_special(thing, "__str__", Arguments {}, site) is some(text) =>
+        @to_text(@or_outside(text.filter(each => each is not :instance(_)), site), site)
       else => @to_text(@derived([[thing]], site), site)
     })
   }

@@ -3,18 +3,18 @@ part of tracer
 
 const markup_classes: List<Text> = ["markupsafe.Markup", "flask.Markup", "jinja2.Markup"]
 
-// A list or a dictionary is copied, so that the declaration covers only the name that it's on.
+// An object is copied, so that the declaration covers only the name that it's on.
 fn Tracer.declare_trusted(edit self, value: Value, site: Site, within: [ObjectId] = []) -> Value {
   @for_each_thing(value, (edit tracer, thing) => match thing {
     :text(id) => [:text(rewriting.declare_trusted(edit tracer.strings, id))]
     :safe(id) => [:safe(rewriting.declare_trusted(edit tracer.strings, id))]
     :outside(_) => tracer.new_outside(site, :trusted)
-    :list(object) | :dict(object) if within.has(object) => [thing]
+    :list(object) | :dict(object) | :instance(object) if within.has(object) => [thing]
     :list(list) => tracer.map_items(Passed { value: [thing], site }, site, (edit inner, item) => {
       inner.declare_trusted(item.value, item.site, within + [list])
     })
-    :dict(dict) => {
-      trusted = tracer.allocate(:dict(site))
+    :dict(dict) | :instance(dict) => {
+      trusted = tracer.allocate(copy tracer.objects[dict])
       for key in tracer.memory.keys(dict) {
         field = tracer.memory.get(dict, key)
         tracer.memory.set(
@@ -24,7 +24,7 @@ fn Tracer.declare_trusted(edit self, value: Value, site: Site, within: [ObjectId
         )
       }
 
-      [:dict(trusted)]
+      [if thing is :dict(_) { :dict(trusted) } else { :instance(trusted) }]
     }
     else => [thing]
   })

@@ -1,0 +1,214 @@
+// The scripts' own classes. A class is the scope that its body ran in.
+part of tracer
+
+data Class { site: Site, bases: List<ObjectId>, fields: List<Text> }
+
+fn Tracer.define_class(
+  edit self,
+  bases: [Expression],
+  fields: [Text],
+  body: [Statement],
+  site: Site,
+) -> Value {
+  var known_bases = List<ObjectId>(), all_fields = List<Text>()
+  for base in bases {
+    for thing in @evaluate(base) {
+      :class(class) = thing else continue
+      known_bases.push(class)
+      all_fields.extend(@classes[class].fields)
+    }
+  }
+
+  for field in fields { all_fields.push_unique(field) }
+  class = @allocate(:scope(@frame().scope))
+  @classes[class] = Class { site, bases: known_bases, fields: all_fields }
+  @frames.push(Frame { script: @frame().script, scope: class })
+  @run_block(body)
+  _ = @frames.pop()
+  [:class(class)]
+}
+
+// Returns a class and its ancestors, in the order that their members are looked up.
+fn Tracer.lineage(self, class: ObjectId) -> List<ObjectId> {
+  all = [class] + @classes[class].bases.flat_map(base => @lineage(base))
+  Set.of(all.reversed()).keys().reversed()
+}
+
+fn Tracer.find_member(self, lineage: [ObjectId], name: Str) -> Value {
+  class = lineage.first_where(each => not @memory.get(each, name).is_empty()) else return []
+  @memory.get(class, name)
+}
+
+fn Tracer.class_of(self, thing: Thing) -> ObjectId? {
+  match thing {
+    :class(class) => class
+    :instance(instance) if @objects[instance] is :instance(class, _) => class
+    else => none
+  }
+}
+
+fn Tracer.class_member(self, thing: Thing, name: Str) -> Value {
+  @find_member(@lineage(@class_of(thing) else return []), name)
+}
+
+// Returns what a class's member is when it's read through an instance, or through the class.
+fn Tracer.bind(edit self, member: Value, receiver: Thing, site: Site) -> Value {
+  @for_each_thing(member, (edit tracer, thing) => {
+    :function(closure) = thing else return [thing]
+    first: Thing = match closure.binding {
+      :class => :class(tracer.class_of(receiver) else return [thing])
+      :instance | :property(_) if receiver is not :class(_) => receiver
+      else => return [thing]
+    }
+
+    arguments = Arguments { positional: [Passed { value: [first], site }] }
+    if closure.binding is :property(_) {
+      tracer.call([thing], arguments, site)
+    } else {
+      [:partial([thing], arguments)]
+    }
+  })
+}
+
+fn Tracer.instance_attribute(edit self, instance: ObjectId, name: Str, site: Site) -> Value {
+  if name == "__dict__" { return [:dict(instance)] }
+  member = @class_member(:instance(instance), name)
+  own = @field(instance, name, site)
+  if not own.is_empty() { return own }
+  if not member.is_empty() { return @bind(member, :instance(instance), site) }
+
+  // It comes from a base class or a caller that can't be seen.
+  @memory.seed(instance, "{field_prefix}{name}", @new_outside(site))
+  @field(instance, name, site)
+}
+
+fn Tracer.set_instance_attribute(edit self, instance: ObjectId, name: Str, source: Passed) {
+  member = @class_member(:instance(instance), name)
+  if member is [:function(Closure { binding: :property(setter), .. })] and not setter.is_empty() {
+    receiver = Passed { value: [:instance(instance)], site: source.site }
+    _ = @call(setter, Arguments { positional: [receiver, source] }, source.site)
+    return
+  }
+
+  // On a route that doesn't set it, the class's value still shows through.
+  if @field(instance, name, source.site).is_empty() and not member.is_empty() {
+    @memory.seed(instance, "{field_prefix}{name}", member)
+  }
+
+  @set_field(instance, name, source)
+}
+
+// Returns none if the instance has no such method.
+fn Tracer.call_special(
+  edit self,
+  thing: Thing,
+  name: Str,
+  arguments: Arguments,
+  site: Site,
+) -> Value? {
+  member = @class_member(thing, name)
+  if member.is_empty() { none } else { @call(@bind(member, thing, site), arguments, site) }
+}
+
+fn Tracer.instantiate(edit self, class: ObjectId, arguments: Arguments, site: Site) -> Value {
+  instance = @allocate(:instance(class, site))
+  @latest_instances[class] = instance
+  if @call_special(:instance(instance), "__init__", arguments, site) is none {
+    // It's a dataclass, or something like one.
+    for index, name in copy @classes[class].fields {
+      value = arguments.get(index, name)?.value else @missing_field(class, name, arguments, site)
+      @set_field(instance, name, Passed { value, site })
+    }
+
+    _ = @call_special(:instance(instance), "__post_init__", Arguments {}, site)
+  }
+
+  [:instance(instance)]
+}
+
+fn Tracer.missing_field(
+  edit self,
+  class: ObjectId,
+  name: Str,
+  arguments: Arguments,
+  site: Site,
+) -> Value {
+  if arguments.unseen is some(origin) { return @new_parameter(site.with_field(name), origin) }
+  var default = @class_member(:class(class), name)
+  if default is [:factory(factory)] { default = @call(copy factory, Arguments {}, site) }
+  @union([@spread_argument(arguments, name, by_position: true), default])
+}
+
+fn Tracer.call_class_function(edit self, name: Str, arguments: Arguments, site: Site) -> Value? {
+  match (name, arguments.positional[..]) {
+    ("builtins.super", _) => {
+      call = try @frame().call
+      first = try @function(call.closure.id).parameters.first()
+      owner = try call.closure.owner
+      @variable(copy first.name, site).map(receiver => Thing.inherited(owner, receiver))
+    }
+    ("builtins.vars" | "dataclasses.asdict", [Passed { value: [:instance(instance)], .. }]) =>
+      @new_dict(Arguments { positional: [Passed { value: [:dict(instance)], site }] }, site)
+    ("builtins.setattr", [owner, key, source]) => {
+      @set_attribute(owner.value, try @constant(key.value), source)
+      [:nothing]
+    }
+    ("dataclasses.field", []) => match arguments.keyword("default_factory") {
+      some(factory) => [:factory(factory.value)]
+      none => arguments.keyword("default")?.value else [:nothing]
+    }
+    else => none
+  }
+}
+
+// Returns a member as `super()` finds it, which is in the classes that come after `owner`.
+fn Tracer.inherited_member(
+  edit self,
+  owner: ObjectId,
+  receiver: Thing,
+  name: Str,
+  site: Site,
+) -> Value {
+  own = @lineage(@class_of(receiver) else owner)
+  lineage = if own.has(owner) { own } else { @lineage(owner) }
+  after = lineage.find(owner) else panic("a lineage has its own class")
+  @bind(@find_member(lineage[after + 1..], name), receiver, site)
+}
+
+// Returns how a decorator makes a method take its first argument, if it's one that does.
+fn Tracer.binding_for(self, decorator: Thing) -> Binding? {
+  match try @library_name(decorator) {
+    "builtins.staticmethod" => :static
+    "builtins.classmethod" => :class
+    "builtins.property" | "functools.cached_property" => :property([])
+    else => none
+  }
+}
+
+// Leaves out a class that has a method for its subclasses to fill in, unless they all have.
+fn Tracer.concrete(self, classes: [ObjectId]) -> List<ObjectId> {
+  kept = classes.filter(class => not @memory.keys(class).any(name => {
+    @memory.get(class, name) is [:function(closure)]
+      and @function(closure.id).body[..] is [] | [:evaluate(_), :jump(:raising)]
+  }))
+
+  if kept.is_empty() { classes } else { kept }
+}
+
+// An unseen caller may pass an instance of any of the scripts' classes. So a method or a property
+// that's asked of its data is taken to be from those that have one by that name.
+fn Tracer.guessed_instances(edit self, object: ObjectId, name: Str, wants_property: Bool) -> Value {
+  if not @unseen(object).is_parameter { return [] }
+  classes = @classes.keys().filter(class => {
+    @class_member(:class(class), name) is [:function(closure)]
+      and (closure.binding is :property(_)) == wants_property
+  })
+
+  var instances = Value()
+  for class in @concrete(classes) { instances.append(@unseen_instance(class)) }
+  instances
+}
+
+fn Tracer.unseen_instance(edit self, class: ObjectId) -> Value {
+  @instantiate(class, Arguments { unseen: :plain }, copy @classes[class].site)
+}

@@ -1,0 +1,88 @@
+import /src/checking { check }
+
+const item = """
+  class Item:
+    def __init__(self, title): self.title = escape(title)
+    def render(self): return "<li>" + self.title
+
+  """
+
+test "a value is followed through an instance" {
+  expect check("{item}Item(x).render()") == "self.title: ok"
+  expect check("{item}Item(escape(x)).render()") == "self.title: escaped_again"
+  expect check("{item}i = Item(x); i.title = y; i.render()") == "self.title: not_escaped"
+  expect check(item) == "self.title: ok"
+}
+
+test "an uncalled method sees what another may have stored" {
+  expect check("{item}  def rename(self, title): self.title = title") == "self.title: not_escaped"
+}
+
+test "an unseen caller's data may be one of the scripts' instances" {
+  expect check("{item}def page(items): return '<ul>' + ''.join(i.render() for i in items)")
+    == "self.title: ok"
+  expect check("{item}'<ul>' + load().render()") == "self.title: ok; load().render(): not_escaped"
+}
+
+test "a subclass fills in its base's blanks" {
+  base = "class A:\n  def page(self): return '<p>' + self.body()\n  def body(self): raise NotImplementedError\n"
+  expect check("{base}class B(A):\n  def body(self): return escape(x)") == "self.body(): ok"
+  expect check("{base}class B(A):\n  def body(self): return x") == "self.body(): not_escaped"
+  again = "class B(Item):\n  def __init__(self, t): super().__init__(escape(t))"
+  expect check("{item}{again}") == "self.title: escaped_again"
+}
+
+test "properties, class methods and __str__ are followed" {
+  script = """
+    class A:
+      @classmethod
+      def of(cls, t):
+        a = cls()
+        a.title = t
+        return a
+      @property
+      def title(self): return self._title
+      @title.setter
+      def title(self, t): self._title = self.clean(t)
+      @staticmethod
+      def clean(t): return escape(t)
+      def __str__(self): return self.title
+    a = A.of(x)
+
+    """
+
+  expect check("{script}f'<p>\{a}\{escape(a.title)}'") == "a: ok; escape(a.title): escaped_again"
+}
+
+test "a dataclass keeps its fields apart" {
+  script = """
+    from dataclasses import dataclass, field
+    @dataclass
+    class S:
+      a: str
+      b: str = ""
+      tags: list = field(default_factory=list)
+    s = S(escape(x), b=y); other = S("")
+    other.tags.append(z)
+
+    """
+
+  expect check("{script}'<p>\{0.a}\{0.b}'.format(s) + ''.join(s.tags)")
+    == "s/a: ok; s/b: not_escaped"
+}
+
+test "a class's value shows through where an instance has none" {
+  expect check("class A: t = x\na = A()\nif c: a.t = escape(x)\n'<p>' + a.t") == "a.t: not_escaped"
+}
+
+test "a tree of the scripts' own objects is followed to its leaves" {
+  script = """
+    class Node:
+      def __init__(self, kid): self.kid = kid
+      def __str__(self): return f"<div>\{self.kid}"
+    def div(kid): return Node(kid)
+    str(div(div(div(div(div(x))))))
+    """
+
+  expect check(script) == "self.kid: not_escaped"
+}
