@@ -160,7 +160,10 @@ class Lowering:
                 for item in items:
                     targets = self.expressions([item.optional_vars])
                     yield Statement.assign(targets, self.declared(item.context_expr, item.context_expr))
-                yield from self.block(body)
+                if any("suppress(" in ast.unparse(item.context_expr) for item in items):
+                    yield Statement.attempt(Attempt(self.block(body), [[]], [], []))
+                else:
+                    yield from self.block(body)
             case ast.Try() | ast.TryStar():
                 handlers = [self.handler(handler) for handler in node.handlers]
                 yield Statement.attempt(Attempt(

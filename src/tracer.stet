@@ -2,6 +2,7 @@
 // build.
 part tracer/access
 part tracer/arguments
+part tracer/attempts
 part tracer/builtins
 part tracer/classes
 part tracer/conditions
@@ -27,7 +28,7 @@ import ./markup
 import ./memory { Cell, Changes, Mark, Memory }
 import ./placeholders { Notation, Placeholder }
 import ./python {
-  Argument, Expression, Field, Function, Jump, Operator, Parameter, Script, Statement,
+  Argument, Attempt, Expression, Field, Function, Jump, Operator, Parameter, Script, Statement,
 }
 import ./rewriting
 import ./sequences { Absence, Branch, SequenceId, Sequences }

@@ -107,7 +107,12 @@ fn Tracer.for_each_thing(
 data Exit { jump: Jump, outcome: Outcome }
 
 // Collects the routes that leave a piece of code by some kinds of jump.
-data Catcher { jumps: List<Jump>, mark: Mark, exits: List<Exit> = [] }
+data Catcher {
+  jumps: List<Jump>,
+  mark: Mark,
+  exits: List<Exit> = [],
+  watched_frames: Int? = none,  // for a try with handlers, how many frames there are in its body
+}
 
 // The outcomes that this returns are since the mark at which it was called.
 fn Tracer.catch_jumps(edit self, jumps: [Jump], run: fn(edit Tracer)) -> List<Exit> {
@@ -120,10 +125,14 @@ fn Tracer.catch_jumps(edit self, jumps: [Jump], run: fn(edit Tracer)) -> List<Ex
 // Ends the current route, which goes on from wherever the jump is caught.
 fn Tracer.jump(edit self, jump: Jump, value: Value = []) {
   if @catchers.find_last_where(catcher => catcher.jumps.has(jump)) is some(at) {
-    for outcome in @outcome(@catchers[at].mark, value) {
-      @catchers[at].exits.push(Exit { jump, outcome })
-    }
+    @add_exit(at, jump, value)
   }
 
   @is_live = false
+}
+
+fn Tracer.add_exit(edit self, catcher: Int, jump: Jump, value: Value) {
+  for outcome in take @outcome(@catchers[catcher].mark, value) {
+    @catchers[catcher].exits.push(Exit { jump, outcome })
+  }
 }

@@ -3,6 +3,7 @@ part of tracer
 fn Tracer.run_block(edit self, block: [Statement]) {
   for statement in block {
     if not @is_live { return }
+    @may_raise()
     @run(statement)
   }
 }
@@ -21,6 +22,7 @@ fn Tracer.run(edit self, statement: Statement) {
     })
     :for_loop(target, items, body, after) => @run_for(target, items, body, after)
     :while_loop(condition, body, after) => @run_while(condition, body, after)
+    :attempt(attempt) => @run_attempt(attempt)
     :give(source) => @jump(:returning, @evaluate(source))
     :jump(jump) => @jump(jump)
     else => {}
