@@ -8,7 +8,7 @@ pub fn check(source: Str) -> Text {
   script =
     Parser.parse("import html; from html import escape; from urllib.parse import quote\n{source}")
   var results = Map<(Int, Text), Set<Text>>()
-  for filling in pages.fillings(tracer.trace([script])) {
+  for filling in pages.fillings(tracer.trace([script], ["a.py"])) {
     edit problems = results.get_or_insert((filling.blank.expression, filling.blank.field), Set())
     if filling.route.problem(filling.positions) is some(problem) { problems.add(problem.name) }
   }

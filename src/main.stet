@@ -14,7 +14,7 @@ type Paths = List<cli.File> where it.size > 0
 
 // Checks that each value which the scripts put into HTML is escaped once, as its position requires.
 data Options {
-  scripts: Paths,  // Python scripts, which are read and never run
+  scripts: Paths,  // Python scripts or folders of them, which are read and never run
   all: Bool,       // list the blanks that pass too
 }
 
@@ -22,23 +22,60 @@ Options is cli.Cli { scripts as "SCRIPT", all as "-a --all" }
 
 type Failure { message: Text }
 
-fn parse(path: Path) -> Script {
+fn parse(path: Path, name: Str) -> Script {
   source = io.read(path) catch e { fail Failure { message: "{e.unquoted()}" } }
   Parser.parse(source) catch e {
     line = if e.line is some(number) { ":{number}" } else { "" }
-    fail Failure { message: "{path.display()}{line}: {e.message}" }
+    fail Failure { message: "{name}{line}: {e.message}" }
   }
 }
 
+fn is_searched(folder: Str) -> Bool {
+  name = folder.cut_last('/').1 else folder
+  not name.starts_with(".") and name != "site-packages"
+}
+
+// Returns the path of each script that's named, or is in a folder that is, with its name for
+// reports.
+fn find_scripts(named: [cli.File]) -> List<(Path, Text)> {
+  var found = List<(Path, Text)>()
+  for file in named {
+    if io.stat(file.path())?.kind != :folder {
+      found.push((file.path(), copy file.text()))
+      continue
+    }
+
+    scripts = io.walk(file.path(), is_searched).filter(entry => {
+      entry.stat.kind is not :folder and entry.name.ends_with(".py")
+    })
+
+    if scripts.is_empty() {
+      fail Failure { message: "{file.text()}: the folder has no Python scripts" }
+    }
+
+    for entry in scripts {
+      found.push((entry.path, "{file.text().trim_suffix("/")}/{entry.name}"))
+    }
+  }
+
+  found
+}
+
 fn check(options: Options) -> u8 {
-  var scripts = List<Script>(), listings = List<Listing>()
-  for file in options.scripts {
-    script = parse(file.path())
-    listings.push(Listing { path: file.text(), excerpts: script.excerpts })
+  found = find_scripts(options.scripts) catch io.Error(e) {
+    fail Failure { message: "{e.unquoted()}" }
+  }
+
+  var scripts = List<Script>(), listings = List<Listing>(), seen = Set<Text>()
+  for (path, name) in found {
+    if seen.has(name.trim_prefix("./")) { continue }
+    seen.add(name.trim_prefix("./"))
+    script = parse(path, name)
+    listings.push(Listing { path: name, excerpts: script.excerpts })
     scripts.push(script)
   }
 
-  fillings = pages.fillings(tracer.trace(scripts))
+  fillings = pages.fillings(tracer.trace(scripts, listings.map(listing => listing.path)))
   io.write_stdout(report.text(listings, fillings, options.all)) catch e {
     fail Failure { message: "the report is incomplete: {e}" }
   }

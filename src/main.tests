@@ -36,3 +36,43 @@ test "a script that can't be read stops the check" with scenarios {
     expect run_command("").exit_code == 2
   })
 }
+
+const helpers =
+  "from html import *\ndef item(body): return '<li>' + body\ndef clean(s): return escape(s)\n"
+
+test "a value is followed from one script to another" with scenarios {
+  page = each(
+    "from parts.helpers import item, clean as c\nitem(c(c(x)))",
+    "import parts.helpers\nh = parts.helpers; h.item(h.clean(h.clean(x)))",
+    "from .parts import helpers as h\nh.item(h.clean(h.clean(x)))",
+    "from helpers import *\nitem(clean(clean(x)))",
+  )
+
+  files = [
+    ("news/page.py", page.bytes),
+    ("news/parts/helpers.py", helpers.bytes),
+    ("news/.venv/x.py", "(".bytes),
+  ]
+  scenarios.run(main, autostart: false, files: files, () => {
+    expect run_command(each("news", "news/parts/helpers.py news/page.py ./news/")).stdout
+        .replace("./", "")
+      == """
+        news/parts/helpers.py:2: repeated: `body` in text is escaped more than once
+          value: `x` at news/page.py:2
+          step: `escape(s)` at news/parts/helpers.py:3
+          step: `escape(s)` at news/parts/helpers.py:3
+          fix: remove the extra step
+        1 blank checked: 0 passed, 1 reported
+
+        """
+  })
+}
+
+test "a folder without scripts isn't passed" with scenarios {
+  scenarios.run(main, autostart: false, files: [("news/a.txt", "".bytes)], () => {
+    expect run_command("news") == CommandResult {
+      exit_code: 2,
+      stderr: "escaped-once: news: the folder has no Python scripts\n",
+    }
+  })
+}

@@ -11,6 +11,7 @@ part tracer/expressions
 part tracer/facts
 part tracer/fields
 part tracer/functions
+part tracer/imports
 part tracer/library
 part tracer/lists
 part tracer/loops
@@ -26,6 +27,7 @@ import ./digests { Digest, Digests }
 import ./escaping { Encoding, Step, html_escape, specials_except }
 import ./markup
 import ./memory { Cell, Changes, Mark, Memory }
+import ./modules { Modules }
 import ./placeholders { Notation, Placeholder }
 import ./python {
   Argument, Attempt, Expression, Field, Function, Jump, Operator, Parameter, Script, Statement,
@@ -49,6 +51,9 @@ data Call { closure: Closure, arguments: Arguments }
 data Frame { script: Int, scope: ObjectId, call: Call? = none, yields: ObjectId? = none }
 
 type Tracer {
+  modules: Modules,
+  bodies: List<Frozen<List<Statement>>>,
+  module_scopes: List<ObjectId> = [],
   functions: List<List<Frozen<Function>>>,
   strings: Strings = Strings.new(),
   digests: Digests = Digests.new(),
@@ -68,17 +73,15 @@ type Tracer {
   is_live: Bool = true,  // false once the current route has left by a jump
 }
 
-pub fn trace(scripts: [Script]) -> Strings {
+pub fn trace(scripts: [Script], paths: [Text]) -> Strings {
   var tracer = Tracer {
+    modules: Modules.new(paths),
+    bodies: scripts.map(script => Frozen.of(script.body)),
     functions: scripts.map(script => script.functions.map(function => Frozen.of(function))),
   }
 
-  for index, script in scripts {
-    tracer.frames = [Frame { script: index, scope: tracer.allocate(:scope(none)) }]
-    tracer.run_block(script.body)
-    tracer.is_live = true
-  }
-
+  for _ in scripts { tracer.module_scopes.push(tracer.allocate(:scope(none))) }
+  for script in 0..scripts.size { _ = tracer.load(script) }
   tracer.run_entries()
   take tracer.strings
 }

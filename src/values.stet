@@ -17,6 +17,7 @@ pub type Thing =
   | partial(Value, Arguments)  // a function with some of its arguments
   | list(ObjectId)
   | dict(ObjectId)
+  | module(Text)  // one of the scripts, or a folder of them
   | class(ObjectId)
   | instance(ObjectId)
   | inherited(ObjectId, Thing)  // what super() gives in a class, for an instance

@@ -10,6 +10,7 @@ fn Tracer.attribute(edit self, owner: Value, name: Str, site: Site) -> Value {
       if instances.is_empty() { field } else { tracer.attribute(instances, name, site) }
     }
     :instance(instance) => tracer.instance_attribute(instance, name, site)
+    :module(module) => tracer.module_member(module, name)
     :class(_) => tracer.bind(tracer.class_member(thing, name), thing, site)
     :inherited(class, receiver) => tracer.inherited_member(class, receiver, name, site)
     :function(_) if name == "setter" => [:method(thing, name)]
@@ -56,6 +57,8 @@ fn Tracer.set_attribute(edit self, owner: Value, name: Str, source: Passed) {
     match thing {
       :outside(outside) => tracer.set_field(outside.object, name, source)
       :instance(instance) => tracer.set_instance_attribute(instance, name, source)
+      :module(module) if tracer.modules.script(module) is some(script) =>
+        tracer.memory.set(tracer.load(script), name, source.value)
       :class(class) => tracer.memory.set(class, name, source.value)
       else => {}
     }
@@ -86,7 +89,7 @@ fn Tracer.call_method(
   @for_each_thing(owner.value, (edit tracer, thing) => {
     known = match thing {
       :nothing => return []
-      :instance(_) | :class(_) | :inherited(_, _) => {
+      :instance(_) | :class(_) | :inherited(_, _) | :module(_) => {
         method = tracer.or_outside(tracer.attribute([thing], name, site), site)
         tracer.call(method, arguments, site)
       }

@@ -66,7 +66,7 @@ fn Tracer.evaluate_shape(edit self, expression: Expression, site: Site) -> Value
     :function(index) => @define_function(index)
     :class_of(bases, fields, body) => @define_class(bases, fields, body, site)
     :decorated(decorator, target) => @decorate(@evaluate(decorator), @pass(target), site)
-    :imported(_, name) => @library(name, site)
+    :imported(level, name) => @import_module(level, name, site)
   }
 }
 

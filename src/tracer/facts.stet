@@ -21,7 +21,7 @@ fn Tracer.note(edit self, edit facts: Facts, name: Str, value: Value) {
       ]
       :class(class) => [:made_at(@classes[class].site)]
       :number(_) => [:plain(:number(none))]
-      :truth(_) | :nothing => [:plain(thing)]
+      :truth(_) | :nothing | :module(_) => [:plain(thing)]
       :partial(function, arguments) => {
         @note(
           edit facts,

@@ -25,7 +25,7 @@ fn Tracer.run(edit self, statement: Statement) {
     :attempt(attempt) => @run_attempt(attempt)
     :give(source) => @jump(:returning, @evaluate(source))
     :jump(jump) => @jump(jump)
-    else => {}
+    :import_all(module) => @import_all(@pass(module))
   }
 }
 

@@ -1,0 +1,62 @@
+// Following imports from one of the scripts to another.
+part of tracer
+
+const loaded_key = "<loaded>"
+
+// What `import *` brings from a library, as far as it matters here.
+const starred_names = """
+  html.escape html.unescape markupsafe.escape markupsafe.Markup string.Template textwrap.dedent
+  urllib.parse.quote urllib.parse.quote_plus urllib.parse.unquote urllib.parse.unquote_plus
+  urllib.parse.urlencode urllib.parse.urljoin xml.sax.saxutils.escape xml.sax.saxutils.quoteattr
+  """
+
+// Follows a script's top level, unless that has been done, and returns its scope.
+fn Tracer.load(edit self, script: Int) -> ObjectId {
+  scope = @module_scopes[script]
+  if not @is_live or not @memory.get(scope, loaded_key).is_empty() { return scope }
+
+  @memory.set(scope, loaded_key, [:nothing])
+  body = copy @bodies[script]
+  @frames.push(Frame { script, scope })
+  @run_block(body.value)
+  _ = @frames.pop()
+
+  // It may end by raising SystemExit, and its functions still have to be checked.
+  @is_live = true
+  scope
+}
+
+fn Tracer.import_module(edit self, level: Int, dotted_name: Str, site: Site) -> Value {
+  module = @modules.resolve(@frame().script, level, dotted_name)
+    else return @library("{".".repeat(level)}{dotted_name}", site)
+
+  if @modules.script(module) is some(script) { _ = @load(script) }
+  [:module(module)]
+}
+
+fn Tracer.module_member(edit self, module: Str, name: Str) -> Value {
+  if @modules.script(module) is some(script) {
+    value = @memory.get(@load(script), name)
+    if not value.is_empty() { return value }
+  }
+
+  if @modules.submodule(module, name) is some(inner) { [:module(inner)] } else { [] }
+}
+
+fn Tracer.import_all(edit self, source: Passed) {
+  scope = @frame().scope
+  for thing in source.value {
+    if thing is :module(module) and @modules.script(module) is some(script) {
+      from = @load(script)
+      for name in @memory.keys(from) {
+        if not name.starts_with("_") { @memory.set(scope, name, @memory.get(from, name)) }
+      }
+    }
+
+    library = @library_name(thing) else continue
+    for dotted_name in starred_names.words() {
+      name = dotted_name.strip_prefix("{library}.") else continue
+      @memory.set(scope, name, @library(dotted_name, source.site))
+    }
+  }
+}
