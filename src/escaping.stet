@@ -37,6 +37,7 @@ pub type Form =
   | mixed    // %26amp%3B
   | damaged  // &am
   | unknown
+  | untraced
 
 pub data Encoding {
   specials: List<Special>,
@@ -51,8 +52,9 @@ pub type Step =
   | to_percent(Encoding)
   | from_percent
   | remove(Special)
-  | cut     // may keep just a part of an entity
-  | opaque  // code that can't be followed
+  | cut        // may keep just a part of an entity
+  | opaque     // code that can't be followed
+  | abandoned  // code with too many routes to follow
 
 pub fn html_escape(quotes: Bool) -> Step {
   if quotes {
@@ -104,6 +106,7 @@ pub fn Step.apply(self, special: Special, form: Form) -> Form {
     }
     :cut => if form is :entity | :percent { :damaged } else { form }
     :opaque => :unknown
+    :abandoned => :untraced
   }
 }
 

@@ -55,6 +55,8 @@ pub type State =
 
 const link_attributes = "href src srcset action formaction background poster cite data xlink:href"
 
+const special_attributes: Text = "{link_attributes} srcdoc on"
+
 // Outlook reads the inside of <!--[if mso]> … <![endif]--> as markup, so it's scanned as markup.
 const conditional_comment = "--[if"
 
@@ -62,7 +64,7 @@ fn element_named(name: Str) -> Element { Element.from_name(name) else :ordinary 
 
 fn attribute_named(name: Str) -> Attribute {
   if link_attributes.words().has(name) { return :link_start }
-  if name.starts_with("on") or name == "srcdoc" { :code } else { :plain }
+  if name == "on" or name == "srcdoc" { :code } else { :plain }
 }
 
 fn content_of(element: Element) -> State {
@@ -72,6 +74,20 @@ fn content_of(element: Element) -> State {
 fn is_space(byte: u8) -> Bool { byte is ' ' | '\t' | '\n' | '\r' | 12 }
 
 fn extended(name: Str, byte: u8) -> Text { "{name}{Char(byte.lower_ascii())}" }
+
+// Names that can no longer become one of the `special` ones are all alike. That keeps states few.
+fn extended_name(name: Str, byte: u8, special: Str) -> Text {
+  longer = extended(name, byte)
+  if special.words().any(each => each.starts_with(longer)) { longer } else { "x" }
+}
+
+fn extended_attribute(name: Str, byte: u8) -> Text {
+  if name == "on" { name } else { extended_name(name, byte, special_attributes) }
+}
+
+fn extended_tag(name: Str, byte: u8) -> Text {
+  extended_name(name, byte, "script style title textarea")
+}
 
 fn Attribute.after(self, byte: u8) -> Attribute {
   match self {
@@ -84,7 +100,7 @@ fn Attribute.after(self, byte: u8) -> Attribute {
 fn after_in_tag(element: Element, byte: u8) -> State {
   if byte == '>' { return content_of(element) }
   if is_space(byte) or byte == '/' { return :in_tag(element) }
-  :attribute_name(element, extended("", byte))
+  :attribute_name(element, extended_attribute("", byte))
 }
 
 fn after_attribute_name(element: Element, attribute: Attribute, byte: u8) -> State {
@@ -129,21 +145,21 @@ fn State.after(self, byte: u8) -> State {
   match self {
     :text => if byte == '<' { :tag_open } else { :text }
     :tag_open => match byte {
-      'a'..='z' | 'A'..='Z' => :tag_name(extended("", byte))
+      'a'..='z' | 'A'..='Z' => :tag_name(extended_tag("", byte))
       '/' => :end_tag_open
       '!' => :markup_open("")
       '?' => :declaration
       '<' => :tag_open
       else => :text
     }
-    :end_tag_open if byte.is_letter() => :tag_name(extended("/", byte))
+    :end_tag_open if byte.is_letter() => :tag_name("x")
     :end_tag_open | :declaration => if byte == '>' { :text } else { :declaration }
     :tag_name(name) if ends_name => after_in_tag(element_named(name), byte)
-    :tag_name(name) => :tag_name(extended(name, byte))
+    :tag_name(name) => :tag_name(extended_tag(name, byte))
     :in_tag(element) => after_in_tag(element, byte)
     :attribute_name(element, name) if ends_name or byte == '=' =>
       after_attribute_name(element, attribute_named(name), byte)
-    :attribute_name(element, name) => :attribute_name(element, extended(name, byte))
+    :attribute_name(element, name) => :attribute_name(element, extended_attribute(name, byte))
     :after_attribute_name(element, attribute) => after_attribute_name(element, attribute, byte)
     :before_value(element, attribute) => match byte {
       '"' => :quoted_value(element, attribute, :double)

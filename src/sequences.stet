@@ -15,7 +15,7 @@ pub data Branch { from: SequenceId, to: SequenceId, absent: List<Absence> = [] }
 
 pub type Part = item(Passed) | either(List<Branch>)
 
-data Link { previous: SequenceId, last: Part, is_exact: Bool }
+data Link { previous: SequenceId, last: Part, is_exact: Bool, weight: F64 }
 
 pub type Sequences { links: List<Link> = [] }
 
@@ -26,9 +26,20 @@ fn Sequences.link(self, id: SequenceId) -> read Link { @links[id - 1] }
 // Returns whether the sequence has the same items on every route.
 pub fn Sequences.is_exact(self, id: SequenceId) -> Bool { id == empty or @link(id).is_exact }
 
+// Returns how many items there are over all the branches. With shared parts, that can be
+// astronomical.
+pub fn Sequences.weight(self, id: SequenceId) -> F64 {
+  if id == empty { 0.0 } else { @link(id).weight }
+}
+
 pub fn Sequences.push(edit self, id: SequenceId, take last: Part) -> SequenceId {
   is_exact = @is_exact(id) and last is :item(_)
-  @links.push(Link { previous: id, last, is_exact })
+  added = match last {
+    :item(_) => 1.0
+    :either(branches) => branches.sum(branch => @weight(branch.to) - @weight(branch.from))
+  }
+
+  @links.push(Link { previous: id, last, is_exact, weight: @weight(id) + added })
   @links.size
 }
 

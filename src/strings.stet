@@ -46,7 +46,11 @@ pub data Traits {
 
 data Entry { node: Node, traits: Traits, is_superseded: Bool = false }
 
-pub type Strings { entries: List<Entry> = [], outputs: Set<Id> = Set() }
+pub type Strings {
+  entries: List<Entry> = [],
+  outputs: Set<Id> = Set(),
+  pub readonly markup_count: Int = 0,  // of the nodes that are markup or have been escaped
+}
 
 pub fn Strings.new() -> Strings { Strings {} }
 
@@ -122,6 +126,7 @@ fn Strings.spells_tag(self, ids: [Id]) -> Bool {
 
 pub fn Strings.add(edit self, take node: Node) -> Id {
   traits = @traits_of(node)
+  if traits.is_markup or traits.is_processed { @markup_count += 1 }
   @entries.push(Entry { node, traits })
   @entries.size - 1
 }

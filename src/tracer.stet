@@ -6,6 +6,7 @@ part tracer/attempts
 part tracer/builtins
 part tracer/classes
 part tracer/conditions
+part tracer/effort
 part tracer/entries
 part tracer/expressions
 part tracer/facts
@@ -46,7 +47,7 @@ type Object =
   | dict(made_at: Site)
   | instance(class: ObjectId, made_at: Site)
 
-data Call { closure: Closure, arguments: Arguments }
+data Call { closure: Closure, arguments: Arguments, is_recursive: Bool }
 
 data Frame { script: Int, scope: ObjectId, call: Call? = none, yields: ObjectId? = none }
 
@@ -68,6 +69,10 @@ type Tracer {
   called: Set<FunctionId> = Set(),
   appended: List<Value> = [],  // everything that has been added to a list
   replacements: Map<Id, Replacement> = Map(),
+  effort: Int,
+  markup_handlers: Set<FunctionId> = Set(),  // those that have made, escaped or returned markup
+  abandoned: Set<FunctionId> = Set(),
+  touched: Set<ObjectId> = Set(),
   frames: List<Frame> = [],
   catchers: List<Catcher> = [],
   is_live: Bool = true,  // false once the current route has left by a jump
@@ -76,6 +81,7 @@ type Tracer {
 pub fn trace(scripts: [Script], paths: [Text]) -> Strings {
   var tracer = Tracer {
     modules: Modules.new(paths),
+    effort: starting_effort + effort_per_expression * scripts.sum(script => script.excerpts.size),
     bodies: scripts.map(script => Frozen.of(script.body)),
     functions: scripts.map(script => script.functions.map(function => Frozen.of(function))),
   }
@@ -113,5 +119,5 @@ fn Tracer.union(edit self, values: [Value]) -> Value {
 
   if not texts.is_empty() { others.add(:text(@choose_text(texts))) }
   if not safes.is_empty() { others.add(:safe(@choose_text(safes))) }
-  others.keys()
+  @without_lookalikes(others.keys())
 }

@@ -22,6 +22,7 @@ pub table Problem       | kind: Kind  | adds_escaping: Bool | message: Str      
   branches_differ       | :uncertain  | false               | "is in a position that depends on which branch ran" | "make every branch leave the markup in the same state"
   unseen_template       | :uncertain  | false               | "goes into a template that can't be seen"           | "put the template, and the names of its blanks, in the script"
   unseen_step           | :uncertain  | false               | "goes through code that can't be followed"          | "add that code's script to the command, or move the step earlier"
+  too_many_routes       | :uncertain  | false               | "has too many routes to follow them all"            | "simplify it, or leave its script out of the command"
   unclear_trust         | :uncertain  | false               | "is inside trusted markup, and may not be safe there" | "if the value is markup, declare the value itself as trusted"
 }
 
@@ -73,7 +74,7 @@ pub fn suits(position: Position, special: Special, form: Form) -> Bool {
     :percent => is_link_part or (position is :link(_) and not is_link_syntax(special))
     :plus => position is :link_query(_)
     :removed => true
-    :twice | :mixed | :damaged | :unknown => false
+    :twice | :mixed | :damaged | :unknown | :untraced => false
   }
 }
 
@@ -91,6 +92,7 @@ fn Route.is_escaped(self) -> Bool {
 
 // Says why a route doesn't suit its position.
 fn Route.diagnose(self, position: Position) -> Problem {
+  if @has_form(:untraced) { return :too_many_routes }
   if @has_form(:twice) { return :escaped_again }
   if position is :tag | :code | :code_attribute { return :no_escaping_suits }
   if @has_form(:unknown) { return :unseen_step }

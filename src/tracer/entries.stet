@@ -53,7 +53,7 @@ fn Tracer.run_round(edit self, entries: [FunctionId]) -> Bool {
 
 fn Tracer.run_entry(edit self, id: FunctionId) {
   closure = copy @defined[id]
-  site = Site { script: id.script, expression: @function(id).id }
+  site = @function_site(id)
 
   // What each one prints is a separate page.
   for thing in @library("sys.stdout", site) {

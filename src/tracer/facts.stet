@@ -11,6 +11,7 @@ type Gist = text(Digest) | outside(Origin) | function(FunctionId) | made_at(Site
 data Facts { old_objects: Int, seen: Set<Fact> = Set() }
 
 fn Tracer.note(edit self, edit facts: Facts, name: Str, value: Value) {
+  @effort -= value.size
   for thing in value {
     gists: List<Gist> = match thing {
       :text(id) | :safe(id) => @digests.of(@strings, id).map(digest => Gist.text(digest))

@@ -50,6 +50,7 @@ fn Tracer.field(edit self, object: ObjectId, name: Str, site: Site) -> Value {
 
 fn Tracer.set_field(edit self, object: ObjectId, name: Str, source: Passed) {
   key = @open_field(object, name, source.site)
+  @touch(object)
   @memory.set(object, key, source.value)
 }
 
@@ -67,6 +68,8 @@ fn Tracer.look_up(edit self, object: ObjectId, key: Value, site: Site) -> Value 
 
 fn Tracer.store(edit self, object: ObjectId, key: Value, source: Passed) {
   if @key_name(key) is some(name) { return @set_field(object, name, source) }
+
+  @touch(object)
 
   // The key may be any that the object has, or a new one.
   for cell in @field_names(object).map(name => "{field_prefix}{name}") + [copy any_field] {

@@ -5,6 +5,10 @@ fn Tracer.function(self, id: FunctionId) -> read Frozen<Function> {
   @functions[id.script][id.index]
 }
 
+fn Tracer.function_site(self, id: FunctionId) -> Site {
+  Site { script: id.script, expression: @function(id).id }
+}
+
 fn Tracer.define_function(edit self, index: Int) -> Value {
   id = FunctionId { script: @frame().script, index }
   function = copy @function(id)
@@ -49,14 +53,18 @@ fn Tracer.call_function(edit self, closure: Closure, arguments: Arguments, site:
     return []
   }
 
+  if @is_too_costly(closure.id) { return @skip_call(closure.id, arguments) }
+
+  markup_count = @strings.markup_count
   @called.add(closure.id)
   function = copy @function(closure.id)
+  is_recursive = @frames.any(frame => frame.is_running(closure))
   scope = @allocate(:scope(closure.scope))
   yields = if function.is_generator { some(@allocate_list(sequences.empty, site)) } else { none }
   @frames.push(Frame {
     script: closure.id.script,
     scope,
-    call: Call { closure, arguments },
+    call: Call { closure, arguments, is_recursive },
     yields,
   })
 
@@ -66,6 +74,10 @@ fn Tracer.call_function(edit self, closure: Closure, arguments: Arguments, site:
   })
 
   _ = @frames.pop()
+  returns_markup =
+    result.any(thing => thing.text_id() is some(id) and @strings.traits(id).is_processed)
+  if returns_markup or @strings.markup_count > markup_count { @markup_handlers.add(closure.id) }
+
   if @is_live {
     value: Value = if yields is some(list) { [:list(list)] } else { result }
     return if function.is_trusted { @declare_trusted(value, site) } else { value }
@@ -88,16 +100,16 @@ fn Tracer.run_scope(edit self, scope: ObjectId, run: fn(edit Tracer)) -> Value {
   @merge(mark, outcomes)
 }
 
+fn Frame.is_running(self, closure: Closure) -> Bool {
+  @call is some(call) and call.closure.id == closure.id and call.closure.scope == closure.scope
+}
+
 // A recursion is followed for two levels, and then for as long as its arguments bring something
 // new.
 fn Tracer.repeats_itself(edit self, closure: Closure, arguments: Arguments) -> Bool {
-  active = @frames.filter(frame => {
-    frame.call is some(call)
-      and call.closure.id == closure.id
-      and call.closure.scope == closure.scope
-  })
-
-  if active.size < 2 { return false }
+  active = @frames.filter(frame => frame.is_running(closure))
+  is_in_recursion = @frames.any(frame => frame.call?.is_recursive == true)
+  if active.is_empty() or not is_in_recursion { return false }
   var facts = Facts { old_objects: active[0].scope }
   for frame in active {
     if frame.call is some(call) { _ = @note_arguments(edit facts, call.arguments) }

@@ -162,58 +162,53 @@ fn Tracer.list_method(
   [:nothing]
 }
 
-// The text that `join` has made so far, which is none on routes that have had no item yet.
-data Joined { text: Id?, can_be_empty: Bool }
+// The text that some items are joined into, which is none if there are never any items.
+data Joined { text: Id? = none, can_be_empty: Bool = true }
+
+// Branches can share their parts, so each is joined only once.
+data Joining { separator: Id, nothing: Id, done: Map<(SequenceId, SequenceId), Joined> = Map() }
 
 fn Tracer.join(edit self, separator: Id, sequence: SequenceId, site: Site) -> Id {
-  start = Joined { text: none, can_be_empty: true }
-  joined = @join_parts(separator, Branch { from: sequences.empty, to: sequence }, start, site)
-  text = joined.text else return @strings.literal("", site)
-  if joined.can_be_empty { @strings.choice([text, @strings.literal("", site)]) } else { text }
+  var joining = Joining { separator, nothing: @strings.literal("", site) }
+  joined = @join_parts(edit joining, sequences.empty, sequence)
+  text = joined.text else return joining.nothing
+  if joined.can_be_empty { @strings.choice([text, joining.nothing]) } else { text }
 }
 
-fn Tracer.join_parts(
-  edit self,
-  separator: Id,
-  branch: Branch,
-  start: Joined,
-  site: Site,
-) -> Joined {
-  var joined = start
-  for run in @sequences.parts(branch.from, branch.to).chunks_by(each => each is :item(_)) {
-    var pieces = List<Id>()
-    for each in run {
-      match each {
-        :item(item) => {
-          pieces.push(
-            if pieces.is_empty() { @before_item(separator, joined, site) } else { separator }
-          )
-          pieces.push(@to_blank(item))
-        }
-        :either(branches) => {
-          var ends = List<Joined>()
-          for inner in branches { ends.push(@join_parts(separator, inner, joined, site)) }
-          texts = ends.filter_map(end => end.text)
-          text = if texts.is_empty() { none } else { some(@strings.choice(texts)) }
-          joined = Joined { text, can_be_empty: ends.any(end => end.can_be_empty) }
-        }
+fn Tracer.join_parts(edit self, edit joining: Joining, from: SequenceId, to: SequenceId) -> Joined {
+  if joining.done.get((from, to)) is some(known) { return known }
+
+  var joined = Joined {}
+  for each in @sequences.parts(from, to) {
+    next = match each {
+      :item(item) => Joined { text: @to_blank(item), can_be_empty: false }
+      :either(branches) => {
+        var ends = List<Joined>()
+        for branch in branches { ends.push(@join_parts(edit joining, branch.from, branch.to)) }
+        texts = ends.filter_map(end => end.text)
+        if texts.is_empty() { continue }
+        Joined { text: @strings.choice(texts), can_be_empty: ends.any(end => end.can_be_empty) }
       }
     }
 
-    if not pieces.is_empty() {
-      joined = Joined { text: @strings.add(:concat(pieces)), can_be_empty: false }
-    }
+    @effort -= 1
+    joined = @join_two(joining, joined, next)
   }
 
+  joining.done[(from, to)] = joined
   joined
 }
 
-fn Tracer.before_item(edit self, separator: Id, joined: Joined, site: Site) -> Id {
-  text = joined.text else return @strings.literal("", site)
-  separated = @strings.add(:concat([text, separator]))
-  if joined.can_be_empty {
-    @strings.choice([separated, @strings.literal("", site)])
+fn Tracer.join_two(edit self, joining: Joining, first: Joined, second: Joined) -> Joined {
+  start = first.text else return second
+  end = second.text else return first
+  both = if first.can_be_empty {
+    separated = @strings.add(:concat([start, joining.separator]))
+    @strings.add(:concat([@strings.choice([separated, joining.nothing]), end]))
   } else {
-    separated
+    @strings.add(:concat([start, joining.separator, end]))
   }
+
+  if not second.can_be_empty { return Joined { text: both, can_be_empty: false } }
+  Joined { text: @strings.choice([start, both]), can_be_empty: first.can_be_empty }
 }

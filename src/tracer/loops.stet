@@ -36,7 +36,7 @@ fn Tracer.for_each_item(edit self, sequence: SequenceId, body: fn(edit Tracer, P
   }
 
   var progress = Progress { facts: Facts { old_objects: 0 }, outer_objects: @objects.size }
-  @visit_items(Branch { from: sequences.empty, to: sequence }, edit progress, body)
+  @visit_items(Branch { from: sequences.empty, to: @shortened(sequence) }, edit progress, body)
   item = copy progress.last_item else return
   while @is_live and not progress.is_settled {
     @maybe((edit tracer) => tracer.run_pass(edit progress, (edit inner) => body(edit inner, item)))

@@ -136,7 +136,9 @@ fn Tracer.send_text(edit self, passed: Passed) {
 // Hands a value to unseen code. A list is taken for the pieces of one page, but a tuple isn't.
 fn Tracer.send_out(edit self, passed: Passed) {
   @send_text(passed)
-  for thing in @contents(passed.value) {
+  contents = @contents(passed.value)
+  @effort -= contents.size
+  for thing in contents {
     if thing is :dict(dict) | :instance(dict) {
       for key in @memory.keys(dict) {
         @send_text(Passed { value: @memory.get(dict, key), site: passed.site })

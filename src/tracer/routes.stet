@@ -15,6 +15,7 @@ fn Tracer.merge(edit self, mark: Mark, take outcomes: List<Outcome>) -> Value {
   @memory.rewind(mark)
   @is_live = not outcomes.is_empty()
 
+  @effort -= outcomes.sum(outcome => outcome.changes.size)
   var writers = Map<Cell, List<Int>>()
   for at, outcome in outcomes {
     for cell, _ in outcome.changes { writers.get_or_insert(cell, []).push(at) }
@@ -66,6 +67,7 @@ fn Tracer.fork(
 ) -> Value {
   if count == 0 or not @is_live { return [] }
   if count == 1 { return follow(edit self, 0) }
+  @effort -= count
 
   mark = @memory.mark()
   var outcomes = List<Outcome>()

@@ -2,6 +2,7 @@ part of tracer
 
 fn Tracer.run_block(edit self, block: [Statement]) {
   for statement in block {
+    @stop_if_overspent()
     if not @is_live { return }
     @may_raise()
     @run(statement)

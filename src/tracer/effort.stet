@@ -1,0 +1,80 @@
+// Following every call afresh takes exponential time on some code, such as a parser. These keep
+// the work in bounds, and nothing that they leave out is passed in silence.
+part of tracer
+
+// Effort is counted in expressions, merged cells and the like. A run starts with plenty, and each
+// top-level call gets a little.
+const starting_effort = 500_000
+const effort_per_expression = 50
+const effort_per_entry = 20_000
+const max_overspend = 200_000
+
+// Beyond these sizes, alternatives that are alike are no longer kept apart.
+const max_distinct_items = 12
+const max_plain_alternatives = 3
+
+// Once effort has run out, a function that has already been followed isn't followed again.
+fn Tracer.is_too_costly(edit self, id: FunctionId) -> Bool {
+  if @frames.all(frame => frame.call is none) { @effort = max(@effort, effort_per_entry) }
+  @effort <= 0 and @called.has(id)
+}
+
+fn Tracer.skip_call(edit self, id: FunctionId, arguments: Arguments) -> Value {
+  site = @function_site(id)
+  matters = @markup_handlers.has(id) or arguments.all().any(passed => @is_processed(passed.value))
+  if not matters { return @new_outside(site) }
+  @abandon(id)
+  @new_outside(site, :opaque)
+}
+
+// If skipping calls hasn't been enough, the running functions are given up.
+fn Tracer.stop_if_overspent(edit self) {
+  if @effort > -max_overspend { return }
+  id = @frame().call?.closure.id else return
+  @abandon(id)
+  @is_live = false
+}
+
+// Has the function reported as uncertain.
+fn Tracer.abandon(edit self, id: FunctionId) {
+  if @abandoned.has(id) { return }
+  @abandoned.add(id)
+  site = @function_site(id)
+  @strings.output(@apply_step(:abandoned, @new_outside(site), site))
+}
+
+// Keeps a few of the outside values that nothing tells apart, since they'd all be judged alike.
+fn Tracer.without_lookalikes(self, things: [Thing]) -> Value {
+  var plain_count = 0, kept = Value()
+  for thing in things {
+    if thing is :outside(outside) and @is_untouched(outside.object) {
+      plain_count += 1
+      if plain_count > max_plain_alternatives { continue }
+    }
+
+    kept.push(thing)
+  }
+
+  kept
+}
+
+fn Tracer.is_untouched(self, object: ObjectId) -> Bool {
+  unseen = @unseen(object)
+  unseen.origin is :plain and unseen.library_name is none and not @touched.has(object)
+}
+
+// Records that the scripts have changed some outside data, and so whatever it's a part of.
+fn Tracer.touch(edit self, object: ObjectId) {
+  @touched.add(object)
+  if @objects[object] is :outside(Unseen { parent: some(parent), .. }) { @touch(parent) }
+}
+
+// Returns a long list of uncertain length as any number of any of its items. The order of pieces of
+// markup matters, so that's kept for as long as it can be afforded.
+fn Tracer.shortened(edit self, sequence: SequenceId) -> SequenceId {
+  weight = @sequences.weight(sequence)
+  if weight <= F64(max_distinct_items) { return sequence }
+  items = @sequences.items(sequence)
+  if weight < F64(@effort) and items.any(item => @is_markup(item.value)) { return sequence }
+  @any_number_of(@any_item(sequence), items[0].site)
+}
