@@ -18,7 +18,7 @@ test "the exit code says whether every blank passes" with scenarios {
       stdout: """
         good.py:2: ok: `escape(title)` in text
         bad.py:2: missing: `title` in text isn't escaped
-          value: `input()` at bad.py:1
+          from `input()` at bad.py:1
           fix: escape the value once, with html.escape
         2 blanks checked: 1 passed, 1 reported
 
@@ -58,9 +58,9 @@ test "a value is followed from one script to another" with scenarios {
         .replace("./", "")
       == """
         news/parts/helpers.py:2: repeated: `body` in text is escaped more than once
-          value: `x` at news/page.py:2
-          step: `escape(s)` at news/parts/helpers.py:3
-          step: `escape(s)` at news/parts/helpers.py:3
+          from `x` at news/page.py:2
+            then `escape(s)` at news/parts/helpers.py:3
+            then `escape(s)` at news/parts/helpers.py:3
           fix: remove the extra step
         1 blank checked: 0 passed, 1 reported
 

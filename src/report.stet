@@ -55,20 +55,26 @@ fn in_positions(fillings: [Filling]) -> Text {
   if names.is_empty() { "" } else { " in {names.keys().sorted().join(" or ")}" }
 }
 
-fn Finding.text(self, listings: [Listing]) -> Text {
-  blank = @filling.blank
-  var text = "{location(listings, blank)}: {@problem.kind.name}: "
-  text.add("{label(listings, blank)}{in_positions([@filling])} {@problem.message}\n")
-  text.add("  value: {mention(listings, @filling.source)}\n")
-  for site in @filling.step_sites { text.add("  step: {mention(listings, site)}\n") }
-  text + "  fix: {@problem.fix}\n"
+fn route_text(listings: [Listing], filling: Filling) -> Text {
+  steps = filling.step_sites.map(site => "    then {mention(listings, site)}\n")
+  "  from {mention(listings, filling.source)}\n{steps.join("")}"
+}
+
+// The routes that have the same problem in the same position are listed under one heading.
+fn Blank.findings_text(self, listings: [Listing]) -> Text {
+  groups =
+    findings(@fillings).group_by(finding => (finding.problem, in_positions([finding.filling])))
+  groups
+    .map(((problem, positions), group) => {
+      heading = "{label(listings, @site)}{positions} {problem.message}"
+      routes = Set.of(group.map(finding => route_text(listings, finding.filling))).keys().join("")
+      "{location(listings, @site)}: {problem.kind.name}: {heading}\n{routes}  fix: {problem.fix}\n"
+    })
+    .join("")
 }
 
 fn Blank.text(self, listings: [Listing], shows_passes: Bool) -> Text {
-  if not @passes() {
-    return Set.of(findings(@fillings).map(finding => finding.text(listings))).keys().join("")
-  }
-
+  if not @passes() { return @findings_text(listings) }
   if not shows_passes { return "" }
   "{location(listings, @site)}: ok: {label(listings, @site)}{in_positions(@fillings)}\n"
 }

@@ -26,9 +26,9 @@ test "one bad route is enough to report a blank, with each of its steps" {
   expect exit_code(fillings) == 1
   expect text(listings(), fillings, true) == """
     a.py:3: repeated: `title` in text is escaped more than once
-      value: `story.title` at a.py:1
-      step: `escape(title)` at a.py:2
-      step: `escape(title)` at a.py:2
+      from `story.title` at a.py:1
+        then `escape(title)` at a.py:2
+        then `escape(title)` at a.py:2
       fix: remove the extra step
     1 blank checked: 0 passed, 1 reported
 
@@ -41,4 +41,16 @@ test "passing blanks are listed on request, in order and without control charact
   expect text(listings(), fillings, false) == "2 blanks checked: 2 passed, 0 reported\n"
   expect text(listings(), fillings, true).lines()[..2]
     == ["a.py:3: ok: `title` in a double-quoted link or text", "a.py:4: ok: `a\u{fffd}b` in text"]
+}
+
+test "routes with the same problem share a heading" {
+  fillings = [filling(2, 0), Filling { ..filling(2, 0), source: site(1).with_field("name") }]
+  expect text(listings(), fillings, false) == """
+    a.py:3: missing: `title` in text isn't escaped
+      from `story.title` at a.py:1
+      from `escape(title)` (field name) at a.py:2
+      fix: escape the value once, with html.escape
+    1 blank checked: 0 passed, 1 reported
+
+    """
 }
