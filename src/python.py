@@ -1,6 +1,7 @@
 """The Python side of python.stet. It parses a script and reshapes the tree, and runs none of it."""
 
 import ast
+import gc
 import importlib.util
 import io
 import itertools
@@ -17,9 +18,12 @@ from stet import (
 # A script's warnings, such as for an odd backslash, aren't ours to print.
 warnings.simplefilter("ignore")
 # Reshaping takes a few frames for each level of a tree that Python itself accepts.
-sys.setrecursionlimit(10_000)
+sys.setrecursionlimit(20_000)
+# The trees have no cycles, and looking for some takes most of the time on a large script.
+gc.disable()
 
 EXCERPT_SIZE = 60
+MAX_NESTING = 16
 OPERATORS = {
     ast.Add: Operator.add, ast.Mod: Operator.modulo,
     ast.Mult: Operator.multiply, ast.BitOr: Operator.merge,
@@ -74,10 +78,12 @@ class Lowering:
         self.open_trust = set()  # lines whose comment is for the arguments or items that end there
         self.used_trust = set()
         self.excerpts, self.functions, self.scope = [], [], Scope()
+        self.deep_expressions, self.deep_blocks, self.nesting = [], [], 0
         self.f_string_depth = 0
 
     def script(self, module):
-        return Script(self.block(module.body), self.functions, self.excerpts)
+        body = self.block(module.body)
+        return Script(body, self.functions, self.deep_expressions, self.deep_blocks, self.excerpts)
 
     def site(self, node):
         if self.f_string_depth:
@@ -94,6 +100,15 @@ class Lowering:
 
     def at(self, node, shape):
         return Expression(self.site(node), shape)
+
+    def nested(self, lower, can_move=True):
+        """Lowers one more level of the tree. Also returns whether that has to be kept separately."""
+        outer = self.nesting
+        is_deep = can_move and outer >= MAX_NESTING
+        self.nesting = 0 if is_deep else outer + 1
+        lowered = lower()
+        self.nesting = outer
+        return lowered, is_deep
 
     # Trust
 
@@ -119,7 +134,12 @@ class Lowering:
     # Statements
 
     def block(self, nodes):
-        return [statement for node in nodes for statement in self.statements(node)]
+        block, is_deep = self.nested(lambda: [each for node in nodes for each in self.statements(node)])
+        return self.move_block(block) if is_deep and block else block
+
+    def move_block(self, block):
+        self.deep_blocks.append(block)
+        return [Statement.deep_block(len(self.deep_blocks) - 1)]
 
     def assign(self, node, name, value):
         return Statement.assign([self.at(node, Shape.variable(name))], value)
@@ -213,7 +233,7 @@ class Lowering:
             test = self.at(case.pattern, Shape.comparison(self.expressions([case.guard])))
             is_default = isinstance(case.pattern, ast.MatchAs) and not case.pattern.pattern and not case.guard
             block = self.block(case.body)
-            chain = body + (block if is_default else [Statement.branch(test, block, chain)])
+            chain = body + (block if is_default else [Statement.branch(test, block, self.move_block(chain))])
         return chain
 
     def definition(self, node, shape):
@@ -257,8 +277,15 @@ class Lowering:
     def expressions(self, nodes):
         return [self.expression(node) for node in nodes if node]
 
-    def expression(self, node):
-        return self.at(node, self.shape(node))
+    def expression(self, node, is_callee=False):
+        # The tracer looks at the shape of a method and of a target, so those stay in place.
+        is_method = is_callee and isinstance(node, ast.Attribute)
+        can_move = not is_method and not isinstance(getattr(node, "ctx", None), ast.Store)
+        expression, is_deep = self.nested(lambda: self.at(node, self.shape(node)), can_move)
+        if not is_deep:
+            return expression
+        self.deep_expressions.append(expression)
+        return Expression(expression.id, Shape.deep_expression(len(self.deep_expressions) - 1))
 
     def argument(self, node):
         if isinstance(node, ast.Starred):
@@ -296,7 +323,7 @@ class Lowering:
             case ast.Subscript(value, key):
                 return Shape.subscript(self.expression(value), self.expression(key))
             case ast.Call(function, arguments, keywords):
-                return Shape.call(self.expression(function), [*map(self.argument, arguments), *(
+                return Shape.call(self.expression(function, is_callee=True), [*map(self.argument, arguments), *(
                     Argument(Passing.keyword(each.arg) if each.arg else Passing.spread_keywords, self.element(each.value))
                     for each in keywords)])
             case ast.JoinedStr(pieces):

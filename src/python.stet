@@ -4,6 +4,9 @@
 pub data Script {
   body: List<Statement>,
   functions: List<Function>,
+  // A result can only nest so deep, so the deeper parts of the tree are kept here by index.
+  deep_expressions: List<Expression>,
+  deep_blocks: List<List<Statement>>,
   excerpts: List<Excerpt>,  // by each expression's id
 }
 
@@ -43,6 +46,7 @@ pub type Statement =
   | give(Expression)  // return
   | jump(Jump)
   | import_all(Expression)
+  | deep_block(index: Int)
 
 pub type Jump = returning | breaking | continuing | raising
 
@@ -87,6 +91,7 @@ pub type Shape =
   | imported(level: Int, dotted_name: Text)
   | part_of(Expression)  // what a pattern captures
   | trusted(Expression)
+  | deep_expression(index: Int)
 
 // A piece of an f-string.
 pub data Field { source: Expression, is_repr: Bool, format: Text }

@@ -84,7 +84,7 @@ fn Strings.traits_of(self, node: Node) -> Traits {
       is_link: literal.text.contains("://") or literal.text.has('?'),
       is_processed: literal.trust is :trusted
         or markup.without_entities(literal.text) != literal.text,
-      is_bare: not literal.text.is_blank(),
+      is_bare: not literal.text.is_blank() and not markup.has_tag(literal.text),
     }
     :value(_, trust) => Traits {
       is_markup: trust is :trusted,

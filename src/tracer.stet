@@ -53,7 +53,7 @@ data Frame { script: Int, scope: ObjectId, call: Call? = none, yields: ObjectId?
 
 type Tracer {
   modules: Modules,
-  bodies: List<Frozen<List<Statement>>>,
+  scripts: List<Frozen<Script>>,
   module_scopes: List<ObjectId> = [],
   functions: List<List<Frozen<Function>>>,
   strings: Strings = Strings.new(),
@@ -82,7 +82,7 @@ pub fn trace(scripts: [Script], paths: [Text]) -> Strings {
   var tracer = Tracer {
     modules: Modules.new(paths),
     effort: starting_effort + effort_per_expression * scripts.sum(script => script.excerpts.size),
-    bodies: scripts.map(script => Frozen.of(script.body)),
+    scripts: scripts.map(script => Frozen.of(script)),
     functions: scripts.map(script => script.functions.map(function => Frozen.of(function))),
   }
 

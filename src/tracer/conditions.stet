@@ -15,6 +15,7 @@ fn Tracer.is_settled(self, expression: Expression) -> Bool {
     :variable(name) => @frame().call is some(call)
       and @function(call.closure.id).parameters.any(parameter => parameter.name == name)
     :call(Expression { shape: :variable("isinstance"), .. }, _) => true
+    :deep_expression(index) => @is_settled(@scripts[@frame().script].deep_expressions[index])
     else => false
   }
 }

@@ -29,6 +29,10 @@ fn Tracer.evaluate_shape(edit self, expression: Expression, site: Site) -> Value
     :tuple_of(items) => @new_list(@evaluate_items(items), site, is_tuple: true)
     :dict_of(entries) => @evaluate_dict(entries, site)
     :trusted(source) => @declare_trusted(@evaluate(source), site)
+    :deep_expression(index) => {
+      script = copy @scripts[site.script]
+      @evaluate(script.deep_expressions[index])
+    }
     :comprehension(body) => @run_comprehension(body, site)
     :yielded(item) => {
       @run_yield(item)

@@ -16,9 +16,9 @@ fn Tracer.load(edit self, script: Int) -> ObjectId {
   if not @is_live or not @memory.get(scope, loaded_key).is_empty() { return scope }
 
   @memory.set(scope, loaded_key, [:nothing])
-  body = copy @bodies[script]
+  source = copy @scripts[script]
   @frames.push(Frame { script, scope })
-  @run_block(body.value)
+  @run_block(source.body)
   _ = @frames.pop()
 
   // It may end by raising SystemExit, and its functions still have to be checked.

@@ -34,3 +34,9 @@ test "every case of a match is a route" {
   expect check("{cases}'<p>' + t") == "t: not_escaped"
   expect check("{cases}  case _: t = ''\n'<p>' + t") == "t: ok"
 }
+
+test "a deep tree is followed like any other" {
+  expect check("t = escape(x){".strip()".repeat(100)}\n'<p>' + t") == "t: ok"
+  expect check("if c: t = ''\n{"elif c: t = escape(x)\n".repeat(300)}else: t = y\n'<p>' + t")
+    == "t: not_escaped"
+}

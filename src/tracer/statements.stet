@@ -24,6 +24,10 @@ fn Tracer.run(edit self, statement: Statement) {
     :for_loop(target, items, body, after) => @run_for(target, items, body, after)
     :while_loop(condition, body, after) => @run_while(condition, body, after)
     :attempt(attempt) => @run_attempt(attempt)
+    :deep_block(index) => {
+      script = copy @scripts[@frame().script]
+      @run_block(script.deep_blocks[index])
+    }
     :give(source) => @jump(:returning, @evaluate(source))
     :jump(jump) => @jump(jump)
     :import_all(module) => @import_all(@pass(module))

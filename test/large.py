@@ -1,0 +1,38 @@
+#!/usr/bin/env python3
+"""Runs the built program on scripts that are large in different ways. Each has one bad blank."""
+
+import os
+import pathlib
+import subprocess
+import time
+
+SIZE = 5000
+BLANK = 'f"<li>{escape(story.title)}</li>"'
+
+
+def numbered(line, count=SIZE):
+    return "".join(line.replace("#", str(number)) + "\n" for number in range(count))
+
+
+SCRIPTS = {
+    "statements": "page = '<ul>'\n" + numbered(f"page += {BLANK}", 4 * SIZE) + "page += bad",
+    "branches": "page = '<ul>'\n" + numbered(f"if c#: page += {BLANK}") + "page += bad",
+    "appends": "p = ['<ul>']\n" + numbered(f"if c#: p.append({BLANK})") + "page = ''.join(p) + bad",
+    "loops": "page = '<ul>'\n" + numbered(f"for story in s#: page += {BLANK}") + "page += bad",
+    "prints": numbered(f"print({BLANK})", 4 * SIZE) + "print(bad)",
+    "functions": numbered(f"def f#(story): return {BLANK}") + "page = '<p>' + bad",
+    "data": "all = [\n" + numbered("{'title': 'Q&A #'},") + "]\n"
+            "page = ''.join('<p>' + escape(s['title']) for s in all if s) + bad",
+    "elifs": "if c: t = ''\n" + numbered("elif c#: t = escape(a#)", 500) + "page = '<p>' + t + bad",
+    "chain": "page = '<p>' + escape(a)" + ".replace('z', 'y')" * 500 + " + bad",
+    "cases": "match c:\n" + numbered("  case #: t = escape(a#)", 500) + "page = '<p>' + t + bad",
+    "literal": f"page = '{'<p>text</p>' * 200_000}' + bad",
+}
+
+for name, source in SCRIPTS.items():
+    pathlib.Path(f"{name}.py").write_text(f"from html import escape\n{source}\n")
+    start = time.monotonic()
+    run = subprocess.run([os.environ["PROGRAM"], f"{name}.py"], capture_output=True, text=True)
+    print(f"{name}: {time.monotonic() - start:.1f} s")
+    assert run.returncode == 1, (name, run.returncode, run.stderr)
+    assert "missing: `bad` in text" in run.stdout and run.stdout.endswith(", 1 reported\n"), run.stdout[-999:]
