@@ -21,7 +21,7 @@ pub table Problem       | kind: Kind  | adds_escaping: Bool | message: Str      
   markup_in_attribute   | :unsuitable | false               | "is trusted markup, whose quotes can end the attribute" | "move the markup out of the attribute"
   branches_differ       | :uncertain  | false               | "is in a position that depends on which branch ran" | "make every branch leave the markup in the same state"
   unseen_template       | :uncertain  | false               | "goes into a template that can't be seen"           | "put the template, and the names of its blanks, in the script"
-  unseen_step           | :uncertain  | false               | "goes through code that can't be followed"          | "add that code's script to the command, or move the step earlier"
+  unseen_step           | :uncertain  | false               | "goes through code that can't be followed"          | "give the command that code's script too, or call that code earlier"
   too_many_routes       | :uncertain  | false               | "has too many routes to follow them all"            | "simplify it, or leave its script out of the command"
   unclear_trust         | :uncertain  | false               | "is inside trusted markup, and may not be safe there" | "if the value is markup, declare the value itself as trusted"
 }

@@ -15,6 +15,8 @@ fn Tracer.call_builtin(edit self, name: Str, arguments: Arguments, site: Site) -
     ("string.Template", [template]) => template.value
     ("repr", [subject]) => [:text(@present(subject, true, ""))]
     ("format", [subject, format]) => [:text(@present(subject, false, try @constant(format.value)))]
+    ("locals" | "vars", []) => @scope_as_dict(@frame().scope, site)
+    ("globals", []) => @scope_as_dict(@module_scopes[@frame().script], site)
     ("print", _) => @print(arguments, site)
     ("dict" | "collections.OrderedDict", _) => @new_dict(arguments, site)
     ("collections.defaultdict", [factory]) => {
@@ -37,6 +39,15 @@ fn Tracer.call_builtin(edit self, name: Str, arguments: Arguments, site: Site) -
     ("typing.cast", [_, subject]) => subject.value
     (plain_name, _) => @call_on_items(plain_name, arguments, site)
   }
+}
+
+fn Tracer.scope_as_dict(edit self, scope: ObjectId, site: Site) -> Value {
+  dict = @allocate(:dict(site))
+  for name in @memory.keys(scope) {
+    @set_field(dict, name, Passed { value: @memory.get(scope, name), site })
+  }
+
+  [:dict(dict)]
 }
 
 fn Tracer.call_on_items(edit self, name: Str, arguments: Arguments, site: Site) -> Value? {

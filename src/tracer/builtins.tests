@@ -54,3 +54,8 @@ test "a defaultdict has whatever was put in it" {
     "from collections import defaultdict\nd = defaultdict(list)\nfor s in xs: d[s.k].append(s.t)\n"
   expect check("{script}'<p>' + ''.join(d['top'])") == "s.t: not_escaped"
 }
+
+test "a template can be filled from the local variables" {
+  expect check("def f(a, b):\n  a = escape(a)\n  return '<p>%(a)s%(b)s' % locals()")
+    == "locals()/a: ok; locals()/b: not_escaped"
+}

@@ -23,6 +23,10 @@ fn Tracer.call_library(edit self, name: Str, arguments: Arguments, site: Site) -
       escaped = @apply_step(escape_double_quotes(), subject.value, site)
       @strings.add(:concat([quote, @strings.blank(site, escaped), quote]))
     }
+    _ if may_escape(name) and @escaping_steps(name, subject, arguments) is none => {
+      @send_out(subject)
+      return @new_outside(site, :opaque)
+    }
     else => {
       var options = List<Id>()
       for step in try @escaping_steps(name, subject, arguments) {
@@ -34,6 +38,14 @@ fn Tracer.call_library(edit self, name: Str, arguments: Arguments, site: Site) -
   }
 
   [:text(text)]
+}
+
+// Unseen code is taken not to escape anything, unless its name suggests that it does.
+fn may_escape(dotted_name: Str) -> Bool {
+  name = dotted_name.lower_ascii()
+  if name == "re.escape" or name == "glob.escape" { return false }
+  name.ends_with(".esc")
+    or ["escape", "sanitiz", "sanitis", "bleach.", "nh3."].any(word => name.contains(word))
 }
 
 fn Tracer.subject_of(self, arguments: Arguments) -> Passed? {

@@ -77,3 +77,8 @@ test "options may come by name or be spread" {
   expect check(`t = escape(quote=False, s=x); "<p>" + t`) == "t: ok"
   expect check(`t = escape(x, **options); '<img alt="' + t`) == "t: partly_escaped"
 }
+
+test "an unseen function whose name suggests escaping is uncertain" {
+  call = each("utils.escape_html(x)", "escape(utils.esc(x))", "bleach.clean(x)")
+  expect check("import bleach, utils; t = {call}; '<p>' + t") == "t: unseen_step"
+}
