@@ -32,6 +32,7 @@ ANNOTATIONS = {
     "int": Annotation.number, "float": Annotation.number, "bool": Annotation.number,
     "Markup": Annotation.markup, "SafeString": Annotation.markup,
 }
+COLLECTIONS = {"list", "List", "Sequence", "Iterable"}
 JUMPS = {ast.Break: Jump.breaking, ast.Continue: Jump.continuing}
 
 
@@ -61,9 +62,16 @@ def trusted_lines(text):
     }
 
 
-def annotation_of(node):
-    name = getattr(node, "id", None) or getattr(node, "attr", None)
-    return ANNOTATIONS.get(name, Annotation.other)
+def name_of(node):
+    return getattr(node, "id", None) or getattr(node, "attr", None)
+
+
+def annotation_of(node, in_collection=False):
+    if isinstance(node, ast.Subscript) and name_of(node.value) in COLLECTIONS and not in_collection:
+        return Annotation.collection(annotation_of(node.slice, in_collection=True))
+    if name_of(node) in ANNOTATIONS:
+        return ANNOTATIONS[name_of(node)]
+    return Annotation.named(node.id) if isinstance(node, ast.Name) else Annotation.other
 
 
 class Scope:
@@ -194,7 +202,7 @@ class Lowering:
             case ast.FunctionDef() | ast.AsyncFunctionDef():
                 yield self.definition(node, self.function(node))
             case ast.ClassDef(_, bases, _, body):
-                fields = [each.target.id for each in body if isinstance(each, ast.AnnAssign) and each.simple]
+                fields = [self.class_field(each) for each in body if isinstance(each, ast.AnnAssign) and each.simple]
                 yield self.definition(node, Shape.class_of(self.expressions(bases), fields, self.block(body)))
             case ast.Import(names):
                 for alias in names:
@@ -213,6 +221,11 @@ class Lowering:
                 self.scope.globals += names
             case ast.Nonlocal(names):
                 self.scope.nonlocals += names
+
+    def class_field(self, node):
+        return Parameter(
+            self.site(node.target), node.target.id, ParameterKind.ordinary, None,
+            annotation_of(node.annotation), node.lineno in self.trusted)
 
     def handler(self, node):
         error = self.at(node, Shape.variable("<error>"))

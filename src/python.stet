@@ -24,7 +24,7 @@ pub data Function {
 
 pub type ParameterKind = ordinary | keyword_only | extra_positions | extra_keywords
 
-pub type Annotation = other | number | markup
+pub type Annotation = other | number | markup | named(Text) | collection(Annotation)
 
 pub data Parameter {
   id: Int,
@@ -87,7 +87,7 @@ pub type Shape =
   | bound(target: Expression, source: Expression)
   | function(index: Int)
   | decorated(decorator: Expression, target: Expression)
-  | class_of(bases: List<Expression>, fields: List<Text>, body: List<Statement>)
+  | class_of(bases: List<Expression>, fields: List<Parameter>, body: List<Statement>)
   | imported(level: Int, dotted_name: Text)
   | part_of(Expression)  // what a pattern captures
   | trusted(Expression)

@@ -31,7 +31,8 @@ import ./memory { Cell, Changes, Mark, Memory }
 import ./modules { Modules }
 import ./placeholders { Notation, Placeholder }
 import ./python {
-  Argument, Attempt, Expression, Field, Function, Jump, Operator, Parameter, Script, Statement,
+  Annotation, Argument, Attempt, Expression, Field, Function, Jump, Operator, Parameter, Script,
+  Statement,
 }
 import ./rewriting
 import ./sequences { Absence, Branch, SequenceId, Sequences }

@@ -45,6 +45,11 @@ fn Tracer.set_subscript(edit self, owner: Value, key: Value, source: Passed) {
     match thing {
       :list(list) => tracer.set_item(list, key, source)
       :outside(Outside { object, .. }) | :dict(object) => tracer.store(object, key, source)
+      :instance(instance) => {
+        arguments = Arguments { positional: [Passed { value: key, site: source.site }, source] }
+        is_handled = tracer.call_special(thing, "__setitem__", arguments, source.site) is not none
+        if not is_handled { tracer.store(instance, key, source) }
+      }
       else => {}
     }
 
@@ -89,6 +94,14 @@ fn Tracer.call_method(
   @for_each_thing(owner.value, (edit tracer, thing) => {
     known = match thing {
       :nothing => return []
+      // It may be a TypedDict.
+      :instance(_)
+        if name == "get"
+          and tracer.class_member(thing, name).is_empty()
+          and arguments.get(0) is some(key) => tracer.union([
+            tracer.subscript([thing], key.value, site),
+            arguments.get(1)?.value else [],
+          ])
       :instance(_) | :class(_) | :inherited(_, _) | :module(_) => {
         method = tracer.or_outside(tracer.attribute([thing], name, site), site)
         tracer.call(method, arguments, site)

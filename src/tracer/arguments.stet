@@ -87,15 +87,42 @@ fn Tracer.missing_argument(
     return @or_outside(@union([spread, default?.value else []]), site)
   }
 
-  // An unseen caller may pass any data, but is taken to leave a default such as html.escape alone.
-  if default is some(passed) and passed.value.all(thing => @may_be_function(thing)) {
-    return passed.value
+  // An unseen caller may pass any data, but is taken to leave a default such as html.escape or
+  // some trusted markup alone.
+  if default is some(passed) {
+    is_code = passed.value.all(thing => @may_be_function(thing))
+    if is_code or @is_trusted(passed.value) { return passed.value }
   }
 
-  match parameter.annotation {
+  // A constructor's parameters aren't made into instances, since a class may take one of its own.
+  with_classes = @frames.count(frame => frame.call?.arguments.unseen is not none) == 1
+  @unseen_argument(parameter.annotation, site, origin, with_classes)
+}
+
+// An unseen caller is taken to pass what the annotation says.
+fn Tracer.unseen_argument(
+  edit self,
+  annotation: Annotation,
+  site: Site,
+  origin: Origin,
+  with_classes: Bool,
+) -> Value {
+  match annotation {
     :number => [:number(none)]
     :markup => @new_markup(@new_outside(site), site)
-    :other => @new_parameter(site, origin)
+    :named(name) if with_classes and @variable(name, site) is [:class(ancestor)] => {
+      var instances = Value()
+      for class in @descendants(ancestor) { instances.append(@unseen_instance(class)) }
+      instances
+    }
+    :collection(inner) => {
+      first = Passed { value: @unseen_argument(inner, site, origin, with_classes), site }
+      if first.value is [:outside(_)] { return @new_parameter(site, origin) }
+      second = Passed { value: @unseen_argument(inner, site, origin, with_classes), site }
+      objects = [first, second].filter_map(item => item.value.first()?.object())
+      @new_list(@sequences.open_ended(first, second, objects), site)
+    }
+    :named(_) | :other => @new_parameter(site, origin)
   }
 }
 

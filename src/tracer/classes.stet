@@ -1,25 +1,25 @@
 // The scripts' own classes. A class is the scope that its body ran in.
 part of tracer
 
-data Class { site: Site, bases: List<ObjectId>, fields: List<Text> }
+data Class { site: Site, bases: List<ObjectId>, fields: Map<Text, Parameter> }
 
 fn Tracer.define_class(
   edit self,
   bases: [Expression],
-  fields: [Text],
+  fields: [Parameter],
   body: [Statement],
   site: Site,
 ) -> Value {
-  var known_bases = List<ObjectId>(), all_fields = List<Text>()
+  var known_bases = List<ObjectId>(), all_fields = Map<Text, Parameter>()
   for base in bases {
     for thing in @evaluate(base) {
       :class(class) = thing else continue
       known_bases.push(class)
-      all_fields.extend(@classes[class].fields)
+      for name, field in @classes[class].fields { all_fields[name] = field }
     }
   }
 
-  for field in fields { all_fields.push_unique(field) }
+  for field in fields { all_fields[field.name] = field }
   class = @allocate(:scope(@frame().scope))
   @classes[class] = Class { site, bases: known_bases, fields: all_fields }
   @frames.push(Frame { script: @frame().script, scope: class })
@@ -115,9 +115,11 @@ fn Tracer.instantiate(edit self, class: ObjectId, arguments: Arguments, site: Si
   @latest_instances[class] = instance
   if @call_special(:instance(instance), "__init__", arguments, site) is none {
     // It's a dataclass, or something like one.
-    for index, name in copy @classes[class].fields {
-      value = arguments.get(index, name)?.value else @missing_field(class, name, arguments, site)
-      @set_field(instance, name, Passed { value, site })
+    for index, field in @classes[class].fields.values() {
+      given =
+        arguments.get(index, field.name)?.value else @missing_field(class, field, arguments, site)
+      value = if field.is_trusted { @declare_trusted(given, site) } else { given }
+      @set_field(instance, field.name, Passed { value, site })
     }
 
     _ = @call_special(:instance(instance), "__post_init__", Arguments {}, site)
@@ -129,11 +131,15 @@ fn Tracer.instantiate(edit self, class: ObjectId, arguments: Arguments, site: Si
 fn Tracer.missing_field(
   edit self,
   class: ObjectId,
-  name: Str,
+  field: Parameter,
   arguments: Arguments,
   site: Site,
 ) -> Value {
-  if arguments.unseen is some(origin) { return @new_parameter(site.with_field(name), origin) }
+  name = field.name
+  if arguments.unseen is some(origin) {
+    return @unseen_argument(field.annotation, site.with_field(name), origin, with_classes: false)
+  }
+
   var default = @class_member(:class(class), name)
   if default is [:factory(factory)] { default = @call(copy factory, Arguments {}, site) }
   @union([@spread_argument(arguments, name, by_position: true), default])
@@ -183,6 +189,11 @@ fn Tracer.binding_for(self, decorator: Thing) -> Binding? {
     "builtins.property" | "functools.cached_property" => :property([])
     else => none
   }
+}
+
+// Returns the classes that an unseen instance of this one may be of.
+fn Tracer.descendants(self, ancestor: ObjectId) -> List<ObjectId> {
+  @concrete(@classes.keys().filter(class => @lineage(class).has(ancestor)))
 }
 
 // Leaves out a class that has a method for its subclasses to fill in, unless they all have.

@@ -86,3 +86,25 @@ test "a tree of the scripts' own objects is followed to its leaves" {
 
   expect check(script) == "self.kid: not_escaped"
 }
+
+test "an unseen caller is taken to pass what the annotations say" {
+  script = """
+    class Story:
+      title: str
+      votes: int
+      body: str  # html: trusted
+    def page(stories: list[Story]):
+      for s in stories: s.title = escape(s.title)
+      return ["<p>"] + [f"\{s.title}\{s.votes}\{s.body}\{s.author}" for s in stories]
+    """
+
+  expect check(script) == "s.title: ok; s.votes: ok; s.body: ok; s.author: not_escaped"
+  expect check("class A:\n  def __init__(self, a: A): self.a = a\ndef f(a: A): return f'<p>\{a.a}'")
+    == "a.a: not_escaped"
+}
+
+test "a TypedDict is a dictionary" {
+  script = "class S(TypedDict):\n  a: str\ndef f(s: S):\n  s['a'] = escape(s['a'])\n"
+  expect check("{script}  return '<p>' + s.get('a') + escape(s['a'])")
+    == "s.get('a'): ok; escape(s['a']): escaped_again"
+}

@@ -80,7 +80,7 @@ fn Tracer.run_entry(edit self, id: FunctionId) {
 // Returns what a method may be called on, which is its class or any that inherits from that.
 fn Tracer.receivers(edit self, id: FunctionId) -> List<Thing> {
   owner = @defined[id].owner else return []
-  classes = @concrete(@classes.keys().filter(class => @lineage(class).has(owner)))
+  classes = @descendants(owner)
   match @defined[id].binding {
     :static => []
     :class => classes.map(class => Thing.class(class))

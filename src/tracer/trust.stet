@@ -30,6 +30,14 @@ fn Tracer.declare_trusted(edit self, value: Value, site: Site, within: [ObjectId
   })
 }
 
+fn Tracer.is_trusted(self, value: Value) -> Bool {
+  value.all(thing => {
+    if thing is :outside(outside) { return @unseen(outside.object).origin is :trusted }
+    @strings.node(thing.text_id() else return false) is :literal(Literal { trust: :trusted, .. })
+      | :value(_, :trusted)
+  })
+}
+
 fn Tracer.new_markup(edit self, value: Value, site: Site) -> Value {
   [:safe(@to_text(@declare_trusted(value, site), site))]
 }

@@ -54,3 +54,7 @@ test "a Markup escapes the plain text that it meets" {
   expect with_markup(`Markup("<br>").join([x, escape(y)])`) == "x: ok; escape(y): escaped_again"
   expect with_markup(`Markup("<p>") + "<br>"`) == `"<br>": markup_escaped`
 }
+
+test "a default that's trusted isn't taken for a caller's text" {
+  expect with_markup("F = Markup(x)\ndef page(footer=F): return f'<p>\{footer}'") == "footer: ok"
+}
