@@ -106,7 +106,8 @@ fn Tracer.call_special(
   arguments: Arguments,
   site: Site,
 ) -> Value? {
-  member = @class_member(thing, name)
+  // Anything but a function might lead straight back here, with no call to count as a recursion.
+  member = @class_member(thing, name).filter(each => each is :function(_) | :outside(_))
   if member.is_empty() { none } else { @call(@bind(member, thing, site), arguments, site) }
 }
 

@@ -108,3 +108,7 @@ test "a TypedDict is a dictionary" {
   expect check("{script}  return '<p>' + s.get('a') + escape(s['a'])")
     == "s.get('a'): ok; escape(s['a']): escaped_again"
 }
+
+test "an instance that's its own __call__ comes to an end" {
+  expect check("class A: pass\nA.__call__ = A()\nt = A()(); '<p>' + t") == "t: not_escaped"
+}

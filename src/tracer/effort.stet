@@ -7,7 +7,7 @@ part of tracer
 const starting_effort = 500_000
 const effort_per_expression = 50
 const effort_per_entry = 20_000
-const max_overspend = 200_000
+const max_overspend = 20_000
 
 // Beyond these sizes, alternatives that are alike are no longer kept apart.
 const max_distinct_items = 12
@@ -21,7 +21,9 @@ fn Tracer.is_too_costly(edit self, id: FunctionId) -> Bool {
 
 fn Tracer.skip_call(edit self, id: FunctionId, arguments: Arguments) -> Value {
   site = @function_site(id)
-  matters = @markup_handlers.has(id) or arguments.all().any(passed => @is_processed(passed.value))
+  given = @contents(arguments.all().flat_map(passed => passed.value))
+  @effort -= given.size
+  matters = @markup_handlers.has(id) or given.any(thing => @is_itself_processed(thing))
   if not matters { return @new_outside(site) }
   @abandon(id)
   @new_outside(site, :opaque)

@@ -107,11 +107,13 @@ fn Tracer.outside_method(
 }
 
 fn Tracer.is_processed(self, value: Value) -> Bool {
-  @contents(value).any(thing => {
-    if thing is :outside(outside) { return @unseen(outside.object).origin is :opaque | :trusted }
-    traits = @strings.traits(thing.text_id() else return false)
-    traits.is_processed or (traits.is_markup and traits.has_value)
-  })
+  @contents(value).any(thing => @is_itself_processed(thing))
+}
+
+fn Tracer.is_itself_processed(self, thing: Thing) -> Bool {
+  if thing is :outside(outside) { return @unseen(outside.object).origin is :opaque | :trusted }
+  traits = @strings.traits(thing.text_id() else return false)
+  traits.is_processed or (traits.is_markup and traits.has_value)
 }
 
 // Returns what unseen code makes of these inputs. That's plain text if they are, but otherwise

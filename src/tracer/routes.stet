@@ -15,7 +15,6 @@ fn Tracer.merge(edit self, mark: Mark, take outcomes: List<Outcome>) -> Value {
   @memory.rewind(mark)
   @is_live = not outcomes.is_empty()
 
-  @effort -= outcomes.sum(outcome => outcome.changes.size)
   var writers = Map<Cell, List<Int>>()
   for at, outcome in outcomes {
     for cell, _ in outcome.changes { writers.get_or_insert(cell, []).push(at) }
@@ -31,6 +30,7 @@ fn Tracer.merge(edit self, mark: Mark, take outcomes: List<Outcome>) -> Value {
       }
     }
 
+    @effort -= values.sum(((_, value)) => value.size)
     @memory.set(cell.object, cell.key, @merge_cell(values, outcomes))
   }
 
@@ -135,6 +135,7 @@ fn Tracer.jump(edit self, jump: Jump, value: Value = []) {
 
 fn Tracer.add_exit(edit self, catcher: Int, jump: Jump, value: Value) {
   for outcome in take @outcome(@catchers[catcher].mark, value) {
+    @effort -= outcome.changes.size
     @catchers[catcher].exits.push(Exit { jump, outcome })
   }
 }
