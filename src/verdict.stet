@@ -186,3 +186,10 @@ pub proof fn once_passes_and_twice_is_repeated(holds: List<Special>, position: P
       and problem.kind is :repeated
   }
 }
+
+pub proof fn trusted_markup_is_left_alone(holds: List<Special>, position: Position) {
+  claim Route { trust: :trusted, holds, steps: [] }.problem([:text]) is none
+  claim if holds.has(:less_than) {
+    Route { trust: :trusted, holds, steps: [html_escape(true)] }.problem([position]) is not none
+  }
+}
