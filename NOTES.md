@@ -1,9 +1,10 @@
 # Notes
 
 ## Open questions
-- **How is markup declared as trusted?** The spec doesn't say. Here it's `Markup(…)`, `mark_safe(…)`, a parameter annotated `Markup`, or the comment `# html: trusted`.
+- **How is markup declared as trusted?** The spec doesn't say. README.md lists the ways chosen here.
 - **Does trusting a template cover the values in it,** as in `Markup(f"<b>{name}</b>")`? Passing `name` could hide a bug, and asking for escaping could spoil trusted markup. So an unescaped one is reported as uncertain.
 - **Does a constant need escaping?** One that fills a blank is judged by the characters that it has, so `"Hello"` passes and `"Q&A"` doesn't. A function that the scripts only call with constants is only checked for those.
+- **Should a run that finds no blanks fail?** It exits with 0, and says that it checked none.
 
 ## Rules that must always hold
 1. A blank passes only if every traced route escapes its value in the way that its position requires.
@@ -13,3 +14,20 @@
 5. If branches leave the markup around a blank in different states, the blank is reported as uncertain.
 6. The command exits with 0 only if every blank passes.
 7. My scripts are read, and never run or changed.
+
+## Other rules
+- A string is HTML if it has a closing tag, a comment, a known element's tag, a tag with a quoted attribute, or trusted markup. `Ann <ann@example.com>` isn't.
+- All that's written or printed to one stream is one page, so a progress message that's printed beside the HTML is checked too. A list that's returned or handed to unseen code is one page, and a tuple isn't.
+- A result that's markup on one route is checked as markup on all of them.
+- The inside of Outlook's `<!--[if mso]>` comments is scanned as markup.
+- Branches that differ only in a tag's or an attribute's name leave the same position, and aren't uncertain.
+- A blank at the very start of a link is the whole address, so `quote` is unsuitable there, even for a relative link. A link that's put in another's query may be percent-encoded again.
+- Numbers, and dates with a constant format, need no escaping.
+- Data from outside is plain text. So is the result of unseen code, unless that code was given escaped text or markup, or its name suggests escaping.
+- A function that nothing in the scripts calls is checked with any data, or with what its annotations say: `int`, `float`, `bool`, `Markup`, one of the scripts' classes, or a list of those. A default that's a function or trusted markup is kept. A method or property that it asks of unannotated data is taken to be from the scripts' classes that have one by that name.
+- Both ways of a condition are followed, even for a constant setting, and two conditions are never related. Only a literal, or a constant that's passed for a parameter, rules one out.
+- Loops and recursions of unknown length are followed twice, and then for as long as that carries a new kind of value somewhere.
+- A function with too many routes is reported as uncertain. One that was never seen to handle markup or escaped text may be taken for unseen code instead.
+- A decorator that the scripts don't define is taken to change nothing.
+- An import is looked for beside its script, then in the folders above, and then among all the scripts given. A folder is searched for .py files, apart from hidden folders and site-packages.
+- One script that can't be parsed stops the whole check.
