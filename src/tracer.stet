@@ -6,6 +6,7 @@ part tracer/attempts
 part tracer/builtins
 part tracer/classes
 part tracer/conditions
+part tracer/dates
 part tracer/effort
 part tracer/entries
 part tracer/expressions

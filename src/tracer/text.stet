@@ -67,11 +67,6 @@ fn Tracer.split_at(edit self, owner: Thing, separator: Passed, site: Site) -> Va
   if is_harmless or not @is_processed([owner]) { @tidy([owner]) } else { @slice([owner], site) }
 }
 
-// A date has no special characters but those of its format.
-fn Tracer.date_text(edit self, format: Str, site: Site) -> Id {
-  @strings.add(:tidied(@strings.literal(format.replace("%", ""), site)))
-}
-
 fn Tracer.text_method(
   edit self,
   owner: Thing,
