@@ -14,6 +14,7 @@
 5. If branches leave the markup around a blank in different states, the blank is reported as uncertain.
 6. The command exits with 0 only if every blank passes.
 7. My scripts are read, and never run or changed.
+8. Text from outside never passes by being taken for a number or a date.
 
 ## Other rules
 - A string is HTML if it has a closing tag, a comment, a known element's tag, a tag with a quoted attribute, or trusted markup. `Ann <ann@example.com>` isn't.
@@ -22,7 +23,7 @@
 - The inside of Outlook's `<!--[if mso]>` comments is scanned as markup.
 - Branches that differ only in a tag's or an attribute's name leave the same position, and aren't uncertain.
 - A blank at the very start of a link is the whole address, so `quote` is unsuitable there, even for a relative link. A link that's put in another's query may be percent-encoded again.
-- Numbers, and dates with a constant format, need no escaping.
+- Numbers, and dates with a constant format, need no escaping. A value that's put in a date's format, or that replaces a part of a number or a date, is checked like any other.
 - Data from outside is plain text. So is the result of unseen code, unless that code was given escaped text or markup, or its name suggests escaping.
 - A function that nothing in the scripts calls is checked with any data, or with what its annotations say: `int`, `float`, `bool`, `Markup`, one of the scripts' classes, or a list of those. A default that's a function or trusted markup is kept. A method or property that it asks of unannotated data is taken to be from the scripts' classes that have one by that name.
 - Both ways of a condition are followed, even for a constant setting, and two conditions are never related. Only a literal, or a constant that's passed for a parameter, rules one out.

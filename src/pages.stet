@@ -55,7 +55,7 @@ fn Scan.visit(edit self, strings: Strings, id: Id, states: States, context: Cont
   after: States = match strings.node(id) {
     :literal(literal) => @visit_literal(literal, states, context)
     :value(site, trust) => @visit_value(site, trust, specials_except(""), states, context)
-    :number(site) => @visit_value(site, :untrusted, [], states, context)
+    :number(site) | :date(site) => @visit_value(site, :untrusted, [], states, context)
     :concat(pieces) => {
       var current = copy states
       for piece in pieces { current = @visit(strings, piece, current, context) }

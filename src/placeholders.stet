@@ -19,7 +19,8 @@ pub type Presentation = whole | truncated | number | date
 
 pub fn presentation(format: Str) -> Presentation {
   last = format.bytes.last() else return :whole
-  if format.bytes[..format.size - 1].has('%') { return :date }
+  is_padding = format.get(1) is some('<' | '>' | '^')  // Its first character is what it pads with.
+  if format.bytes[..format.size - 1].has('%') and not is_padding { return :date }
   if "bdeEfFgGinouxX%,_".has(last) { return :number }
   if format.cut_last('.').1 is some(precision)
       and precision.trim_suffix("s").parse_digits(10) is not none {

@@ -19,12 +19,18 @@ pub fn Site.with_field(self, name: Str) -> Site {
 
 pub type Id = Int
 
-pub data Literal { text: Text, site: Site, trust: Trust = :untrusted }
+pub data Literal {
+  text: Text,
+  site: Site,
+  trust: Trust = :untrusted,
+  is_date_format: Bool = false,  // so the real text has digits and names that this one lacks
+}
 
 pub type Node =
   | literal(Literal)
   | value(Site, Trust)  // text that comes from outside the scripts
   | number(Site)
+  | date(Site)  // a date as it's printed, such as 2027-01-07
   | concat(List<Id>)
   | choice(List<Id>)
   | blank(Site, Id)  // the place where an expression is put into a larger string
@@ -60,7 +66,7 @@ pub fn Strings.traits(self, id: Id) -> Traits { @entries[id].traits }
 
 pub fn Node.children(self) -> List<Id> {
   match self {
-    :literal(_) | :value(_, _) | :number(_) => []
+    :literal(_) | :value(_, _) | :number(_) | :date(_) => []
     :concat(ids) | :choice(ids) => ids
     :inserted(value, constant) => [value, constant]
     :blank(_, id) | :step(_, _, id) | :tidied(id) | :unplaced(id) => [id]
@@ -92,7 +98,7 @@ fn Strings.traits_of(self, node: Node) -> Traits {
       is_processed: trust is :trusted,
       is_bare: true,
     }
-    :number(_) => Traits { is_bare: true }
+    :number(_) | :date(_) => Traits { is_bare: true }
     :concat(ids) => Traits {
       ..joint,
       is_markup: joint.is_markup or @spells_tag(ids),
@@ -157,7 +163,7 @@ pub fn Strings.with_children(edit self, id: Id, children: [Id]) -> Id {
     :tidied(_) => @add(:tidied(children[0]))
     :inserted(_, _) => @add(:inserted(children[0], children[1]))
     :unplaced(_) => @add(:unplaced(children[0]))
-    :literal(_) | :value(_, _) | :number(_) => panic("this node has no children")
+    :literal(_) | :value(_, _) | :number(_) | :date(_) => panic("this node has no children")
   }
 }
 

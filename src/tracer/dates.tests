@@ -5,6 +5,7 @@ test "text that's joined to a formatted date is still checked" {
     == "day.isoformat(): ok; note: not_escaped"
   expect check(`"<p>" + day.isoformat(note)`) == "day.isoformat(note): not_escaped"
   expect check(`f'<a href="/{day.isoformat("T")}">'`) == `day.isoformat('T'): ok`
+  expect check(`t = day.isoformat(timespec=unit); "<p>" + t`) == "t: ok"
   expect check(`open(p).read().format(day.isoformat())`) == ""
 }
 

@@ -31,7 +31,7 @@ fn Tracer.replace_text(
   }
 
   // No literal has the needle, but a value may.
-  if not @has_unseen_text(subject) { return [:text(changed)] }
+  if not @may_hide(subject, needle) { return [:text(changed)] }
   text = fill_text else return @add_unplaced(owner, changed, [given], site)
   if text.find_in(ascii_set("&<\"'")) is not none {
     return [:text(@insert_in_values(changed, fill))]
@@ -40,12 +40,17 @@ fn Tracer.replace_text(
   if changed == subject { [owner] } else { [:text(changed)] }
 }
 
-fn Tracer.has_unseen_text(self, id: Id) -> Bool {
-  rewriting.leaves(@strings, id).any((leaf, _) => @holds_unseen_text(leaf))
+// Returns whether a string may have the needle in a part that the scripts don't spell out.
+fn Tracer.may_hide(self, id: Id, needle: Str) -> Bool {
+  rewriting.leaves(@strings, id).any((leaf, _) => match @strings.node(leaf) {
+    :literal(literal) => literal.is_date_format and can_be_in_date(needle)
+    :number(_) | :date(_) => is_numeral(needle)
+    else => true
+  })
 }
 
 fn Tracer.holds_unseen_text(self, leaf: Id) -> Bool {
-  @strings.node(leaf) is not :literal(_) | :number(_)
+  @strings.node(leaf) is not :literal(_) | :number(_) | :date(_)
 }
 
 fn Tracer.replace_unknown(

@@ -4,18 +4,23 @@ part of tracer
 fn Tracer.f_string(edit self, fields: [Field]) -> Value {
   var pieces = List<Id>()
   for field in fields {
-    pieces.push(@present(@pass(field.source), field.is_repr, field.format))
+    passed = @pass(field.source)
+    var nested = List<Value>()
+    for expression in field.nested { nested.push(@evaluate(expression)) }
+    pieces.push(@present(passed, field.is_repr, field.format, nested))
   }
 
   [:text(@strings.add(:concat(pieces)))]
 }
 
-// Returns the blank that a value makes, in the format that it's given.
+// Returns the blank that a value makes, in the format that it's given. `nested` has the values that
+// go in that format.
 fn Tracer.present(
   edit self,
   passed: Passed,
   is_repr: Bool,
   format: Str,
+  nested: [Value] = [],
   is_in_markup: Bool = false,
 ) -> Id {
   site = passed.site
@@ -23,7 +28,7 @@ fn Tracer.present(
     :whole => passed.value
     :truncated => @slice(passed.value, site)
     :number => [:number(none)]
-    :date => [:text(@date_text(format, site))]
+    :date => @formatted_date(format, nested, site)
   }
 
   blank = @to_fill(Passed { value, site }, is_in_markup)
@@ -77,7 +82,7 @@ fn Tracer.format(
     match copy @strings.node(leaf) {
       :literal(literal) =>
         swaps[leaf] = @fill_literal(literal, notation, edit filling) else continue
-      :number(_) => {}
+      :number(_) | :date(_) => {}
       else => has_unseen_text = true
     }
   }
@@ -112,7 +117,10 @@ fn Tracer.fill_literal(
     pieces.push(match piece {
       :text(text) => @strings.add(:literal(Literal { ..literal, text }))
       :placeholder(placeholder) => match @argument_for(placeholder, edit filling) {
-        some(passed) => @present(passed, placeholder.is_repr, placeholder.format, filling.is_markup)
+        some(passed) => {
+          nested = @nested_arguments(placeholder.format, edit filling)
+          @present(passed, placeholder.is_repr, placeholder.format, nested, filling.is_markup)
+        }
         // safe_substitute leaves it for a later call, and the others raise an error.
         none => @strings.add(:literal(Literal { ..literal, text: "$\{{placeholder.name}}" }))
       }
@@ -140,6 +148,17 @@ fn Tracer.argument_for(edit self, placeholder: Placeholder, edit filling: Fillin
   }
 
   passed
+}
+
+// Takes the arguments for the placeholders in a format, as in {:{}}.
+fn Tracer.nested_arguments(edit self, format: Str, edit filling: Filling) -> List<Value> {
+  var nested = List<Value>()
+  for piece in placeholders.split(format, :braces) {
+    :placeholder(placeholder) = piece else continue
+    if @argument_for(placeholder, edit filling) is some(passed) { nested.push(passed.value) }
+  }
+
+  nested
 }
 
 fn Tracer.key_of(edit self, name: Str, site: Site) -> Value {
@@ -176,7 +195,7 @@ fn Tracer.add_unplaced(
 ) -> Value {
   var fills = List<Id>()
   for passed in given {
-    if is_numeric(passed.value) { continue }
+    if passed.value.all(thing => @fits_anywhere(thing)) { continue }
     is_collection = passed.value.any(thing => thing is :dict(_) | :list(_))
     value = if is_collection {
       @subscript(passed.value, @new_outside(site), passed.site)

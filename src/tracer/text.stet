@@ -119,7 +119,12 @@ fn Tracer.text_method(
       site,
     )
     ("strftime", [format]) => [:text(@date_text(try @constant(format.value), site))]
-    ("isoformat", _) => [:number(none)]
+    ("isoformat", _) => {
+      separator =
+        arguments.get(0, "sep")?.value else @spread_argument(arguments, "sep", by_position: true)
+      if not separator.is_empty() and @constant(separator) is none { return none }
+      [:text(@strings.add(:date(site)))]
+    }
     ("count" | "find", _) if owner is not :outside(_) => [:number(none)]
     ("startswith" | "endswith", _) => truth_value(none)
     else => none
