@@ -76,3 +76,125 @@ test "a folder without scripts isn't passed" with scenarios {
     }
   })
 }
+
+fn expect_report(script: Str, options: Str, expected: CommandResult) {
+  scenarios.run(main, autostart: false, files: [("issue.py", script.bytes)], () => {
+    expect run_command("{options}issue.py") == expected
+  })
+}
+
+test "the year in a footer passes" with scenarios {
+  script = """
+    import datetime
+    print(f"<p>&copy; \{datetime.date.today().year}</p>")
+    """
+
+  expect_report(script, "--all ", CommandResult {
+    stdout: """
+      issue.py:2: ok: `datetime.date.today().year` in text
+      1 blank checked: 1 passed, 0 reported
+
+      """,
+  })
+}
+
+test "the parts of a parsed date pass" with scenarios {
+  script = """
+    from datetime import datetime
+
+
+    def dateline(row):
+        sent = datetime.strptime(row["sent"], "%Y-%m-%d")
+        week = sent.isocalendar()[1]
+        return f'<a href="/archive/\{sent.year}/\{sent.month}?w=\{week}">Day \{sent.day}</a>'
+    """
+
+  expect_report(script, "", CommandResult { stdout: "4 blanks checked: 4 passed, 0 reported\n" })
+}
+
+test "a plain date and a countdown pass" with scenarios {
+  script = """
+    from datetime import date, timedelta
+
+    today = date.today()
+    following = today + timedelta(days=7)
+    left = (date(2027, 3, 1) - today).days
+    print(f'<a href="/issues/\{today}">Next on \{following}, with \{left} days left</a>')
+    """
+
+  expect_report(script, "", CommandResult { stdout: "3 blanks checked: 3 passed, 0 reported\n" })
+}
+
+test "a rounded number passes" with scenarios {
+  script = """
+    import math
+
+
+    def reading_time(story):
+        minutes = math.ceil(len(story["body"].split()) / 200)
+        return f'<td width=\{math.floor(story["width"])}>\{minutes} min</td>'
+    """
+
+  expect_report(script, "", CommandResult { stdout: "2 blanks checked: 2 passed, 0 reported\n" })
+}
+
+test "an annotated date's parts pass" with scenarios {
+  script = """
+    from dataclasses import dataclass
+    from datetime import date
+
+
+    @dataclass
+    class Story:
+        published: date
+
+
+    def byline(story: Story, today: date):
+        return f"<p>\{story.published.day} of \{today.year}</p>"
+    """
+
+  expect_report(script, "", CommandResult { stdout: "2 blanks checked: 2 passed, 0 reported\n" })
+}
+
+test "the year of outside data is reported" with scenarios {
+  script = """
+    from datetime import date
+
+
+    def review(film):
+        return f"<p>Made in \{film.year}, reviewed in \{date.today().year}</p>"
+    """
+
+  expect_report(script, "", CommandResult {
+    exit_code: 1,
+    stdout: """
+      issue.py:5: missing: `film.year` in text isn't escaped
+        from `film.year` at issue.py:5
+        fix: escape the value once, with html.escape
+      2 blanks checked: 1 passed, 1 reported
+
+      """,
+  })
+}
+
+test "a year that only one branch brings from outside is reported" with scenarios {
+  script = """
+    from datetime import date
+
+
+    def footer(settings):
+        year = settings["year"] if settings["fixed"] else date.today().year
+        return f"<p>&copy; \{year}</p>"
+    """
+
+  expect_report(script, "", CommandResult {
+    exit_code: 1,
+    stdout: """
+      issue.py:6: missing: `year` in text isn't escaped
+        from `settings["year"]` at issue.py:5
+        fix: escape the value once, with html.escape
+      1 blank checked: 0 passed, 1 reported
+
+      """,
+  })
+}
