@@ -15,6 +15,7 @@
 6. The command exits with 0 only if every blank passes.
 7. My scripts are read, and never run or changed.
 8. Text from outside never passes by being taken for a number or a date.
+9. I'm never told to escape a number or a plain date that my scripts work out in the ways that README.md lists.
 
 ## Other rules
 - A string is HTML if it has a closing tag, a comment, a known element's tag, a tag with a quoted attribute, or trusted markup. `Ann <ann@example.com>` isn't.
@@ -24,8 +25,10 @@
 - Branches that differ only in a tag's or an attribute's name leave the same position, and aren't uncertain.
 - A blank at the very start of a link is the whole address, so `quote` is unsuitable there, even for a relative link. A link that's put in another's query may be percent-encoded again.
 - Numbers, and dates with a constant format, need no escaping. A value that's put in a date's format, or that replaces a part of a number or a date, is checked like any other.
+- A known date with a time is also reported in an unquoted attribute, a tag or code. A parameter that's annotated as `date` is taken to have no time.
+- Any `timedelta`'s `days` is a number, and so is one span divided by another. A span that's put in whole is plain text, unless it has been divided, negated or given to `abs`. So is a date's `repr`, and any part of it that README.md doesn't list.
 - Data from outside is plain text. So is the result of unseen code, unless that code was given escaped text or markup, or its name suggests escaping.
-- A function that nothing in the scripts calls is checked with any data, or with what its annotations say: `int`, `float`, `bool`, `Markup`, one of the scripts' classes, or a list of those. A default that's a function or trusted markup is kept. A method or property that it asks of unannotated data is taken to be from the scripts' classes that have one by that name.
+- A function that nothing in the scripts calls is checked with any data, or with what its annotations say: `int`, `float`, `bool`, `Markup`, a standard date or span of time, one of the scripts' classes, or a list of those. A default that's a function or trusted markup is kept. A method or property that it asks of unannotated data is taken to be from the scripts' classes that have one by that name.
 - Both ways of a condition are followed, even for a constant setting, and two conditions are never related. Only a literal, or a constant that's passed for a parameter, rules one out.
 - Loops and recursions of unknown length are followed twice, and then for as long as that carries a new kind of value somewhere.
 - A function with too many routes is reported as uncertain. One that was never seen to handle markup or escaped text may be taken for unseen code instead.

@@ -56,6 +56,7 @@ fn Scan.visit(edit self, strings: Strings, id: Id, states: States, context: Cont
     :literal(literal) => @visit_literal(literal, states, context)
     :value(site, trust) => @visit_value(site, trust, specials_except(""), states, context)
     :number(site) | :date(site) => @visit_value(site, :untrusted, [], states, context)
+    :moment(site, trust) => @visit_value(site, trust, [:space, :colon], states, context)
     :concat(pieces) => {
       var current = copy states
       for piece in pieces { current = @visit(strings, piece, current, context) }

@@ -25,7 +25,7 @@ gc.disable()
 EXCERPT_SIZE = 60
 MAX_NESTING = 16
 OPERATORS = {
-    ast.Add: Operator.add, ast.Mod: Operator.modulo,
+    ast.Add: Operator.add, ast.Sub: Operator.subtract, ast.Mod: Operator.modulo,
     ast.Mult: Operator.multiply, ast.BitOr: Operator.merge,
 }
 ANNOTATIONS = {
@@ -66,12 +66,20 @@ def name_of(node):
     return getattr(node, "id", None) or getattr(node, "attr", None)
 
 
+def dotted_name(node):
+    if isinstance(node, ast.Attribute):
+        owner = dotted_name(node.value)
+        return owner and f"{owner}.{node.attr}"
+    return node.id if isinstance(node, ast.Name) else None
+
+
 def annotation_of(node, in_collection=False):
     if isinstance(node, ast.Subscript) and name_of(node.value) in COLLECTIONS and not in_collection:
         return Annotation.collection(annotation_of(node.slice, in_collection=True))
     if name_of(node) in ANNOTATIONS:
         return ANNOTATIONS[name_of(node)]
-    return Annotation.named(node.id) if isinstance(node, ast.Name) else Annotation.other
+    name = dotted_name(node)
+    return Annotation.named(name) if name else Annotation.other
 
 
 class Scope:

@@ -24,6 +24,7 @@ pub data Function {
 
 pub type ParameterKind = ordinary | keyword_only | extra_positions | extra_keywords
 
+// A name may have dots, as dt.date does.
 pub type Annotation = other | number | markup | named(Text) | collection(Annotation)
 
 pub data Parameter {
@@ -59,7 +60,7 @@ pub data Attempt {
 
 pub data Expression { id: Int, shape: Shape }
 
-pub type Operator = add | modulo | multiply | merge | arithmetic
+pub type Operator = add | subtract | modulo | multiply | merge | arithmetic
 
 pub type Shape =
   | text(Text)

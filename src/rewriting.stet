@@ -95,6 +95,8 @@ fn apply_trust(edit strings: Strings, id: Id, cover: Cover, edit done: Map<(Id, 
     :literal(literal) =>
       strings.add(:literal(Literal { ..literal, trust: trust_if(cover is not :nothing) }))
     :value(site, _) => strings.add(:value(site, trust_if(cover is :everything)))
+    :moment(site, _) if cover is :everything => strings.add(:value(site, :trusted))
+    :moment(site, _) => strings.add(:moment(site, :inside_trusted))
     :step(step, site, _) if cover is :everything and step is not :to_entities(_) | :to_percent(_) =>
       strings.add(:value(site, :trusted))
     else => {

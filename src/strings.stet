@@ -30,7 +30,8 @@ pub type Node =
   | literal(Literal)
   | value(Site, Trust)  // text that comes from outside the scripts
   | number(Site)
-  | date(Site)  // a date as it's printed, such as 2027-01-07
+  | date(Site)           // a date as it's printed, such as 2027-01-07
+  | moment(Site, Trust)  // a date with its time, such as 2027-01-07 09:30:00
   | concat(List<Id>)
   | choice(List<Id>)
   | blank(Site, Id)  // the place where an expression is put into a larger string
@@ -66,7 +67,7 @@ pub fn Strings.traits(self, id: Id) -> Traits { @entries[id].traits }
 
 pub fn Node.children(self) -> List<Id> {
   match self {
-    :literal(_) | :value(_, _) | :number(_) | :date(_) => []
+    :literal(_) | :value(_, _) | :number(_) | :date(_) | :moment(_, _) => []
     :concat(ids) | :choice(ids) => ids
     :inserted(value, constant) => [value, constant]
     :blank(_, id) | :step(_, _, id) | :tidied(id) | :unplaced(id) => [id]
@@ -98,7 +99,8 @@ fn Strings.traits_of(self, node: Node) -> Traits {
       is_processed: trust is :trusted,
       is_bare: true,
     }
-    :number(_) | :date(_) => Traits { is_bare: true }
+    :number(_) => Traits { is_bare: true }
+    :date(_) | :moment(_, _) => Traits { has_value: true, is_bare: true }
     :concat(ids) => Traits {
       ..joint,
       is_markup: joint.is_markup or @spells_tag(ids),
@@ -163,7 +165,8 @@ pub fn Strings.with_children(edit self, id: Id, children: [Id]) -> Id {
     :tidied(_) => @add(:tidied(children[0]))
     :inserted(_, _) => @add(:inserted(children[0], children[1]))
     :unplaced(_) => @add(:unplaced(children[0]))
-    :literal(_) | :value(_, _) | :number(_) | :date(_) => panic("this node has no children")
+    :literal(_) | :value(_, _) | :number(_) | :date(_) | :moment(_, _) =>
+      panic("this node has no children")
   }
 }
 

@@ -39,7 +39,8 @@ import ./rewriting
 import ./sequences { Absence, Branch, SequenceId, Sequences }
 import ./strings { Id, Literal, Site, Strings }
 import ./values {
-  Arguments, Binding, Closure, FunctionId, ObjectId, Origin, Outside, Passed, Thing, Value,
+  Arguments, Binding, Closure, FunctionId, ObjectId, Origin, Outside, Passed, Thing, TimeKind,
+  Value,
 }
 
 type Object =

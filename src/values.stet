@@ -12,6 +12,7 @@ pub type Thing =
   | number(Int?)
   | truth(Bool)
   | nothing
+  | time(TimeKind, made_at: Site)  // a value of the standard datetime module
   | outside(Outside)
   | function(Closure)
   | partial(Value, Arguments)  // a function with some of its arguments
@@ -25,13 +26,20 @@ pub type Thing =
   | method(Thing, Text)         // a built-in method that's kept to be called later
   | items(Int)                  // a list's sequence, which is only ever in that list's cell
 
+pub type TimeKind =
+  | date
+  | moment  // a date with a time
+  | span
+  | scaled_span  // one that's divided, negated or given to abs, which always give a number
+
 pub data FunctionId { script: Int, index: Int }
 
 pub data Closure {
   id: FunctionId,
   scope: ObjectId,
   defaults: List<Passed?>,
-  owner: ObjectId? = none,  // the class that it's defined in
+  annotated_times: List<TimeKind?>,  // what each parameter's annotation meant at the definition
+  owner: ObjectId? = none,           // the class that it's defined in
   binding: Binding = :instance,
 }
 

@@ -26,6 +26,8 @@ SCRIPTS = {
     "elifs": "if c: t = ''\n" + numbered("elif c#: t = escape(a#)", 500) + "page = '<p>' + t + bad",
     "chain": "page = '<p>' + escape(a)" + ".replace('z', 'y')" * 500 + " + bad",
     "cases": "match c:\n" + numbered("  case #: t = escape(a#)", 500) + "page = '<p>' + t + bad",
+    "dates": "from datetime import *\nd = date.today()\n"
+             + numbered("if c#: d += timedelta(#)\nprint(f'<p>{d}{d.year}')") + "print(bad)",
     "literal": f"page = '{'<p>text</p>' * 200_000}' + bad",
 }
 

@@ -14,6 +14,9 @@ fn Tracer.attribute(edit self, owner: Value, name: Str, site: Site) -> Value {
     :class(_) => tracer.bind(tracer.class_member(thing, name), thing, site)
     :inherited(class, receiver) => tracer.inherited_member(class, receiver, name, site)
     :function(_) if name == "setter" => [:method(thing, name)]
+    :time(kind, _) if is_number_field(kind, name) => [:number(none)]
+    // A named tuple has fields.
+    :list(list) if tracer.field_names(list).has(name) => tracer.field(list, name, site)
     :list(_) | :dict(_) => [:method(thing, name)]
     :number(_) | :truth(_) | :nothing => []
     else => tracer.derived([[thing]], site)
@@ -34,7 +37,8 @@ fn Tracer.subscript(edit self, owner: Value, key: Value, site: Site) -> Value {
         site,
       ) is some(item) => item
     // A template's path doesn't say whether a name is a key or an attribute.
-    :instance(_) if tracer.constant(key) is some(name) => tracer.attribute([thing], name, site)
+    :instance(_) | :time(_, _) if tracer.constant(key) is some(name) =>
+      tracer.attribute([thing], name, site)
     :nothing => []
     else => tracer.derived([[thing]], site)
   })
@@ -110,6 +114,7 @@ fn Tracer.call_method(
       :dict(dict) => tracer.dict_method(dict, name, arguments, site)
       :text(_) | :safe(_) => tracer.text_method(thing, owner.site, name, arguments, site)
         .map(result => keeping_safety(thing, result))
+      :time(kind, _) if is_date(thing) => tracer.date_method(kind, name, arguments, site)
       :outside(outside) => tracer.outside_method(outside, name, arguments, site)
       else => none
     }

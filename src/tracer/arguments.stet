@@ -59,8 +59,13 @@ fn Tracer.bind_parameters(
     value = match parameter.kind {
       :ordinary if arguments.get(index, parameter.name) is some(passed) => passed.value
       :keyword_only if arguments.keyword(parameter.name) is some(passed) => passed.value
-      :ordinary | :keyword_only =>
-        @missing_argument(parameter, closure.defaults[index], arguments, site)
+      :ordinary | :keyword_only => @missing_argument(
+        parameter,
+        closure.annotated_times[index],
+        closure.defaults[index],
+        arguments,
+        site,
+      )
       _ if arguments.unseen is some(origin) => @new_parameter(site, origin)
       :extra_positions => @new_list(@positional_from(arguments, index), site, is_tuple: true)
       :extra_keywords => {
@@ -78,6 +83,7 @@ fn Tracer.bind_parameters(
 fn Tracer.missing_argument(
   edit self,
   parameter: Parameter,
+  time: TimeKind?,
   default: Passed?,
   arguments: Arguments,
   site: Site,
@@ -96,13 +102,15 @@ fn Tracer.missing_argument(
 
   // A constructor's parameters aren't made into instances, since a class may take one of its own.
   with_classes = @frames.count(frame => frame.call?.arguments.unseen is not none) == 1
-  @unseen_argument(parameter.annotation, site, origin, with_classes)
+  @unseen_argument(parameter.annotation, time, site, origin, with_classes)
 }
 
-// An unseen caller is taken to pass what the annotation says.
+// An unseen caller is taken to pass what the annotation says. `time` is the kind that it names, if
+// any.
 fn Tracer.unseen_argument(
   edit self,
   annotation: Annotation,
+  time: TimeKind?,
   site: Site,
   origin: Origin,
   with_classes: Bool,
@@ -110,15 +118,16 @@ fn Tracer.unseen_argument(
   match annotation {
     :number => [:number(none)]
     :markup => @new_markup(@new_outside(site), site)
+    :named(_) if time is some(kind) => [:time(kind, site)]
     :named(name) if with_classes and @variable(name, site) is [:class(ancestor)] => {
       var instances = Value()
       for class in @descendants(ancestor) { instances.append(@unseen_instance(class)) }
       instances
     }
     :collection(inner) => {
-      first = Passed { value: @unseen_argument(inner, site, origin, with_classes), site }
+      first = Passed { value: @unseen_argument(inner, time, site, origin, with_classes), site }
       if first.value is [:outside(_)] { return @new_parameter(site, origin) }
-      second = Passed { value: @unseen_argument(inner, site, origin, with_classes), site }
+      second = Passed { value: @unseen_argument(inner, time, site, origin, with_classes), site }
       objects = [first, second].filter_map(item => item.value.first()?.object())
       @new_list(@sequences.open_ended(first, second, objects), site)
     }

@@ -3,9 +3,13 @@ part of tracer
 
 fn Tracer.call_builtin(edit self, name: Str, arguments: Arguments, site: Site) -> Value? {
   match (name.trim_prefix("builtins."), arguments.positional[..]) {
+    ("abs", [subject]) if subject.value.any(is_span) => subject.value.map(thing => {
+      if is_span(thing) { Thing.time(:scaled_span, site) } else { :number(none) }
+    })
     ("len" | "int" | "float" | "round" | "abs" | "ord" | "hash", _) | ("sum", [_]) => [
       :number(none),
     ]
+    ("math.ceil" | "math.floor" | "math.trunc", _) => [:number(none)]
     ("bool" | "any" | "all" | "hasattr" | "callable" | "isinstance", _) => truth_value(none)
     ("range", _) => @new_list(@any_number_of([:number(none)], site), site)
     ("str", [subject, ..]) => [:text(@to_text(subject.value, site))]

@@ -1,7 +1,10 @@
 // The scripts' own classes. A class is the scope that its body ran in.
 part of tracer
 
-data Class { site: Site, bases: List<ObjectId>, fields: Map<Text, Parameter> }
+data Class { site: Site, bases: List<ObjectId>, fields: Map<Text, ClassField> }
+
+// `time` is what the annotation meant where the class was defined.
+data ClassField { declared: Parameter, time: TimeKind? }
 
 fn Tracer.define_class(
   edit self,
@@ -10,7 +13,7 @@ fn Tracer.define_class(
   body: [Statement],
   site: Site,
 ) -> Value {
-  var known_bases = List<ObjectId>(), all_fields = Map<Text, Parameter>()
+  var known_bases = List<ObjectId>(), all_fields = Map<Text, ClassField>()
   for base in bases {
     for thing in @evaluate(base) {
       :class(class) = thing else continue
@@ -19,7 +22,10 @@ fn Tracer.define_class(
     }
   }
 
-  for field in fields { all_fields[field.name] = field }
+  for at, time in @annotated_times(fields) {
+    all_fields[fields[at].name] = ClassField { declared: fields[at], time }
+  }
+
   class = @allocate(:scope(@frame().scope))
   @classes[class] = Class { site, bases: known_bases, fields: all_fields }
   @frames.push(Frame { script: @frame().script, scope: class })
@@ -117,10 +123,10 @@ fn Tracer.instantiate(edit self, class: ObjectId, arguments: Arguments, site: Si
   if @call_special(:instance(instance), "__init__", arguments, site) is none {
     // It's a dataclass, or something like one.
     for index, field in @classes[class].fields.values() {
-      given =
-        arguments.get(index, field.name)?.value else @missing_field(class, field, arguments, site)
-      value = if field.is_trusted { @declare_trusted(given, site) } else { given }
-      @set_field(instance, field.name, Passed { value, site })
+      name = field.declared.name
+      given = arguments.get(index, name)?.value else @missing_field(class, field, arguments, site)
+      value = if field.declared.is_trusted { @declare_trusted(given, site) } else { given }
+      @set_field(instance, name, Passed { value, site })
     }
 
     _ = @call_special(:instance(instance), "__post_init__", Arguments {}, site)
@@ -132,13 +138,19 @@ fn Tracer.instantiate(edit self, class: ObjectId, arguments: Arguments, site: Si
 fn Tracer.missing_field(
   edit self,
   class: ObjectId,
-  field: Parameter,
+  field: ClassField,
   arguments: Arguments,
   site: Site,
 ) -> Value {
-  name = field.name
+  name = field.declared.name
   if arguments.unseen is some(origin) {
-    return @unseen_argument(field.annotation, site.with_field(name), origin, with_classes: false)
+    return @unseen_argument(
+      field.declared.annotation,
+      field.time,
+      site.with_field(name),
+      origin,
+      with_classes: false,
+    )
   }
 
   var default = @class_member(:class(class), name)

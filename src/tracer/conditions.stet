@@ -48,7 +48,10 @@ fn Tracer.equals(edit self, left: Expression, right: Expression) -> Bool? {
   if first is [:truth(one)] and second is [:truth(other)] { return one == other }
   if second is [:nothing] {
     if first is [:nothing] { return true }
-    return if first.any(thing => thing is :nothing | :outside(_)) { none } else { false }
+
+    // An unseen caller may pass None, whatever date its parameter is annotated as.
+    may_be_none = first.any(thing => thing is :nothing | :outside(_) | :time(_, _))
+    return if may_be_none { none } else { false }
   }
 
   expected = try @constant(second)

@@ -45,13 +45,19 @@ fn Tracer.abandon(edit self, id: FunctionId) {
   @strings.output(@apply_step(:abandoned, @new_outside(site), site))
 }
 
-// Keeps a few of the outside values that nothing tells apart, since they'd all be judged alike.
+// Keeps a few of the outside values that nothing tells apart, since they'd all be judged alike, and
+// a few of each kind of time.
 fn Tracer.without_lookalikes(self, things: [Thing]) -> Value {
-  var plain_count = 0, kept = Value()
+  var plain_count = 0, time_counts = Map<TimeKind, Int>(), kept = Value()
   for thing in things {
     if thing is :outside(outside) and @is_untouched(outside.object) {
       plain_count += 1
       if plain_count > max_plain_alternatives { continue }
+    }
+
+    if thing is :time(kind, _) {
+      time_counts.increment(kind)
+      if time_counts[kind] > max_plain_alternatives { continue }
     }
 
     kept.push(thing)

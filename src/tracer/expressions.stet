@@ -84,7 +84,9 @@ fn Tracer.variable(edit self, name: Str, site: Site) -> Value {
   @library("builtins.{name}", site)
 }
 
-fn is_numeric(value: Value) -> Bool { value.all(thing => thing is :number(_) | :truth(_)) }
+fn is_numeric(value: Value) -> Bool {
+  value.all(thing => thing is :number(_) | :truth(_) | :time(:scaled_span, _))
+}
 
 fn is_text(value: Value) -> Bool { value.any(thing => thing.text_id() is not none) }
 
@@ -97,9 +99,11 @@ fn Tracer.is_tuple(self, value: Value) -> Bool {
 }
 
 fn Tracer.operate(edit self, operator: Operator, left: Passed, right: Passed) -> Value {
+  if @operate_on_times(operator, left, right) is some(result) { return result }
+
   has_number = is_numeric(left.value) or is_numeric(right.value)
   match operator {
-    :add | :arithmetic if has_number => [:number(none)]
+    :add | :subtract | :arithmetic if has_number => [:number(none)]
     :add | :merge if is_list(left.value) or is_list(right.value) => {
       first = @sequence_of(left)
       @new_list(@sequences.append(first, @sequence_of(right)), left.site, @is_tuple(left.value))

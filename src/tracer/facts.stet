@@ -5,7 +5,13 @@ part of tracer
 // Says that a variable can hold a certain kind of thing.
 data Fact { name: Text, gist: Gist }
 
-type Gist = text(Digest) | outside(Origin) | function(FunctionId) | made_at(Site) | plain(Thing)
+type Gist =
+  | text(Digest)
+  | outside(Origin)
+  | time(TimeKind)
+  | function(FunctionId)
+  | made_at(Site)
+  | plain(Thing)
 
 // Objects with ids below `old_objects` are told apart. Newer ones are known by where they're made.
 data Facts { old_objects: Int, seen: Set<Fact> = Set() }
@@ -16,6 +22,7 @@ fn Tracer.note(edit self, edit facts: Facts, name: Str, value: Value) {
     gists: List<Gist> = match thing {
       :text(id) | :safe(id) => @digests.of(@strings, id).map(digest => Gist.text(digest))
       :outside(outside) => [:outside(@unseen(outside.object).origin)]
+      :time(kind, _) => [:time(kind)]
       :function(closure) => [:function(closure.id)]
       :list(object) | :dict(object) | :instance(object) => [
         if object < facts.old_objects { :plain(thing) } else { @gist_of(object) },

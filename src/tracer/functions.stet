@@ -17,12 +17,14 @@ fn Tracer.define_function(edit self, index: Int) -> Value {
     defaults.push(if parameter.default is some(default) { @pass(default) } else { none })
   }
 
+  annotated_times = @annotated_times(function.parameters)
+
   // A method doesn't see its class's names.
   scopes = @visible_scopes()
   closure = if @classes.has(scopes[0]) {
-    Closure { id, scope: scopes[1], defaults, owner: scopes[0] }
+    Closure { id, scope: scopes[1], defaults, annotated_times, owner: scopes[0] }
   } else {
-    Closure { id, scope: scopes[0], defaults }
+    Closure { id, scope: scopes[0], defaults, annotated_times }
   }
 
   @captured_scopes.add(closure.scope)

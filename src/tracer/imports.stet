@@ -8,6 +8,7 @@ const starred_names = """
   html.escape html.unescape markupsafe.escape markupsafe.Markup string.Template textwrap.dedent
   urllib.parse.quote urllib.parse.quote_plus urllib.parse.unquote urllib.parse.unquote_plus
   urllib.parse.urlencode urllib.parse.urljoin xml.sax.saxutils.escape xml.sax.saxutils.quoteattr
+  datetime.date datetime.datetime datetime.timedelta math.ceil math.floor math.trunc
   """
 
 // Follows a script's top level, unless that has been done, and returns its scope.

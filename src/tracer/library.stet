@@ -6,6 +6,7 @@ fn Tracer.call_library(edit self, name: Str, arguments: Arguments, site: Site) -
   if @call_markup_function(name, arguments, site) is some(result) { return result }
   if @call_class_function(name, arguments, site) is some(result) { return result }
   if @call_builtin(name, arguments, site) is some(result) { return result }
+  if time_made_by(name) is some(kind) { return [:time(kind, site)] }
 
   subject = try @subject_of(arguments)
   text = match name {

@@ -25,10 +25,12 @@ fn Tracer.present(
 ) -> Id {
   site = passed.site
   value: Value = match placeholders.presentation(format) {
+    :date => @formatted_date(format, nested, site)
+    _ if passed.value.any(is_date) and (is_repr or not nested.is_empty()) =>
+      @reformat_dates(passed, is_repr, format, nested)
     :whole => passed.value
     :truncated => @slice(passed.value, site)
     :number => [:number(none)]
-    :date => @formatted_date(format, nested, site)
   }
 
   blank = @to_fill(Passed { value, site }, is_in_markup)

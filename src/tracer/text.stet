@@ -9,6 +9,7 @@ fn Tracer.to_text(edit self, value: Value, site: Site) -> Id {
       :text(id) | :safe(id) => id
       :number(_) | :truth(_) => @strings.add(:number(site))
       :nothing => @strings.literal("None", site)
+      :time(kind, made_at) => @time_text(kind, made_at)
       :outside(outside) => @outside_text(outside)
       :instance(_) if @call_special(thing, "__str__", Arguments {}, site) is some(text) =>
         @to_text(@or_outside(text.filter(each => each is not :instance(_)), site), site)

@@ -8,7 +8,7 @@ fn Tracer.declare_trusted(edit self, value: Value, site: Site, within: [ObjectId
   @for_each_thing(value, (edit tracer, thing) => match thing {
     :text(id) => [:text(rewriting.declare_trusted(edit tracer.strings, id))]
     :safe(id) => [:safe(rewriting.declare_trusted(edit tracer.strings, id))]
-    :outside(_) => tracer.new_outside(site, :trusted)
+    :outside(_) | :time(:moment | :span, _) => tracer.new_outside(site, :trusted)
     :list(object) | :dict(object) | :instance(object) if within.has(object) => [thing]
     :list(list) => tracer.map_items(Passed { value: [thing], site }, site, (edit inner, item) => {
       inner.declare_trusted(item.value, item.site, within + [list])
