@@ -1,10 +1,7 @@
 # Notes
 
 ## Open questions
-- **How is markup declared as trusted?** The spec doesn't say. README.md lists the ways chosen here.
-- **Does trusting a template cover the values in it,** as in `Markup(f"<b>{name}</b>")`? Passing `name` could hide a bug, and asking for escaping could spoil trusted markup. So an unescaped one is reported as uncertain.
-- **Does a constant need escaping?** One that fills a blank is judged by the characters that it has, so `"Hello"` passes and `"Q&A"` doesn't. A function that the scripts only call with constants is only checked for those.
-- **Should a run that finds no blanks fail?** It exits with 0, and says that it checked none.
+- **Is a known date still known once it's moved by something unseen,** as in `date.today() + gap` or dateutil's `relativedelta`? Nothing shows that it's a span of time, so the result is reported. Annotating `gap` as a `timedelta` makes it pass.
 
 ## Rules that must always hold
 1. A blank passes only if every traced route escapes its value in the way that its position requires.
@@ -18,6 +15,9 @@
 9. I'm never told to escape a number or a plain date that my scripts work out in the ways that README.md lists.
 
 ## Other rules
+- Trusting a template doesn't cover the values in it. In `Markup(f"<b>{name}</b>")`, an unescaped `name` is reported as uncertain.
+- A constant that fills a blank is judged by the characters that it has, so `"Hello"` passes and `"Q&A"` doesn't.
+- A run that finds no blanks exits with 0, and says that it checked none.
 - A string is HTML if it has a closing tag, a comment, a known element's tag, a tag with a quoted attribute, or trusted markup. `Ann <ann@example.com>` isn't.
 - All that's written or printed to one stream is one page, so a progress message that's printed beside the HTML is checked too. A list that's returned or handed to unseen code is one page, and a tuple isn't.
 - A result that's markup on one route is checked as markup on all of them.
