@@ -1,5 +1,4 @@
 // A summary of the kinds of pieces that a string has, whatever their number and order.
-import arrays
 import ./escaping { Form, Special }
 import ./markup { Position, State }
 import ./strings { Id, Strings }
@@ -26,10 +25,9 @@ pub fn Digests.of(edit self, strings: Strings, id: Id) -> List<Digest> {
     :literal(literal) =>
       digests.push(Digest { ends_in: State.text.after_text(literal.text).position() })
     :value(_, trust) => digests.push(Digest { trust })
-    :moment(_, trust) => digests.push(Digest {
-      trust,
-      forms: arrays.map(sampled, special => if special is :space { Form.raw } else { :removed }),
-    })
+    // It has none of the sampled characters but the space.
+    :moment(_, trust) =>
+      digests.push(Digest { trust, forms: [:removed, :removed, :removed, :removed, :raw] })
     else => for child in node.children() {
       for digest in @of(strings, child) {
         var forms = digest.forms
