@@ -1,5 +1,5 @@
 // Decides whether the routes to a blank escape its value as its position requires.
-import ./escaping { Form, Special, Step, form_after, html_escape }
+import ./escaping { Encoding, Form, Special, Step, form_after, html_escape, specials_except }
 import ./markup { Position, Quote }
 
 pub type Kind = missing | repeated | unsuitable | uncertain
@@ -152,13 +152,15 @@ pub proof fn passing_value_arrives_intact(route: Route, position: Position, spec
   claim if special is :ampersand and position is not :comment { form is not :raw }
 
   // A reader never sees percent-encoding, and a whole link keeps its punctuation.
-  claim if position is :text | :attribute(_) { form is not :percent | :plus }
-  claim if position is :link(_) and special is :colon | :slash | :question | :hash | :ampersand {
+  claim if position is :text | :comment | :attribute(_) { form is not :percent | :plus }
+  claim if position is :link(_)
+      and special is :colon | :slash | :question | :hash | :ampersand | :percent_sign {
     form is :raw | :entity | :removed
   }
 
-  // The value can't open a tag, end its attribute, or cut its link short.
+  // The value can't open a tag, end its comment or its attribute, or cut its link short.
   claim if position is :text and special is :less_than { form is not :raw }
+  claim if position is :comment and special is :greater_than { form is not :raw }
   claim if position is :attribute(quote) | :link(quote) | :link_path(quote) | :link_query(quote) {
     if (quote is :double and special.byte == 34) or (quote is :single and special.byte == 39) {
       form is not :raw
@@ -170,13 +172,21 @@ pub proof fn passing_value_arrives_intact(route: Route, position: Position, spec
     form is :percent | :plus | :removed
   }
 
+  // An entity is no help with these, as it's decoded before the link is read. A bare % would turn
+  // "%41" into "A", and only a query reads a plus as a space.
+  claim if position is :link_path(_) | :link_query(_) and special is :percent_sign | :space {
+    form is not :raw | :entity
+  }
+
+  claim if form is :plus { position is :link_query(_) }
+
   claim position is not :unquoted_attribute | :tag | :code | :code_attribute
 }
 
 pub proof fn once_passes_and_twice_is_repeated(holds: List<Special>, position: Position) {
-  require position is :text | :attribute(_) | :link(_)
+  require position is :text | :comment | :attribute(_) | :link(_)
   claim Route { holds, steps: [html_escape(true)] }.problem([position]) is none
-  claim if holds.has(:ampersand) {
+  claim if holds.has(if position is :comment { :greater_than } else { :ampersand }) {
     Route { holds, steps: [] }.problem([position]) is some(problem) and problem.kind is :missing
   }
 
@@ -185,6 +195,54 @@ pub proof fn once_passes_and_twice_is_repeated(holds: List<Special>, position: P
         is some(problem)
       and problem.kind is :repeated
   }
+}
+
+// This is true of `quote` with its default safe characters, of `quote_plus` and of `urlencode`.
+spec fn encodes_all_but_slashes(encoding: Encoding) -> Bool {
+  every special: Special { special is :slash or encoding.specials.has(special) }
+}
+
+pub proof fn the_standard_encodings_are_complete() {
+  claim encodes_all_but_slashes(Encoding { specials: specials_except("/") })
+  claim encodes_all_but_slashes(Encoding { specials: specials_except("") })
+}
+
+pub proof fn encoded_once_passes_in_a_link(
+  holds: List<Special>,
+  encoding: Encoding,
+  position: Position,
+) {
+  require encodes_all_but_slashes(encoding)
+  require position is :link_query(_) or (position is :link_path(_) and not encoding.space_is_plus)
+
+  spec quote = Step.to_percent(encoding)
+  claim Route { holds, steps: [quote] }.problem([position]) is none
+  claim Route { holds, steps: [quote, html_escape(true)] }.problem([position]) is none
+}
+
+pub proof fn each_mistake_in_a_link_has_its_kind(
+  holds: List<Special>,
+  encoding: Encoding,
+  position: Position,
+) {
+  require encodes_all_but_slashes(encoding) and not encoding.wraps_link
+  require position is :link_path(_) | :link_query(_)
+  require holds.has(:ampersand)
+
+  spec quote = Step.to_percent(encoding)
+  claim Route { holds, steps: [] }.has_kind(:missing, position)
+  claim Route { holds, steps: [quote, quote] }.has_kind(:repeated, position)
+  claim Route { holds, steps: [html_escape(true)] }.has_kind(:unsuitable, position)
+  claim Route { holds, steps: [html_escape(true), quote] }.has_kind(:unsuitable, position) by {
+    prove form_after([html_escape(true), quote], :ampersand) is :mixed
+    prove every special in holds {
+      form_after([html_escape(true), quote], special) is :raw | :percent | :plus | :mixed
+    }
+  }
+}
+
+spec fn Route.has_kind(self, kind: Kind, position: Position) -> Bool {
+  @problem([position]) is some(problem) and problem.kind == kind
 }
 
 pub proof fn trusted_markup_is_left_alone(holds: List<Special>, position: Position) {
