@@ -16,6 +16,7 @@ pub table Special | byte: u8 | references: Str {
   hash            | '#'      | "&num; &#35; &#x23;"
   percent_sign    | '%'      | "&percnt; &#37; &#x25;"
   semicolon       | ';'      | "&semi; &#59; &#x3b;"
+  plus_sign       | '+'      | "&plus; &#43; &#x2b;"
 }
 
 pub fn specials_in(text: Str) -> List<Special> {
@@ -74,9 +75,14 @@ fn Encoding.apply(self, special: Special, form: Form) -> Form {
     :raw if special is :space and @space_is_plus => :plus
     :raw if @specials.has(special) => :percent
     :entity if touches_entities(@specials) => :mixed
-    :percent | :plus if @specials.has(:percent_sign) => if @wraps_link { :percent } else { :twice }
+    :percent if @specials.has(:percent_sign) => @encoded_again()
+    :plus if @specials.has(:plus_sign) => @encoded_again()
     else => form
   }
+}
+
+fn Encoding.encoded_again(self) -> Form {
+  if @wraps_link { :percent } else { :twice }
 }
 
 pub fn Step.apply(self, special: Special, form: Form) -> Form {

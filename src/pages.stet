@@ -16,8 +16,11 @@ pub data Filling {
 data Context {
   // The innermost blank that's outside every step, since that's where the result meets the markup.
   blank: Site? = none,
-  steps: List<Step> = [],  // in the order that they're applied
+  steps: List<Step> = [],     // in the order that they're applied
+  is_template: Bool = false,  // this is the text between the blanks of a string that has steps
 }
+
+fn Context.with_template(self, is_template: Bool) -> Context { Context { ..self, is_template } }
 
 // The states that the markup may be in, by the branches so far. None means that it can't be seen.
 type States = List<State>
@@ -58,15 +61,17 @@ fn Scan.visit(edit self, strings: Strings, id: Id, states: States, context: Cont
     :number(site) | :date(site) => @visit_value(site, :untrusted, [], states, context)
     :moment(site, trust) => @visit_value(site, trust, [:space, :colon], states, context)
     :concat(pieces) => {
+      inner = context.with_template(not context.steps.is_empty())
       var current = copy states
-      for piece in pieces { current = @visit(strings, piece, current, context) }
+      for piece in pieces { current = @visit(strings, piece, current, inner) }
       current
     }
     :choice(options) =>
       distinct(options.flat_map(option => @visit(strings, option, states, context)))
     :blank(site, inner) if context.steps.is_empty() =>
       @visit(strings, inner, states, Context { blank: site })
-    :blank(_, inner) | :tidied(inner) => @visit(strings, inner, states, context)
+    :blank(_, inner) => @visit(strings, inner, states, context.with_template(false))
+    :tidied(inner) => @visit(strings, inner, states, context)
     :step(step, site, inner) => @visit_step(strings, step, site, inner, states, context)
     :inserted(value, constant) => {
       without = @visit(strings, value, states, context)
@@ -131,7 +136,7 @@ fn Scan.record(edit self, source: Site, take route: Route, states: States, conte
 fn Scan.visit_literal(edit self, literal: Literal, states: States, context: Context) -> States {
   if context.blank is not none {
     positions = states.map(state => state.position())
-    for route in constant_routes(literal, context.steps, positions) {
+    for route in constant_routes(literal, context, positions) {
       @record(literal.site, route, states, context)
     }
   }
@@ -157,8 +162,9 @@ fn is_link_syntax(text: Str) -> Bool {
 
 // A constant in a blank is judged by the characters that it has. Where it's a piece of markup or of
 // a link, its punctuation is meant, and only counts if a step spoils it.
-fn constant_routes(literal: Literal, steps: [Step], positions: [Position]) -> List<Route> {
+fn constant_routes(literal: Literal, context: Context, positions: [Position]) -> List<Route> {
   trust = literal.trust
+  steps = context.steps
   is_in_code = positions.all(position => position is :tag | :code | :code_attribute)
   is_markup = is_markup_syntax(literal.text)
   if steps.is_empty() and (trust is :trusted or is_markup or is_in_code) { return [] }
@@ -168,6 +174,12 @@ fn constant_routes(literal: Literal, steps: [Step], positions: [Position]) -> Li
 
   plain = markup.without_entities(literal.text)
   var routes: List<Route> = [Route { trust, holds: specials_in(plain), steps }]
+
+  // A plus that the script puts between two blanks stands for a space.
+  if (context.is_template or literal.text == "+") and form_after(steps, :plus_sign) is :raw {
+    routes[0].holds.retain(special => special is not :plus_sign)
+  }
+
   if plain != literal.text {
     routes.push(Route {
       trust,

@@ -52,13 +52,15 @@ fn is_significant(special: Special, position: Position) -> Bool {
     :text => special is :ampersand | :less_than
     :comment => special is :greater_than
     :attribute(quote) | :link(quote) => special is :ampersand or is_delimiter(special, quote)
-    :link_path(quote) | :link_query(quote) => divides_link(special) or is_delimiter(special, quote)
+    :link_path(quote) | :link_query(quote) =>
+      changes_link(special, position) or is_delimiter(special, quote)
     :unquoted_attribute | :tag | :code | :code_attribute => true
   }
 }
 
-fn divides_link(special: Special) -> Bool {
+fn changes_link(special: Special, position: Position) -> Bool {
   special is :ampersand | :question | :hash | :percent_sign | :space
+    or (special is :plus_sign and position is :link_query(_))
 }
 
 fn is_link_syntax(special: Special) -> Bool {
@@ -70,7 +72,7 @@ pub fn suits(position: Position, special: Special, form: Form) -> Bool {
   is_link_part = position is :link_path(_) | :link_query(_)
   match form {
     :raw => not is_significant(special, position)
-    :entity => not (is_link_part and divides_link(special))
+    :entity => not (is_link_part and changes_link(special, position))
     :percent => is_link_part or (position is :link(_) and not is_link_syntax(special))
     :plus => position is :link_query(_)
     :removed => true
@@ -179,6 +181,9 @@ pub proof fn passing_value_arrives_intact(route: Route, position: Position, spec
   }
 
   claim if form is :plus { position is :link_query(_) }
+
+  // "C++" doesn't arrive as a C and two spaces.
+  claim if position is :link_query(_) and special.byte == '+' { form is not :raw | :entity }
 
   claim position is not :unquoted_attribute | :tag | :code | :code_attribute
 }

@@ -43,6 +43,19 @@ test "only a query reads a plus as a space" {
   expect value([quote("", true)]).problem([:link_path(:double)]) == :needs_encoding
 }
 
+test "a query would read a bare plus as a space" {
+  keeps_plus = each(quote("+"), quote("+", true))
+  expect value([keeps_plus]).problem([:link_query(:double)]) == :needs_encoding
+  expect value([keeps_plus, :to_entities([:plus_sign])]).problem([:link_query(:double)])
+    == :needs_encoding
+  expect value([quote("+")]).problem([:link_path(:double)]) is none
+}
+
+test "a plus that stands for a space can be encoded twice too" {
+  expect value([quote("", true), quote("%")]).problem([:link_query(:double)]) == :escaped_again
+  expect value([quote("", true), quote("%+")]).problem([:link_query(:double)]) is none
+}
+
 test "a whole link may be encoded if its punctuation is kept" {
   expect value([quote(":/?#&%="), html_escape(true)]).problem([:link(:double)]) is none
   expect value([quote(":/?#&%=")]).problem([:link(:double)]) == :not_escaped

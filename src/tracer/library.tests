@@ -27,6 +27,22 @@ test "links need one kind of escaping, and their parts another" {
   expect check(`u = f"/s?q={x}"; f'<a href="{escape(u)}">'`) == "escape(u): needs_encoding"
 }
 
+const query = `'<a href="/s?q=' + t`
+
+test "C++ has to keep its pluses in a query" {
+  expect check("t = quote(x, safe='+'); {query}") == "t: needs_encoding"
+  expect check("t = quote(x, safe='+').replace('+', '%2B'); {query}") == "t: ok"
+  expect check("t = {each("'C++'", "quote('C++', safe='+')")}; {query}") == "t: not_encoded"
+  expect check("t = quote('C++'); {query}") == "t: ok"
+}
+
+test "a plus that the script puts between two words is meant as a space" {
+  words = each("quote(x) + '+AND+' + quote(y)", "'+'.join([quote(x), quote(y)])")
+  expect check("t = escape({words}); {query}") == "t: ok"
+  expect check("gap = '+'; t = escape(gap.join([quote(x), quote(y)])); {query}") == "t: ok"
+  expect check("c = 'C++'; t = escape(f'\{quote(x)}+\{c}'); {query}") == "t: not_encoded"
+}
+
 test "unseen code gives plain text, unless it was given escaped text" {
   expect check(`t = escape(tidy(x)); f"<p>{t}"`) == "t: ok"
   expect check(`t = tidy(escape(x)); f"<p>{t}"`) == "t: unseen_step"
