@@ -17,13 +17,14 @@
 ## Other rules
 - Trusting a template doesn't cover the values in it. In `Markup(f"<b>{name}</b>")`, an unescaped `name` is reported as uncertain.
 - A constant that fills a blank is judged by the characters that it has, so `"Hello"` passes and `"Q&A"` doesn't.
-- A query reads a bare `+` as a space, so `quote(s, safe="+")` and the constant `"C++"` are reported there, though not in a path. A `+` that's written between two blanks is taken to mean a space.
+- A query reads a bare `+` as a space, so `quote(s, safe="+")` and the constant `"C++"` are reported there, though not in a path or a fragment. A `+` that's written between two blanks is taken to mean a space.
 - A run that finds no blanks exits with 0, and says that it checked none.
 - A string is HTML if it has a closing tag, a comment, a known element's tag, a tag with a quoted attribute, or trusted markup. `Ann <ann@example.com>` isn't.
 - All that's written or printed to one stream is one page, so a progress message that's printed beside the HTML is checked too. A list that's returned or handed to unseen code is one page, and a tuple isn't.
 - A result that's markup on one route is checked as markup on all of them.
 - The inside of Outlook's `<!--[if mso]>` comments is scanned as markup.
 - Branches that differ only in a tag's or an attribute's name leave the same position, and aren't uncertain.
+- A link's fragment, after its `#`, is judged like its path, so `quote_plus` is unsuitable there. A `?` in it starts a query again, as in `#/search?q=`.
 - A blank at the very start of a link is the whole address, so `quote` is unsuitable there, even for a relative link. A link that's put in another's query may be percent-encoded again.
 - Numbers, and dates with a constant format, need no escaping. A value that's put in a date's format, or that replaces a part of a number or a date, is checked like any other.
 - A known date with a time is also reported in an unquoted attribute, a tag or code. A parameter that's annotated as `date` is taken to have no time.

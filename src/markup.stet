@@ -12,6 +12,7 @@ pub type Position =
   | link(Quote)  // at the start of a link, so that the blank is the whole address
   | link_path(Quote)
   | link_query(Quote)
+  | link_fragment(Quote)  // after the #
   | unquoted_attribute
   | tag
   | code            // in a script or style element, where entities aren't decoded
@@ -25,6 +26,7 @@ pub fn Position.describe(self) -> Text {
     :link(quote) => "a {quote.name}-quoted link"
     :link_path(quote) => "the path of a {quote.name}-quoted link"
     :link_query(quote) => "the query of a {quote.name}-quoted link"
+    :link_fragment(quote) => "the fragment of a {quote.name}-quoted link"
     :unquoted_attribute => "an unquoted attribute"
     :tag => "a tag"
     :code => "a script or style element"
@@ -32,10 +34,21 @@ pub fn Position.describe(self) -> Text {
   }
 }
 
+pub fn Position.is_link_part(self) -> Bool {
+  self is :link_path(_) | :link_query(_) | :link_fragment(_)
+}
+
 // The elements whose content runs to their end tag, whatever else is in it.
 pub type Element = ordinary | script | style | title | textarea
 
-pub type Attribute = plain | link_start | link_path | link_query | code
+pub type Attribute =
+  | plain
+  | link_start
+  | link_path
+  | link_query
+  | link_query_ampersand  // where a # starts an entity, as in ?a=1&#38;b=2
+  | link_fragment
+  | code
 
 pub type State =
   | text
@@ -92,8 +105,18 @@ fn extended_tag(name: Str, byte: u8) -> Text {
 fn Attribute.after(self, byte: u8) -> Attribute {
   match self {
     :link_start if is_space(byte) => self
-    :link_start | :link_path => if byte is '?' | '#' { :link_query } else { :link_path }
-    :plain | :link_query | :code => self
+    :plain | :code => self
+    // A fragment can have a query of its own, as in #/search?q=
+    _ if byte == '?' => :link_query
+    :link_query_ampersand if byte == '#' => :link_query
+    _ if byte == '#' => :link_fragment
+    :link_start | :link_path => :link_path
+    :link_query | :link_query_ampersand => if byte == '&' {
+      :link_query_ampersand
+    } else {
+      :link_query
+    }
+    :link_fragment => self
   }
 }
 
@@ -198,7 +221,8 @@ pub fn State.position(self) -> Position {
       :plain => :attribute(quote)
       :link_start => :link(quote)
       :link_path => :link_path(quote)
-      :link_query => :link_query(quote)
+      :link_query | :link_query_ampersand => :link_query(quote)
+      :link_fragment => :link_fragment(quote)
       :code => :code_attribute
     }
     :tag_open | :end_tag_open | :tag_name(_) | :in_tag(_) | :attribute_name(_, _) => :tag

@@ -13,6 +13,13 @@ test "a blank is in text, an attribute or a link" {
   expect position_after(`<a href="/" title="`) == :attribute(:double)
 }
 
+test "a link's query runs from its ? to its #" {
+  query = each("?", "/a?b=1&c=", "/a?b=1&amp;c=", "/a?b=1&#38;c=", "/#/search?q=")
+  expect position_after("<a href='{query}") == :link_query(:single)
+  fragment = each("#", "/a#b-", "/a?b=1#", "/a?b=1&c#", "#a&")
+  expect position_after("<a href='{fragment}") == :link_fragment(:single)
+}
+
 test "some positions have no quotes to protect them" {
   expect position_after(each("<a href=", "<td width=1")) == :unquoted_attribute
   expect position_after(each("<", "</", "<h", "<td ", `<td a="b"`, "<title></ti")) == :tag

@@ -189,7 +189,7 @@ fn constant_routes(literal: Literal, context: Context, positions: [Position]) ->
   }
 
   is_link = is_link_syntax(literal.text)
-    and positions.any(position => position is :link(_) | :link_path(_) | :link_query(_))
+    and positions.any(position => position is :link(_) or position.is_link_part())
   if is_markup or is_link {
     for edit route in routes {
       route.holds = route.holds.filter(special => {

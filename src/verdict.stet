@@ -52,7 +52,7 @@ fn is_significant(special: Special, position: Position) -> Bool {
     :text => special is :ampersand | :less_than
     :comment => special is :greater_than
     :attribute(quote) | :link(quote) => special is :ampersand or is_delimiter(special, quote)
-    :link_path(quote) | :link_query(quote) =>
+    :link_path(quote) | :link_query(quote) | :link_fragment(quote) =>
       changes_link(special, position) or is_delimiter(special, quote)
     :unquoted_attribute | :tag | :code | :code_attribute => true
   }
@@ -69,7 +69,7 @@ fn is_link_syntax(special: Special) -> Bool {
 
 pub fn suits(position: Position, special: Special, form: Form) -> Bool {
   if position is :unquoted_attribute | :tag | :code | :code_attribute { return false }
-  is_link_part = position is :link_path(_) | :link_query(_)
+  is_link_part = position.is_link_part()
   match form {
     :raw => not is_significant(special, position)
     :entity => not (is_link_part and changes_link(special, position))
@@ -102,7 +102,7 @@ fn Route.diagnose(self, position: Position) -> Problem {
   if @has_form(:damaged) { return :cut_entity }
   match position {
     :unquoted_attribute => if @is_escaped() { :needs_quotes } else { :not_escaped_or_quoted }
-    :link_path(_) | :link_query(_) => if @is_escaped() { :needs_encoding } else { :not_encoded }
+    _ if position.is_link_part() => if @is_escaped() { :needs_encoding } else { :not_encoded }
     else => {
       is_wrongly_encoded = @holds.any(special => {
         form = form_after(@steps, special)
@@ -163,20 +163,25 @@ pub proof fn passing_value_arrives_intact(route: Route, position: Position, spec
   // The value can't open a tag, end its comment or its attribute, or cut its link short.
   claim if position is :text and special is :less_than { form is not :raw }
   claim if position is :comment and special is :greater_than { form is not :raw }
-  claim if position is :attribute(quote) | :link(quote) | :link_path(quote) | :link_query(quote) {
+  claim if position is :attribute(quote)
+      | :link(quote)
+      | :link_path(quote)
+      | :link_query(quote)
+      | :link_fragment(quote) {
     if (quote is :double and special.byte == 34) or (quote is :single and special.byte == 39) {
       form is not :raw
     }
   }
 
-  claim if position is :link_path(_) | :link_query(_)
+  claim if position is :link_path(_) | :link_query(_) | :link_fragment(_)
       and special is :ampersand | :question | :hash {
     form is :percent | :plus | :removed
   }
 
   // An entity is no help with these, as it's decoded before the link is read. A bare % would turn
   // "%41" into "A", and only a query reads a plus as a space.
-  claim if position is :link_path(_) | :link_query(_) and special is :percent_sign | :space {
+  claim if position is :link_path(_) | :link_query(_) | :link_fragment(_)
+      and special is :percent_sign | :space {
     form is not :raw | :entity
   }
 
@@ -218,7 +223,8 @@ pub proof fn encoded_once_passes_in_a_link(
   position: Position,
 ) {
   require encodes_all_but_slashes(encoding)
-  require position is :link_query(_) or (position is :link_path(_) and not encoding.space_is_plus)
+  require position is :link_query(_)
+    or (position is :link_path(_) | :link_fragment(_) and not encoding.space_is_plus)
 
   spec quote = Step.to_percent(encoding)
   claim Route { holds, steps: [quote] }.problem([position]) is none
@@ -231,7 +237,7 @@ pub proof fn each_mistake_in_a_link_has_its_kind(
   position: Position,
 ) {
   require encodes_all_but_slashes(encoding) and not encoding.wraps_link
-  require position is :link_path(_) | :link_query(_)
+  require position is :link_path(_) | :link_query(_) | :link_fragment(_)
   require holds.has(:ampersand)
 
   spec quote = Step.to_percent(encoding)

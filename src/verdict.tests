@@ -28,7 +28,7 @@ test "an attribute needs its own kind of quote escaped" {
 }
 
 test "a part of a link needs percent-encoding" {
-  position: Position = each(:link_path(:double), :link_query(:single))
+  position: Position = each(:link_path(:double), :link_query(:single), :link_fragment(:double))
   expect value([quote()]).problem([position]) is none
   expect value([quote(), html_escape(true)]).problem([position]) is none
   expect value([]).problem([position]) == :not_encoded
@@ -40,7 +40,9 @@ test "a part of a link needs percent-encoding" {
 
 test "only a query reads a plus as a space" {
   expect value([quote("", true)]).problem([:link_query(:double)]) is none
-  expect value([quote("", true)]).problem([:link_path(:double)]) == :needs_encoding
+  position: Position = each(:link_path(:double), :link_fragment(:double))
+  expect value([quote("", true)]).problem([position]) == :needs_encoding
+  expect value([quote("+")]).problem([position]) is none
 }
 
 test "a query would read a bare plus as a space" {
@@ -48,7 +50,6 @@ test "a query would read a bare plus as a space" {
   expect value([keeps_plus]).problem([:link_query(:double)]) == :needs_encoding
   expect value([keeps_plus, :to_entities([:plus_sign])]).problem([:link_query(:double)])
     == :needs_encoding
-  expect value([quote("+")]).problem([:link_path(:double)]) is none
 }
 
 test "a plus that stands for a space can be encoded twice too" {
