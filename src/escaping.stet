@@ -101,6 +101,8 @@ pub fn Step.apply(self, special: Special, form: Form) -> Form {
     :to_percent(encoding) => encoding.apply(special, form)
     :from_percent => match form {
       :percent | :removed => :raw
+      // The value may have held a %3C, which is now a bare < among the entities.
+      :entity => :damaged
       :plus | :twice | :mixed => :unknown
       else => form
     }

@@ -27,6 +27,12 @@ test "links need one kind of escaping, and their parts another" {
   expect check(`u = f"/s?q={x}"; f'<a href="{escape(u)}">'`) == "escape(u): needs_encoding"
 }
 
+test "decoding escaped text can bring back what was escaped" {
+  start = "from urllib.parse import unquote\nt = "
+  expect check("{start}unquote(escape(x)); '<p>' + t") == "t: cut_entity"
+  expect check("{start}escape(unquote(x)); '<p>' + t") == "t: ok"
+}
+
 const query = `'<a href="/s?q=' + t`
 
 test "C++ has to keep its pluses in a query" {
