@@ -51,7 +51,8 @@ pub type Step =
   | to_entities(List<Special>)
   | from_entities(List<Special>)
   | to_percent(Encoding)
-  | from_percent
+  | from_percent(List<Special>)
+  | respell_space(from: Form, to: Form)  // by hand, as from + to %20
   | remove(Special)
   | cut        // may keep just a part of an entity
   | opaque     // code that can't be followed
@@ -99,11 +100,18 @@ pub fn Step.apply(self, special: Special, form: Form) -> Form {
       else => form
     }
     :to_percent(encoding) => encoding.apply(special, form)
-    :from_percent => match form {
+    :from_percent(specials) => match form {
+      _ if not specials.has(special) => form
       :percent | :removed => :raw
       // The value may have held a %3C, which is now a bare < among the entities.
       :entity => :damaged
       :plus | :twice | :mixed => :unknown
+      else => form
+    }
+    :respell_space(from, to) => match form {
+      _ if special is not :space => form
+      _ if form == from => to
+      :percent if to is :raw => :damaged  // A plus that the encoding kept is now a bare space.
       else => form
     }
     :remove(removed) => match form {
@@ -126,13 +134,18 @@ pub fn form_after(steps: [Step], special: Special) -> Form {
 
 // Returns what `value.replace(from, to)` does to the value's special characters, if anything.
 pub fn replacement_step(from: Str, to: Str) -> Step? {
+  match (from, to) {
+    ("%20", "+") => return :respell_space(:percent, :plus)
+    ("+", "%20") => return :respell_space(:plus, :percent)
+    ("+", " ") => return :respell_space(:plus, :raw)
+    else => {}
+  }
+
   for special in Special.all {
     character = "{Char(special.byte)}"
     if from == character {
       if is_reference(special, to) { return :to_entities([special]) }
-      if to.equals_no_case_ascii("%{Int(special.byte).hex(2)}") {
-        return :to_percent(Encoding { specials: [special] })
-      }
+      if is_percent_code(special, to) { return :to_percent(Encoding { specials: [special] }) }
 
       if special is :space and to == "+" {
         return :to_percent(Encoding { specials: [special], space_is_plus: true })
@@ -142,6 +155,7 @@ pub fn replacement_step(from: Str, to: Str) -> Step? {
     }
 
     if to == character and is_reference(special, from) { return :from_entities([special]) }
+    if to == character and is_percent_code(special, from) { return :from_percent([special]) }
   }
 
   if can_split_entity(from) { :cut } else { none }
@@ -149,6 +163,10 @@ pub fn replacement_step(from: Str, to: Str) -> Step? {
 
 fn is_reference(special: Special, text: Str) -> Bool {
   special.references.words().any(reference => reference.equals_no_case_ascii(text))
+}
+
+fn is_percent_code(special: Special, text: Str) -> Bool {
+  text.equals_no_case_ascii("%{Int(special.byte).hex(2)}")
 }
 
 // Returns whether the text is a part of one of the entities that escaping functions write.

@@ -22,7 +22,7 @@ test "decoding undoes one step" {
   unescape = Step.from_entities(copy Special.all[..])
   expect form_after([html_escape(true), unescape], :less_than) == :raw
   expect form_after([unescape, html_escape(true)], :less_than) == :entity
-  expect form_after([quote(), :from_percent], :ampersand) == :raw
+  expect form_after([quote(), :from_percent(specials_except(""))], :ampersand) == :raw
   expect form_after([:remove(:less_than), unescape], :less_than) == :raw
 }
 
@@ -40,6 +40,7 @@ test "a replacement is recognized by what it replaces" {
   expect replacement_step("'", "&#X27;") == :to_entities([:single_quote])
   expect replacement_step("&amp;", "&") == :from_entities([:ampersand])
   expect replacement_step("\"", "%22") == :to_percent(Encoding { specials: [:double_quote] })
+  expect replacement_step("%2b", "+") == :from_percent([:plus_sign])
   expect replacement_step("&", "and") == :remove(:ampersand)
   expect replacement_step("amp", "") == :cut
   expect replacement_step("\n", "<br>") is none

@@ -82,7 +82,7 @@ fn Tracer.escaping_steps(self, name: Str, subject: Passed, arguments: Arguments)
       @percent_step(subject.value, arguments, "/", false),
     ]
     "urllib.parse.quote_plus" => [@percent_step(subject.value, arguments, "", true)]
-    "urllib.parse.unquote" | "urllib.parse.unquote_plus" => [:from_percent]
+    "urllib.parse.unquote" | "urllib.parse.unquote_plus" => [:from_percent(specials_except(""))]
     else => none
   }
 }

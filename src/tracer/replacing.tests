@@ -29,6 +29,27 @@ test "changing escaped text can undo or break it" {
   expect check(`t = escape(x).replace("\n", " "); "<p>" + t`) == "t: ok"
 }
 
+// Returns the results for a value in a link's path and in its query.
+fn in_link(value: Str) -> Text {
+  check(
+    "from urllib.parse import quote_plus\npath = query = {value}\nf'<a href=\"/\{path}?q=\{query}'"
+  )
+}
+
+test "changing encoded text can undo it" {
+  expect in_link("quote(x).replace({each("'%26', '&'", "'%20', ' '")})")
+    == "path: needs_encoding; query: needs_encoding"
+  expect in_link("quote_plus(x).replace('+', ' ')") == "path: needs_encoding; query: needs_encoding"
+  expect in_link("quote(x).replace('%2B', '+')") == "path: ok; query: needs_encoding"
+  expect in_link("quote(x, safe='').replace('%2F', '/')") == "path: ok; query: ok"
+}
+
+test "a space is judged by how it's spelled in the end" {
+  expect in_link("quote(x).replace('%20', '+')") == "path: needs_encoding; query: ok"
+  expect in_link("quote_plus(x).replace('+', '%20')") == "path: ok; query: ok"
+  expect in_link("quote(x.replace('+', ' '))") == "path: ok; query: ok"
+}
+
 test "a placeholder is filled where it stands" {
   expect check(`'<a href="/@u">@t'.replace("@u", escape(u)).replace("@t", t)`)
     == "escape(u): needs_encoding; t: not_escaped"
