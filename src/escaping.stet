@@ -91,6 +91,9 @@ pub fn Step.apply(self, special: Special, form: Form) -> Form {
     :to_entities(specials) => match form {
       :raw if specials.has(special) => :entity
       :entity if touches_entities(specials) => :twice
+      // No form stands for an encoding that's spelled with an entity, as in &#37;20.
+      :percent if specials.has(:percent_sign) => :unknown
+      :plus if specials.has(:plus_sign) => :unknown
       else => form
     }
     :from_entities(specials) => match form {

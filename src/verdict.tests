@@ -48,7 +48,7 @@ test "only a query reads a plus as a space" {
 test "a query would read a bare plus as a space" {
   keeps_plus = each(quote("+"), quote("+", true))
   expect value([keeps_plus]).problem([:link_query(:double)]) == :needs_encoding
-  expect value([keeps_plus, :to_entities([:plus_sign])]).problem([:link_query(:double)])
+  expect value([quote("+"), :to_entities([:plus_sign])]).problem([:link_query(:double)])
     == :needs_encoding
 }
 

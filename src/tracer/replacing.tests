@@ -50,6 +50,11 @@ test "a space is judged by how it's spelled in the end" {
   expect in_link("quote(x.replace('+', ' '))") == "path: ok; query: ok"
 }
 
+test "an encoding that's respelled with entities isn't followed" {
+  value = "quote_plus(x).replace({each("'+', '&#43;'", "'%', '&#37;'")})"
+  expect in_link("escape({value})") == "path: unseen_step; query: unseen_step"
+}
+
 test "a placeholder is filled where it stands" {
   expect check(`'<a href="/@u">@t'.replace("@u", escape(u)).replace("@t", t)`)
     == "escape(u): needs_encoding; t: not_escaped"
