@@ -116,7 +116,7 @@ fn Tracer.percent_step(
   default_safe: Str,
   space_is_plus: Bool,
 ) -> Step {
-  if not arguments.mappings.is_empty() { return :opaque }
+  if not arguments.mappings.is_empty() or arguments.rest is not none { return :opaque }
   var safe = copy default_safe
   if arguments.get(1, "safe") is some(passed) { safe = @constant(passed.value) else return :opaque }
   wraps_link = subject.any(thing => thing.text_id() is some(id) and @strings.traits(id).is_link)
@@ -125,17 +125,34 @@ fn Tracer.percent_step(
 
 // Returns the query that urlencode makes, as any one of its encoded values and a separator.
 fn Tracer.encode_query(edit self, query: Passed, arguments: Arguments, site: Site) -> Id {
-  options = Arguments { keywords: arguments.keywords }
-  space_is_plus = arguments.keyword("quote_via") is none
+  // Its `safe` comes one place later than quote's.
+  options = Arguments {
+    ..arguments,
+    positional: arguments.positional[min(1, arguments.positional.size)..],
+  }
+
+  space_is_plus = @writes_plus(arguments.get(5, "quote_via"))
   var values: List<Id> = [@strings.literal("", site)]
   for thing in @contents(query.value) {
     if thing is :list(_) | :dict(_) { continue }
-    step = @percent_step([thing], options, "", space_is_plus)
+    step = space_is_plus.map(plus => @percent_step([thing], options, "", plus)) else :opaque
     values.push(@apply_step(step, [thing], site))
   }
 
   value = @strings.blank(site, @strings.choice(values))
   @strings.add(:concat([@strings.literal("key=", site), value, @strings.literal("&", site)]))
+}
+
+// Returns whether urlencode's `quote_via` writes a space as a plus, if it's a function that's
+// known.
+fn Tracer.writes_plus(self, quote_via: Passed?) -> Bool? {
+  passed = quote_via else return true
+  [function] = passed.value else return none
+  match try @library_name(function) {
+    "urllib.parse.quote" | "requests.utils.quote" => false
+    "urllib.parse.quote_plus" => true
+    else => none
+  }
 }
 
 fn Tracer.escape_xml(edit self, subject: Passed, arguments: Arguments, site: Site) -> Id {

@@ -75,6 +75,23 @@ test "urlencode encodes each value of a query" {
   expect check("{start}urlencode(dict(q=escape(x)))") == "urlencode(dict(q=escape(x))): wrong_order"
 }
 
+test "urlencode is judged by its options" {
+  (options, position, expected) = each(
+    ("safe='/'", "?", "ok"),
+    ("safe='+'", "?", "needs_encoding"),
+    ("True, '+'", "?", "needs_encoding"),
+    ("quote_via=quote", "#", "ok"),
+    ("quote_via=quote_plus", "#", "needs_encoding"),
+    ("quote_via=lambda text, *_: text", "?", "unseen_step"),
+    ("**options", "?", "unseen_step"),
+    ("*options", "?", "unseen_step"),
+  )
+
+  start = "from urllib.parse import quote_plus, urlencode\n"
+  call = "urlencode(x, {options})"
+  expect check("{start}'<a href=\"/{position}' + {call}") == "{call}: {expected}"
+}
+
 test "a link inside a link is rightly encoded a second time" {
   inner = "u = 'https://example.com/?q=' + quote(x)\n'<a href=\"/go?to=' + "
   expect check("{inner}quote(u, safe='')") == "quote(u, safe=''): ok"
@@ -98,6 +115,8 @@ test "the XML functions leave quotes alone unless they're told otherwise" {
 test "options may come by name or be spread" {
   expect check(`t = escape(quote=False, s=x); "<p>" + t`) == "t: ok"
   expect check(`t = escape(x, **options); '<img alt="' + t`) == "t: partly_escaped"
+  expect check(`t = quote(x, *options); '<a href="/' + t`) == "t: unseen_step"
+  expect check(`t = (lambda *given: quote(*given))(x, ""); '<a href="/' + t`) == "t: ok"
 }
 
 test "an unseen function whose name suggests escaping is uncertain" {
