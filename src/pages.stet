@@ -1,5 +1,5 @@
 // Scans each page from its start, and lists what can fill each blank and where that blank is.
-import ./escaping { Special, Step, form_after, specials_except, specials_in }
+import ./escaping { Encoding, Special, Step, form_after, specials_except, specials_in }
 import ./markup { Position, State }
 import ./strings { Id, Literal, Site, Strings }
 import ./verdict { Route, Trust }
@@ -72,7 +72,8 @@ fn Scan.visit(edit self, strings: Strings, id: Id, states: States, context: Cont
       @visit(strings, inner, states, Context { blank: site })
     :blank(_, inner) => @visit(strings, inner, states, context.with_template(false))
     :tidied(inner) => @visit(strings, inner, states, context)
-    :step(step, site, inner) => @visit_step(strings, step, site, inner, states, context)
+    :step(step, site, inner) =>
+      @visit_step(strings, placed(step, states), site, inner, states, context)
     :inserted(value, constant) => {
       without = @visit(strings, value, states, context)
       distinct(without + @visit(strings, constant, without, context))
@@ -85,6 +86,13 @@ fn Scan.visit(edit self, strings: Strings, id: Id, states: States, context: Cont
 
   @done[key] = copy after
   after
+}
+
+// A link is only decoded an extra time if it's a part of another.
+fn placed(step: Step, states: States) -> Step {
+  :to_percent(encoding) = step else return step
+  is_inside_link = states.all(state => state.position().is_link_part())
+  :to_percent(Encoding { ..encoding, wraps_link: encoding.wraps_link and is_inside_link })
 }
 
 fn Scan.visit_step(

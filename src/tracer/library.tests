@@ -98,6 +98,12 @@ test "a link inside a link is rightly encoded a second time" {
   expect check("{inner}quote(quote(u))") == "quote(quote(u)): escaped_again"
 }
 
+test "a link that isn't inside another can't be encoded a second time" {
+  start = "u = 'https://example.com/?q=' + quote(x)\nt = "
+  expect check("{start}quote(u, safe=':/?='); '<a href=\"' + t") == "t: escaped_again"
+  expect check("{start}quote(u, safe=':/?=%'); '<a href=\"' + t") == "t: ok"
+}
+
 test "urljoin keeps an encoded part" {
   start = "from urllib.parse import urljoin\nu = escape(urljoin('https://example.com/', "
   expect check("{start}{each("quote(x)", "x")})); '<a href=\"' + u") == "u: ok"
