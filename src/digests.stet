@@ -1,15 +1,24 @@
 // A summary of the kinds of pieces that a string has, whatever their number and order.
-import ./escaping { Form, Special }
+import ./escaping { Form, Special, specials_in }
 import ./markup { Position, State }
 import ./strings { Id, Strings }
 import ./verdict { Trust }
 
-const sampled: [Special; 5] = [:ampersand, :less_than, :double_quote, :single_quote, :space]
+const special_count = Special.all.size
+
+// What has become of each special character. One that a piece never had counts as removed.
+type Forms = [Form; special_count]
 
 pub data Digest {
   trust: Trust = :untrusted,
-  forms: [Form; 5] = [:raw; 5],  // of the sampled characters
-  ends_in: Position? = none,     // for a literal
+  forms: Forms = [:raw; special_count],
+  ends_in: Position? = none,  // for a literal
+}
+
+fn holding(specials: [Special]) -> Forms {
+  var forms: Forms = [:removed; special_count]
+  for special in specials { forms[Int(special)] = :raw }
+  forms
 }
 
 pub type Digests { known: Map<Id, List<Digest>> = Map() }
@@ -22,17 +31,26 @@ pub fn Digests.of(edit self, strings: Strings, id: Id) -> List<Digest> {
   node = strings.node(id)
   var digests = List<Digest>()
   match node {
-    :literal(literal) =>
-      digests.push(Digest { ends_in: State.text.after_text(literal.text).position() })
+    :literal(literal) => {
+      ends_in = State.text.after_text(literal.text).position()
+      digests.push(Digest { forms: holding([]), ends_in })
+
+      // A constant may fill a blank. It's taken a character at a time, which keeps digests few.
+      if strings.traits(id).is_bare {
+        for special in specials_in(literal.text) {
+          digests.push(Digest { trust: literal.trust, forms: holding([special]), ends_in })
+        }
+      } else if strings.traits(id).is_markup {
+        digests.push(Digest { forms: holding([:less_than]), ends_in })
+      }
+    }
     :value(_, trust) => digests.push(Digest { trust })
-    // It has none of the sampled characters but the space.
-    :moment(_, trust) =>
-      digests.push(Digest { trust, forms: [:removed, :removed, :removed, :removed, :raw] })
+    :moment(_, trust) => digests.push(Digest { trust, forms: holding([:space, :colon]) })
     else => for child in node.children() {
       for digest in @of(strings, child) {
         var forms = digest.forms
         if node is :step(step, _, _) {
-          for at, special in sampled { forms[at] = step.apply(special, forms[at]) }
+          for at, special in Special.all { forms[at] = step.apply(special, forms[at]) }
         }
 
         digests.push_unique(Digest { ..digest, forms })

@@ -1,6 +1,7 @@
 #!/usr/bin/env python3
 """Runs the built program on scripts that are large in different ways. Each has one bad blank."""
 
+import itertools
 import os
 import pathlib
 import subprocess
@@ -19,6 +20,9 @@ SCRIPTS = {
     "branches": "page = '<ul>'\n" + numbered(f"if c#: page += {BLANK}") + "page += bad",
     "appends": "p = ['<ul>']\n" + numbered(f"if c#: p.append({BLANK})") + "page = ''.join(p) + bad",
     "loops": "page = '<ul>'\n" + numbered(f"for story in s#: page += {BLANK}") + "page += bad",
+    "constants": "page = '<ul>'\n" + "".join(
+        f"for story in s: page += {''.join(marks)!r} + {BLANK}\n"
+        for size in range(7) for marks in itertools.combinations(" &>:/?#%;+'", size)) + "page += bad",
     "prints": numbered(f"print({BLANK})", 4 * SIZE) + "print(bad)",
     "functions": numbered(f"def f#(story): return {BLANK}") + "page = '<p>' + bad",
     "data": "all = [\n" + numbered("{'title': 'Q&A #'},") + "]\n"

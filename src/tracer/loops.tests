@@ -23,6 +23,19 @@ test "a value that takes many passes to arrive is still found" {
   expect check("{start}  a, b, c, d = b, c, d, escape(s)") == "a: ok"
 }
 
+test "a late value is found whichever character it differs in" {
+  (before, good, late, problem) = each(
+    (`<a href="/?q=`, "quote(x)", "quote(x, safe='{each("+", "#", "?", "%")}')", "needs_encoding"),
+    ("<!--", "x.replace('>', '&gt;')", "x.replace(':', '&#58;')", "partly_escaped"),
+    ("<p>", "'Hello'", "'Q&A'", "not_escaped"),
+    ("<p>", "'<br>'", "'a < b'", "not_escaped"),
+  )
+
+  start = "a = b = c = d = e = {good}\n{each("for s in stories:", "while more:")}\n"
+  expect check("{start}  send('{before}' + a)\n  a, b, c, d, e = b, c, d, e, {late}")
+    == "a: {problem}"
+}
+
 test "a loop over a known list runs once for each item" {
   script = "t = x\nfor step in [tidy, escape]: t = step(t)\n'<p>' + t"
   expect check(script) == "t: ok"
