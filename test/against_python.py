@@ -1,20 +1,26 @@
 #!/usr/bin/env python3
 """Checks the built program against what really happens when generated scripts run.
 
-Each script is run down every route, with a value full of special characters, and its page is read
-back by html.parser. The program has to report just the scripts where that value can arrive changed.
-Pass a number to try more scripts.
+Each script is run down every route, with a value full of special characters, and each blank is read
+back as reader.py says. The program has to report just the blanks where that value can arrive
+changed, each with its position and its kind of mistake.
+
+Pass a number to try more scripts. One in several thousand has a join whose result only reaches the
+page on a loop's third pass. The program doesn't list it if it brings no new kind of value.
 """
 
-import html.parser
+import collections
 import os
 import pathlib
 import random
+import re
 import subprocess
 import sys
 import urllib.parse
 
-VALUE = "/a b?c=&amp;<i>\"'#%41:"
+import reader
+
+VALUE = "/a b?c=&amp;<i>\"'#%41:+"
 MAX_PASSES = 3
 
 HEADER = """\
@@ -43,13 +49,9 @@ PLACES = ["a", "b", "c", "box.text", "table['key']"]
 STEPS = [
     "escape({})", "escape({}, quote=False)", "quote({})", "quote_plus({})", "same({}, escaped=True)",
     "{}.replace('&', '&amp;').replace('<', '&lt;')", "{}.replace('<', '&lt;').replace('&', '&amp;')",
-    "{}.replace('\"', '&quot;')",
+    "{}.replace('\"', '&quot;')", "quote({}, safe='+')",
 ]
 COPIES = ["same({})", "str({})", "{}.strip()", "[{}][0]", "''.join([{}])", "Box({}).text", "(lambda: {})()"]
-POSITIONS = [
-    ("<p>", "</p>"), ('<b title="', '"></b>'), ("<b title='", "'></b>"), ('<a href="', '"></a>'),
-]
-QUERY = ('<u href="/s?q=', '"></u>')
 
 
 def expression(rng, place):
@@ -64,13 +66,17 @@ def expression(rng, place):
             return rng.choice(COPIES).format(expression(rng, place))
         case 6:
             return "quote(value)" if place == "c" else "escape(value)"
+        case 7 if rng.random() < 0.3:
+            return "value"
     return place
 
 
 def blank(rng):
+    """Returns a statement that fills a blank, with «» around what goes in it."""
     place = rng.choice(PLACES)
-    before, after = QUERY if place == "c" else rng.choice(POSITIONS)
-    value = expression(rng, place)
+    position = rng.choice(reader.LINK_PARTS if place == "c" else reader.WHOLE)
+    before, after = position.before, position.after
+    value = f"«{expression(rng, place)}»"
     return rng.choice([
         f"out.append({before!r} + {value} + {after!r})",
         f"out += [{before!r}, {value}, {after!r}]",
@@ -112,32 +118,34 @@ def script(rng):
     return HEADER + "".join(f"    {line}\n" for line in lines)
 
 
-class Reader(html.parser.HTMLParser):
-    """Collects what a reader would get from each element."""
+class Joined(str):
+    """Text that went through a join. That's its blank, unless a step then makes new text of it."""
 
-    def __init__(self):
-        super().__init__()
-        self.values = []
+    def __str__(self):
+        return self
 
-    def handle_starttag(self, tag, attributes):
-        if tag == "p" and not attributes:
-            return
-        value = attributes[0][1] if len(attributes) == 1 else None
-        if tag == "u" and value:
-            query = urllib.parse.parse_qsl(urllib.parse.urlsplit(value).query)
-            value = query[0][1] if len(query) == 1 else None
-        self.values.append(value)
-
-    def handle_data(self, data):
-        self.values.append(data)
+    def strip(self):
+        return self
 
 
-def can_garble(source):
-    """Runs the script once for each way that its conditions can go."""
-    code = compile(source, "script", "exec")
-    waiting = [[]]
+def join(items):
+    [text] = items
+    if not isinstance(text, Joined):
+        text = Joined(text)
+        text.line = sys._getframe(1).f_lineno
+    return text
+
+
+Filling = collections.namedtuple("Filling", "line position text")
+
+
+def fillings(source, max_passes):
+    """Runs the script once for each way that its conditions can go, and returns what its blanks got."""
+    watched = source.replace("«", "fill(").replace("»", ")").replace("''.join([", "join([")
+    code = compile(watched, "script", "exec")
+    waiting, found = [[]], set()
     while waiting:
-        planned, taken, passes_left = waiting.pop(), [], [MAX_PASSES]
+        planned, taken, passes_left, filled = waiting.pop(), [], [max_passes], []
 
         def flip():
             if len(taken) < len(planned):
@@ -152,14 +160,59 @@ def can_garble(source):
             passes_left[0] -= goes_on
             return goes_on
 
-        names = {"flip": flip, "again": again, "passes": lambda: iter(again, False)}
+        # The page gets a mark in place of the text, so that one bad blank doesn't spoil the others.
+        def fill(text):
+            filled.append((getattr(text, "line", sys._getframe(1).f_lineno), text))
+            return "•"
+
+        names = {"flip": flip, "again": again, "passes": lambda: iter(again, False), "fill": fill, "join": join}
         exec(code, names)
-        reader = Reader()
-        reader.feed(names["page"](VALUE))
-        reader.close()
-        if any(value != VALUE for value in reader.values):
-            return True
-    return False
+        pieces = names["page"](VALUE).split("•")
+        for before, (line, text) in zip(pieces[:-1], filled, strict=True):
+            found.add(Filling(line, position_after(before), text[:]))
+    return found
+
+
+def position_after(markup):
+    [position] = [position for position in reader.POSITIONS if markup.endswith(position.before)]
+    return position
+
+
+def mistake(filling):
+    """Names what's wrong with a blank, going only by the text that it got."""
+    text = filling.text
+    if filling.position.delivers(text, VALUE):
+        return None
+    if text == VALUE:
+        return "missing"
+
+    # VALUE has an &amp; and a %41 of its own, which are right with one more layer.
+    has_double_entity = re.search("&amp;(amp;amp|lt|gt|quot|#x27);", urllib.parse.unquote(text))
+    return "repeated" if has_double_entity or re.search("%25(?!41)", text) else "unsuitable"
+
+
+def expected_report(source, max_passes):
+    """Returns the line of each blank, and each finding's line, kind and position."""
+    found = fillings(source, max_passes)
+    findings = {(each.line, kind, each.position.name) for each in found if (kind := mistake(each))}
+    return {each.line for each in found}, findings
+
+
+POSITION = "|".join(position.name for position in reader.POSITIONS)
+HEADING = re.compile(rf"^(\S+):(\d+): (\w+): `.*?` in ((?:{POSITION}| or )+)", re.MULTILINE)
+
+
+def read_reports(output):
+    """Returns what the program says of each script, in the same form."""
+    reports = collections.defaultdict(lambda: (set(), set()))
+    headings = HEADING.findall(output)
+    assert len(headings) == output.count("\nscripts/") + 1, "a blank has a position that no script has"
+    for path, line, kind, position in headings:
+        lines, findings = reports[path]
+        lines.add(int(line))
+        if kind != "ok":
+            findings.add((int(line), kind, position))
+    return reports
 
 
 def main():
@@ -167,19 +220,26 @@ def main():
     sources = {f"scripts/s{seed}.py": script(random.Random(seed)) for seed in range(count)}
     os.makedirs("scripts", exist_ok=True)
     for path, source in sources.items():
-        pathlib.Path(path).write_text(source)
+        pathlib.Path(path).write_text(re.sub("[«»]", "", source))
 
-    run = subprocess.run([os.environ["PROGRAM"], *sources], capture_output=True, text=True)
+    run = subprocess.run([os.environ["PROGRAM"], "--all", *sources], capture_output=True, text=True)
     assert run.returncode == 1, run.stderr
-    reported = {line.partition(":")[0] for line in run.stdout.splitlines()} & sources.keys()
-    garbling = {path for path, source in sources.items() if can_garble(source)}
-    assert count / 10 < len(garbling) < count * 9 / 10, "the scripts should be a mix of good and bad"
+    reports = read_reports(run.stdout)
 
-    for path in sorted(reported ^ garbling):
-        print(path, "was missed:" if path in garbling else "was wrongly reported:")
-        print(sources[path].removeprefix(HEADER))
-    print(f"{len(garbling)} of {count} scripts can garble a value")
-    sys.exit(reported != garbling)
+    wrong, kinds = 0, collections.Counter()
+    for path, source in sources.items():
+        expected = expected_report(source, MAX_PASSES)
+        kinds.update({finding[1] for finding in expected[1]} or ["ok"])
+        if reports[path] != expected:
+            wrong += 1
+            print(*(f"{number:3} {line}" for number, line in enumerate(source.splitlines(), 1)), sep="\n")
+            for real, reported in zip(expected, reports[path]):
+                print(path, "missed", real - reported, "and wrongly had", reported - real)
+
+    print(f"{wrong} of {count} scripts got the wrong report. Scripts with each verdict: {dict(kinds)}")
+    assert count / 10 < kinds["ok"] < count * 9 / 10, "the scripts should be a mix of good and bad"
+    assert all(kinds[kind] > count / 50 for kind in ["missing", "repeated", "unsuitable"])
+    sys.exit(bool(wrong))
 
 
 main()
