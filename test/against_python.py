@@ -16,17 +16,25 @@ import random
 import re
 import subprocess
 import sys
+import types
 import urllib.parse
 
 import reader
 
 VALUE = "/a b?c=&amp;<i>\"'#%41:+"
+ADVERT = "<a href=\"/ad?a=1&amp;b=2\" title='50% off'>C++</a>"  # which the scripts declare as trusted
 MAX_PASSES = 3
+
+# The scripts only use these to declare trust, so they needn't be installed.
+sys.modules["markupsafe"] = types.SimpleNamespace(Markup=str)
+sys.modules["django.utils.safestring"] = types.SimpleNamespace(mark_safe=str)
 
 HEADER = """\
 from html import escape
 from string import Template
 from urllib.parse import quote, quote_plus
+from django.utils.safestring import mark_safe
+from markupsafe import Markup
 
 def same(text, escaped=False):
     return escape(text) if escaped else text
@@ -36,16 +44,22 @@ def either(first, second):
         return first
     return second
 
+def vetted(markup):  # html: trusted
+    return markup
+
 class Box:
     def __init__(self, text):
         self.text = text
 
-def page(value):
+def page(value, advert):
     a = b = escape(value)
     c = quote(value)
     box, table, out = Box(a), {"key": b}, []
 """
-PLACES = ["a", "b", "c", "box.text", "table['key']"]
+DECLARATIONS = ["advert  # html: trusted", "vetted(advert)", "mark_safe(advert)", "str(Markup(advert))"]
+
+# What's in c is meant for a link's part, what's in t for text, and the rest for any other position.
+PLACES = ["a", "b", "c", "t", "box.text", "table['key']"]
 STEPS = [
     "escape({})", "escape({}, quote=False)", "quote({})", "quote_plus({})", "same({}, escaped=True)",
     "{}.replace('&', '&amp;').replace('<', '&lt;')", "{}.replace('<', '&lt;').replace('&', '&amp;')",
@@ -71,10 +85,16 @@ def expression(rng, place):
     return place
 
 
+def positions_for(rng, place):
+    if place == "t":
+        return rng.choice([reader.POSITIONS, reader.OUTSIDE_TAGS, reader.OUTSIDE_TAGS])
+    return reader.LINK_PARTS if place == "c" else reader.WHOLE
+
+
 def blank(rng):
     """Returns a statement that fills a blank, with «» around what goes in it."""
     place = rng.choice(PLACES)
-    position = rng.choice(reader.LINK_PARTS if place == "c" else reader.WHOLE)
+    position = rng.choice(positions_for(rng, place))
     before, after = position.before, position.after
     value = f"«{expression(rng, place)}»"
     return rng.choice([
@@ -114,7 +134,7 @@ def block(rng, size, depth, in_loop):
 
 
 def script(rng):
-    lines = [*block(rng, 4, 0, False), blank(rng), "return ''.join(out)"]
+    lines = [f"t = {rng.choice(DECLARATIONS)}", *block(rng, 4, 0, False), blank(rng), "return ''.join(out)"]
     return HEADER + "".join(f"    {line}\n" for line in lines)
 
 
@@ -167,7 +187,7 @@ def fillings(source, max_passes):
 
         names = {"flip": flip, "again": again, "passes": lambda: iter(again, False), "fill": fill, "join": join}
         exec(code, names)
-        pieces = names["page"](VALUE).split("•")
+        pieces = names["page"](VALUE, ADVERT).split("•")
         for before, (line, text) in zip(pieces[:-1], filled, strict=True):
             found.add(Filling(line, position_after(before), text[:]))
     return found
@@ -178,9 +198,15 @@ def position_after(markup):
     return position
 
 
+def is_trusted(filling):
+    return "off" in filling.text  # No step changes a word.
+
+
 def mistake(filling):
     """Names what's wrong with a blank, going only by the text that it got."""
     text = filling.text
+    if is_trusted(filling):
+        return None if text == ADVERT and filling.position in reader.OUTSIDE_TAGS else "unsuitable"
     if filling.position.delivers(text, VALUE):
         return None
     if text == VALUE:
@@ -192,14 +218,17 @@ def mistake(filling):
 
 
 def expected_report(source, max_passes):
-    """Returns the line of each blank, and each finding's line, kind and position."""
+    """Returns the line of each blank, and each finding's line, kind, position and trust."""
     found = fillings(source, max_passes)
-    findings = {(each.line, kind, each.position.name) for each in found if (kind := mistake(each))}
+    findings = {
+        (each.line, kind, each.position.name, is_trusted(each)) for each in found if (kind := mistake(each))
+    }
     return {each.line for each in found}, findings
 
 
 POSITION = "|".join(position.name for position in reader.POSITIONS)
-HEADING = re.compile(rf"^(\S+):(\d+): (\w+): `.*?` in ((?:{POSITION}| or )+)", re.MULTILINE)
+HEADING = re.compile(rf"^(\S+):(\d+): (\w+): `.*?` in ((?:{POSITION}| or )+).*((?:\n  .*)*)", re.MULTILINE)
+ASKS_FOR_ESCAPING = re.compile("fix: .*(escape the|encode the|html.escape|parse.quote)")
 
 
 def read_reports(output):
@@ -207,11 +236,12 @@ def read_reports(output):
     reports = collections.defaultdict(lambda: (set(), set()))
     headings = HEADING.findall(output)
     assert len(headings) == output.count("\nscripts/") + 1, "a blank has a position that no script has"
-    for path, line, kind, position in headings:
+    for path, line, kind, position, details in headings:
         lines, findings = reports[path]
         lines.add(int(line))
-        if kind != "ok":
-            findings.add((int(line), kind, position))
+        for source in re.findall("from `(.*)` at", details):
+            findings.add((int(line), kind, position, source != "value"))
+            assert source == "value" or not ASKS_FOR_ESCAPING.search(details), (path, details)
     return reports
 
 
@@ -229,7 +259,7 @@ def main():
     wrong, kinds = 0, collections.Counter()
     for path, source in sources.items():
         expected = expected_report(source, MAX_PASSES)
-        kinds.update({finding[1] for finding in expected[1]} or ["ok"])
+        kinds.update({"trusted" if trusted else kind for _, kind, _, trusted in expected[1]} or ["ok"])
         if reports[path] != expected:
             wrong += 1
             print(*(f"{number:3} {line}" for number, line in enumerate(source.splitlines(), 1)), sep="\n")
@@ -238,7 +268,7 @@ def main():
 
     print(f"{wrong} of {count} scripts got the wrong report. Scripts with each verdict: {dict(kinds)}")
     assert count / 10 < kinds["ok"] < count * 9 / 10, "the scripts should be a mix of good and bad"
-    assert all(kinds[kind] > count / 50 for kind in ["missing", "repeated", "unsuitable"])
+    assert all(kinds[kind] > count / 50 for kind in ["missing", "repeated", "unsuitable", "trusted"])
     sys.exit(bool(wrong))
 
 

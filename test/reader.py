@@ -81,9 +81,9 @@ def link_part(name, quote, start, unquote):
                     is_same_part(start, unquote))
 
 
+OUTSIDE_TAGS = [Position("text", "<p>", "</p>"), Position("a comment", "<!--", "-->", is_same_comment)]
 WHOLE = [
-    Position("text", "<p>", "</p>"),
-    Position("a comment", "<!--", "-->", is_same_comment),
+    *OUTSIDE_TAGS,
     Position("a double-quoted attribute", '<b title="', '"></b>'),
     Position("a single-quoted attribute", "<b title='", "'></b>"),
     Position("a double-quoted link", '<a href="', '"></a>', is_same_link),
