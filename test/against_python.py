@@ -67,6 +67,26 @@ STEPS = [
 ]
 COPIES = ["same({})", "str({})", "{}.strip()", "[{}][0]", "''.join([{}])", "Box({}).text", "(lambda: {})()"]
 
+# The markup that can come before a blank. Some positions can be reached in two ways.
+BY_NAME = {position.name: position for position in reader.POSITIONS}
+OPENERS = {position.before: position for position in reader.POSITIONS} | {
+    "<td width=1>": BY_NAME["text"],
+    '<img alt="': BY_NAME["a double-quoted attribute"],
+    '<img src="': BY_NAME["a double-quoted link"],
+    '<a href="/s?a=1&amp;b=': BY_NAME["the query of a double-quoted link"],
+}
+CLOSER = "\"'-->"  # leads back to text from every position
+
+# Ways for a branch to choose between two openers, ahead of a blank.
+FORKS = [
+    "out.append(({0} if flip() else {1}) + {value} + {closer})",
+    "out.append((either({0}, {1}) + '{{}}' + {closer}).format({value}))",
+    "if flip(): out.append({0})\nelse: out.append({1})\nout += [{value}, {closer}]",
+    "start = {0}\nif flip(): start = {1}\nv = {value}; out.append(f'{{start}}{{v}}' + {closer})",
+    "box.start = {0}\nwhile flip():\n    box.start = {1}\n    break\nout += [box.start, {value}, {closer}]",
+    "try:\n    start = {0}\n    risk()\nexcept ValueError:\n    start = {1}\nout += [start, {value}, {closer}]",
+]
+
 
 def expression(rng, place):
     match rng.randrange(12):
@@ -108,6 +128,17 @@ def blank(rng):
     ])
 
 
+def forked_blank(rng):
+    """Returns the lines for a blank after a branch, which leaves one position about half the time."""
+    place = rng.choice(PLACES)
+    position = rng.choice(positions_for(rng, place))
+    alike = [opener for opener in OPENERS if OPENERS[opener] == position]
+    openers = [position.before, rng.choice([alike[-1], rng.choice([*OPENERS])])]
+    rng.shuffle(openers)
+    value = f"«{expression(rng, place)}»"
+    return rng.choice(FORKS).format(*map(repr, openers), value=value, closer=repr(CLOSER)).splitlines()
+
+
 def block(rng, size, depth, in_loop):
     lines = []
     for _ in range(size):
@@ -115,6 +146,8 @@ def block(rng, size, depth, in_loop):
             return ["    " + line for line in block(rng, rng.randint(1, 2), depth + 1, in_loop)]
 
         match rng.randrange(9 if depth < 2 else 6):
+            case 0 if rng.random() < 0.6:
+                lines += forked_blank(rng)
             case 0 | 1:
                 lines.append(blank(rng))
             case 2 | 3 | 4:
@@ -156,16 +189,17 @@ def join(items):
     return text
 
 
-Filling = collections.namedtuple("Filling", "line position text")
+# `placed_at` is the line that puts the text in the page, and `line` is the one with its blank.
+Filling = collections.namedtuple("Filling", "line placed_at position text")
 
 
-def fillings(source, max_passes):
+def fillings(source):
     """Runs the script once for each way that its conditions can go, and returns what its blanks got."""
     watched = source.replace("«", "fill(").replace("»", ")").replace("''.join([", "join([")
     code = compile(watched, "script", "exec")
     waiting, found = [[]], set()
     while waiting:
-        planned, taken, passes_left, filled = waiting.pop(), [], [max_passes], []
+        planned, taken, passes_left, filled = waiting.pop(), [], [MAX_PASSES], []
 
         def flip():
             if len(taken) < len(planned):
@@ -180,21 +214,26 @@ def fillings(source, max_passes):
             passes_left[0] -= goes_on
             return goes_on
 
+        def risk():
+            if flip():
+                raise ValueError
+
         # The page gets a mark in place of the text, so that one bad blank doesn't spoil the others.
         def fill(text):
-            filled.append((getattr(text, "line", sys._getframe(1).f_lineno), text))
+            placed_at = sys._getframe(1).f_lineno
+            filled.append((getattr(text, "line", placed_at), placed_at, text))
             return "•"
 
-        names = {"flip": flip, "again": again, "passes": lambda: iter(again, False), "fill": fill, "join": join}
+        names = dict(flip=flip, again=again, passes=lambda: iter(again, False), risk=risk, fill=fill, join=join)
         exec(code, names)
         pieces = names["page"](VALUE, ADVERT).split("•")
-        for before, (line, text) in zip(pieces[:-1], filled, strict=True):
-            found.add(Filling(line, position_after(before), text[:]))
+        for before, (line, placed_at, text) in zip(pieces[:-1], filled, strict=True):
+            found.add(Filling(line, placed_at, position_after(before), text[:]))
     return found
 
 
 def position_after(markup):
-    [position] = [position for position in reader.POSITIONS if markup.endswith(position.before)]
+    [position] = [position for opener, position in OPENERS.items() if markup.endswith(opener)]
     return position
 
 
@@ -217,12 +256,14 @@ def mistake(filling):
     return "repeated" if has_double_entity or re.search("%25(?!41)", text) else "unsuitable"
 
 
-def expected_report(source, max_passes):
+def expected_report(source):
     """Returns the line of each blank, and each finding's line, kind, position and trust."""
-    found = fillings(source, max_passes)
-    findings = {
-        (each.line, kind, each.position.name, is_trusted(each)) for each in found if (kind := mistake(each))
-    }
+    found = fillings(source)
+    findings = set()
+    for each in found:
+        positions = {other.position.name for other in found if other.placed_at == each.placed_at}
+        if kind := "uncertain" if len(positions) > 1 else mistake(each):
+            findings.add((each.line, kind, " or ".join(sorted(positions)), is_trusted(each)))
     return {each.line for each in found}, findings
 
 
@@ -258,7 +299,7 @@ def main():
 
     wrong, kinds = 0, collections.Counter()
     for path, source in sources.items():
-        expected = expected_report(source, MAX_PASSES)
+        expected = expected_report(source)
         kinds.update({"trusted" if trusted else kind for _, kind, _, trusted in expected[1]} or ["ok"])
         if reports[path] != expected:
             wrong += 1
@@ -268,7 +309,7 @@ def main():
 
     print(f"{wrong} of {count} scripts got the wrong report. Scripts with each verdict: {dict(kinds)}")
     assert count / 10 < kinds["ok"] < count * 9 / 10, "the scripts should be a mix of good and bad"
-    assert all(kinds[kind] > count / 50 for kind in ["missing", "repeated", "unsuitable", "trusted"])
+    assert all(kinds[kind] > count / 50 for kind in ["missing", "repeated", "unsuitable", "uncertain", "trusted"])
     sys.exit(bool(wrong))
 
 
