@@ -62,6 +62,15 @@ fn find_scripts(named: [cli.File]) -> List<(Path, Text)> {
 }
 
 fn check(options: Options) -> u8 {
+  // The exit code is the verdict on all the fillings, and it's given only once they're reported.
+  claim if succeeds {
+    any pages.fillings(_) returned fillings {
+      report.exit_code(fillings) returned result and report.text(_, fillings, _) returned _
+    }
+  }
+
+  claim if succeeds { io.write_stdout returned _ }
+
   found = find_scripts(options.scripts) catch io.Error(e) {
     fail Failure { message: "{e.unquoted()}" }
   }
@@ -84,6 +93,9 @@ fn check(options: Options) -> u8 {
 }
 
 fn main() -> u8 {
+  // `cli.report` gives 0 for --help.
+  claim if result == 0 { check returned 0 or cli.report returned 0 }
+
   options = cli.read<Options>("escaped-once") catch e { return cli.report(e) }
   check(options) catch failure {
     io.report(2, "escaped-once: {system.unquoted_line(failure.message)}")
