@@ -1,6 +1,6 @@
 // Decides whether the routes to a blank escape its value as its position requires.
 import ./escaping { Encoding, Form, Special, Step, form_after, html_escape, specials_except }
-import ./markup { Position, Quote }
+import ./markup { Position, Quote, State }
 
 pub type Kind = missing | repeated | unsuitable | uncertain
 
@@ -193,6 +193,24 @@ pub proof fn passing_value_arrives_intact(route: Route, position: Position, spec
   claim position is not :unquoted_attribute | :tag | :code | :code_attribute
 }
 
+// The scanner agrees that the followed characters are enough. Any byte that may be left bare keeps
+// the markup in its position, so it can't start a tag, end an attribute or leave a link's part.
+pub proof fn bare_byte_keeps_its_position(state: State, byte: u8) {
+  spec position = state.position()
+
+  require every special: Special {
+    if special.byte == byte { suits(position, special, :raw) }
+  }
+
+  spec after = state.after_text([byte]).position()
+  claim if position is :text | :attribute(_) or position.is_link_part() { after == position }
+  claim if position is :comment { after is not :text }
+  claim if position is :link(quote) {
+    after is :link(same) | :link_path(same) | :link_query(same) | :link_fragment(same)
+      and same == quote
+  }
+}
+
 pub proof fn once_passes_and_twice_is_repeated(holds: List<Special>, position: Position) {
   require position is :text | :comment | :attribute(_) | :link(_)
   claim Route { holds, steps: [html_escape(true)] }.problem([position]) is none
@@ -254,6 +272,15 @@ pub proof fn each_mistake_in_a_link_has_its_kind(
 
 spec fn Route.has_kind(self, kind: Kind, position: Position) -> Bool {
   @problem([position]) is some(problem) and problem.kind == kind
+}
+
+pub proof fn passing_markup_arrives_intact(route: Route, position: Position, special: Special) {
+  require route.trust is :trusted
+  require route.holds.has(special) and route.problem([position]) is none
+
+  // Its tags don't show as text, and its quotes have no attribute to end.
+  claim form_after(route.steps, special) is :raw | :removed
+  claim position is :text | :comment | :tag | :code
 }
 
 pub proof fn trusted_markup_is_left_alone(holds: List<Special>, position: Position) {
