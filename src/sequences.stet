@@ -15,7 +15,7 @@ pub data Branch { from: SequenceId, to: SequenceId, absent: List<Absence> = [] }
 
 pub type Part = item(Passed) | either(List<Branch>)
 
-data Link { previous: SequenceId, last: Part, is_exact: Bool, weight: F64 }
+data Link { previous: SequenceId, last: Part, is_exact: Bool, is_reordered: Bool, weight: F64 }
 
 pub type Sequences { links: List<Link> = [] }
 
@@ -25,6 +25,20 @@ fn Sequences.link(self, id: SequenceId) -> read Link { @links[id - 1] }
 
 // Returns whether the sequence has the same items on every route.
 pub fn Sequences.is_exact(self, id: SequenceId) -> Bool { id == empty or @link(id).is_exact }
+
+fn Sequences.is_reordered(self, id: SequenceId) -> Bool { id != empty and @link(id).is_reordered }
+
+// Returns whether each index has the same item on every route, and that's known.
+pub fn Sequences.is_indexed(self, id: SequenceId) -> Bool {
+  @is_exact(id) and not @is_reordered(id)
+}
+
+// Returns a sequence with the same items, which may really be in another order.
+pub fn Sequences.reordered(edit self, id: SequenceId) -> SequenceId {
+  if id == empty or @is_reordered(id) { return id }
+  @links.push(Link { ..@link(id), is_reordered: true })
+  @links.size
+}
 
 // Returns how many items there are over all the branches. With shared parts, that can be
 // astronomical.
@@ -39,14 +53,15 @@ pub fn Sequences.push(edit self, id: SequenceId, take last: Part) -> SequenceId 
     :either(branches) => branches.sum(branch => @weight(branch.to) - @weight(branch.from))
   }
 
-  @links.push(Link { previous: id, last, is_exact, weight: @weight(id) + added })
+  is_reordered = @is_reordered(id)
+  @links.push(Link { previous: id, last, is_exact, is_reordered, weight: @weight(id) + added })
   @links.size
 }
 
 pub fn Sequences.append(edit self, id: SequenceId, other: SequenceId) -> SequenceId {
   var joined = id
   for each in take @parts(empty, other) { joined = @push(joined, each) }
-  joined
+  if @is_reordered(other) { @reordered(joined) } else { joined }
 }
 
 pub fn Sequences.of(edit self, items: [Passed]) -> SequenceId {
@@ -114,7 +129,7 @@ pub fn Sequences.parts(self, from: SequenceId, to: SequenceId) -> List<Part> {
 
 // Returns the sequence without its last item, and that item, if it's the same on every route.
 pub fn Sequences.pop(self, id: SequenceId) -> (SequenceId, Passed)? {
-  if id == empty { return none }
+  if id == empty or @is_reordered(id) { return none }
   :item(item) = @link(id).last else return none
   (@link(id).previous, item)
 }

@@ -100,10 +100,10 @@ fn Tracer.map_items(
 }
 
 fn Tracer.zip(edit self, first: Passed, others: [Passed], site: Site) -> Value {
-  is_exact = @sequences.is_exact(@sequence_of(first))
+  is_indexed = @sequences.is_indexed(@sequence_of(first))
   var count = 0
   @map_items(first, site, (edit tracer, item) => {
-    index: Value = [:number(if is_exact { count } else { none })]
+    index: Value = [:number(if is_indexed { count } else { none })]
     var row: List<Value> = [item.value]
     for other in others { row.push(tracer.item_at(tracer.sequence_of(other), index)) }
     count += 1

@@ -71,9 +71,13 @@ fn Tracer.any_item(edit self, sequence: SequenceId) -> Value {
   @union(@sequences.items(sequence).map(item => item.value))
 }
 
-// Returns the items in an order that isn't known. That only matters if they're pieces of markup.
+// Returns the items in an order that isn't known. That only matters to an index, or if they're
+// pieces of markup.
 fn Tracer.shuffled(edit self, sequence: SequenceId, site: Site) -> SequenceId {
-  if not @sequences.items(sequence).any(item => @is_markup(item.value)) { return sequence }
+  if not @sequences.items(sequence).any(item => @is_markup(item.value)) {
+    return @sequences.reordered(sequence)
+  }
+
   @any_number_of(@any_item(sequence), site)
 }
 
@@ -94,7 +98,7 @@ fn Tracer.evaluate_items(edit self, given: [Argument]) -> SequenceId {
 // Returns the position that an index stands for, if that's the same on every route.
 fn Tracer.position_in(self, sequence: SequenceId, index: Value) -> Int? {
   [:number(some(number))] = index else return none
-  if not @sequences.is_exact(sequence) { return none }
+  if not @sequences.is_indexed(sequence) { return none }
   size = @sequences.items(sequence).size
   if 0 <= number < size { number } else if -size <= number < 0 { number + size } else { none }
 }

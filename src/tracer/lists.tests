@@ -41,3 +41,21 @@ test "cutting escaped text can split an entity" {
 test "unseen code that's given a list is given its items" {
   expect check(`t = pick([[escape(x)]]); "<p>" + escape(t)`) == "escape(t): unseen_step"
 }
+
+test "an index can pick any item of a list that has been reordered" {
+  pick = each(
+    "p.reverse(); t = p[0]",
+    "p.sort(); t = p[0]",
+    "t = sorted(p)[0]",
+    "t, _ = reversed(p)",
+    "t = ([''] + sorted(p))[1]",
+    "t = sorted([x, escape(x)]).pop()",
+  )
+
+  expect check("p = [escape(x), x]; {pick}; '<p>' + t") == "t: not_escaped"
+}
+
+test "a loop over a sorted list still meets each item once" {
+  script = "p = [\{'t': x}, \{'t': 'Q&A'}]\nfor s in sorted(p, key=f): s['t'] = escape(s['t'])\n"
+  expect check("{script}t = p[1]['t']; '<p>' + t") == "t: ok"
+}

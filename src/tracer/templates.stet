@@ -42,7 +42,7 @@ fn Tracer.present(
 fn Tracer.percent_arguments(self, operand: Passed) -> Arguments {
   if operand.value is [:list(list)]
       and @is_tuple(operand.value)
-      and @sequences.is_exact(@items(list)) {
+      and @sequences.is_indexed(@items(list)) {
     return Arguments { positional: @sequences.items(@items(list)) }
   }
 
