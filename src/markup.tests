@@ -20,6 +20,24 @@ test "a link's query runs from its ? to its #" {
   expect position_after("<a href='{fragment}") == :link_fragment(:single)
 }
 
+test "an attribute is a link or code by its whole name" {
+  link = each(
+    "href",
+    "src",
+    "srcset",
+    "action",
+    "formaction",
+    "background",
+    "poster",
+    "cite",
+    "data",
+    "xlink:href",
+  )
+  expect position_after("<a {link}='") == :link(:single)
+  expect position_after("<a {link}-x='") == :attribute(:single)
+  expect position_after("<a {each("srcdoc", "onload")}='") == :code_attribute
+}
+
 test "some positions have no quotes to protect them" {
   expect position_after(each("<a href=", "<td width=1")) == :unquoted_attribute
   expect position_after(each("<", "</", "<h", "<td ", `<td a="b"`, "<title></ti")) == :tag
