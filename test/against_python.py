@@ -56,7 +56,10 @@ def page(value, advert):
     c = quote(value)
     box, table, out = Box(a), {"key": b}, []
 """
-DECLARATIONS = ["advert  # html: trusted", "vetted(advert)", "mark_safe(advert)", "str(Markup(advert))"]
+DECLARATIONS = [
+    "advert  # html: trusted", "str(advert)  # html: trusted", "vetted(advert)", "vetted(advert[:999])",
+    "mark_safe(advert)", "mark_safe(advert.strip())", "str(Markup(advert))",
+]
 
 # What's in c is meant for a link's part, what's in t for text, and the rest for any other position.
 PLACES = ["a", "b", "c", "t", "box.text", "table['key']"]
