@@ -2,6 +2,9 @@
 
 ## Open questions
 - **Is a known date still known once it's moved by something unseen,** as in `date.today() + gap` or dateutil's `relativedelta`? Nothing shows that it's a span of time, so the result is reported. Annotating `gap` as a `timedelta` makes it pass.
+- **Should a date or a number be reported in a query if it may print a `+`?** `datetime.now(timezone.utc).isoformat()` ends in `+00:00`, which arrives with a space and so breaks rule 2. It passes, since time zones aren't followed, and reporting every `isoformat()` would go against rule 9.
+- **Should `quote_plus` and `urlencode` be reported in a `mailto:` link?** Mail programs show their pluses as they are. They pass, as README.md allows them in any query.
+- **Are `=` and `+` a part of a whole link's punctuation?** `quote(link, safe=":/?#&%")` encodes both, which changes the link's query. It passes, as README.md only asks for `:/?#&%` to be kept.
 
 ## Rules that must always hold
 1. A blank passes only if every traced route escapes its value in the way that its position requires.
@@ -25,7 +28,9 @@
 - The inside of Outlook's `<!--[if mso]>` comments is scanned as markup.
 - Branches that differ only in a tag's or an attribute's name leave the same position, and aren't uncertain.
 - A link's fragment, after its `#`, is judged like its path, so `quote_plus` is unsuitable there. A `?` in it starts a query again, as in `#/search?q=`.
-- A blank at the very start of a link is the whole address, so `quote` is unsuitable there, even for a relative link. A link that's put in another's query may be percent-encoded again.
+- A blank at the very start of a link is the whole address, so `quote` is unsuitable there, even for a relative link. A link that's put in another's query may be percent-encoded again, but one that's the whole address may not. A string counts as a link if its literal text has `://` or `?`.
+- Percent-decoding text after it's escaped is unsuitable. A `replace` that decodes a character or respells a space, as from `+` to `%20`, is judged by what it leaves. One that writes an encoded value's `%` or `+` as an entity is uncertain.
+- `quote` and `urlencode` are uncertain if their `safe` isn't a constant, if their options are spread from unseen data, or if `quote_via` isn't `quote` or `quote_plus`.
 - Numbers, and dates with a constant format, need no escaping. A value that's put in a date's format, or that replaces a part of a number or a date, is checked like any other.
 - A known date with a time is also reported in an unquoted attribute, a tag or code. A parameter that's annotated as `date` is taken to have no time.
 - Any `timedelta`'s `days` is a number, and so is one span divided by another. A span that's put in whole is plain text, unless it has been divided, negated or given to `abs`. So is a date's `repr`, and any part of it that README.md doesn't list.
@@ -33,6 +38,7 @@
 - A function that nothing in the scripts calls is checked with any data, or with what its annotations say: `int`, `float`, `bool`, `Markup`, a standard date or span of time, one of the scripts' classes, or a list of those. A default that's a function or trusted markup is kept. A method or property that it asks of unannotated data is taken to be from the scripts' classes that have one by that name.
 - Both ways of a condition are followed, even for a constant setting, and two conditions are never related. Only a literal, or a constant that's passed for a parameter, rules one out.
 - Loops and recursions of unknown length are followed twice, and then for as long as that carries a new kind of value somewhere.
+- An index into a list that has been sorted or reversed may pick any of its items.
 - A function with too many routes is reported as uncertain. One that was never seen to handle markup or escaped text may be taken for unseen code instead.
 - A decorator that the scripts don't define is taken to change nothing.
 - An import is looked for beside its script, then in the folders above, and then among all the scripts given. A folder is searched for .py files, apart from hidden folders and site-packages.
