@@ -56,3 +56,9 @@ test "arguments are followed through * and **" {
   expect check("{wrapper}g(*[escape(x) for x in xs])") == "a: ok; b: ok"
   expect check("{wrapper}g(**story)") == "a: not_escaped; b: not_escaped"
 }
+
+test "a lead story that was picked out first is escaped along with the rest" {
+  clean = "lead = stories[0]\nfor s in stories: s.title = escape(s.title)\n"
+  expect check("{clean}'<h1>' + escape(lead.title)") == "escape(lead.title): escaped_again"
+  expect check("{clean}'<h1>' + lead.title") == "lead.title: ok"
+}
