@@ -62,3 +62,84 @@ test "a lead story that was picked out first is escaped along with the rest" {
   expect check("{clean}'<h1>' + escape(lead.title)") == "escape(lead.title): escaped_again"
   expect check("{clean}'<h1>' + lead.title") == "lead.title: ok"
 }
+
+// Ways to get at some items of outside data. Each names an item `s` for the statement at its @.
+const list_items: List<Text> = [
+  "for s in all: @",
+  "for s in sorted(all, key=rank): @",
+  "for _, s in enumerate(all): @",
+  "s = all[0]; @",
+  "s = all[-1]; @",
+  "s, *_ = all; @",
+  "for i in range(len(all)): s = all[i]; @",
+  "for s in all[:3]: @",
+  "s = all[1:][0]; @",
+  "for s in all.copy(): @",
+]
+
+const mapping_items: List<Text> = [
+  "for s in all.values(): @",
+  "for _, s in all.items(): @",
+  "s = all['lead']; @",
+  "s = all.get('lead'); @",
+  "s = all[key]; @",
+]
+
+// Returns the results for a function that's given outside data as `all`.
+fn with_all(lines: [Str]) -> Text { check("def page(all, key, x):\n  {lines.join("\n  ")}") }
+
+test "an item that's escaped in place never passes with another escape, however it's reached" {
+  (first, second) = each(
+    (each(list_items), list_items[0]),
+    (list_items[0], each(list_items)),
+    (each(mapping_items), each(mapping_items)),
+  )
+
+  result = with_all([
+    first.replace("@", "s.title = escape(s.title)"),
+    second.replace("@", "send('<p>' + escape(s.title))"),
+  ])
+
+  expect result.contains("escaped_again") or result.contains("unseen_step")
+}
+
+test "a loop that escapes every item reaches those that were picked out before it" {
+  (all, pick) = each(
+    ("all", each("[all[0]]", "[all[-1]]", "all[:3]", "all[1:][:2]", "all.copy()")),
+    ("all.values()", each("[all['lead']]", "[all[key]]", "all.values()")),
+  )
+
+  expect with_all([
+    "picked = {pick}",
+    "for s in {all}: s.title = escape(s.title)",
+    "for s in picked: send('<p>' + s.title + escape(s.title))",
+  ]) == "s.title: ok; escape(s.title): escaped_again"
+}
+
+test "a lead story and the rest can each be escaped once" {
+  expect with_all([
+    "lead, *rest = all",
+    "lead.title = escape(lead.title)",
+    "for s in rest: s.title = escape(s.title)",
+    "return '<h1>' + lead.title + ''.join(s.title for s in rest)",
+  ]) == "lead.title: ok; s.title: ok"
+}
+
+test "escaped text that's put in an outside list is met by a loop over it" {
+  put = each(
+    "all.append(escape(x))",
+    "all.extend([escape(x)])",
+    "all += [escape(x)]",
+    "all.insert(0, escape(x))",
+    "all[0] = escape(x)",
+    "all[:] = [escape(t) for t in all]",
+    "for i, t in enumerate(all): all[i] = escape(t)",
+  )
+
+  expect with_all([put, "for t in all: send('<p>' + escape(t))"]).contains("escaped_again")
+}
+
+test "pieces that are added to an outside list are one page, however they're added" {
+  add = each("all.append(x)", "all.extend([x])", "all += [x]")
+  expect with_all(["all.append('<h1>')", add]) == "x: not_escaped"
+}
