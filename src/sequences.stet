@@ -70,6 +70,20 @@ pub fn Sequences.of(edit self, items: [Passed]) -> SequenceId {
   id
 }
 
+// Adds an item that may not be there. If it isn't, neither are the objects in `ids`.
+pub fn Sequences.push_optional(
+  edit self,
+  id: SequenceId,
+  item: Passed,
+  ids: [ObjectId],
+) -> SequenceId {
+  with_item = @of([item])
+  @push(id, :either([
+    Branch { from: empty, to: empty, absent: ids.map(object => Absence.element(object)) },
+    Branch { from: empty, to: with_item },
+  ]))
+}
+
 // Returns a sequence that stands for any number of items, by having none, the first or both.
 pub fn Sequences.open_ended(
   edit self,

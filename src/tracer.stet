@@ -8,6 +8,7 @@ part tracer/classes
 part tracer/conditions
 part tracer/dates
 part tracer/effort
+part tracer/elements
 part tracer/entries
 part tracer/expressions
 part tracer/facts

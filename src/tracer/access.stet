@@ -26,8 +26,9 @@ fn Tracer.attribute(edit self, owner: Value, name: Str, site: Site) -> Value {
 fn Tracer.subscript(edit self, owner: Value, key: Value, site: Site) -> Value {
   @for_each_thing(owner, (edit tracer, thing) => match thing {
     :list(list) => tracer.item_at(tracer.items(list), key)
-    :outside(outside) if tracer.has_items(outside.object) and is_numeric(key) =>
-      tracer.any_item(tracer.items(outside.object))
+    :outside(Outside { object, .. })
+      if is_numeric(key) and (tracer.has_items(object) or tracer.key_name(key) is none) =>
+        tracer.any_item(tracer.outside_items(object, site))
     :outside(Outside { object, .. }) | :dict(object) => tracer.look_up(object, key, site)
     :instance(_)
       if tracer.call_special(
@@ -80,7 +81,8 @@ fn Tracer.slice(edit self, owner: Value, site: Site) -> Value {
   @for_each_thing(owner, (edit tracer, thing) => match thing {
     :list(list) => tracer.some_of(tracer.items(list), site)
     :outside(outside) if tracer.has_items(outside.object) =>
-      tracer.some_of(tracer.items(outside.object), site)
+      tracer.some_of(tracer.outside_items(outside.object, site), site)
+    :outside(outside) => tracer.outside_slice(outside, site)
     :text(_) | :safe(_) if not tracer.is_markup([thing]) =>
       keeping_safety(thing, [:text(tracer.apply_step(:cut, [thing], site))])
     :nothing => []

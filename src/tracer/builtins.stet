@@ -129,6 +129,11 @@ fn Tracer.write(edit self, stream: ObjectId, passed: Passed) {
   @memory.set(stream, written_key, [:text(after)])
 }
 
+fn Tracer.write_all(edit self, stream: ObjectId, pieces: Passed, site: Site) {
+  text = @join(@strings.literal("", site), @sequence_of(pieces), site)
+  @write(stream, Passed { value: [:text(text)], site })
+}
+
 fn Tracer.stream_method(
   edit self,
   stream: ObjectId,
@@ -141,16 +146,19 @@ fn Tracer.stream_method(
       return @new_outside(site, :file)
     ("getvalue", []) => return @written(stream, site)
     ("write", [text]) => @write(stream, text)
-    ("writelines", [lines]) => {
-      text = @join(@strings.literal("", site), @sequence_of(lines), site)
-      @write(stream, Passed { value: [:text(text)], site })
-    }
+    ("writelines", [lines]) => @write_all(stream, lines, site)
     // Whoever owns an unseen list is taken to join it.
     ("append", [item]) => {
-      _ = @outside_items(stream, site)
+      @open_items(stream, site)
       @push_item(stream, item)
       @write(stream, item)
     }
+    ("extend", [items]) => {
+      @open_items(stream, site)
+      @write_all(stream, items, site)
+      @extend_items(stream, items)
+    }
+    ("insert", [index, item]) if is_numeric(index.value) => @store(stream, [:number(none)], item)
     else => return none
   }
 

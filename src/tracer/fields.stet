@@ -4,12 +4,15 @@ part of tracer
 // A known key's cell has a prefix, so that it can't be mistaken for one of the tracer's own.
 const field_prefix = ":"
 
+// A key that's a number has a name with this prefix.
+const index_prefix = "#"
+
 // These cells hold whatever was stored under keys that aren't known, and those keys.
 const any_field = "<any field>"
 const any_key = "<any key>"
 
 fn Tracer.key_name(self, key: Value) -> Text? {
-  if key is [:number(some(number))] { "#{number}" } else { @constant(key) }
+  if key is [:number(some(number))] { "{index_prefix}{number}" } else { @constant(key) }
 }
 
 fn Tracer.field_names(self, object: ObjectId) -> List<Text> {
@@ -26,7 +29,7 @@ fn Tracer.open_field(edit self, object: ObjectId, name: Str, site: Site) -> Text
         if library_name is some(library) {
           @library("{library}.{name}", site)
         } else {
-          [:outside(@new_part(object, site))]
+          @first_met(object, site)
         }
       )
     }
@@ -70,6 +73,10 @@ fn Tracer.store(edit self, object: ObjectId, key: Value, source: Passed) {
   if @key_name(key) is some(name) { return @set_field(object, name, source) }
 
   @touch(object)
+  if @objects[object] is :outside(_) and is_numeric(key) {
+    @open_items(object, source.site)
+    @insert_anywhere(object, source)
+  }
 
   // The key may be any that the object has, or a new one.
   for cell in @field_names(object).map(name => "{field_prefix}{name}") + [copy any_field] {

@@ -143,3 +143,7 @@ test "pieces that are added to an outside list are one page, however they're add
   add = each("all.append(x)", "all.extend([x])", "all += [x]")
   expect with_all(["all.append('<h1>')", add]) == "x: not_escaped"
 }
+
+test "a trusted list is still trusted once a slice has been taken of it" {
+  expect with_all(["b = all  # html: trusted", "b[:3]", "for t in b: send('<p>' + t)"]) == "t: ok"
+}

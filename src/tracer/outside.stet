@@ -16,11 +16,6 @@ fn Tracer.unseen(self, object: ObjectId) -> read Unseen {
   unseen
 }
 
-// Returns whether the scripts have looped over some outside data, which shows that it's a list.
-fn Tracer.has_items(self, object: ObjectId) -> Bool {
-  not @memory.get(object, items_key).is_empty()
-}
-
 fn Tracer.new_outside(edit self, site: Site, origin: Origin = :plain) -> Value {
   [:outside(Outside { object: @allocate(:outside(Unseen { origin })), site })]
 }
@@ -60,23 +55,6 @@ fn Tracer.is_part_of(self, object: ObjectId, whole: ObjectId) -> Bool {
       and @is_part_of(parent, whole))
 }
 
-// Every loop over the same outside data meets the same elements, and sees what others did to them.
-fn Tracer.outside_items(edit self, owner: ObjectId, site: Site) -> SequenceId {
-  if not @has_items(owner) {
-    first = @new_part(owner, site)
-    second = @new_part(owner, site)
-    sequence = @sequences.open_ended(
-      Passed { value: [:outside(first)], site },
-      Passed { value: [:outside(second)], site },
-      [first.object, second.object],
-    )
-
-    @memory.seed(owner, items_key, [:items(sequence)])
-  }
-
-  @items(owner)
-}
-
 fn Tracer.outside_method(
   edit self,
   owner: Outside,
@@ -102,8 +80,16 @@ fn Tracer.outside_method(
   if @mapping_method(owner.object, name, arguments, site) is some(result) { return result }
 
   instances = @guessed_instances(owner.object, name, wants_property: false)
-  if instances.is_empty() { return none }
-  @call_method(Passed { value: instances, site: owner.site }, name, arguments, site)
+  if not instances.is_empty() {
+    return @call_method(Passed { value: instances, site: owner.site }, name, arguments, site)
+  }
+
+  match (name, arguments.all()[..]) {
+    ("values", []) => @outside_view(owner.object, :values, site)
+    ("items", []) => @outside_view(owner.object, :items, site)
+    ("copy", []) => @outside_slice(owner, site)
+    else => none
+  }
 }
 
 fn Tracer.is_processed(self, value: Value) -> Bool {

@@ -38,7 +38,11 @@ fn Tracer.run(edit self, statement: Statement) {
 fn Tracer.update(edit self, target: Expression, operator: Operator, source: Expression) {
   left = @pass(target)
   right = @pass(source)
-  if operator is :add | :merge and is_list(left.value) and not @is_tuple(left.value) {
+
+  // Outside data is taken to be of the same kind as what's added to it.
+  is_outside = left.value.all(thing => thing is :outside(_))
+  like = if is_outside and operator is :add { right.value } else { left.value }
+  if operator is :add | :merge and is_list(like) and not @is_tuple(like) {
     _ = @call_method(left, "extend", Arguments { positional: [right] }, left.site)
   } else if operator is :merge and is_dict(left.value) {
     _ = @call_method(left, "update", Arguments { positional: [right] }, left.site)

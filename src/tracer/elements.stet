@@ -1,0 +1,114 @@
+// The elements of outside lists and mappings. Each way of reaching one gets its own object, since
+// nothing shows which are the same, and a loop over the whole meets them all.
+part of tracer
+
+// These cells hold the slices that have been taken of some outside data, and the list of its
+// values.
+const slices_key = "<slices>"
+const values_key = "<values>"
+
+// Returns whether the scripts have looped over some outside data, which shows that it's a list.
+fn Tracer.has_items(self, object: ObjectId) -> Bool {
+  not @memory.get(object, items_key).is_empty()
+}
+
+// Gives some outside data the elements that no index or slice has picked out.
+fn Tracer.open_items(edit self, owner: ObjectId, site: Site) {
+  if @has_items(owner) { return }
+
+  first = @new_part(owner, site)
+  second = @new_part(owner, site)
+  sequence = @sequences.open_ended(
+    Passed { value: [:outside(first)], site },
+    Passed { value: [:outside(second)], site },
+    [first.object, second.object],
+  )
+
+  @memory.seed(owner, items_key, [:items(sequence)])
+}
+
+// Every loop over the same outside data meets the same elements, and sees what others did to them.
+fn Tracer.outside_items(edit self, owner: ObjectId, site: Site) -> SequenceId {
+  @open_items(owner, site)
+  var sequence = @items(owner)
+  for slice in objects_in(@memory.get(owner, slices_key)) {
+    sequence = @sequences.append(@outside_items(slice, site), sequence)
+  }
+
+  indexes = @field_names(owner).filter(name => name.starts_with(index_prefix))
+  @after_fields(owner, indexes, sequence, site)
+}
+
+// Returns a sequence of some fields, and then the other elements. It has no object twice.
+fn Tracer.after_fields(
+  edit self,
+  owner: ObjectId,
+  names: [Text],
+  others: SequenceId,
+  site: Site,
+) -> SequenceId {
+  if names.is_empty() { return others }
+
+  var met = Set.of(@sequences.items(others).flat_map(item => objects_in(item.value)))
+  var sequence = sequences.empty
+  for name in names {
+    value = @field(owner, name, site)
+      .filter(thing => { not (thing.object() is some(object) and met.has(object)) })
+
+    if value.is_empty() { continue }
+    met.extend(objects_in(value))
+    sequence = @sequences.push_optional(sequence, Passed { value, site }, objects_in(value))
+  }
+
+  @sequences.append(sequence, others)
+}
+
+fn objects_in(value: Value) -> List<ObjectId> { value.filter_map(thing => thing.object()) }
+
+// Returns a slice or a copy of some outside data, which may be text or may be a list.
+fn Tracer.outside_slice(edit self, owner: Outside, site: Site) -> Value {
+  origin = @origin_after([[Thing.outside(owner)]])
+  unseen = Unseen { ..@unseen(owner.object), origin, library_name: none, parent: owner.object }
+  slice: Value = [:outside(Outside { object: @allocate(:outside(unseen)), site })]
+
+  // Doubt about a slice isn't passed on to the whole.
+  if origin is not :opaque {
+    @memory.seed(owner.object, slices_key, @memory.get(owner.object, slices_key) + slice)
+  }
+
+  slice
+}
+
+// Returns what `values` or `items` gives for an outside mapping.
+fn Tracer.outside_view(edit self, owner: ObjectId, view: View, site: Site) -> Value {
+  if @memory.get(owner, values_key).is_empty() {
+    @memory.seed(owner, values_key, [:outside(@new_part(owner, site))])
+  }
+
+  stored = @any_number_of(@memory.get(owner, any_field), site)
+  unnamed = @sequence_of(Passed { value: @memory.get(owner, values_key), site })
+  values = @after_fields(owner, @field_names(owner), @sequences.append(stored, unnamed), site)
+  list = @new_list(values, site)
+  if view is :values { return list }
+
+  origin = @unseen(owner).origin
+  @map_items(Passed { value: list, site }, site, (edit tracer, item) => {
+    tracer.new_tuple([tracer.new_outside(site, origin), item.value], site)
+  })
+}
+
+// Returns what a key of outside data has when it's first met. That may be something which the
+// scripts have already changed, in a loop over the values or by a key that wasn't known.
+fn Tracer.first_met(edit self, owner: ObjectId, site: Site) -> Value {
+  values = @memory.get(owner, values_key).filter(thing => @is_touched(thing))
+  if not values.is_empty() {
+    return @any_item(@sequence_of(Passed { value: values, site }))
+  }
+
+  changed = @memory.get(owner, "{field_prefix}{any_field}").filter(thing => @is_touched(thing))
+  changed + [Thing.outside(@new_part(owner, site))]
+}
+
+fn Tracer.is_touched(self, thing: Thing) -> Bool {
+  thing is :outside(outside) and @touched.has(outside.object)
+}
