@@ -40,3 +40,8 @@ test "a deep tree is followed like any other" {
   expect check("if c: t = ''\n{"elif c: t = escape(x)\n".repeat(300)}else: t = y\n'<p>' + t")
     == "t: not_escaped"
 }
+
+test "a story that may be None is changed on every route that goes on" {
+  script = "def f(issue):\n  s = issue.get('lead')\n  s.title = escape(s.title)\n"
+  expect check("{script}  return '<h1>' + s.title") == "s.title: ok"
+}
