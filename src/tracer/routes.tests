@@ -45,3 +45,20 @@ test "a story that may be None is changed on every route that goes on" {
   script = "def f(issue):\n  s = issue.get('lead')\n  s.title = escape(s.title)\n"
   expect check("{script}  return '<h1>' + s.title") == "s.title: ok"
 }
+
+test "a route with None adds no report where Python would raise" {
+  (value, use) = each(
+    ("x", "v.t = escape(v.t); t = v.t"),
+    ("x", "v['t'] = escape(v['t']); t = v['t']"),
+    ("\{'t': x}", "v.update(t=escape(x)); t = v['t']"),
+    ("\{'t': x}", "v |= \{'t': escape(x)}; t = v['t']"),
+    ("[x]", "v[0] = escape(x); t = v[0]"),
+    ("[x]", "v.clear(); v.append(escape(x)); t = v[0]"),
+    ("['<a href=\"']", "v += ['\">']; t = ''.join(v) + escape(x)"),
+    ("len(x)", "t = v {each("*", "/", "-", "%")} v"),
+  )
+
+  maybe = each("", " if c else None")
+  blanks = check("v = {value}{maybe}\n{use}\nf'<p>\{t}'")
+  expect blanks.split_text("; ").all(blank => blank.ends_with(": ok"))
+}
