@@ -41,7 +41,7 @@ import ./sequences { Absence, Branch, SequenceId, Sequences }
 import ./strings { Id, Literal, Site, Strings }
 import ./values {
   Arguments, Binding, Closure, FunctionId, ObjectId, Origin, Outside, Passed, Thing, TimeKind,
-  Value,
+  Value, without_none,
 }
 
 type Object =

@@ -92,6 +92,14 @@ pub fn Thing.object(self) -> ObjectId? {
   }
 }
 
+// Leaves out the routes with None, for an operation that would raise an error on them.
+pub fn without_none(value: Value) -> Value {
+  others = value.filter(thing => thing is not :nothing)
+  if others.is_empty() { value } else { others }
+}
+
+pub fn Passed.without_none(self) -> Passed { Passed { ..self, value: without_none(@value) } }
+
 pub fn Arguments.followed_by(self, later: Arguments) -> Arguments {
   Arguments {
     ..later,

@@ -46,7 +46,7 @@ fn Tracer.subscript(edit self, owner: Value, key: Value, site: Site) -> Value {
 }
 
 fn Tracer.set_subscript(edit self, owner: Value, key: Value, source: Passed) {
-  _ = @for_each_thing(owner, (edit tracer, thing) => {
+  _ = @for_each_thing(without_none(owner), (edit tracer, thing) => {
     match thing {
       :list(list) => tracer.set_item(list, key, source)
       :outside(Outside { object, .. }) | :dict(object) => tracer.store(object, key, source)
@@ -63,7 +63,7 @@ fn Tracer.set_subscript(edit self, owner: Value, key: Value, source: Passed) {
 }
 
 fn Tracer.set_attribute(edit self, owner: Value, name: Str, source: Passed) {
-  _ = @for_each_thing(owner, (edit tracer, thing) => {
+  _ = @for_each_thing(without_none(owner), (edit tracer, thing) => {
     match thing {
       :outside(outside) => tracer.set_field(outside.object, name, source)
       :instance(instance) => tracer.set_instance_attribute(instance, name, source)
@@ -97,7 +97,7 @@ fn Tracer.call_method(
   arguments: Arguments,
   site: Site,
 ) -> Value {
-  @for_each_thing(owner.value, (edit tracer, thing) => {
+  @for_each_thing(without_none(owner.value), (edit tracer, thing) => {
     known = match thing {
       :nothing => return []
       // It may be a TypedDict.

@@ -98,7 +98,12 @@ fn Tracer.is_tuple(self, value: Value) -> Bool {
   value.all(thing => thing is :list(list) and @objects[list] is :list(_, true))
 }
 
-fn Tracer.operate(edit self, operator: Operator, left: Passed, right: Passed) -> Value {
+fn Tracer.operate(edit self, operator: Operator, before: Passed, after: Passed) -> Value {
+  left = before.without_none()
+
+  // A template can be filled with None.
+  is_filling = operator is :modulo and not is_numeric(left.value)
+  right = if is_filling { after } else { after.without_none() }
   if @operate_on_times(operator, left, right) is some(result) { return result }
 
   has_number = is_numeric(left.value) or is_numeric(right.value)

@@ -36,7 +36,7 @@ fn Tracer.run(edit self, statement: Statement) {
 
 // `+=` changes a list in place, which other names for it see too.
 fn Tracer.update(edit self, target: Expression, operator: Operator, source: Expression) {
-  left = @pass(target)
+  left = @pass(target).without_none()
   right = @pass(source)
 
   // Outside data is taken to be of the same kind as what's added to it.
