@@ -64,3 +64,13 @@ test "a recursion is followed until it shows nothing new" {
 test "code after a stub that only raises is still checked" {
   expect check("def f(): raise NotImplementedError\nt = f()\n'<p>' + t") == "t: not_escaped"
 }
+
+test "a function is checked for a caller that has left out its number" {
+  script = """
+    def heading(story, number: int = None):
+      if number is None: return '<h1>' + story.title
+      return '<h1>' + escape(story.title)
+    """
+
+  expect check(script) == "story.title: not_escaped; escape(story.title): ok"
+}
