@@ -74,3 +74,36 @@ test "a function is checked for a caller that has left out its number" {
 
   expect check(script) == "story.title: not_escaped; escape(story.title): ok"
 }
+
+// Returns each blank that's reported, with each of its problems.
+fn findings(source: Str) -> Set<(Text, Text)> {
+  var found = Set<(Text, Text)>()
+  for line in check(source).split_text("; ") {
+    (blank, some(problems)) = line.cut_last(':') else continue
+    for problem in problems.words() {
+      if problem != "ok" { found.add((blank, problem)) }
+    }
+  }
+
+  found
+}
+
+test "a function that nothing calls is reported for all that its defaults would do" {
+  annotation = each("", ": int", ": bool", ": Markup", ": date", ": Story", ": list[Story]")
+  default = each("None", "0", "True", "'Q&A'", "'Q&amp;A'", "'<p>\{}'")
+  body = each(
+    "if p is None: send('<p>' + x)",
+    "if not p: send('<p>' + x)",
+    "send(f'<p>\{p}')",
+    "send(f'<p>\{escape(p)}')",
+    "if isinstance(p, str): send(p.format(x))",
+  )
+
+  start = "from datetime import date\nclass Story: pass\n"
+  function = each(
+    "def f(x, p{annotation} = {default}):\n  {body}\n",
+    "class A:\n  p{annotation} = {default}\ndef g(x, p):\n  {body}\ndef f(x, a: A = A()): g(x, a.p)\n",
+  )
+
+  expect findings(start + function).has_all(findings("{start}{function}f(y)"))
+}
