@@ -102,7 +102,19 @@ fn Tracer.missing_argument(
 
   // A constructor's parameters aren't made into instances, since a class may take one of its own.
   with_classes = @frames.count(frame => frame.call?.arguments.unseen is not none) == 1
-  @unseen_argument(parameter.annotation, time, site, origin, with_classes)
+  given = @unseen_argument(parameter.annotation, time, site, origin, with_classes)
+  @or_default(given, default?.value else [])
+}
+
+// An unseen caller may leave an argument out. Outside data already stands for a default such as an
+// empty list, but not for text that the scripts spell out, and an annotation doesn't for None.
+fn Tracer.or_default(edit self, given: Value, default: Value) -> Value {
+  may_be_none = given.any(thing => thing is :outside(_))
+  others = default.filter(thing => {
+    thing.text_id() is not none or (thing is :nothing and not may_be_none)
+  })
+
+  @union([given, others])
 }
 
 // An unseen caller is taken to pass what the annotation says. `time` is the kind that it names, if

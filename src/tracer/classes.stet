@@ -144,13 +144,15 @@ fn Tracer.missing_field(
 ) -> Value {
   name = field.declared.name
   if arguments.unseen is some(origin) {
-    return @unseen_argument(
+    given = @unseen_argument(
       field.declared.annotation,
       field.time,
       site.with_field(name),
       origin,
       with_classes: false,
     )
+
+    return @or_default(given, @class_member(:class(class), name))
   }
 
   var default = @class_member(:class(class), name)

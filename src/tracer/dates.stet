@@ -170,10 +170,10 @@ fn Tracer.reformat_dates(
   })
 }
 
-// Returns whether it's a number or a date that suits every position.
+// Returns whether it's a number, a date or None, which suit every position.
 fn Tracer.fits_anywhere(self, thing: Thing) -> Bool {
   is_numeric([thing])
-    or thing is :time(:date, _)
+    or thing is :time(:date, _) | :nothing
     or (thing is :text(id) and @strings.node(id) is :date(_))
 }
 
