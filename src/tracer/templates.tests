@@ -46,3 +46,8 @@ test "a blank whose template can't be seen is uncertain" {
   expect check(`send(subject.format(name))`) == ""
   expect check(`"<p>" + escape(greeting).format(name)`) == "escape(greeting): ok; name: not_escaped"
 }
+
+test "a translated template's blanks aren't passed over" {
+  expect check(`from gettext import gettext as _; _("<h1>Today: {t}</h1>").format(t=t)`)
+    == "t: unseen_template"
+}
