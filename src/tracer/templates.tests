@@ -51,3 +51,48 @@ test "a translated template's blanks aren't passed over" {
   expect check(`from gettext import gettext as _; _("<h1>Today: {t}</h1>").format(t=t)`)
     == "t: unseen_template"
 }
+
+// Each of these has a placeholder, and a way to put `x` in its place in the template `T`.
+const fillers: List<(Text, Text)> = [
+  ("\{}", "T.format(x)"),
+  ("\{t}", "T.format_map(\{'t': x})"),
+  ("\{}", "(lambda fill: fill(x))(T.format)"),
+  ("\{}", "''.join(map(T.format, [x]))"),
+  ("%s", "T % x"),
+  ("$t", "Template(T).substitute(t=x)"),
+  ("@", "T.replace('@', x)"),
+  ("@", "re.sub('@', x, T)"),
+  ("@", "re.sub('@', lambda match: x, T)"),
+  ("@", "re.compile('@').sub(x, T)"),
+]
+
+test "a raw value in a template is reported, whatever was done to the template first" {
+  (placeholder, fill) = each(fillers)
+  change = each(
+    "T",
+    "gettext(T)",
+    "minify(gettext(T))",
+    "minify(T + escape(y))",
+    "re.sub(' +', ' ', T)",
+    "T[1:]",
+    "T.translate(table)",
+    "pick([T])",
+    "load(T)['body']",
+  )
+
+  start = "import re; from string import Template\nx = story.title; T = ' <h1>{placeholder}'"
+  result = check("{start}\nT = {change}\nsend({fill})")
+  expect result.contains("not_escaped") or result.contains("unseen_template")
+}
+
+test "a template's method can be kept and called later" {
+  expect check(`item = "<li>{}".format; item(escape(x)); item(y)`)
+    == "escape(x): ok; y: not_escaped"
+}
+
+test "text that has had its tags taken out is plain, and text that has had some put in isn't" {
+  taken_out = each("re.sub('<br>', ' ', x)", "x.split('<!--more-->')[0]")
+  expect check("import re; t = escape({taken_out}); '<p>' + t") == "t: ok"
+  put_in = each("x.replace('\\n', '<br>')", "re.sub('\\n', '<br>', x)")
+  expect check("import re; t = escape({put_in}); '<p>' + t") == "t: markup_escaped"
+}
