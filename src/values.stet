@@ -51,7 +51,8 @@ pub data Outside { object: ObjectId, site: Site }
 
 pub type Origin =
   | plain
-  | file  // a file's whole text, which may be a template
+  | file      // a file's whole text, which may be a template
+  | template  // unseen code made it from constant markup, so it may be text or a template
   | trusted
   | opaque  // unseen code made it from something that was already escaped, or was markup
 

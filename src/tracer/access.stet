@@ -4,6 +4,7 @@ part of tracer
 fn Tracer.attribute(edit self, owner: Value, name: Str, site: Site) -> Value {
   @for_each_thing(owner, (edit tracer, thing) => match thing {
     :outside(_) if name == "write" or name == "append" => [:method(thing, name)]
+    :outside(_) if name == "format" and tracer.may_be_template(thing) => [:method(thing, name)]
     :outside(outside) => {
       instances = tracer.guessed_instances(outside.object, name, wants_property: true)
       field = tracer.field(outside.object, name, site)
@@ -17,7 +18,7 @@ fn Tracer.attribute(edit self, owner: Value, name: Str, site: Site) -> Value {
     :time(kind, _) if is_number_field(kind, name) => [:number(none)]
     // A named tuple has fields.
     :list(list) if tracer.field_names(list).has(name) => tracer.field(list, name, site)
-    :list(_) | :dict(_) => [:method(thing, name)]
+    :list(_) | :dict(_) | :text(_) | :safe(_) => [:method(thing, name)]
     :number(_) | :truth(_) | :nothing => []
     else => tracer.derived([[thing]], site)
   })
@@ -131,6 +132,11 @@ fn Tracer.contents(self, value: Value) -> List<Thing> {
   while waiting.pop() is some(thing) {
     if thing is :items(sequence) {
       for item in @sequences.items(sequence) { waiting.extend(item.value) }
+      continue
+    }
+
+    if thing is :method(owner, _) {
+      waiting.push(owner)
       continue
     }
 

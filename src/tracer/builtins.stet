@@ -16,6 +16,7 @@ fn Tracer.call_builtin(edit self, name: Str, arguments: Arguments, site: Site) -
     ("textwrap.dedent" | "textwrap.fill" | "textwrap.indent" | "inspect.cleandoc", [subject, ..]) =>
       @tidy(subject.value)
     ("textwrap.shorten", [subject, ..]) => @slice(subject.value, site)
+    ("re.sub", [_, given, subject, ..]) => @replace_pattern(given, subject, site)
     ("string.Template", [template]) => template.value
     ("repr", [subject]) => [:text(@present(subject, true, ""))]
     ("format", [subject, format]) => [:text(@present(subject, false, try @constant(format.value)))]

@@ -76,6 +76,11 @@ fn Tracer.outside_method(
     return result
   }
 
+  // A compiled pattern.
+  if name == "sub" and arguments.positional[..] is [given, subject, ..] {
+    return @replace_pattern(given, subject, site)
+  }
+
   if library is not none { return none }
   if @mapping_method(owner.object, name, arguments, site) is some(result) { return result }
 
@@ -109,7 +114,20 @@ fn Tracer.derived(edit self, inputs: [Value], site: Site) -> Value {
 }
 
 fn Tracer.origin_after(self, inputs: [Value]) -> Origin {
-  if inputs.any(input => @is_processed(input)) { :opaque } else { :plain }
+  given = inputs.flat_map(input => @contents(input))
+  if given.any(thing => @is_itself_processed(thing)) { return :opaque }
+  has_markup = @is_markup(given) or given.any(thing => @origin_of(thing) == :template)
+  if has_markup { :template } else { :plain }
+}
+
+fn Tracer.origin_of(self, thing: Thing) -> Origin? {
+  :outside(outside) = thing else return none
+  @unseen(outside.object).origin
+}
+
+// Returns whether it's markup, or is unseen text that may be.
+fn Tracer.may_be_template(self, thing: Thing) -> Bool {
+  @is_markup([thing]) or @origin_of(thing) is some(:file | :template | :opaque)
 }
 
 fn Tracer.is_markup(self, value: Value) -> Bool {
@@ -155,14 +173,20 @@ fn Tracer.call_unseen(edit self, subject: Value, arguments: Arguments, site: Sit
   origin = @origin_after(inputs)
   for thing in arguments.all().flat_map(passed => passed.value) {
     :function(closure) = thing else continue
-    var value = Value()
-    @maybe((edit tracer) => {
-      value = tracer.call_function(closure, Arguments { unseen: origin }, site)
-    })
-
+    value = @call_back(closure, origin, site)
     @send_out(Passed { value, site })
     inputs.push(value)
   }
 
   @derived(inputs, site)
+}
+
+// Returns what a function gives, if unseen code calls it with data of this origin.
+fn Tracer.call_back(edit self, closure: Closure, origin: Origin, site: Site) -> Value {
+  var value = Value()
+  @maybe((edit tracer) => {
+    value = tracer.call_function(closure, Arguments { unseen: origin }, site)
+  })
+
+  value
 }

@@ -67,6 +67,30 @@ fn Tracer.replace_unknown(
   @derived([[owner], given.value], site)
 }
 
+// Does what `re.sub` does. Its pattern isn't followed, so nothing shows where `given` goes.
+fn Tracer.replace_pattern(edit self, given: Passed, subject: Passed, site: Site) -> Value {
+  constant = @constant(given.value)
+  @for_each_thing(subject.value, (edit tracer, owner) => {
+    if constant is none and tracer.may_be_template(owner) {
+      value = tracer.for_each_thing(given.value, (edit inner, thing) => match thing {
+        :function(closure) => inner.call_back(closure, :plain, site)
+        else => [thing]
+      })
+
+      fill = Passed { value: tracer.or_outside(value, site), site: given.site }
+      return tracer.add_unplaced(owner, tracer.to_text([owner], site), [fill], site)
+    }
+
+    operands = [copy given, Passed { value: [owner], site: subject.site }]
+    result = tracer.call_unseen([], Arguments { positional: operands }, site)
+    if not (constant is some(text) and markup.has_tag(text)) or tracer.may_be_template(owner) {
+      return result
+    }
+
+    [:text(tracer.insert_in_values(tracer.to_text(result, site), tracer.to_blank(given)))]
+  })
+}
+
 fn Tracer.step_on_values(edit self, subject: Id, step: Step, site: Site) -> Id {
   var swaps = Map<Id, Id>()
   for leaf, _ in rewriting.leaves(@strings, subject) {

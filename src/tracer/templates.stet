@@ -213,7 +213,7 @@ fn Tracer.add_unplaced(
   if fills.is_empty() { return [:text(template)] }
   traits = @strings.traits(template)
   is_page = traits.is_markup
-    or (owner is :outside(outside) and @unseen(outside.object).origin is :file)
+    or @may_be_template(owner)
     or fills.any(fill => @strings.traits(fill).has_entities or @strings.traits(fill).is_markup)
 
   // In a mere line of text, each value is in the same position wherever it goes.
