@@ -96,3 +96,8 @@ test "text that has had its tags taken out is plain, and text that has had some 
   put_in = each("x.replace('\\n', '<br>')", "re.sub('\\n', '<br>', x)")
   expect check("import re; t = escape({put_in}); '<p>' + t") == "t: markup_escaped"
 }
+
+test "a value between the halves of a template that's cut in two is in the place of the cut" {
+  script = `head, foot = '<a href="/s?q=@">Search</a>'.split("@"); head + escape(x) + foot`
+  expect check(script) == "escape(x): needs_encoding"
+}
