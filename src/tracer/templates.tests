@@ -101,3 +101,25 @@ test "a value between the halves of a template that's cut in two is in the place
   script = `head, foot = '<a href="/s?q=@">Search</a>'.split("@"); head + escape(x) + foot`
   expect check(script) == "escape(x): needs_encoding"
 }
+
+test "a template that's taken apart and put together gives the verdict of one that's whole" {
+  (before, after) = each(
+    ("<p>", "</p>"),
+    ("<img alt=\"", "\">"),
+    ("<a href=\"/s?q=", "\">go</a>"),
+    ("<script>", "</script>"),
+  )
+
+  join = each(
+    "a, b = T.split('@'); a + t + b",
+    "a, b = T.rsplit('@', 1); a + t + b",
+    "a, _, b = T.partition('@'); a + t + b",
+    "a, _, b = T.strip().rpartition('@'); a + t + b",
+    "p = T.split(sep='@'); p[0] + t + p[-1]",
+    "f'\{t}'.join(T.split('@'))",
+  )
+
+  start = "t = {each("x", "escape(x)", "quote(x)")}\n"
+  expect check("{start}T = '{before}@{after}'; {join}")
+    == check("{start}'{before}' + t + '{after}'")
+}
