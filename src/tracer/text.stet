@@ -68,6 +68,35 @@ fn Tracer.split_at(edit self, owner: Thing, separator: Passed, site: Site) -> Va
   if is_harmless or not @is_processed([owner]) { @tidy([owner]) } else { @slice([owner], site) }
 }
 
+// Returns the pieces that a method such as `split` makes of a literal, if they're known.
+fn Tracer.split_constant(
+  edit self,
+  owner: Thing,
+  name: Str,
+  arguments: Arguments,
+  site: Site,
+) -> Value? {
+  separator = try @constant((try arguments.get(0, "sep")).value)
+  if separator.is_empty() { return none }
+  [leaf] = rewriting.leaves(@strings, try owner.text_id()).entry_list() else return none
+  :literal(literal) = copy @strings.node(leaf.key) else return none
+  var texts = literal.text.split_text(separator).map(text => copy text)
+
+  // With one separator, it doesn't matter how many are allowed, or from which end.
+  is_partition = name.ends_with("partition")
+  is_limited = is_partition or arguments.all().size > 1
+  if not leaf.value or literal.is_date_format or (is_limited and texts.size != 2) { return none }
+  if is_partition { texts.insert(1, separator) }
+
+  var pieces = List<Passed>()
+  for text in texts {
+    id = @strings.add(:literal(Literal { ..literal, text }))
+    pieces.push(Passed { value: keeping_safety(owner, [:text(id)]), site })
+  }
+
+  @new_list(@sequences.of(pieces), site)
+}
+
 fn Tracer.text_method(
   edit self,
   owner: Thing,
@@ -100,6 +129,7 @@ fn Tracer.text_method(
     ("title" | "swapcase", []) => @slice([owner], site)  // &Amp; isn't an entity.
     ("split" | "rsplit" | "splitlines" | "partition" | "rpartition", _)
         if owner is not :outside(_) => {
+      if @split_constant(owner, name, arguments, site) is some(pieces) { return pieces }
       piece = if arguments.get(0, "sep") is some(separator) {
         @split_at(owner, separator, site)
       } else {
