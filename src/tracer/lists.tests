@@ -59,3 +59,9 @@ test "a loop over a sorted list still meets each item once" {
   script = "p = [\{'t': x}, \{'t': 'Q&A'}]\nfor s in sorted(p, key=f): s['t'] = escape(s['t'])\n"
   expect check("{script}t = p[1]['t']; '<p>' + t") == "t: ok"
 }
+
+test "rows that are chained together are one page" {
+  rows = "('<td>', s.title, '</td>') for s in stories"
+  expect check("from itertools import chain; ''.join(chain.from_iterable({rows}))")
+    == "s.title: not_escaped"
+}
