@@ -65,3 +65,23 @@ test "rows that are chained together are one page" {
   expect check("from itertools import chain; ''.join(chain.from_iterable({rows}))")
     == "s.title: not_escaped"
 }
+
+test "pieces keep their order, however a list is put together from others" {
+  pieces = each(
+    "row + row",
+    "row * 2",
+    "len(xs) * row",
+    "row * n",
+    "[*row, *row]",
+    "sum([row, row], row)",
+    "chain(row, row)",
+    "chain.from_iterable([row, row])",
+    "chain.from_iterable(row for _ in xs)",
+    "piece for each in [row, row] for piece in each",
+  )
+
+  row = each("['<a href=\"/', t, '\">']", "('<a href=\"/', t, '\">')")
+  (value, expected) = each(("quote(x)", "t: ok"), ("escape(x)", "t: needs_encoding"))
+  result = check("from itertools import chain; t = {value}; row = {row}\nsend(''.join({pieces}))")
+  expect result.replace("piece:", "t:") == expected
+}
