@@ -64,6 +64,8 @@ fn Tracer.call_on_items(edit self, name: Str, arguments: Arguments, site: Site) 
       @new_list(@shuffled(@sequence_of(items), site), site)
     ("filter", [_, items]) | ("itertools.islice", [items, ..]) =>
       @some_of(@sequence_of(items), site)
+    ("itertools.chain.from_iterable", [lists]) => @flatten(sequences.empty, lists, site)
+    ("sum", [lists, start]) if is_list(start.value) => @flatten(@sequence_of(start), lists, site)
     ("itertools.chain", [_, ..]) => {
       list = @allocate_list(sequences.empty, site)
       for items in arguments.positional { @extend_items(list, items) }
@@ -83,6 +85,12 @@ fn Tracer.call_on_items(edit self, name: Str, arguments: Arguments, site: Site) 
     ("zip", [items, ..]) => @zip(items, arguments.positional[1..], site)
     else => none
   }
+}
+
+fn Tracer.flatten(edit self, start: SequenceId, lists: Passed, site: Site) -> Value {
+  list = @allocate_list(start, site)
+  @for_each_item(@sequence_of(lists), (edit tracer, items) => tracer.extend_items(list, items))
+  [:list(list)]
 }
 
 fn Tracer.map_items(

@@ -115,6 +115,10 @@ fn Tracer.operate(edit self, operator: Operator, before: Passed, after: Passed) 
     }
     :merge if is_dict(left.value) or is_dict(right.value) =>
       @new_dict(Arguments { positional: [copy left, copy right] }, left.site)
+    :multiply if is_list(left.value) or is_list(right.value) => {
+      items = if is_list(left.value) { left } else { right }
+      @new_list(@repeated(@sequence_of(items)), left.site, @is_tuple(items.value))
+    }
     :multiply if has_number and (is_text(left.value) or is_text(right.value)) => {
       once = @to_blank(if is_text(left.value) { left } else { right })
       twice = @strings.add(:concat([once, once]))

@@ -67,6 +67,12 @@ fn Tracer.any_number_of(edit self, value: Value, site: Site) -> SequenceId {
   if value.is_empty() { sequences.empty } else { @sequences.open_ended(item, item) }
 }
 
+// Returns a sequence that stands for any number of copies of this one, by having up to two.
+fn Tracer.repeated(edit self, once: SequenceId) -> SequenceId {
+  twice = @sequences.append(once, once)
+  @sequences.either([sequences.empty, once, twice].map(sequence => (sequence, List<Absence>())))
+}
+
 fn Tracer.any_item(edit self, sequence: SequenceId) -> Value {
   @union(@sequences.items(sequence).map(item => item.value))
 }
