@@ -85,3 +85,7 @@ test "pieces keep their order, however a list is put together from others" {
   result = check("from itertools import chain; t = {value}; row = {row}\nsend(''.join({pieces}))")
   expect result.replace("piece:", "t:") == expected
 }
+
+test "the next item moves up when the first item is taken" {
+  expect check("p = [escape(x), y]; p.pop(0); '<p>' + p[0]") == "p[0]: not_escaped"
+}
