@@ -89,3 +89,34 @@ test "pieces keep their order, however a list is put together from others" {
 test "the next item moves up when the first item is taken" {
   expect check("p = [escape(x), y]; p.pop(0); '<p>' + p[0]") == "p[0]: not_escaped"
 }
+
+// A change to the list `p` of three items, and the old position of each item that's then in it.
+const list_changes: List<(Text, List<Int>)> = [
+  ("p.pop()", [0, 1]),
+  ("p.pop(0)", [1, 2]),
+  ("p.pop(-2)", [0, 2]),
+  ("p.remove(p[0])", [1, 2]),
+  ("del p[0]", [1, 2]),
+  ("del p[-1]", [0, 1]),
+  ("del p[:2]", [2]),
+  ("del (q, p[1])", [0, 2]),
+  ("p = deque(p); p.popleft()", [1, 2]),
+  ("p = deque(p); p.rotate()", [2, 0, 1]),
+  ("p.reverse()", [2, 1, 0]),
+  ("random.shuffle(p)", [1, 2, 0]),
+  ("p = p[1:]", [1, 2]),
+  ("p[:1] = []", [1, 2]),
+  ("p.insert(1, p[2])", [0, 2, 1, 2]),
+  ("p = [t for t in reversed(p)]", [2, 1, 0]),
+  ("p = list(map(str, sorted(p)))", [1, 2, 0]),
+  ("q = p; p = []\nfor t in sorted(q): p.append(t)", [2, 0, 1]),
+]
+
+test "an index is reported if the item that it really picks is raw" {
+  (change, positions) = each(list_changes)
+  index = each(0..positions.size)
+  items = List.filled_by(3, at => if at == positions[index] { "x" } else { "escape(x)" })
+  from = each(0, positions.size)
+  start = "import random; from collections import deque\np = [{items.join(", ")}]"
+  expect check("{start}\n{change}\nv = p[{index - from}]; '<p>' + v") == "v: not_escaped"
+}
