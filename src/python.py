@@ -179,6 +179,9 @@ class Lowering:
                 yield Statement.update(self.expression(target), operator, self.declared(node, value))
             case ast.Return(value):
                 yield Statement.give(self.declared(node, value) if value else self.at(node, Shape.nothing))
+            case ast.Delete(targets):
+                for target in targets:
+                    yield from self.deletions(target)
             case ast.Raise(error):
                 if error:
                     yield Statement.evaluate(self.expression(error))
@@ -229,6 +232,16 @@ class Lowering:
                 self.scope.globals += names
             case ast.Nonlocal(names):
                 self.scope.nonlocals += names
+
+    def deletions(self, target):
+        """Only deleting an item matters, since that moves the others."""
+        match target:
+            case ast.Subscript(owner, key):
+                method = self.at(target, Shape.attribute(self.expression(owner), "__delitem__"))
+                yield Statement.evaluate(self.at(target, Shape.call(method, [self.argument(key)])))
+            case ast.Tuple(targets) | ast.List(targets):
+                for each in targets:
+                    yield from self.deletions(each)
 
     def class_field(self, node):
         return Parameter(

@@ -72,6 +72,7 @@ type Tracer {
   defined: Map<FunctionId, Closure> = Map(),
   called: Set<FunctionId> = Set(),
   appended: List<Value> = [],  // everything that has been added to a list
+  reordered_objects: Int = 0,  // how many there were when a loop over a reordered list began
   replacements: Map<Id, Replacement> = Map(),
   effort: Int,
   markup_handlers: Set<FunctionId> = Set(),  // those that have made, escaped or returned markup

@@ -62,6 +62,8 @@ fn Tracer.call_on_items(edit self, name: Str, arguments: Arguments, site: Site) 
     ("tuple", [items]) => @new_list(@sequence_of(items), site, is_tuple: true)
     ("sorted" | "reversed" | "set", [items]) =>
       @new_list(@shuffled(@sequence_of(items), site), site)
+    ("random.shuffle", [items]) if is_list(items.value) =>
+      @call_method(items, "reverse", Arguments {}, site)
     ("filter", [_, items]) | ("itertools.islice", [items, ..]) =>
       @some_of(@sequence_of(items), site)
     ("itertools.chain.from_iterable", [lists]) => @flatten(sequences.empty, lists, site)

@@ -33,12 +33,18 @@ fn Tracer.set_items(edit self, list: ObjectId, sequence: SequenceId) {
 
 fn Tracer.push_item(edit self, list: ObjectId, item: Passed) {
   @appended.push(item.value)
-  @set_items(list, @sequences.push(@items(list), :item(item)))
+  @grow(list, @sequences.push(@items(list), :item(item)))
 }
 
 fn Tracer.extend_items(edit self, list: ObjectId, items: Passed) {
   more = @sequence_of(items)
-  @set_items(list, @sequences.append(@items(list), more))
+  @grow(list, @sequences.append(@items(list), more))
+}
+
+// A list that outlasts a pass of a loop gets its items in the order of the passes.
+fn Tracer.grow(edit self, list: ObjectId, longer: SequenceId) {
+  is_reordered = list < @reordered_objects
+  @set_items(list, if is_reordered { @sequences.reordered(longer) } else { longer })
 }
 
 // Returns what a loop over the value would be given.
@@ -156,7 +162,7 @@ fn Tracer.list_method(
     ("insert", [Passed { value: [:number(0)], .. }, item]) | ("appendleft", [item]) =>
       @set_items(list, @sequences.append(@sequences.of([item]), sequence))
     ("insert", [_, item]) => @insert_anywhere(list, item)
-    ("sort" | "reverse", []) => @set_items(list, @shuffled(sequence, site))
+    ("sort" | "reverse", []) | ("rotate", _) => @set_items(list, @shuffled(sequence, site))
     ("clear", []) => @set_items(list, sequences.empty)
     ("copy", []) => return @new_list(sequence, site)
     ("index" | "count", _) => return [:number(none)]
@@ -164,8 +170,11 @@ fn Tracer.list_method(
       @set_items(list, rest)
       return last.value
     }
-    // Which item goes isn't known, so each is still checked.
-    ("pop" | "popleft" | "remove" | "discard", _) => return @any_item(sequence)
+    // Which item goes isn't known, so each is still checked, and any may have moved.
+    ("pop" | "popleft" | "remove" | "discard" | "__delitem__", _) => {
+      @set_items(list, @sequences.reordered(sequence))
+      return @any_item(sequence)
+    }
     else => return none
   }
 

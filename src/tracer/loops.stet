@@ -28,10 +28,13 @@ fn Tracer.run_pass(edit self, edit progress: Progress, run: fn(edit Tracer)) {
 
 fn Tracer.for_each_item(edit self, sequence: SequenceId, body: fn(edit Tracer, Passed)) {
   if @sequences.is_exact(sequence) {
+    outer = @reordered_objects
+    if not @sequences.is_indexed(sequence) { @reordered_objects = @objects.size }
     for item in @sequences.items(sequence) {
       if @is_live { body(edit self, item) }
     }
 
+    @reordered_objects = outer
     return
   }
 
