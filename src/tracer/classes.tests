@@ -112,3 +112,8 @@ test "a TypedDict is a dictionary" {
 test "an instance that's its own __call__ comes to an end" {
   expect check("class A: pass\nA.__call__ = A()\nt = A()(); '<p>' + t") == "t: not_escaped"
 }
+
+test "a title that's kept in a named tuple's subclass can't pass with a second escape" {
+  script = "class Story(namedtuple('Story', 'title')): pass\nt = Story(escape(x)).title"
+  expect check("{script}\n'<h1>' + escape(t)") == "escape(t): unseen_step"
+}
