@@ -117,3 +117,40 @@ test "a title that's kept in a named tuple's subclass can't pass with a second e
   script = "class Story(namedtuple('Story', 'title')): pass\nt = Story(escape(x)).title"
   expect check("{script}\n'<h1>' + escape(t)") == "escape(t): unseen_step"
 }
+
+// Each of these escapes `x` once, and gets it into `b` by way of an object.
+const hiding_places: List<Text> = [
+  "class C(Base): pass\nb = C(escape(x)).t",
+  "class C(Base): pass\nb = C(t=escape(x)).get_title()",
+  "class C(dict):\n  def __missing__(self, k): return ''\nb = C(t=escape(x))['t']",
+  "class C(dict): pass\nb = C(\{'t': escape(x)}).get('t')",
+  "class C(Base):\n  def __init__(self, t): super().__init__(t=escape(t))\nb = C(x).t",
+  "class C(Base):\n  def __init__(self, t): self.t = t\n  def f(self): return super().f()\nb = C(escape(x)).f()",
+  "class C(NamedTuple):\n  t: str\nb = C(escape(x))._asdict()['t']",
+  "class C(Base):\n  a: int\nb = C(a=1, t=escape(x)).t",
+  "class C:\n  def __getattr__(self, name): return escape(getattr(x, name))\nb = C().t",
+  "class C:\n  def __repr__(self): return escape(x)\nb = str(C())",
+  "class C:\n  def __format__(self, spec): return escape(x)\nb = f'\{C()}'",
+  "class C:\n  def __add__(self, t): return escape(t)\nb = C() + x",
+  "class C:\n  def __iadd__(self, t): self.t = escape(t); return self\nc = C(); c += x; b = c.t",
+  "class C: pass\nc = C(); setattr(c, name, escape(x)); b = c.t",
+  "class C:\n  def f(self): return escape(x)\nc = C(); c.__dict__.update(row); b = c.f()",
+]
+
+test "escaped text that's hidden in an object isn't taken for plain text" {
+  place = each(hiding_places)
+  once = check("{place}\n'<p>' + b")
+  expect once.ends_with(": ok") or once.ends_with(": unseen_step")
+  twice = check("{place}\n'<p>' + escape(b)")
+  expect twice.ends_with(": escaped_again") or twice.ends_with(": unseen_step")
+}
+
+test "plain text that's hidden in an object is still plain" {
+  place = each(hiding_places).replace("escape(", "tidy(")
+  expect check("{place}\nt = escape(b); '<p>' + t") == "t: ok"
+}
+
+test "a template with a delimiter of its own is uncertain" {
+  expect check("class T(string.Template): delimiter = '@'\nT('<p>@t').substitute(t=x)")
+    == "x: unseen_template"
+}
