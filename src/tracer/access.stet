@@ -109,7 +109,17 @@ fn Tracer.call_method(
             tracer.subscript([thing], key.value, site),
             arguments.get(1)?.value else [],
           ])
-      :instance(_) | :class(_) | :inherited(_, _) | :module(_) => {
+      :instance(instance) if tracer.lacks_member(instance, name) =>
+        tracer.call_unseen_base(thing, name, arguments, site)
+      :inherited(class, receiver) => {
+        method = tracer.inherited_member(class, receiver, name, site)
+        if method.is_empty() {
+          return tracer.call_unseen_base(receiver, name, arguments, site)
+        }
+
+        tracer.call(method, arguments, site)
+      }
+      :instance(_) | :class(_) | :module(_) => {
         method = tracer.or_outside(tracer.attribute([thing], name, site), site)
         tracer.call(method, arguments, site)
       }

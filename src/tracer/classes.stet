@@ -79,13 +79,63 @@ fn Tracer.bind(edit self, member: Value, receiver: Thing, site: Site) -> Value {
 fn Tracer.instance_attribute(edit self, instance: ObjectId, name: Str, site: Site) -> Value {
   if name == "__dict__" { return [:dict(instance)] }
   member = @class_member(:instance(instance), name)
-  own = @field(instance, name, site)
+
+  // Data that's stored under names that aren't known isn't taken to hide a method.
+  is_method = member is [:function(_)] and @memory.get(instance, "{field_prefix}{name}").is_empty()
+  own = if is_method { [] } else { @field(instance, name, site) }
   if not own.is_empty() { return own }
   if not member.is_empty() { return @bind(member, :instance(instance), site) }
 
+  key = Arguments { positional: [Passed { value: @key_of(name, site), site }] }
+  if @call_special(:instance(instance), "__getattr__", key, site) is some(value) { return value }
+
   // It comes from a base class or a caller that can't be seen.
-  @memory.seed(instance, "{field_prefix}{name}", @new_outside(site))
+  base = @memory.get(instance, base_key)
+  value = if base.is_empty() { @new_outside(site) } else { @attribute(base, name, site) }
+  @memory.seed(instance, "{field_prefix}{name}", value)
   @field(instance, name, site)
+}
+
+// The cell of an instance that holds what an unseen constructor has made of its arguments.
+const base_key = "<base>"
+
+fn Tracer.construct_base(edit self, instance: ObjectId, given: [Passed], site: Site) {
+  if given.is_empty() { return }
+  @memory.set(instance, base_key, @derived(given.map(passed => passed.value), site))
+}
+
+// Returns whether the scripts show nothing that an instance has by this name.
+fn Tracer.lacks_member(self, instance: ObjectId, name: Str) -> Bool {
+  ["{field_prefix}{name}", copy any_field].all(key => @memory.get(instance, key).is_empty())
+    and [name, "__getattr__"].all(member => @class_member(:instance(instance), member).is_empty())
+}
+
+// Calls a method of a base class that can't be seen, which may use all that the instance holds.
+fn Tracer.call_unseen_base(
+  edit self,
+  receiver: Thing,
+  name: Str,
+  arguments: Arguments,
+  site: Site,
+) -> Value {
+  :instance(instance) = receiver else return @call_unseen([], arguments, site)
+  if name == "__init__" { @construct_base(instance, arguments.all(), site) }
+
+  // It's a kind of string.Template.
+  base = @memory.get(instance, base_key)
+  if name is "substitute" | "safe_substitute" and base.any(thing => @may_be_template(thing)) {
+    return @call_method(Passed { value: base, site }, name, arguments, site)
+  }
+
+  @call_unseen([receiver], arguments, site)
+}
+
+// Returns the result of an operator's method, if the left operand has one on every route.
+fn Tracer.call_operator(edit self, name: Str, left: Passed, right: Passed) -> Value? {
+  has_method =
+    left.value.all(thing => thing is :instance(_) and not @class_member(thing, name).is_empty())
+  if not has_method { return none }
+  @call_method(left, name, Arguments { positional: [right] }, left.site)
 }
 
 fn Tracer.set_instance_attribute(edit self, instance: ObjectId, name: Str, source: Passed) {
@@ -129,6 +179,14 @@ fn Tracer.instantiate(edit self, class: ObjectId, arguments: Arguments, site: Si
       @set_field(instance, name, Passed { value, site })
     }
 
+    fields = @classes[class].fields.keys()
+    others = Arguments {
+      ..arguments,
+      positional: arguments.positional[min(fields.size, arguments.positional.size)..],
+      keywords: arguments.keywords.filter(((name, _)) => not fields.has(name)),
+    }
+
+    @construct_base(instance, others.all(), site)
     _ = @call_special(:instance(instance), "__post_init__", Arguments {}, site)
   }
 
@@ -171,7 +229,12 @@ fn Tracer.call_class_function(edit self, name: Str, arguments: Arguments, site: 
     ("builtins.vars" | "dataclasses.asdict", [Passed { value: [:instance(instance)], .. }]) =>
       @new_dict(Arguments { positional: [Passed { value: [:dict(instance)], site }] }, site)
     ("builtins.setattr", [owner, key, source]) => {
-      @set_attribute(owner.value, try @constant(key.value), source)
+      if @constant(key.value) is some(attribute) {
+        @set_attribute(owner.value, attribute, source)
+      } else {
+        for object in objects_in(owner.value) { @store(object, key.value, source) }
+      }
+
       [:nothing]
     }
     ("dataclasses.field", []) => match arguments.keyword("default_factory") {

@@ -104,6 +104,7 @@ fn Tracer.operate(edit self, operator: Operator, before: Passed, after: Passed) 
   // A template can be filled with None.
   is_filling = operator is :modulo and not is_numeric(left.value)
   right = if is_filling { after } else { after.without_none() }
+  if operator is :add and @call_operator("__add__", left, right) is some(result) { return result }
   if @operate_on_times(operator, left, right) is some(result) { return result }
 
   has_number = is_numeric(left.value) or is_numeric(right.value)

@@ -38,6 +38,9 @@ fn Tracer.run(edit self, statement: Statement) {
 fn Tracer.update(edit self, target: Expression, operator: Operator, source: Expression) {
   left = @pass(target).without_none()
   right = @pass(source)
+  if operator is :add and @call_operator("__iadd__", left, right) is some(value) {
+    return @assign(target, Passed { value, site: left.site })
+  }
 
   // Outside data is taken to be of the same kind as what's added to it.
   is_outside = left.value.all(thing => thing is :outside(_))

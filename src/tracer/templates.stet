@@ -24,7 +24,9 @@ fn Tracer.present(
   is_in_markup: Bool = false,
 ) -> Id {
   site = passed.site
+  specification = Passed { value: @key_of(format, site), site }
   value: Value = match placeholders.presentation(format) {
+    _ if not is_repr and @call_operator("__format__", passed, specification) is some(text) => text
     :date => @formatted_date(format, nested, site)
     _ if passed.value.any(is_date) and (is_repr or not nested.is_empty()) =>
       @reformat_dates(passed, is_repr, format, nested)

@@ -11,13 +11,19 @@ fn Tracer.to_text(edit self, value: Value, site: Site) -> Id {
       :nothing => @strings.literal("None", site)
       :time(kind, made_at) => @time_text(kind, made_at)
       :outside(outside) => @outside_text(outside)
-      :instance(_) if @call_special(thing, "__str__", Arguments {}, site) is some(text) =>
+      :instance(_) if @own_text(thing, site) is some(text) =>
         @to_text(@or_outside(text.filter(each => each is not :instance(_)), site), site)
       else => @to_text(@derived([[thing]], site), site)
     })
   }
 
   @strings.choice(options)
+}
+
+// Returns the text that an instance's class gives it, if any.
+fn Tracer.own_text(edit self, instance: Thing, site: Site) -> Value? {
+  @call_special(instance, "__str__", Arguments {}, site)
+    else @call_special(instance, "__repr__", Arguments {}, site)
 }
 
 fn Tracer.outside_text(edit self, outside: Outside) -> Id {
