@@ -88,3 +88,8 @@ test "a constant's punctuation is meant if it's markup or a link" {
   expect constant_problems(`<a href="/x`, "?a=1&b=2", 2) == [:escaped_again]
   expect constant_problems(`<a href="/x?q=`, "R&D", 1) == [:needs_encoding]
 }
+
+test "a topic that looks a little like a link still has to be encoded" {
+  topic = each("C#", "50% off", "Q&A: what next?")
+  expect constant_problems(`<a href="/search?q=`, topic, 0) == [:not_encoded]
+}
