@@ -93,3 +93,43 @@ test "a topic that looks a little like a link still has to be encoded" {
   topic = each("C#", "50% off", "Q&A: what next?")
   expect constant_problems(`<a href="/search?q=`, topic, 0) == [:not_encoded]
 }
+
+table Mark     | text: Str {
+  word         | "Go"
+  number       | "50"
+  space        | " "
+  ampersand    | "&"
+  equals       | "="
+  question     | "?"
+  hash         | "#"
+  percent_sign | "%"
+  plus         | "+"
+  scheme       | "://"
+}
+
+// Returns what a site gets for a query's value, as it's written in the link.
+fn received(value: Str) -> Text? {
+  if value.has(' ') { return none }
+  value.cut('#').0.cut('&').0.replace("+", " ").percent_decode()
+}
+
+test "a constant passes as a query's value only if it arrives, or is already encoded" {
+  constant = List.filled_by(3, _ => each(Mark.all).text).join("")
+  if constant.is_blank() { return }
+
+  before = each(`<a href="/s?q=`, `<a href='https://example.com/?a=1&amp;q=`)
+  if constant_problems(before, constant, each(0, 1)).is_empty() {
+    expect received(constant) == constant.replace("%50", "P")
+  }
+}
+
+test "a constant passes in a link's path only if it could be a piece of a link" {
+  start = each(`<a href="/tags/`, `<a href="/#`)
+  expect constant_problems(start, each("C#", "50% off", "100%", "What next?", "a = b"), 0)
+    == [:not_encoded]
+  expect constant_problems(
+    start,
+    each("a.html#top", "#top", "#", "find?", "a%20b", "?to=Jo Lee"),
+    0,
+  ) == []
+}
