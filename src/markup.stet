@@ -47,6 +47,7 @@ pub type Attribute =
   | link_path
   | link_query
   | link_query_ampersand  // where a # starts an entity, as in ?a=1&#38;b=2
+  | link_query_equals     // where a value starts
   | link_fragment
   | code
 
@@ -111,10 +112,10 @@ fn Attribute.after(self, byte: u8) -> Attribute {
     :link_query_ampersand if byte == '#' => :link_query
     _ if byte == '#' => :link_fragment
     :link_start | :link_path => :link_path
-    :link_query | :link_query_ampersand => if byte == '&' {
-      :link_query_ampersand
-    } else {
-      :link_query
+    :link_query | :link_query_ampersand | :link_query_equals => match byte {
+      '&' => :link_query_ampersand
+      '=' => :link_query_equals
+      else => :link_query
     }
     :link_fragment => self
   }
@@ -210,6 +211,8 @@ pub fn State.after_text(self, text: [u8]) -> State {
 // A value is taken to leave the markup as a word would. Whether it does is judged separately.
 pub fn State.after_value(self) -> State { @after('x') }
 
+pub fn State.starts_query_value(self) -> Bool { self is :quoted_value(_, :link_query_equals, _) }
+
 pub fn State.position(self) -> Position {
   match self {
     :text | :raw_text(:title | :textarea, "") => :text
@@ -221,7 +224,7 @@ pub fn State.position(self) -> Position {
       :plain => :attribute(quote)
       :link_start => :link(quote)
       :link_path => :link_path(quote)
-      :link_query | :link_query_ampersand => :link_query(quote)
+      :link_query | :link_query_ampersand | :link_query_equals => :link_query(quote)
       :link_fragment => :link_fragment(quote)
       :code => :code_attribute
     }

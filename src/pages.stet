@@ -143,8 +143,7 @@ fn Scan.record(edit self, source: Site, take route: Route, states: States, conte
 
 fn Scan.visit_literal(edit self, literal: Literal, states: States, context: Context) -> States {
   if context.blank is not none {
-    positions = states.map(state => state.position())
-    for route in constant_routes(literal, context, positions) {
+    for route in constant_routes(literal, context, states) {
       @record(literal.site, route, states, context)
     }
   }
@@ -164,16 +163,28 @@ fn is_markup_syntax(text: Str) -> Bool {
     or text.trim_chars(ascii_set("\"'<>/ \n")).is_empty()
 }
 
-fn is_link_syntax(text: Str) -> Bool {
-  text.contains("://") or text.starts_with("&") or text.find_in(ascii_set("=?#%")) is not none
+// Returns whether each % in the text starts a code, as in %20.
+fn is_percent_encoded(text: Str) -> Bool { text.bytes.percent_decode() is not none }
+
+// Returns whether a constant is a piece of a link, as `?a=1&b=2` is and `C#` or `50% off` isn't.
+fn is_link_piece(text: Str, context: Context, state: State) -> Bool {
+  has_syntax =
+    text.contains("://") or text.starts_with("&") or text.find_in(ascii_set("=?#%")) is not none
+  position = state.position()
+  if position is :link(_) { return has_syntax }
+  if not has_syntax or not position.is_link_part() { return false }
+  if context.is_template { return true }
+  if state.starts_query_value() { return false }
+  if text.starts_with("?") or text.starts_with("&") or text == "#" { return true }
+  not text.has(' ') and not text.ends_with("#") and is_percent_encoded(text)
 }
 
 // A constant in a blank is judged by the characters that it has. Where it's a piece of markup or of
 // a link, its punctuation is meant, and only counts if a step spoils it.
-fn constant_routes(literal: Literal, context: Context, positions: [Position]) -> List<Route> {
+fn constant_routes(literal: Literal, context: Context, states: States) -> List<Route> {
   trust = literal.trust
   steps = context.steps
-  is_in_code = positions.all(position => position is :tag | :code | :code_attribute)
+  is_in_code = states.all(state => state.position() is :tag | :code | :code_attribute)
   is_markup = is_markup_syntax(literal.text)
   if steps.is_empty() and (trust is :trusted or is_markup or is_in_code) { return [] }
   if trust is :trusted {
@@ -196,9 +207,14 @@ fn constant_routes(literal: Literal, context: Context, positions: [Position]) ->
     })
   }
 
-  is_link = is_link_syntax(literal.text)
-    and positions.any(position => position is :link(_) or position.is_link_part())
-  if is_markup or is_link {
+  // A query's value may have been encoded by hand.
+  if states.any(state => state.starts_query_value())
+      and is_percent_encoded(literal.text)
+      and form_after(steps, :percent_sign) is :raw {
+    routes[0].holds.retain(special => special is not :percent_sign)
+  }
+
+  if is_markup or states.any(state => is_link_piece(literal.text, context, state)) {
     for edit route in routes {
       route.holds = route.holds.filter(special => {
         form_after(route.steps, special) is not :raw | :entity
