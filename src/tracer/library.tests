@@ -129,3 +129,9 @@ test "an unseen function whose name suggests escaping is uncertain" {
   call = each("utils.escape_html(x)", "escape(utils.esc(x))", "bleach.clean(x)")
   expect check("import bleach, utils; t = {call}; '<p>' + t") == "t: unseen_step"
 }
+
+test "the second image of a srcset is a whole link too" {
+  image = `f'<img srcset="{escape(small)} 1x, {t} 2x">'`
+  expect check("t = escape(large); {image}") == "escape(small): ok; t: ok"
+  expect check("t = quote(large); {image}") == "escape(small): ok; t: needs_entities"
+}
