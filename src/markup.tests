@@ -115,3 +115,10 @@ test "positions agree with the library's HTML tokenizer" (pieces: List<Piece>) {
     else => expect found != "value"
   }
 }
+
+test "each of the images in a srcset has the positions that it would have in a src" {
+  earlier = each("", "a.png 1x, ", "a.png 1x,", "a.png, ", "/?w=1,2 640w,\n  /#b 2x , ")
+  address = each("", "/", "https://example.com/w_1,h_2/", "/i?w=", "/i?a=1,", "/i#")
+  expect position_after("<img srcset='{earlier}{address}") == position_after("<img src='{address}")
+  expect position_after("<img srcset='{earlier}{address}x ") == :attribute(:single)
+}

@@ -135,3 +135,14 @@ test "the second image of a srcset is a whole link too" {
   expect check("t = escape(large); {image}") == "escape(small): ok; t: ok"
   expect check("t = quote(large); {image}") == "escape(small): ok; t: needs_entities"
 }
+
+test "a srcset can be joined, or escaped as a whole" {
+  images = each(
+    `", ".join(f"{escape(u)} {int(w)}w" for u, w in all)`,
+    `escape(f"{a} 1x, {b} 2x")`,
+    `escape(", ".join(f"/i/{quote(u)} {int(w)}w" for u, w in all))`,
+  )
+
+  blanks = check("t = {images}; '<img srcset=\"' + t").split_text("; ")
+  expect blanks.all(blank => blank.ends_with(": ok"))
+}
