@@ -41,15 +41,17 @@ pub fn Position.is_link_part(self) -> Bool {
 // The elements whose content runs to their end tag, whatever else is in it.
 pub type Element = ordinary | script | style | title | textarea
 
-pub type Attribute =
-  | plain
-  | link_start
-  | link_path
-  | link_query
-  | link_query_ampersand  // where a # starts an entity, as in ?a=1&#38;b=2
-  | link_query_equals     // where a value starts
-  | link_fragment
-  | code
+// How far a link has got.
+pub type Link =
+  | start
+  | path
+  | query
+  | query_ampersand  // where a # starts an entity, as in ?a=1&#38;b=2
+  | query_equals     // where a value starts
+  | fragment
+
+// A srcset lists images, each of which is a link and then a size, as in `a.png 1x, b.png 2x`.
+pub type Attribute = plain | link(Link) | image(Link, ends_in_comma: Bool) | image_size | code
 
 pub type State =
   | text
@@ -77,7 +79,8 @@ const conditional_comment = "--[if"
 fn element_named(name: Str) -> Element { Element.from_name(name) else :ordinary }
 
 fn attribute_named(name: Str) -> Attribute {
-  if link_attributes.words().has(name) { return :link_start }
+  if name == "srcset" { return next_image }
+  if link_attributes.words().has(name) { return :link(:start) }
   if name == "on" or name == "srcdoc" { :code } else { :plain }
 }
 
@@ -103,21 +106,46 @@ fn extended_tag(name: Str, byte: u8) -> Text {
   extended_name(name, byte, "script style title textarea")
 }
 
+fn Link.after(self, byte: u8) -> Link {
+  match self {
+    :start if is_space(byte) => self
+    // A fragment can have a query of its own, as in #/search?q=
+    _ if byte == '?' => :query
+    :query_ampersand if byte == '#' => :query
+    _ if byte == '#' => :fragment
+    :start | :path => :path
+    :query | :query_ampersand | :query_equals => match byte {
+      '&' => :query_ampersand
+      '=' => :query_equals
+      else => :query
+    }
+    :fragment => self
+  }
+}
+
+fn Link.position(self, quote: Quote) -> Position {
+  match self {
+    :start => :link(quote)
+    :path => :link_path(quote)
+    :query | :query_ampersand | :query_equals => :link_query(quote)
+    :fragment => :link_fragment(quote)
+  }
+}
+
+const next_image: Attribute = :image(:start, false)
+
 fn Attribute.after(self, byte: u8) -> Attribute {
   match self {
-    :link_start if is_space(byte) => self
     :plain | :code => self
-    // A fragment can have a query of its own, as in #/search?q=
-    _ if byte == '?' => :link_query
-    :link_query_ampersand if byte == '#' => :link_query
-    _ if byte == '#' => :link_fragment
-    :link_start | :link_path => :link_path
-    :link_query | :link_query_ampersand | :link_query_equals => match byte {
-      '&' => :link_query_ampersand
-      '=' => :link_query_equals
-      else => :link_query
+    :link(link) => :link(link.after(byte))
+    :image(:start, _) if is_space(byte) or byte == ',' => self
+    :image(_, ends_in_comma) if is_space(byte) => if ends_in_comma {
+      next_image
+    } else {
+      :image_size
     }
-    :link_fragment => self
+    :image(link, _) => :image(link.after(byte), byte == ',')
+    :image_size => if byte == ',' { next_image } else { self }
   }
 }
 
@@ -211,7 +239,11 @@ pub fn State.after_text(self, text: [u8]) -> State {
 // A value is taken to leave the markup as a word would. Whether it does is judged separately.
 pub fn State.after_value(self) -> State { @after('x') }
 
-pub fn State.starts_query_value(self) -> Bool { self is :quoted_value(_, :link_query_equals, _) }
+pub fn State.starts_query_value(self) -> Bool {
+  self is :quoted_value(_, :link(:query_equals) | :image(:query_equals, _), _)
+}
+
+pub fn State.is_in_image(self) -> Bool { self is :quoted_value(_, :image(_, _), _) }
 
 pub fn State.position(self) -> Position {
   match self {
@@ -221,11 +253,8 @@ pub fn State.position(self) -> Position {
     :comment(_) => :comment
     :before_value(_, _) | :unquoted_value(_) => :unquoted_attribute
     :quoted_value(_, attribute, quote) => match attribute {
-      :plain => :attribute(quote)
-      :link_start => :link(quote)
-      :link_path => :link_path(quote)
-      :link_query | :link_query_ampersand | :link_query_equals => :link_query(quote)
-      :link_fragment => :link_fragment(quote)
+      :plain | :image_size => :attribute(quote)
+      :link(link) | :image(link, _) => link.position(quote)
       :code => :code_attribute
     }
     :tag_open | :end_tag_open | :tag_name(_) | :in_tag(_) | :attribute_name(_, _) => :tag

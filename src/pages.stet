@@ -168,6 +168,9 @@ fn is_percent_encoded(text: Str) -> Bool { text.bytes.percent_decode() is not no
 
 // Returns whether a constant is a piece of a link, as `?a=1&b=2` is and `C#` or `50% off` isn't.
 fn is_link_piece(text: Str, context: Context, state: State) -> Bool {
+  // In a srcset, a space between two blanks ends a link.
+  if state.is_in_image() and (context.is_template or text.trim() == ",") { return true }
+
   has_syntax =
     text.contains("://") or text.starts_with("&") or text.find_in(ascii_set("=?#%")) is not none
   position = state.position()

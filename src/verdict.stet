@@ -203,7 +203,15 @@ pub proof fn bare_byte_keeps_its_position(state: State, byte: u8) {
   }
 
   spec after = state.after_text([byte]).position()
-  claim if position is :text | :attribute(_) or position.is_link_part() { after == position }
+  claim if state is :quoted_value(_, :image_size, quote) and byte == ',' {
+    after == :link(quote)  // The next image of a srcset starts.
+  } else if state.is_in_image() and position.is_link_part() and byte is '\t' | '\n' | '\r' | 12 {
+    // These aren't followed, and end an image's link. `quote` encodes them.
+    state is :quoted_value(_, _, quote) and (after == :attribute(quote) or after == :link(quote))
+  } else if position is :text | :attribute(_) or position.is_link_part() {
+    after == position
+  }
+
   claim if position is :comment { after is not :text }
   claim if position is :link(quote) {
     after is :link(same) | :link_path(same) | :link_query(same) | :link_fragment(same)
