@@ -146,3 +146,9 @@ test "a srcset can be joined, or escaped as a whole" {
   blanks = check("t = {images}; '<img srcset=\"' + t").split_text("; ")
   expect blanks.all(blank => blank.ends_with(": ok"))
 }
+
+test "a tracking parameter that's added to a whole link is in its query" {
+  link =
+    `from urllib.parse import quote_plus; f'<a href="{escape(u)}&amp;utm_term={quote_plus(t)}">'`
+  expect check(link) == "escape(u): ok; quote_plus(t): ok"
+}
