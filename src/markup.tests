@@ -122,3 +122,15 @@ test "each of the images in a srcset has the positions that it would have in a s
   expect position_after("<img srcset='{earlier}{address}") == position_after("<img src='{address}")
   expect position_after("<img srcset='{earlier}{address}x ") == :attribute(:single)
 }
+
+test "what goes on from a whole link is where it would be after a link that's spelled out" {
+  (link, rest) = each(
+    ("/a?b=1", each("&", "&c=", "&amp;c=", "&#38;c=", "&c=1#")),
+    ("/a", each("", "/", "/b&c/", "?", "?c=", "#")),
+  )
+
+  start = each(`<a href="`, `<img srcset="a.png 1x, `)
+  var state = State.text.after_text(start)
+  for _ in 0..each(1, 2) { state = state.after_value() }
+  expect state.after_text(rest).position() == position_after("{start}{link}{rest}")
+}
