@@ -44,6 +44,7 @@ pub type Element = ordinary | script | style | title | textarea
 // How far a link has got.
 pub type Link =
   | start
+  | unseen  // after a whole link's value, which may have a query
   | path
   | query
   | query_ampersand  // where a # starts an entity, as in ?a=1&#38;b=2
@@ -113,7 +114,8 @@ fn Link.after(self, byte: u8) -> Link {
     _ if byte == '?' => :query
     :query_ampersand if byte == '#' => :query
     _ if byte == '#' => :fragment
-    :start | :path => :path
+    :unseen if byte == '&' => :query_ampersand
+    :start | :unseen | :path => :path
     :query | :query_ampersand | :query_equals => match byte {
       '&' => :query_ampersand
       '=' => :query_equals
@@ -126,7 +128,7 @@ fn Link.after(self, byte: u8) -> Link {
 fn Link.position(self, quote: Quote) -> Position {
   match self {
     :start => :link(quote)
-    :path => :link_path(quote)
+    :unseen | :path => :link_path(quote)
     :query | :query_ampersand | :query_equals => :link_query(quote)
     :fragment => :link_fragment(quote)
   }
@@ -237,7 +239,15 @@ pub fn State.after_text(self, text: [u8]) -> State {
 }
 
 // A value is taken to leave the markup as a word would. Whether it does is judged separately.
-pub fn State.after_value(self) -> State { @after('x') }
+pub fn State.after_value(self) -> State {
+  match self {
+    :quoted_value(element, :link(:start | :unseen), quote) =>
+      :quoted_value(element, :link(:unseen), quote)
+    :quoted_value(element, :image(:start | :unseen, _), quote) =>
+      :quoted_value(element, :image(:unseen, false), quote)
+    else => @after('x')
+  }
+}
 
 pub fn State.starts_query_value(self) -> Bool {
   self is :quoted_value(_, :link(:query_equals) | :image(:query_equals, _), _)
