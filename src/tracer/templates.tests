@@ -123,3 +123,7 @@ test "a template that's taken apart and put together gives the verdict of one th
   expect check("{start}T = '{before}@{after}'; {join}")
     == check("{start}'{before}' + t + '{after}'")
 }
+
+test "an unknown element is markup if its attribute has single quotes" {
+  expect check(`f"<mj-image alt='{title}' />"`) == "title: not_escaped"
+}
