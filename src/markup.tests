@@ -134,3 +134,12 @@ test "what goes on from a whole link is where it would be after a link that's sp
   for _ in 0..each(1, 2) { state = state.after_value() }
   expect state.after_text(rest).position() == position_after("{start}{link}{rest}")
 }
+
+test "any tag whose attribute has an opening quote is HTML" {
+  space = each(" ", "\n  ", "\t")
+  equals = each("=", " = ", "=\n")
+  tag =
+    "<{each("mj-image", "v:fill", "Hero")}{space}{each("", "fluid ")}alt{equals}{each("'", "\"")}"
+  expect position_after(tag) is :attribute(_)
+  expect has_tag(tag)
+}
