@@ -296,7 +296,17 @@ pub fn has_tag(text: Str) -> Bool {
       return true
     }
 
-    if size > 0 and rest[size..].cut('>').0.contains("=\"") { return true }
+    if size > 0 and has_quoted_value(rest[size..].cut('>').0) { return true }
+  }
+
+  false
+}
+
+fn has_quoted_value(attributes: [u8]) -> Bool {
+  var state = State.in_tag(:ordinary)
+  for byte in attributes {
+    state = state.after(byte)
+    if state is :quoted_value(_, _, _) { return true }
   }
 
   false
