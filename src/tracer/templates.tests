@@ -127,3 +127,8 @@ test "a template that's taken apart and put together gives the verdict of one th
 test "an unknown element is markup if its attribute has single quotes" {
   expect check(`f"<mj-image alt='{title}' />"`) == "title: not_escaped"
 }
+
+test "a headline that's cut to a length given by an argument is still checked" {
+  expect check(`"<h1>{:.{}}".format(escape(t), 40)`) == "escape(t): cut_entity"
+  expect check(`"<h1>%.*s" % (40, t)`) == "t: not_escaped"
+}
