@@ -132,3 +132,23 @@ test "a headline that's cut to a length given by an argument is still checked" {
   expect check(`"<h1>{:.{}}".format(escape(t), 40)`) == "escape(t): cut_entity"
   expect check(`"<h1>%.*s" % (40, t)`) == "t: not_escaped"
 }
+
+test "a width or a length has the same effect in every notation, however it's given" {
+  (fixed, given) = each(
+    (`"{:9}{}".format(t, u)`, each(`"{:{}}{}".format(t, n, u)`, `"%*s%s" % (n, t, u)`)),
+    (
+      `"{:.9}{}".format(t, u)`,
+      each(
+        `f"{t:.{n}}{u}"`,
+        `"{:.{}}{}".format(t, n, u)`,
+        `"{0:<{n}.{n}s}{1}".format(t, u, n=n)`,
+        `"%.*s%s" % (n, t, u)`,
+        `"%-*.*s%s" % (n, n, t, u)`,
+      ),
+    ),
+    (`"{:9d}{}".format(t, u)`, each(`"{:{}d}{}".format(t, n, u)`, `"%0*d%s" % (n, t, u)`)),
+  )
+
+  start = "t = {each("x", "escape(x)")}; u = y; n = len(x)\n'<p>' + "
+  expect check(start + given) == check(start + fixed)
+}
