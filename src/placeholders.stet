@@ -10,6 +10,13 @@ pub data Placeholder {
   path: List<Text> = [],  // the attributes and keys to follow from the argument
   is_repr: Bool = false,
   format: Text = "",
+  stars: Int = 0,  // how many arguments come first, for its width and its precision
+}
+
+// Returns the format with a 1 for each number that an argument gives. Any would do the same to
+// text.
+pub fn Placeholder.plain_format(self) -> Text {
+  split(@format, :braces).map(piece => if piece is :text(text) { copy text } else { "1" }).join("")
 }
 
 pub type Piece = text(Text) | placeholder(Placeholder)
@@ -94,14 +101,17 @@ fn closing_brace(text: Str) -> Int? {
 
 fn read_percent(text: Str) -> (Placeholder, Int)? {
   start = if text.starts_with("(") { try text.find(')') + 1 } else { 0 }
-  end = text.bytes.skip(start, ascii_set("#0123456789- +."))
+  end = text.bytes.skip(start, ascii_set("#0123456789- +.*"))
   conversion = try text.get(end)
   if not "diouxXeEfFgGcrsa".has(conversion) { return none }
 
   is_repr = conversion is 'r' | 'a'
   format = if is_repr { text[start..end] } else { text[start..end + 1] }
   name = if start > 0 { text[1..start - 1] } else { "" }
-  (Placeholder { name, is_repr, format }, end + 1)
+  (
+    Placeholder { name, is_repr, format: format.replace("*", "1"), stars: format.count("*") },
+    end + 1,
+  )
 }
 
 const name_bytes = ascii_set_where(byte => byte.is_letter() or byte.is_digit() or byte == '_')

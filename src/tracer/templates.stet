@@ -123,7 +123,13 @@ fn Tracer.fill_literal(
       :placeholder(placeholder) => match @argument_for(placeholder, edit filling) {
         some(passed) => {
           nested = @nested_arguments(placeholder.format, edit filling)
-          @present(passed, placeholder.is_repr, placeholder.format, nested, filling.is_markup)
+          @present(
+            passed,
+            placeholder.is_repr,
+            placeholder.plain_format(),
+            nested,
+            filling.is_markup,
+          )
         }
         // safe_substitute leaves it for a later call, and the others raise an error.
         none => @strings.add(:literal(Literal { ..literal, text: "$\{{placeholder.name}}" }))
@@ -136,7 +142,7 @@ fn Tracer.fill_literal(
 
 fn Tracer.argument_for(edit self, placeholder: Placeholder, edit filling: Filling) -> Passed? {
   var passed = if placeholder.name.is_empty() {
-    filling.next_position += 1
+    filling.next_position += placeholder.stars + 1
     try @argument_at(filling.next_position - 1, filling.arguments)
   } else if placeholder.name.to_int() is some(position) {
     try @argument_at(position, filling.arguments)
