@@ -59,3 +59,8 @@ test "a template can be filled from the local variables" {
   expect check("def f(a, b):\n  a = escape(a)\n  return '<p>%(a)s%(b)s' % locals()")
     == "locals()/a: ok; locals()/b: not_escaped"
 }
+
+test "an ellipsis that's written as an entity can't be escaped with its headline" {
+  short = `import textwrap; t = textwrap.shorten(x, 40, placeholder="&hellip;")`
+  expect check("{short}; '<h1>' + escape(t)") == "escape(t): escaped_again"
+}
