@@ -64,3 +64,24 @@ test "an ellipsis that's written as an entity can't be escaped with its headline
   short = `import textwrap; t = textwrap.shorten(x, 40, placeholder="&hellip;")`
   expect check("{short}; '<h1>' + escape(t)") == "escape(t): escaped_again"
 }
+
+test "whatever textwrap adds to some text is checked with it" {
+  call = each(
+    "shorten(t, 40, placeholder=a)",
+    "fill(t, 40, max_lines=1, placeholder=a)",
+    "fill(t, initial_indent=a)",
+    "fill(t, subsequent_indent=a)",
+    "indent(t, a)",
+    "indent(t, prefix=a)",
+  )
+
+  (added, expected) = each(
+    ("'...'", "ok"),
+    ("y", "ok"),
+    ("'&nbsp;'", "escaped_again"),
+    ("escape(y)", "escaped_again"),
+  )
+
+  expect check("import textwrap; t = x; a = {added}; u = escape(textwrap.{call}); '<p>' + u")
+    == "u: {expected}"
+}
