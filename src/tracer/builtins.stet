@@ -13,9 +13,11 @@ fn Tracer.call_builtin(edit self, name: Str, arguments: Arguments, site: Site) -
     ("bool" | "any" | "all" | "hasattr" | "callable" | "isinstance", _) => truth_value(none)
     ("range", _) => @new_list(@any_number_of([:number(none)], site), site)
     ("str", [subject, ..]) => [:text(@to_text(subject.value, site))]
+    ("textwrap.indent", [subject, prefix, ..]) => @with_added(@tidy(subject.value), [prefix], site)
     ("textwrap.dedent" | "textwrap.fill" | "textwrap.indent" | "inspect.cleandoc", [subject, ..]) =>
-      @tidy(subject.value)
-    ("textwrap.shorten", [subject, ..]) => @slice(subject.value, site)
+      @with_added(@tidy(subject.value), wrapping_additions(arguments), site)
+    ("textwrap.shorten", [subject, ..]) =>
+      @with_added(@slice(subject.value, site), wrapping_additions(arguments), site)
     ("re.sub", [_, given, subject, ..]) => @replace_pattern(given, subject, site)
     ("string.Template", [template]) => template.value
     ("repr", [subject]) => [:text(@present(subject, true, ""))]
@@ -44,6 +46,12 @@ fn Tracer.call_builtin(edit self, name: Str, arguments: Arguments, site: Site) -
     ("typing.cast", [_, subject]) => subject.value
     (plain_name, _) => @call_on_items(plain_name, arguments, site)
   }
+}
+
+// Returns the options of a textwrap function that end up in its text.
+fn wrapping_additions(arguments: Arguments) -> List<Passed> {
+  names = "placeholder prefix initial_indent subsequent_indent".words()
+  names.filter_map(name => arguments.keyword(name))
 }
 
 fn Tracer.scope_as_dict(edit self, scope: ObjectId, site: Site) -> Value {

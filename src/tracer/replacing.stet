@@ -33,11 +33,22 @@ fn Tracer.replace_text(
   // No literal has the needle, but a value may.
   if not @may_hide(subject, needle) { return [:text(changed)] }
   text = fill_text else return @add_unplaced(owner, changed, [given], site)
-  if text.find_in(ascii_set("&<\"'")) is not none {
-    return [:text(@insert_in_values(changed, fill))]
-  }
+  if matters_if_inserted(text) { return [:text(@insert_in_values(changed, fill))] }
 
   if changed == subject { [owner] } else { [:text(changed)] }
+}
+
+fn matters_if_inserted(constant: Str) -> Bool { constant.find_in(ascii_set("&<\"'")) is not none }
+
+// Returns some text with other pieces that may turn up in it.
+fn Tracer.with_added(edit self, text: Value, pieces: [Passed], site: Site) -> Value {
+  var result = copy text
+  for piece in pieces {
+    if @constant(piece.value) is some(constant) and not matters_if_inserted(constant) { continue }
+    result = [:text(@insert_in_values(@to_text(result, site), @to_blank(piece)))]
+  }
+
+  result
 }
 
 // Returns whether a string may have the needle in a part that the scripts don't spell out.
@@ -87,7 +98,7 @@ fn Tracer.replace_pattern(edit self, given: Passed, subject: Passed, site: Site)
       return result
     }
 
-    [:text(tracer.insert_in_values(tracer.to_text(result, site), tracer.to_blank(given)))]
+    tracer.with_added(result, [given], site)
   })
 }
 
