@@ -58,3 +58,8 @@ test "a Markup escapes the plain text that it meets" {
 test "a default that's trusted isn't taken for a caller's text" {
   expect with_markup("F = Markup(x)\ndef page(footer=F): return f'<p>\{footer}'") == "footer: ok"
 }
+
+test "a function can be trusted at the end of a long signature" {
+  function = "def body(\n  story,\n) -> str:  # html: trusted\n  return story.body"
+  expect check("{function}\n'<div>' + body(x)") == "body(x): ok"
+}
