@@ -63,3 +63,37 @@ test "a function can be trusted at the end of a long signature" {
   function = "def body(\n  story,\n) -> str:  # html: trusted\n  return story.body"
   expect check("{function}\n'<div>' + body(x)") == "body(x): ok"
 }
+
+// Other spellings of the declarations that README.md lists. Each gives `b` trusted markup.
+const spellings: List<Text> = [
+  "def f(\n  a,\n):  # html: trusted\n  return a\nb = f(x)",
+  "def f(\n) -> Optional[\n  str\n]:  # html: trusted\n  return x\nb = f()",
+  "def f(\n  a=load(\n  ),  # html: trusted\n): return a\nb = f(x)",
+  "class C:\n  t: str = field(\n  )  # html: trusted\nb = C(x).t",
+  "class C:\n  t: str  # html: trusted\n  def __init__(self, t): self.t = t\nb = C(x).t",
+  "class C(Base):\n  t: str  # html: trusted\n  def __init__(self): super().__init__()\nb = C().t",
+  "class C:\n  t: str = ''  # html: trusted\nc = C(); c.t = x; b = c.t",
+  "class C(TypedDict):\n  t: str  # html: trusted\nc = C(); c['t'] = x; b = c['t']",
+  "from django.utils.html import mark_safe\nb = mark_safe(x)",
+  "from django.utils import safestring\nb = safestring.mark_safe(s=x)",
+  "from jinja2.utils import Markup\nb = Markup(x)",
+  "from flask import *\nb = Markup(x)",
+]
+
+test "trust is noticed however its declaration is spelled" {
+  source = each(spellings)
+  expect check("{source}\nf'<div>\{b}'") == "b: ok"
+  expect check("{source}\nf'<div>\{escape(b)}'") == "escape(b): markup_escaped"
+}
+
+test "a comment near a signature doesn't trust what it isn't on" {
+  function = each(
+    "def f(\n  a,  # html: trusted\n  b,\n): return b",
+    "def f(\n  a=load(\n  ),  # html: trusted\n  b=1,\n): return b",
+    "def f(a,\n  c=1):  # html: trusted\n  return x",
+    "def f(a):\n  # html: trusted\n  return a",
+    "def f(a):\n  c = a  # html: trusted\n  return a",
+  )
+
+  expect check("{function}\nt = f(x, b=y); '<p>' + t") == "t: not_escaped"
+}
