@@ -147,6 +147,13 @@ class Lowering:
         self.used_trust.add(line)
         return self.at(node, Shape.trusted(value))
 
+    def trusts_result(self, function):
+        """A function's comment is on its first line, or follows its colon if no parameter is there."""
+        ends = [getattr(node, "end_lineno", 0) for node in ast.walk(function.args)]
+        after = range(max(function.lineno, *ends) + 1, function.body[0].lineno)
+        lines = [line for line in after if self.lines[line - 1].partition(b"#")[0].rstrip().endswith(b":")]
+        return not self.trusted.isdisjoint([function.lineno, *lines])
+
     # Statements
 
     def block(self, nodes):
@@ -246,7 +253,7 @@ class Lowering:
     def class_field(self, node):
         return Parameter(
             self.site(node.target), node.target.id, ParameterKind.ordinary, None,
-            annotation_of(node.annotation), node.lineno in self.trusted)
+            annotation_of(node.annotation), bool({node.lineno, node.end_lineno} & self.trusted))
 
     def handler(self, node):
         error = self.at(node, Shape.variable("<error>"))
@@ -286,7 +293,7 @@ class Lowering:
         scope, self.scope = self.scope, outer
         self.functions.append(Function(
             self.site(node), parameters, body, scope.globals, scope.nonlocals, scope.is_generator,
-            not isinstance(node, ast.Lambda) and node.lineno in self.trusted))
+            not isinstance(node, ast.Lambda) and self.trusts_result(node)))
         return Shape.function(len(self.functions) - 1)
 
     def parameters(self, function):
@@ -302,7 +309,8 @@ class Lowering:
         return [
             Parameter(
                 self.site(node), node.arg, kind, default and self.expression(default),
-                annotation_of(node.annotation), node.lineno != function.lineno and node.lineno in self.trusted)
+                annotation_of(node.annotation),
+                bool(({node.lineno, (default or node).end_lineno} - {function.lineno}) & self.trusted))
             for node, kind, default in rows if node
         ]
 

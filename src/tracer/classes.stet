@@ -92,7 +92,7 @@ fn Tracer.instance_attribute(edit self, instance: ObjectId, name: Str, site: Sit
   // It comes from a base class or a caller that can't be seen.
   base = @memory.get(instance, base_key)
   value = if base.is_empty() { @new_outside(site) } else { @attribute(base, name, site) }
-  @memory.seed(instance, "{field_prefix}{name}", value)
+  @memory.seed(instance, "{field_prefix}{name}", @as_declared(instance, name, value, site))
   @field(instance, name, site)
 }
 
@@ -174,8 +174,7 @@ fn Tracer.instantiate(edit self, class: ObjectId, arguments: Arguments, site: Si
     // It's a dataclass, or something like one.
     for index, field in @classes[class].fields.values() {
       name = field.declared.name
-      given = arguments.get(index, name)?.value else @missing_field(class, field, arguments, site)
-      value = if field.declared.is_trusted { @declare_trusted(given, site) } else { given }
+      value = arguments.get(index, name)?.value else @missing_field(class, field, arguments, site)
       @set_field(instance, name, Passed { value, site })
     }
 

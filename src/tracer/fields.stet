@@ -54,7 +54,7 @@ fn Tracer.field(edit self, object: ObjectId, name: Str, site: Site) -> Value {
 fn Tracer.set_field(edit self, object: ObjectId, name: Str, source: Passed) {
   key = @open_field(object, name, source.site)
   @touch(object)
-  @memory.set(object, key, source.value)
+  @memory.set(object, key, @as_declared(object, name, source.value, source.site))
 }
 
 fn Tracer.any_field_value(edit self, object: ObjectId, site: Site) -> Value {

@@ -1,7 +1,8 @@
 // Declaring markup as trusted, and markupsafe's Markup, which escapes the plain text that it meets.
 part of tracer
 
-const markup_classes: List<Text> = ["markupsafe.Markup", "flask.Markup", "jinja2.Markup"]
+// Several libraries pass Markup and mark_safe on, so those go by their last name.
+fn is_markup_class(library_name: Str) -> Bool { library_name.ends_with(".Markup") }
 
 // An object is copied, so that the declaration covers only the name that it's on.
 fn Tracer.declare_trusted(edit self, value: Value, site: Site, within: [ObjectId] = []) -> Value {
@@ -30,6 +31,13 @@ fn Tracer.declare_trusted(edit self, value: Value, site: Site, within: [ObjectId
   })
 }
 
+// Returns a value as it is in an object's field, which its class may declare as trusted.
+fn Tracer.as_declared(edit self, object: ObjectId, name: Str, value: Value, site: Site) -> Value {
+  :instance(class, _) = @objects[object] else return value
+  is_trusted = @classes[class].fields.get(name)?.declared.is_trusted == true
+  if is_trusted { @declare_trusted(value, site) } else { value }
+}
+
 fn Tracer.is_trusted(self, value: Value) -> Bool {
   value.all(thing => {
     if thing is :outside(outside) { return @unseen(outside.object).origin is :trusted }
@@ -44,16 +52,16 @@ fn Tracer.new_markup(edit self, value: Value, site: Site) -> Value {
 
 fn Tracer.call_markup_function(edit self, name: Str, arguments: Arguments, site: Site) -> Value? {
   match (name, arguments.positional[..]) {
-    (_, []) if markup_classes.has(name) => [:safe(@strings.literal("", site))]
-    (_, [subject]) if markup_classes.has(name) => @new_markup(subject.value, site)
-    ("django.utils.safestring.mark_safe", [subject]) => @declare_trusted(subject.value, site)
+    (_, []) if is_markup_class(name) => [:safe(@strings.literal("", site))]
+    (_, [subject]) if is_markup_class(name) => @new_markup(subject.value, site)
+    _ if name.ends_with(".mark_safe") => @declare_trusted((try arguments.get(0, "s")).value, site)
     (
       "markupsafe.escape" | "markupsafe.Markup.escape" | "flask.escape" | "jinja2.escape",
       [subject],
     ) => @escape_unless_safe(subject.value, site)
     ("builtins.isinstance", [subject, class]) => {
       [thing] = class.value else return none
-      if not markup_classes.has(try @library_name(thing)) { return none }
+      if not is_markup_class(try @library_name(thing)) { return none }
       subject.value.map(each => Thing.truth(each is :safe(_)))
     }
     else => none

@@ -91,6 +91,7 @@ test "a comment near a signature doesn't trust what it isn't on" {
     "def f(\n  a,  # html: trusted\n  b,\n): return b",
     "def f(\n  a=load(\n  ),  # html: trusted\n  b=1,\n): return b",
     "def f(a,\n  c=1):  # html: trusted\n  return x",
+    "def f(c, a=(\n  1\n),  # html: trusted\n): return x",
     "def f(a):\n  # html: trusted\n  return a",
     "def f(a):\n  c = a  # html: trusted\n  return a",
   )
