@@ -198,3 +198,11 @@ test "a year that only one branch brings from outside is reported" with scenario
       """,
   })
 }
+
+test "a package with an html.py of its own still imports the library" with scenarios {
+  files = [("news/__init__.py", ""), ("news/html.py", ""), ("news/good.py", good)]
+  scenarios.run(main, autostart: false, files: files.map(x => (x.0, x.1.bytes)), () => {
+    expect run_command("news")
+      == CommandResult { stdout: "1 blank checked: 1 passed, 0 reported\n" }
+  })
+}
