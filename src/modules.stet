@@ -3,7 +3,10 @@
 pub type Modules { names: List<Text> }
 
 // A folder that happens to have one of these names doesn't hide the library.
-const libraries = "html urllib xml string textwrap email io sys json markupsafe flask jinja2 django"
+const libraries = """
+  html urllib xml string textwrap email io sys json markupsafe flask jinja2 django cgi requests
+  collections dataclasses datetime functools inspect itertools math random re typing
+  """
 
 pub fn Modules.new(paths: [Text]) -> Modules { Modules { names: paths.map(module_name) } }
 
@@ -43,6 +46,8 @@ pub fn Modules.resolve(self, importer: Int, level: Int, dotted_name: Str) -> Tex
   }
 
   if libraries.words().has(dotted_name.cut('.').0) {
+    // A package's own modules aren't on Python's search path.
+    if @names.has(joined(folder, "__init__")) { return none }
     sibling = joined(folder, relative)
     return if @script(sibling) is some(script) and script != importer { sibling } else { none }
   }
