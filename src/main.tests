@@ -206,3 +206,13 @@ test "a package with an html.py of its own still imports the library" with scena
       == CommandResult { stdout: "1 blank checked: 1 passed, 0 reported\n" }
   })
 }
+
+const issue = "from helpers import *\nprint(item(clean(input())))\n"
+
+test "a helper that's named twice is only judged by what its callers pass" with scenarios {
+  files = [("news/issue.py", issue.bytes), ("news/helpers.py", helpers.bytes)]
+  scenarios.run(main, autostart: false, files: files, () => {
+    expect run_command("news news/../news/helpers.py")
+      == CommandResult { stdout: "1 blank checked: 1 passed, 0 reported\n" }
+  })
+}
