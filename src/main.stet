@@ -30,18 +30,31 @@ fn parse(path: Path, name: Str) -> Script {
   }
 }
 
+fn last_name(path: Str) -> Str { path.cut_last('/').1 else path }
+
 fn is_searched(folder: Str) -> Bool {
-  name = folder.cut_last('/').1 else folder
+  name = last_name(folder)
   not name.starts_with(".") and name != "site-packages"
 }
 
-// Returns the path of each script that's named, or is in a folder that is, with its name for
-// reports.
-fn find_scripts(named: [cli.File]) -> List<(Path, Text)> {
-  var found = List<(Path, Text)>()
+data Found { path: Path, name: Text, stat: io.Stat? }  // The name is for reports.
+
+// Returns whether it's one script that has been reached by two paths. Another name for a file makes
+// another module.
+fn Found.is_same_script(self, other: Found) -> Bool {
+  @stat is some(one)
+    and other.stat is some(another)
+    and one.is_same_file(another)
+    and last_name(@name) == last_name(other.name)
+}
+
+// Returns each script that's named, or is in a folder that is.
+fn find_scripts(named: [cli.File]) -> List<Found> {
+  var found = List<Found>()
   for file in named {
-    if io.stat(file.path())?.kind != :folder {
-      found.push((file.path(), copy file.text()))
+    stat = io.stat(file.path())
+    if stat?.kind != :folder {
+      found.push(Found { path: file.path(), name: file.text(), stat })
       continue
     }
 
@@ -54,7 +67,8 @@ fn find_scripts(named: [cli.File]) -> List<(Path, Text)> {
     }
 
     for entry in scripts {
-      found.push((entry.path, "{file.text().trim_suffix("/")}/{entry.name}"))
+      name = "{file.text().trim_suffix("/")}/{entry.name}"
+      found.push(Found { path: entry.path, name, stat: entry.stat })
     }
   }
 
@@ -75,12 +89,11 @@ fn check(options: Options) -> u8 {
     fail Failure { message: "{e.unquoted()}" }
   }
 
-  var scripts = List<Script>(), listings = List<Listing>(), seen = Set<Text>()
-  for (path, name) in found {
-    if seen.has(name.trim_prefix("./")) { continue }
-    seen.add(name.trim_prefix("./"))
-    script = parse(path, name)
-    listings.push(Listing { path: name, excerpts: script.excerpts })
+  var scripts = List<Script>(), listings = List<Listing>()
+  for at, file in found {
+    if found[..at].any(earlier => earlier.is_same_script(file)) { continue }
+    script = parse(file.path, file.name)
+    listings.push(Listing { path: file.name, excerpts: script.excerpts })
     scripts.push(script)
   }
 
