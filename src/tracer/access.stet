@@ -27,9 +27,7 @@ fn Tracer.attribute(edit self, owner: Value, name: Str, site: Site) -> Value {
 fn Tracer.subscript(edit self, owner: Value, key: Value, site: Site) -> Value {
   @for_each_thing(owner, (edit tracer, thing) => match thing {
     :list(list) => tracer.item_at(tracer.items(list), key)
-    :outside(Outside { object, .. })
-      if is_numeric(key) and (tracer.has_items(object) or tracer.key_name(key) is none) =>
-        tracer.any_item(tracer.outside_items(object, site))
+    :outside(outside) if is_numeric(key) => tracer.outside_item(outside.object, key, site)
     :outside(Outside { object, .. }) | :dict(object) => tracer.look_up(object, key, site)
     :instance(_)
       if tracer.call_special(
@@ -153,7 +151,9 @@ fn Tracer.contents(self, value: Value) -> List<Thing> {
     if thing.object() is some(object) {
       if visited.has(object) { continue }
       visited.add(object)
-      for key in @memory.keys(object) { waiting.extend(@memory.get(object, key)) }
+      for key in @memory.keys(object) {
+        if key != slices_key { waiting.extend(@memory.get(object, key)) }
+      }
     }
 
     found.push(thing)

@@ -7,6 +7,9 @@ part of tracer
 const slices_key = "<slices>"
 const values_key = "<values>"
 
+// The name of the field for an index that isn't known.
+const any_index: Text = "{index_prefix}?"
+
 // Returns whether the scripts have looped over some outside data, which shows that it's a list.
 fn Tracer.has_items(self, object: ObjectId) -> Bool {
   not @memory.get(object, items_key).is_empty()
@@ -35,8 +38,22 @@ fn Tracer.outside_items(edit self, owner: ObjectId, site: Site) -> SequenceId {
     sequence = @sequences.append(@outside_items(slice, site), sequence)
   }
 
-  indexes = @field_names(owner).filter(name => name.starts_with(index_prefix))
-  @after_fields(owner, indexes, sequence, site)
+  @after_fields(owner, @index_names(owner), sequence, site)
+}
+
+fn Tracer.index_names(self, owner: ObjectId) -> List<Text> {
+  @field_names(owner).filter(name => name.starts_with(index_prefix))
+}
+
+fn Tracer.outside_item(edit self, owner: ObjectId, index: Value, site: Site) -> Value {
+  if @has_items(owner) { return @any_item(@outside_items(owner, site)) }
+  if @key_name(index) is some(name) { return @field(owner, name, site) }
+
+  // It may be an item that another index has picked, or a new one.
+  _ = @open_field(owner, any_index, site)
+  var values = List<Value>()
+  for name in @index_names(owner) { values.push(@field(owner, name, site)) }
+  @union(values)
 }
 
 // Returns a sequence of some fields, and then the other elements. It has no object twice.
@@ -105,7 +122,8 @@ fn Tracer.first_met(edit self, owner: ObjectId, site: Site) -> Value {
     return @any_item(@sequence_of(Passed { value: values, site }))
   }
 
-  changed = @memory.get(owner, "{field_prefix}{any_field}").filter(thing => @is_touched(thing))
+  unknown = [copy any_field, any_index].flat_map(name => @memory.get(owner, "{field_prefix}{name}"))
+  changed = unknown.filter(thing => @is_touched(thing))
   changed + [Thing.outside(@new_part(owner, site))]
 }
 

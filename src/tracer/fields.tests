@@ -147,3 +147,13 @@ test "pieces that are added to an outside list are one page, however they're add
 test "a trusted list is still trusted once a slice has been taken of it" {
   expect with_all(["b = all  # html: trusted", "b[:3]", "for t in b: send('<p>' + t)"]) == "t: ok"
 }
+
+test "escaping a copy leaves the original plain" {
+  expect with_all(["c = all.copy()", "c.t = escape(c.t)", "t = escape(tidy(all))", "'<p>' + t"])
+    == "t: ok"
+}
+
+test "an item can be escaped in place, however it's picked" {
+  pick = each("s = all[len(all) - 1]; @", "for i in range(9):\n   for s in all[i:i + 2]: @")
+  expect with_all([pick.replace("@", "s.t = escape(s.t); send('<p>' + s.t)")]) == "s.t: ok"
+}
