@@ -53,6 +53,10 @@ test "a title and a comment hide the tags in them" {
     == :text
 }
 
+test "a comment that starts with three dashes isn't ended by !>" {
+  expect position_after("<!---!>") == :comment
+}
+
 test "Outlook's conditional comments are markup" {
   expect position_after(`<!--[if mso]><v:roundrect href="`) == :link(:double)
   expect position_after("<!--[if mso]><td><![endif]-->") == :text
