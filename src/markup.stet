@@ -65,7 +65,7 @@ pub type State =
   | before_value(Element, Attribute)
   | quoted_value(Element, Attribute, Quote)
   | unquoted_value(Element)
-  | markup_open(Text)  // what has been read of `--[if` after `<!`
+  | markup_open(Text)  // what has been read of `--[if` or `---` after `<!`
   | comment(Text)      // what has been read of `-->` or `--!>`
   | declaration
   | raw_text(Element, Text)  // what has been read of the end tag
@@ -166,12 +166,12 @@ fn after_attribute_name(element: Element, attribute: Attribute, byte: u8) -> Sta
 fn after_markup_open(seen: Str, byte: u8) -> State {
   longer = extended(seen, byte)
   if longer == conditional_comment { return :declaration }
-  if conditional_comment.starts_with(longer) { return :markup_open(longer) }
+  if conditional_comment.starts_with(longer) or longer == "---" { return :markup_open(longer) }
   if not seen.starts_with("--") {
     return if byte == '>' { :text } else { :declaration }
   }
 
-  after_comment(if seen == "--" and byte != '!' { "--" } else { "" }, byte)
+  after_comment(if seen is "--" | "---" and byte != '!' { "--" } else { "" }, byte)
 }
 
 fn after_comment(seen: Str, byte: u8) -> State {
