@@ -157,3 +157,10 @@ test "an item can be escaped in place, however it's picked" {
   pick = each("s = all[len(all) - 1]; @", "for i in range(9):\n   for s in all[i:i + 2]: @")
   expect with_all([pick.replace("@", "s.t = escape(s.t); send('<p>' + s.t)")]) == "s.t: ok"
 }
+
+test "stories that are escaped in place stay so when their list is added to another" {
+  expect with_all([
+    "for s in all: s.t = escape(s.t)",
+    "for s in all + x: send('<p>' + escape(s.t))",
+  ]) == "escape(s.t): escaped_again"
+}
