@@ -92,6 +92,10 @@ test "an item that's escaped in place never passes with another escape, however 
   (first, second) = each(
     (each(list_items), list_items[0]),
     (list_items[0], each(list_items)),
+    (
+      list_items[0],
+      "for s in {each("all + x", "x + all", "x + x + all", "[*x, *all]", "all[:3] + x")}: @",
+    ),
     (each(mapping_items), each(mapping_items)),
   )
 
