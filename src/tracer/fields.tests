@@ -166,5 +166,5 @@ test "stories that are escaped in place stay so when their list is added to anot
   expect with_all([
     "for s in all: s.t = escape(s.t)",
     "for s in all + x: send('<p>' + escape(s.t))",
-  ]) == "escape(s.t): escaped_again"
+  ]) == "escape(s.t): unseen_step"
 }

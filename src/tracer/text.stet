@@ -29,7 +29,13 @@ fn Tracer.own_text(edit self, instance: Thing, site: Site) -> Value? {
 fn Tracer.outside_text(edit self, outside: Outside) -> Id {
   origin = @unseen(outside.object).origin
   value = @strings.add(:value(outside.site, if origin is :trusted { :trusted } else { :untrusted }))
-  if origin is :opaque { @strings.add(:step(:opaque, outside.site, value)) } else { value }
+
+  // It may really be a list, as in `stories + extras`, whose items the scripts have escaped.
+  is_opaque = origin is :opaque
+    or (origin is not :trusted
+      and @touched.has(outside.object)
+      and @is_processed([:outside(outside)]))
+  if is_opaque { @strings.add(:step(:opaque, outside.site, value)) } else { value }
 }
 
 fn Tracer.to_blank(edit self, passed: Passed) -> Id {
