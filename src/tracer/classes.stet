@@ -133,7 +133,7 @@ fn Tracer.call_unseen_base(
 // Returns the result of an operator's method, if the left operand has one on every route.
 fn Tracer.call_operator(edit self, name: Str, left: Passed, right: Passed) -> Value? {
   has_method =
-    left.value.all(thing => thing is :instance(_) and not @class_member(thing, name).is_empty())
+    left.value.all(thing => thing is :instance(_) and @class_member(thing, name) is [:function(_)])
   if not has_method { return none }
   @call_method(left, name, Arguments { positional: [right] }, left.site)
 }

@@ -154,3 +154,9 @@ test "a template with a delimiter of its own is uncertain" {
   expect check("class T(string.Template): delimiter = '@'\nT('<p>@t').substitute(t=x)")
     == "x: unseen_template"
 }
+
+test "an instance that's formatted by formatting it comes to an end" {
+  script =
+    "from functools import partial\nclass A: pass\na = A(); A.__format__ = partial('\{}'.format, a)"
+  expect check("{script}\nf'<p>\{a}'") == "a: not_escaped"
+}
