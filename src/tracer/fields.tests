@@ -168,3 +168,7 @@ test "stories that are escaped in place stay so when their list is added to anot
     "for s in all + x: send('<p>' + escape(s.t))",
   ]) == "escape(s.t): unseen_step"
 }
+
+test "a slice of a title is still text once the script has looped over its characters" {
+  expect with_all(["for c in x: pass", "t = x[:40]", "'<h1>' + t"]) == "t: not_escaped"
+}
