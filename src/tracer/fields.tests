@@ -172,3 +172,11 @@ test "stories that are escaped in place stay so when their list is added to anot
 test "a slice of a title is still text once the script has looped over its characters" {
   expect with_all(["for c in x: pass", "t = x[:40]", "'<h1>' + t"]) == "t: not_escaped"
 }
+
+test "looking at the characters of outside text changes no verdict" {
+  look = each("for c in x: pass", "any(c.isdigit() for c in x)", "set(x)")
+  value = each("x", "x[:40]", "x[0]", "x[:40] + '...'", "x[1:] + key", "x[:1].upper() + x[1:]")
+  use = "t = {each("{value}", "escape({value})", "escape(escape({value}))")}"
+  page = each("send('<h1>' + t)", "send(t + '</h1>')", "p = '<h1>'; p += t", "send(f'<h1>\{t}')")
+  expect with_all([look, use, page]) == with_all([use, page])
+}
