@@ -90,6 +90,8 @@ fn is_numeric(value: Value) -> Bool {
 
 fn is_text(value: Value) -> Bool { value.any(thing => thing.text_id() is not none) }
 
+fn is_only_text(value: Value) -> Bool { value.all(thing => thing.text_id() is not none) }
+
 fn is_list(value: Value) -> Bool { value.any(thing => thing is :list(_)) and not is_text(value) }
 
 fn is_dict(value: Value) -> Bool { value.any(thing => thing is :dict(_)) }
@@ -110,6 +112,8 @@ fn Tracer.operate(edit self, operator: Operator, before: Passed, after: Passed) 
   has_number = is_numeric(left.value) or is_numeric(right.value)
   match operator {
     :add | :subtract | :arithmetic if has_number => [:number(none)]
+    // A slice of outside text can look like a list, but only text can be added to text.
+    :add if is_only_text(left.value) or is_only_text(right.value) => @concatenate(left, right)
     :add | :merge if is_list(left.value) or is_list(right.value) => {
       first = @sequence_of(left)
       @new_list(@sequences.append(first, @sequence_of(right)), left.site, @is_tuple(left.value))

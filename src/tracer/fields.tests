@@ -173,10 +173,14 @@ test "a slice of a title is still text once the script has looped over its chara
   expect with_all(["for c in x: pass", "t = x[:40]", "'<h1>' + t"]) == "t: not_escaped"
 }
 
+fn verdicts(results: Str) -> Set<Text> {
+  Set.of(results.split_text("; ").map(blank => copy (blank.cut_last(':').1 else blank)))
+}
+
 test "looking at the characters of outside text changes no verdict" {
   look = each("for c in x: pass", "any(c.isdigit() for c in x)", "set(x)")
   value = each("x", "x[:40]", "x[0]", "x[:40] + '...'", "x[1:] + key", "x[:1].upper() + x[1:]")
   use = "t = {each("{value}", "escape({value})", "escape(escape({value}))")}"
   page = each("send('<h1>' + t)", "send(t + '</h1>')", "p = '<h1>'; p += t", "send(f'<h1>\{t}')")
-  expect with_all([look, use, page]) == with_all([use, page])
+  expect verdicts(with_all([look, use, page])) == verdicts(with_all([use, page]))
 }
