@@ -1,6 +1,12 @@
 # Notes
 
 ## Open questions
+- **Should a template that a library fills be reported as uncertain?** `jinja2.Template("<h1>{{ t }}</h1>").render(t=title)` escapes nothing by default, and the command exits with 0 having checked no blanks. Reporting all markup that goes to unseen code with other values would also report `send(page, subject)`.
+- **Should a link that's shown as text keep its percent-encoding?** In `<a href="{u}">{u}</a>`, the second `u` is reported if it has an encoded part, since readers would see `%20`. That may be meant.
+- **Should a value be encoded for the inner link too, when one link goes inside another?** `quote(f"https://example.com/?q={topic}", safe="")` passes, though an `&` in `topic` breaks the inner link. Only the outer link's needs are checked.
+- **How much should `# html: trusted` cover?** On a one-line call such as `page(title, body)` it covers every argument, so a raw `title` passes. On `blocks = []` it doesn't cover what's appended later. An annotation of `Markup | None` or `"Markup"` isn't a declaration. The last two are reported as missing.
+- **Should a linked folder be searched?** One inside a named folder is skipped without a word, so its scripts go unchecked unless it's named too. A linked script that's outside the folder stops the check.
+- **Should a padding character from outside be checked?** `f"{count:{fill}>5}"` passes whatever `fill` is, which breaks rule 8. README.md lists it, with the other things that aren't seen.
 - **Is a known date still known once it's moved by something unseen,** as in `date.today() + gap` or dateutil's `relativedelta`? Nothing shows that it's a span of time, so the result is reported. Annotating `gap` as a `timedelta` makes it pass.
 - **Should a date or a number be reported in a query if it may print a `+`?** `datetime.now(timezone.utc).isoformat()` ends in `+00:00`, which arrives with a space and so breaks rule 2. It passes, since time zones aren't followed, and reporting every `isoformat()` would go against rule 9.
 - **Should `quote_plus` and `urlencode` be reported in a `mailto:` link?** Mail programs show their pluses as they are. They pass, as README.md allows them in any query.
@@ -19,7 +25,7 @@
 
 ## Other rules
 - Trusting a template doesn't cover the values in it. In `Markup(f"<b>{name}</b>")`, an unescaped `name` is reported as uncertain.
-- A constant that fills a blank is judged by the characters that it has, so `"Hello"` passes and `"Q&A"` doesn't.
+- A constant that fills a blank is judged by the characters that it has, so `"Hello"` passes and `"Q&A"` doesn't. The punctuation of one that's spelled as markup, or as a piece of a link, is taken to be meant. `"C#"` and `"50% off"` aren't pieces of a link, and nor is anything that comes straight after a query's `=`, though a code such as `%20` passes there.
 - A query reads a bare `+` as a space, so `quote(s, safe="+")` and the constant `"C++"` are reported there, though not in a path or a fragment. A `+` that's written between two blanks is taken to mean a space.
 - A run that finds no blanks exits with 0, and says that it checked none.
 - A string is HTML if it has a closing tag, a comment, a known element's tag, a tag with a quoted attribute, or trusted markup. `Ann <ann@example.com>` isn't.
@@ -28,18 +34,21 @@
 - The inside of Outlook's `<!--[if mso]>` comments is scanned as markup.
 - Branches that differ only in a tag's or an attribute's name leave the same position, and aren't uncertain.
 - A link's fragment, after its `#`, is judged like its path, so `quote_plus` is unsuitable there. A `?` in it starts a query again, as in `#/search?q=`.
-- A blank at the very start of a link is the whole address, so `quote` is unsuitable there, even for a relative link. A link that's put in another's query may be percent-encoded again, but one that's the whole address may not. A string counts as a link if its literal text has `://` or `?`.
+- A blank at the very start of a link is the whole address, so `quote` is unsuitable there, even for a relative link. A link that's put in another's query may be percent-encoded again, but one that's the whole address may not. An `&` straight after a whole link continues its query. A string counts as a link if its literal text has `://` or `?`.
 - Percent-decoding text after it's escaped is unsuitable. A `replace` that decodes a character or respells a space, as from `+` to `%20`, is judged by what it leaves. One that writes an encoded value's `%` or `+` as an entity is uncertain.
 - `quote` and `urlencode` are uncertain if their `safe` isn't a constant, if their options are spread from unseen data, or if `quote_via` isn't `quote` or `quote_plus`.
 - Numbers, and dates with a constant format, need no escaping. A value that's put in a date's format, or that replaces a part of a number or a date, is checked like any other.
 - A known date with a time is also reported in an unquoted attribute, a tag or code. A parameter that's annotated as `date` is taken to have no time.
 - Any `timedelta`'s `days` is a number, and so is one span divided by another. A span that's put in whole is plain text, unless it has been divided, negated or given to `abs`. So is a date's `repr`, and any part of it that README.md doesn't list.
-- Data from outside is plain text. So is the result of unseen code, unless that code was given escaped text or markup, or its name suggests escaping.
-- A function that nothing in the scripts calls is checked with any data, or with what its annotations say: `int`, `float`, `bool`, `Markup`, a standard date or span of time, one of the scripts' classes, or a list of those. A default that's a function or trusted markup is kept. A method or property that it asks of unannotated data is taken to be from the scripts' classes that have one by that name.
+- Data from outside is plain text. So is the result of unseen code, unless that code was given escaped text or markup with values in it, or its name suggests escaping. A method from an unseen base class counts as given all that its object holds.
+- What unseen code makes of any markup or escaped text may be a template, as gettext's result is. A value that fills it is uncertain, and so is one that `re.sub` puts in a template.
+- Assigning to an outside list by an index that isn't known, as in `titles[i] = escape(t)`, may leave any item as it was. So the raw items are still reported.
+- A function that nothing in the scripts calls is checked with any data, or with what its annotations say: `int`, `float`, `bool`, `Markup`, a standard date or span of time, one of the scripts' classes, or a list of those. A default that's a function or trusted markup is kept, and one that's text or `None` is checked as another route. A method or property that it asks of unannotated data is taken to be from the scripts' classes that have one by that name.
 - Both ways of a condition are followed, even for a constant setting, and two conditions are never related. Only a literal, or a constant that's passed for a parameter, rules one out.
 - Loops and recursions of unknown length are followed twice, and then for as long as that carries a new kind of value somewhere.
-- An index into a list that has been sorted or reversed may pick any of its items.
+- An index into a list may pick any of its items once it has been reordered or has had one removed, other than its last by `pop()`.
 - A function with too many routes is reported as uncertain. One that was never seen to handle markup or escaped text may be taken for unseen code instead.
+- Any library's `Markup` or `mark_safe` declares trust. A comment on a `def` may follow the colon of a long signature, unless a parameter is on that line.
 - A decorator that the scripts don't define is taken to change nothing.
-- An import is looked for beside its script, then in the folders above, and then among all the scripts given. A folder is searched for .py files, apart from hidden folders and site-packages.
+- An import is looked for beside its script, then in the folders above, and then among all the scripts given. A library that's followed, such as `html` or `datetime`, is only hidden by a namesake beside a script that isn't in a package. A folder is searched for .py files, apart from hidden folders and site-packages.
 - One script that can't be parsed stops the whole check.
