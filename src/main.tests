@@ -216,3 +216,30 @@ test "a helper that's named twice is only judged by what its callers pass" with 
       == CommandResult { stdout: "1 blank checked: 1 passed, 0 reported\n" }
   })
 }
+
+test "a space written as a plus is reported in a mail link" with scenarios {
+  script = """
+    from html import escape
+    from urllib.parse import quote, quote_plus, urlencode
+
+
+    def forward(title):
+        query = urlencode(\{"subject": title}, quote_via=quote)
+        first = f'<a href="mailto:?subject=\{quote_plus(title)}">Forward</a>'
+        second = f'<a href="mailto:?\{escape(query)}">Forward</a>'
+        third = f'<a href="https://example.com/?q=\{quote_plus(title)}">Search</a>'
+        return first + second + third
+    """
+
+  expect_report(script, "", CommandResult {
+    exit_code: 1,
+    stdout: """
+      issue.py:7: unsuitable: `quote_plus(title)` in the query of a double-quoted link isn't encoded as a part of a link
+        from `title` at issue.py:5
+          then `quote_plus(title)` at issue.py:7
+        fix: use urllib.parse.quote, with its default safe characters, in place of these steps
+      3 blanks checked: 2 passed, 1 reported
+
+      """,
+  })
+}
