@@ -86,7 +86,7 @@ def first_garbled(chain, position):
 
 def main():
     count = int(sys.argv[1]) if len(sys.argv) > 1 else 1000
-    cases = list(itertools.product(chains(count), reader.POSITIONS))
+    cases = list(itertools.product(chains(count), reader.POSITIONS + reader.MAIL_QUERIES))
     lines = [f"{position.before!r} + {expression(chain)} + {position.after!r}" for chain, position in cases]
     pathlib.Path("steps.py").write_text(HEADER + "\n".join(lines))
 

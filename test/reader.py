@@ -96,3 +96,14 @@ LINK_PARTS = [
     link_part("fragment", '"', "/s?q=1#", urllib.parse.unquote),
 ]
 POSITIONS = WHOLE + LINK_PARTS
+
+
+def unquote_mail(part):
+    """A mail program shows a plus as it is, but a mail site may read a space, so neither can be counted on."""
+    return None if "+" in part else urllib.parse.unquote(part)
+
+
+MAIL_QUERIES = [
+    link_part("query", '"', "mailto:?subject=", unquote_mail),
+    link_part("query", "'", "MailTo:ann@example.com?body=", unquote_mail),
+]
