@@ -38,6 +38,9 @@ pub fn Position.is_link_part(self) -> Bool {
   self is :link_path(_) | :link_query(_) | :link_fragment(_)
 }
 
+// Where a value is in a link. A `mailto:` link's query doesn't read a plus as a space.
+pub type LinkPart = whole | path | query | mail_query | fragment
+
 // The elements whose content runs to their end tag, whatever else is in it.
 pub type Element = ordinary | script | style | title | textarea
 
@@ -52,7 +55,12 @@ pub type Link =
   | fragment
 
 // A srcset lists images, each of which is a link and then a size, as in `a.png 1x, b.png 2x`.
-pub type Attribute = plain | link(Link) | image(Link, ends_in_comma: Bool) | image_size | code
+pub type Attribute =
+  | plain
+  | link(Link, scheme: Text)  // what has been read of `mailto:`
+  | image(Link, ends_in_comma: Bool)
+  | image_size
+  | code
 
 pub type State =
   | text
@@ -81,7 +89,7 @@ fn element_named(name: Str) -> Element { Element.from_name(name) else :ordinary 
 
 fn attribute_named(name: Str) -> Attribute {
   if name == "srcset" { return next_image }
-  if link_attributes.words().has(name) { return :link(:start) }
+  if link_attributes.words().has(name) { return :link(:start, "") }
   if name == "on" or name == "srcdoc" { :code } else { :plain }
 }
 
@@ -105,6 +113,12 @@ fn extended_attribute(name: Str, byte: u8) -> Text {
 
 fn extended_tag(name: Str, byte: u8) -> Text {
   extended_name(name, byte, "script style title textarea")
+}
+
+const mail_scheme = "mailto:"
+
+fn extended_scheme(scheme: Str, byte: u8) -> Text {
+  if scheme == mail_scheme { scheme } else { extended_name(scheme, byte, mail_scheme) }
 }
 
 fn Link.after(self, byte: u8) -> Link {
@@ -134,12 +148,26 @@ fn Link.position(self, quote: Quote) -> Position {
   }
 }
 
+fn Link.part(self, scheme: Str) -> LinkPart {
+  match self {
+    :start => :whole
+    :unseen | :path => :path
+    :query | :query_ampersand | :query_equals => if scheme == mail_scheme {
+      :mail_query
+    } else {
+      :query
+    }
+    :fragment => :fragment
+  }
+}
+
 const next_image: Attribute = :image(:start, false)
 
 fn Attribute.after(self, byte: u8) -> Attribute {
   match self {
     :plain | :code => self
-    :link(link) => :link(link.after(byte))
+    :link(:start, _) if is_space(byte) => self
+    :link(link, scheme) => :link(link.after(byte), extended_scheme(scheme, byte))
     :image(:start, _) if is_space(byte) or byte == ',' => self
     :image(_, ends_in_comma) if is_space(byte) => if ends_in_comma {
       next_image
@@ -241,8 +269,8 @@ pub fn State.after_text(self, text: [u8]) -> State {
 // A value is taken to leave the markup as a word would. Whether it does is judged separately.
 pub fn State.after_value(self) -> State {
   match self {
-    :quoted_value(element, :link(:start | :unseen), quote) =>
-      :quoted_value(element, :link(:unseen), quote)
+    :quoted_value(element, :link(:start | :unseen, _), quote) =>
+      :quoted_value(element, :link(:unseen, "x"), quote)
     :quoted_value(element, :image(:start | :unseen, _), quote) =>
       :quoted_value(element, :image(:unseen, false), quote)
     else => @after('x')
@@ -250,10 +278,18 @@ pub fn State.after_value(self) -> State {
 }
 
 pub fn State.starts_query_value(self) -> Bool {
-  self is :quoted_value(_, :link(:query_equals) | :image(:query_equals, _), _)
+  self is :quoted_value(_, :link(:query_equals, _) | :image(:query_equals, _), _)
 }
 
 pub fn State.is_in_image(self) -> Bool { self is :quoted_value(_, :image(_, _), _) }
+
+pub fn State.link_part(self) -> LinkPart? {
+  match self {
+    :quoted_value(_, :link(link, scheme), _) => link.part(scheme)
+    :quoted_value(_, :image(link, _), _) => link.part("")
+    else => none
+  }
+}
 
 pub fn State.position(self) -> Position {
   match self {
@@ -264,7 +300,7 @@ pub fn State.position(self) -> Position {
     :before_value(_, _) | :unquoted_value(_) => :unquoted_attribute
     :quoted_value(_, attribute, quote) => match attribute {
       :plain | :image_size => :attribute(quote)
-      :link(link) | :image(link, _) => link.position(quote)
+      :link(link, _) | :image(link, _) => link.position(quote)
       :code => :code_attribute
     }
     :tag_open | :end_tag_open | :tag_name(_) | :in_tag(_) | :attribute_name(_, _) => :tag

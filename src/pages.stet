@@ -131,14 +131,18 @@ fn Scan.visit_value(
   distinct(states.map(state => state.after_value()))
 }
 
-fn Scan.record(edit self, source: Site, take route: Route, states: States, context: Context) {
-  @fillings.add(Filling {
-    blank: context.blank else source,
-    positions: distinct(states.map(state => state.position())),
-    source,
-    route,
-    step_sites: @step_sites,
-  })
+fn Scan.record(edit self, source: Site, route: Route, states: States, context: Context) {
+  var parts = states.map(state => state.link_part())
+  if parts.is_empty() { parts.push(none) }
+  for link in parts {
+    @fillings.add(Filling {
+      blank: context.blank else source,
+      positions: distinct(states.map(state => state.position())),
+      source,
+      route: Route { ..copy route, link },
+      step_sites: copy @step_sites,
+    })
+  }
 }
 
 fn Scan.visit_literal(edit self, literal: Literal, states: States, context: Context) -> States {
@@ -182,6 +186,12 @@ fn is_link_piece(text: Str, context: Context, state: State) -> Bool {
   not text.has(' ') and not text.ends_with("#") and is_percent_encoded(text)
 }
 
+// Returns whether it goes on with a query's value that has a plus, and isn't a mail address.
+fn joins_words(text: Str) -> Bool {
+  value = text.cut('&').0
+  value.has('+') and not value.has('@')
+}
+
 // A constant in a blank is judged by the characters that it has. Where it's a piece of markup or of
 // a link, its punctuation is meant, and only counts if a step spoils it.
 fn constant_routes(literal: Literal, context: Context, states: States) -> List<Route> {
@@ -200,6 +210,13 @@ fn constant_routes(literal: Literal, context: Context, states: States) -> List<R
   // A plus that the script puts between two blanks stands for a space.
   if (context.is_template or literal.text == "+") and form_after(steps, :plus_sign) is :raw {
     routes[0].holds.retain(special => special is not :plus_sign)
+    if states.any(state => state.link_part() == :mail_query) and joins_words(literal.text) {
+      routes.push(Route {
+        trust,
+        holds: [:space],
+        steps: [Step.respell_space(:raw, :plus)] + steps,
+      })
+    }
   }
 
   if plain != literal.text {

@@ -33,7 +33,7 @@ test "a filling has its blank, position, source and steps" {
       blank: site(3),
       positions: [:link(:double)],
       source: site(1),
-      route: Route { holds: specials_except(""), steps: [html_escape(true)] },
+      route: Route { holds: specials_except(""), steps: [html_escape(true)], link: :whole },
       step_sites: [site(2)],
     },
   ]

@@ -1,6 +1,6 @@
 // Decides whether the routes to a blank escape its value as its position requires.
 import ./escaping { Encoding, Form, Special, Step, form_after, html_escape, specials_except }
-import ./markup { Position, Quote, State }
+import ./markup { LinkPart, Position, Quote, State }
 
 pub type Kind = missing | repeated | unsuitable | uncertain
 
@@ -37,6 +37,7 @@ pub data Route {
   trust: Trust = :untrusted,
   holds: List<Special>,  // the special characters that the value may have
   steps: List<Step>,
+  link: LinkPart? = none,  // where it ends up, if that's in a link
 }
 
 fn is_delimiter(special: Special, quote: Quote) -> Bool {
@@ -82,6 +83,7 @@ pub fn suits(position: Position, special: Special, form: Form) -> Bool {
 
 pub fn Route.suits(self, position: Position) -> Bool {
   @holds.all(special => suits(position, special, form_after(@steps, special)))
+    and not (@link == :mail_query and @has_form(:plus))
 }
 
 fn Route.has_form(self, form: Form) -> Bool {
@@ -185,7 +187,7 @@ pub proof fn passing_value_arrives_intact(route: Route, position: Position, spec
     form is not :raw | :entity
   }
 
-  claim if form is :plus { position is :link_query(_) }
+  claim if form is :plus { position is :link_query(_) and route.link != :mail_query }
 
   // "C++" doesn't arrive as a C and two spaces.
   claim if position is :link_query(_) and special.byte == '+' { form is not :raw | :entity }
@@ -219,15 +221,20 @@ pub proof fn bare_byte_keeps_its_position(state: State, byte: u8) {
   }
 }
 
-pub proof fn once_passes_and_twice_is_repeated(holds: List<Special>, position: Position) {
+pub proof fn once_passes_and_twice_is_repeated(
+  holds: List<Special>,
+  position: Position,
+  link: LinkPart?,
+) {
   require position is :text | :comment | :attribute(_) | :link(_)
-  claim Route { holds, steps: [html_escape(true)] }.problem([position]) is none
+  claim Route { holds, steps: [html_escape(true)], link }.problem([position]) is none
   claim if holds.has(if position is :comment { :greater_than } else { :ampersand }) {
-    Route { holds, steps: [] }.problem([position]) is some(problem) and problem.kind is :missing
+    Route { holds, steps: [], link }.problem([position]) is some(problem)
+      and problem.kind is :missing
   }
 
   claim if holds.has(:ampersand) {
-    Route { holds, steps: [html_escape(true), html_escape(true)] }.problem([position])
+    Route { holds, steps: [html_escape(true), html_escape(true)], link }.problem([position])
         is some(problem)
       and problem.kind is :repeated
   }
@@ -247,30 +254,33 @@ pub proof fn encoded_once_passes_in_a_link(
   holds: List<Special>,
   encoding: Encoding,
   position: Position,
+  link: LinkPart?,
 ) {
-  require encodes_all_but_slashes(encoding)
-  require position is :link_query(_)
-    or (position is :link_path(_) | :link_fragment(_) and not encoding.space_is_plus)
+  require encodes_all_but_slashes(encoding) and position.is_link_part()
+  require not encoding.space_is_plus or (position is :link_query(_) and link != :mail_query)
 
   spec quote = Step.to_percent(encoding)
-  claim Route { holds, steps: [quote] }.problem([position]) is none
-  claim Route { holds, steps: [quote, html_escape(true)] }.problem([position]) is none
+  claim Route { holds, steps: [quote], link }.problem([position]) is none
+  claim Route { holds, steps: [quote, html_escape(true)], link }.problem([position]) is none
 }
 
 pub proof fn each_mistake_in_a_link_has_its_kind(
   holds: List<Special>,
   encoding: Encoding,
   position: Position,
+  link: LinkPart?,
 ) {
   require encodes_all_but_slashes(encoding) and not encoding.wraps_link
   require position is :link_path(_) | :link_query(_) | :link_fragment(_)
   require holds.has(:ampersand)
 
   spec quote = Step.to_percent(encoding)
-  claim Route { holds, steps: [] }.has_kind(:missing, position)
-  claim Route { holds, steps: [quote, quote] }.has_kind(:repeated, position)
-  claim Route { holds, steps: [html_escape(true)] }.has_kind(:unsuitable, position)
-  claim Route { holds, steps: [html_escape(true), quote] }.has_kind(:unsuitable, position) by {
+  claim Route { holds, steps: [], link }.has_kind(:missing, position)
+  claim Route { holds, steps: [quote, quote], link }.has_kind(:repeated, position)
+  claim Route { holds, steps: [html_escape(true)], link }.has_kind(:unsuitable, position)
+  claim Route { holds, steps: [html_escape(true), quote], link }.has_kind(
+    :unsuitable, position,
+  ) by {
     prove form_after([html_escape(true), quote], :ampersand) is :mixed
     prove every special in holds {
       form_after([html_escape(true), quote], special) is :raw | :percent | :plus | :mixed

@@ -152,3 +152,41 @@ test "a tracking parameter that's added to a whole link is in its query" {
     `from urllib.parse import quote_plus; f'<a href="{escape(u)}&amp;utm_term={quote_plus(t)}">'`
   expect check(link) == "escape(u): ok; quote_plus(t): ok"
 }
+
+test "a mail link takes a space as %20, however a plus would be written" {
+  (value, expected) = each(
+    (
+      each(
+        "quote(x)",
+        "escape(urlencode(x, quote_via=quote))",
+        "quote_plus(x).replace('+', '%20')",
+        "quote_plus('News')",
+        "escape(quote(x) + '+news@example.com')",
+      ),
+      "t: ok",
+    ),
+    (
+      each(
+        "quote_plus(x)",
+        "escape(urlencode(x))",
+        "quote_plus('Big news')",
+        "escape(quote(x) + '+' + quote(y))",
+      ),
+      "t: needs_encoding",
+    ),
+  )
+
+  start = each(`'<a href="mailto:?' + t`, `'<a href=" MAIL' + 'to:ann@example.com?' + t`)
+  expect check("from urllib.parse import *; t = {value}; {start}") == expected
+}
+
+test "only the start of a link makes it a mail link" {
+  start = each("/mailto:", "mailto.html", "https://example.com/?to=mailto:", `mailto:a" src="`)
+  expect check("from urllib.parse import *; t = quote_plus(x); '<a href=\"{start}?' + t") == "t: ok"
+}
+
+test "a query that's a mail link's on one branch has to suit both" {
+  page = `('<a href="mailto:?body=' if c else '<a href="/share?text=') + t`
+  expect check("t = quote(x); {page}") == "t: ok"
+  expect check("from urllib.parse import *; t = quote_plus(x); {page}") == "t: needs_encoding"
+}
