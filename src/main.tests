@@ -243,3 +243,29 @@ test "a space written as a plus is reported in a mail link" with scenarios {
       """,
   })
 }
+
+test "a whole link whose equals signs are encoded is reported" with scenarios {
+  script = """
+    from html import escape
+    from urllib.parse import quote
+
+
+    def buttons(link):
+        spoiled = quote(link, safe=":/?#&%")
+        kept = quote(link, safe=":/?#&%=+")
+        return f'<a href="\{escape(spoiled)}">Read</a><a href="\{escape(kept)}">Read</a>'
+    """
+
+  expect_report(script, "", CommandResult {
+    exit_code: 1,
+    stdout: """
+      issue.py:8: unsuitable: `escape(spoiled)` in a double-quoted link is percent-encoded where HTML escaping is needed
+        from `link` at issue.py:5
+          then `quote(link, safe=":/?#&%")` at issue.py:6
+          then `escape(spoiled)` at issue.py:8
+        fix: use html.escape in place of the percent-encoding
+      2 blanks checked: 1 passed, 1 reported
+
+      """,
+  })
+}
