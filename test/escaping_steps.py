@@ -12,6 +12,7 @@ import os
 import pathlib
 import random
 import re
+import string
 import subprocess
 import sys
 import urllib.parse
@@ -24,7 +25,7 @@ from urllib.parse import quote, quote_plus, unquote, unquote_plus
 from xml.sax import saxutils
 """
 VALUES = [f"a{piece}z" for piece in [
-    *"&<>\"' :/?#%;+", "&amp;", "&lt;i", "&gt;", "&quot;", "&#39;", "&#35;", "&#43;", "-->",
+    *string.punctuation, " ", "&amp;", "&lt;i", "&gt;", "&quot;", "&#39;", "&#35;", "&#43;", "-->",
     "%41", "%3C", "%3E", "%22", "%27", "%23", "%26lt;", "%2B", "%20", "%2541",
 ]]
 
@@ -33,6 +34,7 @@ ENCODERS = [
     "escape({})", "escape({}, quote=False)", "saxutils.escape({}, {{'\"': '&quot;'}})",
     "quote({})", "quote({}, safe='')", "quote({}, safe=':/?#&%=+')", "quote({}, safe='&;#')",
     *(f"quote({{}}, safe={safe!r})" for safe in "+%&#? '"),
+    "quote({}, safe=':/?#&%=')", "quote({}, safe=':/?#&%+')", "{}.replace('=', '%3D')",
     "quote_plus({})", "quote_plus({}, safe='+')", "quote_plus({}, safe='%')",
     "{}.replace('&', '&amp;')", "{}.replace('<', '&lt;')", "{}.replace('>', '&gt;')",
     "{}.replace('\"', '&quot;')", "{}.replace(\"'\", '&#39;')",

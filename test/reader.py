@@ -44,11 +44,14 @@ def is_same_comment(content, value):
 
 
 def is_same_link(content, value):
-    """Encoding a link's punctuation makes another link. Encoding anything else is let through."""
+    """Encoding a link's punctuation makes another link, and so does any change to what its query says."""
     def plain(link):
         return re.sub("%(?!3A|2F|3F|23|26|25)[0-9A-F]{2}", lambda code: urllib.parse.unquote(code[0]), link)
 
-    return plain(content) == plain(value)
+    def as_query(link):
+        return urllib.parse.parse_qsl(link, keep_blank_values=True)
+
+    return plain(content) == plain(value) and as_query(content) == as_query(value)
 
 
 def is_same_part(start, unquote):
