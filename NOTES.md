@@ -9,7 +9,6 @@
 - **Should a padding character from outside be checked?** `f"{count:{fill}>5}"` passes whatever `fill` is, which breaks rule 8. README.md lists it, with the other things that aren't seen.
 - **Is a known date still known once it's moved by something unseen,** as in `date.today() + gap` or dateutil's `relativedelta`? Nothing shows that it's a span of time, so the result is reported. Annotating `gap` as a `timedelta` makes it pass.
 - **Should a date or a number be reported in a query if it may print a `+`?** `datetime.now(timezone.utc).isoformat()` ends in `+00:00`, which arrives with a space and so breaks rule 2. It passes, since time zones aren't followed, and reporting every `isoformat()` would go against rule 9.
-- **Are `=` and `+` a part of a whole link's punctuation?** `quote(link, safe=":/?#&%")` encodes both, which changes the link's query. It passes, as README.md only asks for `:/?#&%` to be kept.
 
 ## Rules that must always hold
 1. A blank passes only if every traced route escapes its value in the way that its position requires.

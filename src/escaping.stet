@@ -17,6 +17,7 @@ pub table Special | byte: u8 | references: Str {
   percent_sign    | '%'      | "&percnt; &#37; &#x25;"
   semicolon       | ';'      | "&semi; &#59; &#x3b;"
   plus_sign       | '+'      | "&plus; &#43; &#x2b;"
+  equals_sign     | '='      | "&equals; &#61; &#x3d;"
 }
 
 pub fn specials_in(text: Str) -> List<Special> {

@@ -18,6 +18,7 @@ data Context {
   blank: Site? = none,
   steps: List<Step> = [],     // in the order that they're applied
   is_template: Bool = false,  // this is the text between the blanks of a string that has steps
+  whole_link: States = [],    // where the link starts, if its innermost encoding is of all of it
 }
 
 fn Context.with_template(self, is_template: Bool) -> Context { Context { ..self, is_template } }
@@ -95,6 +96,10 @@ fn placed(step: Step, states: States) -> Step {
   :to_percent(Encoding { ..encoding, wraps_link: encoding.wraps_link and is_inside_link })
 }
 
+fn encodes_whole_link(encoding: Encoding, states: States) -> Bool {
+  not encoding.specials.has(:question) and states.all(state => state.position() is :link(_))
+}
+
 fn Scan.visit_step(
   edit self,
   strings: Strings,
@@ -104,7 +109,12 @@ fn Scan.visit_step(
   states: States,
   outer: Context,
 ) -> States {
-  context = Context { blank: outer.blank else site, steps: [step] + outer.steps }
+  whole_link: States = match step {
+    :to_percent(encoding) => if encodes_whole_link(encoding, states) { copy states } else { [] }
+    else => outer.whole_link
+  }
+
+  context = Context { blank: outer.blank else site, steps: [step] + outer.steps, whole_link }
   @step_sites.insert(0, site)
 
   // A constant with a tag in it may well be meant as an example, but markup with blanks isn't.
@@ -150,6 +160,13 @@ fn Scan.visit_literal(edit self, literal: Literal, states: States, context: Cont
     for route in constant_routes(literal, context, states) {
       @record(literal.site, route, states, context)
     }
+  }
+
+  // A whole link keeps the signs that come after one of its values too.
+  if context.is_template and not context.whole_link.is_empty() {
+    holds = specials_in(literal.text).filter(special => special is :equals_sign | :plus_sign)
+    route = Route { trust: literal.trust, holds, steps: context.steps }
+    @record(literal.site, route, context.whole_link, context)
   }
 
   var shown = copy literal.text.bytes
@@ -206,6 +223,11 @@ fn constant_routes(literal: Literal, context: Context, states: States) -> List<R
 
   plain = markup.without_entities(literal.text)
   var routes: List<Route> = [Route { trust, holds: specials_in(plain), steps }]
+
+  // An = can't end an attribute, and is at home in a tag or in code.
+  if is_in_code or states.all(state => state.position() is :unquoted_attribute) {
+    routes[0].holds.retain(special => special is not :equals_sign)
+  }
 
   // A plus that the script puts between two blanks stands for a space.
   if (context.is_template or literal.text == "+") and form_after(steps, :plus_sign) is :raw {

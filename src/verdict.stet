@@ -65,7 +65,8 @@ fn changes_link(special: Special, position: Position) -> Bool {
 }
 
 fn is_link_syntax(special: Special) -> Bool {
-  special is :ampersand | :question | :hash | :percent_sign | :colon | :slash
+  special is :ampersand | :question | :hash | :percent_sign | :colon | :slash | :equals_sign
+    | :plus_sign
 }
 
 pub fn suits(position: Position, special: Special, form: Form) -> Bool {
@@ -158,7 +159,8 @@ pub proof fn passing_value_arrives_intact(route: Route, position: Position, spec
   // A reader never sees percent-encoding, and a whole link keeps its punctuation.
   claim if position is :text | :comment | :attribute(_) { form is not :percent | :plus }
   claim if position is :link(_)
-      and special is :colon | :slash | :question | :hash | :ampersand | :percent_sign {
+      and special is :colon | :slash | :question | :hash | :ampersand | :percent_sign | :equals_sign
+        | :plus_sign {
     form is :raw | :entity | :removed
   }
 

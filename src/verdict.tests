@@ -58,8 +58,8 @@ test "a plus that stands for a space can be encoded twice too" {
 }
 
 test "a whole link may be encoded if its punctuation is kept" {
-  expect value([quote(":/?#&%="), html_escape(true)]).problem([:link(:double)]) is none
-  expect value([quote(":/?#&%=")]).problem([:link(:double)]) == :not_escaped
+  expect value([quote(":/?#&%=+"), html_escape(true)]).problem([:link(:double)]) is none
+  expect value([quote(":/?#&%=+")]).problem([:link(:double)]) == :not_escaped
   expect value([quote(":/"), html_escape(true)]).problem([:link(:double)]) == :needs_entities
 }
 

@@ -190,3 +190,19 @@ test "a query that's a mail link's on one branch has to suit both" {
   expect check("t = quote(x); {page}") == "t: ok"
   expect check("from urllib.parse import *; t = quote_plus(x); {page}") == "t: needs_encoding"
 }
+
+test "a whole link keeps its = and +, wherever they are in it" {
+  link = each("x", "'/s?q=a+b'", `f"/{quote(x)}?q=a+b"`, `f"/{len(x)}?q={len(x)}+b"`)
+  (safe, expected) = each(("=+", "t: ok"), (each("", "=", "+"), "t: needs_entities"))
+  expect check("t = escape(quote({link}, ':/?#&%{safe}')); '<a href=\"' + t") == expected
+}
+
+test "a value's own = and + may be encoded inside a whole link" {
+  value = each("'C++'", `quote(f"{a}+{b}=")`)
+  expect check("t = quote('/s?q=' + str({value}), '/?%='); '<a href=\"' + t") == "t: ok"
+}
+
+test "a constant may have an = in any position" {
+  before = each("<p>", "<td ", "<td id=", "<script>", "<a href=\"/s?q=")
+  expect check("t = escape('a=1'); '{before}' + t") == "t: ok"
+}
