@@ -206,3 +206,9 @@ test "a constant may have an = in any position" {
   before = each("<p>", "<td ", "<td id=", "<script>", "<a href=\"/s?q=")
   expect check("t = escape('a=1'); '{before}' + t") == "t: ok"
 }
+
+test "unescaping a half-encoded entity is doubted" {
+  start = `u = quote(x, ":/?#&%=+"); t = escape(html.unescape(`
+  expect check("{start}u)); '<a href=\"' + t") == "t: unseen_step"
+  expect check("{start}escape(u))); '<a href=\"' + t") == "t: ok"
+}
