@@ -136,6 +136,21 @@ pub fn form_after(steps: [Step], special: Special) -> Form {
   form
 }
 
+// `html.unescape` doesn't need an entity's semicolon, so it reads &amp%3B as &%3B. No one
+// character's form shows that.
+pub fn misreads_entities(steps: [Step]) -> Bool {
+  for at, step in steps {
+    if step is :from_entities(specials)
+        and specials.has(:semicolon)
+        and form_after(steps[..at], :ampersand) is :raw
+        and form_after(steps[..at], :semicolon) is :percent {
+      return true
+    }
+  }
+
+  false
+}
+
 // Returns what `value.replace(from, to)` does to the value's special characters, if anything.
 pub fn replacement_step(from: Str, to: Str) -> Step? {
   match (from, to) {

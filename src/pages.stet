@@ -137,7 +137,9 @@ fn Scan.visit_value(
   states: States,
   context: Context,
 ) -> States {
-  @record(source, Route { trust, holds, steps: context.steps }, states, context)
+  var route = Route { trust, holds, steps: context.steps }
+  if escaping.misreads_entities(route.steps) { route.steps.push(:opaque) }
+  @record(source, route, states, context)
   distinct(states.map(state => state.after_value()))
 }
 
