@@ -269,3 +269,28 @@ test "a whole link whose equals signs are encoded is reported" with scenarios {
       """,
   })
 }
+
+test "a question isn't a link" with scenarios {
+  script = """
+    from urllib.parse import quote
+
+
+    def share(title, slug):
+        good = quote(f"Have you read this? \{title} https://example.com/\{quote(slug)}")
+        bad = quote(f"Have you read this? \{quote(title)}")
+        return f'<a href="/share?a=\{good}&amp;b=\{bad}">Share</a>'
+    """
+
+  expect_report(script, "", CommandResult {
+    exit_code: 1,
+    stdout: """
+      issue.py:7: repeated: `bad` in the query of a double-quoted link is escaped more than once
+        from `title` at issue.py:4
+          then `quote(title)` at issue.py:6
+          then `quote(f"Have you read this? \{quote(title)}")` at issue.py:6
+        fix: remove the extra step
+      2 blanks checked: 1 passed, 1 reported
+
+      """,
+  })
+}
