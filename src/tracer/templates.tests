@@ -152,3 +152,8 @@ test "a width or a length has the same effect in every notation, however it's gi
   start = "t = {each("x", "escape(x)")}; u = y; n = len(x)\n'<p>' + "
   expect check(start + given) == check(start + fixed)
 }
+
+test "a tag is markup even if its < is added to a template" {
+  page = each(`"<" + f'a href="{x}">'`, `("<" + 'a href="{}">').format(x)`)
+  expect check(page) == "x: not_escaped"
+}
