@@ -125,7 +125,7 @@ fn Strings.traits_of(self, node: Node) -> Traits {
 fn Strings.spells_tag(self, ids: [Id]) -> Bool {
   for at in 1..ids.size {
     if @node(ids[at - 1]) is :literal(before) and before.text.ends_with("<") {
-      if @constant(ids[at]) is some(name) and markup.has_tag("<{name}") { return true }
+      if @constant_start(ids[at]) is some(name) and markup.has_tag("<{name}") { return true }
     }
   }
 
@@ -186,6 +186,13 @@ pub fn Strings.constant(self, id: Id) -> Text? {
     }
     else => none
   }
+}
+
+// Returns the string's text, or else that of its first piece, if there's only one that it can be.
+fn Strings.constant_start(self, id: Id) -> Text? {
+  if @constant(id) is some(text) { return text }
+  :concat(pieces) = @node(id) else return none
+  @constant_start(try pieces.first())
 }
 
 // Records that some markup leaves the scripts, so that it's checked as a whole page.
