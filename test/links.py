@@ -1,0 +1,105 @@
+#!/usr/bin/env python3
+"""Checks values in messages that mix sentences and links, against what a reader really gets.
+
+Each message has one value, in a sentence or in a link, and is sent in a share link. The program has
+to report just the messages whose value can arrive changed. Pass a number to try more.
+"""
+
+import collections
+import html
+import os
+import pathlib
+import random
+import re
+import subprocess
+import sys
+from urllib.parse import unquote, unquote_plus
+
+import reader
+
+HEADER = "from html import escape\nfrom urllib.parse import quote, quote_plus\n"
+VALUES = [f"a{piece}z" for piece in [*"&<\" ?#+=/", "&amp;", "%41"]]
+NAMES = {}
+exec(HEADER, NAMES)
+
+# Some text with an @ for a value, and how a reader decodes that. Only a link's parts are decoded.
+Place = collections.namedtuple("Place", "text decode", defaults=[None])
+SENTENCES = [Place(text) for text in ["@", "Have you read this? @", "Why @?", "a=@", "Re:@/", "(@)?!"]]
+OUTER_LINKS = [
+    Place("https://example.com/s?q=@", unquote_plus), Place("/s?@", unquote_plus),
+    Place("https://example.com/@/", unquote), Place("/tags/@/all?page=1", unquote),
+    Place("/?a=1#@", unquote), Place("MAILTO:?body=@", reader.unquote_mail),
+]
+NEIGHBOURS = ["Really?", "Hello", "https://example.com/", "/s?q=", "mailto:?body=", "=1"]
+GAPS = [" ", "\n", "\t"]
+ENCODERS = ["quote({})", "quote({}, safe='')", "quote_plus({})"]
+STEPS = [*ENCODERS, "{}", "{}", "escape({})", "quote(quote({}))", "quote({}, safe='&')", "quote({}, safe='+')"]
+
+
+def spelled(rng, text, value):
+    """Returns an expression for the text, with the value's expression in place of its @."""
+    before, after = text.split("@")
+    first, second = rng.randint(0, len(before)), rng.randint(0, len(after))
+    return rng.choice([
+        f"({before!r} + {value} + {after!r})",
+        f"({before[:first]!r} + f{before[first:] + '{{}}' + after[:second]!r} + {after[second:]!r}).format({value})",
+        f"(lambda v: f{before + '{v}' + after!r})({value})",
+        f"({before + '%s' + after!r} % ({value},))",
+        f"{text!r}.replace('@', {value})",
+    ])
+
+
+def among_others(rng, place):
+    before = rng.choice(["", rng.choice(NEIGHBOURS) + rng.choice(GAPS)])
+    after = rng.choice(["", rng.choice(GAPS) + rng.choice(NEIGHBOURS)])
+    return Place(before + place.text + after, place.decode)
+
+
+def read(text, place):
+    """Returns what a reader gets for the place's @, or None if the text is broken."""
+    before, after = place.text.split("@")
+    match = re.fullmatch(f"{re.escape(before)}(.*){re.escape(after)}", text or "", re.DOTALL)
+    if not match or not place.decode:
+        return match and match[1]
+    return None if re.search(r"[\s?#&]", match[1]) else place.decode(match[1])
+
+
+def arrives(expression, places, value):
+    page = eval(expression, NAMES | {"value": value})
+    _, (_, text), *rest = reader.parse(page)
+    for place in reversed(places):
+        text = read(text, place)
+    return text == value and len(rest) == 1
+
+
+def shared(rng):
+    """Returns an expression for a page, and the places that its value is in, from the innermost."""
+    message, outer = among_others(rng, rng.choice(SENTENCES)), rng.choice(OUTER_LINKS)
+    encoded = rng.choice(ENCODERS).format(spelled(rng, message.text, rng.choice(STEPS).format("value")))
+    return spelled(rng, f'<a href="{outer.text}"></a>', encoded), [message, outer]
+
+
+def main():
+    count = int(sys.argv[1]) if len(sys.argv) > 1 else 4000
+    cases = [shared(random.Random(seed)) for seed in range(count)]
+    pathlib.Path("links.py").write_text(HEADER + "\n".join(f"send({expression})" for expression, _ in cases))
+
+    run = subprocess.run([os.environ["PROGRAM"], "--all", "links.py"], capture_output=True, text=True)
+    assert run.returncode == 1, run.stderr
+    verdicts = collections.defaultdict(set)
+    for line, kind in re.findall(r"^links.py:(\d+): (\w+):", run.stdout, re.MULTILINE):
+        verdicts[line].add(kind)
+
+    wrong = [
+        f"{expression} is {' and '.join(kinds)}"
+        for (expression, places), kinds in zip(cases, verdicts.values(), strict=True)
+        if (kinds == {"ok"}) != all(arrives(expression, places, value) for value in VALUES)
+    ]
+    passed = [*verdicts.values()].count({"ok"})
+    print(*wrong[:20], sep="\n")
+    print(f"{len(wrong)} of {count} messages got the wrong answer, and {passed} passed")
+    assert count / 10 < passed < count * 9 / 10, "the messages should be a mix of good and bad"
+    sys.exit(bool(wrong))
+
+
+main()
