@@ -33,7 +33,7 @@
 - The inside of Outlook's `<!--[if mso]>` comments is scanned as markup.
 - Branches that differ only in a tag's or an attribute's name leave the same position, and aren't uncertain.
 - A link's fragment, after its `#`, is judged like its path, so `quote_plus` is unsuitable there. A `?` in it starts a query again, as in `#/search?q=`.
-- A blank at the very start of a link is the whole address, so `quote` is unsuitable there, even for a relative link. A link that's put in another's query may be percent-encoded again, but one that's the whole address may not. An `&` straight after a whole link continues its query. A string counts as a link if its literal text has `://` or `?`.
+- A blank at the very start of a link is the whole address, so `quote` is unsuitable there, even for a relative link. A link that's put in another's query may be percent-encoded again, but one that's the whole address may not. An `&` straight after a whole link continues its query.
 - Percent-decoding text after it's escaped is unsuitable. A `replace` that decodes a character or respells a space, as from `+` to `%20`, is judged by what it leaves. One that writes an encoded value's `%` or `+` as an entity is uncertain.
 - `quote` and `urlencode` are uncertain if their `safe` isn't a constant, if their options are spread from unseen data, or if `quote_via` isn't `quote` or `quote_plus`.
 - Numbers, and dates with a constant format, need no escaping. A value that's put in a date's format, or that replaces a part of a number or a date, is checked like any other.

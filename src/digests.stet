@@ -13,6 +13,7 @@ pub data Digest {
   trust: Trust = :untrusted,
   forms: Forms = [:raw; special_count],
   ends_in: Position? = none,  // for a literal
+  linked_as: Form? = none,  // what had become of a space when the piece was first put beside a link
 }
 
 fn holding(specials: [Special]) -> Forms {
@@ -53,7 +54,12 @@ pub fn Digests.of(edit self, strings: Strings, id: Id) -> List<Digest> {
           for at, special in Special.all { forms[at] = step.apply(special, forms[at]) }
         }
 
-        digests.push_unique(Digest { ..digest, forms })
+        var linked_as = digest.linked_as
+        if node is :concat(_) and strings.traits(id).may_have_link and linked_as is none {
+          linked_as = forms[Int(Special.space)]
+        }
+
+        digests.push_unique(Digest { ..digest, forms, linked_as })
       }
     }
   }

@@ -136,6 +136,16 @@ pub fn form_after(steps: [Step], special: Special) -> Form {
   form
 }
 
+// Returns a literal with a letter for each character that the steps have changed.
+pub fn shown(text: Str, steps: [Step]) -> List<u8> {
+  var bytes = copy text.bytes
+  for special in specials_in(text) {
+    if form_after(steps, special) is not :raw { bytes = bytes.replace([special.byte], "x") }
+  }
+
+  bytes
+}
+
 // `html.unescape` doesn't need an entity's semicolon, so it reads &amp%3B as &%3B. No one
 // character's form shows that.
 pub fn misreads_entities(steps: [Step]) -> Bool {

@@ -97,7 +97,7 @@ fn content_of(element: Element) -> State {
   if element is :ordinary { :text } else { :raw_text(element, "") }
 }
 
-fn is_space(byte: u8) -> Bool { byte is ' ' | '\t' | '\n' | '\r' | 12 }
+pub fn is_space(byte: u8) -> Bool { byte is ' ' | '\t' | '\n' | '\r' | 12 }
 
 fn extended(name: Str, byte: u8) -> Text { "{name}{Char(byte.lower_ascii())}" }
 
@@ -117,11 +117,11 @@ fn extended_tag(name: Str, byte: u8) -> Text {
 
 const mail_scheme = "mailto:"
 
-fn extended_scheme(scheme: Str, byte: u8) -> Text {
+pub fn extended_scheme(scheme: Str, byte: u8) -> Text {
   if scheme == mail_scheme { scheme } else { extended_name(scheme, byte, mail_scheme) }
 }
 
-fn Link.after(self, byte: u8) -> Link {
+pub fn Link.after(self, byte: u8) -> Link {
   match self {
     :start if is_space(byte) => self
     // A fragment can have a query of its own, as in #/search?q=
@@ -139,6 +139,10 @@ fn Link.after(self, byte: u8) -> Link {
   }
 }
 
+pub fn Link.after_value(self) -> Link {
+  if self is :start | :unseen { :unseen } else { @after('x') }
+}
+
 fn Link.position(self, quote: Quote) -> Position {
   match self {
     :start => :link(quote)
@@ -148,7 +152,7 @@ fn Link.position(self, quote: Quote) -> Position {
   }
 }
 
-fn Link.part(self, scheme: Str) -> LinkPart {
+pub fn Link.part(self, scheme: Str) -> LinkPart {
   match self {
     :start => :whole
     :unseen | :path => :path

@@ -1,6 +1,8 @@
 // Scans each page from its start, and lists what can fill each blank and where that blank is.
-import ./escaping { Encoding, Special, Step, form_after, specials_except, specials_in }
-import ./markup { Position, State }
+import ./escaping { Encoding, Special, Step, form_after, shown, specials_except, specials_in }
+import ./links { Rest, Stretch }
+import ./lookahead { Lookahead, View, before_text, before_value, distinct }
+import ./markup { LinkPart, Position, State }
 import ./strings { Id, Literal, Site, Strings }
 import ./verdict { Route, Trust }
 
@@ -19,16 +21,73 @@ data Context {
   steps: List<Step> = [],     // in the order that they're applied
   is_template: Bool = false,  // this is the text between the blanks of a string that has steps
   whole_link: States = [],    // where the link starts, if its innermost encoding is of all of it
+  // The innermost step that encodes a string to go in a link. That string is decoded before it's
+  // read, so it may have links of its own.
+  wrapper: Int? = none,
+  link: LinkPart? = none,  // where the outermost wrapper is
+  rests: List<Rest>,       // what may follow, in the page or in the wrapper's string
 }
 
 fn Context.with_template(self, is_template: Bool) -> Context { Context { ..self, is_template } }
 
+fn Context.fills_blank(self) -> Bool { @blank is not none and not @is_template }
+
+// Returns the steps that are applied inside the wrapper's string.
+fn Context.own_steps(self) -> List<Step> { @steps[..(@wrapper else @steps.size)] }
+
+fn Context.wrapping(self) -> Encoding? {
+  :to_percent(encoding) = @steps[try @wrapper] else panic("a wrapper is an encoding")
+  encoding
+}
+
+// Returns the context of something that's in this part of a link, or in no link.
+fn Context.placed(self, link: LinkPart?) -> Context {
+  (some(at), some(encoding)) = (@wrapper, @wrapping()) else return Context { ..self, link }
+  var context = self
+  context.steps[at] = :to_percent(Encoding { ..encoding, wraps_link: link is not none })
+  context
+}
+
+// Returns whether an encoding makes a value for this part of a link, and doesn't just tidy a link.
+fn Context.is_wrapper(self, encoding: Encoding, link: LinkPart?) -> Bool {
+  match link {
+    some(:whole) => false
+    some(:query | :mail_query) => true
+    some(:path | :fragment) =>
+      encoding.specials.any(special => special is :question | :percent_sign)
+    // The later step only adds to this one, as in quote(link).replace("/", "%2F").
+    none => @wrapping() is some(later) and not later.specials.has(:percent_sign)
+  }
+}
+
 // The states that the markup may be in, by the branches so far. None means that it can't be seen.
 type States = List<State>
 
+// How far the scan has got, in the markup and in the wrapper's string.
+data Point { states: States, stretches: List<Stretch> }
+
+// Returns each part of a link that may start here, with none for a route that's in no link.
+fn Point.link_parts(self, rests: [Rest], context: Context) -> List<LinkPart?> {
+  var parts = @stretches.flat_map(stretch => rests.map(rest => stretch.part(rest)))
+  if context.wrapper is none { parts.append(@states.map(state => state.link_part())) }
+  if parts.is_empty() { [none] } else { distinct(parts) }
+}
+
+fn Point.stretches_after_value(self) -> List<Stretch> {
+  distinct(@stretches.map(stretch => stretch.after_value()))
+}
+
+fn any_of(points: [Point]) -> Point {
+  Point {
+    states: distinct(points.flat_map(point => point.states)),
+    stretches: distinct(points.flat_map(point => point.stretches)),
+  }
+}
+
 type Scan {
   fillings: Set<Filling> = Set(),
-  done: Map<(Id, States, Context), States> = Map(),
+  done: Map<(Id, Point, Context), Point> = Map(),
+  lookahead: Lookahead = Lookahead.new(),
   // These aren't in the Context, so routes that differ only in the lines of their steps are
   // scanned once. There can be exponentially many of them.
   step_sites: List<Site> = [],
@@ -36,52 +95,43 @@ type Scan {
 
 pub fn fillings(strings: Strings) -> List<Filling> {
   var scan = Scan {}
-  for page in strings.pages() { _ = scan.visit(strings, page, [:text], Context {}) }
+  start = Point { states: [:text], stretches: [] }
+  for page in strings.pages() {
+    _ = scan.visit(strings, page, start, Context { rests: [Rest {}] })
+  }
+
   scan.fillings.keys()
 }
 
-fn distinct<T: Key + Copy>(items: [T]) -> List<T> {
-  var kept = List<T>()
-  for item in items { kept.push_unique(item) }
-  kept
-}
-
-// Scans one node, and returns the states that it can leave.
-fn Scan.visit(edit self, strings: Strings, id: Id, states: States, context: Context) -> States {
+// Scans one node, and returns where it can end.
+fn Scan.visit(edit self, strings: Strings, id: Id, point: Point, context: Context) -> Point {
   // A template has blanks of its own, so it needn't be scanned again for each blank that it's in.
   if context.blank is not none and context.steps.is_empty() and not strings.traits(id).is_bare {
-    return @visit(strings, id, states, Context {})
+    return @visit(strings, id, point, Context { rests: copy context.rests })
   }
 
-  key = (id, copy states, copy context)
+  key = (id, copy point, copy context)
   if @done.get(key) is some(after) { return copy after }
 
-  after: States = match strings.node(id) {
-    :literal(literal) => @visit_literal(literal, states, context)
-    :value(site, trust) => @visit_value(site, trust, specials_except(""), states, context)
-    :number(site) | :date(site) => @visit_value(site, :untrusted, [], states, context)
-    :moment(site, trust) => @visit_value(site, trust, [:space, :colon], states, context)
-    :concat(pieces) => {
-      inner = context.with_template(not context.steps.is_empty())
-      var current = copy states
-      for piece in pieces { current = @visit(strings, piece, current, inner) }
-      current
-    }
-    :choice(options) =>
-      distinct(options.flat_map(option => @visit(strings, option, states, context)))
+  after: Point = match strings.node(id) {
+    :literal(literal) => @visit_literal(literal, point, context)
+    :value(site, trust) => @visit_value(site, trust, specials_except(""), point, context)
+    :number(site) | :date(site) => @visit_value(site, :untrusted, [], point, context)
+    :moment(site, trust) => @visit_value(site, trust, [:space, :colon], point, context)
+    :concat(pieces) => @visit_pieces(strings, pieces, point, context)
+    :choice(options) => any_of(options.map(option => @visit(strings, option, point, context)))
     :blank(site, inner) if context.steps.is_empty() =>
-      @visit(strings, inner, states, Context { blank: site })
-    :blank(_, inner) => @visit(strings, inner, states, context.with_template(false))
-    :tidied(inner) => @visit(strings, inner, states, context)
-    :step(step, site, inner) =>
-      @visit_step(strings, placed(step, states), site, inner, states, context)
+      @visit(strings, inner, point, Context { blank: site, rests: copy context.rests })
+    :blank(_, inner) => @visit(strings, inner, point, context.with_template(false))
+    :tidied(inner) => @visit(strings, inner, point, context)
+    :step(step, site, inner) => @visit_step(strings, step, site, inner, point, context)
     :inserted(value, constant) => {
-      without = @visit(strings, value, states, context)
-      distinct(without + @visit(strings, constant, without, context))
+      without = @visit(strings, value, point, context)
+      any_of([without, @visit(strings, constant, without, context)])
     }
     :unplaced(inner) => {
-      _ = @visit(strings, inner, [], context)
-      copy states
+      _ = @visit(strings, inner, Point { states: [], stretches: [] }, context)
+      copy point
     }
   }
 
@@ -89,11 +139,28 @@ fn Scan.visit(edit self, strings: Strings, id: Id, states: States, context: Cont
   after
 }
 
-// A link is only decoded an extra time if it's a part of another.
-fn placed(step: Step, states: States) -> Step {
-  :to_percent(encoding) = step else return step
-  is_inside_link = states.all(state => state.position().is_link_part())
-  :to_percent(Encoding { ..encoding, wraps_link: encoding.wraps_link and is_inside_link })
+fn Scan.visit_pieces(
+  edit self,
+  strings: Strings,
+  pieces: [Id],
+  point: Point,
+  outer: Context,
+) -> Point {
+  var rests = List.filled(pieces.size, outer.rests)
+  for at in reverse 1..pieces.size {
+    rests[at - 1] = @lookahead.rests_from(strings, pieces[at], View {
+      steps: outer.own_steps(),
+      rests: copy rests[at],
+    })
+  }
+
+  var current = copy point, context = outer.with_template(not outer.steps.is_empty())
+  for at, piece in pieces {
+    context.rests = copy rests[at]
+    current = @visit(strings, piece, current, context)
+  }
+
+  current
 }
 
 fn encodes_whole_link(encoding: Encoding, states: States) -> Bool {
@@ -106,27 +173,53 @@ fn Scan.visit_step(
   step: Step,
   site: Site,
   inner: Id,
-  states: States,
+  point: Point,
   outer: Context,
-) -> States {
-  whole_link: States = match step {
-    :to_percent(encoding) => if encodes_whole_link(encoding, states) { copy states } else { [] }
-    else => outer.whole_link
-  }
-
-  context = Context { blank: outer.blank else site, steps: [step] + outer.steps, whole_link }
+) -> Point {
   @step_sites.insert(0, site)
+  after = any_of(point.link_parts(before_value(outer.rests), outer).map(link => {
+    if step is :to_percent(encoding) and outer.is_wrapper(encoding, link) {
+      // The result is one value in the text around it.
+      context = Context {
+        ..outer.placed(link).inside(step, site, point.states),
+        wrapper: 0,
+        rests: [Rest {}],
+      }
 
-  // A constant with a tag in it may well be meant as an example, but markup with blanks isn't.
-  traits = strings.traits(inner)
-  if traits.is_markup and traits.has_value and step.apply(:less_than, :raw) is :entity {
-    route = Route { trust: :built_markup, holds: [:less_than], steps: context.steps }
-    @record(site, route, states, context)
-  }
+      end = @visit(strings, inner, Point { ..copy point, stretches: [Stretch {}] }, context)
+      return Point { ..end, stretches: point.stretches_after_value() }
+    }
 
-  after = @visit(strings, inner, states, context)
+    // A constant with a tag in it may well be meant as an example, but markup with blanks isn't.
+    context = outer.inside(step, site, point.states)
+    traits = strings.traits(inner)
+    if traits.is_markup and traits.has_value and step.apply(:less_than, :raw) is :entity {
+      route = Route { trust: :built_markup, holds: [:less_than], steps: context.steps }
+      @record(site, route, point.states, context)
+    }
+
+    @visit(strings, inner, point, context)
+  }))
+
   _ = @step_sites.remove(0)
   after
+}
+
+// Returns the context of the string that a step is applied to.
+fn Context.inside(self, step: Step, site: Site, states: States) -> Context {
+  whole_link: States = match step {
+    :to_percent(encoding) => if encodes_whole_link(encoding, states) { copy states } else { [] }
+    else => @whole_link
+  }
+
+  Context {
+    ..self,
+    blank: @blank else site,
+    steps: [step] + @steps,
+    is_template: false,
+    whole_link,
+    wrapper: @wrapper.map(at => at + 1),
+  }
 }
 
 fn Scan.visit_value(
@@ -134,33 +227,40 @@ fn Scan.visit_value(
   source: Site,
   trust: Trust,
   holds: [Special],
-  states: States,
+  point: Point,
   context: Context,
-) -> States {
-  var route = Route { trust, holds, steps: context.steps }
-  if escaping.misreads_entities(route.steps) { route.steps.push(:opaque) }
-  @record(source, route, states, context)
-  distinct(states.map(state => state.after_value()))
-}
+) -> Point {
+  for link in point.link_parts(before_value(context.rests), context) {
+    placed = context.placed(link)
+    var route = Route { trust, holds: copy holds, steps: placed.steps, link: placed.link }
+    if escaping.misreads_entities(route.steps) { route.steps.push(:opaque) }
+    @record(source, route, point.states, context)
+  }
 
-fn Scan.record(edit self, source: Site, route: Route, states: States, context: Context) {
-  var parts = states.map(state => state.link_part())
-  if parts.is_empty() { parts.push(none) }
-  for link in parts {
-    @fillings.add(Filling {
-      blank: context.blank else source,
-      positions: distinct(states.map(state => state.position())),
-      source,
-      route: Route { ..copy route, link },
-      step_sites: copy @step_sites,
-    })
+  Point {
+    states: distinct(point.states.map(state => state.after_value())),
+    stretches: point.stretches_after_value(),
   }
 }
 
-fn Scan.visit_literal(edit self, literal: Literal, states: States, context: Context) -> States {
+fn Scan.record(edit self, source: Site, take route: Route, states: States, context: Context) {
+  @fillings.add(Filling {
+    blank: context.blank else source,
+    positions: distinct(states.map(state => state.position())),
+    source,
+    route,
+    step_sites: @step_sites,
+  })
+}
+
+fn Scan.visit_literal(edit self, literal: Literal, point: Point, context: Context) -> Point {
+  text = shown(literal.text, context.own_steps())
   if context.blank is not none {
-    for route in constant_routes(literal, context, states) {
-      @record(literal.site, route, states, context)
+    for link in point.link_parts(before_text(text, context.fills_blank(), context.rests), context) {
+      placed = context.placed(link)
+      for route in take constant_routes(literal, placed, point.states) {
+        @record(literal.site, Route { ..route, link: placed.link }, point.states, context)
+      }
     }
   }
 
@@ -171,12 +271,13 @@ fn Scan.visit_literal(edit self, literal: Literal, states: States, context: Cont
     @record(literal.site, route, context.whole_link, context)
   }
 
-  var shown = copy literal.text.bytes
-  for special in specials_in(literal.text) {
-    if form_after(context.steps, special) is not :raw { shown = shown.replace([special.byte], "x") }
+  in_markup = shown(literal.text, context.steps)
+  Point {
+    states: distinct(point.states.map(state => state.after_text(in_markup))),
+    stretches: distinct(
+      point.stretches.map(stretch => stretch.after_text(text, context.fills_blank()))
+    ),
   }
-
-  distinct(states.map(state => state.after_text(shown)))
 }
 
 // Returns whether a constant is a piece of the markup itself, such as `<b>`, ` alt="` or `">`.

@@ -42,7 +42,7 @@ pub type Node =
 
 pub data Traits {
   is_markup: Bool = false,
-  is_link: Bool = false,  // a literal in it has a link's scheme or query
+  may_have_link: Bool = false,  // a literal in it has a link's scheme or query
   has_value: Bool = false,
   // Some part is escaped, trusted or opaque, so the string can't be taken for plain text.
   is_processed: Bool = false,
@@ -78,7 +78,7 @@ fn Strings.traits_of(self, node: Node) -> Traits {
   inner = node.children().map(id => @traits(id))
   joint = Traits {
     is_markup: inner.any(traits => traits.is_markup),
-    is_link: inner.any(traits => traits.is_link),
+    may_have_link: inner.any(traits => traits.may_have_link),
     has_value: inner.any(traits => traits.has_value),
     is_processed: inner.any(traits => traits.is_processed),
     has_entities: inner.any(traits => traits.has_entities),
@@ -88,7 +88,7 @@ fn Strings.traits_of(self, node: Node) -> Traits {
   match node {
     :literal(literal) => Traits {
       is_markup: markup.has_tag(literal.text),
-      is_link: literal.text.contains("://") or literal.text.has('?'),
+      may_have_link: literal.text.contains("://") or literal.text.has('?'),
       is_processed: literal.trust is :trusted
         or markup.without_entities(literal.text) != literal.text,
       is_bare: not literal.text.is_blank() and not markup.has_tag(literal.text),
@@ -111,7 +111,7 @@ fn Strings.traits_of(self, node: Node) -> Traits {
     :step(step, _, _) => Traits {
       ..joint,
       is_markup: joint.is_markup and step.apply(:less_than, :raw) is :raw,
-      is_link: joint.is_link and step is not :to_percent(_),
+      may_have_link: joint.may_have_link and step is not :to_percent(_),
       is_processed: joint.is_processed or step is :to_entities(_) | :to_percent(_) | :opaque,
       has_entities: joint.has_entities or step is :to_entities(_),
       is_bare: true,

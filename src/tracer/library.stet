@@ -24,13 +24,13 @@ fn Tracer.call_library(edit self, name: Str, arguments: Arguments, site: Site) -
       escaped = @apply_step(escape_double_quotes(), subject.value, site)
       @strings.add(:concat([quote, @strings.blank(site, escaped), quote]))
     }
-    _ if may_escape(name) and @escaping_steps(name, subject, arguments) is none => {
+    _ if may_escape(name) and @escaping_steps(name, arguments) is none => {
       @send_out(subject)
       return @new_outside(site, :opaque)
     }
     else => {
       var options = List<Id>()
-      for step in try @escaping_steps(name, subject, arguments) {
+      for step in try @escaping_steps(name, arguments) {
         options.push(@apply_step(step, subject.value, site))
       }
 
@@ -69,7 +69,7 @@ fn escape_double_quotes() -> Step {
 }
 
 // Returns each step that a call may be, since its options can depend on the route.
-fn Tracer.escaping_steps(self, name: Str, subject: Passed, arguments: Arguments) -> List<Step>? {
+fn Tracer.escaping_steps(self, name: Str, arguments: Arguments) -> List<Step>? {
   match name {
     "html.escape" => possible_truths(arguments, true).map(quotes => html_escape(quotes))
     "cgi.escape" => possible_truths(arguments, false).map(quotes => {
@@ -78,10 +78,8 @@ fn Tracer.escaping_steps(self, name: Str, subject: Passed, arguments: Arguments)
     "django.utils.html.escape" => [html_escape(true)]
     "html.unescape" => [:from_entities(specials_except(""))]
     "xml.sax.saxutils.unescape" => [:from_entities([:ampersand, :less_than, :greater_than])]
-    "urllib.parse.quote" | "requests.utils.quote" => [
-      @percent_step(subject.value, arguments, "/", false),
-    ]
-    "urllib.parse.quote_plus" => [@percent_step(subject.value, arguments, "", true)]
+    "urllib.parse.quote" | "requests.utils.quote" => [@percent_step(arguments, "/", false)]
+    "urllib.parse.quote_plus" => [@percent_step(arguments, "", true)]
     "urllib.parse.unquote" | "urllib.parse.unquote_plus" => [:from_percent(specials_except(""))]
     else => none
   }
@@ -109,18 +107,11 @@ fn Tracer.constant(self, value: Value) -> Text? {
   @strings.constant(try thing.text_id())
 }
 
-fn Tracer.percent_step(
-  self,
-  subject: Value,
-  arguments: Arguments,
-  default_safe: Str,
-  space_is_plus: Bool,
-) -> Step {
+fn Tracer.percent_step(self, arguments: Arguments, default_safe: Str, space_is_plus: Bool) -> Step {
   if not arguments.mappings.is_empty() or arguments.rest is not none { return :opaque }
   var safe = copy default_safe
   if arguments.get(1, "safe") is some(passed) { safe = @constant(passed.value) else return :opaque }
-  wraps_link = subject.any(thing => thing.text_id() is some(id) and @strings.traits(id).is_link)
-  :to_percent(Encoding { specials: specials_except(safe), space_is_plus, wraps_link })
+  :to_percent(Encoding { specials: specials_except(safe), space_is_plus })
 }
 
 // Returns the query that urlencode makes, as any one of its encoded values and a separator.
@@ -132,10 +123,10 @@ fn Tracer.encode_query(edit self, query: Passed, arguments: Arguments, site: Sit
   }
 
   space_is_plus = @writes_plus(arguments.get(5, "quote_via"))
+  step = space_is_plus.map(plus => @percent_step(options, "", plus)) else :opaque
   var values: List<Id> = [@strings.literal("", site)]
   for thing in @contents(query.value) {
     if thing is :list(_) | :dict(_) { continue }
-    step = space_is_plus.map(plus => @percent_step([thing], options, "", plus)) else :opaque
     values.push(@apply_step(step, [thing], site))
   }
 

@@ -212,3 +212,37 @@ test "unescaping a half-encoded entity is doubted" {
   expect check("{start}u)); '<a href=\"' + t") == "t: unseen_step"
   expect check("{start}escape(u))); '<a href=\"' + t") == "t: ok"
 }
+
+test "only the values in a message's links may be encoded a second time" {
+  (message, expected) = each(
+    (
+      each(
+        `"/s?" + quote("R&D")`,
+        `f"Seen? {x} /s?q={quote(y)}"`,
+        `f"/{quote(x)}" + ("?a=1" if c else "?b=2")`,
+      ),
+      "t: ok",
+    ),
+    (
+      each(
+        `f"/s?q=1<br>{quote(x)}"`,
+        `f"/{quote(x)}" + ("?a=1" if c else "")`,
+        `" ".join(["Seen?", quote(x)])`,
+      ),
+      "t: escaped_again",
+    ),
+  )
+
+  expect check("t = quote({message}); {query}") == expected
+}
+
+test "a link may be tidied before it goes in another, or be finished by hand" {
+  encoded = each(`quote(quote(u, ":/?#&%=+"))`, `quote(u).replace("/", "%2F")`)
+  expect check("u = 'https://example.com/?q=' + quote(x); t = {encoded}; {query}") == "t: ok"
+}
+
+test "a loop goes on until a late value has taken the place of a good link" {
+  late = each("quote(quote(x))", "quote('/s?q=' + quote(quote(x)))")
+  start = "t = a = b = c = quote('/s?q=' + quote(x))\nwhile x: t = a; a = b; b = c; c = "
+  expect check("{start}{late}\n{query}") == "t: escaped_again"
+}
