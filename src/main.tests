@@ -294,3 +294,29 @@ test "a question isn't a link" with scenarios {
       """,
   })
 }
+
+test "a raw value in a link that's shared is reported" with scenarios {
+  script = """
+    from urllib.parse import quote
+
+
+    def share(topic, address):
+        link = f"https://example.com/search?q=\{topic}"
+        raw = quote(link, safe="")
+        right = quote(f"https://example.com/search?q=\{quote(topic)}", safe="")
+        whole = quote(address, safe="")
+        return f'<a href="/share?a=\{raw}&amp;b=\{right}&amp;c=\{whole}">Share</a>'
+    """
+
+  expect_report(script, "", CommandResult {
+    exit_code: 1,
+    stdout: """
+      issue.py:9: missing: `raw` in the query of a double-quoted link has a value that isn't encoded for the inner link
+        from `topic` at issue.py:4
+          then `quote(link, safe="")` at issue.py:6
+        fix: encode the value with urllib.parse.quote before it goes into the inner link
+      3 blanks checked: 2 passed, 1 reported
+
+      """,
+  })
+}
