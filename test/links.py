@@ -1,8 +1,9 @@
 #!/usr/bin/env python3
 """Checks values in messages that mix sentences and links, against what a reader really gets.
 
-Each message has one value, in a sentence or in a link, and is sent in a share link. The program has
-to report just the messages whose value can arrive changed. Pass a number to try more.
+Each message has one value, in a sentence or in a link, and is sent in a share link, which may be in
+another message. The program has to report just the messages whose value can arrive changed. Pass a
+number to try more.
 """
 
 import collections
@@ -25,7 +26,7 @@ exec(HEADER, NAMES)
 # Some text with an @ for a value, and how a reader decodes that. Only a link's parts are decoded.
 Place = collections.namedtuple("Place", "text decode", defaults=[None])
 SENTENCES = [Place(text) for text in ["@", "Have you read this? @", "Why @?", "a=@", "Re:@/", "(@)?!"]]
-OUTER_LINKS = [
+LINKS = [
     Place("https://example.com/s?q=@", unquote_plus), Place("/s?@", unquote_plus),
     Place("https://example.com/@/", unquote), Place("/tags/@/all?page=1", unquote),
     Place("/?a=1#@", unquote), Place("MAILTO:?body=@", reader.unquote_mail),
@@ -33,6 +34,8 @@ OUTER_LINKS = [
 NEIGHBOURS = ["Really?", "Hello", "https://example.com/", "/s?q=", "mailto:?body=", "=1"]
 GAPS = [" ", "\n", "\t"]
 ENCODERS = ["quote({})", "quote({}, safe='')", "quote_plus({})"]
+KEEPS_CODES = "safe='%'"
+WRAPPERS = [*ENCODERS * 3, f"quote({{}}, {KEEPS_CODES})"]
 STEPS = [*ENCODERS, "{}", "{}", "escape({})", "quote(quote({}))", "quote({}, safe='&')", "quote({}, safe='+')"]
 
 
@@ -72,11 +75,22 @@ def arrives(expression, places, value):
     return text == value and len(rest) == 1
 
 
+def is_right(passes, expression, places):
+    """A step that keeps the codes can cancel out another mistake, and that may still be reported."""
+    if all(arrives(expression, places, value) for value in VALUES):
+        return passes or KEEPS_CODES in expression
+    return not passes
+
+
 def shared(rng):
     """Returns an expression for a page, and the places that its value is in, from the innermost."""
-    message, outer = among_others(rng, rng.choice(SENTENCES)), rng.choice(OUTER_LINKS)
-    encoded = rng.choice(ENCODERS).format(spelled(rng, message.text, rng.choice(STEPS).format("value")))
-    return spelled(rng, f'<a href="{outer.text}"></a>', encoded), [message, outer]
+    places = [rng.choice(SENTENCES + LINKS), *rng.choices(LINKS, k=rng.randint(0, 1))]
+    places = [among_others(rng, place) for place in places]
+    value = rng.choice(STEPS).format("value")
+    for place in places:
+        value = rng.choice(WRAPPERS).format(spelled(rng, place.text, value))
+    outer = rng.choice(LINKS)
+    return spelled(rng, f'<a href="{outer.text}"></a>', value), [*places, outer]
 
 
 def main():
@@ -93,7 +107,7 @@ def main():
     wrong = [
         f"{expression} is {' and '.join(kinds)}"
         for (expression, places), kinds in zip(cases, verdicts.values(), strict=True)
-        if (kinds == {"ok"}) != all(arrives(expression, places, value) for value in VALUES)
+        if not is_right(kinds == {"ok"}, expression, places)
     ]
     passed = [*verdicts.values()].count({"ok"})
     print(*wrong[:20], sep="\n")
