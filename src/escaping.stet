@@ -2,6 +2,7 @@
 //
 // Each character is followed separately. That's how a chain of `replace` calls is recognized as
 // one complete escape, or as a double one if it does the ampersand last.
+import ./markup { LinkPart }
 
 pub table Special | byte: u8 | references: Str {
   ampersand       | '&'      | "&amp; &#38; &#038; &#x26;"
@@ -44,8 +45,8 @@ pub type Form =
 pub data Encoding {
   specials: List<Special>,
   space_is_plus: Bool = false,
-  // A whole link that goes inside another link rightly has its own parts encoded again.
-  wraps_link: Bool = false,
+  // Where the value is, if this encodes a link to go inside another. It's rightly encoded again.
+  inner_link: LinkPart? = none,
 }
 
 pub type Step =
@@ -84,7 +85,7 @@ fn Encoding.apply(self, special: Special, form: Form) -> Form {
 }
 
 fn Encoding.encoded_again(self) -> Form {
-  if @wraps_link { :percent } else { :twice }
+  if @inner_link is none { :twice } else { :percent }
 }
 
 pub fn Step.apply(self, special: Special, form: Form) -> Form {

@@ -44,7 +44,7 @@ fn Context.wrapping(self) -> Encoding? {
 fn Context.placed(self, link: LinkPart?) -> Context {
   (some(at), some(encoding)) = (@wrapper, @wrapping()) else return Context { ..self, link }
   var context = self
-  context.steps[at] = :to_percent(Encoding { ..encoding, wraps_link: link is not none })
+  context.steps[at] = :to_percent(Encoding { ..encoding, inner_link: link })
   context
 }
 
@@ -258,8 +258,17 @@ fn Scan.visit_literal(edit self, literal: Literal, point: Point, context: Contex
   if context.blank is not none {
     for link in point.link_parts(before_text(text, context.fills_blank(), context.rests), context) {
       placed = context.placed(link)
+      is_piece = context.is_template
+        or not links.goes_on(text)
+        or (link is not none | some(:whole)
+          and point.stretches.all(stretch => continues(stretch, literal.text)))
       for route in take constant_routes(literal, placed, point.states) {
-        @record(literal.site, Route { ..route, link: placed.link }, point.states, context)
+        @record(
+          literal.site,
+          Route { ..route, link: placed.link, is_link_piece: is_piece },
+          point.states,
+          context,
+        )
       }
     }
   }
@@ -295,13 +304,28 @@ fn is_link_piece(text: Str, context: Context, state: State) -> Bool {
   // In a srcset, a space between two blanks ends a link.
   if state.is_in_image() and (context.is_template or text.trim() == ",") { return true }
 
-  has_syntax =
-    text.contains("://") or text.starts_with("&") or text.find_in(ascii_set("=?#%")) is not none
+  has_syntax = has_link_syntax(text)
   position = state.position()
   if position is :link(_) { return has_syntax }
   if not has_syntax or not position.is_link_part() { return false }
-  if context.is_template { return true }
-  if state.starts_query_value() { return false }
+  context.is_template or (not state.starts_query_value() and adds_to_link(text))
+}
+
+// The same, for a constant that fills a blank in a link that's written out.
+fn continues(stretch: Stretch, text: Str) -> Bool {
+  // A query's value may have been encoded by hand.
+  if stretch.link is :query_equals {
+    return is_percent_encoded(text) and text.find_in(ascii_set("&?#+ ")) is none
+  }
+
+  text == "+" or (has_link_syntax(text) and adds_to_link(text))
+}
+
+fn has_link_syntax(text: Str) -> Bool {
+  text.contains("://") or text.starts_with("&") or text.find_in(ascii_set("=?#%")) is not none
+}
+
+fn adds_to_link(text: Str) -> Bool {
   if text.starts_with("?") or text.starts_with("&") or text == "#" { return true }
   not text.has(' ') and not text.ends_with("#") and is_percent_encoded(text)
 }

@@ -8,6 +8,7 @@ pub type Kind = missing | repeated | unsuitable | uncertain
 pub table Problem       | kind: Kind  | adds_escaping: Bool | message: Str                                        | fix: Str {
   not_escaped           | :missing    | true                | "isn't escaped"                                     | "escape the value once, with html.escape"
   not_encoded           | :missing    | true                | "isn't percent-encoded"                             | "encode the value once, with urllib.parse.quote"
+  not_encoded_inside    | :missing    | true                | "has a value that isn't encoded for the inner link" | "encode the value with urllib.parse.quote before it goes into the inner link"
   not_escaped_or_quoted | :missing    | true                | "isn't escaped"                                     | "put quotes around the attribute, and escape the value once"
   escaped_again         | :repeated   | false               | "is escaped more than once"                         | "remove the extra step"
   partly_escaped        | :unsuitable | true                | "has a special character left unescaped"            | "use html.escape, with its default quote=True, in place of these steps"
@@ -37,7 +38,8 @@ pub data Route {
   trust: Trust = :untrusted,
   holds: List<Special>,  // the special characters that the value may have
   steps: List<Step>,
-  link: LinkPart? = none,  // where it ends up, if that's in a link
+  link: LinkPart? = none,       // where it ends up, if that's in a link
+  is_link_piece: Bool = false,  // it's a constant whose punctuation is meant in an inner link
 }
 
 fn is_delimiter(special: Special, quote: Quote) -> Bool {
@@ -54,14 +56,14 @@ fn is_significant(special: Special, position: Position) -> Bool {
     :comment => special is :greater_than
     :attribute(quote) | :link(quote) => special is :ampersand or is_delimiter(special, quote)
     :link_path(quote) | :link_query(quote) | :link_fragment(quote) =>
-      changes_link(special, position) or is_delimiter(special, quote)
+      changes_link(special, position is :link_query(_)) or is_delimiter(special, quote)
     :unquoted_attribute | :tag | :code | :code_attribute => true
   }
 }
 
-fn changes_link(special: Special, position: Position) -> Bool {
+fn changes_link(special: Special, is_query: Bool) -> Bool {
   special is :ampersand | :question | :hash | :percent_sign | :space
-    or (special is :plus_sign and position is :link_query(_))
+    or (special is :plus_sign and is_query)
 }
 
 fn is_link_syntax(special: Special) -> Bool {
@@ -74,7 +76,7 @@ pub fn suits(position: Position, special: Special, form: Form) -> Bool {
   is_link_part = position.is_link_part()
   match form {
     :raw => not is_significant(special, position)
-    :entity => not (is_link_part and changes_link(special, position))
+    :entity => not (is_link_part and changes_link(special, position is :link_query(_)))
     :percent => is_link_part or (position is :link(_) and not is_link_syntax(special))
     :plus => position is :link_query(_)
     :removed => true
@@ -82,7 +84,56 @@ pub fn suits(position: Position, special: Special, form: Form) -> Bool {
   }
 }
 
+// What a link needs for its own sake, apart from any markup around it.
+fn suits_link(link: LinkPart, special: Special, form: Form) -> Bool {
+  match form {
+    :raw | :entity => link is :whole or not changes_link(special, link is :query | :mail_query)
+    :percent => link is not :whole or not is_link_syntax(special)
+    :plus => link is :query
+    :removed => true
+    :twice | :mixed | :damaged | :unknown | :untraced => false
+  }
+}
+
 pub fn Route.suits(self, position: Position) -> Bool {
+  @suits_position(position) and @first_inner_problem() is none
+}
+
+fn Route.suits_link(self, link: LinkPart) -> Bool {
+  @holds.all(special => {
+    form = form_after(@steps, special)
+    suits_link(link, special, form) or (@is_link_piece and form is :raw | :entity)
+  })
+}
+
+// Says what's wrong in the link that this step encodes to go inside another, if it does that.
+fn Route.inner_problem(self, at: Int) -> Problem? {
+  :to_percent(encoding) = @steps[at] else return none
+  link = try encoding.inner_link
+  inner = Route { ..self, steps: @steps[..at] }
+  if not inner.suits_link(link) {
+    if link is :whole { return :escaped_again }
+    return if inner.is_escaped() { :needs_encoding } else { :not_encoded_inside }
+  }
+
+  // Reading the outer link would undo the encoding that the inner one needs.
+  is_undone = (inner.has_form(:percent) and not encoding.specials.has(:percent_sign))
+    or (inner.has_form(:plus) and not encoding.specials.has(:plus_sign))
+  if is_undone { :needs_encoding } else { none }
+}
+
+fn Route.first_inner_problem(self) -> Problem? {
+  claim (result is none) == every at in 0..@steps.size { @inner_problem(at) is none }
+  claim result is none or any at in 0..@steps.size { @inner_problem(at) == result }
+
+  for at in 0..@steps.size {
+    if @inner_problem(at) is some(problem) { return problem }
+  }
+
+  none
+}
+
+fn Route.suits_position(self, position: Position) -> Bool {
   @holds.all(special => suits(position, special, form_after(@steps, special)))
     and not (@link == :mail_query and @has_form(:plus))
 }
@@ -97,6 +148,7 @@ fn Route.is_escaped(self) -> Bool {
 
 // Says why a route doesn't suit its position.
 fn Route.diagnose(self, position: Position) -> Problem {
+  if @suits_position(position) and @first_inner_problem() is some(problem) { return problem }
   if @has_form(:untraced) { return :too_many_routes }
   if @has_form(:twice) { return :escaped_again }
   if position is :tag | :code | :code_attribute { return :no_escaping_suits }
@@ -197,6 +249,38 @@ pub proof fn passing_value_arrives_intact(route: Route, position: Position, spec
   claim position is not :unquoted_attribute | :tag | :code | :code_attribute
 }
 
+// The same harm, for a value in a link that the step `at` encodes to go inside another.
+pub proof fn passing_value_survives_an_inner_link(
+  route: Route,
+  position: Position,
+  special: Special,
+  at: Int,
+  encoding: Encoding,
+  link: LinkPart,
+) {
+  require route.trust is :untrusted | :inside_trusted and not route.is_link_piece
+  require route.holds.has(special) and route.problem([position]) is none
+  require 0 <= at < route.steps.size
+  require route.steps[at] == :to_percent(encoding) and encoding.inner_link == link
+
+  spec form = form_after(route.steps[..at], special)
+
+  // "R&D" isn't cut short, "C++" keeps its pluses, and a whole address keeps its punctuation.
+  claim form is :raw | :entity | :percent | :plus | :removed
+  claim if link is not :whole and special.byte is '&' | '?' | '#' | '%' | ' ' {
+    form is not :raw | :entity
+  }
+
+  claim if link is :query | :mail_query and special.byte == '+' { form is not :raw | :entity }
+  claim if link is :whole and special.byte is ':' | '/' | '?' | '#' | '&' | '%' | '=' | '+' {
+    form is not :percent
+  }
+
+  // Its encoding is still there once the outer link has been decoded.
+  claim if form is :percent { encoding.specials.has(:percent_sign) }
+  claim if form is :plus { link is :query and encoding.specials.has(:plus_sign) }
+}
+
 // The scanner agrees that the followed characters are enough. Any byte that may be left bare keeps
 // the markup in its position, so it can't start a tag, end an attribute or leave a link's part.
 pub proof fn bare_byte_keeps_its_position(state: State, byte: u8) {
@@ -258,12 +342,34 @@ pub proof fn encoded_once_passes_in_a_link(
   position: Position,
   link: LinkPart?,
 ) {
-  require encodes_all_but_slashes(encoding) and position.is_link_part()
+  require encodes_all_but_slashes(encoding) and encoding.inner_link is none
+  require position.is_link_part()
   require not encoding.space_is_plus or (position is :link_query(_) and link != :mail_query)
 
   spec quote = Step.to_percent(encoding)
   claim Route { holds, steps: [quote], link }.problem([position]) is none
   claim Route { holds, steps: [quote, html_escape(true)], link }.problem([position]) is none
+}
+
+pub proof fn each_link_needs_its_own_encoding(
+  holds: List<Special>,
+  inner: Encoding,
+  outer: Encoding,
+  position: Position,
+  link: LinkPart?,
+) {
+  require encodes_all_but_slashes(inner) and encodes_all_but_slashes(outer)
+  require inner.inner_link is none and outer.inner_link is not none and position.is_link_part()
+  require not inner.space_is_plus or outer.inner_link == :query
+  require not outer.space_is_plus or (position is :link_query(_) and link != :mail_query)
+
+  spec once = Route { holds, steps: [Step.to_percent(outer)], link }
+  spec twice = Route { holds, steps: [Step.to_percent(inner), Step.to_percent(outer)], link }
+  claim if outer.inner_link == :whole { once.problem([position]) is none }
+  claim if outer.inner_link != :whole { twice.problem([position]) is none }
+  claim if outer.inner_link != :whole and holds.has(:ampersand) {
+    once.has_kind(:missing, position)
+  }
 }
 
 pub proof fn each_mistake_in_a_link_has_its_kind(
@@ -272,7 +378,7 @@ pub proof fn each_mistake_in_a_link_has_its_kind(
   position: Position,
   link: LinkPart?,
 ) {
-  require encodes_all_but_slashes(encoding) and not encoding.wraps_link
+  require encodes_all_but_slashes(encoding) and encoding.inner_link is none
   require position is :link_path(_) | :link_query(_) | :link_fragment(_)
   require holds.has(:ampersand)
 

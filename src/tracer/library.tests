@@ -246,3 +246,36 @@ test "a loop goes on until a late value has taken the place of a good link" {
   start = "t = a = b = c = quote('/s?q=' + quote(x))\nwhile x: t = a; a = b; b = c; c = "
   expect check("{start}{late}\n{query}") == "t: escaped_again"
 }
+
+test "a mistake in an inner link is named as it would be in that link alone" {
+  (link, expected) = each(
+    (
+      each(`f"/s?q={x}"`, `f"{site}/{x}?a=1"`, `"https://example.com/#" + x.replace(" ", "-")`),
+      "t: not_encoded_inside",
+    ),
+    (each(`"/s?q=" + quote(x, "&")`, `"mailto:?body=" + urlencode(x)`), "t: needs_encoding"),
+    (`"/s?q=" + escape(x)`, "t: wrong_order"),
+    (`quote(site) + "?a=1"`, "t: escaped_again"),
+    (each(`site + "?a=1"`, `site + "?" + urlencode(x)`, `f"/s?page={len(x)}"`), "t: ok"),
+  )
+
+  expect check("from urllib.parse import *; t = quote({link}); {query}") == expected
+  expect check("from urllib.parse import *; t = escape(urlencode(dict(u={link}))); {query}")
+    == expected
+}
+
+test "a constant passes in an inner link just when it would in that link alone" {
+  constant = each("News", "R&D", "Big news", "C++", "C#", "50%", "R%26D", "?a=1&b=2", "a.html#top")
+  start = "k = '{constant}'; u = 'https://example.com/{each("", "?", "?q=", "#")}' + k\n"
+  expect (check("{start}t = quote(u); {query}") == "t: ok")
+    == (check("{start}'<a href=\"' + u") == "k: ok")
+}
+
+test "a constant may start an inner link, or come after it" {
+  start = `site = "https://example.com/?a=1&q="; end = " & more"; `
+  expect check("{start}t = quote(site + quote(x) + end); {query}") == "t: ok"
+}
+
+test "encoding for an inner link isn't asked for inside trusted markup" {
+  expect check("t = quote('/s?q=' + x)\npage = {query}  # html: trusted") == "t: unclear_trust"
+}
