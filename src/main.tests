@@ -320,3 +320,30 @@ test "a raw value in a link that's shared is reported" with scenarios {
       """,
   })
 }
+
+test "a link that readers see may have encoded values" with scenarios {
+  script = """
+    from html import escape
+    from urllib.parse import quote
+
+
+    def footer(address):
+        link = escape(f"https://example.com/leave?who=\{quote(address)}")
+        first = f'<a href="\{link}">Leave</a>, or copy this link: <b>\{link}</b>'
+        second = f"<p>https://example.com/why?who=\{quote(address)}</p>"
+        third = f"<p>https://example.com/ sent this to \{quote(address)}</p>"
+        return first + second + third
+    """
+
+  expect_report(script, "", CommandResult {
+    exit_code: 1,
+    stdout: """
+      issue.py:9: unsuitable: `quote(address)` in text is percent-encoded where HTML escaping is needed
+        from `address` at issue.py:5
+          then `quote(address)` at issue.py:9
+        fix: use html.escape in place of the percent-encoding
+      4 blanks checked: 3 passed, 1 reported
+
+      """,
+  })
+}
