@@ -1,9 +1,9 @@
 #!/usr/bin/env python3
 """Checks values in messages that mix sentences and links, against what a reader really gets.
 
-Each message has one value, in a sentence or in a link, and is sent in a share link, which may be in
-another message. The program has to report just the messages whose value can arrive changed. Pass a
-number to try more.
+Each message has one value, in a sentence or in a link. It's shown as text, or is sent in a share
+link, which may be in another message. The program has to report just the messages whose value can
+arrive changed. Pass a number to try more.
 """
 
 import collections
@@ -67,36 +67,56 @@ def read(text, place):
     return None if re.search(r"[\s?#&]", match[1]) else place.decode(match[1])
 
 
-def arrives(expression, places, value):
-    page = eval(expression, NAMES | {"value": value})
-    _, (_, text), *rest = reader.parse(page)
+# An expression for a page, how many parts that has, and which of them is read. A reading has the
+# places that the value is in, from the innermost. The value has to arrive by one of the readings.
+Case = collections.namedtuple("Case", "expression size index readings")
+
+
+def arrives(case, places, value):
+    parts = reader.parse(eval(case.expression, NAMES | {"value": value}))
+    text = parts[case.index][1] if len(parts) == case.size else None
     for place in reversed(places):
         text = read(text, place)
-    return text == value and len(rest) == 1
+    return text == value
 
 
-def is_right(passes, expression, places):
+def is_right(passes, case):
     """A step that keeps the codes can cancel out another mistake, and that may still be reported."""
-    if all(arrives(expression, places, value) for value in VALUES):
-        return passes or KEEPS_CODES in expression
+    if any(all(arrives(case, places, value) for value in VALUES) for places in case.readings):
+        return passes or KEEPS_CODES in case.expression
     return not passes
 
 
-def shared(rng):
-    """Returns an expression for a page, and the places that its value is in, from the innermost."""
-    places = [rng.choice(SENTENCES + LINKS), *rng.choices(LINKS, k=rng.randint(0, 1))]
-    places = [among_others(rng, place) for place in places]
+def nested(rng, depth):
+    """Returns an expression for a value that's in so many encoded messages, and its places."""
+    places = [among_others(rng, rng.choice(LINKS if level else SENTENCES + LINKS)) for level in range(depth)]
     value = rng.choice(STEPS).format("value")
     for place in places:
         value = rng.choice(WRAPPERS).format(spelled(rng, place.text, value))
-    outer = rng.choice(LINKS)
-    return spelled(rng, f'<a href="{outer.text}"></a>', value), [*places, outer]
+    return value, places
+
+
+def shared(rng):
+    (value, places), outer = nested(rng, rng.randint(1, 2)), rng.choice(LINKS)
+    return Case(spelled(rng, f'<a href="{outer.text}"></a>', value), 3, 1, [[*places, outer]])
+
+
+def shown(rng):
+    """A link in text may be copied and followed, or just be read."""
+    value, places = nested(rng, rng.choice([0, 0, 1]))
+    outer = among_others(rng, rng.choice(LINKS if places else SENTENCES + LINKS))
+    page = f"<p>{rng.choice(NEIGHBOURS)}<b>@</b>{rng.choice(NEIGHBOURS)}</p>"
+    expression = rng.choice([
+        spelled(rng, page.replace("@", outer.text), value),
+        spelled(rng, page, f"escape({spelled(rng, outer.text, value)})"),
+    ])
+    return Case(expression, 7, 3, [[*places, outer], [*places, Place(outer.text)]])
 
 
 def main():
     count = int(sys.argv[1]) if len(sys.argv) > 1 else 4000
-    cases = [shared(random.Random(seed)) for seed in range(count)]
-    pathlib.Path("links.py").write_text(HEADER + "\n".join(f"send({expression})" for expression, _ in cases))
+    cases = [draw(random.Random(seed)) for seed in range(count) for draw in [shared, shown]]
+    pathlib.Path("links.py").write_text(HEADER + "\n".join(f"send({case.expression})" for case in cases))
 
     run = subprocess.run([os.environ["PROGRAM"], "--all", "links.py"], capture_output=True, text=True)
     assert run.returncode == 1, run.stderr
@@ -105,14 +125,14 @@ def main():
         verdicts[line].add(kind)
 
     wrong = [
-        f"{expression} is {' and '.join(kinds)}"
-        for (expression, places), kinds in zip(cases, verdicts.values(), strict=True)
-        if not is_right(kinds == {"ok"}, expression, places)
+        f"{case.expression} is {' and '.join(kinds)}"
+        for case, kinds in zip(cases, verdicts.values(), strict=True)
+        if not is_right(kinds == {"ok"}, case)
     ]
     passed = [*verdicts.values()].count({"ok"})
     print(*wrong[:20], sep="\n")
-    print(f"{len(wrong)} of {count} messages got the wrong answer, and {passed} passed")
-    assert count / 10 < passed < count * 9 / 10, "the messages should be a mix of good and bad"
+    print(f"{len(wrong)} of {len(cases)} messages got the wrong answer, and {passed} passed")
+    assert 0.1 < passed / len(cases) < 0.9, "the messages should be a mix of good and bad"
     sys.exit(bool(wrong))
 
 
