@@ -2,7 +2,6 @@
 
 ## Open questions
 - **Should a template that a library fills be reported as uncertain?** `jinja2.Template("<h1>{{ t }}</h1>").render(t=title)` escapes nothing by default, and the command exits with 0 having checked no blanks. Reporting all markup that goes to unseen code with other values would also report `send(page, subject)`.
-- **Should a link that's shown as text keep its percent-encoding?** In `<a href="{u}">{u}</a>`, the second `u` is reported if it has an encoded part, since readers would see `%20`. That may be meant.
 - **How much should `# html: trusted` cover?** On a one-line call such as `page(title, body)` it covers every argument, so a raw `title` passes. On `blocks = []` it doesn't cover what's appended later. An annotation of `Markup | None` or `"Markup"` isn't a declaration. The last two are reported as missing.
 - **Should a linked folder be searched?** One inside a named folder is skipped without a word, so its scripts go unchecked unless it's named too. A linked script that's outside the folder stops the check.
 - **Should a padding character from outside be checked?** `f"{count:{fill}>5}"` passes whatever `fill` is, which breaks rule 8. README.md lists it, with the other things that aren't seen.
@@ -34,6 +33,7 @@
 - A link's fragment, after its `#`, is judged like its path, so `quote_plus` is unsuitable there. A `?` in it starts a query again, as in `#/search?q=`.
 - A blank at the very start of a link is the whole address, so `quote` is unsuitable there, even for a relative link. A link that's put in another's query may be percent-encoded again, but one that's the whole address may not. An `&` straight after a whole link continues its query.
 - A value that's wrongly encoded for an inner link is unsuitable, and so is one whose codes the outer step leaves as they are, as `safe="%"` does. A whole address that's encoded before it goes in is repeated. As in an `href`, a host counts as a part of the path.
+- A value in a link in text is judged as text, unless it's encoded as its place in that link needs. A link in a comment, or in an attribute such as `title`, is always judged as that position is.
 - If only some branches put a value in a link that's written out, it has to suit each of them, and isn't uncertain.
 - Percent-decoding text after it's escaped is unsuitable. A `replace` that decodes a character or respells a space, as from `+` to `%20`, is judged by what it leaves. One that writes an encoded value's `%` or `+` as an entity is uncertain.
 - `quote` and `urlencode` are uncertain if their `safe` isn't a constant, if their options are spread from unseen data, or if `quote_via` isn't `quote` or `quote_plus`.

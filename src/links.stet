@@ -81,14 +81,14 @@ fn Rest.before(self, byte: u8) -> Rest {
 }
 
 // Returns the text with a space for each bracket of a tag. A tag may have started in earlier text,
-// so a > after a quote is taken to end one.
+// so a > straight after a quote is taken to end one.
 fn without_tags(text: [u8]) -> List<u8> {
-  var spaced = copy text, may_be_in_tag = false
+  var spaced = copy text, is_in_tag = false
   for at, byte in text {
     opens = byte == '<' and text.get(at + 1) is none | some('a'..='z' | 'A'..='Z' | '/' | '!')
-    closes = byte == '>' and may_be_in_tag
+    closes = byte == '>' and (is_in_tag or text[..at].last() is some('"' | '\''))
     if opens or closes { spaced[at] = ' ' }
-    may_be_in_tag = opens or byte is '"' | '\'' or (may_be_in_tag and not closes)
+    is_in_tag = opens or (is_in_tag and not closes)
   }
 
   spaced

@@ -63,18 +63,29 @@ fn Context.is_wrapper(self, encoding: Encoding, link: LinkPart?) -> Bool {
 // The states that the markup may be in, by the branches so far. None means that it can't be seen.
 type States = List<State>
 
-// How far the scan has got, in the markup and in the wrapper's string.
+// How far the scan has got. The stretches are in the wrapper's string, or else in the page's text.
 data Point { states: States, stretches: List<Stretch> }
 
 // Returns each part of a link that may start here, with none for a route that's in no link.
 fn Point.link_parts(self, rests: [Rest], context: Context) -> List<LinkPart?> {
   var parts = @stretches.flat_map(stretch => rests.map(rest => stretch.part(rest)))
-  if context.wrapper is none { parts.append(@states.map(state => state.link_part())) }
+  if context.wrapper is none {
+    parts.append(@states.filter(state => not is_text(state)).map(state => state.link_part()))
+  }
+
   if parts.is_empty() { [none] } else { distinct(parts) }
 }
 
 fn Point.stretches_after_value(self) -> List<Stretch> {
   distinct(@stretches.map(stretch => stretch.after_value()))
+}
+
+fn is_text(state: State) -> Bool { state.position() is :text }
+
+// A page only has stretches where it's text.
+fn Context.point(self, take states: States, stretches: [Stretch]) -> Point {
+  has_stretches = @wrapper is not none or states.any(is_text)
+  Point { states, stretches: if has_stretches { distinct(stretches) } else { [] } }
 }
 
 fn any_of(points: [Point]) -> Point {
@@ -95,7 +106,7 @@ type Scan {
 
 pub fn fillings(strings: Strings) -> List<Filling> {
   var scan = Scan {}
-  start = Point { states: [:text], stretches: [] }
+  start = Point { states: [:text], stretches: [Stretch {}] }
   for page in strings.pages() {
     _ = scan.visit(strings, page, start, Context { rests: [Rest {}] })
   }
@@ -280,13 +291,14 @@ fn Scan.visit_literal(edit self, literal: Literal, point: Point, context: Contex
     @record(literal.site, route, context.whole_link, context)
   }
 
-  in_markup = shown(literal.text, context.steps)
-  Point {
-    states: distinct(point.states.map(state => state.after_text(in_markup))),
-    stretches: distinct(
-      point.stretches.map(stretch => stretch.after_text(text, context.fills_blank()))
-    ),
+  var stretches = point.stretches.map(stretch => stretch.after_text(text, context.fills_blank()))
+  if context.wrapper is none and not point.states.all(is_text) {
+    after_tag = text.cut('>').1 else text
+    stretches.push(Stretch {}.after_text(after_tag, false))
   }
+
+  in_markup = shown(literal.text, context.steps)
+  context.point(distinct(point.states.map(state => state.after_text(in_markup))), stretches)
 }
 
 // Returns whether a constant is a piece of the markup itself, such as `<b>`, ` alt="` or `">`.

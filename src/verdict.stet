@@ -38,8 +38,8 @@ pub data Route {
   trust: Trust = :untrusted,
   holds: List<Special>,  // the special characters that the value may have
   steps: List<Step>,
-  link: LinkPart? = none,       // where it ends up, if that's in a link
-  is_link_piece: Bool = false,  // it's a constant whose punctuation is meant in an inner link
+  link: LinkPart? = none,       // where it ends up, in a link that's followed or is read
+  is_link_piece: Bool = false,  // it's a constant whose punctuation is meant in a written link
 }
 
 fn is_delimiter(special: Special, quote: Quote) -> Bool {
@@ -133,7 +133,16 @@ fn Route.first_inner_problem(self) -> Problem? {
   none
 }
 
+fn Route.suits_written_link(self) -> Bool {
+  @link is some(link)
+    and @suits_link(link)
+    and @holds.all(
+      special => form_after(@steps, special) is not :raw or not is_significant(special, :text)
+    )
+}
+
 fn Route.suits_position(self, position: Position) -> Bool {
+  if position is :text and @suits_written_link() { return true }
   @holds.all(special => suits(position, special, form_after(@steps, special)))
     and not (@link == :mail_query and @has_form(:plus))
 }
@@ -208,9 +217,12 @@ pub proof fn passing_value_arrives_intact(route: Route, position: Position, spec
   claim form is :raw | :entity | :percent | :plus | :removed
   claim if special is :ampersand and position is not :comment { form is not :raw }
 
-  // A reader never sees percent-encoding, and a whole link keeps its punctuation.
-  claim if position is :text | :comment | :attribute(_) { form is not :percent | :plus }
-  claim if position is :link(_)
+  // A reader only sees percent-encoding in a link, and a whole link keeps its punctuation.
+  claim if position is :comment | :attribute(_) or (position is :text and route.link is none) {
+    form is not :percent | :plus
+  }
+
+  claim if (position is :link(_) or (position is :text and route.link == :whole))
       and special is :colon | :slash | :question | :hash | :ampersand | :percent_sign | :equals_sign
         | :plus_sign {
     form is :raw | :entity | :removed
@@ -241,7 +253,22 @@ pub proof fn passing_value_arrives_intact(route: Route, position: Position, spec
     form is not :raw | :entity
   }
 
-  claim if form is :plus { position is :link_query(_) and route.link != :mail_query }
+  claim if form is :plus {
+    if position is :text {
+      route.link == :query
+    } else {
+      position is :link_query(_) and route.link != :mail_query
+    }
+  }
+
+  // A value in a link that's read isn't half encoded, so that it neither reads well nor works.
+  claim if position is :text
+      and route.link != :whole
+      and not route.is_link_piece
+      and (route.has_form(:percent) or route.has_form(:plus))
+      and special.byte is '&' | '?' | '#' | '%' | ' ' {
+    form is not :raw | :entity
+  }
 
   // "C++" doesn't arrive as a C and two spaces.
   claim if position is :link_query(_) and special.byte == '+' { form is not :raw | :entity }
@@ -336,6 +363,15 @@ pub proof fn the_standard_encodings_are_complete() {
   claim encodes_all_but_slashes(Encoding { specials: specials_except("") })
 }
 
+// This is a part of a link, whether it's followed or read, that understands the encoding's spaces.
+spec fn is_place_for(encoding: Encoding, position: Position, link: LinkPart?) -> Bool {
+  if encoding.space_is_plus {
+    (position is :link_query(_) and link != :mail_query) or (position is :text and link == :query)
+  } else {
+    position.is_link_part() or (position is :text and link is not none | some(:whole))
+  }
+}
+
 pub proof fn encoded_once_passes_in_a_link(
   holds: List<Special>,
   encoding: Encoding,
@@ -343,8 +379,7 @@ pub proof fn encoded_once_passes_in_a_link(
   link: LinkPart?,
 ) {
   require encodes_all_but_slashes(encoding) and encoding.inner_link is none
-  require position.is_link_part()
-  require not encoding.space_is_plus or (position is :link_query(_) and link != :mail_query)
+  require is_place_for(encoding, position, link)
 
   spec quote = Step.to_percent(encoding)
   claim Route { holds, steps: [quote], link }.problem([position]) is none
@@ -359,16 +394,24 @@ pub proof fn each_link_needs_its_own_encoding(
   link: LinkPart?,
 ) {
   require encodes_all_but_slashes(inner) and encodes_all_but_slashes(outer)
-  require inner.inner_link is none and outer.inner_link is not none and position.is_link_part()
+  require inner.inner_link is none and outer.inner_link is not none
   require not inner.space_is_plus or outer.inner_link == :query
-  require not outer.space_is_plus or (position is :link_query(_) and link != :mail_query)
+  require is_place_for(outer, position, link)
 
   spec once = Route { holds, steps: [Step.to_percent(outer)], link }
   spec twice = Route { holds, steps: [Step.to_percent(inner), Step.to_percent(outer)], link }
   claim if outer.inner_link == :whole { once.problem([position]) is none }
-  claim if outer.inner_link != :whole { twice.problem([position]) is none }
+  claim if outer.inner_link != :whole { twice.problem([position]) is none } by {
+    prove twice.suits_position(position)
+    prove twice.inner_problem(0) is none and twice.inner_problem(1) is none
+  }
+
   claim if outer.inner_link != :whole and holds.has(:ampersand) {
     once.has_kind(:missing, position)
+  } by {
+    prove once.suits_position(position)
+    prove once.inner_problem(0) == :not_encoded_inside
+    prove once.first_inner_problem() == :not_encoded_inside
   }
 }
 

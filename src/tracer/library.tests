@@ -245,6 +245,7 @@ test "a loop goes on until a late value has taken the place of a good link" {
   late = each("quote(quote(x))", "quote('/s?q=' + quote(quote(x)))")
   start = "t = a = b = c = quote('/s?q=' + quote(x))\nwhile x: t = a; a = b; b = c; c = "
   expect check("{start}{late}\n{query}") == "t: escaped_again"
+  expect check("{start.replace("quote('", "escape('")}quote(x)\n'<p>' + t") == "t: needs_entities"
 }
 
 test "a mistake in an inner link is named as it would be in that link alone" {
@@ -278,4 +279,37 @@ test "a constant may start an inner link, or come after it" {
 
 test "encoding for an inner link isn't asked for inside trusted markup" {
   expect check("t = quote('/s?q=' + x)\npage = {query}  # html: trusted") == "t: unclear_trust"
+}
+
+test "a link in text runs across blanks and branches, up to a space or a tag" {
+  (page, expected) = each(
+    (
+      each(
+        `site = "https://example.com"; f"<p>{site}/{t}"`,
+        `f"<td width={1}>/{t}?a={2}"`,
+        `f"<textarea>/s?{t}</textarea>"`,
+        `"<p>/" + t + ("?a=1" if c else f"?{1}")`,
+      ),
+      "t: ok",
+    ),
+    (
+      each(
+        `f'<a href="https://example.com/{1}" id={1}>{t}'`,
+        `f"<h{1}>{t}?a=1"`,
+        `f'<p>/{t}<a href="https://example.com/">'`,
+        `f'<b title="https://example.com/{t}">'`,
+        `("<p>https://example.com/" if c else "<p>") + t`,
+      ),
+      "t: needs_entities",
+    ),
+  )
+
+  expect check("t = quote(x); {page}").split_text("; ").has(expected)
+}
+
+test "a value in a link in text may still be escaped as text" {
+  page = each(`"<p>https://example.com/?q=" + t`, `("<p>/s?q=" if c else "<p>") + t`)
+  expect check("t = escape(x); {page}") == "t: ok"
+  expect check("t = x; {page}") == "t: not_escaped"
+  expect check("t = quote(x, '<'); {page}") == "t: needs_entities"
 }
