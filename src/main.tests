@@ -347,3 +347,33 @@ test "a link that readers see may have encoded values" with scenarios {
       """,
   })
 }
+
+test "an optional or quoted annotation means what the plain one does" with scenarios {
+  script = """
+    from datetime import date
+    from typing import Optional
+    from markupsafe import Markup
+
+
+    def page(
+        body: "Markup",
+        note: Markup | None,
+        issue: Optional[int],
+        sent: date | None,
+        title: Markup | str,
+    ):
+        year = sent.year if sent else 2027
+        return f"<h1>\{title}</h1>\{body}\{note or ''}<p>No. \{issue}, \{year}</p>"
+    """
+
+  expect_report(script, "", CommandResult {
+    exit_code: 1,
+    stdout: """
+      issue.py:14: missing: `title` in text isn't escaped
+        from `title: Markup | str` at issue.py:11
+        fix: escape the value once, with html.escape
+      5 blanks checked: 4 passed, 1 reported
+
+      """,
+  })
+}
