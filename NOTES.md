@@ -2,7 +2,6 @@
 
 ## Open questions
 - **Should a template that a library fills be reported as uncertain?** `jinja2.Template("<h1>{{ t }}</h1>").render(t=title)` escapes nothing by default, and the command exits with 0 having checked no blanks. Reporting all markup that goes to unseen code with other values would also report `send(page, subject)`.
-- **How much should `# html: trusted` cover?** On a one-line call such as `page(title, body)` it covers every argument, so a raw `title` passes. On `blocks = []` it doesn't cover what's appended later. An annotation of `Markup | None` or `"Markup"` isn't a declaration. The last two are reported as missing.
 - **Should a linked folder be searched?** One inside a named folder is skipped without a word, so its scripts go unchecked unless it's named too. A linked script that's outside the folder stops the check.
 - **Should a padding character from outside be checked?** `f"{count:{fill}>5}"` passes whatever `fill` is, which breaks rule 8. README.md lists it, with the other things that aren't seen.
 - **Is a known date still known once it's moved by something unseen,** as in `date.today() + gap` or dateutil's `relativedelta`? Nothing shows that it's a span of time, so the result is reported. Annotating `gap` as a `timedelta` makes it pass.
@@ -43,7 +42,7 @@
 - Data from outside is plain text. So is the result of unseen code, unless that code was given escaped text or markup with values in it, or its name suggests escaping. A method from an unseen base class counts as given all that its object holds.
 - What unseen code makes of any markup or escaped text may be a template, as gettext's result is. A value that fills it is uncertain, and so is one that `re.sub` puts in a template.
 - Assigning to an outside list by an index that isn't known, as in `titles[i] = escape(t)`, may leave any item as it was. So the raw items are still reported.
-- A function that nothing in the scripts calls is checked with any data, or with what its annotations say: `int`, `float`, `bool`, `Markup`, a standard date or span of time, one of the scripts' classes, or a list of those. A default that's a function or trusted markup is kept, and one that's text or `None` is checked as another route. A method or property that it asks of unannotated data is taken to be from the scripts' classes that have one by that name.
+- A function that nothing in the scripts calls is checked with any data, or with what its annotations say: `int`, `float`, `bool`, `Markup`, a standard date or span of time, one of the scripts' classes, or a list of those. `Union[X, None]` is read as `Optional[X]` is, and any other union is plain text. A default that's a function or trusted markup is kept, and one that's text or `None` is checked as another route. A method or property that it asks of unannotated data is taken to be from the scripts' classes that have one by that name.
 - Both ways of a condition are followed, even for a constant setting, and two conditions are never related. Only a literal, or a constant that's passed for a parameter, rules one out.
 - Loops and recursions of unknown length are followed twice, and then for as long as that carries a new kind of value somewhere.
 - An index into a list may pick any of its items once it has been reordered or has had one removed, other than its last by `pop()`.

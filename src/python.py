@@ -1,6 +1,7 @@
 """The Python side of python.stet. It parses a script and reshapes the tree, and runs none of it."""
 
 import ast
+import contextlib
 import gc
 import importlib.util
 import io
@@ -73,7 +74,33 @@ def dotted_name(node):
     return node.id if isinstance(node, ast.Name) else None
 
 
+def members_of(node):
+    """Returns the types that an annotation allows, with None for None."""
+    match node:
+        case ast.Constant(None):
+            return [None]
+        case ast.Constant(str(text)):
+            with contextlib.suppress(SyntaxError, ValueError):
+                return members_of(ast.parse(f"({text})", mode="eval").body)
+        case ast.BinOp(left, ast.BitOr(), right):
+            return members_of(left) + members_of(right)
+        case ast.Subscript(generic, inner) if name_of(generic) == "Optional":
+            return members_of(inner) + [None]
+        case ast.Subscript(generic, ast.Tuple(items)) if name_of(generic) == "Union":
+            return [member for item in items for member in members_of(item)]
+    return [node]
+
+
 def annotation_of(node, in_collection=False):
+    members = members_of(node)
+    types = [member for member in members if member]
+    if len(types) != 1:
+        return Annotation.other
+    annotation = single_annotation(types[0], in_collection)
+    return Annotation.optional(annotation) if None in members else annotation
+
+
+def single_annotation(node, in_collection):
     if isinstance(node, ast.Subscript) and name_of(node.value) in COLLECTIONS and not in_collection:
         return Annotation.collection(annotation_of(node.slice, in_collection=True))
     if name_of(node) in ANNOTATIONS:

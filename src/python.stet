@@ -25,7 +25,21 @@ pub data Function {
 pub type ParameterKind = ordinary | keyword_only | extra_positions | extra_keywords
 
 // A name may have dots, as dt.date does.
-pub type Annotation = other | number | markup | named(Text) | collection(Annotation)
+pub type Annotation =
+  | other
+  | number
+  | markup
+  | named(Text)
+  | collection(Annotation)
+  | optional(Annotation)
+
+pub fn Annotation.innermost_name(self) -> Text? {
+  match self {
+    :named(name) => name
+    :collection(inner) | :optional(inner) => inner.innermost_name()
+    :other | :number | :markup => none
+  }
+}
 
 pub data Parameter {
   id: Int,

@@ -143,6 +143,8 @@ fn Tracer.unseen_argument(
       objects = [first, second].filter_map(item => item.value.first()?.object())
       @new_list(@sequences.open_ended(first, second, objects), site)
     }
+    :optional(inner) =>
+      @or_default(@unseen_argument(inner, time, site, origin, with_classes), [:nothing])
     :named(_) | :other => @new_parameter(site, origin)
   }
 }

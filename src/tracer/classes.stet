@@ -225,8 +225,9 @@ fn Tracer.call_class_function(edit self, name: Str, arguments: Arguments, site: 
       owner = try call.closure.owner
       @variable(copy first.name, site).map(receiver => Thing.inherited(owner, receiver))
     }
-    ("builtins.vars" | "dataclasses.asdict", [Passed { value: [:instance(instance)], .. }]) =>
-      @new_dict(Arguments { positional: [Passed { value: [:dict(instance)], site }] }, site)
+    ("builtins.vars" | "dataclasses.asdict", [subject])
+      if without_none(subject.value) is [:instance(instance)] =>
+        @new_dict(Arguments { positional: [Passed { value: [:dict(instance)], site }] }, site)
     ("builtins.setattr", [owner, key, source]) => {
       if @constant(key.value) is some(attribute) {
         @set_attribute(owner.value, attribute, source)

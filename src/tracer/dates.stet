@@ -30,9 +30,9 @@ fn Tracer.annotated_times(edit self, parameters: [Parameter]) -> List<TimeKind?>
   var times = List<TimeKind?>()
   for parameter in parameters {
     site = Site { script: @frame().script, expression: parameter.id }
-    times.push(match parameter.annotation {
-      :named(name) | :collection(:named(name)) => @time_named(name, site)
-      else => none
+    times.push(match parameter.annotation.innermost_name() {
+      some(name) => @time_named(name, site)
+      none => none
     })
   }
 

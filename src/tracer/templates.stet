@@ -26,7 +26,9 @@ fn Tracer.present(
   site = passed.site
   specification = Passed { value: @key_of(format, site), site }
   value: Value = match placeholders.presentation(format) {
-    _ if not is_repr and @call_operator("__format__", passed, specification) is some(text) => text
+    _
+      if not is_repr
+        and @call_operator("__format__", passed.without_none(), specification) is some(text) => text
     :date => @formatted_date(format, nested, site)
     _ if passed.value.any(is_date) and (is_repr or not nested.is_empty()) =>
       @reformat_dates(passed, is_repr, format, nested)
@@ -36,7 +38,7 @@ fn Tracer.present(
   }
 
   blank = @to_fill(Passed { value, site }, is_in_markup)
-  if not is_repr or is_numeric(value) { return blank }
+  if not is_repr or is_numeric(without_none(value)) { return blank }
   quote = @strings.literal("'", site)
   @strings.add(:concat([quote, blank, quote]))
 }
