@@ -377,3 +377,25 @@ test "an optional or quoted annotation means what the plain one does" with scena
       """,
   })
 }
+
+test "a timestamp is reported in a query" with scenarios {
+  script = """
+    from datetime import date, datetime, timezone
+    from urllib.parse import quote
+
+    sent = datetime.now(timezone.utc).isoformat()
+    day = date.today().isoformat()
+    print(f'<img src="/open?a=\{sent}&amp;b=\{quote(sent)}&amp;c=\{day}" alt="\{sent}">')
+    """
+
+  expect_report(script, "", CommandResult {
+    exit_code: 1,
+    stdout: """
+      issue.py:6: missing: `sent` in the query of a double-quoted link isn't percent-encoded
+        from `datetime.now(timezone.utc).isoformat()` at issue.py:4
+        fix: encode the value once, with urllib.parse.quote
+      4 blanks checked: 3 passed, 1 reported
+
+      """,
+  })
+}
