@@ -12,6 +12,7 @@ import re
 import subprocess
 import sys
 import types
+import urllib.parse
 
 # Data from outside. NOTE is one character, since some arguments can be no longer.
 NOTE = "&"
@@ -21,6 +22,7 @@ FILM = types.SimpleNamespace(year=NOTE, days=NOTE, weekday=lambda: NOTE, date=la
 SCRIPT = """\
 import datetime as dt, math
 from datetime import date, datetime, timedelta
+from urllib.parse import quote
 
 def page(day, count: int, note, film, due: date, sent: dt.datetime):
     value = {expression}
@@ -73,6 +75,18 @@ KIND = re.compile("|".join(WAYS))
 SPACE_IS_FINE = [TEXT, ('<b title="', '">'), ('<a href="', '">')]
 SPACE_IS_NOT = [('<a href="/', '">'), ('<a href="/?q=', '">'), ("<td width=", ">"), ("<script>", "</script>")]
 
+# Ways to print a date with a time in any zone, with no space.
+STAMPS = [
+    "ZONED.isoformat()", "ZONED.isoformat('_', 'minutes')", "datetime.isoformat(ZONED)", "ZONED.date().isoformat()",
+    "date.isoformat(ZONED)", "DATE.isoformat()", "str(ZONED).replace(' ', 'T')", "day.astimezone(dt.timezone.utc).isoformat()",
+    *(way.replace("FORMAT", format) for format in ["%z", "%H%M%z", "%z-%Y", "%Y-%m-%dT%H:%M", "%Yz"] for way in [
+        "ZONED.strftime('FORMAT')", "format(ZONED, 'FORMAT')", "'{:FORMAT}'.format(ZONED)",
+        "(lambda a: f'{a:FORMAT}')(ZONED)", "(lambda a, b: f'{a:{b}}')(ZONED, 'FORMAT')",
+    ]),
+]
+STAMP_STEPS = ["{}", "{}", "{}.strip()", "quote({})", "quote({}, safe='+')", "{}.replace('+', '%2B')"]
+QUERY = ('<a href="/?q=', '">')
+
 
 def mixture(rng, depth):
     if depth == 0 or rng.random() < 0.2:
@@ -120,9 +134,19 @@ def numbers_and_dates(count):
         yield script(expression, position), " " in printed(expression) and position in SPACE_IS_NOT
 
 
+def stamps(count):
+    """Yields scripts that put a printed date in a query. It has to be reported if it arrives changed."""
+    rng = random.Random(0)
+    for _ in range(count):
+        way = rng.choice(STAMPS).replace("ZONED", "MOMENT.astimezone(dt.timezone.utc)")
+        stamp = KIND.sub(lambda word: worked_out(rng, word[0], 1), way)
+        expression = rng.choice(STAMP_STEPS).format(stamp)
+        yield script(expression, QUERY), urllib.parse.unquote_plus(printed(expression)) != printed(stamp)
+
+
 def main():
     count = int(sys.argv[1]) if len(sys.argv) > 1 else 1000
-    drawn = [*leaks(count), *numbers_and_dates(count)]
+    drawn = [*leaks(count), *numbers_and_dates(count), *stamps(count // 2)]
     cases = {f"dated/s{number}.py": case for number, case in enumerate(drawn)}
     os.makedirs("dated", exist_ok=True)
     for path, (source, _) in cases.items():
