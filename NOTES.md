@@ -1,11 +1,11 @@
 # Notes
 
 ## Open questions
+- **Should the `isoformat()` of a date from outside be reported in a query?** Nothing shows whether `story.published` has a time, so it's reported, by rule 2. It passes once it's annotated as a `date`, or encoded. A part of a timestamp, such as `now.isoformat()[:10]`, is reported too.
 - **Should a template that a library fills be reported as uncertain?** `jinja2.Template("<h1>{{ t }}</h1>").render(t=title)` escapes nothing by default, and the command exits with 0 having checked no blanks. Reporting all markup that goes to unseen code with other values would also report `send(page, subject)`.
 - **Should a linked folder be searched?** One inside a named folder is skipped without a word, so its scripts go unchecked unless it's named too. A linked script that's outside the folder stops the check.
 - **Should a padding character from outside be checked?** `f"{count:{fill}>5}"` passes whatever `fill` is, which breaks rule 8. README.md lists it, with the other things that aren't seen.
 - **Is a known date still known once it's moved by something unseen,** as in `date.today() + gap` or dateutil's `relativedelta`? Nothing shows that it's a span of time, so the result is reported. Annotating `gap` as a `timedelta` makes it pass.
-- **Should a date or a number be reported in a query if it may print a `+`?** `datetime.now(timezone.utc).isoformat()` ends in `+00:00`, which arrives with a space and so breaks rule 2. It passes, since time zones aren't followed, and reporting every `isoformat()` would go against rule 9.
 
 ## Rules that must always hold
 1. A blank passes only if every traced route escapes its value in the way that its position requires.

@@ -46,7 +46,9 @@ pub fn Digests.of(edit self, strings: Strings, id: Id) -> List<Digest> {
       }
     }
     :value(_, trust) => digests.push(Digest { trust })
-    :moment(_, trust) => digests.push(Digest { trust, forms: holding([:space, :colon]) })
+    :moment(_, trust) =>
+      digests.push(Digest { trust, forms: holding([:space, :colon, :plus_sign]) })
+    :zoned(_, trust) => digests.push(Digest { trust, forms: holding([:plus_sign]) })
     else => for child in node.children() {
       for digest in @of(strings, child) {
         var forms = digest.forms

@@ -21,8 +21,8 @@ pub fn Lookahead.rests_from(edit self, strings: Strings, id: Id, view: View) -> 
 
   rests: List<Rest> = match strings.node(id) {
     :literal(literal) => before_text(shown(literal.text, view.steps), view.fills_blank, view.rests)
-    :value(_, _) | :number(_) | :date(_) | :moment(_, _) => before_value(view.rests)
-    :concat(pieces) => {
+    :value(_, _) | :number(_) | :date(_) | :moment(_, _) | :zoned(_, _) => before_value(view.rests)
+    :concat(pieces) | :compound(pieces) => {
       var current = View { ..copy view, fills_blank: false }
       for piece in reverse pieces { current.rests = @rests_from(strings, piece, current) }
       take current.rests

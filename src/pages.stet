@@ -128,8 +128,17 @@ fn Scan.visit(edit self, strings: Strings, id: Id, point: Point, context: Contex
     :literal(literal) => @visit_literal(literal, point, context)
     :value(site, trust) => @visit_value(site, trust, specials_except(""), point, context)
     :number(site) | :date(site) => @visit_value(site, :untrusted, [], point, context)
-    :moment(site, trust) => @visit_value(site, trust, [:space, :colon], point, context)
-    :concat(pieces) => @visit_pieces(strings, pieces, point, context)
+    :moment(site, trust) => @visit_value(site, trust, [:space, :colon, :plus_sign], point, context)
+    :zoned(site, trust) => @visit_value(
+      site,
+      trust,
+      if takes_signs(point.states) { [] } else { [:plus_sign] },
+      point,
+      context,
+    )
+    :concat(pieces) =>
+      @visit_pieces(strings, pieces, point, context.with_template(not context.steps.is_empty()))
+    :compound(pieces) => @visit_pieces(strings, pieces, point, copy context)
     :choice(options) => any_of(options.map(option => @visit(strings, option, point, context)))
     :blank(site, inner) if context.steps.is_empty() =>
       @visit(strings, inner, point, Context { blank: site, rests: copy context.rests })
@@ -155,23 +164,28 @@ fn Scan.visit_pieces(
   strings: Strings,
   pieces: [Id],
   point: Point,
-  outer: Context,
+  take context: Context,
 ) -> Point {
-  var rests = List.filled(pieces.size, outer.rests)
+  var rests = List.filled(pieces.size, context.rests)
   for at in reverse 1..pieces.size {
     rests[at - 1] = @lookahead.rests_from(strings, pieces[at], View {
-      steps: outer.own_steps(),
+      steps: context.own_steps(),
       rests: copy rests[at],
     })
   }
 
-  var current = copy point, context = outer.with_template(not outer.steps.is_empty())
+  var current = copy point
   for at, piece in pieces {
     context.rests = copy rests[at]
     current = @visit(strings, piece, current, context)
   }
 
   current
+}
+
+// No special character suits these positions, but an = or a + does no harm there.
+fn takes_signs(states: States) -> Bool {
+  states.all(state => state.position() is :unquoted_attribute | :tag | :code | :code_attribute)
 }
 
 fn encodes_whole_link(encoding: Encoding, states: States) -> Bool {
@@ -363,8 +377,7 @@ fn constant_routes(literal: Literal, context: Context, states: States) -> List<R
   plain = markup.without_entities(literal.text)
   var routes: List<Route> = [Route { trust, holds: specials_in(plain), steps }]
 
-  // An = can't end an attribute, and is at home in a tag or in code.
-  if is_in_code or states.all(state => state.position() is :unquoted_attribute) {
+  if takes_signs(states) {
     routes[0].holds.retain(special => special is not :equals_sign)
   }
 

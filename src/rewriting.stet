@@ -11,7 +11,7 @@ pub fn leaves(strings: Strings, id: Id) -> Map<Id, Bool> {
 }
 
 fn is_leaf(node: Node) -> Bool {
-  node is not :concat(_) | :choice(_) | :blank(_, _) | :tidied(_)
+  node is not :concat(_) | :compound(_) | :choice(_) | :blank(_, _) | :tidied(_)
 }
 
 fn visit(strings: Strings, id: Id, is_fixed: Bool, edit visited: Map<Id, Bool>) {
@@ -97,6 +97,7 @@ fn apply_trust(edit strings: Strings, id: Id, cover: Cover, edit done: Map<(Id, 
     :value(site, _) => strings.add(:value(site, trust_if(cover is :everything)))
     :moment(site, _) if cover is :everything => strings.add(:value(site, :trusted))
     :moment(site, _) => strings.add(:moment(site, :inside_trusted))
+    :zoned(site, _) => strings.add(:zoned(site, :inside_trusted))
     :step(step, site, _) if cover is :everything and step is not :to_entities(_) | :to_percent(_) =>
       strings.add(:value(site, :trusted))
     else => {

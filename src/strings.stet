@@ -32,7 +32,9 @@ pub type Node =
   | number(Site)
   | date(Site)           // a date as it's printed, such as 2027-01-07
   | moment(Site, Trust)  // a date with its time, such as 2027-01-07 09:30:00
+  | zoned(Site, Trust)   // a time that may have a zone's offset, such as 09:30+01:00
   | concat(List<Id>)
+  | compound(List<Id>)  // pieces that make one value, and not a template
   | choice(List<Id>)
   | blank(Site, Id)  // the place where an expression is put into a larger string
   | step(Step, Site, Id)
@@ -67,8 +69,8 @@ pub fn Strings.traits(self, id: Id) -> Traits { @entries[id].traits }
 
 pub fn Node.children(self) -> List<Id> {
   match self {
-    :literal(_) | :value(_, _) | :number(_) | :date(_) | :moment(_, _) => []
-    :concat(ids) | :choice(ids) => ids
+    :literal(_) | :value(_, _) | :number(_) | :date(_) | :moment(_, _) | :zoned(_, _) => []
+    :concat(ids) | :compound(ids) | :choice(ids) => ids
     :inserted(value, constant) => [value, constant]
     :blank(_, id) | :step(_, _, id) | :tidied(id) | :unplaced(id) => [id]
   }
@@ -100,13 +102,13 @@ fn Strings.traits_of(self, node: Node) -> Traits {
       is_bare: true,
     }
     :number(_) => Traits { is_bare: true }
-    :date(_) | :moment(_, _) => Traits { has_value: true, is_bare: true }
+    :date(_) | :moment(_, _) | :zoned(_, _) => Traits { has_value: true, is_bare: true }
     :concat(ids) => Traits {
       ..joint,
       is_markup: joint.is_markup or @spells_tag(ids),
       is_bare: false,
     }
-    :choice(_) | :tidied(_) => joint
+    :compound(_) | :choice(_) | :tidied(_) => joint
     :blank(_, _) => Traits { ..joint, is_bare: false }
     :step(step, _, _) => Traits {
       ..joint,
@@ -159,13 +161,14 @@ pub fn Strings.with_children(edit self, id: Id, children: [Id]) -> Id {
   if children == @node(id).children() { return id }
   match copy @node(id) {
     :concat(_) => @add(:concat(children))
+    :compound(_) => @add(:compound(children))
     :choice(_) => @choice(children)
     :blank(site, _) => @blank(site, children[0])
     :step(step, site, _) => @add(:step(step, site, children[0]))
     :tidied(_) => @add(:tidied(children[0]))
     :inserted(_, _) => @add(:inserted(children[0], children[1]))
     :unplaced(_) => @add(:unplaced(children[0]))
-    :literal(_) | :value(_, _) | :number(_) | :date(_) | :moment(_, _) =>
+    :literal(_) | :value(_, _) | :number(_) | :date(_) | :moment(_, _) | :zoned(_, _) =>
       panic("this node has no children")
   }
 }

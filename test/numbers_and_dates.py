@@ -140,8 +140,9 @@ def stamps(count):
     for _ in range(count):
         way = rng.choice(STAMPS).replace("ZONED", "MOMENT.astimezone(dt.timezone.utc)")
         stamp = KIND.sub(lambda word: worked_out(rng, word[0], 1), way)
-        expression = rng.choice(STAMP_STEPS).format(stamp)
-        yield script(expression, QUERY), urllib.parse.unquote_plus(printed(expression)) != printed(stamp)
+        step, meant = rng.choice(STAMP_STEPS), printed(stamp)  # only once, as it may read the clock
+        arrived = urllib.parse.unquote_plus(printed(step.format(repr(meant))))
+        yield script(step.format(stamp), QUERY), arrived != meant
 
 
 def main():

@@ -137,10 +137,20 @@ fn Tracer.time_text(edit self, kind: TimeKind, site: Site) -> Id {
   })
 }
 
-// A date has no special characters but those of its format.
+fn Tracer.iso_text(edit self, kind: TimeKind, site: Site) -> Value {
+  [:text(@strings.add(if kind is :date { :date(site) } else { :zoned(site, :untrusted) }))]
+}
+
+// A date has no special characters but those of its format, and the plus of a zone's offset.
 fn Tracer.date_text(edit self, format: Str, site: Site) -> Id {
-  literal = Literal { text: format.replace("%", ""), site, is_date_format: true }
-  @strings.add(:tidied(@strings.add(:literal(literal))))
+  var pieces = List<Id>()
+  for codes in format.replace("%%", "").replace("%:z", "%z").split_text("%z") {
+    if not pieces.is_empty() { pieces.push(@strings.add(:zoned(site, :untrusted))) }
+    literal = Literal { text: codes.replace("%", ""), site, is_date_format: true }
+    pieces.push(@strings.add(:literal(literal)))
+  }
+
+  @strings.add(:compound(pieces))
 }
 
 // Whatever is put in a date's format comes out in its text.
@@ -170,11 +180,11 @@ fn Tracer.reformat_dates(
   })
 }
 
-// Returns whether it's a number, a date or None, which suit every position.
+// Returns whether it's a number, a date or None, which aren't doubted in an unseen template.
 fn Tracer.fits_anywhere(self, thing: Thing) -> Bool {
   is_numeric([thing])
     or thing is :time(:date, _) | :nothing
-    or (thing is :text(id) and @strings.node(id) is :date(_))
+    or (thing is :text(id) and @strings.node(id) is :date(_) | :zoned(_, _))
 }
 
 const numeral_bytes = ascii_set("0123456789+-.,:_T ")

@@ -135,3 +135,34 @@ test "only the standard types count as an annotation" {
   expect check("{start}def f(d: date): return f'<p>\{d.year}'") == "d.year: not_escaped"
   expect check("{imports}def f(d: date): return f'<p>\{d.year}'\nf(film)") == "d.year: not_escaped"
 }
+
+const stamps: List<Text> = [
+  "datetime.now().isoformat()", "sent.isoformat()", "sent.strftime('%H%z')",
+]
+
+test "a timestamp needs encoding in any query, and nowhere else" {
+  start = "{imports}t = {each(stamps)}\n"
+  before = each("<p>", "<p>/s?q=", "<td id=", "<script>", `<a href="`, `<a href="/`, `<a href="#`)
+  expect check("{start}'{before}' + t") == "t: ok"
+  expect check("{start}'<a href=\"{each("/", "mailto:")}?q=' + t") == "t: not_encoded"
+  expect check("{start}u = quote('/s?q=' + t); '<a href=\"/?u=' + u") == "u: not_encoded_inside"
+  expect check("{start}u = quote(quote(t)); '<a href=\"/?u=' + u") == "u: escaped_again"
+}
+
+test "a trusted timestamp is never recommended for encoding" {
+  script = "{imports}t = {each(stamps)}  # html: trusted\n'<a href=\"/?q=' + t"
+  expect check(script) == "t: unclear_trust"
+}
+
+test "a timestamp doesn't hide a template's placeholders" {
+  fill = each(`(t + "<p>{}").format(1, x)`, `(t + "<p>").replace("TITLE", x)`)
+  expect check("{imports}t = {each(stamps)}; {fill}")
+    .split_text("; ")
+    .all(blank => blank.ends_with(": ok"))
+}
+
+test "an offset is judged where it is in its format" {
+  (format, expected) =
+    each((each("?t=%H%:z#top", "?t=%%%z"), "t: not_encoded"), (each("?t=%%z", "%z?t=%H"), "t: ok"))
+  expect in_path("t = sent.strftime('{format}')") == expected
+}

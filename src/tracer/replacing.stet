@@ -55,7 +55,7 @@ fn Tracer.with_added(edit self, text: Value, pieces: [Passed], site: Site) -> Va
 fn Tracer.may_hide(self, id: Id, needle: Str) -> Bool {
   rewriting.leaves(@strings, id).any((leaf, _) => match @strings.node(leaf) {
     :literal(literal) => literal.is_date_format and can_be_in_date(needle)
-    :number(_) | :date(_) => is_numeral(needle)
+    :number(_) | :date(_) | :zoned(_, _) => is_numeral(needle)
     else => true
   })
 }

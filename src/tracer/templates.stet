@@ -88,7 +88,7 @@ fn Tracer.format(
     match copy @strings.node(leaf) {
       :literal(literal) =>
         swaps[leaf] = @fill_literal(literal, notation, edit filling) else continue
-      :number(_) | :date(_) => {}
+      :number(_) | :date(_) | :zoned(_, _) => {}
       else => has_unseen_text = true
     }
   }

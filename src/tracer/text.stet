@@ -162,11 +162,15 @@ fn Tracer.text_method(
       site,
     )
     ("strftime", [format]) => [:text(@date_text(try @constant(format.value), site))]
+    ("isoformat", [_]) if @library_name(owner) is some(class) and time_type(class) is some(kind) =>
+      @iso_text(kind, site)
     ("isoformat", _) => {
       separator =
         arguments.get(0, "sep")?.value else @spread_argument(arguments, "sep", by_position: true)
       if not separator.is_empty() and @constant(separator) is none { return none }
-      [:text(@strings.add(:date(site)))]
+
+      // Nothing shows that an unseen date has no time.
+      @iso_text(if owner is :time(kind, _) { kind } else { :moment }, site)
     }
     ("count" | "find", _) if owner is not :outside(_) => [:number(none)]
     ("startswith" | "endswith", _) => truth_value(none)
