@@ -399,3 +399,23 @@ test "a timestamp is reported in a query" with scenarios {
       """,
   })
 }
+
+test "a padding character is checked, and a width isn't" with scenarios {
+  script = """
+    def rank(items, fill, width):
+        first = f"<td>\{len(items):\{fill}>5}</td>"
+        second = f"<td>\{len(items):0>\{width}}</td>"
+        return first + second
+    """
+
+  expect_report(script, "", CommandResult {
+    exit_code: 1,
+    stdout: """
+      issue.py:2: missing: `len(items)` in text isn't escaped
+        from `fill` at issue.py:1
+        fix: escape the value once, with html.escape
+      2 blanks checked: 1 passed, 1 reported
+
+      """,
+  })
+}
