@@ -4,7 +4,6 @@
 - **Should the `isoformat()` of a date from outside be reported in a query?** Nothing shows whether `story.published` has a time, so it's reported, by rule 2. It passes once it's annotated as a `date`, or encoded. A part of a timestamp, such as `now.isoformat()[:10]`, is reported too.
 - **Should a template that a library fills be reported as uncertain?** `jinja2.Template("<h1>{{ t }}</h1>").render(t=title)` escapes nothing by default, and the command exits with 0 having checked no blanks. Reporting all markup that goes to unseen code with other values would also report `send(page, subject)`.
 - **Should a linked folder be searched?** One inside a named folder is skipped without a word, so its scripts go unchecked unless it's named too. A linked script that's outside the folder stops the check.
-- **Should a padding character from outside be checked?** `f"{count:{fill}>5}"` passes whatever `fill` is, which breaks rule 8. README.md lists it, with the other things that aren't seen.
 - **Is a known date still known once it's moved by something unseen,** as in `date.today() + gap` or dateutil's `relativedelta`? Nothing shows that it's a span of time, so the result is reported. Annotating `gap` as a `timedelta` makes it pass.
 
 ## Rules that must always hold
@@ -37,6 +36,7 @@
 - Percent-decoding text after it's escaped is unsuitable. A `replace` that decodes a character or respells a space, as from `+` to `%20`, is judged by what it leaves. One that writes an encoded value's `%` or `+` as an entity is uncertain.
 - `quote` and `urlencode` are uncertain if their `safe` isn't a constant, if their options are spread from unseen data, or if `quote_via` isn't `quote` or `quote_plus`.
 - Numbers, and dates with a constant format, need no escaping. A value that's put in a date's format, or that replaces a part of a number or a date, is checked like any other.
+- A constant that pads is never taken for a piece of markup or of a link, and a space that pads passes. If a format starts with two values and then what may be a width, as in `{fill}{align}{width}`, the first is taken to pad, unless the second is known not to be an alignment.
 - A known date with a time is also reported in an unquoted attribute, a tag or code. A parameter that's annotated as `date` is taken to have no time.
 - Any `timedelta`'s `days` is a number, and so is one span divided by another. A span that's put in whole is plain text, unless it has been divided, negated or given to `abs`. So is a date's `repr`, and any part of it that README.md doesn't list.
 - Data from outside is plain text. So is the result of unseen code, unless that code was given escaped text or markup with values in it, or its name suggests escaping. A method from an unseen base class counts as given all that its object holds.

@@ -125,17 +125,18 @@ fn Scan.visit(edit self, strings: Strings, id: Id, point: Point, context: Contex
   if @done.get(key) is some(after) { return copy after }
 
   after: Point = match strings.node(id) {
+    :literal(literal) if literal.is_padding and literal.trust is not :trusted => @visit_value(
+      literal.site,
+      literal.trust,
+      specials_at(literal.text, point.states),
+      point,
+      context,
+    )
     :literal(literal) => @visit_literal(literal, point, context)
     :value(site, trust) => @visit_value(site, trust, specials_except(""), point, context)
     :number(site) | :date(site) => @visit_value(site, :untrusted, [], point, context)
     :moment(site, trust) => @visit_value(site, trust, [:space, :colon, :plus_sign], point, context)
-    :zoned(site, trust) => @visit_value(
-      site,
-      trust,
-      if takes_signs(point.states) { [] } else { [:plus_sign] },
-      point,
-      context,
-    )
+    :zoned(site, trust) => @visit_value(site, trust, specials_at("+", point.states), point, context)
     :concat(pieces) =>
       @visit_pieces(strings, pieces, point, context.with_template(not context.steps.is_empty()))
     :compound(pieces) => @visit_pieces(strings, pieces, point, copy context)
@@ -186,6 +187,17 @@ fn Scan.visit_pieces(
 // No special character suits these positions, but an = or a + does no harm there.
 fn takes_signs(states: States) -> Bool {
   states.all(state => state.position() is :unquoted_attribute | :tag | :code | :code_attribute)
+}
+
+fn is_in_code(states: States) -> Bool {
+  states.all(state => state.position() is :tag | :code | :code_attribute)
+}
+
+// Returns those of some known characters that have to be judged here.
+fn specials_at(text: Str, states: States) -> List<Special> {
+  if is_in_code(states) { return [] }
+  specials_in(text)
+    .filter(special => special is not :equals_sign | :plus_sign or not takes_signs(states))
 }
 
 fn encodes_whole_link(encoding: Encoding, states: States) -> Bool {
@@ -367,9 +379,8 @@ fn joins_words(text: Str) -> Bool {
 fn constant_routes(literal: Literal, context: Context, states: States) -> List<Route> {
   trust = literal.trust
   steps = context.steps
-  is_in_code = states.all(state => state.position() is :tag | :code | :code_attribute)
   is_markup = is_markup_syntax(literal.text)
-  if steps.is_empty() and (trust is :trusted or is_markup or is_in_code) { return [] }
+  if steps.is_empty() and (trust is :trusted or is_markup or is_in_code(states)) { return [] }
   if trust is :trusted {
     return [Route { trust, holds: specials_in(literal.text), steps }]
   }

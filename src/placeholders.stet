@@ -15,8 +15,8 @@ pub data Placeholder {
 
 // Returns the format with a 1 for each number that an argument gives. Any would do the same to
 // text.
-pub fn Placeholder.plain_format(self) -> Text {
-  split(@format, :braces).map(piece => if piece is :text(text) { copy text } else { "1" }).join("")
+pub fn plain_format(format: Str) -> Text {
+  split(format, :braces).map(piece => if piece is :text(text) { copy text } else { "1" }).join("")
 }
 
 pub type Piece = text(Text) | placeholder(Placeholder)

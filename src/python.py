@@ -450,9 +450,8 @@ class Lowering:
     def field(self, node):
         if isinstance(node, ast.Constant):
             return Field(self.expression(node), False, "", [])
-        # A width or a precision that's worked out at run time does to text what any other would.
         pieces = node.format_spec.values if node.format_spec else []
-        spec = "".join(piece.value if isinstance(piece, ast.Constant) else "1" for piece in pieces)
+        spec = "".join(piece.value if isinstance(piece, ast.Constant) else "{}" for piece in pieces)
         nested = self.expressions(piece.value for piece in pieces if isinstance(piece, ast.FormattedValue))
         is_repr = node.conversion in (ord("r"), ord("a"))
         return Field(self.expression(node.value), is_repr, valid_text(spec), nested)

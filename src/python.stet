@@ -108,7 +108,7 @@ pub type Shape =
   | trusted(Expression)
   | deep_expression(index: Int)
 
-// A piece of an f-string. `nested` has the values that go in its format, as in {price:{width}}.
+// A piece of an f-string. Its format has a {} for each of `nested`, as for {price:{width}}.
 pub data Field { source: Expression, is_repr: Bool, format: Text, nested: List<Expression> }
 
 pub type Passing = position | keyword(Text) | spread | spread_keywords

@@ -14,7 +14,7 @@ test "an expression has its line and its source" {
   script = Parser.parse("\npage = f'''<p>é\n\{story[\"title\"]!r:>\{width}}</p>'''")
   [:assign(_, Expression { shape: :formatted([_, field, _]), .. })] = script.body else panic("no")
   expect script.excerpts[field.source.id] == Excerpt { line: 3, text: "story['title']" }
-  expect field.is_repr and field.format == ">1"
+  expect field.is_repr and field.format == ">\{}"
 }
 
 test "a comment trusts a whole value, or the argument that it follows" {

@@ -10,7 +10,7 @@ pub fn leaves(strings: Strings, id: Id) -> Map<Id, Bool> {
   visited.filter((each, _) => is_leaf(strings.node(each)))
 }
 
-fn is_leaf(node: Node) -> Bool {
+pub fn is_leaf(node: Node) -> Bool {
   node is not :concat(_) | :compound(_) | :choice(_) | :blank(_, _) | :tidied(_)
 }
 

@@ -24,6 +24,7 @@ pub data Literal {
   site: Site,
   trust: Trust = :untrusted,
   is_date_format: Bool = false,  // so the real text has digits and names that this one lacks
+  is_padding: Bool = false,      // so it's never meant as a piece of markup or of a link
 }
 
 pub type Node =

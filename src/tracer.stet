@@ -31,6 +31,7 @@ import ./escaping { Encoding, Step, html_escape, specials_except }
 import ./markup
 import ./memory { Cell, Changes, Mark, Memory }
 import ./modules { Modules }
+import ./padding { Padding, Side }
 import ./placeholders { Notation, Placeholder }
 import ./python {
   Annotation, Argument, Attempt, Expression, Field, Function, Jump, Operator, Parameter, Script,

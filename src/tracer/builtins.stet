@@ -21,7 +21,7 @@ fn Tracer.call_builtin(edit self, name: Str, arguments: Arguments, site: Site) -
     ("re.sub", [_, given, subject, ..]) => @replace_pattern(given, subject, site)
     ("string.Template", [template]) => template.value
     ("repr", [subject]) => [:text(@present(subject, true, ""))]
-    ("format", [subject, format]) => [:text(@present(subject, false, try @constant(format.value)))]
+    ("format", [subject, format]) => [:text(try @format_value(subject, format))]
     ("locals" | "vars", []) => @scope_as_dict(@frame().scope, site)
     ("globals", []) => @scope_as_dict(@module_scopes[@frame().script], site)
     ("print", _) => @print(arguments, site)

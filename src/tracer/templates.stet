@@ -19,11 +19,12 @@ fn Tracer.present(
   edit self,
   passed: Passed,
   is_repr: Bool,
-  format: Str,
+  written_format: Str,
   nested: [Value] = [],
   is_in_markup: Bool = false,
 ) -> Id {
   site = passed.site
+  format = placeholders.plain_format(written_format)
   specification = Passed { value: @key_of(format, site), site }
   value: Value = match placeholders.presentation(format) {
     _
@@ -37,10 +38,50 @@ fn Tracer.present(
     :number => [:number(none)]
   }
 
-  blank = @to_fill(Passed { value, site }, is_in_markup)
+  var padded = copy value
+  for each in @paddings(written_format, nested, site) { padded = @pad(padded, each, site) }
+
+  blank = @to_fill(Passed { value: padded, site }, is_in_markup)
   if not is_repr or is_numeric(without_none(value)) { return blank }
   quote = @strings.literal("'", site)
   @strings.add(:concat([quote, blank, quote]))
+}
+
+fn Tracer.paddings(edit self, format: Str, nested: [Value], site: Site) -> List<Padding> {
+  if format.is_empty() { return [] }
+  var pieces = List<Id>(), waiting = nested.reversed()
+  for piece in placeholders.split(format, :braces) {
+    match piece {
+      :text(text) => pieces.push(@strings.literal(text, site))
+      :placeholder(_) => if waiting.pop() is some(value) {
+        pieces.push(@to_blank(Passed { value, site }))
+      }
+    }
+  }
+
+  padding.in_format(edit @strings, pieces)
+}
+
+// Does what the function `format` does, if its format is a constant or is seen to align the value.
+fn Tracer.format_value(edit self, subject: Passed, specification: Passed) -> Id? {
+  if @constant(specification.value) is some(text) { return @present(subject, false, text) }
+
+  // Anything else may be a date, which prints all of its format.
+  if not subject.value.all(thing => thing is :text(_) | :number(_) | :nothing) { return none }
+  [:text(id)] = specification.value else return none
+  var format = "", nested = List<Value>()
+  for leaf, is_fixed in rewriting.leaves(@strings, id) {
+    if not is_fixed { return none }
+    if @strings.node(leaf) is :literal(literal) {
+      format.add(literal.text)
+    } else {
+      format.add("\{}")
+      nested.push([:text(leaf)])
+    }
+  }
+
+  alignment = try placeholders.plain_format(format).find_in(ascii_set("<>^="))
+  if alignment <= 1 { @present(subject, false, format, nested) } else { none }
 }
 
 fn Tracer.percent_arguments(self, operand: Passed) -> Arguments {
@@ -125,13 +166,7 @@ fn Tracer.fill_literal(
       :placeholder(placeholder) => match @argument_for(placeholder, edit filling) {
         some(passed) => {
           nested = @nested_arguments(placeholder.format, edit filling)
-          @present(
-            passed,
-            placeholder.is_repr,
-            placeholder.plain_format(),
-            nested,
-            filling.is_markup,
-          )
+          @present(passed, placeholder.is_repr, placeholder.format, nested, filling.is_markup)
         }
         // safe_substitute leaves it for a later call, and the others raise an error.
         none => @strings.add(:literal(Literal { ..literal, text: "$\{{placeholder.name}}" }))

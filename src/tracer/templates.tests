@@ -157,3 +157,29 @@ test "a tag is markup even if its < is added to a template" {
   page = each(`"<" + f'a href="{x}">'`, `("<" + 'a href="{}">').format(x)`)
   expect check(page) == "x: not_escaped"
 }
+
+test "padding needs the escaping that any value does" {
+  padded = each("str(len(x)).rjust(5, f)", "escape(x).center(5, f)")
+  (fill, expected) = each(("y", "t: not_escaped"), (each("escape(y)", "' '", "'0'"), "t: ok"))
+  expect check("f = {fill}; t = {padded}; '<p>' + t") == expected
+  expect check(`t = escape(f"{len(x):{f}>5}"); '<p>' + t`) == "t: ok"
+  expect check(`t = format(escape(x), f"0>{n}.5"); '<p>' + t`) == "escape(x): cut_entity"
+}
+
+test "a template's padding is on its own side" {
+  start = `u = f"/s?q={quote(x)}"; f = escape(y); '<a href="' + `
+  expect check("{start}u.ljust(9, f)") == "quote(x): ok; u.ljust(9, f): needs_encoding"
+  expect check("{start}u.rjust(9, f)") == "quote(x): ok; u.rjust(9, f): ok"
+}
+
+test "a Markup escapes its padding, and doesn't vouch for any that's inside it" {
+  start = "from markupsafe import Markup\n"
+  expect check(start + `t = Markup(x).center(9, f); f"<p>{t}"`) == "t: ok"
+  expect check(start + `Markup("<p>{:{}>5}").format(1, f)`) == "1: ok"
+  expect check(start + `Markup(f"<p>{1:{f}>5}")`) == "1: unclear_trust"
+}
+
+test "a constant that pads is only reported outside quotes if it can do harm there" {
+  expect check(`f"<td id={1:=>5}><script>{2:#>5}</script><td id={3:>>5}>"`)
+    == "1: ok; 2: ok; 3: not_escaped_or_quoted"
+}

@@ -73,6 +73,37 @@ fn Tracer.tidy(edit self, value: Value) -> Value {
   })
 }
 
+table side_padded_by(method: Str) -> Side? {
+  "rjust"  => :before
+  "ljust"  => :after
+  "center" => :both
+  else     => none
+}
+
+fn Tracer.is_single_value(self, thing: Thing) -> Bool {
+  id = thing.text_id() else return true
+  if @strings.traits(id).is_bare { return true }
+  not @is_markup([thing])
+    and rewriting.leaves(@strings, id).count((leaf, _) => @strings.constant(leaf) != "") <= 1
+}
+
+fn Tracer.pad(edit self, value: Value, given: Padding, site: Site) -> Value {
+  fill: Value = [:text(padding.marked(edit @strings, given.fill) else return value)]
+  @for_each_thing(value, (edit tracer, thing) => {
+    // The padding of a single value is one more thing that can fill its blank.
+    if tracer.is_single_value(thing) {
+      return [thing]
+        + if thing is :safe(_) { tracer.escape_unless_safe(fill, site) } else { copy fill }
+    }
+
+    edge = Passed { value: copy fill, site }
+    var text = Passed { value: [thing], site }
+    if given.side is not :after { text.value = tracer.concatenate(edge, text) }
+    if given.side is not :before { text.value = tracer.concatenate(text, edge) }
+    take text.value
+  })
+}
+
 // Returns what's left of some text that's split or trimmed at a separator.
 fn Tracer.split_at(edit self, owner: Thing, separator: Passed, site: Site) -> Value {
   is_harmless = @constant(separator.value) is some(text)
@@ -136,8 +167,16 @@ fn Tracer.text_method(
     ("strip" | "lstrip" | "rstrip" | "removeprefix" | "removesuffix", [removed]) =>
       @split_at(owner, removed, site)
     ("strip" | "lstrip" | "rstrip" | "lower" | "upper" | "casefold" | "capitalize", [])
-      | ("encode" | "decode" | "expandtabs" | "center" | "ljust" | "rjust" | "zfill", _) =>
-        @tidy([owner])
+      | ("encode" | "decode" | "expandtabs" | "zfill", _) => @tidy([owner])
+    _ if side_padded_by(name) is some(side) => {
+      fill = arguments.get(1)?.value else @spread_argument(arguments, "fillchar", by_position: true)
+      text = @tidy([owner])
+      if fill.is_empty() {
+        text
+      } else {
+        @pad(text, Padding { fill: @to_text(fill, site), side }, site)
+      }
+    }
     ("title" | "swapcase", []) => @slice([owner], site)  // &Amp; isn't an entity.
     ("split" | "rsplit" | "splitlines" | "partition" | "rpartition", _)
         if owner is not :outside(_) => {
