@@ -35,23 +35,25 @@ pub fn Rest.before_value(self) -> Rest { Rest { has_value_or_equals: true, is_li
 
 // A constant that fills a blank is literal text, and is a value too.
 pub fn Stretch.after_text(self, text: [u8], is_value: Bool) -> Stretch {
-  spaced = without_tags(text)
+  spaced = with_plain_gaps(text)
   var stretch = self
-  if is_value and @has_question and goes_on(spaced) { stretch.is_link = true }
+  if is_value and @has_question and goes_on(text) { stretch.is_link = true }
   for byte in spaced { stretch = stretch.after(byte) }
   stretch
 }
 
 pub fn Rest.before_text(self, text: [u8], is_value: Bool) -> Rest {
-  spaced = without_tags(text)
+  spaced = with_plain_gaps(text)
   var rest = self
   for byte in reverse spaced { rest = rest.before(byte) }
-  if is_value and goes_on(spaced) { rest.has_value_or_equals = true }
+  if is_value and goes_on(text) { rest.has_value_or_equals = true }
   rest
 }
 
 // Returns whether the text adds to the stretch that comes before it.
-pub fn goes_on(text: [u8]) -> Bool { text.first() is some(byte) and not is_space(byte) }
+pub fn goes_on(text: [u8]) -> Bool {
+  with_plain_gaps(text).first() is some(byte) and not is_space(byte)
+}
 
 fn Stretch.after(self, byte: u8) -> Stretch {
   if is_space(byte) { return Stretch {} }
@@ -80,9 +82,9 @@ fn Rest.before(self, byte: u8) -> Rest {
   }
 }
 
-// Returns the text with a space for each bracket of a tag. A tag may have started in earlier text,
-// so a > straight after a quote is taken to end one.
-fn without_tags(text: [u8]) -> List<u8> {
+// Returns the text with a space for each bracket of a tag, and for each other kind of space. A tag
+// may have started in earlier text, so a > straight after a quote is taken to end one.
+fn with_plain_gaps(text: [u8]) -> List<u8> {
   var spaced = copy text, is_in_tag = false
   for at, byte in text {
     opens = byte == '<' and text.get(at + 1) is none | some('a'..='z' | 'A'..='Z' | '/' | '!')
@@ -91,5 +93,11 @@ fn without_tags(text: [u8]) -> List<u8> {
     is_in_tag = opens or (is_in_tag and not closes)
   }
 
-  spaced
+  if not text.is_ascii() {
+    for space in Set.of(text.utf8_lossy().char_list().filter(character => character.is_space())) {
+      spaced = spaced.replace("{space}", " ")
+    }
+  }
+
+  spaced.replace("&nbsp;", " ").replace("&#160;", " ")
 }

@@ -313,3 +313,10 @@ test "a value in a link in text may still be escaped as text" {
   expect check("t = x; {page}") == "t: not_escaped"
   expect check("t = quote(x, '<'); {page}") == "t: needs_entities"
 }
+
+test "any kind of space ends a link" {
+  space = each(`\u00a0`, `\u3000`, `\r`)
+  expect check("t = quote('Seen this?{space}' + x); {query}") == "t: ok"
+  expect check("t = quote(x); '<p>https://example.com/{each(space, "&nbsp;")}' + t")
+    == "t: needs_entities"
+}
