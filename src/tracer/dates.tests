@@ -147,6 +147,7 @@ test "a timestamp needs encoding in any query, and nowhere else" {
   expect check("{start}'<a href=\"{each("/", "mailto:")}?q=' + t") == "t: not_encoded"
   expect check("{start}u = quote('/s?q=' + t); '<a href=\"/?u=' + u") == "u: not_encoded_inside"
   expect check("{start}u = quote(quote(t)); '<a href=\"/?u=' + u") == "u: escaped_again"
+  expect check("{start}u = t.replace('+', '_'); '<a href=\"/?u=' + u") == "u: ok"
 }
 
 test "a trusted timestamp is never recommended for encoding" {
@@ -156,7 +157,7 @@ test "a trusted timestamp is never recommended for encoding" {
 
 test "a timestamp doesn't hide a template's placeholders" {
   fill = each(`(t + "<p>{}").format(1, x)`, `(t + "<p>").replace("TITLE", x)`)
-  expect check("{imports}t = {each(stamps)}; {fill}")
+  expect check("{imports}t = {each(stamps)}{each("", ".replace(':', '')")}; {fill}")
     .split_text("; ")
     .all(blank => blank.ends_with(": ok"))
 }

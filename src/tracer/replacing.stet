@@ -61,7 +61,7 @@ fn Tracer.may_hide(self, id: Id, needle: Str) -> Bool {
 }
 
 fn Tracer.holds_unseen_text(self, leaf: Id) -> Bool {
-  @strings.node(leaf) is not :literal(_) | :number(_) | :date(_)
+  @strings.node(leaf) is not :literal(_) | :number(_) | :date(_) | :zoned(_, _)
 }
 
 fn Tracer.replace_unknown(
@@ -105,7 +105,10 @@ fn Tracer.replace_pattern(edit self, given: Passed, subject: Passed, site: Site)
 fn Tracer.step_on_values(edit self, subject: Id, step: Step, site: Site) -> Id {
   var swaps = Map<Id, Id>()
   for leaf, _ in rewriting.leaves(@strings, subject) {
-    if @holds_unseen_text(leaf) { swaps[leaf] = @strings.add(:step(step, site, leaf)) }
+    changes_offset = @strings.node(leaf) is :zoned(_, _) and step == :remove(:plus_sign)
+    if @holds_unseen_text(leaf) or changes_offset {
+      swaps[leaf] = @strings.add(:step(step, site, leaf))
+    }
   }
 
   rewriting.swap_leaves(edit @strings, subject, swaps)
