@@ -21,7 +21,7 @@
 - Trusting a template doesn't cover the values in it. In `Markup(f"<b>{name}</b>")`, an unescaped `name` is reported as uncertain.
 - A constant that fills a blank is judged by the characters that it has, so `"Hello"` passes and `"Q&A"` doesn't. The punctuation of one that's spelled as markup, or as a piece of a link, is taken to be meant. `"C#"` and `"50% off"` aren't pieces of a link, and nor is anything that comes straight after a query's `=`, though a code such as `%20` passes there.
 - A query reads a bare `+` as a space, so `quote(s, safe="+")` and the constant `"C++"` are reported there, though not in a path or a fragment. A `+` that's written between two blanks is taken to mean a space.
-- A `mailto:` link's query takes no `+` at all, since some mail programs show it and others read a space. If only some branches make a link a mail link, its values have to suit both kinds, and aren't uncertain.
+- A `mailto:` link's query takes no bare `+` in a value or between two, since some mail programs show it and others read a space. If only some branches make a link a mail link, its values have to suit both kinds, and aren't uncertain.
 - A run that finds no blanks exits with 0, and says that it checked none.
 - A string is HTML if it has a closing tag, a comment, a known element's tag, a tag with a quoted attribute, or trusted markup. `Ann <ann@example.com>` isn't.
 - All that's written or printed to one stream is one page, so a progress message that's printed beside the HTML is checked too. A list that's returned or handed to unseen code is one page, and a tuple isn't.

@@ -189,6 +189,10 @@ fn takes_signs(states: States) -> Bool {
   states.all(state => state.position() is :unquoted_attribute | :tag | :code | :code_attribute)
 }
 
+fn is_in_mail_query(states: States) -> Bool {
+  states.any(state => state.link_part() == :mail_query)
+}
+
 fn is_in_code(states: States) -> Bool {
   states.all(state => state.position() is :tag | :code | :code_attribute)
 }
@@ -292,7 +296,7 @@ fn Scan.record(edit self, source: Site, take route: Route, states: States, conte
 
 fn Scan.visit_literal(edit self, literal: Literal, point: Point, context: Context) -> Point {
   text = shown(literal.text, context.own_steps())
-  if context.blank is not none {
+  if context.blank is not none or (literal.text == "+" and is_in_mail_query(point.states)) {
     for link in point.link_parts(before_text(text, context.fills_blank(), context.rests), context) {
       placed = context.placed(link)
       is_piece = context.is_template
@@ -395,7 +399,7 @@ fn constant_routes(literal: Literal, context: Context, states: States) -> List<R
   // A plus that the script puts between two blanks stands for a space.
   if (context.is_template or literal.text == "+") and form_after(steps, :plus_sign) is :raw {
     routes[0].holds.retain(special => special is not :plus_sign)
-    if states.any(state => state.link_part() == :mail_query) and joins_words(literal.text) {
+    if is_in_mail_query(states) and joins_words(literal.text) {
       routes.push(Route {
         trust,
         holds: [:space],

@@ -320,3 +320,9 @@ test "any kind of space ends a link" {
   expect check("t = quote(x); '<p>https://example.com/{each(space, "&nbsp;")}' + t")
     == "t: needs_entities"
 }
+
+test "words that are joined by pluses are reported in a mail link" {
+  words = `' + "+".join(quote(w) for w in x.split())`
+  expect check(`'<a href="mailto:?subject=` + words) == `"+": needs_encoding; quote(w): ok`
+  expect check(`'<a href="/s?q=` + words) == "quote(w): ok"
+}
