@@ -65,3 +65,13 @@ test "a union with text is plain text, and so is an annotation that can't be rea
   )
   expect reported(each(holders), annotation, `f"<p>{v}"`) == ["v: not_escaped"]
 }
+
+test "optional markup isn't escaped by a helper that leaves a Markup alone" {
+  body = each(
+    "return v if isinstance(v, C) else escape(str(v))",
+    "if not isinstance(v, C): v = escape(str(v))\n  return v",
+  )
+  (class, expected) = each(("Markup", ""), ("bytes", "safe(v): markup_escaped"))
+  holder = "C = {class}\ndef safe(v):\n  {body}\n{holders[0]}"
+  expect reported(holder, "Markup | None", `f"<p>{safe(v)}"`).join("") == expected
+}

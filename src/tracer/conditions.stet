@@ -41,6 +41,20 @@ fn Tracer.test(edit self, condition: Expression) -> Bool? {
   @known_truth(condition, value)
 }
 
+// Optional markup is None wherever it has been found not to be a Markup.
+fn Tracer.narrow(edit self, condition: Expression, is_true: Bool) {
+  if condition.shape is :negation(operand) { return @narrow(operand, not is_true) }
+  :call(Expression { shape: :variable("isinstance"), .. }, [subject, class]) =
+    condition.shape else return
+  :variable(name) = subject.source.shape else return
+  if is_true or @memory.get(@frame().scope, name) is not [:nothing, :safe(_)] { return }
+  if @evaluate(class.source) is [thing]
+      and @library_name(thing) is some(library)
+      and is_markup_class(library) {
+    @memory.set(@frame().scope, name, [:nothing])
+  }
+}
+
 fn Tracer.equals(edit self, left: Expression, right: Expression) -> Bool? {
   first = @evaluate(left)
   second = @evaluate(right)

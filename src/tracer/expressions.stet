@@ -52,6 +52,7 @@ fn Tracer.evaluate_shape(edit self, expression: Expression, site: Site) -> Value
     :conditional(condition, then, otherwise) => @branch(
       @test(condition),
       (edit tracer, is_true) => {
+        tracer.narrow(condition, is_true)
         if is_true { tracer.evaluate(then) } else { tracer.evaluate(otherwise) }
       },
     )

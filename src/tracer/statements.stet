@@ -18,6 +18,7 @@ fn Tracer.run(edit self, statement: Statement) {
     }
     :update(target, operator, source) => @update(target, operator, source)
     :branch(condition, then, otherwise) => _ = @branch(@test(condition), (edit tracer, is_true) => {
+      tracer.narrow(condition, is_true)
       if is_true { tracer.run_block(then) } else { tracer.run_block(otherwise) }
       []
     })
