@@ -28,7 +28,7 @@ data Context {
   rests: List<Rest>,       // what may follow, in the page or in the wrapper's string
 }
 
-fn Context.with_template(self, is_template: Bool) -> Context { Context { ..self, is_template } }
+fn Context.in_template(self) -> Context { Context { ..self, is_template: not @steps.is_empty() } }
 
 fn Context.fills_blank(self) -> Bool { @blank is not none and not @is_template }
 
@@ -97,7 +97,10 @@ fn any_of(points: [Point]) -> Point {
 
 type Scan {
   fillings: Set<Filling> = Set(),
-  done: Map<(Id, Point, Context), Point> = Map(),
+  // Few points and contexts differ, so each is only kept once.
+  starts: Map<(Point, Context), Int> = Map(),
+  ends: Map<Point, Frozen<Point>> = Map(),
+  done: Map<(Id, Int), Frozen<Point>> = Map(),  // by node and start
   lookahead: Lookahead = Lookahead.new(),
   // These aren't in the Context, so routes that differ only in the lines of their steps are
   // scanned once. There can be exponentially many of them.
@@ -114,17 +117,54 @@ pub fn fillings(strings: Strings) -> List<Filling> {
   scan.fillings.keys()
 }
 
-// Scans one node, and returns where it can end.
+fn Scan.key(edit self, id: Id, point: Point, context: Context) -> (Id, Int) {
+  next = @starts.size
+  (id, @starts.get_or_insert((copy point, copy context), next))
+}
+
+// A template has blanks of its own, so it needn't be scanned again for each blank that it's in.
+fn Context.of_node(take self, strings: Strings, id: Id) -> Context {
+  if @steps.is_empty() and not strings.traits(id).is_bare { @blank = none }
+  self
+}
+
+// Scans one node, and returns where it can end. A page that grows by += is as deep as it's long, so
+// the nodes that start it are scanned from the innermost out, and not by recursion.
 fn Scan.visit(edit self, strings: Strings, id: Id, point: Point, context: Context) -> Point {
-  // A template has blanks of its own, so it needn't be scanned again for each blank that it's in.
-  if context.blank is not none and context.steps.is_empty() and not strings.traits(id).is_bare {
-    return @visit(strings, id, point, Context { rests: copy context.rests })
+  var waiting = List<((Id, Int), Context)>(), after: Frozen<Point>? = none
+  var next: (Id, Context)? = (id, copy context)
+  while next.take() is some((node, given)) {
+    inner = (copy given).of_node(strings, node)
+    key = @key(node, point, inner)
+    after = copy @done.get(key)
+    if after is none {
+      next = @first_part(strings, node, inner)
+      waiting.push((key, inner))
+    }
   }
 
-  key = (id, copy point, copy context)
-  if @done.get(key) is some(after) { return copy after }
+  while waiting.pop() is some((key, inner)) {
+    end = @visit_node(strings, key.0, point, inner)
+    @done[key] = @ends.get_or_insert_by(end, () => Frozen.of(copy end))
+    after = @done[key]
+  }
 
-  after: Point = match strings.node(id) {
+  after else panic("a node has either been scanned or was waiting")
+}
+
+fn Scan.first_part(edit self, strings: Strings, id: Id, context: Context) -> (Id, Context)? {
+  match strings.node(id) {
+    :choice(options) => (try options.first(), copy context)
+    :concat(pieces) => {
+      first = try pieces.first()
+      (first, Context { ..context.in_template(), rests: @rests_after(strings, pieces, context)[0] })
+    }
+    else => none
+  }
+}
+
+fn Scan.visit_node(edit self, strings: Strings, id: Id, point: Point, context: Context) -> Point {
+  match strings.node(id) {
     :literal(literal) if literal.is_padding and literal.trust is not :trusted => @visit_value(
       literal.site,
       literal.trust,
@@ -137,13 +177,13 @@ fn Scan.visit(edit self, strings: Strings, id: Id, point: Point, context: Contex
     :number(site) | :date(site) => @visit_value(site, :untrusted, [], point, context)
     :moment(site, trust) => @visit_value(site, trust, [:space, :colon, :plus_sign], point, context)
     :zoned(site, trust) => @visit_value(site, trust, specials_at("+", point.states), point, context)
-    :concat(pieces) =>
-      @visit_pieces(strings, pieces, point, context.with_template(not context.steps.is_empty()))
+    :concat(pieces) => @visit_pieces(strings, pieces, point, context.in_template())
     :compound(pieces) => @visit_pieces(strings, pieces, point, copy context)
     :choice(options) => any_of(options.map(option => @visit(strings, option, point, context)))
     :blank(site, inner) if context.steps.is_empty() =>
       @visit(strings, inner, point, Context { blank: site, rests: copy context.rests })
-    :blank(_, inner) => @visit(strings, inner, point, context.with_template(false))
+    :blank(_, inner) =>
+      @visit(strings, inner, point, Context { ..copy context, is_template: false })
     :tidied(inner) => @visit(strings, inner, point, context)
     :step(step, site, inner) => @visit_step(strings, step, site, inner, point, context)
     :inserted(value, constant) => {
@@ -155,9 +195,24 @@ fn Scan.visit(edit self, strings: Strings, id: Id, point: Point, context: Contex
       copy point
     }
   }
+}
 
-  @done[key] = copy after
-  after
+// Returns what may follow each piece.
+fn Scan.rests_after(
+  edit self,
+  strings: Strings,
+  pieces: [Id],
+  context: Context,
+) -> List<List<Rest>> {
+  var rests = List.filled(pieces.size, context.rests)
+  for at in reverse 1..pieces.size {
+    rests[at - 1] = @lookahead.rests_from(strings, pieces[at], View {
+      steps: context.own_steps(),
+      rests: copy rests[at],
+    })
+  }
+
+  rests
 }
 
 fn Scan.visit_pieces(
@@ -167,14 +222,7 @@ fn Scan.visit_pieces(
   point: Point,
   take context: Context,
 ) -> Point {
-  var rests = List.filled(pieces.size, context.rests)
-  for at in reverse 1..pieces.size {
-    rests[at - 1] = @lookahead.rests_from(strings, pieces[at], View {
-      steps: context.own_steps(),
-      rests: copy rests[at],
-    })
-  }
-
+  rests = @rests_after(strings, pieces, context)
   var current = copy point
   for at, piece in pieces {
     context.rests = copy rests[at]

@@ -32,6 +32,9 @@ SCRIPTS = {
     "cases": "match c:\n" + numbered("  case #: t = escape(a#)", 500) + "page = '<p>' + t + bad",
     "dates": "from datetime import *\nd = date.today()\n"
              + numbered("if c#: d += timedelta(#)\nprint(f'<p>{d}{d.year}')") + "print(bad)",
+    "pieces": "def f(p): return p" + " + 'a'" * 1000 + "\npage = '<p>'\n" + numbered("page = f(page)", 100) + "page += bad",
+    "parameters": "from urllib.parse import quote\nu = '/s?a=1'\n" + numbered("if c#: u += f'&k#={quote(x#)}'")
+                  + """page = f'<a href="/share?u={quote(u)}">{escape(u)}</a>' + bad""",
     "literal": f"page = '{'<p>text</p>' * 200_000}' + bad",
 }
 
