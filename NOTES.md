@@ -2,15 +2,14 @@
 
 ## Open questions
 - **Should the `isoformat()` of a date from outside be reported in a query?** Nothing shows whether `story.published` has a time, so it's reported, by rule 2. It passes once it's annotated as a `date`, or encoded. A part of a timestamp, such as `now.isoformat()[:10]`, is reported too.
-- **Should a template that a library fills be reported as uncertain?** `jinja2.Template("<h1>{{ t }}</h1>").render(t=title)` escapes nothing by default, and the command exits with 0 having checked no blanks. Reporting all markup that goes to unseen code with other values would also report `send(page, subject)`.
-- **Should a linked folder be searched?** One inside a named folder is skipped without a word, so its scripts go unchecked unless it's named too. A linked script that's outside the folder stops the check.
-- **Is a known date still known once it's moved by something unseen,** as in `date.today() + gap` or dateutil's `relativedelta`? Nothing shows that it's a span of time, so the result is reported. Annotating `gap` as a `timedelta` makes it pass.
+- **Should a link that's put in another's query with no outer encoding be reported?** `/share?u=https://example.com/?q={quote(topic)}` passes, though "R&D" is cut short, against rule 2. By the rule for links it's one stretch, whose value is encoded once as its place needs, so reporting it would go against rule 3.
+- **Should the fix for a value in a link in text be `quote`?** A raw or wrongly encoded one is still told to use `html.escape`, since that has to pass there. It reads well, but the link may not work when it's copied.
 
 ## Rules that must always hold
 1. A blank passes only if every traced route escapes its value in the way that its position requires.
-2. A value that passes reaches the reader intact: no garbled ampersand, and no quotation mark that ends its attribute.
-3. A value that's escaped once, in the right way, isn't reported.
-4. I'm never told to escape markup that I declared as trusted.
+2. A value that passes reaches the reader intact: no garbled ampersand, and no quotation mark that ends its attribute. That holds in a mail link, and in a link inside another too.
+3. A value that's escaped once, in the right way, isn't reported. Nor is one that's encoded once as its place in a link needs, whether the link is followed or read.
+4. I'm never told to escape markup that I declared as trusted, even if it's optional.
 5. If branches leave the markup around a blank in different states, the blank is reported as uncertain.
 6. The command exits with 0 only if every blank passes.
 7. My scripts are read, and never run or changed.
@@ -33,9 +32,9 @@
 - A value that's wrongly encoded for an inner link is unsuitable, and so is one whose codes the outer step leaves as they are, as `safe="%"` does. A whole address that's encoded before it goes in is repeated. As in an `href`, a host counts as a part of the path.
 - A value in a link in text is judged as text, unless it's encoded as its place in that link needs. A link in a comment, or in an attribute such as `title`, is always judged as that position is.
 - If only some branches put a value in a link that's written out, it has to suit each of them, and isn't uncertain.
-- Percent-decoding text after it's escaped is unsuitable. A `replace` that decodes a character or respells a space, as from `+` to `%20`, is judged by what it leaves. One that writes an encoded value's `%` or `+` as an entity is uncertain.
+- Percent-decoding text after it's escaped is unsuitable. A `replace` that decodes a character or respells a space, as from `+` to `%20`, is judged by what it leaves. One that writes an encoded value's `%` or `+` as an entity is uncertain. So is `html.unescape` of a value whose `;` is encoded but whose `&` isn't.
 - `quote` and `urlencode` are uncertain if their `safe` isn't a constant, if their options are spread from unseen data, or if `quote_via` isn't `quote` or `quote_plus`.
-- Numbers, and dates with a constant format, need no escaping. A value that's put in a date's format, or that replaces a part of a number or a date, is checked like any other.
+- Numbers, and dates with a constant format that has no `%z`, need no escaping. A value that's put in a date's format, or that replaces a part of a number or a date, is checked like any other.
 - A constant that pads is never taken for a piece of markup or of a link, and a space that pads passes. If a format starts with two values and then what may be a width, as in `{fill}{align}{width}`, the first is taken to pad, unless the second is known not to be an alignment.
 - A known date with a time is also reported in an unquoted attribute, a tag or code. A parameter that's annotated as `date` is taken to have no time.
 - Any `timedelta`'s `days` is a number, and so is one span divided by another. A span that's put in whole is plain text, unless it has been divided, negated or given to `abs`. So is a date's `repr`, and any part of it that README.md doesn't list.
