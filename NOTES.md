@@ -31,6 +31,7 @@
 - A blank at the very start of a link is the whole address, so `quote` is unsuitable there, even for a relative link. A link that's put in another's query may be percent-encoded again, but one that's the whole address may not. An `&` straight after a whole link continues its query.
 - A value that's wrongly encoded for an inner link is unsuitable, and so is one whose codes the outer step leaves as they are, as `safe="%"` does. A whole address that's encoded before it goes in is repeated. As in an `href`, a host counts as a part of the path.
 - A value in a link in text is judged as text, unless it's encoded as its place in that link needs. A link in a comment, or in an attribute such as `title`, is always judged as that position is.
+- A constant that fills a blank counts as literal text in the rule for links, and as a value too. One that starts with white space ends the link before it. A no-break space and `&nbsp;` are white space.
 - If only some branches put a value in a link that's written out, it has to suit each of them, and isn't uncertain.
 - Percent-decoding text after it's escaped is unsuitable. A `replace` that decodes a character or respells a space, as from `+` to `%20`, is judged by what it leaves. One that writes an encoded value's `%` or `+` as an entity is uncertain. So is `html.unescape` of a value whose `;` is encoded but whose `&` isn't.
 - `quote` and `urlencode` are uncertain if their `safe` isn't a constant, if their options are spread from unseen data, or if `quote_via` isn't `quote` or `quote_plus`.
