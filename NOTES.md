@@ -1,9 +1,7 @@
 # Notes
 
 ## Open questions
-- **Should the `isoformat()` of a date from outside be reported in a query?** Nothing shows whether `story.published` has a time, so it's reported, by rule 2. It passes once it's annotated as a `date`, or encoded. A part of a timestamp, such as `now.isoformat()[:10]`, is reported too.
-- **Should a link that's put in another's query with no outer encoding be reported?** `/share?u=https://example.com/?q={quote(topic)}` passes, though "R&D" is cut short, against rule 2. By the rule for links it's one stretch, whose value is encoded once as its place needs, so reporting it would go against rule 3.
-- **Should the fix for a value in a link in text be `quote`?** A raw or wrongly encoded one is still told to use `html.escape`, since that has to pass there. It reads well, but the link may not work when it's copied.
+None.
 
 ## Rules that must always hold
 1. A blank passes only if every traced route escapes its value in the way that its position requires.
@@ -15,6 +13,9 @@
 7. My scripts are read, and never run or changed.
 8. Text from outside never passes by being taken for a number or a date.
 9. I'm never told to escape a number or a plain date that my scripts work out in the ways that README.md lists.
+10. A Jinja template that my scripts render is never skipped silently: its blanks are checked, or the command doesn't exit with 0.
+11. A value that passes in a template reaches the reader intact when Jinja really renders it, and one that's escaped once, rightly, by steps that are followed, isn't reported.
+12. My templates are read, and never run or changed. Nothing outside the files and folders that I name is read, whatever a script or a template asks for.
 
 ## Other rules
 - Trusting a template doesn't cover the values in it. In `Markup(f"<b>{name}</b>")`, an unescaped `name` is reported as uncertain.
@@ -30,12 +31,13 @@
 - A link's fragment, after its `#`, is judged like its path, so `quote_plus` is unsuitable there. A `?` in it starts a query again, as in `#/search?q=`.
 - A blank at the very start of a link is the whole address, so `quote` is unsuitable there, even for a relative link. A link that's put in another's query may be percent-encoded again, but one that's the whole address may not. An `&` straight after a whole link continues its query.
 - A value that's wrongly encoded for an inner link is unsuitable, and so is one whose codes the outer step leaves as they are, as `safe="%"` does. A whole address that's encoded before it goes in is repeated. As in an `href`, a host counts as a part of the path.
-- A value in a link in text is judged as text, unless it's encoded as its place in that link needs. A link in a comment, or in an attribute such as `title`, is always judged as that position is.
+- A value in a link in text is judged as text, unless it's encoded as its place in that link needs. A link in a comment, or in an attribute such as `title`, is always judged as that position is. The fix for a raw or wrongly encoded value there is `html.escape`.
 - A constant that fills a blank counts as literal text in the rule for links, and as a value too. One that starts with white space ends the link before it. A no-break space and `&nbsp;` are white space.
 - If only some branches put a value in a link that's written out, it has to suit each of them, and isn't uncertain.
 - Percent-decoding text after it's escaped is unsuitable. A `replace` that decodes a character or respells a space, as from `+` to `%20`, is judged by what it leaves. One that writes an encoded value's `%` or `+` as an entity is uncertain. So is `html.unescape` of a value whose `;` is encoded but whose `&` isn't.
 - `quote` and `urlencode` are uncertain if their `safe` isn't a constant, if their options are spread from unseen data, or if `quote_via` isn't `quote` or `quote_plus`.
 - Numbers, and dates with a constant format that has no `%z`, need no escaping. A value that's put in a date's format, or that replaces a part of a number or a date, is checked like any other.
+- The `isoformat()` of a date from outside is reported in a query until it's annotated as a `date`, or encoded. So is a part of a timestamp, such as `now.isoformat()[:10]`.
 - A constant that pads is never taken for a piece of markup or of a link, and a space that pads passes. If a format starts with two values and then what may be a width, as in `{fill}{align}{width}`, the first is taken to pad, unless the second is known not to be an alignment.
 - A known date with a time is also reported in an unquoted attribute, a tag or code. A parameter that's annotated as `date` is taken to have no time.
 - Any `timedelta`'s `days` is a number, and so is one span divided by another. A span that's put in whole is plain text, unless it has been divided, negated or given to `abs`. So is a date's `repr`, and any part of it that README.md doesn't list.
@@ -51,3 +53,10 @@
 - A decorator that the scripts don't define is taken to change nothing.
 - An import is looked for beside its script, then in the folders above, and then among all the scripts given. A library that's followed, such as `html` or `datetime`, is only hidden by a namesake beside a script that isn't in a package. A folder is searched for .py files, apart from hidden folders and site-packages.
 - One script that can't be parsed stops the whole check.
+
+### Templates
+- A template is a constant in a script, or the one file under the named folders whose path ends with the constant end of the template's path, including its loader's folder. A named folder needs a script, or a template that's found.
+- A found `.html` or `.htm` file that a script reads whole is literal text in that script.
+- Each `{{ … }}` is a blank, unless it only places built markup or the result isn't HTML. It's reported at its own file and line, after the scripts and in the order of the templates' paths, and its fix names Jinja's filters.
+- Autoescaping is a step that leaves a `Markup` alone. It's off unless it's turned on, and an unknown setting is followed both ways. Other markup that it escapes has to be marked with `safe`.
+- A template that's unknown, or fits no file or several, is one uncertain blank, and so is a tag or a setting that isn't followed. A used template with broken syntax stops the check.
