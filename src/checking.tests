@@ -1,15 +1,34 @@
 // Helpers for the tests of the tracer.
+import ./endings { Ending }
+import ./folders { Folders }
 import ./pages
 import ./python { Parser }
 import ./tracer
 
+type FakeFolders { files: Map<Text, Text> }
+
+FakeFolders is Folders {
+  fn find(self, ending: Ending) -> List<Text> { @files.keys().filter(name => ending.fits(name)) }
+  fn read(self, name: Str) -> Folders.read { :text(@files[name]) }
+}
+
 // Returns each blank of a script, with its problems or "ok", as in "title: not_escaped; url: ok".
-pub fn check(source: Str) -> Text {
+pub fn check(source: Str) -> Text { check_with(source, []) }
+
+// The same, with the names and texts of some files.
+pub fn check_with(source: Str, files: [(Str, Str)]) -> Text {
   script =
     Parser.parse("import html; from html import escape; from urllib.parse import quote\n{source}")
-  var results = Map<(Int, Text), Set<Text>>()
-  for filling in pages.fillings(tracer.trace([script], ["a.py"])) {
-    edit problems = results.get_or_insert((filling.blank.expression, filling.blank.field), Set())
+  traced = with Folders = FakeFolders {
+    files: Map.of(files, ((name, text)) => (copy name, copy text)),
+  } {
+    tracer.trace([script], ["a.py"])
+  }
+
+  var results = Map<(Int, Int, Text), Set<Text>>()
+  for filling in pages.fillings(traced.strings) {
+    blank = filling.blank
+    edit problems = results.get_or_insert((blank.script, blank.expression, blank.field), Set())
     if filling.route.problem(filling.positions) is some(problem) { problems.add(problem.name) }
   }
 
@@ -17,8 +36,9 @@ pub fn check(source: Str) -> Text {
     .sorted()
     .map(key => {
       problems = results[key].keys().sorted().join(" ")
-      field = if key.1.is_empty() { "" } else { "/{key.1}" }
-      "{script.excerpts[key.0].text}{field}: {if problems.is_empty() { "ok" } else { problems }}"
+      field = if key.2.is_empty() { "" } else { "/{key.2}" }
+      text = traced.listings[key.0].excerpts[key.1].text
+      "{text}{field}: {if problems.is_empty() { "ok" } else { problems }}"
     })
     .join("; ")
 }

@@ -5,16 +5,18 @@
 import cli
 import io
 import system
+import ./endings { last_name }
+import ./folders { Folders, Found }
 import ./pages
 import ./python { Parser, Script }
-import ./report { Listing }
+import ./report
 import ./tracer
 
 type Paths = List<cli.File> where it.size > 0
 
 // Checks that each value which the scripts put into HTML is escaped once, as its position requires.
 data Options {
-  scripts: Paths,  // Python scripts or folders of them, which are read and never run
+  scripts: Paths,  // Python scripts, or folders of scripts and templates, which are never run
   all: Bool,       // list the blanks that pass too
 }
 
@@ -30,26 +32,14 @@ fn parse(path: Path, name: Str) -> Script {
   }
 }
 
-fn last_name(path: Str) -> Str { path.cut_last('/').1 else path }
-
-fn is_searched(folder: Str) -> Bool {
-  name = last_name(folder)
-  not name.starts_with(".") and name != "site-packages"
-}
-
-data Found { path: Path, name: Text, stat: io.Stat? }  // The name is for reports.
-
 // Returns whether it's one script that has been reached by two paths. Another name for a file makes
 // another module.
-fn Found.is_same_script(self, other: Found) -> Bool {
-  @stat is some(one)
-    and other.stat is some(another)
-    and one.is_same_file(another)
-    and last_name(@name) == last_name(other.name)
+fn is_same_script(one: Found, other: Found) -> Bool {
+  one.is_same_file(other) and last_name(one.name) == last_name(other.name)
 }
 
 // Returns each script that's named, or is in a folder that is.
-fn find_scripts(named: [cli.File]) -> List<Found> {
+fn find_scripts(named: [cli.File], edit listed: folders.Named) -> List<Found> {
   var found = List<Found>()
   for file in named {
     stat = io.stat(file.path())
@@ -58,21 +48,29 @@ fn find_scripts(named: [cli.File]) -> List<Found> {
       continue
     }
 
-    scripts = io.walk(file.path(), is_searched).filter(entry => {
-      entry.stat.kind is not :folder and entry.name.ends_with(".py")
-    })
-
-    if scripts.is_empty() {
-      fail Failure { message: "{file.text()}: the folder has no Python scripts" }
-    }
-
-    for entry in scripts {
-      name = "{file.text().trim_suffix("/")}/{entry.name}"
-      found.push(Found { path: entry.path, name, stat: entry.stat })
-    }
+    found.append(listed.add(file.path(), file.text()))
   }
 
   found
+}
+
+fn follow(found: [Found], edit listed: folders.Named) -> tracer.Trace {
+  var scripts = List<Script>(), names = List<Text>()
+  for at, file in found {
+    if found[..at].any(earlier => is_same_script(earlier, file)) { continue }
+    scripts.push(parse(file.path, file.name))
+    names.push(file.name)
+  }
+
+  traced = with Folders = edit listed {
+    tracer.trace(scripts, names) catch e { fail Failure { message: e.message } }
+  }
+
+  if listed.unused() is some(folder) {
+    fail Failure { message: "{folder}: the folder has no Python scripts" }
+  }
+
+  traced
 }
 
 fn check(options: Options) -> u8 {
@@ -85,20 +83,14 @@ fn check(options: Options) -> u8 {
 
   claim if succeeds { io.write_stdout returned _ }
 
-  found = find_scripts(options.scripts) catch io.Error(e) {
+  var listed = folders.Named.new()
+  found = find_scripts(options.scripts, edit listed) catch io.Error(e) {
     fail Failure { message: "{e.unquoted()}" }
   }
 
-  var scripts = List<Script>(), listings = List<Listing>()
-  for at, file in found {
-    if found[..at].any(earlier => earlier.is_same_script(file)) { continue }
-    script = parse(file.path, file.name)
-    listings.push(Listing { path: file.name, excerpts: script.excerpts })
-    scripts.push(script)
-  }
-
-  fillings = pages.fillings(tracer.trace(scripts, listings.map(listing => listing.path)))
-  io.write_stdout(report.text(listings, fillings, options.all)) catch e {
+  traced = follow(found, edit listed)
+  fillings = pages.fillings(traced.strings)
+  io.write_stdout(report.text(traced.listings, fillings, options.all)) catch e {
     fail Failure { message: "the report is incomplete: {e}" }
   }
 

@@ -419,3 +419,70 @@ test "a padding character is checked, and a width isn't" with scenarios {
       """,
   })
 }
+
+fn expect_run(files: [(Str, Str)], command: Str, expected: CommandResult) {
+  scenarios.run(main, autostart: false, files: files.map(x => (x.0, x.1.bytes)), () => {
+    expect run_command(command) == expected
+  })
+}
+
+test "an HTML file that's read whole is a part of its script" with scenarios {
+  files = [
+    (
+      "issue.py",
+      `
+        from html import escape
+        from pathlib import Path
+
+
+        def card(title, topic):
+            text = Path("parts/card.html").read_text(encoding="utf-8")
+            return text.format(title=escape(title), topic=escape(topic))
+
+
+        def page(heading):
+            with open("parts/head.html") as file:
+                head = file.read()
+            return head + heading + open("parts/foot.html").read()
+
+        `,
+    ),
+    (
+      "parts/card.html",
+      `
+        <h2>{title}</h2>
+        <a href="/search?q={topic}">More</a>
+
+        `,
+    ),
+    (
+      "parts/head.html",
+      `
+        <html><body><h1>
+
+        `,
+    ),
+    (
+      "parts/foot.html",
+      `
+        </h1></body></html>
+
+        `,
+    ),
+  ]
+
+  expect_run(files, "issue.py parts", CommandResult {
+    exit_code: 1,
+    stdout: """
+      issue.py:7: unsuitable: `escape(topic)` in the query of a double-quoted link isn't encoded as a part of a link
+        from `topic` at issue.py:5
+          then `escape(topic)` at issue.py:7
+        fix: use urllib.parse.quote, with its default safe characters, in place of these steps
+      issue.py:13: missing: `heading` in text isn't escaped
+        from `heading` at issue.py:10
+        fix: escape the value once, with html.escape
+      3 blanks checked: 1 passed, 2 reported
+
+      """,
+  })
+}

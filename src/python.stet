@@ -12,6 +12,9 @@ pub data Script {
 
 pub data Excerpt { line: Int, text: Text }
 
+// What a report can quote from a script, or from a template's file.
+pub data Listing { path: Text, excerpts: List<Excerpt>, is_template: Bool = false }
+
 pub data Function {
   id: Int,
   parameters: List<Parameter>,

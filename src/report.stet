@@ -1,11 +1,9 @@
 // Turns the fillings of the blanks into what the command prints, and its exit code.
 import printf
 import ./pages { Filling }
-import ./python { Excerpt }
+import ./python { Excerpt, Listing }
 import ./strings { Site }
 import ./verdict { Problem }
-
-pub data Listing { path: Text, excerpts: List<Excerpt> }
 
 data Finding { filling: Filling, problem: Problem }
 

@@ -25,6 +25,7 @@ pub data Literal {
   trust: Trust = :untrusted,
   is_date_format: Bool = false,  // so the real text has digits and names that this one lacks
   is_padding: Bool = false,      // so it's never meant as a piece of markup or of a link
+  file: Int? = none,             // the listing of the file that it was read from
 }
 
 pub type Node =

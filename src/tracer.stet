@@ -19,6 +19,7 @@ part tracer/library
 part tracer/lists
 part tracer/loops
 part tracer/outside
+part tracer/paths
 part tracer/replacing
 part tracer/routes
 part tracer/statements
@@ -26,16 +27,19 @@ part tracer/templates
 part tracer/text
 part tracer/trust
 
+import ./alternatives
 import ./digests { Digest, Digests }
+import ./endings { Ending }
 import ./escaping { Encoding, Step, html_escape, specials_except }
+import ./folders { Folders }
 import ./markup
 import ./memory { Cell, Changes, Mark, Memory }
 import ./modules { Modules }
 import ./padding { Padding, Side }
 import ./placeholders { Notation, Placeholder }
 import ./python {
-  Annotation, Argument, Attempt, Expression, Field, Function, Jump, Operator, Parameter, Script,
-  Statement,
+  Annotation, Argument, Attempt, Expression, Field, Function, Jump, Listing, Operator, Parameter,
+  Script, Statement,
 }
 import ./rewriting
 import ./sequences { Absence, Branch, SequenceId, Sequences }
@@ -75,6 +79,11 @@ type Tracer {
   appended: List<Value> = [],  // everything that has been added to a list
   reordered_objects: Int = 0,  // how many there were when a loop over a reordered list began
   replacements: Map<Id, Replacement> = Map(),
+  paths: Map<ObjectId, List<Ending>> = Map(),  // of the outside data that's a path or an open file
+  printed_paths: Map<Id, List<Ending>> = Map(),
+  files: Map<Text, File> = Map(),
+  listings: List<Listing>,  // without the scripts' own excerpts, which come first in theirs
+  failures: List<Text> = [],
   effort: Int,
   markup_handlers: Set<FunctionId> = Set(),  // those that have made, escaped or returned markup
   abandoned: Set<FunctionId> = Set(),
@@ -84,9 +93,15 @@ type Tracer {
   is_live: Bool = true,  // false once the current route has left by a jump
 }
 
-pub fn trace(scripts: [Script], paths: [Text]) -> Strings {
+pub data Trace { strings: Strings, listings: List<Listing> }
+
+// A template is used, and can't be read or parsed.
+pub data BadTemplate { message: Text }
+
+pub fn trace(scripts: [Script], paths: [Text]) -> Trace {
   var tracer = Tracer {
     modules: Modules.new(paths),
+    listings: paths.map(path => Listing { path, excerpts: [] }),
     effort: starting_effort + effort_per_expression * scripts.sum(script => script.excerpts.size),
     scripts: scripts.map(script => Frozen.of(script)),
     functions: scripts.map(script => script.functions.map(function => Frozen.of(function))),
@@ -95,7 +110,14 @@ pub fn trace(scripts: [Script], paths: [Text]) -> Strings {
   for _ in scripts { tracer.module_scopes.push(tracer.allocate(:scope(none))) }
   for script in 0..scripts.size { _ = tracer.load(script) }
   tracer.run_entries()
-  take tracer.strings
+  if tracer.failures.first() is some(message) { fail BadTemplate { message } }
+
+  var listings = take tracer.listings
+  for at, script in scripts {
+    listings[at].excerpts = script.excerpts + copy listings[at].excerpts
+  }
+
+  Trace { strings: take tracer.strings, listings }
 }
 
 fn Tracer.allocate(edit self, take object: Object) -> ObjectId {

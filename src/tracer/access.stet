@@ -5,6 +5,10 @@ fn Tracer.attribute(edit self, owner: Value, name: Str, site: Site) -> Value {
   @for_each_thing(owner, (edit tracer, thing) => match thing {
     :outside(_) if name == "write" or name == "append" => [:method(thing, name)]
     :outside(_) if name == "format" and tracer.may_be_template(thing) => [:method(thing, name)]
+    :outside(outside) if name == "parent" and tracer.paths.has(outside.object) => {
+      path = tracer.endings([thing]).map(ending => ending.parent())
+      tracer.with_path(tracer.field(outside.object, name, site), path)
+    }
     :outside(outside) => {
       instances = tracer.guessed_instances(outside.object, name, wants_property: true)
       field = tracer.field(outside.object, name, site)
@@ -130,7 +134,7 @@ fn Tracer.call_method(
       else => none
     }
 
-    known else tracer.call_unseen([thing], arguments, site)
+    known else tracer.call_unseen_method(thing, name, arguments, site)
   })
 }
 

@@ -142,7 +142,10 @@ fn Tracer.operate(edit self, operator: Operator, before: Passed, after: Passed) 
     }
     :add => @concatenate(left, right)
     _ if is_numeric(left.value) and is_numeric(right.value) => [:number(none)]
-    else => @derived([copy left.value, copy right.value], left.site)
+    else => {
+      path = if operator is :arithmetic { @divided_path(left.value, right) } else { none }
+      @with_path(@derived([copy left.value, copy right.value], left.site), path)
+    }
   }
 }
 

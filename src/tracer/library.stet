@@ -7,6 +7,9 @@ fn Tracer.call_library(edit self, name: Str, arguments: Arguments, site: Site) -
   if @call_class_function(name, arguments, site) is some(result) { return result }
   if @call_builtin(name, arguments, site) is some(result) { return result }
   if time_made_by(name) is some(kind) { return [:time(kind, site)] }
+  if @function_path(name, arguments) is some(path) {
+    return @with_path(@call_unseen([], arguments, site), path)
+  }
 
   subject = try @subject_of(arguments)
   text = match name {

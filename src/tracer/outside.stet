@@ -71,6 +71,7 @@ fn Tracer.outside_method(
     return @new_outside(site, :trusted)
   }
 
+  if @file_method(owner, name, arguments, site) is some(result) { return result }
   if @stream_method(owner.object, name, arguments, site) is some(result) { return result }
   if @text_method(:outside(owner), owner.site, name, arguments, site) is some(result) {
     return result
@@ -179,6 +180,16 @@ fn Tracer.call_unseen(edit self, subject: Value, arguments: Arguments, site: Sit
   }
 
   @derived(inputs, site)
+}
+
+fn Tracer.call_unseen_method(
+  edit self,
+  owner: Thing,
+  name: Str,
+  arguments: Arguments,
+  site: Site,
+) -> Value {
+  @with_path(@call_unseen([owner], arguments, site), @method_path(owner, name, arguments))
 }
 
 // Returns what a function gives, if unseen code calls it with data of this origin.
