@@ -1,8 +1,42 @@
 // A Jinja template's syntax tree, and its parser. Nothing in a template is ever run.
 part expressions
+part statements
 
 import /src/python { Operator, Passing }
 import ./tokens { Broken, Kind, Spacing, Token }
+
+pub data Template {
+  body: List<Statement>,
+  blocks: Map<Text, List<Statement>>,
+  macros: List<Macro>,
+  loops: List<Loop>,
+  spans: List<Span>,
+}
+
+pub data Macro { id: Int, parameters: List<(Text, Expression?)>, body: List<Statement> }
+
+pub data Loop {
+  target: Expression,
+  items: Expression,
+  condition: Expression?,
+  body: List<Statement>,
+  otherwise: List<Statement>,
+}
+
+pub type Statement =
+  | text(id: Int, Text)
+  | output(Expression)  // {{ … }}
+  | filter_block(Expression)
+  | call_block(Expression)
+  | branch(List<(Expression, List<Statement>)>, otherwise: List<Statement>)
+  | for_loop(index: Int)
+  | assign(target: Expression, source: Expression)  // also for a macro or an import
+  | with_block(List<(Expression, Expression)>, body: List<Statement>)
+  | autoescape(setting: Expression, body: List<Statement>)
+  | include(name: Expression, with_context: Bool)
+  | extends(name: Expression)
+  | block(id: Int, name: Text, is_scoped: Bool)
+  | unfollowed(id: Int)  // a tag that isn't one of Jinja's own
 
 pub data Span { start: Int, end: Int }
 
@@ -31,6 +65,11 @@ pub type Shape =
   | comparison(List<Expression>)  // any other, which may go either way
   | list_of(List<Expression>, is_tuple: Bool)
   | dict_of(List<(Expression, Expression)>)
+  // These are what tags make.
+  | captured(List<Statement>)  // the output of a `filter` or a `set` block
+  | set_block(Expression)
+  | macro(index: Int)
+  | imported(name: Expression, with_context: Bool)
 
 pub data Argument { passing: Passing, source: Expression }
 
@@ -41,6 +80,17 @@ type Parser {
   at: Int = 0,
   depth: Int = 0,
   spans: List<Span> = [],
+  blocks: Map<Text, List<Statement>> = Map(),
+  macros: List<Macro> = [],
+  loops: List<Loop> = [],
+}
+
+pub fn parse(source: Str, spacing: Spacing) -> Template {
+  var parser = Parser.new(source, spacing)
+  body = parser.statements("")
+  if parser.mistake is some(mistake) { fail mistake }
+  Parser { blocks, macros, loops, spans, .. } = take parser
+  Template { body, blocks, macros, loops, spans }
 }
 
 fn Parser.new(source: Str, spacing: Spacing) -> Parser {
