@@ -108,6 +108,22 @@ type Scan {
 }
 
 pub fn fillings(strings: Strings) -> List<Filling> {
+  // What couldn't be checked is never passed.
+  claim strings.gaps.is_empty()
+    or any filling in result { filling.route.problem(filling.positions) is not none }
+
+  gaps = strings.gaps.keys().map(((site, gap)) => Filling {
+    blank: site,
+    positions: [],
+    source: site,
+    route: Route { holds: [], steps: [], gap },
+    step_sites: [],
+  })
+
+  gaps + scan_pages(strings)
+}
+
+fn scan_pages(strings: Strings) -> List<Filling> {
   var scan = Scan {}
   start = Point { states: [:text], stretches: [Stretch {}] }
   for page in strings.pages() {
@@ -180,6 +196,10 @@ fn Scan.visit_node(edit self, strings: Strings, id: Id, point: Point, context: C
     :concat(pieces) => @visit_pieces(strings, pieces, point, context.in_template())
     :compound(pieces) => @visit_pieces(strings, pieces, point, copy context)
     :choice(options) => any_of(options.map(option => @visit(strings, option, point, context)))
+    :blank(site, inner)
+      if site.role is :output
+        and (context.steps.is_empty() or context.blank?.role == :filter_tag) =>
+          @visit_output(strings, site, inner, point, context)
     :blank(site, inner) if context.steps.is_empty() =>
       @visit(strings, inner, point, Context { blank: site, rests: copy context.rests })
     :blank(_, inner) =>
@@ -195,6 +215,24 @@ fn Scan.visit_node(edit self, strings: Strings, id: Id, point: Point, context: C
       copy point
     }
   }
+}
+
+fn Scan.visit_output(
+  edit self,
+  strings: Strings,
+  site: Site,
+  inner: Id,
+  point: Point,
+  outer: Context,
+) -> Point {
+  context = Context { ..copy outer, blank: site, is_template: false }
+
+  // It's a blank even if its constant has nothing to judge.
+  if not strings.traits(inner).has_value {
+    @record(site, Route { holds: [], steps: [] }, point.states, context)
+  }
+
+  @visit(strings, inner, point, context)
 }
 
 // Returns what may follow each piece.
@@ -333,6 +371,7 @@ fn Scan.visit_value(
 }
 
 fn Scan.record(edit self, source: Site, take route: Route, states: States, context: Context) {
+  route.is_only_autoescaped = @step_sites is [Site { role: :autoescaping, .. }]
   @fillings.add(Filling {
     blank: context.blank else source,
     positions: distinct(states.map(state => state.position())),

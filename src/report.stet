@@ -40,6 +40,7 @@ fn location(listings: [Listing], site: Site) -> Text {
 }
 
 fn label(listings: [Listing], site: Site) -> Text {
+  if site.role is :autoescaping { return "autoescaping" }
   field = if site.field.is_empty() { "" } else { " (field {site.field})" }
   printf.replace_control_chars("`{excerpt(listings, site).text}`{field}")
 }
@@ -54,6 +55,7 @@ fn in_positions(fillings: [Filling]) -> Text {
 }
 
 fn route_text(listings: [Listing], filling: Filling) -> Text {
+  if filling.route.gap is not none { return "" }
   steps = filling.step_sites.map(site => "    then {mention(listings, site)}\n")
   "  from {mention(listings, filling.source)}\n{steps.join("")}"
 }
@@ -66,7 +68,8 @@ fn Blank.findings_text(self, listings: [Listing]) -> Text {
     .map(((problem, positions), group) => {
       heading = "{label(listings, @site)}{positions} {problem.message}"
       routes = Set.of(group.map(finding => route_text(listings, finding.filling))).keys().join("")
-      "{location(listings, @site)}: {problem.kind.name}: {heading}\n{routes}  fix: {problem.fix}\n"
+      fix = if @site.role is :script { copy problem.fix } else { problem.fix_in_template() }
+      "{location(listings, @site)}: {problem.kind.name}: {heading}\n{routes}  fix: {fix}\n"
     })
     .join("")
 }
@@ -83,8 +86,11 @@ pub fn text(listings: [Listing], fillings: [Filling], shows_passes: Bool) -> Tex
     blanks.push(Blank { site, fillings: group })
   }
 
+  blanks.retain(blank => blank.site.role is not :filter_tag or not blank.passes())
   blanks.sort_by(blank => {
-    (blank.site.script, excerpt(listings, blank.site).line, blank.site.expression)
+    listing = listings[blank.site.script]
+    path = if listing.is_template { copy listing.path } else { "" }
+    (path, blank.site.script, excerpt(listings, blank.site).line, blank.site.expression)
   })
 
   passed = blanks.count(blank => blank.passes())

@@ -54,3 +54,46 @@ test "routes with the same problem share a heading" {
 
     """
 }
+
+fn in_template(filling: Filling) -> Filling {
+  Filling { ..filling, blank: Site { ..filling.blank, role: :output } }
+}
+
+test "a template's fix names its filters" {
+  autoescaped = Filling {
+    ..in_template(filling(2, 1, [:link_query(:double)])),
+    step_sites: [Site { ..site(2), role: :autoescaping }],
+  }
+
+  expect text(listings(), [autoescaped], false).lines()[2..4] == [
+    "    then autoescaping at a.py:3",
+    "  fix: use the urlencode filter in place of these steps",
+  ]
+  expect not each(Problem.all).fix_in_template().contains(each("html.", "urllib", "default"))
+}
+
+test "scripts come first, and then templates by path" {
+  [script] = listings() else panic("there's one")
+  all = [
+    Listing { ..script, path: "z.py" },
+    Listing { ..script, path: "y.py" },
+    Listing { ..script, path: "b.html", is_template: true },
+    Listing { ..script, path: "a.html", is_template: true },
+  ]
+
+  fillings =
+    [3, 2, 1, 0].map(at => Filling { ..filling(2, 1), blank: Site { script: at, expression: 2 } })
+  expect text(all, fillings, true).lines()[..4].map(line => copy line.cut(':').0)
+    == ["z.py", "y.py", "a.html", "b.html"]
+}
+
+test "a gap is one uncertain blank, with no route" {
+  var graph = strings.Strings.new()
+  graph.gaps.add((site(2), :not_found))
+  expect text(listings(), pages.fillings(graph), false) == """
+    a.py:3: uncertain: `title` is a template that can't be found
+      fix: use a constant name that fits one file, and give the command its folder
+    1 blank checked: 0 passed, 1 reported
+
+    """
+}

@@ -4,13 +4,23 @@
 // page with n independent branches takes about n nodes, and not 2^n.
 import ./escaping { Step }
 import ./markup
-import ./verdict { Trust }
+import ./verdict { Gap, Trust }
 
-// Identifies an expression in a script. Reports turn it into a line and a piece of source.
+// What a site stands for.
+pub type Role =
+  | script
+  | template
+  | output        // all that's in a {{ … }}
+  | autoescaping  // what Jinja then does to it
+  | filter_tag    // only a blank for text that's in no {{ … }}
+
+// Identifies an expression in a script or a template. Reports turn it into a line and a piece of
+// source.
 pub data Site {
   script: Int,
   expression: Int,
   field: Text = "",  // the part of the expression's value that a template picks out
+  role: Role = :script,
 }
 
 pub fn Site.with_field(self, name: Str) -> Site {
@@ -61,6 +71,7 @@ pub type Strings {
   entries: List<Entry> = [],
   outputs: Set<Id> = Set(),
   pub readonly markup_count: Int = 0,  // of the nodes that are markup or have been escaped
+  pub gaps: Set<(Site, Gap)> = Set(),
 }
 
 pub fn Strings.new() -> Strings { Strings {} }

@@ -19,12 +19,33 @@ pub table Problem       | kind: Kind  | adds_escaping: Bool | message: Str      
   needs_quotes          | :unsuitable | false               | "can end the attribute with a space"                | "put quotes around the attribute"
   no_escaping_suits     | :unsuitable | false               | "can't be made safe there by escaping"              | "move the value into text or a quoted attribute"
   markup_escaped        | :unsuitable | false               | "is markup that gets escaped, so its tags show as text" | "remove the step that's applied to the markup"
+  markup_autoescaped    | :unsuitable | false               | "is markup that gets escaped, so its tags show as text" | "mark the markup with the safe filter"
   markup_in_attribute   | :unsuitable | false               | "is trusted markup, whose quotes can end the attribute" | "move the markup out of the attribute"
   branches_differ       | :uncertain  | false               | "is in a position that depends on which branch ran" | "make every branch leave the markup in the same state"
   unseen_template       | :uncertain  | false               | "goes into a template that can't be seen"           | "put the template, and the names of its blanks, in the script"
   unseen_step           | :uncertain  | false               | "goes through code that can't be followed"          | "give the command that code's script too, or call that code earlier"
   too_many_routes       | :uncertain  | false               | "has too many routes to follow them all"            | "simplify it, or leave its script out of the command"
   unclear_trust         | :uncertain  | false               | "is inside trusted markup, and may not be safe there" | "if the value is markup, declare the value itself as trusted"
+  template_not_found    | :uncertain  | false               | "is a template that can't be found"                 | "use a constant name that fits one file, and give the command its folder"
+  not_followed          | :uncertain  | false               | "is a tag or a setting that isn't followed"         | "do without it, or check what it affects by hand"
+  unseen_settings       | :uncertain  | false               | "has Jinja settings that can't be seen"             | "spell the settings out in a script, and give the command that script too"
+}
+
+pub fn Problem.fix_in_template(self) -> Text {
+  @fix
+    .replace("html.escape", "the e filter")
+    .replace("urllib.parse.quote", "the urlencode filter")
+    .replace(", with its default quote=True,", "")
+    .replace(", with its default safe characters,", "")
+}
+
+// Why a Jinja template, or a part of one, couldn't be checked.
+pub table Gap     | problem: Problem {
+  not_found       | :template_not_found
+  not_followed    | :not_followed
+  unseen_settings | :unseen_settings
+  rendered_unseen | :unseen_step
+  too_costly      | :too_many_routes
 }
 
 pub type Trust =
@@ -40,6 +61,8 @@ pub data Route {
   steps: List<Step>,
   link: LinkPart? = none,       // where it ends up, in a link that's followed or is read
   is_link_piece: Bool = false,  // it's a constant whose punctuation is meant in a written link
+  is_only_autoescaped: Bool = false,
+  gap: Gap? = none,
 }
 
 fn is_delimiter(special: Special, quote: Quote) -> Bool {
@@ -182,7 +205,7 @@ fn Route.diagnose(self, position: Position) -> Problem {
 fn Route.markup_problem(self, position: Position) -> Problem? {
   if @has_form(:unknown) { return :unseen_step }
   if not @holds.all(special => form_after(@steps, special) is :raw | :removed) {
-    return :markup_escaped
+    return if @is_only_autoescaped { :markup_autoescaped } else { :markup_escaped }
   }
 
   if position is :text | :comment | :tag | :code { none } else { :markup_in_attribute }
@@ -191,14 +214,14 @@ fn Route.markup_problem(self, position: Position) -> Problem? {
 // `positions` has each different position that the branches before the blank can leave it in.
 // It's empty if the template can't be seen.
 pub fn Route.problem(self, positions: [Position]) -> Problem? {
-  claim if positions.size > 1 { result is some(problem) and problem.kind is :uncertain }
+  claim if positions.size != 1 { result is some(problem) and problem.kind is :uncertain }
   claim if @trust is not :untrusted and result is some(problem) { not problem.adds_escaping }
   claim if @trust is :untrusted | :inside_trusted {
     (result is none) == (positions.size == 1 and @suits(positions[0]))
   }
 
   if positions.size > 1 { return :branches_differ }
-  [position] = positions else return :unseen_template
+  [position] = positions else return @gap?.problem else :unseen_template
   if @trust is :trusted | :built_markup { return @markup_problem(position) }
   if @suits(position) { return none }
 
