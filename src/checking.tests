@@ -42,3 +42,13 @@ pub fn check_with(source: Str, files: [(Str, Str)]) -> Text {
     })
     .join("; ")
 }
+
+const usual_values = "title=x, clean=escape(x), body=Markup(x), tags=y, count=3"
+
+// Checks a constant template, which is given the usual values and any others.
+pub fn rendered(template: Str, values: Str = "", options: Str = "") -> Text {
+  check("""
+    import jinja2; from markupsafe import Markup
+    jinja2.Template(r'''{template} ''', {options}).render({usual_values}, {values})
+    """)
+}

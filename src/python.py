@@ -63,6 +63,23 @@ def trusted_lines(text):
     }
 
 
+def line_starts(source):
+    """Returns the byte of a string constant at which each later line of its source starts."""
+    starts, size = [], 0
+    for token in tokenize.generate_tokens(io.StringIO(f"({source})").readline):
+        if token.type == tokenize.STRING:
+            prefix, quote = re.match("""(\\w*)('{3}|"{3}|.)""", token.string).groups()
+            lines = io.StringIO(token.string[len(prefix + quote):-len(quote)])
+            for earlier, line in enumerate(lines, token.start[0] - 1):
+                starts += [size] * (earlier - len(starts))
+                size += len(valid_text(ast.literal_eval(prefix + quote + line + quote)).encode())
+    return starts
+
+
+def has_jinja(node):
+    return isinstance(node, ast.Constant) and isinstance(node.value, str) and re.search("{[{%#]", node.value)
+
+
 def name_of(node):
     return getattr(node, "id", None) or getattr(node, "attr", None)
 
@@ -123,10 +140,12 @@ class Lowering:
         self.excerpts, self.functions, self.scope = [], [], Scope()
         self.deep_expressions, self.deep_blocks, self.nesting = [], [], 0
         self.f_string_depth = 0
+        self.line_starts = {}
 
     def script(self, module):
         body = self.block(module.body)
-        return Script(body, self.functions, self.deep_expressions, self.deep_blocks, self.excerpts)
+        return Script(
+            body, self.functions, self.deep_expressions, self.deep_blocks, self.excerpts, self.line_starts)
 
     def site(self, node):
         if self.f_string_depth:
@@ -136,6 +155,10 @@ class Lowering:
             line = self.lines[node.lineno - 1]
             end = min(node.end_col_offset if is_whole else len(line), node.col_offset + 8 * EXCERPT_SIZE)
             text = line[node.col_offset:end].decode(errors="ignore") + ("" if is_whole else "…")
+            if not is_whole and has_jinja(node):
+                first, *middle, last = self.lines[node.lineno - 1:node.end_lineno]
+                source = b"\n".join([first[node.col_offset:], *middle, last[:node.end_col_offset]])
+                self.line_starts[len(self.excerpts)] = line_starts(source.decode())
         if len(text) > EXCERPT_SIZE:
             text = text[:EXCERPT_SIZE - 1] + "…"
         self.excerpts.append(Excerpt(node.lineno, valid_text(text)))
@@ -399,6 +422,8 @@ class Lowering:
                 self.f_string_depth += 1
                 fields = [self.field(piece) for piece in pieces]
                 self.f_string_depth -= 1
+                if node.lineno != node.end_lineno:
+                    self.number_lines(node, fields)
                 return Shape.formatted(fields)
             case ast.BinOp(_, op):
                 operands = []
@@ -455,6 +480,17 @@ class Lowering:
         nested = self.expressions(piece.value for piece in pieces if isinstance(piece, ast.FormattedValue))
         is_repr = node.conversion in (ord("r"), ord("a"))
         return Field(self.expression(node.value), is_repr, valid_text(spec), nested)
+
+    def number_lines(self, f_string, fields):
+        """An f-string's pieces have no positions of their own, so each newline is taken to start a line."""
+        earlier = 0
+        for piece, field in zip(f_string.values, fields):
+            if isinstance(piece, ast.Constant):
+                starts = [each.end() for each in re.finditer(b"\n", valid_text(piece.value).encode())]
+                if has_jinja(piece):
+                    count = f_string.end_lineno - f_string.lineno
+                    self.line_starts[field.source.id] = ([0] * earlier + starts)[:count]
+                earlier += len(starts)
 
     def comprehension(self, node, item):
         body = [Statement.evaluate(self.at(node, Shape.yielded(item)))]

@@ -8,6 +8,9 @@ pub data Script {
   deep_expressions: List<Expression>,
   deep_blocks: List<List<Statement>>,
   excerpts: List<Excerpt>,  // by each expression's id
+  // For a constant that may be a Jinja template, the byte at which each later line of the script
+  // starts.
+  line_starts: Map<Int, List<Int>>,
 }
 
 pub data Excerpt { line: Int, text: Text }

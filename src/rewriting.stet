@@ -1,5 +1,5 @@
 // Makes a new string from one that's in the graph, by swapping some of its pieces.
-import ./strings { Id, Literal, Node, Strings }
+import ./strings { Id, Literal, Node, Site, Strings }
 import ./verdict { Trust }
 
 // Returns the pieces of a string in order, without going inside an escaping step. Each has whether
@@ -73,6 +73,39 @@ pub fn replace_in_literals(edit strings: Strings, id: Id, needle: Str, fill: Id)
   if swaps.is_empty() { none } else { swap_leaves(edit strings, id, swaps) }
 }
 
+// Returns the string as a template's {{ … }} writes it. That's the blank for each of its values,
+// apart from those that are in built markup or have been through another.
+pub fn as_blank(edit strings: Strings, id: Id, site: Site) -> Id {
+  var done = Map<Id, Id>()
+  move_blanks(edit strings, id, site, edit done)
+}
+
+fn move_blanks(edit strings: Strings, id: Id, site: Site, edit done: Map<Id, Id>) -> Id {
+  if done.get(id) is some(known) { return known }
+
+  node = copy strings.node(id)
+  moved = match node {
+    :concat(_) | :literal(_) if strings.traits(id).is_markup => id
+    :blank(Site { role: :output | :filter_tag, .. }, _) => id
+    :blank(_, inner) => move_blanks(edit strings, inner, site, edit done)
+    :concat(_) | :choice(_) | :tidied(_) => {
+      var children = List<Id>()
+      for child in node.children() {
+        is_written = node is :concat(_) and strings.node(child) is :literal(_)
+        children.push(
+          if is_written { child } else { move_blanks(edit strings, child, site, edit done) }
+        )
+      }
+
+      strings.with_children(id, children)
+    }
+    else => strings.add(:blank(site, id))
+  }
+
+  done[id] = moved
+  moved
+}
+
 // Returns the string as it is once it has been declared as trusted.
 pub fn declare_trusted(edit strings: Strings, id: Id) -> Id {
   var done = Map<(Id, Cover), Id>()
@@ -104,6 +137,7 @@ fn apply_trust(edit strings: Strings, id: Id, cover: Cover, edit done: Map<(Id, 
       inner_cover: Cover = match node {
         :step(_, _, _) => :nothing
         :concat(_) | :inserted(_, _) if traits.is_markup and cover is :everything => :literals
+        :blank(Site { role: :output, .. }, _) if cover is :everything => :literals
         else => cover
       }
 

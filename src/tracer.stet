@@ -15,6 +15,10 @@ part tracer/facts
 part tracer/fields
 part tracer/functions
 part tracer/imports
+part tracer/jinja/computing
+part tracer/jinja/objects
+part tracer/jinja/rendering
+part tracer/jinja/sources
 part tracer/library
 part tracer/lists
 part tracer/loops
@@ -32,14 +36,16 @@ import ./digests { Digest, Digests }
 import ./endings { Ending }
 import ./escaping { Encoding, Step, html_escape, specials_except }
 import ./folders { Folders }
+import ./jinja/syntax
+import ./jinja/tokens { Spacing }
 import ./markup
 import ./memory { Cell, Changes, Mark, Memory }
 import ./modules { Modules }
 import ./padding { Padding, Side }
 import ./placeholders { Notation, Placeholder }
 import ./python {
-  Annotation, Argument, Attempt, Expression, Field, Function, Jump, Listing, Operator, Parameter,
-  Script, Statement,
+  Annotation, Argument, Attempt, Excerpt, Expression, Field, Function, Jump, Listing, Operator,
+  Parameter, Script, Statement,
 }
 import ./rewriting
 import ./sequences { Absence, Branch, SequenceId, Sequences }
@@ -48,6 +54,7 @@ import ./values {
   Arguments, Binding, Closure, FunctionId, ObjectId, Origin, Outside, Passed, Thing, TimeKind,
   Value, without_none,
 }
+import ./verdict { Gap }
 
 type Object =
   | scope(parent: ObjectId?)
@@ -55,6 +62,7 @@ type Object =
   | list(made_at: Site, is_tuple: Bool)
   | dict(made_at: Site)
   | instance(class: ObjectId, made_at: Site)
+  | jinja(made_at: Site, Frozen<Jinja>)
 
 data Call { closure: Closure, arguments: Arguments, is_recursive: Bool }
 
@@ -81,6 +89,9 @@ type Tracer {
   replacements: Map<Id, Replacement> = Map(),
   paths: Map<ObjectId, List<Ending>> = Map(),  // of the outside data that's a path or an open file
   printed_paths: Map<Id, List<Ending>> = Map(),
+  file_texts: Map<ObjectId, List<Ending>> = Map(),  // the paths that unseen text was read from
+  sources: Map<(Content, Spacing), Frozen<Source>?> = Map(),
+  span_ids: Map<(Int, Int?, Int, Text), Int> = Map(),
   files: Map<Text, File> = Map(),
   listings: List<Listing>,  // without the scripts' own excerpts, which come first in theirs
   failures: List<Text> = [],

@@ -24,6 +24,7 @@ pub type Thing =
   | inherited(ObjectId, Thing)  // what super() gives in a class, for an instance
   | factory(Value)              // makes the default of a dataclass's field
   | method(Thing, Text)         // a built-in method that's kept to be called later
+  | jinja(ObjectId)             // one of Jinja's objects, such as a template or a macro
   | items(Int)                  // a list's sequence, which is only ever in that list's cell
 
 pub type TimeKind =
@@ -87,7 +88,7 @@ pub fn Thing.text_id(self) -> Id? {
 
 pub fn Thing.object(self) -> ObjectId? {
   match self {
-    :list(object) | :dict(object) | :instance(object) => object
+    :list(object) | :dict(object) | :instance(object) | :jinja(object) => object
     :outside(outside) => outside.object
     else => none
   }

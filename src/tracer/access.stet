@@ -130,6 +130,7 @@ fn Tracer.call_method(
       :text(_) | :safe(_) => tracer.text_method(thing, owner.site, name, arguments, site)
         .map(result => keeping_safety(thing, result))
       :time(kind, _) if is_date(thing) => tracer.date_method(kind, name, arguments, site)
+      :jinja(object) => tracer.jinja_method(object, name, arguments, site)
       :outside(outside) => tracer.outside_method(outside, name, arguments, site)
       else => none
     }

@@ -27,6 +27,7 @@ fn Tracer.note(edit self, edit facts: Facts, name: Str, value: Value) {
       :list(object) | :dict(object) | :instance(object) => [
         if object < facts.old_objects { :plain(thing) } else { @gist_of(object) },
       ]
+      :jinja(object) => [@gist_of(object)]
       :class(class) => [:made_at(@classes[class].site)]
       :number(_) => [:plain(:number(none))]
       :truth(_) | :nothing | :module(_) => [:plain(thing)]
@@ -47,7 +48,7 @@ fn Tracer.note(edit self, edit facts: Facts, name: Str, value: Value) {
 
 fn Tracer.gist_of(self, object: ObjectId) -> Gist {
   match @objects[object] {
-    :list(site, _) | :dict(site) | :instance(_, site) => :made_at(site)
+    :list(site, _) | :dict(site) | :instance(_, site) | :jinja(site, _) => :made_at(site)
     :scope(_) | :outside(_) => panic("only the scripts' own data is known by where it's made")
   }
 }

@@ -112,6 +112,7 @@ fn Tracer.file_method(
   if not others.is_empty() {
     unseen = @stream_method(file.object, name, arguments, site)
       else @call_unseen([:outside(file)], arguments, site)
+    for object in objects_in(unseen) { @file_texts[object] = others }
     texts.push(unseen)
   }
 

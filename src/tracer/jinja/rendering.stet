@@ -1,0 +1,58 @@
+// Following a template's statements, each of which gives the string that it writes.
+part of tracer
+
+// Where in a rendering a statement runs.
+data Here {
+  source: Frozen<Source>,
+  scope: ObjectId,
+  blank: Site? = none,  // the {{ … }} that's being worked out
+}
+
+fn Here.site(self, id: Int) -> Site { @source.sites[id] }
+
+fn Tracer.render(edit self, template: ObjectId, given: Value) -> Value {
+  (named_at, :template(compiled)) = @jinja(template) else panic("only a template is rendered")
+  source = @source_of(compiled.content, Spacing {}, named_at) else return [:text(@no_text())]
+  scope = @allocate(:scope(none))
+  @memory.seed(scope, given_key, given)
+  body = @write_block(Here { source, scope }, source.tree.body)
+  if @is_live { [:text(@strings.add(:concat([body])))] } else { [] }
+}
+
+fn Tracer.no_text(edit self) -> Id { @strings.add(:concat([])) }
+
+// Only a rendering's whole result is a page, since a template may drop what it has captured.
+fn Tracer.fragment(edit self, pieces: [Id]) -> Id {
+  id = @strings.add(:concat(pieces))
+  @strings.supersede(id)
+  id
+}
+
+fn Tracer.write_block(edit self, here: Here, block: [syntax.Statement]) -> Id {
+  var pieces = List<Id>()
+  for statement in block {
+    if not @is_live { break }
+    pieces.push(@write_statement(here, statement))
+  }
+
+  @fragment(pieces)
+}
+
+fn Tracer.write_statement(edit self, here: Here, statement: syntax.Statement) -> Id {
+  match statement {
+    :text(id, text) => @strings.literal(text, here.site(id))
+    :output(expression) => @write_output(here, expression)
+    :unfollowed(id) => {
+      _ = @add_gap(:not_followed, here.site(id))
+      @no_text()
+    }
+    else => @write_statement(here, :unfollowed(0))
+  }
+}
+
+fn Tracer.write_output(edit self, here: Here, expression: syntax.Expression) -> Id {
+  site = here.site(expression.id)
+  blank = Site { ..site, role: :output }
+  value = @compute(Here { ..here, blank }, expression)
+  rewriting.as_blank(edit @strings, @to_text(value, site), blank)
+}
