@@ -19,6 +19,7 @@ part tracer/jinja/computing
 part tracer/jinja/objects
 part tracer/jinja/rendering
 part tracer/jinja/sources
+part tracer/jinja/variables
 part tracer/library
 part tracer/lists
 part tracer/loops
@@ -99,6 +100,7 @@ type Tracer {
   markup_handlers: Set<FunctionId> = Set(),  // those that have made, escaped or returned markup
   abandoned: Set<FunctionId> = Set(),
   touched: Set<ObjectId> = Set(),
+  handed_over: Set<ObjectId> = Set(),  // the dictionaries that unseen code may have added to
   frames: List<Frame> = [],
   catchers: List<Catcher> = [],
   is_live: Bool = true,  // false once the current route has left by a jump

@@ -12,6 +12,7 @@ pub type Thing =
   | number(Int?)
   | truth(Bool)
   | nothing
+  | undefined                      // what Jinja gives for a name that's missing
   | time(TimeKind, made_at: Site)  // a value of the standard datetime module
   | outside(Outside)
   | function(Closure)

@@ -2,10 +2,23 @@
 part of tracer
 
 fn Tracer.evaluate_arguments(edit self, given: [Argument]) -> Arguments {
-  var arguments = Arguments {}
+  first = given.first() else return Arguments {}
   positional = @evaluate_items(given.filter(each => each.passing is :position | :spread))
-  var rest = sequences.empty
-  for each in @sequences.parts(sequences.empty, positional) {
+  var arguments = @positional_arguments(positional, @site(first.source))
+  for argument in given {
+    match argument.passing {
+      :keyword(name) => arguments.keywords.push((name, @pass(argument.source)))
+      :spread_keywords => arguments.mappings.push(@pass(argument.source))
+      :position | :spread => {}
+    }
+  }
+
+  arguments
+}
+
+fn Tracer.positional_arguments(edit self, sequence: SequenceId, site: Site) -> Arguments {
+  var arguments = Arguments {}, rest = sequences.empty
+  for each in @sequences.parts(sequences.empty, sequence) {
     if each is :item(item) and rest == sequences.empty {
       arguments.positional.push(item)
     } else {
@@ -14,16 +27,7 @@ fn Tracer.evaluate_arguments(edit self, given: [Argument]) -> Arguments {
   }
 
   if rest != sequences.empty {
-    site = @site(given[0].source)
     arguments.rest = Passed { value: @new_list(rest, site, is_tuple: true), site }
-  }
-
-  for argument in given {
-    match argument.passing {
-      :keyword(name) => arguments.keywords.push((name, @pass(argument.source)))
-      :spread_keywords => arguments.mappings.push(@pass(argument.source))
-      :position | :spread => {}
-    }
   }
 
   arguments

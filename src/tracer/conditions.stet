@@ -31,7 +31,10 @@ fn Tracer.truth_of(self, thing: Thing) -> Bool? {
 
 // Returns the condition's truth, if it's the same on every route.
 fn Tracer.known_truth(self, condition: Expression, value: Value) -> Bool? {
-  if not @is_settled(condition) { return none }
+  if @is_settled(condition) { @common_truth(value) } else { none }
+}
+
+fn Tracer.common_truth(self, value: Value) -> Bool? {
   truth = try @truth_of(value[0])
   if value.all(thing => @truth_of(thing) == truth) { truth } else { none }
 }
@@ -58,7 +61,10 @@ fn Tracer.narrow(edit self, condition: Expression, is_true: Bool) {
 fn Tracer.equals(edit self, left: Expression, right: Expression) -> Bool? {
   first = @evaluate(left)
   second = @evaluate(right)
-  if not (@is_settled(left) and @is_settled(right)) { return none }
+  if @is_settled(left) and @is_settled(right) { @are_equal(first, second) } else { none }
+}
+
+fn Tracer.are_equal(self, first: Value, second: Value) -> Bool? {
   if first is [:truth(one)] and second is [:truth(other)] { return one == other }
   if second is [:nothing] {
     if first is [:nothing] { return true }
@@ -76,13 +82,16 @@ fn Tracer.equals(edit self, left: Expression, right: Expression) -> Bool? {
 fn Tracer.short_circuit(edit self, left: Expression, right: Expression, stops_on: Bool) -> Value {
   first = @evaluate(left)
   @branch(@known_truth(left, first), (edit tracer, truth) => {
-    if truth != stops_on { return tracer.evaluate(right) }
-
-    // False text is empty, so it needs no escaping.
-    if not truth {
-      return [if first.any(thing => thing is :truth(_)) { Thing.truth(false) } else { :nothing }]
-    }
-
-    first.filter(thing => thing is not :nothing | :truth(false))
+    if truth == stops_on { known_to_be(first, truth) } else { tracer.evaluate(right) }
   })
+}
+
+// Returns what a value may be, once it has been found to be true or false.
+fn known_to_be(value: Value, truth: Bool) -> Value {
+  // False text is empty, so it needs no escaping.
+  if not truth {
+    return [if value.any(thing => thing is :truth(_)) { Thing.truth(false) } else { :nothing }]
+  }
+
+  value.filter(thing => thing is not :nothing | :undefined | :truth(false))
 }

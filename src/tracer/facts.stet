@@ -30,7 +30,7 @@ fn Tracer.note(edit self, edit facts: Facts, name: Str, value: Value) {
       :jinja(object) => [@gist_of(object)]
       :class(class) => [:made_at(@classes[class].site)]
       :number(_) => [:plain(:number(none))]
-      :truth(_) | :nothing | :module(_) => [:plain(thing)]
+      :truth(_) | :nothing | :undefined | :module(_) => [:plain(thing)]
       :partial(function, arguments) => {
         @note(
           edit facts,

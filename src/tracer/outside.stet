@@ -147,6 +147,7 @@ fn Tracer.send_out(edit self, passed: Passed) {
   @effort -= contents.size
   for thing in contents {
     if thing is :dict(dict) | :instance(dict) {
+      @handed_over.add(dict)
       for key in @memory.keys(dict) {
         @send_text(Passed { value: @memory.get(dict, key), site: passed.site })
       }

@@ -70,8 +70,10 @@ fn Tracer.assign(edit self, target: Expression, source: Passed) {
 }
 
 // Returns the scopes that a name is looked up in, from the innermost to the module's.
-fn Tracer.visible_scopes(self) -> List<ObjectId> {
-  var scopes = List<ObjectId>(), next: ObjectId? = @frame().scope
+fn Tracer.visible_scopes(self) -> List<ObjectId> { @scopes_from(@frame().scope) }
+
+fn Tracer.scopes_from(self, innermost: ObjectId) -> List<ObjectId> {
+  var scopes = List<ObjectId>(), next: ObjectId? = innermost
   while next is some(scope) {
     scopes.push(scope)
     next = if @objects[scope] is :scope(parent) { parent } else { none }

@@ -9,6 +9,7 @@ fn Tracer.to_text(edit self, value: Value, site: Site) -> Id {
       :text(id) | :safe(id) => id
       :number(_) | :truth(_) => @strings.add(:number(site))
       :nothing => @strings.literal("None", site)
+      :undefined => @strings.literal("", site)
       :time(kind, made_at) => @time_text(kind, made_at)
       :outside(outside) => @outside_text(outside)
       :instance(_) if @own_text(thing, site) is some(text) =>

@@ -1,19 +1,181 @@
 // The expressions of a template.
 part of tracer
 
-// The cell of a scope that holds the dictionary which `render` was given.
-const given_key = "<given>"
-
 fn Tracer.compute(edit self, here: Here, expression: syntax.Expression) -> Value {
   site = here.site(expression.id)
   @effort -= 1
   @or_outside(@compute_shape(here, expression, site), site)
 }
 
+// If it's put in a larger string, its blank is still the {{ … }} that it's in. A literal has none.
+fn Tracer.operand(edit self, here: Here, expression: syntax.Expression) -> Passed {
+  own = here.site(expression.id)
+  site = if expression.shape is :text(_) { own } else { here.blank else own }
+  Passed { value: @compute(here, expression), site }
+}
+
 fn Tracer.compute_shape(edit self, here: Here, expression: syntax.Expression, site: Site) -> Value {
   match expression.shape {
     :text(text) => [:text(@strings.literal(text, site))]
-    :variable(name) => @subscript(@memory.get(here.scope, given_key), @key_of(name, site), site)
+    :number(number) => [:number(number)]
+    :truth(truth) => [:truth(truth)]
+    :nothing => [:nothing]
+    :undefined => [:undefined]
+    :variable(name) => @template_variable(here, name, site)
+    :attribute(owner, name) => @template_attribute(@compute(here, owner), name, site)
+    :subscript(owner, key) => @template_item(@compute(here, owner), @compute(here, key), site)
+    :sliced(owner, bounds) => {
+      _ = @operands(here, bounds)
+      @slice(@compute(here, owner), site)
+    }
+    :call(callee, arguments) => @compute_call(here, callee, arguments, site)
+    :operation(operator, left, right) =>
+      @compute_operation(operator, @operand(here, left), @operand(here, right))
+    :joined(operands) => @join_operands(@operands(here, operands))
+    :conditional(condition, then, otherwise) => @branch(
+      @decide(here, condition),
+      (edit tracer, is_true) => {
+        if is_true { tracer.compute(here, then) } else { tracer.compute(here, otherwise) }
+      },
+    )
+    :conjunction(left, right) => @compute_either(here, left, right, stops_on: false)
+    :disjunction(left, right) => @compute_either(here, left, right, stops_on: true)
+    :negation(operand) => truth_value(@decide(here, operand).map(truth => not truth))
+    :equality(left, right) => {
+      truth = @are_equal(@compute(here, left), @compute(here, right))
+      truth_value(if here.settles(left) and here.settles(right) { truth } else { none })
+    }
+    :tested(subject, name, arguments) => {
+      is_none = @are_equal(@compute(here, subject), [:nothing])
+      _ = @compute_arguments(here, arguments, site)
+      truth_value(if name == "none" and here.settles(subject) { is_none } else { none })
+    }
+    :comparison(operands) => {
+      _ = @operands(here, operands)
+      truth_value(none)
+    }
+    :list_of(items, is_tuple) => @new_list(@sequences.of(@operands(here, items)), site, is_tuple)
+    :dict_of(pairs) => {
+      dict = @allocate(:dict(site))
+      for (key, value) in pairs { @store(dict, @compute(here, key), @operand(here, value)) }
+      [:dict(dict)]
+    }
     else => @add_gap(:not_followed, site)
   }
+}
+
+fn Tracer.operands(edit self, here: Here, expressions: [syntax.Expression]) -> List<Passed> {
+  var operands = List<Passed>()
+  for expression in expressions { operands.push(@operand(here, expression)) }
+  operands
+}
+
+fn Tracer.compute_operation(edit self, operator: Operator, left: Passed, right: Passed) -> Value {
+  result = @operate(operator, left, right)
+  texts = (left.value + right.value).filter(thing => thing.text_id() is not none)
+  if operator is :multiply and texts is [repeated] {
+    keeping_safety(repeated, result)
+  } else {
+    result
+  }
+}
+
+// Does what ~ does.
+fn Tracer.join_operands(edit self, operands: [Passed]) -> Value {
+  var pieces = List<Id>()
+  for operand in operands { pieces.push(@to_blank(operand)) }
+  [:text(@strings.add(:concat(pieces)))]
+}
+
+// As in a script, only a literal or a macro's parameter can rule out a branch.
+fn Here.settles(self, expression: syntax.Expression) -> Bool {
+  match expression.shape {
+    :text(_)
+      | :number(_)
+      | :truth(_)
+      | :nothing
+      | :negation(_)
+      | :equality(_, _)
+      | :tested(_, _, _) => true
+    :conjunction(left, right) | :disjunction(left, right) => @settles(left) and @settles(right)
+    else => false
+  }
+}
+
+fn Tracer.decide(edit self, here: Here, condition: syntax.Expression) -> Bool? {
+  value = @compute(here, condition)
+  if here.settles(condition) { @common_truth(value) } else { none }
+}
+
+fn Tracer.compute_either(
+  edit self,
+  here: Here,
+  left: syntax.Expression,
+  right: syntax.Expression,
+  stops_on: Bool,
+) -> Value {
+  first = @compute(here, left)
+  known = if here.settles(left) { @common_truth(first) } else { none }
+  @branch(known, (edit tracer, truth) => {
+    if truth == stops_on { known_to_be(first, truth) } else { tracer.compute(here, right) }
+  })
+}
+
+fn Tracer.compute_arguments(
+  edit self,
+  here: Here,
+  given: [syntax.Argument],
+  site: Site,
+) -> Arguments {
+  var positional = sequences.empty, named = Arguments {}
+  for argument in given {
+    passed = @operand(here, argument.source)
+    match argument.passing {
+      :position => positional = @sequences.push(positional, :item(passed))
+      :spread => positional = @sequences.append(positional, @sequence_of(passed))
+      :keyword(name) => named.keywords.push((name, passed))
+      :spread_keywords => named.mappings.push(passed)
+    }
+  }
+
+  Arguments {
+    ..@positional_arguments(positional, site),
+    keywords: named.keywords,
+    mappings: named.mappings,
+  }
+}
+
+fn Tracer.compute_call(
+  edit self,
+  here: Here,
+  callee: syntax.Expression,
+  given: [syntax.Argument],
+  site: Site,
+) -> Value {
+  :attribute(source, name) = callee.shape else return @call_from_template(
+    @compute(here, callee),
+    @compute_arguments(here, given, site),
+    site,
+  )
+
+  owner = @operand(here, source)
+  arguments = @compute_arguments(here, given, site)
+  @for_each_thing(owner.value, (edit tracer, thing) => {
+    is_member = thing is :nothing | :undefined
+      or (thing is :dict(dict)
+        and tracer.field_names(dict).has(name)
+        and View.from_name(name) is none)
+    if not is_member {
+      return tracer.call_method(Passed { ..owner, value: [thing] }, name, arguments, site)
+    }
+
+    tracer.call_from_template(tracer.template_attribute([thing], name, site), arguments, site)
+  })
+}
+
+fn Tracer.call_from_template(edit self, callee: Value, arguments: Arguments, site: Site) -> Value {
+  @for_each_thing(callee, (edit tracer, thing) => match thing {
+    :undefined => [thing]  // Jinja raises an error, so nothing is written.
+    else => tracer.call([thing], arguments, site)
+  })
 }

@@ -1,0 +1,48 @@
+// A template's variables, and the parts of their values.
+part of tracer
+
+// The cell of a scope that holds the dictionaries which the scripts have given, in the order that
+// they're searched.
+const given_key = "<given>"
+
+fn Tracer.visible(self, innermost: ObjectId, name: Str) -> Value {
+  @find_member(@scopes_from(innermost), name)
+}
+
+fn Tracer.template_variable(edit self, here: Here, name: Str, site: Site) -> Value {
+  own = @visible(here.scope, name)
+  if not own.is_empty() { return own }
+
+  // Data that's given under names that aren't known isn't taken to hide a global.
+  dicts = objects_in(@visible(here.scope, given_key))
+  named = @find_member(dicts, "{field_prefix}{name}")
+  if not named.is_empty() { return named }
+  @or_missing(@union(dicts.map(dict => @memory.get(dict, any_field))), dicts, site)
+}
+
+// Jinja writes nothing for what's missing, but unseen code may have put it there.
+fn Tracer.or_missing(edit self, take value: Value, dicts: [ObjectId], site: Site) -> Value {
+  if not value.is_empty() { return value }
+  if dicts.any(dict => @handed_over.has(dict)) { @new_outside(site) } else { [:undefined] }
+}
+
+// In a template, a dot reads a key too.
+fn Tracer.template_attribute(edit self, owner: Value, name: Str, site: Site) -> Value {
+  @for_each_thing(owner, (edit tracer, thing) => {
+    is_key = thing is :dict(_) | :nothing | :undefined
+      or (thing is :instance(instance) and tracer.lacks_member(instance, name))
+    if is_key {
+      tracer.template_item([thing], tracer.key_of(name, site), site)
+    } else {
+      tracer.attribute([thing], name, site)
+    }
+  })
+}
+
+fn Tracer.template_item(edit self, owner: Value, key: Value, site: Site) -> Value {
+  @for_each_thing(owner, (edit tracer, thing) => match thing {
+    :dict(dict) => tracer.or_missing(tracer.look_up(dict, key, site), [dict], site)
+    :nothing | :undefined => [:undefined]
+    else => tracer.subscript([thing], key, site)
+  })
+}
