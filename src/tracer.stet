@@ -16,6 +16,7 @@ part tracer/fields
 part tracer/functions
 part tracer/imports
 part tracer/jinja/computing
+part tracer/jinja/looping
 part tracer/jinja/objects
 part tracer/jinja/rendering
 part tracer/jinja/sources
@@ -102,6 +103,7 @@ type Tracer {
   touched: Set<ObjectId> = Set(),
   handed_over: Set<ObjectId> = Set(),  // the dictionaries that unseen code may have added to
   frames: List<Frame> = [],
+  activations: List<Activation> = [],
   catchers: List<Catcher> = [],
   is_live: Bool = true,  // false once the current route has left by a jump
 }

@@ -16,6 +16,7 @@ fn Tracer.attribute(edit self, owner: Value, name: Str, site: Site) -> Value {
     }
     :instance(instance) => tracer.instance_attribute(instance, name, site)
     :module(module) => tracer.module_member(module, name)
+    :jinja(object) => tracer.jinja_attribute(object, name)
     :class(_) => tracer.bind(tracer.class_member(thing, name), thing, site)
     :inherited(class, receiver) => tracer.inherited_member(class, receiver, name, site)
     :function(_) if name == "setter" => [:method(thing, name)]

@@ -59,6 +59,7 @@ fn Tracer.sequence_of(edit self, passed: Passed) -> SequenceId {
         if @call_special(thing, "__iter__", Arguments {}, passed.site) is some(items)
           and items is [:list(list)] => @items(list)
       :nothing => continue
+      :undefined => sequences.empty
       else => @any_number_of(@derived([[thing]], passed.site), passed.site)
     }
 

@@ -176,6 +176,7 @@ fn Tracer.compute_call(
 fn Tracer.call_from_template(edit self, callee: Value, arguments: Arguments, site: Site) -> Value {
   @for_each_thing(callee, (edit tracer, thing) => match thing {
     :undefined => [thing]  // Jinja raises an error, so nothing is written.
+    :jinja(object) if tracer.write_call(object, arguments) is some(id) => [:text(id)]
     else => tracer.call([thing], arguments, site)
   })
 }

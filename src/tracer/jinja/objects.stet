@@ -3,7 +3,8 @@ part of tracer
 
 type Jinja =
   | template(Compiled)
-  | unknown  // a template that has been reported as a gap
+  | counter(Here, index: Int, items: SequenceId)  // a loop's `loop`
+  | unknown                                       // a template that has been reported as a gap
 
 data Compiled { content: Content }
 
@@ -41,6 +42,29 @@ fn Tracer.from_string(edit self, source: Passed) -> Value {
   templates
 }
 
+fn Tracer.jinja_attribute(edit self, object: ObjectId, name: Str) -> Value {
+  match @jinja(object).1 {
+    :template(_) => [:method(:jinja(object), name)]
+    :counter(_, _, items) => @counter_attribute(items, name)
+    :unknown => [:jinja(object)]
+  }
+}
+
+// Returns what a call of one of Jinja's objects writes, if it can be called.
+fn Tracer.write_call(edit self, object: ObjectId, arguments: Arguments) -> Id? {
+  (made_at, jinja) = @jinja(object)
+  match jinja {
+    :counter(outer, index, _) => {
+      items = try arguments.get(0)
+      here = @inside(outer)
+      @memory.seed(here.scope, "<level>", items.value)
+      @write_nested(made_at, here.scope, (edit tracer) => tracer.write_loop(here, index, items))
+    }
+    :unknown => @no_text()
+    else => none
+  }
+}
+
 fn Tracer.jinja_method(
   edit self,
   object: ObjectId,
@@ -50,6 +74,8 @@ fn Tracer.jinja_method(
 ) -> Value? {
   match (@jinja(object).1, name) {
     (:template(_), "render" | "render_async") => @render(object, @new_dict(arguments, site))
+    (:counter(_, _, _), "cycle") => @any_item(@positional_from(arguments, 0))
+    (:counter(_, _, _), "changed") => truth_value(none)
     (:unknown, _) => [:safe(@no_text())]
     else => none
   }

@@ -10,16 +10,25 @@ data Here {
 
 fn Here.site(self, id: Int) -> Site { @source.sites[id] }
 
+fn Tracer.inside(edit self, outer: Here) -> Here {
+  Here { ..outer, scope: @allocate(:scope(outer.scope)) }
+}
+
 fn Tracer.render(edit self, template: ObjectId, given: Value) -> Value {
   (named_at, :template(compiled)) = @jinja(template) else panic("only a template is rendered")
   source = @source_of(compiled.content, Spacing {}, named_at) else return [:text(@no_text())]
   scope = @allocate(:scope(none))
   @memory.seed(scope, given_key, given)
-  body = @write_block(Here { source, scope }, source.tree.body)
+  here = Here { source, scope }
+  body = @write_nested(named_at, scope, (edit tracer) => tracer.write_block(here, source.tree.body))
   if @is_live { [:text(@strings.add(:concat([body])))] } else { [] }
 }
 
 fn Tracer.no_text(edit self) -> Id { @strings.add(:concat([])) }
+
+fn Tracer.either_text(edit self, written: Value) -> Id {
+  @strings.choice(written.filter_map(thing => thing.text_id()))
+}
 
 // Only a rendering's whole result is a page, since a template may drop what it has captured.
 fn Tracer.fragment(edit self, pieces: [Id]) -> Id {
@@ -31,7 +40,8 @@ fn Tracer.fragment(edit self, pieces: [Id]) -> Id {
 fn Tracer.write_block(edit self, here: Here, block: [syntax.Statement]) -> Id {
   var pieces = List<Id>()
   for statement in block {
-    if not @is_live { break }
+    if not @is_live or @gives_up() { break }
+    @effort -= 1
     pieces.push(@write_statement(here, statement))
   }
 
@@ -42,12 +52,43 @@ fn Tracer.write_statement(edit self, here: Here, statement: syntax.Statement) ->
   match statement {
     :text(id, text) => @strings.literal(text, here.site(id))
     :output(expression) => @write_output(here, expression)
+    :branch(ways, otherwise) => @write_branch(here, ways, otherwise)
+    :for_loop(index) =>
+      @write_loop(here, index, @operand(here, here.source.tree.loops[index].items))
+    :assign(target, source) => {
+      @set_variable(here, target, @operand(here, source))
+      @no_text()
+    }
+    :with_block(assignments, body) => {
+      inner = @inside(here)
+      for (target, source) in assignments { @set_variable(inner, target, @operand(here, source)) }
+      @write_block(inner, body)
+    }
     :unfollowed(id) => {
       _ = @add_gap(:not_followed, here.site(id))
       @no_text()
     }
     else => @write_statement(here, :unfollowed(0))
   }
+}
+
+fn Tracer.write_branch(
+  edit self,
+  here: Here,
+  ways: [(syntax.Expression, List<syntax.Statement>)],
+  otherwise: [syntax.Statement],
+) -> Id {
+  var possible = List<Int>()
+  for at in 0..=ways.size {
+    truth: Bool? = if at < ways.size { @decide(here, ways[at].0) } else { true }
+    if truth != false { possible.push(at) }
+    if truth == true { break }
+  }
+
+  @either_text(@fork(possible.size, (edit tracer, index) => {
+    at = possible[index]
+    [:text(tracer.write_block(here, if at < ways.size { ways[at].1[..] } else { otherwise }))]
+  }))
 }
 
 fn Tracer.write_output(edit self, here: Here, expression: syntax.Expression) -> Id {

@@ -9,6 +9,15 @@ fn Tracer.visible(self, innermost: ObjectId, name: Str) -> Value {
   @find_member(@scopes_from(innermost), name)
 }
 
+fn Tracer.variables_in(self, innermost: ObjectId) -> Map<Text, Value> {
+  var variables = Map<Text, Value>()
+  for scope in reverse @scopes_from(innermost) {
+    for name in @memory.keys(scope) { variables[name] = @memory.get(scope, name) }
+  }
+
+  variables
+}
+
 fn Tracer.template_variable(edit self, here: Here, name: Str, site: Site) -> Value {
   own = @visible(here.scope, name)
   if not own.is_empty() { return own }
@@ -17,6 +26,9 @@ fn Tracer.template_variable(edit self, here: Here, name: Str, site: Site) -> Val
   dicts = objects_in(@visible(here.scope, given_key))
   named = @find_member(dicts, "{field_prefix}{name}")
   if not named.is_empty() { return named }
+  if name == "range" { return @library("builtins.range", site) }
+  if name is "dict" | "namespace" { return @library("builtins.dict", site) }
+  if name is "cycler" | "joiner" | "lipsum" { return @new_outside(site) }
   @or_missing(@union(dicts.map(dict => @memory.get(dict, any_field))), dicts, site)
 }
 
@@ -24,6 +36,27 @@ fn Tracer.template_variable(edit self, here: Here, name: Str, site: Site) -> Val
 fn Tracer.or_missing(edit self, take value: Value, dicts: [ObjectId], site: Site) -> Value {
   if not value.is_empty() { return value }
   if dicts.any(dict => @handed_over.has(dict)) { @new_outside(site) } else { [:undefined] }
+}
+
+fn Tracer.set_variable(edit self, here: Here, target: syntax.Expression, source: Passed) {
+  match target.shape {
+    :variable(name) => {
+      // On a route that doesn't set it, the outer value still shows through.
+      if @memory.get(here.scope, name).is_empty() {
+        @memory.seed(here.scope, name, @template_variable(here, name, here.site(target.id)))
+      }
+
+      @memory.set(here.scope, name, source.value)
+    }
+    :attribute(owner, name) =>
+      @set_subscript(@compute(here, owner), @key_of(name, source.site), source)
+    :list_of(targets, _) => for at, inner in targets {
+      site = here.site(inner.id)
+      value = @or_outside(@template_item(source.value, [:number(at)], site), site)
+      @set_variable(here, inner, Passed { value, site })
+    }
+    else => panic("the parser allows no other target")
+  }
 }
 
 // In a template, a dot reads a key too.

@@ -1,0 +1,84 @@
+// A template's loops, and the bounds on anything in one that can repeat.
+part of tracer
+
+// The cell that holds what a loop has written, or None if it has made no pass.
+const passes_key = "<passes>"
+
+fn Tracer.write_loop(edit self, outer: Here, index: Int, items: Passed) -> Id {
+  code = outer.source.tree.loops[index]
+  var sequence = @sequence_of(items)
+
+  // Sample data gets edited, so the body is checked even if there's nothing to loop over.
+  if sequence == sequences.empty { sequence = @any_number_of([:undefined], items.site) }
+
+  counter = @new_jinja(:counter(outer, index, sequence), items.site)
+  state = @allocate(:scope(none))
+  @memory.seed(state, passes_key, [:nothing])
+  @for_each_item(sequence, (edit tracer, item) => {
+    here = tracer.inside(outer)
+    tracer.set_variable(here, code.target, item)
+    is_kept: Bool? = if code.condition is some(condition) {
+      tracer.decide(here, condition)
+    } else {
+      true
+    }
+
+    tracer.memory.seed(here.scope, "loop", counter)
+    _ = tracer.branch(is_kept, (edit inner, is_true) => {
+      if is_true { inner.add_pass(state, inner.write_block(here, code.body)) }
+      []
+    })
+  })
+
+  written = @for_each_thing(@memory.get(state, passes_key), (edit tracer, thing) => {
+    if thing is :nothing {
+      [:text(tracer.write_block(tracer.inside(outer), code.otherwise))]
+    } else {
+      [thing]
+    }
+  })
+
+  @either_text(written)
+}
+
+fn Tracer.add_pass(edit self, state: ObjectId, body: Id) {
+  var starts = List<Id>()
+  for thing in @memory.get(state, passes_key) { starts.push(thing.text_id() else @no_text()) }
+  @memory.set(state, passes_key, [:text(@fragment([@strings.choice(starts), body]))])
+}
+
+fn Tracer.counter_attribute(edit self, items: SequenceId, name: Str) -> Value {
+  match name {
+    "index" | "index0" | "revindex" | "revindex0" | "length" | "depth" | "depth0" => [:number(none)]
+    "first" | "last" => truth_value(none)
+    "previtem" | "nextitem" => @union([@any_item(items), [:undefined]])
+    else => []
+  }
+}
+
+// A template, a macro, a block or a recursive loop that's running.
+data Activation { site: Site, facts: Facts }
+
+// Writes something that may be a recursion. That's followed for two levels, and then for as long
+// as its variables bring something new.
+fn Tracer.write_nested(edit self, site: Site, scope: ObjectId, write: fn(edit Tracer) -> Id) -> Id {
+  var facts = Facts { old_objects: @objects.size }
+  if @activations.last_where(each => each.site == site) is some(earlier) {
+    facts = copy earlier.facts
+    known = facts.seen.size
+    for name, value in @variables_in(scope) { @note(edit facts, name, value) }
+    if known > 0 and facts.seen.size == known { return @no_text() }
+  }
+
+  @activations.push(Activation { site, facts })
+  written = write(edit self)
+  _ = @activations.pop()
+  written
+}
+
+// Returns whether the rest of a rendering has to be given up, which is then reported.
+fn Tracer.gives_up(edit self) -> Bool {
+  if @effort > -max_overspend { return false }
+  _ = @add_gap(:too_costly, @activations[0].site)
+  true
+}
