@@ -52,3 +52,7 @@ pub fn rendered(template: Str, values: Str = "", options: Str = "") -> Text {
     jinja2.Template(r'''{template} ''', {options}).render({usual_values}, {values})
     """)
 }
+
+pub fn autoescaped(template: Str, values: Str = "") -> Text {
+  rendered(template, values, "autoescape=True")
+}

@@ -471,7 +471,11 @@ fn constant_routes(literal: Literal, context: Context, states: States) -> List<R
   trust = literal.trust
   steps = context.steps
   is_markup = is_markup_syntax(literal.text)
-  if steps.is_empty() and (trust is :trusted or is_markup or is_in_code(states)) { return [] }
+
+  // A template can't spare one constant from autoescaping, so that only counts if it changes it.
+  is_unchanged = steps.is_empty()
+    or (context.blank?.role == :output and shown(literal.text, steps) == literal.text.bytes)
+  if is_unchanged and (trust is :trusted or is_markup or is_in_code(states)) { return [] }
   if trust is :trusted {
     return [Route { trust, holds: specials_in(literal.text), steps }]
   }

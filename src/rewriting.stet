@@ -106,6 +106,47 @@ fn move_blanks(edit strings: Strings, id: Id, site: Site, edit done: Map<Id, Id>
   moved
 }
 
+// Returns the string with one value for each alternative that's markup, so that escaping it is one
+// mistake, and not another for each value inside.
+pub fn with_markup_whole(edit strings: Strings, id: Id) -> Id {
+  if not strings.traits(id).is_markup { return id }
+  strings.supersede(id)
+  var options = List<Id>(), waiting: List<Id> = [id], visited = Set<Id>()
+  while waiting.pop() is some(next) {
+    if visited.has(next) { continue }
+    visited.add(next)
+    if not strings.traits(next).is_markup {
+      options.push(next)
+    } else if strings.node(next) is :choice(_) | :tidied(_) | :blank(_, _) {
+      waiting.append(strings.node(next).children().reversed())
+    } else {
+      options.push(strings.add(:value(markup_site(strings, next), :built_markup)))
+    }
+  }
+
+  strings.choice(options)
+}
+
+// Returns where the first piece of some markup comes from.
+fn markup_site(strings: Strings, markup: Id) -> Site {
+  var waiting: List<Id> = [markup]
+  while waiting.pop() is some(id) {
+    if strings.node(id) is :literal(Literal { site, .. })
+        | :value(site, _)
+        | :number(site)
+        | :date(site)
+        | :moment(site, _)
+        | :zoned(site, _) {
+      return site
+    }
+
+    children = strings.node(id).children().reversed()
+    waiting.append(children.sorted_by(child => strings.traits(child).is_markup))
+  }
+
+  panic("markup has some text")
+}
+
 // Returns the string as it is once it has been declared as trusted.
 pub fn declare_trusted(edit strings: Strings, id: Id) -> Id {
   var done = Map<(Id, Cover), Id>()
@@ -124,7 +165,7 @@ fn apply_trust(edit strings: Strings, id: Id, cover: Cover, edit done: Map<(Id, 
   node = copy strings.node(id)
   traits = strings.traits(id)
   trusted = match node {
-    :literal(Literal { trust: :trusted, .. }) | :value(_, :trusted) => id
+    :literal(Literal { trust: :trusted, .. }) | :value(_, :trusted | :built_markup) => id
     :literal(literal) =>
       strings.add(:literal(Literal { ..literal, trust: trust_if(cover is not :nothing) }))
     :value(site, _) => strings.add(:value(site, trust_if(cover is :everything)))

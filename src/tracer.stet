@@ -15,7 +15,9 @@ part tracer/facts
 part tracer/fields
 part tracer/functions
 part tracer/imports
+part tracer/jinja/autoescaping
 part tracer/jinja/computing
+part tracer/jinja/environments
 part tracer/jinja/looping
 part tracer/jinja/objects
 part tracer/jinja/rendering
@@ -101,7 +103,10 @@ type Tracer {
   markup_handlers: Set<FunctionId> = Set(),  // those that have made, escaped or returned markup
   abandoned: Set<FunctionId> = Set(),
   touched: Set<ObjectId> = Set(),
-  handed_over: Set<ObjectId> = Set(),  // the dictionaries that unseen code may have added to
+  handed_over: Set<ObjectId> = Set(),   // the dictionaries that unseen code may have added to
+  optional_keys: Set<Cell> = Set(),     // those that a dictionary only has on some routes
+  safe_objects: Set<ObjectId> = Set(),  // what `mark_safe` has made of outside data
+  safe_texts: Set<Id> = Set(),          // and of strings
   frames: List<Frame> = [],
   activations: List<Activation> = [],
   catchers: List<Catcher> = [],

@@ -16,7 +16,7 @@ fn Tracer.attribute(edit self, owner: Value, name: Str, site: Site) -> Value {
     }
     :instance(instance) => tracer.instance_attribute(instance, name, site)
     :module(module) => tracer.module_member(module, name)
-    :jinja(object) => tracer.jinja_attribute(object, name)
+    :jinja(object) => tracer.jinja_attribute(object, name, site)
     :class(_) => tracer.bind(tracer.class_member(thing, name), thing, site)
     :inherited(class, receiver) => tracer.inherited_member(class, receiver, name, site)
     :function(_) if name == "setter" => [:method(thing, name)]
@@ -73,6 +73,7 @@ fn Tracer.set_attribute(edit self, owner: Value, name: Str, source: Passed) {
       :instance(instance) => tracer.set_instance_attribute(instance, name, source)
       :module(module) if tracer.modules.script(module) is some(script) =>
         tracer.memory.set(tracer.load(script), name, source.value)
+      :jinja(object) => tracer.change_setting(object, name, source)
       :class(class) => tracer.memory.set(class, name, source.value)
       else => {}
     }

@@ -19,6 +19,10 @@ fn Tracer.field_names(self, object: ObjectId) -> List<Text> {
   @memory.keys(object).filter_map(key => key.strip_prefix(field_prefix).map(name => copy name))
 }
 
+fn Tracer.may_be_unset(self, object: ObjectId, name: Str) -> Bool {
+  @optional_keys.has(Cell { object, key: "{field_prefix}{name}" })
+}
+
 // Returns a field's cell, having given it what it held before anything was stored there.
 fn Tracer.open_field(edit self, object: ObjectId, name: Str, site: Site) -> Text {
   key = "{field_prefix}{name}"
@@ -126,6 +130,10 @@ fn Tracer.copy_fields(edit self, from: ObjectId, to: ObjectId, site: Site) {
 
   if not others.is_empty() { @store(to, keys, Passed { value: others, site }) }
   for name in @field_names(from) {
+    if @may_be_unset(from, name) {
+      @optional_keys.add(Cell { object: to, key: "{field_prefix}{name}" })
+    }
+
     @set_field(to, name, Passed { value: @field(from, name, site), site })
   }
 }

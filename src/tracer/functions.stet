@@ -39,6 +39,7 @@ fn Tracer.call(edit self, callee: Value, arguments: Arguments, site: Site) -> Va
     :class(class) => tracer.instantiate(class, arguments, site)
     :instance(_) if tracer.call_special(thing, "__call__", arguments, site) is some(result) =>
       result
+    :jinja(object) if tracer.call_jinja(object, arguments) is some(result) => result
     :nothing => []
     :method(owner, name) =>
       tracer.call_method(Passed { value: [owner], site }, name, arguments, site)

@@ -4,7 +4,7 @@ part of tracer
 // Returns none for a function that isn't known, or for arguments that don't fit.
 fn Tracer.call_library(edit self, name: Str, arguments: Arguments, site: Site) -> Value? {
   if @call_markup_function(name, arguments, site) is some(result) { return result }
-  if @call_jinja_function(name, arguments) is some(result) { return result }
+  if @call_jinja_function(name, arguments, site) is some(result) { return result }
   if @call_class_function(name, arguments, site) is some(result) { return result }
   if @call_builtin(name, arguments, site) is some(result) { return result }
   if time_made_by(name) is some(kind) { return [:time(kind, site)] }

@@ -28,6 +28,8 @@ fn Tracer.merge(edit self, mark: Mark, take outcomes: List<Outcome>) -> Value {
         if outcome.changes.has(cell) or @is_absent(cell.object, outcome.absent) { continue }
         values.push((at, before))
       }
+    } else if indexes.size < outcomes.size and @objects[cell.object] is :dict(_) {
+      @optional_keys.add(cell)
     }
 
     @effort -= values.sum(((_, value)) => value.size)

@@ -54,7 +54,12 @@ fn Tracer.call_markup_function(edit self, name: Str, arguments: Arguments, site:
   match (name, arguments.positional[..]) {
     (_, []) if is_markup_class(name) => [:safe(@strings.literal("", site))]
     (_, [subject]) if is_markup_class(name) => @new_markup(subject.value, site)
-    _ if name.ends_with(".mark_safe") => @declare_trusted((try arguments.get(0, "s")).value, site)
+    _ if name.ends_with(".mark_safe") => {
+      marked = @declare_trusted((try arguments.get(0, "s")).value, site)
+      @safe_objects.extend(objects_in(marked))
+      @safe_texts.extend(marked.filter_map(thing => thing.text_id()))
+      marked
+    }
     (
       "markupsafe.escape" | "markupsafe.Markup.escape" | "flask.escape" | "jinja2.escape",
       [subject],

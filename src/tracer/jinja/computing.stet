@@ -31,7 +31,7 @@ fn Tracer.compute_shape(edit self, here: Here, expression: syntax.Expression, si
     :call(callee, arguments) => @compute_call(here, callee, arguments, site)
     :operation(operator, left, right) =>
       @compute_operation(operator, @operand(here, left), @operand(here, right))
-    :joined(operands) => @join_operands(@operands(here, operands))
+    :joined(operands) => @join_operands(here, @operands(here, operands), here.blank else site)
     :conditional(condition, then, otherwise) => @branch(
       @decide(here, condition),
       (edit tracer, is_true) => {
@@ -60,6 +60,12 @@ fn Tracer.compute_shape(edit self, here: Here, expression: syntax.Expression, si
       for (key, value) in pairs { @store(dict, @compute(here, key), @operand(here, value)) }
       [:dict(dict)]
     }
+    :captured(body) => text_or_markup(@write_block(@inside(here), body), @escapes_output(here))
+    :set_block(inner) => @compute(here, inner).map(thing => match thing {
+      :text(id) if @is_escaping(here) => Thing.safe(id)
+      :safe(id) if inner.shape is :captured(_) and not @is_escaping(here) => :text(id)
+      else => thing
+    })
     else => @add_gap(:not_followed, site)
   }
 }
@@ -80,12 +86,50 @@ fn Tracer.compute_operation(edit self, operator: Operator, left: Passed, right: 
   }
 }
 
-// Does what ~ does.
-fn Tracer.join_operands(edit self, operands: [Passed]) -> Value {
-  var pieces = List<Id>()
-  for operand in operands { pieces.push(@to_blank(operand)) }
-  [:text(@strings.add(:concat(pieces)))]
+// Does what ~ does. Where autoescaping is on, a Markup among the operands escapes the others.
+fn Tracer.join_operands(edit self, here: Here, operands: [Passed], site: Site) -> Value {
+  nothing = Passed { value: @key_of("", site), site }
+  @join_items(nothing, @new_list(@sequences.of(operands), site), here.escapes == true, site)
 }
+
+// Gives a Markup on the routes where `heeds_markup` and any piece is one, and plain text otherwise.
+fn Tracer.join_items(
+  edit self,
+  separator: Passed,
+  list: Value,
+  heeds_markup: Bool,
+  site: Site,
+) -> Value {
+  items = Passed { value: list, site }
+  sequence = @sequence_of(items)
+  pieces = @sequences.items(sequence) + [separator]
+  if not (heeds_markup and pieces.any(piece => piece.value.any(is_safe))) {
+    return [:text(@join(@to_blank(separator), sequence, site))]
+  }
+
+  escaped = @map_items(items, site, (edit tracer, item) => [
+    :text(tracer.to_fill(Passed { ..item, site }, true)),
+  ])
+  safe = @join(
+    @to_fill(Passed { ..separator, site }, true),
+    @sequence_of(Passed { value: escaped, site }),
+    site,
+  )
+  if separator.value.all(is_safe)
+      or (@sequences.is_exact(sequence) and pieces.any(piece => piece.value.all(is_safe))) {
+    return [:safe(safe)]
+  }
+
+  plain = @allocate_list(sequences.empty, site)
+  @for_each_item(sequence, (edit tracer, item) => {
+    value = item.value.filter(thing => not is_safe(thing))
+    if not value.is_empty() { tracer.push_item(plain, Passed { ..item, value }) }
+  })
+
+  [:text(@join(@to_blank(separator), @items(plain), site)), :safe(safe)]
+}
+
+fn is_safe(thing: Thing) -> Bool { thing is :safe(_) }
 
 // As in a script, only a literal or a macro's parameter can rule out a branch.
 fn Here.settles(self, expression: syntax.Expression) -> Bool {
@@ -161,10 +205,9 @@ fn Tracer.compute_call(
   owner = @operand(here, source)
   arguments = @compute_arguments(here, given, site)
   @for_each_thing(owner.value, (edit tracer, thing) => {
-    is_member = thing is :nothing | :undefined
-      or (thing is :dict(dict)
-        and tracer.field_names(dict).has(name)
-        and View.from_name(name) is none)
+    if thing is :nothing | :undefined { return [:undefined] }
+    is_member =
+      thing is :dict(dict) and tracer.field_names(dict).has(name) and View.from_name(name) is none
     if not is_member {
       return tracer.call_method(Passed { ..owner, value: [thing] }, name, arguments, site)
     }
@@ -175,8 +218,7 @@ fn Tracer.compute_call(
 
 fn Tracer.call_from_template(edit self, callee: Value, arguments: Arguments, site: Site) -> Value {
   @for_each_thing(callee, (edit tracer, thing) => match thing {
-    :undefined => [thing]  // Jinja raises an error, so nothing is written.
-    :jinja(object) if tracer.write_call(object, arguments) is some(id) => [:text(id)]
+    :undefined => tracer.call_unseen([], arguments, site)  // An extension may have added it.
     else => tracer.call([thing], arguments, site)
   })
 }

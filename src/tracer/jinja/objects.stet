@@ -2,11 +2,18 @@
 part of tracer
 
 type Jinja =
+  | environment
+  | selector(options: Arguments)  // what `select_autoescape` makes
   | template(Compiled)
   | counter(Here, index: Int, items: SequenceId)  // a loop's `loop`
   | unknown                                       // a template that has been reported as a gap
 
-data Compiled { content: Content }
+data Compiled {
+  environment: ObjectId,
+  content: Content,
+  name: Text?,
+  autoescape: Value,  // the setting when it was compiled
+}
 
 fn Tracer.new_jinja(edit self, take jinja: Jinja, site: Site) -> Value {
   [:jinja(@allocate(:jinja(site, Frozen.of(jinja))))]
@@ -22,19 +29,41 @@ fn Tracer.add_gap(edit self, gap: Gap, site: Site) -> Value {
   @new_jinja(:unknown, site)
 }
 
-fn Tracer.call_jinja_function(edit self, name: Str, arguments: Arguments) -> Value? {
+fn Tracer.call_jinja_function(edit self, name: Str, arguments: Arguments, site: Site) -> Value? {
   if not name.starts_with("jinja2.") { return none }
   match try name.cut_last('.').1 {
-    "Template" => @from_string(try arguments.get(0, "source"))
+    "Template" => {
+      options = Arguments {
+        ..arguments,
+        positional: arguments.positional[min(1, arguments.positional.size)..],
+      }
+
+      @from_string(@new_environment(options, site), @named_by(arguments, "source", site))
+    }
+    "Environment" | "SandboxedEnvironment" | "ImmutableSandboxedEnvironment" => [
+      :jinja(@new_environment(arguments, site)),
+    ]
+    "select_autoescape" => @new_jinja(:selector(arguments), site)
     else => none
   }
 }
 
-fn Tracer.from_string(edit self, source: Passed) -> Value {
+fn Tracer.new_template(
+  edit self,
+  environment: ObjectId,
+  content: Content,
+  name: Text?,
+  site: Site,
+) -> Value {
+  autoescape = @field(environment, "autoescape", site)
+  @new_jinja(:template(Compiled { environment, content, name, autoescape }), site)
+}
+
+fn Tracer.from_string(edit self, environment: ObjectId, source: Passed) -> Value {
   var templates = Value()
   for content in @contents_of(source.value) {
     templates.append(match content {
-      some(known) => @new_jinja(:template(Compiled { content: known }), source.site)
+      some(known) => @new_template(environment, known, none, source.site)
       none => @add_gap(:not_found, source.site)
     })
   }
@@ -42,25 +71,29 @@ fn Tracer.from_string(edit self, source: Passed) -> Value {
   templates
 }
 
-fn Tracer.jinja_attribute(edit self, object: ObjectId, name: Str) -> Value {
+fn Tracer.jinja_attribute(edit self, object: ObjectId, name: Str, site: Site) -> Value {
   match @jinja(object).1 {
-    :template(_) => [:method(:jinja(object), name)]
+    :environment if @field_names(object).has(name) => @field(object, name, site)
+    :environment | :selector(_) | :template(_) => [:method(:jinja(object), name)]
     :counter(_, _, items) => @counter_attribute(items, name)
     :unknown => [:jinja(object)]
   }
 }
 
-// Returns what a call of one of Jinja's objects writes, if it can be called.
-fn Tracer.write_call(edit self, object: ObjectId, arguments: Arguments) -> Id? {
+// Returns none if it can't be called.
+fn Tracer.call_jinja(edit self, object: ObjectId, arguments: Arguments) -> Value? {
   (made_at, jinja) = @jinja(object)
   match jinja {
     :counter(outer, index, _) => {
       items = try arguments.get(0)
       here = @inside(outer)
       @memory.seed(here.scope, "<level>", items.value)
-      @write_nested(made_at, here.scope, (edit tracer) => tracer.write_loop(here, index, items))
+      written =
+        @write_nested(made_at, here.scope, (edit tracer) => tracer.write_loop(here, index, items))
+      text_or_markup(written, @escapes_output(here))
     }
-    :unknown => @no_text()
+    :selector(options) => truth_value(@selects(options, (try arguments.get(0)).value))
+    :unknown => [:safe(@no_text())]
     else => none
   }
 }
@@ -73,6 +106,7 @@ fn Tracer.jinja_method(
   site: Site,
 ) -> Value? {
   match (@jinja(object).1, name) {
+    (:environment, _) => @environment_method(object, name, arguments, site)
     (:template(_), "render" | "render_async") => @render(object, @new_dict(arguments, site))
     (:counter(_, _, _), "cycle") => @any_item(@positional_from(arguments, 0))
     (:counter(_, _, _), "changed") => truth_value(none)

@@ -3,7 +3,11 @@ part of tracer
 
 // Where in a rendering a statement runs.
 data Here {
+  settings: Settings,
   source: Frozen<Source>,
+  escapes: Bool?,  // none under an `autoescape` tag whose setting isn't a literal
+  // the scope that has the state of a template that's rendered, included or imported
+  run: ObjectId,
   scope: ObjectId,
   blank: Site? = none,  // the {{ … }} that's being worked out
 }
@@ -16,12 +20,36 @@ fn Tracer.inside(edit self, outer: Here) -> Here {
 
 fn Tracer.render(edit self, template: ObjectId, given: Value) -> Value {
   (named_at, :template(compiled)) = @jinja(template) else panic("only a template is rendered")
-  source = @source_of(compiled.content, Spacing {}, named_at) else return [:text(@no_text())]
+  if not @report_doubts(compiled.environment) { return [:safe(@no_text())] }
+
   scope = @allocate(:scope(none))
   @memory.seed(scope, given_key, given)
-  here = Here { source, scope }
-  body = @write_nested(named_at, scope, (edit tracer) => tracer.write_block(here, source.tree.body))
-  if @is_live { [:text(@strings.add(:concat([body])))] } else { [] }
+  possible = @possible_settings(compiled, named_at)
+  written = @fork(possible.size, (edit tracer, index) => [
+    :text(tracer.write_template(template, possible[index], scope)),
+  ])
+  if @is_live { [:text(@strings.add(:concat([@either_text(written)])))] } else { [] }
+}
+
+// `outer` is the scope that has the variables which the template is given.
+fn Tracer.write_template(edit self, template: ObjectId, settings: Settings, outer: ObjectId) -> Id {
+  (named_at, :template(compiled)) = @jinja(template) else return @no_text()
+  source = @source_of(compiled.content, settings.spacing, named_at) else return @no_text()
+  truth = @is_autoescaped(settings.autoescape, compiled.name, named_at)
+  @either_text(@branch(truth, (edit tracer, escapes) => {
+    run = tracer.allocate(:scope(outer))
+    tracer.memory.seed(run, escaping_key, truth_value(escapes))
+    here = Here { settings, source, escapes, run, scope: run }
+    [
+      :text(
+        tracer.write_nested(
+          named_at,
+          run,
+          (edit inner) => inner.write_block(here, source.tree.body),
+        )
+      ),
+    ]
+  }))
 }
 
 fn Tracer.no_text(edit self) -> Id { @strings.add(:concat([])) }
@@ -64,6 +92,7 @@ fn Tracer.write_statement(edit self, here: Here, statement: syntax.Statement) ->
       for (target, source) in assignments { @set_variable(inner, target, @operand(here, source)) }
       @write_block(inner, body)
     }
+    :autoescape(setting, body) => @write_autoescape(here, setting, body)
     :unfollowed(id) => {
       _ = @add_gap(:not_followed, here.site(id))
       @no_text()
@@ -94,6 +123,7 @@ fn Tracer.write_branch(
 fn Tracer.write_output(edit self, here: Here, expression: syntax.Expression) -> Id {
   site = here.site(expression.id)
   blank = Site { ..site, role: :output }
-  value = @compute(Here { ..here, blank }, expression)
+  var value = @compute(Here { ..here, blank }, expression)
+  if @escapes_output(here) { value = @autoescape(value, site) }
   rewriting.as_blank(edit @strings, @to_text(value, site), blank)
 }
