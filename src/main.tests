@@ -486,3 +486,38 @@ test "an HTML file that's read whole is a part of its script" with scenarios {
       """,
   })
 }
+
+test "a template in a script is reported at its lines there" with scenarios {
+  files = [
+    (
+      "issue.py",
+      `
+        from jinja2 import Template
+
+        CARD = Template("""<h2>{{ title|e }}</h2>
+        {# <p>{{ title }}</p> #}{% raw %}<p>{{ title }}</p>{% endraw %}
+        <img alt="{{ title }}">
+        <a href="/topics/{{- topic -}}">More</a>""")
+
+
+        def card(title, topic):
+            return CARD.render({"title": title, "topic": topic})
+
+        `,
+    ),
+  ]
+
+  expect_run(files, "issue.py", CommandResult {
+    exit_code: 1,
+    stdout: """
+      issue.py:5: missing: `title` in a double-quoted attribute isn't escaped
+        from `title` at issue.py:9
+        fix: escape the value once, with the e filter
+      issue.py:6: missing: `topic` in the path of a double-quoted link isn't percent-encoded
+        from `topic` at issue.py:9
+        fix: encode the value once, with the urlencode filter
+      3 blanks checked: 1 passed, 2 reported
+
+      """,
+  })
+}

@@ -130,7 +130,9 @@ fn scan_pages(strings: Strings) -> List<Filling> {
     _ = scan.visit(strings, page, start, Context { rests: [Rest {}] })
   }
 
-  scan.fillings.keys()
+  scan.fillings.keys().filter(filling => {
+    filling.blank.role is not :filter_tag or filling.route.problem(filling.positions) is not none
+  })
 }
 
 fn Scan.key(edit self, id: Id, point: Point, context: Context) -> (Id, Int) {

@@ -86,7 +86,6 @@ pub fn text(listings: [Listing], fillings: [Filling], shows_passes: Bool) -> Tex
     blanks.push(Blank { site, fillings: group })
   }
 
-  blanks.retain(blank => blank.site.role is not :filter_tag or not blank.passes())
   blanks.sort_by(blank => {
     listing = listings[blank.site.script]
     path = if listing.is_template { copy listing.path } else { "" }

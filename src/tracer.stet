@@ -18,6 +18,7 @@ part tracer/imports
 part tracer/jinja/autoescaping
 part tracer/jinja/computing
 part tracer/jinja/environments
+part tracer/jinja/filters
 part tracer/jinja/looping
 part tracer/jinja/objects
 part tracer/jinja/rendering

@@ -111,3 +111,16 @@ pub fn Arguments.followed_by(self, later: Arguments) -> Arguments {
     mappings: later.mappings + @mappings,
   }
 }
+
+pub fn Arguments.without_first(self) -> Arguments {
+  Arguments { ..self, positional: @positional[min(1, @positional.size)..] }
+}
+
+// Returns the arguments as parts of one blank.
+pub fn Arguments.at(self, site: Site) -> Arguments {
+  Arguments {
+    ..self,
+    positional: @positional.map(passed => Passed { ..passed, site }),
+    keywords: @keywords.map(((name, passed)) => (copy name, Passed { ..passed, site })),
+  }
+}

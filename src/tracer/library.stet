@@ -121,10 +121,7 @@ fn Tracer.percent_step(self, arguments: Arguments, default_safe: Str, space_is_p
 // Returns the query that urlencode makes, as any one of its encoded values and a separator.
 fn Tracer.encode_query(edit self, query: Passed, arguments: Arguments, site: Site) -> Id {
   // Its `safe` comes one place later than quote's.
-  options = Arguments {
-    ..arguments,
-    positional: arguments.positional[min(1, arguments.positional.size)..],
-  }
+  options = arguments.without_first()
 
   space_is_plus = @writes_plus(arguments.get(5, "quote_via"))
   step = space_is_plus.map(plus => @percent_step(options, "", plus)) else :opaque

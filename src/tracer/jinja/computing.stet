@@ -29,6 +29,13 @@ fn Tracer.compute_shape(edit self, here: Here, expression: syntax.Expression, si
       @slice(@compute(here, owner), site)
     }
     :call(callee, arguments) => @compute_call(here, callee, arguments, site)
+    :filtered(subject, name, arguments) => @apply_filter(
+      here,
+      name,
+      @operand(here, subject),
+      @compute_arguments(here, arguments, site),
+      site,
+    )
     :operation(operator, left, right) =>
       @compute_operation(operator, @operand(here, left), @operand(here, right))
     :joined(operands) => @join_operands(here, @operands(here, operands), here.blank else site)
@@ -76,8 +83,18 @@ fn Tracer.operands(edit self, here: Here, expressions: [syntax.Expression]) -> L
   operands
 }
 
+// A Markup escapes even a literal, which then has to be a part of the Markup's blank.
+fn given_to(owner: Passed, arguments: Arguments) -> Arguments {
+  if owner.value.any(is_safe) { arguments.at(owner.site) } else { arguments }
+}
+
 fn Tracer.compute_operation(edit self, operator: Operator, left: Passed, right: Passed) -> Value {
-  result = @operate(operator, left, right)
+  result = if [left, right].first_where(operand => operand.value.any(is_safe))?.site is some(site) {
+    @operate(operator, Passed { ..left, site }, Passed { ..right, site })
+  } else {
+    @operate(operator, left, right)
+  }
+
   texts = (left.value + right.value).filter(thing => thing.text_id() is not none)
   if operator is :multiply and texts is [repeated] {
     keeping_safety(repeated, result)
@@ -203,7 +220,7 @@ fn Tracer.compute_call(
   )
 
   owner = @operand(here, source)
-  arguments = @compute_arguments(here, given, site)
+  arguments = given_to(owner, @compute_arguments(here, given, site))
   @for_each_thing(owner.value, (edit tracer, thing) => {
     if thing is :nothing | :undefined { return [:undefined] }
     is_member =

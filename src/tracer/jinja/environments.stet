@@ -111,9 +111,9 @@ fn Tracer.report_doubts(edit self, environment: ObjectId) -> Bool {
 // One way that an environment may be set for a whole rendering.
 data Settings { environment: ObjectId, autoescape: Thing, spacing: Spacing }
 
-fn Tracer.possible_settings(edit self, compiled: Compiled, site: Site) -> List<Settings> {
+fn Tracer.possible_settings(edit self, compiled: Compiled, site: Site) -> List<Frozen<Settings>> {
   environment = compiled.environment
-  var all = List<Settings>()
+  var all = List<Frozen<Settings>>()
   for autoescape in @autoescape_settings(
     compiled.autoescape + @field(environment, "autoescape", site)
   ) {
@@ -121,7 +121,7 @@ fn Tracer.possible_settings(edit self, compiled: Compiled, site: Site) -> List<S
       for lstrip_blocks in @switch(environment, "lstrip_blocks", site) {
         for keep_trailing_newline in @switch(environment, "keep_trailing_newline", site) {
           spacing = Spacing { trim_blocks, lstrip_blocks, keep_trailing_newline }
-          all.push(Settings { environment, autoescape, spacing })
+          all.push(Frozen.of(Settings { environment, autoescape, spacing }))
         }
       }
     }

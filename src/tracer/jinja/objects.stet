@@ -33,10 +33,7 @@ fn Tracer.call_jinja_function(edit self, name: Str, arguments: Arguments, site: 
   if not name.starts_with("jinja2.") { return none }
   match try name.cut_last('.').1 {
     "Template" => {
-      options = Arguments {
-        ..arguments,
-        positional: arguments.positional[min(1, arguments.positional.size)..],
-      }
+      options = arguments.without_first()
 
       @from_string(@new_environment(options, site), @named_by(arguments, "source", site))
     }

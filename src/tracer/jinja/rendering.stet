@@ -3,7 +3,7 @@ part of tracer
 
 // Where in a rendering a statement runs.
 data Here {
-  settings: Settings,
+  settings: Frozen<Settings>,
   source: Frozen<Source>,
   escapes: Bool?,  // none under an `autoescape` tag whose setting isn't a literal
   // the scope that has the state of a template that's rendered, included or imported
@@ -15,7 +15,7 @@ data Here {
 fn Here.site(self, id: Int) -> Site { @source.sites[id] }
 
 fn Tracer.inside(edit self, outer: Here) -> Here {
-  Here { ..outer, scope: @allocate(:scope(outer.scope)) }
+  Here { ..outer, scope: @allocate(:scope(outer.scope)), blank: none }
 }
 
 fn Tracer.render(edit self, template: ObjectId, given: Value) -> Value {
@@ -32,7 +32,12 @@ fn Tracer.render(edit self, template: ObjectId, given: Value) -> Value {
 }
 
 // `outer` is the scope that has the variables which the template is given.
-fn Tracer.write_template(edit self, template: ObjectId, settings: Settings, outer: ObjectId) -> Id {
+fn Tracer.write_template(
+  edit self,
+  template: ObjectId,
+  settings: Frozen<Settings>,
+  outer: ObjectId,
+) -> Id {
   (named_at, :template(compiled)) = @jinja(template) else return @no_text()
   source = @source_of(compiled.content, settings.spacing, named_at) else return @no_text()
   truth = @is_autoescaped(settings.autoescape, compiled.name, named_at)
@@ -80,6 +85,12 @@ fn Tracer.write_statement(edit self, here: Here, statement: syntax.Statement) ->
   match statement {
     :text(id, text) => @strings.literal(text, here.site(id))
     :output(expression) => @write_output(here, expression)
+    :filter_block(filtered) => {
+      site = here.site(filtered.id)
+      blank = Site { ..site, role: :filter_tag }
+      value = @compute(Here { ..here, blank }, filtered)
+      rewriting.as_blank(edit @strings, @to_text(value, site), blank)
+    }
     :branch(ways, otherwise) => @write_branch(here, ways, otherwise)
     :for_loop(index) =>
       @write_loop(here, index, @operand(here, here.source.tree.loops[index].items))
