@@ -521,3 +521,177 @@ test "a template in a script is reported at its lines there" with scenarios {
       """,
   })
 }
+
+test "a value is followed from a script into the template that it loads" with scenarios {
+  files = [
+    (
+      "news/issue.py",
+      `
+        from html import escape
+        from pathlib import Path
+        from jinja2 import Environment, FileSystemLoader, select_autoescape
+
+        folder = Path(__file__).parent / "templates"
+        env = Environment(loader=FileSystemLoader(folder), autoescape=select_autoescape())
+
+
+        def build(feed):
+            stories = [{"title": escape(s["title"]), "tag": s["tag"]} for s in feed]
+            return env.get_template("issue.html").render(stories=stories)
+
+        `,
+    ),
+    (
+      "news/templates/issue.html",
+      `
+        {% for story in stories %}
+        <h2>{{ loop.index }}. {{ story.title }}</h2>
+        <a href="/search?q={{ story.tag }}">More</a>
+        <a href="/search?q={{ story.tag|urlencode }}">{{ story.tag }}</a>
+        {% endfor %}
+
+        `,
+    ),
+    (
+      "news/sent/issue.html",
+      `
+        <h2>Last week {{</h2>
+
+        `,
+    ),
+  ]
+
+  expect_run(files, "news", CommandResult {
+    exit_code: 1,
+    stdout: """
+      news/templates/issue.html:2: repeated: `story.title` in text is escaped more than once
+        from `s["title"]` at news/issue.py:10
+          then `escape(s["title"])` at news/issue.py:10
+          then autoescaping at news/templates/issue.html:2
+        fix: remove the extra step
+      news/templates/issue.html:3: unsuitable: `story.tag` in the query of a double-quoted link isn't encoded as a part of a link
+        from `s["tag"]` at news/issue.py:10
+          then autoescaping at news/templates/issue.html:3
+        fix: use the urlencode filter in place of these steps
+      5 blanks checked: 3 passed, 2 reported
+
+      """,
+  })
+}
+
+test "autoescaping goes by a template's name, unless its tag says otherwise" with scenarios {
+  files = [
+    (
+      "issue.py",
+      `
+        from jinja2 import Environment, FileSystemLoader, select_autoescape
+
+        env = Environment(loader=FileSystemLoader("templates"), autoescape=select_autoescape())
+
+
+        def rich(title, intro):
+            return env.get_template("issue.html.j2").render(title=title, intro=intro)
+
+
+        def plain(title):
+            return env.get_template("issue.txt").render(title=title)
+
+        `,
+    ),
+    (
+      "templates/issue.html.j2",
+      `
+        <h1>{{ title }}</h1>
+        {% autoescape true %}
+        <h2>{{ title }}</h2>
+        <img alt="{{ intro|safe }}">
+        {% endautoescape %}
+
+        `,
+    ),
+    (
+      "templates/issue.txt",
+      `
+        This week: {{ title }}
+
+        `,
+    ),
+  ]
+
+  expect_run(files, "issue.py templates", CommandResult {
+    exit_code: 1,
+    stdout: """
+      templates/issue.html.j2:1: missing: `title` in text isn't escaped
+        from `title` at issue.py:6
+        fix: escape the value once, with the e filter
+      templates/issue.html.j2:4: unsuitable: `intro|safe` in a double-quoted attribute is trusted markup, whose quotes can end the attribute
+        from `intro|safe` at templates/issue.html.j2:4
+        fix: move the markup out of the attribute
+      3 blanks checked: 1 passed, 2 reported
+
+      """,
+  })
+}
+
+test "a used template with broken syntax stops the check" with scenarios {
+  files = [
+    (
+      "issue.py",
+      `
+        from jinja2 import Environment, FileSystemLoader
+
+        env = Environment(loader=FileSystemLoader("templates"), autoescape=True)
+
+
+        def build(title):
+            return env.get_template("issue.html").render(title=title)
+
+        `,
+    ),
+    (
+      "templates/issue.html",
+      `
+        <h1>{{ title }}</h1>
+        <p>{{ title| }}</p>
+
+        `,
+    ),
+  ]
+
+  expect_run(files, "issue.py templates", CommandResult {
+    exit_code: 2,
+    stderr: "escaped-once: templates/issue.html:2: expected a name\n",
+  })
+}
+
+const loading = `
+  from jinja2 import Environment, FileSystemLoader
+  Environment(loader=FileSystemLoader("t"), autoescape=True).get_template("a.html").render(a=a)
+  `
+
+test "a folder without scripts needs a template that's found" with scenarios {
+  files = [("issue.py", loading), ("t/a.html", `<p>{{ a }}`), ("sent/a.html", "")]
+  expect_run(files, "issue.py t sent", CommandResult {
+    exit_code: 2,
+    stderr: "escaped-once: sent: the folder has no Python scripts\n",
+  })
+}
+
+test "a template that's under two of the named folders is one file" with scenarios {
+  expect_run(
+    [("news/issue.py", loading), ("news/t/a.html", `<p>{{ a }}`)],
+    "news ./news/t/",
+    CommandResult { stdout: "1 blank checked: 1 passed, 0 reported\n" },
+  )
+}
+
+test "a template in UTF-16 isn't taken for one without blanks" with scenarios {
+  expect_run(
+    [("issue.py", loading), ("t/a.html", "<\u{0}p\u{0}>\u{0}")],
+    "issue.py t",
+    CommandResult {
+      exit_code: 2,
+      stderr: "escaped-once: t/a.html: the file isn't text in UTF-8\n",
+    },
+  )
+}

@@ -19,6 +19,7 @@ part tracer/jinja/autoescaping
 part tracer/jinja/computing
 part tracer/jinja/environments
 part tracer/jinja/filters
+part tracer/jinja/loaders
 part tracer/jinja/looping
 part tracer/jinja/objects
 part tracer/jinja/rendering

@@ -9,7 +9,8 @@ const starred_names = """
   urllib.parse.quote urllib.parse.quote_plus urllib.parse.unquote urllib.parse.unquote_plus
   urllib.parse.urlencode urllib.parse.urljoin xml.sax.saxutils.escape xml.sax.saxutils.quoteattr
   datetime.date datetime.datetime datetime.timedelta math.ceil math.floor math.trunc
-  pathlib.Path jinja2.Environment jinja2.Template jinja2.select_autoescape
+  pathlib.Path jinja2.Environment jinja2.Template jinja2.select_autoescape jinja2.FileSystemLoader
+  jinja2.PackageLoader jinja2.ChoiceLoader jinja2.DictLoader
   """
 
 // Follows a script's top level, unless that has been done, and returns its scope.

@@ -144,6 +144,8 @@ fn Tracer.environment_method(
 ) -> Value? {
   match name {
     "from_string" => @from_string(environment, @named_by(arguments, "source", site))
+    "get_template" | "select_template" | "get_or_select_template" =>
+      @get_template(environment, @named_by(arguments, "name", site))
     "overlay" => [:jinja(@new_environment(arguments, site, environment))]
     "add_extension" => {
       @add_extension(environment, @named_by(arguments, "extension", site))

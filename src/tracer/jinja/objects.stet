@@ -4,6 +4,7 @@ part of tracer
 type Jinja =
   | environment
   | selector(options: Arguments)  // what `select_autoescape` makes
+  | loader(Loader)
   | template(Compiled)
   | counter(Here, index: Int, items: SequenceId)  // a loop's `loop`
   | unknown                                       // a template that has been reported as a gap
@@ -41,37 +42,39 @@ fn Tracer.call_jinja_function(edit self, name: Str, arguments: Arguments, site: 
       :jinja(@new_environment(arguments, site)),
     ]
     "select_autoescape" => @new_jinja(:selector(arguments), site)
+    class if class.ends_with("Loader") => @new_loader(class, arguments, site)
     else => none
   }
 }
 
-fn Tracer.new_template(
-  edit self,
-  environment: ObjectId,
-  content: Content,
-  name: Text?,
-  site: Site,
-) -> Value {
+// `site` is where they're named.
+fn Tracer.new_templates(edit self, environment: ObjectId, lookups: [Lookup], site: Site) -> Value {
   autoescape = @field(environment, "autoescape", site)
-  @new_jinja(:template(Compiled { environment, content, name, autoescape }), site)
-}
-
-fn Tracer.from_string(edit self, environment: ObjectId, source: Passed) -> Value {
   var templates = Value()
-  for content in @contents_of(source.value) {
-    templates.append(match content {
-      some(known) => @new_template(environment, known, none, source.site)
-      none => @add_gap(:not_found, source.site)
-    })
+  for lookup in lookups {
+    templates.append(
+      if lookup is :found(content, name) {
+        @new_jinja(
+          :template(Compiled { environment, content, name, autoescape: copy autoescape }),
+          site,
+        )
+      } else {
+        @add_gap(:not_found, site)
+      }
+    )
   }
 
   templates
 }
 
+fn Tracer.from_string(edit self, environment: ObjectId, source: Passed) -> Value {
+  @new_templates(environment, @contents_of(source.value), source.site)
+}
+
 fn Tracer.jinja_attribute(edit self, object: ObjectId, name: Str, site: Site) -> Value {
   match @jinja(object).1 {
     :environment if @field_names(object).has(name) => @field(object, name, site)
-    :environment | :selector(_) | :template(_) => [:method(:jinja(object), name)]
+    :environment | :selector(_) | :loader(_) | :template(_) => [:method(:jinja(object), name)]
     :counter(_, _, items) => @counter_attribute(items, name)
     :unknown => [:jinja(object)]
   }
@@ -105,6 +108,8 @@ fn Tracer.jinja_method(
   match (@jinja(object).1, name) {
     (:environment, _) => @environment_method(object, name, arguments, site)
     (:template(_), "render" | "render_async") => @render(object, @new_dict(arguments, site))
+    (:template(_), "generate" | "generate_async" | "stream") =>
+      @new_tuple([@render(object, @new_dict(arguments, site))], site)
     (:counter(_, _, _), "cycle") => @any_item(@positional_from(arguments, 0))
     (:counter(_, _, _), "changed") => truth_value(none)
     (:unknown, _) => [:safe(@no_text())]

@@ -121,9 +121,9 @@ fn Tracer.parse_source(edit self, literals: [Literal], spacing: Spacing) -> Froz
   Frozen.of(Source { tree, sites })
 }
 
-// Returns each text that a value may give a template, with none for one that isn't known.
-fn Tracer.contents_of(edit self, value: Value) -> List<Content?> {
-  var found = List<Content?>()
+// Returns each text that a value may give a template.
+fn Tracer.contents_of(edit self, value: Value) -> List<Lookup> {
+  var found = List<Lookup>()
   for thing in without_none(value) {
     id = thing.text_id() else {
       path: List<Ending> = if thing.object() is some(object)
@@ -133,7 +133,7 @@ fn Tracer.contents_of(edit self, value: Value) -> List<Content?> {
         [Ending {}]
       }
 
-      for ending in path { found.push(only_file(Folders.find(ending))) }
+      for ending in path { found.push(file_at(ending)) }
       continue
     }
 
@@ -144,15 +144,13 @@ fn Tracer.contents_of(edit self, value: Value) -> List<Content?> {
         none
       })
 
-      found.push(if literals.size == spelling.size { :constant(literals) } else { none })
+      found.push(
+        if literals.size == spelling.size { :found(:constant(literals), none) } else { :unknown }
+      )
     }
 
     if not @strings.traits(id).has_value { @strings.supersede(id) }
   }
 
   found
-}
-
-fn only_file(names: [Text]) -> Content? {
-  if names is [name] { :file(name) } else { none }
 }
