@@ -56,3 +56,15 @@ pub fn rendered(template: Str, values: Str = "", options: Str = "") -> Text {
 pub fn autoescaped(template: Str, values: Str = "") -> Text {
   rendered(template, values, "autoescape=True")
 }
+
+// Checks page.html, which is given the usual values, and can load the other templates.
+pub fn composed(page: Str, others: [(Str, Str)], setup: Str = "") -> Text {
+  script = """
+    import jinja2; from markupsafe import Markup
+    env = jinja2.Environment(loader=jinja2.FileSystemLoader("."), autoescape=jinja2.select_autoescape())
+    {setup}
+    env.get_template("page.html").render({usual_values})
+    """
+
+  check_with(script, [("page.html", page)] + others)
+}

@@ -695,3 +695,51 @@ test "a template in UTF-16 isn't taken for one without blanks" with scenarios {
     },
   )
 }
+
+test "what can't be told about a template is uncertain" with scenarios {
+  files = [
+    (
+      "issue.py",
+      `
+        from jinja2 import Environment, FileSystemLoader
+
+        env = Environment(loader=FileSystemLoader("templates"), autoescape=True)
+
+
+        def banner(title, wide):
+            return env.get_template("banner.html").render(title=title, wide=wide)
+
+
+        def section(name, title):
+            return env.get_template(name).render(title=title)
+
+        `,
+    ),
+    (
+      "templates/banner.html",
+      `
+        {% if wide %}<img alt="{% else %}<p>{% endif %}
+        {{ title }}
+        {% if wide %}">{% else %}</p>{% endif %}
+        {% include "gone.html" %}
+
+        `,
+    ),
+  ]
+
+  expect_run(files, "issue.py templates", CommandResult {
+    exit_code: 1,
+    stdout: """
+      issue.py:11: uncertain: `name` is a template that can't be found
+        fix: use a constant name that fits one file, and give the command its folder
+      templates/banner.html:2: uncertain: `title` in a double-quoted attribute or text is in a position that depends on which branch ran
+        from `title` at issue.py:6
+          then autoescaping at templates/banner.html:2
+        fix: make every branch leave the markup in the same state
+      templates/banner.html:4: uncertain: `"gone.html"` is a template that can't be found
+        fix: use a constant name that fits one file, and give the command its folder
+      3 blanks checked: 0 passed, 3 reported
+
+      """,
+  })
+}

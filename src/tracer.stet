@@ -16,6 +16,7 @@ part tracer/fields
 part tracer/functions
 part tracer/imports
 part tracer/jinja/autoescaping
+part tracer/jinja/composing
 part tracer/jinja/computing
 part tracer/jinja/environments
 part tracer/jinja/filters

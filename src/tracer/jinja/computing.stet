@@ -223,8 +223,12 @@ fn Tracer.compute_call(
   arguments = given_to(owner, @compute_arguments(here, given, site))
   @for_each_thing(owner.value, (edit tracer, thing) => {
     if thing is :nothing | :undefined { return [:undefined] }
-    is_member =
-      thing is :dict(dict) and tracer.field_names(dict).has(name) and View.from_name(name) is none
+    is_member = match thing {
+      :dict(dict) => tracer.field_names(dict).has(name) and View.from_name(name) is none
+      :jinja(object) => tracer.jinja(object).1 is :module(_, _) | :layer(_) | :block(_)
+      else => false
+    }
+
     if not is_member {
       return tracer.call_method(Passed { ..owner, value: [thing] }, name, arguments, site)
     }

@@ -6,6 +6,9 @@ type Jinja =
   | selector(options: Arguments)  // what `select_autoescape` makes
   | loader(Loader)
   | template(Compiled)
+  | module(run: ObjectId, written: Id)  // a template that has run
+  | layer(Here)                         // a template's `self`
+  | block(Block)
   | counter(Here, index: Int, items: SequenceId)  // a loop's `loop`
   | unknown                                       // a template that has been reported as a gap
 
@@ -76,6 +79,9 @@ fn Tracer.jinja_attribute(edit self, object: ObjectId, name: Str, site: Site) ->
     :environment if @field_names(object).has(name) => @field(object, name, site)
     :environment | :selector(_) | :loader(_) | :template(_) => [:method(:jinja(object), name)]
     :counter(_, _, items) => @counter_attribute(items, name)
+    :module(run, _) => @or_missing(@memory.get(run, name), [], site)
+    :layer(here) => @new_jinja(:block(@block_named(here, name)), site)
+    :block(block) => @new_jinja(:block(block.overridden()), site)  // Its only attribute is `super`.
     :unknown => [:jinja(object)]
   }
 }
@@ -92,6 +98,7 @@ fn Tracer.call_jinja(edit self, object: ObjectId, arguments: Arguments) -> Value
         @write_nested(made_at, here.scope, (edit tracer) => tracer.write_loop(here, index, items))
       text_or_markup(written, @escapes_output(here))
     }
+    :block(block) => @call_block(block)
     :selector(options) => truth_value(@selects(options, (try arguments.get(0)).value))
     :unknown => [:safe(@no_text())]
     else => none

@@ -8,6 +8,8 @@ data Here {
   escapes: Bool?,  // none under an `autoescape` tag whose setting isn't a literal
   // the scope that has the state of a template that's rendered, included or imported
   run: ObjectId,
+  context: ObjectId,  // the scope that a block sees
+  top: ObjectId?,     // the top level's scope, unless this is in a block, a macro or captured text
   scope: ObjectId,
   blank: Site? = none,  // the {{ … }} that's being worked out
 }
@@ -18,44 +20,25 @@ fn Tracer.inside(edit self, outer: Here) -> Here {
   Here { ..outer, scope: @allocate(:scope(outer.scope)), blank: none }
 }
 
-fn Tracer.render(edit self, template: ObjectId, given: Value) -> Value {
+// Runs a template for a script, under each of its possible settings.
+fn Tracer.make_modules(edit self, template: ObjectId, given: Value) -> Value {
   (named_at, :template(compiled)) = @jinja(template) else panic("only a template is rendered")
-  if not @report_doubts(compiled.environment) { return [:safe(@no_text())] }
-
   scope = @allocate(:scope(none))
   @memory.seed(scope, given_key, given)
   possible = @possible_settings(compiled, named_at)
-  written = @fork(possible.size, (edit tracer, index) => [
-    :text(tracer.write_template(template, possible[index], scope)),
-  ])
-  if @is_live { [:text(@strings.add(:concat([@either_text(written)])))] } else { [] }
+  @fork(
+    possible.size,
+    (edit tracer, index) => tracer.run_template(:jinja(template), possible[index], scope),
+  )
 }
 
-// `outer` is the scope that has the variables which the template is given.
-fn Tracer.write_template(
-  edit self,
-  template: ObjectId,
-  settings: Frozen<Settings>,
-  outer: ObjectId,
-) -> Id {
-  (named_at, :template(compiled)) = @jinja(template) else return @no_text()
-  source = @source_of(compiled.content, settings.spacing, named_at) else return @no_text()
-  truth = @is_autoescaped(settings.autoescape, compiled.name, named_at)
-  @either_text(@branch(truth, (edit tracer, escapes) => {
-    run = tracer.allocate(:scope(outer))
-    tracer.memory.seed(run, escaping_key, truth_value(escapes))
-    here = Here { settings, source, escapes, run, scope: run }
-    [
-      :text(
-        tracer.write_nested(
-          named_at,
-          run,
-          (edit inner) => inner.write_block(here, source.tree.body),
-        )
-      ),
-    ]
-  }))
+fn Tracer.render(edit self, template: ObjectId, given: Value) -> Value {
+  written = @written_by(@make_modules(template, given))
+  if @is_live { [:text(@strings.add(:concat([written])))] } else { [] }
 }
+
+// Returns a scope for a template that's included or imported without context.
+fn Tracer.bare_scope(edit self) -> ObjectId { @allocate(:scope(none)) }
 
 fn Tracer.no_text(edit self) -> Id { @strings.add(:concat([])) }
 
@@ -72,10 +55,18 @@ fn Tracer.fragment(edit self, pieces: [Id]) -> Id {
 
 fn Tracer.write_block(edit self, here: Here, block: [syntax.Statement]) -> Id {
   var pieces = List<Id>()
-  for statement in block {
+  for at, statement in block {
     if not @is_live or @gives_up() { break }
     @effort -= 1
-    pieces.push(@write_statement(here, statement))
+    parents = @parents(here)
+    if here.top is some(top) and parents.size > 1 and parents.has(:nothing) {
+      pieces.push(@write_by_parent(here, top, block[at..]))
+      break
+    }
+
+    is_own_text = statement is :text(_, _) | :output(_) | :filter_block(_)
+      or (statement is :block(_, _, _) and here.top == here.scope)
+    if parents is [:nothing] or not is_own_text { pieces.push(@write_statement(here, statement)) }
   }
 
   @fragment(pieces)
@@ -104,6 +95,15 @@ fn Tracer.write_statement(edit self, here: Here, statement: syntax.Statement) ->
       @write_block(inner, body)
     }
     :autoescape(setting, body) => @write_autoescape(here, setting, body)
+    :include(name, with_context) =>
+      @written_by(@run_named(here, name, if with_context { here.scope } else { @bare_scope() }))
+    :extends(name) => {
+      top = here.top else return @write_statement(here, :unfollowed(name.id))
+      @memory.set(top, parent_key, @templates_named(here, name))
+      @no_text()
+    }
+    :block(id, name, is_scoped) =>
+      @to_text(@call_block(@block_named(here, name, is_scoped)), here.site(id))
     :unfollowed(id) => {
       _ = @add_gap(:not_followed, here.site(id))
       @no_text()

@@ -46,7 +46,10 @@ fn Tracer.set_variable(edit self, here: Here, target: syntax.Expression, source:
         @memory.seed(here.scope, name, @template_variable(here, name, here.site(target.id)))
       }
 
-      @memory.set(here.scope, name, source.value)
+      @memory.set(here.scope, name, copy source.value)
+      if here.top == here.scope {
+        @set_variable(Here { ..here, scope: here.run }, target, source)
+      }
     }
     :attribute(owner, name) =>
       @set_subscript(@compute(here, owner), @key_of(name, source.site), source)
