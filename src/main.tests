@@ -743,3 +743,76 @@ test "what can't be told about a template is uncertain" with scenarios {
       """,
   })
 }
+
+test "blanks are listed across the templates that make up a page" with scenarios {
+  files = [
+    (
+      "issue.py",
+      `
+        from markupsafe import Markup
+        from jinja2 import Environment, FileSystemLoader
+
+        env = Environment(loader=FileSystemLoader("templates"), autoescape=True)
+
+
+        def build(title, link, address, intro, body: Markup):
+            page = env.get_template("issue.html")
+            return page.render(title=title, link=link, address=address, intro=intro, body=body)
+
+        `,
+    ),
+    (
+      "templates/base.html",
+      `
+        <img alt="{% block logo %}News{% endblock %}">
+        <div>{% block content %}{% endblock %}</div>
+        {% include "parts/footer.html" %}
+
+        `,
+    ),
+    (
+      "templates/issue.html",
+      `
+        {% extends "base.html" %}
+        {% from "macros.html" import button %}
+        {% block logo %}{{ title|e }}{% endblock %}
+        {% block content %}
+        {{ intro|safe }}
+        {{ body }}
+        {{ button(link, title) }}
+        {% endblock %}
+
+        `,
+    ),
+    (
+      "templates/macros.html",
+      `
+        {% macro button(url, label) %}
+        <a href="{{ url }}">
+        {{ label }}</a>
+        {% endmacro %}
+
+        `,
+    ),
+    (
+      "templates/parts/footer.html",
+      `
+        <p>Copy https://example.com/leave?who={{ address|urlencode }} to leave.</p>
+
+        `,
+    ),
+  ]
+
+  expect_run(files, "--all issue.py templates", CommandResult {
+    stdout: """
+      templates/issue.html:3: ok: `title|e` in a double-quoted attribute
+      templates/issue.html:5: ok: `intro|safe` in text
+      templates/issue.html:6: ok: `body` in text
+      templates/macros.html:2: ok: `url` in a double-quoted link
+      templates/macros.html:3: ok: `label` in text
+      templates/parts/footer.html:1: ok: `address|urlencode` in text
+      6 blanks checked: 6 passed, 0 reported
+
+      """,
+  })
+}

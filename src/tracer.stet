@@ -22,6 +22,7 @@ part tracer/jinja/environments
 part tracer/jinja/filters
 part tracer/jinja/loaders
 part tracer/jinja/looping
+part tracer/jinja/macros
 part tracer/jinja/objects
 part tracer/jinja/rendering
 part tracer/jinja/sources

@@ -23,7 +23,7 @@ fn Tracer.is_settled(self, expression: Expression) -> Bool {
 fn Tracer.truth_of(self, thing: Thing) -> Bool? {
   match thing {
     :truth(truth) => truth
-    :nothing => false
+    :nothing | :undefined => false
     :number(number) => number.map(known => known != 0)
     else => @constant([thing]).map(text => not text.is_empty())
   }

@@ -73,7 +73,8 @@ fn Tracer.compute_shape(edit self, here: Here, expression: syntax.Expression, si
       :safe(id) if inner.shape is :captured(_) and not @is_escaping(here) => :text(id)
       else => thing
     })
-    else => @add_gap(:not_followed, site)
+    :macro(index) => @new_jinja(:macro(here, index), site)
+    :imported(name, with_context) => @import_template(here, name, with_context)
   }
 }
 
@@ -159,6 +160,8 @@ fn Here.settles(self, expression: syntax.Expression) -> Bool {
       | :equality(_, _)
       | :tested(_, _, _) => true
     :conjunction(left, right) | :disjunction(left, right) => @settles(left) and @settles(right)
+    :variable(name) => @macro is some(index)
+      and @source.tree.macros[index].parameters.any(((each, _)) => each == name)
     else => false
   }
 }
@@ -214,6 +217,7 @@ fn Tracer.compute_call(
   site: Site,
 ) -> Value {
   :attribute(source, name) = callee.shape else return @call_from_template(
+    here,
     @compute(here, callee),
     @compute_arguments(here, given, site),
     site,
@@ -233,13 +237,21 @@ fn Tracer.compute_call(
       return tracer.call_method(Passed { ..owner, value: [thing] }, name, arguments, site)
     }
 
-    tracer.call_from_template(tracer.template_attribute([thing], name, site), arguments, site)
+    tracer.call_from_template(here, tracer.template_attribute([thing], name, site), arguments, site)
   })
 }
 
-fn Tracer.call_from_template(edit self, callee: Value, arguments: Arguments, site: Site) -> Value {
+fn Tracer.call_from_template(
+  edit self,
+  here: Here,
+  callee: Value,
+  arguments: Arguments,
+  site: Site,
+) -> Value {
   @for_each_thing(callee, (edit tracer, thing) => match thing {
     :undefined => tracer.call_unseen([], arguments, site)  // An extension may have added it.
+    :jinja(object) if tracer.jinja(object).1 is :macro(definition, index) =>
+      tracer.call_macro(definition, index, arguments, tracer.is_escaping(here))
     else => tracer.call([thing], arguments, site)
   })
 }

@@ -9,8 +9,9 @@ type Jinja =
   | module(run: ObjectId, written: Id)  // a template that has run
   | layer(Here)                         // a template's `self`
   | block(Block)
+  | macro(definition: Here, index: Int)
   | counter(Here, index: Int, items: SequenceId)  // a loop's `loop`
-  | unknown                                       // a template that has been reported as a gap
+  | unknown  // writes nothing, since it's reported as a gap or would raise an error
 
 data Compiled {
   environment: ObjectId,
@@ -77,7 +78,10 @@ fn Tracer.from_string(edit self, environment: ObjectId, source: Passed) -> Value
 fn Tracer.jinja_attribute(edit self, object: ObjectId, name: Str, site: Site) -> Value {
   match @jinja(object).1 {
     :environment if @field_names(object).has(name) => @field(object, name, site)
-    :environment | :selector(_) | :loader(_) | :template(_) => [:method(:jinja(object), name)]
+    :template(_) if name == "module" => @make_modules(object, [])
+    :environment | :macro(_, _) | :selector(_) | :loader(_) | :template(_) => [
+      :method(:jinja(object), name),
+    ]
     :counter(_, _, items) => @counter_attribute(items, name)
     :module(run, _) => @or_missing(@memory.get(run, name), [], site)
     :layer(here) => @new_jinja(:block(@block_named(here, name)), site)
@@ -99,6 +103,12 @@ fn Tracer.call_jinja(edit self, object: ObjectId, arguments: Arguments) -> Value
       text_or_markup(written, @escapes_output(here))
     }
     :block(block) => @call_block(block)
+    // A script is calling it, so what it writes may be a page.
+    :macro(definition, index) => {
+      is_escaping = @is_escaping(definition)
+      written = @either_text(@call_macro(definition, index, arguments, is_escaping))
+      text_or_markup(@strings.add(:concat([written])), is_escaping)
+    }
     :selector(options) => truth_value(@selects(options, (try arguments.get(0)).value))
     :unknown => [:safe(@no_text())]
     else => none
@@ -117,6 +127,11 @@ fn Tracer.jinja_method(
     (:template(_), "render" | "render_async") => @render(object, @new_dict(arguments, site))
     (:template(_), "generate" | "generate_async" | "stream") =>
       @new_tuple([@render(object, @new_dict(arguments, site))], site)
+    (:template(_), "make_module") => @make_modules(
+      object,
+      @new_dict(Arguments { positional: arguments.all().first_items(1) }, site),
+    )
+    (:module(_, _), _) => @call(@jinja_attribute(object, name, site), arguments, site)
     (:counter(_, _, _), "cycle") => @any_item(@positional_from(arguments, 0))
     (:counter(_, _, _), "changed") => truth_value(none)
     (:unknown, _) => [:safe(@no_text())]

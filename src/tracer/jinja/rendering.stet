@@ -11,6 +11,7 @@ data Here {
   context: ObjectId,  // the scope that a block sees
   top: ObjectId?,     // the top level's scope, unless this is in a block, a macro or captured text
   scope: ObjectId,
+  macro: Int? = none,
   blank: Site? = none,  // the {{ … }} that's being worked out
 }
 
@@ -76,10 +77,10 @@ fn Tracer.write_statement(edit self, here: Here, statement: syntax.Statement) ->
   match statement {
     :text(id, text) => @strings.literal(text, here.site(id))
     :output(expression) => @write_output(here, expression)
-    :filter_block(filtered) => {
-      site = here.site(filtered.id)
+    :filter_block(source) | :call_block(source) => {
+      site = here.site(source.id)
       blank = Site { ..site, role: :filter_tag }
-      value = @compute(Here { ..here, blank }, filtered)
+      value = @compute(Here { ..here, blank }, source)
       rewriting.as_blank(edit @strings, @to_text(value, site), blank)
     }
     :branch(ways, otherwise) => @write_branch(here, ways, otherwise)
@@ -108,7 +109,6 @@ fn Tracer.write_statement(edit self, here: Here, statement: syntax.Statement) ->
       _ = @add_gap(:not_followed, here.site(id))
       @no_text()
     }
-    else => @write_statement(here, :unfollowed(0))
   }
 }
 
