@@ -816,3 +816,58 @@ test "blanks are listed across the templates that make up a page" with scenarios
       """,
   })
 }
+
+test "a template's filters are judged by what they do" with scenarios {
+  files = [
+    (
+      "issue.py",
+      `
+        from html import escape
+        from jinja2 import Environment, FileSystemLoader
+
+        env = Environment(loader=FileSystemLoader("templates"), autoescape=True)
+
+
+        def clean(text):
+            return escape(text)
+
+
+        env.filters["clean"] = clean
+
+
+        def card(title, tags):
+            return env.get_template("card.html").render(title=title, tags=tags)
+
+        `,
+    ),
+    (
+      "templates/card.html",
+      `
+        <h2>{{ title|clean }}</h2>
+        <p>{{ title|e|truncate(40, true) }}</p>
+        <p>{{ title|truncate(40, true) }}</p>
+        {% set count = tags|length %}
+        <td colspan={{ count }}>{{ title|default("News")|trim }}</td>
+
+        `,
+    ),
+  ]
+
+  expect_run(files, "issue.py templates", CommandResult {
+    exit_code: 1,
+    stdout: """
+      templates/card.html:1: repeated: `title|clean` in text is escaped more than once
+        from `title` at issue.py:14
+          then `escape(text)` at issue.py:8
+          then autoescaping at templates/card.html:1
+        fix: remove the extra step
+      templates/card.html:2: unsuitable: `title|e|truncate(40, true)` in text is changed after it's escaped, which can break an entity
+        from `title` at issue.py:14
+          then `title|e` at templates/card.html:2
+          then `title|e|truncate(40, true)` at templates/card.html:2
+        fix: make the change first
+      5 blanks checked: 3 passed, 2 reported
+
+      """,
+  })
+}

@@ -20,6 +20,7 @@ part tracer/jinja/composing
 part tracer/jinja/computing
 part tracer/jinja/environments
 part tracer/jinja/filters
+part tracer/jinja/helpers
 part tracer/jinja/loaders
 part tracer/jinja/looping
 part tracer/jinja/macros
@@ -112,6 +113,7 @@ type Tracer {
   safe_objects: Set<ObjectId> = Set(),  // what `mark_safe` has made of outside data
   safe_texts: Set<Id> = Set(),          // and of strings
   frames: List<Frame> = [],
+  requests: Map<FunctionId, Request> = Map(),
   activations: List<Activation> = [],
   catchers: List<Catcher> = [],
   is_live: Bool = true,  // false once the current route has left by a jump

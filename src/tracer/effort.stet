@@ -15,7 +15,10 @@ const max_plain_alternatives = 3
 
 // Once effort has run out, a function that has already been followed isn't followed again.
 fn Tracer.is_too_costly(edit self, id: FunctionId) -> Bool {
-  if @frames.all(frame => frame.call is none) { @effort = max(@effort, effort_per_entry) }
+  if @activations.is_empty() and @frames.all(frame => frame.call is none) {
+    @effort = max(@effort, effort_per_entry)
+  }
+
   @effort <= 0 and @called.has(id)
 }
 

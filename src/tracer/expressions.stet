@@ -175,7 +175,7 @@ fn Tracer.decorate(edit self, decorator: Value, target: Passed, site: Site) -> V
       }
     }
 
-    if thing is :outside(_) { return target.value }
+    if thing is :outside(_) and not tracer.is_from_jinja(thing) { return target.value }
     tracer.call([thing], Arguments { positional: [target] }, site)
   })
 }

@@ -252,6 +252,6 @@ fn Tracer.call_from_template(
     :undefined => tracer.call_unseen([], arguments, site)  // An extension may have added it.
     :jinja(object) if tracer.jinja(object).1 is :macro(definition, index) =>
       tracer.call_macro(definition, index, arguments, tracer.is_escaping(here))
-    else => tracer.call([thing], arguments, site)
+    else => tracer.call_helper(here, thing, arguments, site)
   })
 }

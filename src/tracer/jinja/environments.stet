@@ -32,10 +32,7 @@ fn Tracer.new_environment(
     @set_field(environment, name, Passed { value: [:nothing], site })
   }
 
-  for name in "filters globals".words() {
-    @set_field(environment, name, Passed { value: @new_dict(Arguments {}, site), site })
-  }
-
+  for name in "filters globals".words() { _ = @registry(environment, name, site) }
   if base is some(original) {
     for key in @memory.keys(original) { @memory.set(environment, key, @memory.get(original, key)) }
   }
@@ -109,9 +106,14 @@ fn Tracer.report_doubts(edit self, environment: ObjectId) -> Bool {
 }
 
 // One way that an environment may be set for a whole rendering.
-data Settings { environment: ObjectId, autoescape: Thing, spacing: Spacing }
+data Settings { environment: ObjectId, autoescape: Thing, spacing: Spacing, globals: Value }
 
-fn Tracer.possible_settings(edit self, compiled: Compiled, site: Site) -> List<Frozen<Settings>> {
+fn Tracer.possible_settings(
+  edit self,
+  compiled: Compiled,
+  globals: Value,
+  site: Site,
+) -> List<Frozen<Settings>> {
   environment = compiled.environment
   var all = List<Frozen<Settings>>()
   for autoescape in @autoescape_settings(
@@ -121,7 +123,7 @@ fn Tracer.possible_settings(edit self, compiled: Compiled, site: Site) -> List<F
       for lstrip_blocks in @switch(environment, "lstrip_blocks", site) {
         for keep_trailing_newline in @switch(environment, "keep_trailing_newline", site) {
           spacing = Spacing { trim_blocks, lstrip_blocks, keep_trailing_newline }
-          all.push(Frozen.of(Settings { environment, autoescape, spacing }))
+          all.push(Frozen.of(Settings { environment, autoescape, spacing, globals }))
         }
       }
     }
@@ -143,15 +145,23 @@ fn Tracer.environment_method(
   site: Site,
 ) -> Value? {
   match name {
-    "from_string" => @from_string(environment, @named_by(arguments, "source", site))
-    "get_template" | "select_template" | "get_or_select_template" =>
-      @get_template(environment, @named_by(arguments, "name", site))
+    "from_string" => @with_globals(
+      @from_string(environment, @named_by(arguments, "source", site)),
+      arguments.get(1, "globals"),
+    )
+    "get_template" | "select_template" | "get_or_select_template" => @with_globals(
+      @get_template(environment, @named_by(arguments, "name", site)),
+      arguments.get(2, "globals"),
+    )
     "overlay" => [:jinja(@new_environment(arguments, site, environment))]
     "add_extension" => {
       @add_extension(environment, @named_by(arguments, "extension", site))
       [:nothing]
     }
-    else => none
+    else => {
+      @handed_over.extend(objects_in(@registry(environment, "globals", site)))
+      none
+    }
   }
 }
 

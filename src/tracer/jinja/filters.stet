@@ -10,6 +10,9 @@ fn Tracer.apply_filter(
   site: Site,
 ) -> Value {
   all = Arguments { positional: [subject] }.followed_by(arguments)
+  helper = @registered_filter(here, "{field_prefix}{name}")
+  if not helper.is_empty() { return @call_from_template(here, helper, all, site) }
+
   is_spread = arguments.rest is not none or not arguments.mappings.is_empty()
   if (not is_spread or name == "format")
       and @standard_filter(here, name, subject, given_to(subject, arguments), site)
@@ -18,7 +21,7 @@ fn Tracer.apply_filter(
   }
 
   result = @call_unseen([], all, site)
-  if @filter_may_escape(name, arguments) { @new_outside(site, :opaque) } else { result }
+  if @filter_may_escape(here, name, arguments) { @new_outside(site, :opaque) } else { result }
 }
 
 // Returns none for a filter that isn't followed, or for arguments that don't fit.
@@ -68,14 +71,17 @@ fn Tracer.standard_filter(
 }
 
 // Some of the filters that aren't followed escape their value, or apply another that may.
-fn Tracer.filter_may_escape(self, name: Str, arguments: Arguments) -> Bool {
+fn Tracer.filter_may_escape(self, here: Here, name: Str, arguments: Arguments) -> Bool {
   if name == "map" and arguments.get(0) is some(filter) {
     inner = @constant(filter.value) else return true
-    return @filter_may_escape(inner, arguments.without_first())
+    return @filter_may_escape(here, inner, arguments.without_first())
   }
 
   name is "e" | "urlencode" | "safe" | "replace" | "tojson" | "urlize" | "xmlattr"
     or may_escape(name)
+    or ["{field_prefix}{name}", copy any_field].any(
+      key => not @registered_filter(here, key).is_empty()
+    )
 }
 
 // Turns all but a Markup into text. Outside data already stands for text.

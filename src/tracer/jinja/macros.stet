@@ -44,7 +44,7 @@ fn Tracer.import_template(
   name: syntax.Expression,
   with_context: Bool,
 ) -> Value {
-  scope = @bare_scope()
+  scope = @scope_with(here.settings.globals)
   if with_context {
     for variable, value in @variables_in(here.scope) { @memory.seed(scope, variable, value) }
   }

@@ -34,6 +34,10 @@ fn Tracer.add_gap(edit self, gap: Gap, site: Site) -> Value {
   @new_jinja(:unknown, site)
 }
 
+fn Tracer.is_from_jinja(self, thing: Thing) -> Bool {
+  @library_name(thing) is some(name) and name.starts_with("jinja2.")
+}
+
 fn Tracer.call_jinja_function(edit self, name: Str, arguments: Arguments, site: Site) -> Value? {
   if not name.starts_with("jinja2.") { return none }
   match try name.cut_last('.').1 {
@@ -46,6 +50,14 @@ fn Tracer.call_jinja_function(edit self, name: Str, arguments: Arguments, site: 
       :jinja(@new_environment(arguments, site)),
     ]
     "select_autoescape" => @new_jinja(:selector(arguments), site)
+    decorator if Request.from_name(decorator) is some(request) => {
+      helper = (try arguments.get(0)).value
+      for thing in helper {
+        if thing is :function(closure) { @requests[closure.id] = request }
+      }
+
+      helper
+    }
     class if class.ends_with("Loader") => @new_loader(class, arguments, site)
     else => none
   }
@@ -78,6 +90,8 @@ fn Tracer.from_string(edit self, environment: ObjectId, source: Passed) -> Value
 fn Tracer.jinja_attribute(edit self, object: ObjectId, name: Str, site: Site) -> Value {
   match @jinja(object).1 {
     :environment if @field_names(object).has(name) => @field(object, name, site)
+    :template(_) if name == "globals" => @registry(object, name, site)
+    :template(compiled) if name == "environment" => [:jinja(compiled.environment)]
     :template(_) if name == "module" => @make_modules(object, [])
     :environment | :macro(_, _) | :selector(_) | :loader(_) | :template(_) => [
       :method(:jinja(object), name),

@@ -24,9 +24,10 @@ fn Tracer.inside(edit self, outer: Here) -> Here {
 // Runs a template for a script, under each of its possible settings.
 fn Tracer.make_modules(edit self, template: ObjectId, given: Value) -> Value {
   (named_at, :template(compiled)) = @jinja(template) else panic("only a template is rendered")
-  scope = @allocate(:scope(none))
-  @memory.seed(scope, given_key, given)
-  possible = @possible_settings(compiled, named_at)
+  globals =
+    @registry(template, "globals", named_at) + @registry(compiled.environment, "globals", named_at)
+  scope = @scope_with(given + globals)
+  possible = @possible_settings(compiled, globals, named_at)
   @fork(
     possible.size,
     (edit tracer, index) => tracer.run_template(:jinja(template), possible[index], scope),
@@ -37,9 +38,6 @@ fn Tracer.render(edit self, template: ObjectId, given: Value) -> Value {
   written = @written_by(@make_modules(template, given))
   if @is_live { [:text(@strings.add(:concat([written])))] } else { [] }
 }
-
-// Returns a scope for a template that's included or imported without context.
-fn Tracer.bare_scope(edit self) -> ObjectId { @allocate(:scope(none)) }
 
 fn Tracer.no_text(edit self) -> Id { @strings.add(:concat([])) }
 
@@ -96,8 +94,13 @@ fn Tracer.write_statement(edit self, here: Here, statement: syntax.Statement) ->
       @write_block(inner, body)
     }
     :autoescape(setting, body) => @write_autoescape(here, setting, body)
-    :include(name, with_context) =>
-      @written_by(@run_named(here, name, if with_context { here.scope } else { @bare_scope() }))
+    :include(name, with_context) => @written_by(
+      @run_named(
+        here,
+        name,
+        if with_context { here.scope } else { @scope_with(copy here.settings.globals) },
+      )
+    )
     :extends(name) => {
       top = here.top else return @write_statement(here, :unfollowed(name.id))
       @memory.set(top, parent_key, @templates_named(here, name))

@@ -5,6 +5,12 @@ part of tracer
 // they're searched.
 const given_key = "<given>"
 
+fn Tracer.scope_with(edit self, take given: Value) -> ObjectId {
+  scope = @allocate(:scope(none))
+  @memory.seed(scope, given_key, given)
+  scope
+}
+
 fn Tracer.visible(self, innermost: ObjectId, name: Str) -> Value {
   @find_member(@scopes_from(innermost), name)
 }
@@ -35,7 +41,11 @@ fn Tracer.template_variable(edit self, here: Here, name: Str, site: Site) -> Val
 // Jinja writes nothing for what's missing, but unseen code may have put it there.
 fn Tracer.or_missing(edit self, take value: Value, dicts: [ObjectId], site: Site) -> Value {
   if not value.is_empty() { return value }
-  if dicts.any(dict => @handed_over.has(dict)) { @new_outside(site) } else { [:undefined] }
+  if dicts.any(dict => @handed_over.has(dict) or @objects[dict] is :outside(_)) {
+    @new_outside(site)
+  } else {
+    [:undefined]
+  }
 }
 
 fn Tracer.set_variable(edit self, here: Here, target: syntax.Expression, source: Passed) {
