@@ -27,6 +27,7 @@ part tracer/jinja/macros
 part tracer/jinja/objects
 part tracer/jinja/rendering
 part tracer/jinja/sources
+part tracer/jinja/unseen
 part tracer/jinja/variables
 part tracer/library
 part tracer/lists
@@ -114,6 +115,9 @@ type Tracer {
   safe_texts: Set<Id> = Set(),          // and of strings
   frames: List<Frame> = [],
   requests: Map<FunctionId, Request> = Map(),
+  asked: Map<ObjectId, Asked> = Map(),
+  handed_templates: Map<Content, Site> = Map(),
+  rendered_templates: Set<Content> = Set(),
   activations: List<Activation> = [],
   catchers: List<Catcher> = [],
   is_live: Bool = true,  // false once the current route has left by a jump
@@ -136,6 +140,7 @@ pub fn trace(scripts: [Script], paths: [Text]) -> Trace {
   for _ in scripts { tracer.module_scopes.push(tracer.allocate(:scope(none))) }
   for script in 0..scripts.size { _ = tracer.load(script) }
   tracer.run_entries()
+  tracer.report_unrendered()
   if tracer.failures.first() is some(message) { fail BadTemplate { message } }
 
   var listings = take tracer.listings

@@ -114,11 +114,11 @@ fn Tracer.call_method(
             arguments.get(1)?.value else [],
           ])
       :instance(instance) if tracer.lacks_member(instance, name) =>
-        tracer.call_unseen_base(thing, name, arguments, site)
+        tracer.call_unseen_base(thing, owner.site, name, arguments, site)
       :inherited(class, receiver) => {
         method = tracer.inherited_member(class, receiver, name, site)
         if method.is_empty() {
-          return tracer.call_unseen_base(receiver, name, arguments, site)
+          return tracer.call_unseen_base(receiver, owner.site, name, arguments, site)
         }
 
         tracer.call(method, arguments, site)
@@ -137,7 +137,7 @@ fn Tracer.call_method(
       else => none
     }
 
-    known else tracer.call_unseen_method(thing, name, arguments, site)
+    known else tracer.call_unseen_method(thing, owner.site, name, arguments, site)
   })
 }
 

@@ -114,6 +114,7 @@ fn Tracer.lacks_member(self, instance: ObjectId, name: Str) -> Bool {
 fn Tracer.call_unseen_base(
   edit self,
   receiver: Thing,
+  receiver_site: Site,
   name: Str,
   arguments: Arguments,
   site: Site,
@@ -127,7 +128,7 @@ fn Tracer.call_unseen_base(
     return @call_method(Passed { value: base, site }, name, arguments, site)
   }
 
-  @call_unseen([receiver], arguments, site)
+  @call_unseen_method(receiver, receiver_site, name, arguments, site)
 }
 
 // Returns the result of an operator's method, if the left operand has one on every route.

@@ -13,12 +13,14 @@ const max_overspend = 20_000
 const max_distinct_items = 12
 const max_plain_alternatives = 3
 
+fn Tracer.renew_effort(edit self) {
+  is_top_level = @activations.is_empty() and @frames.all(frame => frame.call is none)
+  if is_top_level { @effort = max(@effort, effort_per_entry) }
+}
+
 // Once effort has run out, a function that has already been followed isn't followed again.
 fn Tracer.is_too_costly(edit self, id: FunctionId) -> Bool {
-  if @activations.is_empty() and @frames.all(frame => frame.call is none) {
-    @effort = max(@effort, effort_per_entry)
-  }
-
+  @renew_effort()
   @effort <= 0 and @called.has(id)
 }
 

@@ -86,7 +86,7 @@ fn Tracer.outside_method(
   if @mapping_method(owner.object, name, arguments, site) is some(result) { return result }
 
   instances = @guessed_instances(owner.object, name, wants_property: false)
-  if not instances.is_empty() {
+  if not instances.is_empty() and not @delegates_to_jinja(instances, name) {
     return @call_method(Passed { value: instances, site: owner.site }, name, arguments, site)
   }
 
@@ -104,6 +104,10 @@ fn Tracer.is_processed(self, value: Value) -> Bool {
 
 fn Tracer.is_itself_processed(self, thing: Thing) -> Bool {
   if thing is :outside(outside) { return @unseen(outside.object).origin is :opaque | :trusted }
+  if thing is :jinja(object) {
+    return @jinja(object).1 is :macro(_, _) | :module(_, _) | :block(_)
+  }
+
   traits = @strings.traits(thing.text_id() else return false)
   traits.is_processed or (traits.is_markup and traits.has_value)
 }
@@ -145,6 +149,7 @@ fn Tracer.send_out(edit self, passed: Passed) {
   @send_text(passed)
   contents = @contents(passed.value)
   @effort -= contents.size
+  @hand_over_jinja(passed, contents)
   for thing in contents {
     if thing is :dict(dict) | :instance(dict) {
       @handed_over.add(dict)
@@ -186,11 +191,16 @@ fn Tracer.call_unseen(edit self, subject: Value, arguments: Arguments, site: Sit
 fn Tracer.call_unseen_method(
   edit self,
   owner: Thing,
+  owner_site: Site,
   name: Str,
   arguments: Arguments,
   site: Site,
 ) -> Value {
-  @with_path(@call_unseen([owner], arguments, site), @method_path(owner, name, arguments))
+  subject = Passed { value: [owner], site: owner_site }
+  if @render_unseen(subject, name, arguments, site) is some(page) { return page }
+  result = @call_unseen([owner], arguments, site)
+  @note_loading(subject, name, arguments, result)
+  @with_path(result, @method_path(owner, name, arguments))
 }
 
 // Returns what a function gives, if unseen code calls it with data of this origin.

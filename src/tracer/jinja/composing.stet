@@ -31,11 +31,12 @@ fn Tracer.for_each_compilation(
 ) -> Value {
   :jinja(object) = template else panic("a template is one of Jinja's objects")
   (named_at, :template(compiled)) = @jinja(object) else return [template]
+  @rendered_templates.add(compiled.content)
+  if not @report_doubts(compiled.environment) { return @new_jinja(:unknown, named_at) }
   source = @source_of(compiled.content, settings.spacing, named_at)
     else return @new_jinja(:unknown, named_at)
 
-  // A script may hand over a template that has other settings.
-  if not @report_doubts(compiled.environment) { return @new_jinja(:unknown, named_at) }
+  // A script may pass in a template from another environment.
   possible: Value = if compiled.environment == settings.environment {
     [settings.autoescape]
   } else {

@@ -149,7 +149,7 @@ fn Tracer.environment_method(
       @from_string(environment, @named_by(arguments, "source", site)),
       arguments.get(1, "globals"),
     )
-    "get_template" | "select_template" | "get_or_select_template" => @with_globals(
+    _ if is_loading(name) => @with_globals(
       @get_template(environment, @named_by(arguments, "name", site)),
       arguments.get(2, "globals"),
     )

@@ -42,3 +42,9 @@ test "a template keeps the setting that it was compiled with" {
     `)
     == "t: not_escaped"
 }
+
+test "a template with other delimiters isn't taken to be broken" {
+  expect check(
+    `import jinja2; jinja2.Template("<p>{{ [[ t ]]", variable_start_string="[[").render()`
+  ) == `"[[": not_followed`
+}

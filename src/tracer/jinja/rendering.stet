@@ -26,6 +26,7 @@ fn Tracer.make_modules(edit self, template: ObjectId, given: Value) -> Value {
   (named_at, :template(compiled)) = @jinja(template) else panic("only a template is rendered")
   globals =
     @registry(template, "globals", named_at) + @registry(compiled.environment, "globals", named_at)
+  @renew_effort()
   scope = @scope_with(given + globals)
   possible = @possible_settings(compiled, globals, named_at)
   @fork(
