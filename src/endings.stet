@@ -43,6 +43,7 @@ fn Ending.normalized(self) -> Text {
 
 // The file's own name has to be known in full, so `name + ".html"` fits nothing.
 pub fn Ending.fits(self, path: Str) -> Bool {
+  if not @text.contains(last_name(path)) { return false }  // This is much quicker.
   end = @normalized()
   "/{path}".ends_with(end) and end.size >= last_name(path).size
 }

@@ -476,7 +476,8 @@ fn constant_routes(literal: Literal, context: Context, states: States) -> List<R
 
   // A template can't spare one constant from autoescaping, so that only counts if it changes it.
   is_unchanged = steps.is_empty()
-    or (context.blank?.role == :output and shown(literal.text, steps) == literal.text.bytes)
+    or (context.blank?.role is some(:output | :filter_tag)
+      and shown(literal.text, steps) == literal.text.bytes)
   if is_unchanged and (trust is :trusted or is_markup or is_in_code(states)) { return [] }
   if trust is :trusted {
     return [Route { trust, holds: specials_in(literal.text), steps }]

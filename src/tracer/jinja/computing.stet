@@ -209,6 +209,11 @@ fn Tracer.compute_arguments(
   }
 }
 
+// What a macro is given has its blank wherever the macro writes it.
+fn Here.calling(self, callee: Value) -> Here {
+  Here { ..self, blank: if callee.any(thing => thing is :jinja(_)) { none } else { @blank } }
+}
+
 fn Tracer.compute_call(
   edit self,
   here: Here,
@@ -216,15 +221,14 @@ fn Tracer.compute_call(
   given: [syntax.Argument],
   site: Site,
 ) -> Value {
-  :attribute(source, name) = callee.shape else return @call_from_template(
-    here,
-    @compute(here, callee),
-    @compute_arguments(here, given, site),
-    site,
-  )
+  :attribute(source, name) = callee.shape else {
+    function = @compute(here, callee)
+    arguments = @compute_arguments(here.calling(function), given, site)
+    return @call_from_template(here, function, arguments, site)
+  }
 
   owner = @operand(here, source)
-  arguments = given_to(owner, @compute_arguments(here, given, site))
+  arguments = given_to(owner, @compute_arguments(here.calling(owner.value), given, site))
   @for_each_thing(owner.value, (edit tracer, thing) => {
     if thing is :nothing | :undefined { return [:undefined] }
     is_member = match thing {

@@ -160,7 +160,15 @@ fn Tracer.replace_filter(
   @for_each_thing(given.value, (edit tracer, replacement) => {
     // A Markup among the arguments has the value escaped first.
     meets_markup = is_escaping and (is_safe(replacement) or sought.value.any(is_safe))
-    texts = if meets_markup { tracer.escape_unless_safe(subject, site) } else { copy subject }
+    texts: Value = match subject[..] {
+      _ if not meets_markup => copy subject
+      // Escaping doesn't change it, so its placeholders can still be found.
+      [:text(id)] if tracer.constant(subject) is some(text) and not matters_if_inserted(text) => [
+        :safe(id),
+      ]
+      else => tracer.escape_unless_safe(subject, site)
+    }
+
     replaced = tracer.for_each_thing(texts, (edit inner, text) => {
       inner.replace_in(text, sought, Passed { ..given, value: [replacement] }, site)
     })
@@ -176,6 +184,16 @@ fn Tracer.replace_in(edit self, text: Thing, sought: Passed, given: Passed, site
       and @constant(given.value) is some(constant)
       and markup.without_entities(constant) != constant {
     return [:safe(@strings.add(:inserted(id, @to_fill(given, true))))]
+  }
+
+  // What goes into a single value is in that value's position.
+  if @constant(given.value) is none
+      and @constant([text]) is none
+      and @is_single_value(text)
+      and not @may_be_template(text) {
+    rest = @replace_text(text, sought, Passed { value: @key_of("", site), site }, site)
+    inserted = @strings.add(:inserted(@to_text(rest, site), @to_fill(given, is_safe(text))))
+    return keeping_safety(text, [:text(inserted)])
   }
 
   keeping_safety(text, @replace_text(text, sought, given, site))

@@ -90,6 +90,14 @@ test "join and replace only heed a Markup where autoescaping is on" {
   expect both_ways("'<b>%s'|safe|format(clean)") == "escaped_again, escaped_again"
 }
 
+test "a value that replaces a part of another is in the same position" {
+  expect both_ways("title|e|replace('z', tags|e)") == "ok, ok"
+  expect both_ways(each("title|replace('z', tags|e)", "title|e|replace('z', tags)"))
+    == "not_escaped, ok"
+  expect both_ways("title|e|replace('amp', tags|e)") == "cut_entity, cut_entity"
+  expect both_ways("'URL'|replace('URL', title|e)", `<a href="`) == "ok, ok"
+}
+
 test "these filters give numbers" {
   expect both_ways(each("tags|length", "title|int", "title|round(1)"), "<td colspan=") == "ok, ok"
 }

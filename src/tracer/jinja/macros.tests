@@ -3,7 +3,7 @@ import /src/checking { autoescaped, check, composed, rendered }
 test "a macro's blanks are judged where it's called, by what it's given" {
   macro =
     `{% macro m(a=1, b=a) %}{{ b }}{% endmacro %}{% macro unused(c) %}<p>{{ c }}{% endmacro %}`
-  call = each("m(1, @)", "m(@)", "m(b=@)", "m(*[1, @])", "m(**dict(b=@))")
+  call = each("m(1, @)", "m(@)", "m(b=@ ~ 1)", "m(*[1, @])", "m(**dict(b=@))")
   expect rendered(macro + `<p>{{ ` + call.replace("@", "title") + ` }}`) == "b: not_escaped"
   expect autoescaped(macro + `<p>{{ ` + call.replace("@", "title") + ` }}`) == "b: ok"
   expect autoescaped(macro + `<p>{{ ` + call.replace("@", "clean") + ` }}`) == "b: escaped_again"
