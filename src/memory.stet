@@ -67,3 +67,9 @@ pub fn Memory.rewind(edit self, mark: Mark) {
     @cells[cell] = before
   }
 }
+
+// Makes the writes to some objects since the mark hold on every route, so that no merge sees them.
+pub fn Memory.settle(edit self, mark: Mark, is_settled: fn(ObjectId) -> Bool) {
+  recent = @overwritten.split_off(mark)
+  @overwritten.append(recent.filter(((cell, _)) => not is_settled(cell.object)))
+}

@@ -38,10 +38,34 @@ SCRIPTS = {
     "literal": f"page = '{'<p>text</p>' * 200_000}' + bad",
 }
 
+ITEM = "<li>{{ story.title|e }}</li>"
+TEMPLATES = {
+    "outputs": numbered(ITEM, 4 * SIZE),
+    "ifs": numbered("{% if c# %}" + ITEM + "{% endif %}"),
+    "fors": numbered("{% for story in s %}" + ITEM + "{% endfor %}"),
+    "elif_tags": "{% if c %}" + numbered("{% elif c# %}" + ITEM) + "{% endif %}",
+    "sets": "{% set t = '' %}" + numbered("{% if c %}{% set t = t ~ a#|e %}{% endif %}") + "{{ t }}",
+    "macros": numbered("{% macro m#(story) %}" + ITEM + "{% endmacro %}{{ m#(a) }}"),
+    "blocks": numbered("{% block b# %}" + ITEM + "{% endblock %}"),
+    "includes": numbered("{% include 'item.html' %}"),
+    "nested": "{% for story in story.parts %}{% if c %}" * 8 + ITEM + "{% endif %}{% endfor %}" * 8,
+    "deep": "{% if c %}" * 900 + ITEM + "{% endif %}" * 900,
+    "filters": "{{ a|e" + "|trim" * 900 + " }}",
+    "text": "<p>text</p>" * 200_000,
+}
+
+os.mkdir("templates")
+pathlib.Path("templates/item.html").write_text(ITEM)
+for name, text in TEMPLATES.items():
+    pathlib.Path(f"templates/{name}.html").write_text("<ul>" + text + "{{ bad }}")
+    SCRIPTS[name] = ("from jinja2 import Environment, FileSystemLoader\n"
+                     f"Environment(loader=FileSystemLoader('templates')).get_template('{name}.html').render(data)")
+
 for name, source in SCRIPTS.items():
     pathlib.Path(f"{name}.py").write_text(f"from html import escape\n{source}\n")
     start = time.monotonic()
-    run = subprocess.run([os.environ["PROGRAM"], f"{name}.py"], capture_output=True, text=True)
+    folders = ["templates"] if name in TEMPLATES else []
+    run = subprocess.run([os.environ["PROGRAM"], f"{name}.py", *folders], capture_output=True, text=True)
     print(f"{name}: {time.monotonic() - start:.1f} s")
     assert run.returncode == 1, (name, run.returncode, run.stderr)
     assert "missing: `bad` in text" in run.stdout and run.stdout.endswith(", 1 reported\n"), run.stdout[-999:]

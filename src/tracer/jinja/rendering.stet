@@ -29,10 +29,15 @@ fn Tracer.make_modules(edit self, template: ObjectId, given: Value) -> Value {
   @renew_effort()
   scope = @scope_with(given + globals)
   possible = @possible_settings(compiled, globals, named_at)
-  @fork(
+  (mark, old_objects) = (@memory.mark(), @objects.size)
+  made = @fork(
     possible.size,
     (edit tracer, index) => tracer.run_template(:jinja(template), possible[index], scope),
   )
+
+  // No other route can reach the rendering's own scopes.
+  @memory.settle(mark, object => object >= old_objects and @objects[object] is :scope(_))
+  made
 }
 
 fn Tracer.render(edit self, template: ObjectId, given: Value) -> Value {
