@@ -172,6 +172,10 @@ fn apply_trust(edit strings: Strings, id: Id, cover: Cover, edit done: Map<(Id, 
     :moment(site, _) if cover is :everything => strings.add(:value(site, :trusted))
     :moment(site, _) => strings.add(:moment(site, :inside_trusted))
     :zoned(site, _) => strings.add(:zoned(site, :inside_trusted))
+    // A template's `safe` doesn't mend an entity that its filters have broken.
+    :step(step, site, inner)
+      if site.role is :template and step is :cut | :remove(_) and traits.has_entities =>
+        strings.with_children(id, [apply_trust(edit strings, inner, :nothing, edit done)])
     :step(step, site, _) if cover is :everything and step is not :to_entities(_) | :to_percent(_) =>
       strings.add(:value(site, :trusted))
     else => {

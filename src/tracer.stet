@@ -109,10 +109,11 @@ type Tracer {
   markup_handlers: Set<FunctionId> = Set(),  // those that have made, escaped or returned markup
   abandoned: Set<FunctionId> = Set(),
   touched: Set<ObjectId> = Set(),
-  handed_over: Set<ObjectId> = Set(),   // the dictionaries that unseen code may have added to
-  optional_keys: Set<Cell> = Set(),     // those that a dictionary only has on some routes
+  handed_over: Set<ObjectId> = Set(),  // the dictionaries that unseen code may have added to
+  optional_keys: Set<Cell> = Set(),  // those that a dictionary only has on some routes
   safe_objects: Set<ObjectId> = Set(),  // what `mark_safe` has made of outside data
-  safe_texts: Set<Id> = Set(),          // and of strings
+  safe_texts: Set<Id> = Set(),  // and of strings
+  rewrapped: Set<Id> = Set(),  // what textwrap has made, which Jinja won't take for a Markup
   frames: List<Frame> = [],
   requests: Map<FunctionId, Request> = Map(),
   asked: Map<ObjectId, Asked> = Map(),

@@ -65,6 +65,7 @@ OPENERS = [
     "{% extends NAME %}{{ v }}{% set v = @ %}=>BEFOREBODYAFTER",
     "{% extends NAME %}{% block a %}{% set v = @ %}BODY{% endblock %}=>BEFORE{% block a %}{{ v }}{% endblock %}AFTER",
     "{% extends NAME %}{% block a %}{% set v = super() %}BODY{% endblock %}=>BEFORE{% block a %}{{ @ }}{% endblock %}AFTER",
+    "{% extends NAME %}{% set w = @ %}{% set v %}{{ w }}{% endset %}=>BEFOREBODYAFTER",
     *["BEFOREBODYAFTER"] * 5,
 ]
 

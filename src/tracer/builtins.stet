@@ -13,9 +13,10 @@ fn Tracer.call_builtin(edit self, name: Str, arguments: Arguments, site: Site) -
     ("bool" | "any" | "all" | "hasattr" | "callable" | "isinstance", _) => truth_value(none)
     ("range", _) => @new_list(@any_number_of([:number(none)], site), site)
     ("str", [subject, ..]) => [:text(@to_text(subject.value, site))]
-    ("textwrap.indent", [subject, prefix, ..]) => @with_added(@tidy(subject.value), [prefix], site)
+    ("textwrap.indent", [subject, prefix, ..]) =>
+      @with_added(@rewrap(subject.value), [prefix], site)
     ("textwrap.dedent" | "textwrap.fill" | "textwrap.indent" | "inspect.cleandoc", [subject, ..]) =>
-      @with_added(@tidy(subject.value), wrapping_additions(arguments), site)
+      @with_added(@rewrap(subject.value), wrapping_additions(arguments), site)
     ("textwrap.shorten", [subject, ..]) =>
       @with_added(@slice(subject.value, site), wrapping_additions(arguments), site)
     ("re.sub", [_, given, subject, ..]) => @replace_pattern(given, subject, site)
@@ -46,6 +47,12 @@ fn Tracer.call_builtin(edit self, name: Str, arguments: Arguments, site: Site) -
     ("typing.cast", [_, subject]) => subject.value
     (plain_name, _) => @call_on_items(plain_name, arguments, site)
   }
+}
+
+fn Tracer.rewrap(edit self, text: Value) -> Value {
+  result = @tidy(text)
+  @rewrapped.extend(result.filter_map(thing => thing.text_id()))
+  result
 }
 
 // Returns the options of a textwrap function that end up in its text.

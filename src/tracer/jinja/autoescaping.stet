@@ -87,6 +87,7 @@ fn Tracer.as_markup(edit self, value: Value, site: Site) -> Value {
     :outside(outside) if tracer.safe_objects.has(outside.object) => [
       :safe(tracer.outside_text(outside)),
     ]
+    :safe(id) if tracer.rewrapped.has(id) => [:text(id)]
     :text(id) if tracer.safe_texts.has(id) => [:safe(id)]
     else => [thing]
   })

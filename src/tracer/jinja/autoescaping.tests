@@ -33,6 +33,14 @@ test "whatever has an __html__ method is left alone" {
   expect check(script + `Template("<p>{{ m }}", autoescape=True).render(m=m)`) == "m: ok"
 }
 
+test "textwrap gives plain text for a Markup" {
+  expect check(`
+    import jinja2, markupsafe, textwrap
+    jinja2.Template("<p>{{ t }}", autoescape=True).render(t=textwrap.fill(markupsafe.escape(x)))
+    `)
+    == "t: escaped_again"
+}
+
 test "a constant that autoescaping doesn't change passes where a constant does" {
   expect autoescaped(`<style>{{ c }}</style><p{{ " hidden" if tags }}>`, "c='color: #fff'")
     == `c: ok; " hidden" if tags: ok`

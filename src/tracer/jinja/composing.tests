@@ -44,6 +44,11 @@ test "a block is judged where the base template puts it" {
   expect extending(`{% set t = clean %}`) == "tags: needs_encoding; t: escaped_again"
 }
 
+test "text that's captured at the top of an extending template is kept" {
+  expect extending(`{% set t %}{{ clean }}{% endset %}`)
+    == "clean: escaped_again; tags: needs_encoding"
+}
+
 test "super and self write a block again" {
   expect extending(`{% block a %}{{ super() }}{% endblock %}`) == "tags: needs_encoding; t: ok"
   expect extending(

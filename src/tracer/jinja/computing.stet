@@ -67,7 +67,8 @@ fn Tracer.compute_shape(edit self, here: Here, expression: syntax.Expression, si
       for (key, value) in pairs { @store(dict, @compute(here, key), @operand(here, value)) }
       [:dict(dict)]
     }
-    :captured(body) => text_or_markup(@write_block(@inside(here), body), @escapes_output(here))
+    :captured(body) =>
+      text_or_markup(@write_block(Here { ..@inside(here), top: none }, body), @escapes_output(here))
     :set_block(inner) => @compute(here, inner).map(thing => match thing {
       :text(id) if @is_escaping(here) => Thing.safe(id)
       :safe(id) if inner.shape is :captured(_) and not @is_escaping(here) => :text(id)

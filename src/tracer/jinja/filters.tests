@@ -53,6 +53,7 @@ test "title makes a Markup plain" {
 test "cutting escaped text can break an entity" {
   filter = each("truncate(9)", "truncate(9, true, '…')", "first", "last", "trim(';')")
   expect both_ways("title|e|{filter}") == "cut_entity, cut_entity"
+  expect both_ways("title|e|{filter}|safe") == "cut_entity, cut_entity"
   expect both_ways("title|{filter}|e") == "ok, ok"
 }
 
