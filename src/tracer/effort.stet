@@ -28,6 +28,7 @@ fn Tracer.skip_call(edit self, id: FunctionId, arguments: Arguments) -> Value {
   site = @function_site(id)
   given = @contents(arguments.all().flat_map(passed => passed.value))
   @effort -= given.size
+  @handed_over.extend(objects_in(given))
   matters = @markup_handlers.has(id) or given.any(thing => @is_itself_processed(thing))
   if not matters { return @new_outside(site) }
   @abandon(id)

@@ -121,7 +121,7 @@ fn Tracer.update_dict(edit self, dict: ObjectId, source: Passed) {
 }
 
 fn Tracer.copy_fields(edit self, from: ObjectId, to: ObjectId, site: Site) {
-  if @handed_over.has(from) { @handed_over.add(to) }
+  if @handed_over.has(from) or not @memory.get(from, base_key).is_empty() { @handed_over.add(to) }
   var others = @memory.get(from, any_field), keys = @memory.get(from, any_key)
   if @objects[from] is :outside(_) {
     others.append(@field(from, any_field, site))

@@ -53,8 +53,14 @@ test "what's missing is written as nothing" {
 }
 
 test "a name isn't missing if unseen code or data may have given it" {
-  given = each("data", "**data", "filled", "**filled", "dict(filled, a=1)")
+  given =
+    each("data", "**data", "filled", "**filled", "dict(filled, a=1)", "*data", "vars(Row(data))")
   script =
     "import jinja2; filled = dict(); fill(filled)\n" + `t = jinja2.Template("<p>{{ title }}")`
-  expect check("{script}\nt.render({given})") == "title: not_escaped"
+  expect check("class Row(Base): pass\n{script}\nt.render({given})") == "title: not_escaped"
+}
+
+test "the names in unseen data are kept apart" {
+  template = `{% for a in all %}{% endfor %}<a href="/{{ t[:9]|urlencode }}">`
+  expect check("import jinja2; jinja2.Template('{template}').render(data)") == "t[:9]|urlencode: ok"
 }

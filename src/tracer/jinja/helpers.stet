@@ -2,7 +2,14 @@
 part of tracer
 
 // What a decorator has Jinja pass to a helper, before its other arguments.
-type Request = pass_context | pass_eval_context | pass_environment
+type Request = context | evaluation | environment
+
+table request_by(decorator: Str) -> Request? {
+  "pass_context" or "contextfilter" or "contextfunction" => :context
+  "pass_eval_context" or "evalcontextfilter" or "evalcontextfunction" => :evaluation
+  "pass_environment" or "environmentfilter" or "environmentfunction" => :environment
+  else => none
+}
 
 // Returns the dictionary of `filters` or `globals` that an environment or a template has.
 fn Tracer.registry(edit self, owner: ObjectId, name: Str, site: Site) -> Value {
@@ -42,9 +49,9 @@ fn Tracer.call_helper(
 ) -> Value {
   value: Value = match @request_of(helper) {
     none => return @call([helper], arguments, site)
-    some(:pass_context) => @context_dict(here, site)
-    some(:pass_eval_context) => @new_outside(site)
-    some(:pass_environment) => [:jinja(here.settings.environment)]
+    some(:context) => @context_dict(here, site)
+    some(:evaluation) => @new_outside(site)
+    some(:environment) => [:jinja(here.settings.environment)]
   }
 
   @call([helper], Arguments { positional: [Passed { value, site }] }.followed_by(arguments), site)

@@ -3,6 +3,7 @@ import /src/checking { check, composed }
 test "a registered filter is a helper" {
   setup = each(
     "env.filters['f'] = escape",
+    "env.filters['f'] = jinja2.environmentfilter(lambda env, text: escape(text))",
     "env.filters.update(f=lambda text, n=1: escape(text))",
     "@jinja2.pass_eval_context\ndef f(context, text): return escape(text)\nenv.filters |= dict(f=f)",
     "env.filters['f'] = jinja2.pass_context(lambda context, text: context['clean'])",

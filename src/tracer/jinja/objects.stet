@@ -50,7 +50,7 @@ fn Tracer.call_jinja_function(edit self, name: Str, arguments: Arguments, site: 
       :jinja(@new_environment(arguments, site)),
     ]
     "select_autoescape" => @new_jinja(:selector(arguments), site)
-    decorator if Request.from_name(decorator) is some(request) => {
+    decorator if request_by(decorator) is some(request) => {
       helper = (try arguments.get(0)).value
       for thing in helper {
         if thing is :function(closure) { @requests[closure.id] = request }
@@ -138,9 +138,9 @@ fn Tracer.jinja_method(
 ) -> Value? {
   match (@jinja(object).1, name) {
     (:environment, _) => @environment_method(object, name, arguments, site)
-    (:template(_), "render" | "render_async") => @render(object, @new_dict(arguments, site))
+    (:template(_), "render" | "render_async") => @render(object, @given_by(arguments, site))
     (:template(_), "generate" | "generate_async" | "stream") =>
-      @new_tuple([@render(object, @new_dict(arguments, site))], site)
+      @new_tuple([@render(object, @given_by(arguments, site))], site)
     (:template(_), "make_module") => @make_modules(
       object,
       @new_dict(Arguments { positional: arguments.all().first_items(1) }, site),

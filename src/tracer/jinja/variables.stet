@@ -5,6 +5,11 @@ part of tracer
 // they're searched.
 const given_key = "<given>"
 
+fn Tracer.given_by(edit self, arguments: Arguments, site: Site) -> Value {
+  positional = @sequences.items(@positional_from(arguments, 0))
+  @new_dict(Arguments { ..arguments, positional }, site)
+}
+
 fn Tracer.scope_with(edit self, take given: Value) -> ObjectId {
   scope = @allocate(:scope(none))
   @memory.seed(scope, given_key, given)
@@ -35,7 +40,23 @@ fn Tracer.template_variable(edit self, here: Here, name: Str, site: Site) -> Val
   if name == "range" { return @library("builtins.range", site) }
   if name is "dict" | "namespace" { return @library("builtins.dict", site) }
   if name is "cycler" | "joiner" | "lipsum" { return @new_outside(site) }
-  @or_missing(@union(dicts.map(dict => @memory.get(dict, any_field))), dicts, site)
+
+  // Each name is its own part of some outside data, so a loop over one doesn't make all lists.
+  var unnamed = List<Value>()
+  for thing in dicts.flat_map(dict => @memory.get(dict, any_field)) {
+    unnamed.push(match thing {
+      :outside(outside) if @is_unchanged_data(outside.object) =>
+        @field(outside.object, name, outside.site)
+      else => [thing]
+    })
+  }
+
+  @or_missing(@union(unnamed), dicts, site)
+}
+
+fn Tracer.is_unchanged_data(self, object: ObjectId) -> Bool {
+  is_named = @unseen(object).library_name is some(name) and not name.ends_with(any_field)
+  not is_named and not @touched.has(object)
 }
 
 // Jinja writes nothing for what's missing, but unseen code may have put it there.
