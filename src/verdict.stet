@@ -481,3 +481,10 @@ pub proof fn trusted_markup_is_left_alone(holds: List<Special>, position: Positi
     Route { trust: :trusted, holds, steps: [html_escape(true)] }.problem([position]) is not none
   }
 }
+
+pub proof fn autoescaped_markup_needs_safe(holds: List<Special>, trust: Trust, position: Position) {
+  require trust is :trusted | :built_markup and holds.has(:less_than)
+
+  spec route = Route { trust, holds, steps: [html_escape(true)], is_only_autoescaped: true }
+  claim route.problem([position]) == :markup_autoescaped
+}
