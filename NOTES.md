@@ -1,7 +1,7 @@
 # Notes
 
 ## Open questions
-None.
+- **Should `thing.render(title=title)` be uncertain when nothing shows that it's Jinja's?** If `thing` comes from outside, it's only taken for a template when a named script imports jinja2. Otherwise scripts that use no templates would get new reports. So rule 10 needs the script that makes the template to be named.
 
 ## Rules that must always hold
 1. A blank passes only if every traced route escapes its value in the way that its position requires.
@@ -60,3 +60,13 @@ None.
 - Each `{{ … }}` is a blank, unless it only places built markup or the result isn't HTML. It's reported at its own file and line, after the scripts and in the order of the templates' paths, and its fix names Jinja's filters.
 - Autoescaping is a step that leaves a `Markup` alone. It's off unless it's turned on, and an unknown setting is followed both ways. Other markup that it escapes has to be marked with `safe`.
 - A template that's unknown, or fits no file or several, is one uncertain blank, and so is a tag or a setting that isn't followed. A used template with broken syntax stops the check.
+- A file's own name has to be constant in full, so `name + ".html"` fits nothing. A path is matched as it's named and as it really is. Hidden folders, site-packages, pipes and links that lead out of the named folders hold no templates. A folder that has one of several fits needs no script.
+- A list of folders, loaders or names gives the first that fits under the named folders. `FileSystemLoader`, `PackageLoader`, `DictLoader` and `ChoiceLoader` are followed, and Jinja's others give unknown templates. So does a name with `..`. `ignore missing` doesn't excuse a template that isn't found.
+- A used file that can't be read, or that has zero bytes as UTF-16 does, stops the check. A tag that isn't closed is named at the line where it opens. The lines of a template that a script has cut or filled in first may be off.
+- An unknown tag is uncertain and not broken, and its body isn't checked. With other delimiters, line statements or `finalize`, the setting is the only blank. With an extension that isn't Jinja's own, or an environment or options that can't be seen, the template is checked too.
+- A template that's only handed to unseen code is uncertain, and so is a `render` method that is.
+- A variable that's never given passes, since Jinja writes nothing, unless unseen code may have added it. A loop's body is checked even if it has no items. A macro that's never called and a block that's overridden have no blanks.
+- In a template, only a literal or a constant for a macro's parameter rules out a branch. `default`'s argument is always a route, and `truncate` may always cut an entity, which `safe` doesn't excuse.
+- `d` and `count` are `default` and `length`. `tojson`, `urlize`, `xmlattr`, and `map` with a filter that may escape, are uncertain even on plain text.
+- Autoescaping also leaves alone what `mark_safe` gives, and an object with `__html__`. A constant with a tag in it is taken for markup there. As in Jinja, a `block` ignores an `autoescape` tag around it.
+- A `filter` tag is a step for each blank in it. It's only counted as a blank itself if something else in it is reported.

@@ -14,10 +14,14 @@ import subprocess
 import sys
 import urllib.parse
 
-import jinja2
-import markupsafe
-
 import reader
+
+try:
+    import jinja2
+    import markupsafe
+except ImportError:
+    print("Skipped, since this Python has no Jinja to compare with. The command itself needs none.")
+    sys.exit()
 
 HEADER = "import html, jinja2, markupsafe, urllib.parse\n"
 VALUES = [f"1{piece}2" for piece in [*"&<>\"' :/?#%+=", "&amp;", "<i", "%41", "-->"]]
