@@ -115,6 +115,7 @@ fn Tracer.is_itself_processed(self, thing: Thing) -> Bool {
 // Returns what unseen code makes of these inputs. That's plain text if they are, but otherwise
 // nobody can say whether it's escaped.
 fn Tracer.derived(edit self, inputs: [Value], site: Site) -> Value {
+  for input in inputs { @note_unseen_use(input) }
   @new_outside(site, @origin_after(inputs))
 }
 

@@ -65,7 +65,7 @@ fn Tracer.looks_like_template(self, thing: Thing, arguments: Arguments) -> Bool 
     and (@unseen(outside.object).is_parameter
       or (@library_name(thing) is some(name) and name.has('.')))
   match arguments.positional[..] {
-    [] => not arguments.all().is_empty()
+    [] => is_given or not arguments.all().is_empty()
     [variables] => is_dict(variables.value) or (is_given and not is_text(variables.value))
     else => false
   }
@@ -84,11 +84,15 @@ fn Tracer.delegates_to_jinja(self, guesses: Value, method: Str) -> Bool {
 fn Tracer.hand_over_jinja(edit self, passed: Passed, contents: [Thing]) {
   if has_jinja_method(passed.value) {
     _ = @add_gap(:rendered_unseen, passed.site)
-    return
+  } else {
+    @note_unseen_use(contents)
   }
+}
 
-  for thing in contents {
-    :jinja(object) = thing else continue
+fn Tracer.note_unseen_use(edit self, things: [Thing]) {
+  for thing in things {
+    if has_jinja_method([thing]) { continue }  // That's reported where it's handed over.
+    :jinja(object) | :method(:jinja(object), _) = thing else continue
     if @jinja(object) is (named_at, :template(compiled)) {
       @handed_templates[compiled.content] = named_at
     }

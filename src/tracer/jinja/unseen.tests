@@ -24,6 +24,7 @@ test "a template from unseen code is uncertain" {
   )
   expect check("import jinja2\n{start}card.render({each("t=x", "dict(t=x)", "**data")})")
     == "card: template_not_found"
+  expect check("import jinja2\ndef f(card): card.render()") == "card: template_not_found"
 }
 
 test "a class's template isn't taken for another of that class" {
@@ -39,8 +40,15 @@ test "a class's template isn't taken for another of that class" {
 test "a template that only unseen code can render is uncertain" {
   start =
     "import jinja2, functools\ncard = jinja2.Environment(loader=l).get_template('card.html')\n"
-  expect with_card(start + each("send(card)", "send([card])", "def f(): return card"))
-    == "'card.html': unseen_step"
+  expect with_card(
+    start + each(
+      "send(card)",
+      "send([card])",
+      "def f(): return card",
+      "getattr(card, name)(t=x)",
+      "card.blocks[name](x)",
+    )
+  ) == "'card.html': unseen_step"
   method = each("card.render", "functools.partial(card.render)")
   expect with_card("{start}submit({method}, t=x)") == "{method}: unseen_step"
   expect with_card("{start}log(card); card.render(t=1)") == "t: ok; t|e: ok; global: ok"
