@@ -38,6 +38,12 @@ fn Tracer.compute_shape(edit self, here: Here, expression: syntax.Expression, si
     )
     :operation(operator, left, right) =>
       @compute_operation(operator, @operand(here, left), @operand(here, right))
+    // Literals that are only joined to each other still fill their blank.
+    :joined(operands) if operands.all(each => each.shape is :text(_)) => {
+      texts =
+        operands.filter_map(each => if each.shape is :text(text) { some(copy text) } else { none })
+      @key_of(texts.join(""), site)
+    }
     :joined(operands) => @join_operands(here, @operands(here, operands), here.blank else site)
     :conditional(condition, then, otherwise) => @branch(
       @decide(here, condition),

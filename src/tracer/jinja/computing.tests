@@ -43,6 +43,10 @@ test "numbers, dates and truths need no escaping" {
   expect check(script + ".render(count=len(x), day=datetime.date.today(), title=x)") == "{code}: ok"
 }
 
+test "a constant that's written in pieces is judged whole" {
+  expect rendered(`<p>{{ "Q&" ~ "A" }}`) == `"Q&" ~ "A": not_escaped`
+}
+
 test "a name proves nothing" {
   expect rendered(`<p>{{ title.year }}`) == "title.year: not_escaped"
 }
