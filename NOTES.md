@@ -1,7 +1,7 @@
 # Notes
 
 ## Open questions
-- **Should `thing.render(title=title)` be uncertain when nothing shows that it's Jinja's?** If `thing` comes from outside, it's only taken for a template when a named script imports jinja2. Otherwise scripts that use no templates would get new reports. So rule 10 needs the script that makes the template to be named.
+None.
 
 ## Rules that must always hold
 1. A blank passes only if every traced route escapes its value in the way that its position requires.
@@ -13,7 +13,7 @@
 7. My scripts are read, and never run or changed.
 8. Text from outside never passes by being taken for a number or a date.
 9. I'm never told to escape a number or a plain date that my scripts work out in the ways that README.md lists.
-10. A Jinja template that my scripts render is never skipped silently: its blanks are checked, or the command doesn't exit with 0.
+10. A Jinja template that my scripts render is never skipped silently: its blanks are checked, or the command doesn't exit with 0. The limit is `thing.render(…)` on an object from outside. That's only taken for a template if a named script imports jinja2, or the object came from `get_template` or `from_string`.
 11. A value that passes in a template reaches the reader intact when Jinja really renders it, and one that's escaped once, rightly, by steps that are followed, isn't reported.
 12. My templates are read, and never run or changed. Nothing outside the files and folders that I name is read, whatever a script or a template asks for.
 
