@@ -2,7 +2,7 @@
 //
 // Each character is followed separately. That's how a chain of `replace` calls is recognized as
 // one complete escape, or as a double one if it does the ampersand last.
-import ./markup { LinkPart }
+import ./markup { LinkPart, Quote, State }
 
 pub table Special | byte: u8 | references: Str {
   ampersand       | '&'      | "&amp; &#38; &#038; &#x26;"
@@ -145,6 +145,41 @@ pub fn shown(text: Str, steps: [Step]) -> List<u8> {
   }
 
   bytes
+}
+
+// Returns a literal as the markup's scanner should read it.
+pub fn shown_in_markup(text: Str, steps: [Step]) -> List<u8> {
+  var bytes = copy text.bytes
+  if steps.is_empty() { return bytes }
+  for special in specials_in(text) {
+    bytes = bytes.replace([special.byte], stand_in(special, steps))
+  }
+
+  bytes
+}
+
+// A character that the steps have changed is read as a letter. But an attribute's entities are
+// decoded before its link is read, so HTML escaping doesn't hide the ones that divide a link.
+fn stand_in(special: Special, steps: [Step]) -> List<u8> {
+  if form_after(steps, special) is :raw { return [special.byte] }
+  divides_link = special is :colon | :question | :ampersand | :hash
+    and form_after(steps.filter(step => step is not :to_entities(_)), special) is :raw
+  if not divides_link { return ['x'] }
+
+  // The letter keeps an escaped & from starting an entity with a # that follows it.
+  if special is :ampersand { ['&', 'x'] } else { [special.byte] }
+}
+
+// A whole link's ? or & leads into its query, whatever HTML escaping it has had.
+pub proof fn separator_leads_into_query(
+  start: State,
+  quote: Quote,
+  separator: Special,
+  steps: List<Step>,
+) {
+  require start.position() == :link(quote) and separator.byte is '?' | '&'
+  require steps.all(step => step is :to_entities(_))
+  claim start.after_value().after_text(stand_in(separator, steps)).position() == :link_query(quote)
 }
 
 // `html.unescape` doesn't need an entity's semicolon, so it reads &amp%3B as &%3B. No one

@@ -416,7 +416,7 @@ fn Scan.visit_literal(edit self, literal: Literal, point: Point, context: Contex
     stretches.push(Stretch {}.after_text(after_tag, false))
   }
 
-  in_markup = shown(literal.text, context.steps)
+  in_markup = escaping.shown_in_markup(literal.text, context.steps)
   context.point(distinct(point.states.map(state => state.after_text(in_markup))), stretches)
 }
 

@@ -326,3 +326,34 @@ test "words that are joined by pluses are reported in a mail link" {
   expect check(`'<a href="mailto:?subject=` + words) == `"+": needs_encoding; quote(w): ok`
   expect check(`'<a href="/s?q=` + words) == "quote(w): ok"
 }
+
+fn check_link(link: Str) -> Text {
+  check("from urllib.parse import *; t = {link}; '<a href=\"' + t")
+}
+
+test "a link's punctuation still divides it when a step writes it as an entity" {
+  (link, replacement) = each(
+    (`"/s?k=" + quote(x, "+")`, `"?", "&#63;"`),
+    (`"/s?k=1#" + quote_plus(x)`, `"#", "&num;"`),
+    (`"mailto:?body=" + quote_plus(x)`, `":", "&#58;"`),
+  )
+
+  expect check_link("({link}).replace({replacement})") == "t: needs_encoding"
+}
+
+test "an escaped & only starts a query straight after a whole link" {
+  before = each(`u + "/a&k="`, `"/a&k="`, `u + "#a&k="`, `u + "&#"`, `u + "&" + urlencode(y) + "#"`)
+  expect check_link("escape({before} + quote(x, '+'))") == "t: ok"
+  expect check_link("escape({before} + quote_plus(x))") == "t: needs_encoding"
+}
+
+test "an & that's percent-encoded is no separator" {
+  expect check_link("escape(u + quote('&') + quote_plus(x))") == "t: needs_encoding"
+  expect check_link("escape(u + quote(quote('&')) + quote_plus(x))")
+    == "t: escaped_again needs_encoding"
+}
+
+test "an & after a value doesn't make a link in text, or inside another" {
+  expect check("t = escape(u + '&k=' + quote(x)); '<p>' + t") == "t: needs_entities"
+  expect check("t = quote(u + '&k=' + quote(x)); {query}") == "t: escaped_again"
+}
