@@ -357,3 +357,21 @@ test "an & after a value doesn't make a link in text, or inside another" {
   expect check("t = escape(u + '&k=' + quote(x)); '<p>' + t") == "t: needs_entities"
   expect check("t = quote(u + '&k=' + quote(x)); {query}") == "t: escaped_again"
 }
+
+test "a separator may follow a parameter that only some branches add to a whole link" {
+  rest = each(
+    `"&k=" + quote_plus(x)`,
+    `("&" if c else "?") + urlencode(x)`,
+    `("&b=2" if d else "")`,
+    `"#top"`,
+  )
+
+  expect check_link("escape(u + ('{each("&", "?")}a=1' if c else '') + {rest})") == "t: ok"
+}
+
+test "anything else is uncertain after a parameter that only some branches add" {
+  rest = each(`quote(x)`, `"/more"`, `"more?k=1"`, `quote("&")`)
+  expect check_link("escape(u + ('{each("&", "?")}a=1' if c else '') + {rest})")
+    == "t: branches_differ"
+  expect check_link(`escape("/a" + ("?a=1" if c else "") + "&k=1")`) == "t: branches_differ"
+}

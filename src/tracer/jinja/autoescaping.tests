@@ -80,3 +80,13 @@ test "captured text is judged where it's written, and isn't escaped again" {
   expect autoescaped(captured + `<p>{{ t }}`) == "title: ok"
   expect autoescaped(captured + `<a href="/{{ t }}">`) == "title: needs_encoding"
 }
+
+test "a constant may go on with a query that only some branches have started" {
+  (constant, expected) = each(
+    (each(`"&"`, `"&amp;"|safe`, `"&b=2" if tags`), "ok"),
+    (each(`"/"`, `"more"`, `"/more"|safe`), "branches_differ"),
+  )
+
+  start = `<a href="{{ title }}{% if title %}?a=1{% endif %}`
+  expect autoescaped("{start}\{\{ {constant} }}") == "title: ok; {constant}: {expected}"
+}
