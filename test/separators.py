@@ -35,6 +35,7 @@ SEPARATORS = [
     ("'?'", "?"), ("'&'", "&"), ("'&amp;'", "&"),
     ("('&' if '?' in url else '?')", "?&"), ("('&amp;' if '?' in url else '?')", "?&"),
 ]
+OPTIONAL = "('&o=1' if '?' in url else '')"
 ESCAPERS = [
     "escape(@)", "escape(@)", "escape(escape(@))", "saxutils.escape(@, {'\"': '&quot;'})",
     "@.replace('&', '&amp;').replace('\"', '&quot;')", "@.replace('&', '&#38;').replace('\"', '&#34;')",
@@ -66,26 +67,27 @@ def runs(rng, pieces):
     return [pieces[start:end] for start, end in zip([0, *cuts], [*cuts, None])]
 
 
-def in_script(rng, separator):
-    start, value = ["url", separator], rng.choice(ENCODED)
+def in_script(rng, start, separator):
+    value = rng.choice(ENCODED)
     with_key = re.sub(r"'(\?|&|&amp;)'(?! in)", r"'\1k='", separator)
-    pieces = rng.choice([[*start, rng.choice(QUERIES)], [*start, "'k='", value], [*start[:-1], with_key, value]])
+    pieces = start + rng.choice([[separator, rng.choice(QUERIES)], [separator, "'k='", value], [with_key, value]])
     link = [rng.choice(ESCAPERS + ["@"] * 3).replace("@", joined(rng, run)) for run in runs(rng, pieces)]
     return joined(rng, ["'<a href=\"'", *link, "'\"></a>'"])
 
 
-def in_template(rng, separator):
+def in_template(rng, start, separator):
     parameter = rng.choice([["{'k': part, 'n': 1}|urlencode"], ["'k='", "part|urlencode"], ["'k='", "part"]])
     link = "".join(
         "{{ (%s)%s }}" % (" ~ ".join(run), rng.choice(["", "", "|e", "|forceescape"]))
-        for run in runs(rng, ["url", separator, *parameter]))
+        for run in runs(rng, [*start, separator, *parameter]))
     template, part = f'<a href="{link}"></a>', rng.choice(ENCODED + ["value"] * 4)
     return f"jinja2.Template({template!r}, autoescape={rng.random() < 0.7}).render(url=url, part={part})"
 
 
 def drawn(rng):
     separator, separators = rng.choice(SEPARATORS)
-    return Case(rng.choice([in_script] * 2 + [in_template] * HAS_JINJA)(rng, separator), separators)
+    start = ["url"] + [OPTIONAL] * (rng.randint(0, 2) if "&" in separators else 0)
+    return Case(rng.choice([in_script] * 2 + [in_template] * HAS_JINJA)(rng, start, separator), separators)
 
 
 def arrives(case):
@@ -94,7 +96,7 @@ def arrives(case):
         url = URLS[separator]
         for value in VALUES:
             parts = reader.parse(page(url, value))
-            match = re.fullmatch(re.escape(url + separator) + "k=([^ ?#&]*)(&n=1)?", parts[1][1])
+            match = re.fullmatch(f"{re.escape(url)}(?:&o=1)*[{separator}]k=([^ ?#&]*)(&n=1)?", parts[1][1])
             if len(parts) != 3 or not match or unquote_plus(match[1]) != value:
                 return False
     return True
