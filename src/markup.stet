@@ -285,6 +285,10 @@ pub fn State.starts_query_value(self) -> Bool {
   self is :quoted_value(_, :link(:query_equals, _) | :image(:query_equals, _), _)
 }
 
+pub fn State.ends_whole_link(self) -> Bool {
+  self is :quoted_value(_, :link(:unseen, _) | :image(:unseen, _), _)
+}
+
 pub fn State.is_in_image(self) -> Bool { self is :quoted_value(_, :image(_, _), _) }
 
 pub fn State.link_part(self) -> LinkPart? {

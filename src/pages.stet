@@ -63,6 +63,26 @@ fn Context.is_wrapper(self, encoding: Encoding, link: LinkPart?) -> Bool {
 // The states that the markup may be in, by the branches so far. None means that it can't be seen.
 type States = List<State>
 
+fn positions_of(states: States) -> List<Position> {
+  distinct(states.map(state => state.position()))
+}
+
+fn states_after(states: States, text: [u8]) -> States {
+  distinct(states.map(state => state.after_text(text)))
+}
+
+// A whole link may end in its query, so it's taken to if that's where the other branches are.
+fn joined_in_query(states: States) -> States {
+  if not states.any(state => state.position() is :link_query(_)) { return states }
+  states.map(state => if state.ends_whole_link() { state.after_text("&") } else { copy state })
+}
+
+// Returns where a constant is judged. A separator, or an empty constant, is as much at home at the
+// end of a whole link as in a query. Any other takes those branches to different places.
+fn constant_states(before: States, after: States) -> States {
+  if positions_of(joined_in_query(after)).size == 1 { joined_in_query(before) } else { before }
+}
+
 // How far the scan has got. The stretches are in the wrapper's string, or else in the page's text.
 data Point { states: States, stretches: List<Stretch> }
 
@@ -231,7 +251,13 @@ fn Scan.visit_output(
 
   // It's a blank even if its constant has nothing to judge.
   if not strings.traits(inner).has_value {
-    @record(site, Route { holds: [], steps: [] }, point.states, context)
+    var states = copy point.states
+    if states.any(state => state.ends_whole_link()) {
+      var trial = Scan {}
+      states = constant_states(states, trial.visit(strings, inner, point, context).states)
+    }
+
+    @record(site, Route { holds: [], steps: [] }, states, context)
   }
 
   @visit(strings, inner, point, context)
@@ -376,7 +402,7 @@ fn Scan.record(edit self, source: Site, take route: Route, states: States, conte
   route.is_only_autoescaped = @step_sites is [Site { role: :autoescaping, .. }]
   @fillings.add(Filling {
     blank: context.blank else source,
-    positions: distinct(states.map(state => state.position())),
+    positions: positions_of(states),
     source,
     route,
     step_sites: @step_sites,
@@ -385,18 +411,20 @@ fn Scan.record(edit self, source: Site, take route: Route, states: States, conte
 
 fn Scan.visit_literal(edit self, literal: Literal, point: Point, context: Context) -> Point {
   text = shown(literal.text, context.own_steps())
+  in_markup = escaping.shown_in_markup(literal.text, context.steps)
   if context.blank is not none or (literal.text == "+" and is_in_mail_query(point.states)) {
+    states = constant_states(point.states, states_after(point.states, in_markup.first_items(1)))
     for link in point.link_parts(before_text(text, context.fills_blank(), context.rests), context) {
       placed = context.placed(link)
       is_piece = context.is_template
         or not links.goes_on(text)
         or (link is not none | some(:whole)
           and point.stretches.all(stretch => continues(stretch, literal.text)))
-      for route in take constant_routes(literal, placed, point.states) {
+      for route in take constant_routes(literal, placed, states) {
         @record(
           literal.site,
           Route { ..route, link: placed.link, is_link_piece: is_piece },
-          point.states,
+          states,
           context,
         )
       }
@@ -416,8 +444,7 @@ fn Scan.visit_literal(edit self, literal: Literal, point: Point, context: Contex
     stretches.push(Stretch {}.after_text(after_tag, false))
   }
 
-  in_markup = escaping.shown_in_markup(literal.text, context.steps)
-  context.point(distinct(point.states.map(state => state.after_text(in_markup))), stretches)
+  context.point(states_after(point.states, in_markup), stretches)
 }
 
 // Returns whether a constant is a piece of the markup itself, such as `<b>`, ` alt="` or `">`.
