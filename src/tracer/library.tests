@@ -375,3 +375,7 @@ test "anything else is uncertain after a parameter that only some branches add" 
     == "t: branches_differ"
   expect check_link(`escape("/a" + ("?a=1" if c else "") + "&k=1")`) == "t: branches_differ"
 }
+
+test "a whole link is still whole when a character in it is replaced" {
+  expect check_link(`escape(u.replace('"', "'") + "&" + urlencode(x))`) == "t: ok"
+}
