@@ -29,6 +29,7 @@ exec(HEADER, NAMES)
 
 VALUES = [f"a{piece}z" for piece in [*"&<\" ?#+=/", "&amp;", "%41"]]
 URLS = {"?": 'https://example.com/"a"', "&": 'https://example.com/"a"?b=1&c=2'}
+WHOLE = ["url"] * 4 + ["url.strip()", *(f"url.replace('`', {new!r})" for new in ["", "-", "'", "%60"])]
 
 # An expression for a separator, in Python or Jinja, and the characters that it stands for.
 SEPARATORS = [
@@ -86,7 +87,7 @@ def in_template(rng, start, separator):
 
 def drawn(rng):
     separator, separators = rng.choice(SEPARATORS)
-    start = ["url"] + [OPTIONAL] * (rng.randint(0, 2) if "&" in separators else 0)
+    start = [rng.choice(WHOLE)] + [OPTIONAL] * (rng.randint(0, 2) if "&" in separators else 0)
     return Case(rng.choice([in_script] * 2 + [in_template] * HAS_JINJA)(rng, start, separator), separators)
 
 
