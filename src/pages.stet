@@ -115,6 +115,15 @@ fn any_of(points: [Point]) -> Point {
   }
 }
 
+// What may turn up inside a whole link doesn't start a path after it.
+fn with_insertion(without: Point, take inserted: Point) -> Point {
+  if without.states.all(state => state.ends_whole_link()) {
+    inserted.states.retain(state => state.position() is not :link_path(_))
+  }
+
+  any_of([without, inserted])
+}
+
 type Scan {
   fillings: Set<Filling> = Set(),
   // Few points and contexts differ, so each is only kept once.
@@ -230,7 +239,7 @@ fn Scan.visit_node(edit self, strings: Strings, id: Id, point: Point, context: C
     :step(step, site, inner) => @visit_step(strings, step, site, inner, point, context)
     :inserted(value, constant) => {
       without = @visit(strings, value, point, context)
-      any_of([without, @visit(strings, constant, without, context)])
+      with_insertion(without, @visit(strings, constant, without, context))
     }
     :unplaced(inner) => {
       _ = @visit(strings, inner, Point { states: [], stretches: [] }, context)
