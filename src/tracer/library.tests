@@ -379,3 +379,8 @@ test "anything else is uncertain after a parameter that only some branches add" 
 test "a whole link is still whole when a character in it is replaced" {
   expect check_link(`escape(u.replace('"', "'") + "&" + urlencode(x))`) == "t: ok"
 }
+
+test "a # after urlencode starts the fragment" {
+  expect check_link(`"/s?" + urlencode(x) + "#" + quote_plus(y)`)
+    == "urlencode(x): ok; quote_plus(y): needs_encoding"
+}
