@@ -384,3 +384,12 @@ test "a # after urlencode starts the fragment" {
   expect check_link(`"/s?" + urlencode(x) + "#" + quote_plus(y)`)
     == "urlencode(x): ok; quote_plus(y): needs_encoding"
 }
+
+test "what follows urlencode is judged as it is after a query that's spelled out" {
+  rest = "'{each("", "#", "#a&b=", "#/?b=", "&b=", "&#38;b=", "&amp;b=")}' + v"
+  start = "from urllib.parse import *; v = {each("quote_plus(y)", "quote(y, '+')")}; '<a href=\"?'"
+  step = each("str", "escape")
+  encoded = check("{start} + {step}(urlencode(x)) + {rest}")
+  spelled = check("{start} + {step}('a=' + quote_plus(x)) + {rest}")
+  expect encoded.cut_last(';').1 == spelled.cut_last(';').1
+}
