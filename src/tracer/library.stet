@@ -118,7 +118,7 @@ fn Tracer.percent_step(self, arguments: Arguments, default_safe: Str, space_is_p
   :to_percent(Encoding { specials: specials_except(safe), space_is_plus })
 }
 
-// Returns the query that urlencode makes, as any one of its encoded values and a separator.
+// Returns the query that urlencode makes, as any one of its encoded values between two keys.
 fn Tracer.encode_query(edit self, query: Passed, arguments: Arguments, site: Site) -> Id {
   // Its `safe` comes one place later than quote's.
   options = arguments.without_first()
@@ -132,7 +132,7 @@ fn Tracer.encode_query(edit self, query: Passed, arguments: Arguments, site: Sit
   }
 
   value = @strings.blank(site, @strings.choice(values))
-  @strings.add(:concat([@strings.literal("key=", site), value, @strings.literal("&", site)]))
+  @strings.add(:concat([@strings.literal("key=", site), value, @strings.literal("&key", site)]))
 }
 
 // Returns whether urlencode's `quote_via` writes a space as a plus, if it's a function that's
