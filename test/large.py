@@ -35,6 +35,9 @@ SCRIPTS = {
     "pieces": "def f(p): return p" + " + 'a'" * 1000 + "\npage = '<p>'\n" + numbered("page = f(page)", 100) + "page += bad",
     "parameters": "from urllib.parse import quote\nu = '/s?a=1'\n" + numbered("if c#: u += f'&k#={quote(x#)}'")
                   + """page = f'<a href="/share?u={quote(u)}">{escape(u)}</a>' + bad""",
+    "tracking": "from urllib.parse import urlencode\nu = url\n"
+                + numbered("if c#: u += ('&' if '?' in u else '?') + urlencode({'k#': x#})")
+                + """page = f'<a href="{escape(u)}">' + bad""",
     "literal": f"page = '{'<p>text</p>' * 200_000}' + bad",
 }
 
@@ -51,6 +54,7 @@ TEMPLATES = {
     "nested": "{% for story in story.parts %}{% if c %}" * 8 + ITEM + "{% endif %}{% endfor %}" * 8,
     "deep": "{% if c %}" * 900 + ITEM + "{% endif %}" * 900,
     "filters": "{{ a|e" + "|trim" * 900 + " }}",
+    "separators": numbered("""<a href="{{ url|e }}{{ '&' if c# else '?' }}k={{ x#|urlencode }}">"""),
     "text": "<p>text</p>" * 200_000,
 }
 
