@@ -1,7 +1,7 @@
 # Notes
 
 ## Open questions
-None.
+- **Should `"?" in url` be worked out when a script spells out the link's path?** After `f"https://example.com/{quote(slug)}"`, or a default such as `story.get("url", "")`, the usual tracking helper is still uncertain. Both ways of its condition are followed, and there the `&` is in the path. A plain `?` passes after a path that's spelled out.
 
 ## Rules that must always hold
 1. A blank passes only if every traced route escapes its value in the way that its position requires.
@@ -32,6 +32,7 @@ None.
 - A blank at the very start of a link is the whole address, so `quote` is unsuitable there, even for a relative link. A link that's put in another's query may be percent-encoded again, but one that's the whole address may not.
 - In an attribute, an `&` straight after a whole link continues its query, whether it's literal text or a constant that fills a blank, and whether it's bare, written as `&amp;` or HTML-escaped by a step. What follows is judged and described as in a query, even if the `&` is reported as repeated. One that's percent-encoded is no separator.
 - If only some branches have added a query to a whole link, a constant that's empty or starts with `?`, `&` or `#` is in that query, and isn't uncertain. Nor is one that ends the link. Anything else there is.
+- A whole link is still whole once `replace` has put a constant in it, though one with an `&` may then have started its query.
 - A `?`, `#` or `:` that a step writes as an entity still divides an attribute's link.
 - A value that's wrongly encoded for an inner link is unsuitable, and so is one whose codes the outer step leaves as they are, as `safe="%"` does. A whole address that's encoded before it goes in is repeated. As in an `href`, a host counts as a part of the path.
 - A value in a link in text is judged as text, unless it's encoded as its place in that link needs. A link in a comment, or in an attribute such as `title`, is always judged as that position is. The fix for a raw or wrongly encoded value there is `html.escape`.

@@ -262,7 +262,7 @@ fn Scan.visit_output(
   if not strings.traits(inner).has_value {
     var states = copy point.states
     if states.any(state => state.ends_whole_link()) {
-      var trial = Scan {}
+      var trial = Scan {}  // This only finds where the constant ends.
       states = constant_states(states, trial.visit(strings, inner, point, context).states)
     }
 
