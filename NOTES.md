@@ -1,7 +1,7 @@
 # Notes
 
 ## Open questions
-- **Should `"?" in url` be worked out when a script spells out the link's path?** After `f"https://example.com/{quote(slug)}"`, or a default such as `story.get("url", "")`, the usual tracking helper is still uncertain. Both ways of its condition are followed, and there the `&` is in the path. A plain `?` passes after a path that's spelled out.
+None.
 
 ## Rules that must always hold
 1. A blank passes only if every traced route escapes its value in the way that its position requires.
@@ -74,3 +74,6 @@
 - `d` and `count` are `default` and `length`. `tojson`, `urlize`, `xmlattr`, and `map` with a filter that may escape, are uncertain even on plain text.
 - Autoescaping also leaves alone what `mark_safe` gives, and an object with `__html__`. A constant with a tag in it is taken for markup there. As in Jinja, a `block` ignores an `autoescape` tag around it.
 - A `filter` tag is a step for each blank in it. It's only counted as a blank itself if something else in it is reported.
+- `sort`, `reverse`, `unique`, `list`, `select`, `reject`, `selectattr`, `rejectattr` and `batch` aren't steps. Each item keeps its own route, and an argument that only says how to pick or arrange doesn't reach the page.
+- No test, order or row's length is worked out. After any of those but `list`, an index, `first` or `last` may give any item. Those that pick may leave out any items, or all of them, so a loop's `else` is checked.
+- Any of `batch`'s rows may hold its filler, unless that's `none`. A filler that's text or a number has no fields, so `story.title` passes for it.
