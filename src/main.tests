@@ -1046,3 +1046,58 @@ test "separators that lead to different parts of a link are uncertain" with scen
       """,
   })
 }
+
+test "the fields of sorted stories pass" with scenarios {
+  script = `
+    from urllib.parse import quote
+    from markupsafe import Markup
+    from jinja2 import Environment, FileSystemLoader
+
+    env = Environment(loader=FileSystemLoader("templates"), autoescape=True)
+
+    def page(feed):
+        stories = [{"title": s["title"], "top": s["top"], "body": Markup(s["body"]), "url": "https://example.com/s/" + quote(s["slug"])} for s in feed]
+        return env.get_template("digest.html").render(stories=stories)
+
+    `
+
+  template = `
+    {% for story in stories|sort(attribute="title") %}
+    <a href="{{ story.url }}">{{ story.title }}</a>
+    <div>{{ story.body }}</div>
+    {% endfor %}
+
+    `
+
+  files = [("news/digest.py", script), ("news/templates/digest.html", template)]
+  expect_run(files, "news", CommandResult { stdout: "3 blanks checked: 3 passed, 0 reported\n" })
+}
+
+test "stories from outside may be sorted" with scenarios {
+  script = `
+    from jinja2 import Environment, FileSystemLoader
+
+    env = Environment(loader=FileSystemLoader("templates"), autoescape=True)
+
+    def page(feed):
+        return env.get_template("digest.html").render(stories=feed)
+
+    `
+
+  template = `
+    {% for story in stories|sort(attribute="title") %}
+    <h2>{{ loop.index }}. {{ story.title }}</h2>
+    {% endfor %}
+
+    `
+
+  files = [("news/digest.py", script), ("news/templates/digest.html", template)]
+  expect_run(files, "--all news", CommandResult {
+    stdout: """
+      news/templates/digest.html:2: ok: `loop.index` in text
+      news/templates/digest.html:2: ok: `story.title` in text
+      2 blanks checked: 2 passed, 0 reported
+
+      """,
+  })
+}

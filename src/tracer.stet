@@ -15,6 +15,7 @@ part tracer/facts
 part tracer/fields
 part tracer/functions
 part tracer/imports
+part tracer/jinja/arranging
 part tracer/jinja/autoescaping
 part tracer/jinja/composing
 part tracer/jinja/computing

@@ -1,0 +1,36 @@
+// The filters that only pick and arrange items. No test or order is worked out.
+part of tracer
+
+// Returns none for any other filter.
+fn Tracer.arranging_filter(
+  edit self,
+  here: Here,
+  name: Str,
+  subject: Passed,
+  site: Site,
+) -> Value? {
+  match name {
+    "list" => @new_list(@sequence_of(subject), site)
+    "sort" => @sort_filter(subject, site)
+    "reverse" => @reverse_filter(here, subject, site)
+    else => none
+  }
+}
+
+fn Tracer.sort_filter(edit self, subject: Passed, site: Site) -> Value {
+  @new_list(@shuffled(@sequence_of(subject), subject.site), site)
+}
+
+// Unlike the others, it gives text for text, with any entities spelled backward.
+fn Tracer.reverse_filter(edit self, here: Here, subject: Passed, site: Site) -> Value {
+  @for_each_thing(without_none(subject.value), (edit tracer, thing) => match thing {
+    :text(_) | :safe(_) => tracer.derived([[thing]], site)
+    // Plain data is judged alike in either order, and still may be text or a list.
+    :outside(outside) if tracer.is_untouched(outside.object) => {
+      // A loop's items should be traced to the data, and not to this filter.
+      if here.blank is none { tracer.open_items(outside.object, subject.site) }
+      [thing]
+    }
+    else => tracer.sort_filter(Passed { ..subject, value: [thing] }, site)
+  })
+}

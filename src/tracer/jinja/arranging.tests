@@ -1,0 +1,75 @@
+import /src/checking { autoescaped, composed, rendered }
+
+const story = "dict(raw=s.a, clean=escape(s.b), body=Markup(s.c))"
+const fields = `<p>{{ s.raw }}{{ s.clean }}{{ s.body }}`
+
+fn some_stories() -> Text {
+  each(
+    "stories=[{story} for s in feed]",
+    "stories=[{story}, {story}]",
+    "stories=[{story}] if c else None",
+  )
+}
+
+fn some_filter() -> Str {
+  each("list", "sort(attribute=title)", "sort(*tags, **tags)", "reverse")
+}
+
+test "each field of an item keeps its own route" {
+  template = `{% for s in stories|`
+    + "{some_filter()}|{each("list", "reverse")}"
+    + ` %}`
+    + fields
+    + `{% endfor %}`
+  stories = some_stories()
+  expect rendered(template, stories) == "s.raw: not_escaped; s.clean: ok; s.body: ok"
+  expect autoescaped(template, stories) == "s.raw: ok; s.clean: escaped_again; s.body: ok"
+}
+
+test "items that are text or markup keep their routes too" {
+  template = `{% for s in items|` + some_filter() + ` %}<p>{{ s }}{% endfor %}`
+  expect rendered(template, "items=[escape(x), Markup(x)]") == "s: ok"
+  expect rendered(template, "items=[x, Markup(x)]") == "s: not_escaped"
+  expect autoescaped(template, "items=[x, Markup(x)]") == "s: ok"
+  expect autoescaped(template, "items=[escape(x), Markup(x)]") == "s: escaped_again"
+}
+
+test "a field that's escaped in place stays escaped" {
+  template = `{% for s in tags|` + some_filter() + ` %}<p>{{ s.a }}{{ s.b }}{% endfor %}`
+  expect composed(template, [], "y = load()\nfor s in y: s['a'] = escape(s['a'])")
+    == "s.a: escaped_again; s.b: ok"
+}
+
+test "only list keeps an item at its index" {
+  filter = some_filter()
+  template = `{% set s = [clean, title]|` + filter + `|first %}<p>{{ s }}`
+  expect rendered(template) == if filter == "list" { "s: ok" } else { "s: not_escaped" }
+}
+
+test "pieces of markup that are put in another order leave a position uncertain" {
+  template = `{% for s in ['<img alt="', '">']|reverse %}{{ s }}{% endfor %}{{ clean }}`
+  expect rendered(template).ends_with("clean: branches_differ")
+}
+
+test "plain text that's reversed is still plain text" {
+  expect rendered(`<p>{{ title|reverse }}`) == "title|reverse: not_escaped"
+  expect rendered(`<a href="/{{ t|reverse|urlencode }}/{{ t[:9]|urlencode }}">`, "t=input()")
+    == "t|reverse|urlencode: ok; t[:9]|urlencode: ok"
+}
+
+test "rearranging the characters of escaped text or markup is uncertain" {
+  code = "{each("clean", "body")}|{each("reverse", "sort|join")}"
+  expect rendered(`<p>{{ ` + code + ` }}`) == "{code}: unseen_step"
+}
+
+test "a registered filter hides one that arranges" {
+  name = some_filter().cut('(').0
+  expect composed(`<p>{{ title|` + name + ` }}`, [], "env.filters['{name}'] = escape")
+    == "title|{name}: escaped_again"
+}
+
+test "map and groupby are still unseen code" {
+  template = `{% for s in stories|sort|` + each("map(attribute='raw')", "groupby('raw')")
+  expect autoescaped(template + ` %}<p>{{ s }}{% endfor %}`, "stories=[{story}]")
+    .ends_with("s: unseen_step")
+}
