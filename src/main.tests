@@ -1101,3 +1101,97 @@ test "stories from outside may be sorted" with scenarios {
       """,
   })
 }
+
+test "a title that's escaped twice is reported after a chain of filters" with scenarios {
+  script = `
+    from html import escape
+    from markupsafe import Markup
+    from jinja2 import Environment, FileSystemLoader
+
+    env = Environment(loader=FileSystemLoader("templates"), autoescape=True)
+
+    def page(feed):
+        stories = [{"title": escape(s["title"]), "top": s["top"], "body": Markup(s["body"])} for s in feed]
+        return env.get_template("digest.html").render(stories=stories)
+
+    `
+
+  template = `
+    {% for story in stories|selectattr("top")|list|reverse %}
+    <h2>{{ story.title }}</h2>
+    <div>{{ story.body }}</div>
+    {% endfor %}
+
+    `
+
+  files = [("news/digest.py", script), ("news/templates/digest.html", template)]
+  expect_run(files, "news", CommandResult {
+    exit_code: 1,
+    stdout: """
+      news/templates/digest.html:2: repeated: `story.title` in text is escaped more than once
+        from `s["title"]` at news/digest.py:8
+          then `escape(s["title"])` at news/digest.py:8
+          then autoescaping at news/templates/digest.html:2
+        fix: remove the extra step
+      2 blanks checked: 1 passed, 1 reported
+
+      """,
+  })
+}
+
+test "a raw field is reported after some stories are left out" with scenarios {
+  script = `
+    from html import escape
+    from jinja2 import Environment, FileSystemLoader
+
+    env = Environment(loader=FileSystemLoader("templates"), autoescape=False)
+
+    def page(feed):
+        stories = [{"title": escape(s["title"]), "top": s["top"], "author": s["author"]} for s in feed]
+        return env.get_template("digest.html").render(stories=stories)
+
+    `
+
+  template = `
+    {% for story in stories|rejectattr("top")|unique(attribute="title") %}
+    <h2>{{ story.title }}</h2>
+    <p>{{ story.author }}</p>
+    {% endfor %}
+
+    `
+
+  files = [("news/digest.py", script), ("news/templates/digest.html", template)]
+  expect_run(files, "--all news", CommandResult {
+    exit_code: 1,
+    stdout: """
+      news/templates/digest.html:2: ok: `story.title` in text
+      news/templates/digest.html:3: missing: `story.author` in text isn't escaped
+        from `s["author"]` at news/digest.py:7
+        fix: escape the value once, with the e filter
+      2 blanks checked: 1 passed, 1 reported
+
+      """,
+  })
+}
+
+test "a value to compare with doesn't reach the page" with scenarios {
+  script = `
+    from html import escape
+    from jinja2 import Environment, FileSystemLoader
+
+    env = Environment(loader=FileSystemLoader("templates"), autoescape=False)
+
+    def page(feed):
+        stories = [escape(s["title"]) for s in feed]
+        return env.get_template("digest.html").render(stories=stories)
+
+    `
+
+  template = `
+    <p>In this issue: {{ stories|select|reject("eq", "Q&A")|unique|sort(reverse=true)|join(", ") }}</p>
+
+    `
+
+  files = [("news/digest.py", script), ("news/templates/digest.html", template)]
+  expect_run(files, "news", CommandResult { stdout: "1 blank checked: 1 passed, 0 reported\n" })
+}

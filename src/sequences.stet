@@ -15,7 +15,14 @@ pub data Branch { from: SequenceId, to: SequenceId, absent: List<Absence> = [] }
 
 pub type Part = item(Passed) | either(List<Branch>)
 
-data Link { previous: SequenceId, last: Part, is_exact: Bool, is_reordered: Bool, weight: F64 }
+data Link {
+  previous: SequenceId,
+  last: Part,
+  is_exact: Bool,
+  is_reordered: Bool,
+  weight: F64,
+  picked_from: SequenceId? = none,
+}
 
 pub type Sequences { links: List<Link> = [] }
 
@@ -84,6 +91,31 @@ pub fn Sequences.push_optional(
   ]))
 }
 
+// Returns a sequence that has any of these items, in the same order.
+pub fn Sequences.picked(edit self, id: SequenceId) -> SequenceId {
+  if id == empty or @before_picking(id) != id { return id }
+
+  // A link only refers to older ones.
+  var copies = Map.of_pairs([(empty, empty)])
+  for at in @links_in(id).sorted() {
+    previous = copies[@link(at).previous]
+    copies[at] = match copy @link(at).last {
+      :item(item) => @push_optional(previous, item, [])
+      :either(branches) => @push(previous, :either(branches.map(branch => {
+        Branch { ..branch, from: copies[branch.from], to: copies[branch.to] }
+      })))
+    }
+  }
+
+  @links.push(Link { ..@link(copies[id]), is_reordered: @is_reordered(id), picked_from: id })
+  @links.size
+}
+
+// Returns the sequence that this was picked from, or else itself.
+pub fn Sequences.before_picking(self, id: SequenceId) -> SequenceId {
+  if id == empty { id } else { @link(id).picked_from else id }
+}
+
 // Returns a sequence that stands for any number of items, by having none, the first or both.
 pub fn Sequences.open_ended(
   edit self,
@@ -150,17 +182,23 @@ pub fn Sequences.pop(self, id: SequenceId) -> (SequenceId, Passed)? {
 
 // Returns every item that the sequence may have. They're in order if it's exact.
 pub fn Sequences.items(self, id: SequenceId) -> List<Passed> {
-  var items = List<Passed>(), visited = Set<SequenceId>(), waiting: List<SequenceId> = [id]
+  var items = List<Passed>()
+  for at in reverse @links_in(id) {
+    if @link(at).last is :item(item) { items.push(item) }
+  }
+
+  items
+}
+
+// Returns the links on all of a sequence's branches, starting from its end.
+fn Sequences.links_in(self, id: SequenceId) -> List<SequenceId> {
+  var visited = Set<SequenceId>(), waiting: List<SequenceId> = [id]
   while waiting.pop() is some(at) {
     if at == empty or visited.has(at) { continue }
     visited.add(at)
     waiting.push(@link(at).previous)
-    match @link(at).last {
-      :item(item) => items.push(item)
-      :either(branches) => waiting.extend(branches.map(branch => branch.to))
-    }
+    if @link(at).last is :either(branches) { waiting.extend(branches.map(branch => branch.to)) }
   }
 
-  items.reverse()
-  items
+  visited.keys()
 }

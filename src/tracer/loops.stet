@@ -27,11 +27,17 @@ fn Tracer.run_pass(edit self, edit progress: Progress, run: fn(edit Tracer)) {
 }
 
 fn Tracer.for_each_item(edit self, sequence: SequenceId, body: fn(edit Tracer, Passed)) {
-  if @sequences.is_exact(sequence) {
+  whole = @sequences.before_picking(sequence)
+  if @sequences.is_exact(whole) {
     outer = @reordered_objects
     if not @sequences.is_indexed(sequence) { @reordered_objects = @objects.size }
-    for item in @sequences.items(sequence) {
-      if @is_live { body(edit self, item) }
+    for item in @sequences.items(whole) {
+      if not @is_live { break }
+      if whole == sequence {
+        body(edit self, item)
+      } else {
+        @maybe((edit tracer) => body(edit tracer, item))
+      }
     }
 
     @reordered_objects = outer

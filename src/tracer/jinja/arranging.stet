@@ -13,6 +13,8 @@ fn Tracer.arranging_filter(
     "list" => @new_list(@sequence_of(subject), site)
     "sort" => @sort_filter(subject, site)
     "reverse" => @reverse_filter(here, subject, site)
+    "unique" | "select" | "reject" | "selectattr" | "rejectattr" =>
+      @new_list(@sequences.picked(@sequence_of(subject)), site)
     else => none
   }
 }

@@ -12,7 +12,17 @@ fn some_stories() -> Text {
 }
 
 fn some_filter() -> Str {
-  each("list", "sort(attribute=title)", "sort(*tags, **tags)", "reverse")
+  each(
+    "list",
+    "sort(attribute=title)",
+    "sort(*tags, **tags)",
+    "reverse",
+    "unique(attribute='raw')",
+    "select",
+    "reject('eq', body)",
+    "selectattr('raw', 'in', [title, '<b>&'])",
+    "rejectattr(*tags)",
+  )
 }
 
 test "each field of an item keeps its own route" {
@@ -72,4 +82,25 @@ test "map and groupby are still unseen code" {
   template = `{% for s in stories|sort|` + each("map(attribute='raw')", "groupby('raw')")
   expect autoescaped(template + ` %}<p>{{ s }}{% endfor %}`, "stories=[{story}]")
     .ends_with("s: unseen_step")
+}
+
+test "a filter that picks may leave out any item, or all of them" {
+  filter = each("select", "reject", "selectattr('a')", "rejectattr('a')", "unique")
+  loop_over = `{% for s in items|` + filter + ` %}`
+  expect rendered(loop_over + `{% else %}<p>{{ title }}{% endfor %}`, "items=[1]")
+    == "title: not_escaped"
+
+  pieces = each(`items=['<img alt="', '"><p>']`, `items=['<img alt="', '"><p>'] if c else []`)
+  expect rendered(loop_over + `{{ s }}{% endfor %}{{ clean }}`, pieces)
+    .ends_with("clean: branches_differ")
+}
+
+test "a filter that picks never repeats an item" {
+  expect autoescaped(`<a href="{% for url in [title]|select %}{{ url }}{% endfor %}">`) == "url: ok"
+}
+
+test "the items of a long list aren't mixed up with each other" {
+  pair = "dict(text=x, show=escape), dict(text=escape(x), show=str), "
+  template = `{% for s in stories|` + some_filter() + ` %}<p>{{ s.show(s.text) }}{% endfor %}`
+  expect rendered(template, "stories=[{pair.repeat(20)}]") == "s.show(s.text): ok"
 }
