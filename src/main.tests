@@ -1195,3 +1195,71 @@ test "a value to compare with doesn't reach the page" with scenarios {
   files = [("news/digest.py", script), ("news/templates/digest.html", template)]
   expect_run(files, "news", CommandResult { stdout: "1 blank checked: 1 passed, 0 reported\n" })
 }
+
+test "the fields of stories in rows pass" with scenarios {
+  script = `
+    from markupsafe import Markup
+    from jinja2 import Environment, FileSystemLoader
+
+    env = Environment(loader=FileSystemLoader("templates"), autoescape=True)
+
+    def page(feed):
+        stories = [{"title": s["title"], "body": Markup(s["body"])} for s in feed]
+        return env.get_template("digest.html").render(stories=stories)
+
+    `
+
+  template = `
+    <table>
+    {% for row in stories|batch(2) %}
+    <tr>{% for story in row %}<td title="{{ story.title }}">{{ story.body }}</td>{% endfor %}</tr>
+    {% endfor %}
+    </table>
+
+    `
+
+  files = [("news/digest.py", script), ("news/templates/digest.html", template)]
+  expect_run(files, "--all news", CommandResult {
+    stdout: """
+      news/templates/digest.html:3: ok: `story.title` in a double-quoted attribute
+      news/templates/digest.html:3: ok: `story.body` in text
+      2 blanks checked: 2 passed, 0 reported
+
+      """,
+  })
+}
+
+test "a raw filler is reported" with scenarios {
+  script = `
+    from html import escape
+    from jinja2 import Environment, FileSystemLoader
+
+    env = Environment(loader=FileSystemLoader("templates"), autoescape=False)
+
+    def page(feed, settings):
+        stories = [escape(s["title"]) for s in feed]
+        return env.get_template("digest.html").render(stories=stories, spare=settings["spare"])
+
+    `
+
+  template = `
+    <table>
+    {% for row in stories|batch(2, spare) %}
+    <tr>{% for title in row %}<td>{{ title }}</td>{% endfor %}</tr>
+    {% endfor %}
+    </table>
+
+    `
+
+  files = [("news/digest.py", script), ("news/templates/digest.html", template)]
+  expect_run(files, "news", CommandResult {
+    exit_code: 1,
+    stdout: """
+      news/templates/digest.html:3: missing: `title` in text isn't escaped
+        from `settings["spare"]` at news/digest.py:8
+        fix: escape the value once, with the e filter
+      1 blank checked: 0 passed, 1 reported
+
+      """,
+  })
+}

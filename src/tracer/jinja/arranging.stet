@@ -7,6 +7,7 @@ fn Tracer.arranging_filter(
   here: Here,
   name: Str,
   subject: Passed,
+  arguments: Arguments,
   site: Site,
 ) -> Value? {
   match name {
@@ -15,6 +16,7 @@ fn Tracer.arranging_filter(
     "reverse" => @reverse_filter(here, subject, site)
     "unique" | "select" | "reject" | "selectattr" | "rejectattr" =>
       @new_list(@sequences.picked(@sequence_of(subject)), site)
+    "batch" => @batch_filter(subject, arguments, site)
     else => none
   }
 }
@@ -35,4 +37,20 @@ fn Tracer.reverse_filter(edit self, here: Here, subject: Passed, site: Site) -> 
     }
     else => tracer.sort_filter(Passed { ..subject, value: [thing] }, site)
   })
+}
+
+// One row stands for them all. It has any of the items, and then up to two fillers.
+fn Tracer.batch_filter(edit self, subject: Passed, arguments: Arguments, site: Site) -> Value {
+  given = arguments.get(1, "fill_with")?.value
+    else @spread_argument(arguments, "fill_with", by_position: true)
+  filler = Passed { ..subject, value: given.filter(thing => thing is not :nothing) }
+  var items = @sequence_of(subject)
+  if not filler.value.is_empty() {
+    items = @sequences.append(items, @sequences.of([filler, filler]))
+  }
+
+  if items == sequences.empty { return @new_list(items, site) }
+
+  row = @new_list(@sequences.picked(items), site)
+  @new_list(@any_number_of(row, subject.site), site)
 }

@@ -104,3 +104,40 @@ test "the items of a long list aren't mixed up with each other" {
   template = `{% for s in stories|` + some_filter() + ` %}<p>{{ s.show(s.text) }}{% endfor %}`
   expect rendered(template, "stories=[{pair.repeat(20)}]") == "s.show(s.text): ok"
 }
+
+fn in_rows(arguments: Str, body: Str) -> Text {
+  `{% for row in stories|batch(`
+    + arguments
+    + `) %}{% for s in row %}`
+    + body
+    + `{% endfor %}{% endfor %}`
+}
+
+test "each field of an item in a row keeps its own route" {
+  template = in_rows(
+    each("2", "title", "2, none", "2, gone", "2, dict()", "**dict(linecount=title)"),
+    fields,
+  )
+  stories = some_stories()
+  expect rendered(template, stories) == "s.raw: not_escaped; s.clean: ok; s.body: ok"
+  expect autoescaped(template, stories) == "s.raw: ok; s.clean: escaped_again; s.body: ok"
+}
+
+test "a filler is one more item" {
+  template = in_rows(
+    each("2, f", "fill_with=f, linecount=2", "*[2, f]", "2, **dict(fill_with=f)"),
+    `<p>{{ s }}`,
+  )
+  expect rendered(template, "stories=[1, 2], f={each("escape(x)", "'&nbsp;'", "None")}") == "s: ok"
+  expect rendered(template, "stories=[1, 2], f={each("x", "'Q&A'")}") == "s: not_escaped"
+  expect autoescaped(template, "stories=[1, 2], f='&nbsp;'") == "s: escaped_again"
+}
+
+test "a filler may be spread from outside" {
+  expect rendered(in_rows(each("*tags", "2, **tags"), `<p>{{ s }}`), "stories=[1]")
+    == "s: not_escaped"
+}
+
+test "an empty list has no rows" {
+  expect rendered(`{% for row in []|batch(2) %}<p>{{ row[0].a }}{% endfor %}`) == "row[0].a: ok"
+}
