@@ -1,6 +1,15 @@
 // The filters that only pick and arrange items. No test or order is worked out.
 part of tracer
 
+// Those of a str, a Markup and a string.Template.
+const string_methods = """
+  capitalize casefold center count encode endswith escape expandtabs find format format_map index
+  isalnum isalpha isascii isdecimal isdigit isidentifier islower isnumeric isprintable isspace
+  istitle isupper join ljust lower lstrip maketrans partition removeprefix removesuffix replace
+  rfind rindex rjust rpartition rsplit rstrip safe_substitute split splitlines startswith strip
+  striptags substitute swapcase title translate unescape upper zfill
+  """
+
 // Returns none for any other filter.
 fn Tracer.arranging_filter(
   edit self,
@@ -44,6 +53,10 @@ fn Tracer.batch_filter(edit self, subject: Passed, arguments: Arguments, site: S
   given = arguments.get(1, "fill_with")?.value
     else @spread_argument(arguments, "fill_with", by_position: true)
   filler = Passed { ..subject, value: given.filter(thing => thing is not :nothing) }
+  @fillers.extend(
+    filler.value.filter(thing => thing is :text(_) | :safe(_) | :number(_) | :truth(_))
+  )
+
   var items = @sequence_of(subject)
   if not filler.value.is_empty() {
     items = @sequences.append(items, @sequences.of([filler, filler]))
@@ -53,4 +66,11 @@ fn Tracer.batch_filter(edit self, subject: Passed, arguments: Arguments, site: S
 
   row = @new_list(@sequences.picked(items), site)
   @new_list(@any_number_of(row, subject.site), site)
+}
+
+// A loop over a row asks its filler for a story's fields too, since `if story` rules nothing out.
+fn Tracer.is_filler_without(self, thing: Thing, key: Value) -> Bool {
+  if not @fillers.has(thing) { return false }
+  has_characters = thing.text_id() is not none and @constant([thing]) != ""
+  not has_characters or @constant(key) is not none
 }

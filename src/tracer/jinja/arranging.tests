@@ -141,3 +141,21 @@ test "a filler may be spread from outside" {
 test "an empty list has no rows" {
   expect rendered(`{% for row in []|batch(2) %}<p>{{ row[0].a }}{% endfor %}`) == "row[0].a: ok"
 }
+
+test "a filler that's text or a number has none of a story's fields" {
+  filler = each("''", "'&nbsp;'", "'&nbsp;'|safe", "body", "0", "false")
+  code = each("s.title", "s['title']", "s.by.name", "s.get('title')")
+  template = in_rows("2, {filler}", `{% if s %}<p>{{ ` + code + ` }}{% endif %}`)
+  expect rendered(template, "stories=[dict(title=escape(x))]") == "{code}: ok"
+}
+
+test "what a filler does have is checked" {
+  expect rendered(
+    in_rows(each("2, dict(a=title)", "2, tags"), `<p>{{ s.a }}`),
+    "stories=[dict(a=1)]",
+  ) == "s.a: not_escaped"
+
+  code = each("s[0]", "s.upper()", "s.translate(tags)")
+  expect rendered(in_rows("2, '&' ~ title", `<p>{{ ` + code + ` }}`), "stories=[]")
+    == "{code}: not_escaped"
+}

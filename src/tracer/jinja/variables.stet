@@ -97,6 +97,7 @@ fn Tracer.set_variable(edit self, here: Here, target: syntax.Expression, source:
 fn Tracer.template_attribute(edit self, owner: Value, name: Str, site: Site) -> Value {
   @for_each_thing(owner, (edit tracer, thing) => {
     is_key = thing is :dict(_) | :nothing | :undefined
+      or tracer.fillers.has(thing)
       or (thing is :instance(instance) and tracer.lacks_member(instance, name))
     if is_key {
       tracer.template_item([thing], tracer.key_of(name, site), site)
@@ -110,6 +111,7 @@ fn Tracer.template_item(edit self, owner: Value, key: Value, site: Site) -> Valu
   @for_each_thing(owner, (edit tracer, thing) => match thing {
     :dict(dict) => tracer.or_missing(tracer.look_up(dict, key, site), [dict], site)
     :nothing | :undefined => [:undefined]
+    _ if tracer.is_filler_without(thing, key) => [:undefined]
     else => tracer.subscript([thing], key, site)
   })
 }
