@@ -76,6 +76,8 @@ pub type Strings {
 
 pub fn Strings.new() -> Strings { Strings {} }
 
+pub fn Strings.count(self) -> Int { @entries.size }
+
 pub fn Strings.node(self, id: Id) -> read Node { @entries[id].node }
 
 pub fn Strings.traits(self, id: Id) -> Traits { @entries[id].traits }

@@ -10,23 +10,23 @@ const string_methods = """
   striptags substitute swapcase title translate unescape upper zfill
   """
 
-// Returns none for any other filter.
-fn Tracer.arranging_filter(
+type Arranger = list | sort | reverse | unique | select | reject | selectattr | rejectattr | batch
+
+fn Tracer.arrange(
   edit self,
   here: Here,
-  name: Str,
+  filter: Arranger,
   subject: Passed,
   arguments: Arguments,
   site: Site,
-) -> Value? {
-  match name {
-    "list" => @new_list(@sequence_of(subject), site)
-    "sort" => @sort_filter(subject, site)
-    "reverse" => @reverse_filter(here, subject, site)
-    "unique" | "select" | "reject" | "selectattr" | "rejectattr" =>
+) -> Value {
+  match filter {
+    :list => @new_list(@sequence_of(subject), site)
+    :sort => @sort_filter(subject, site)
+    :reverse => @reverse_filter(here, subject, site)
+    :unique | :select | :reject | :selectattr | :rejectattr =>
       @new_list(@sequences.picked(@sequence_of(subject)), site)
-    "batch" => @batch_filter(subject, arguments, site)
-    else => none
+    :batch => @batch_filter(subject, arguments, site)
   }
 }
 

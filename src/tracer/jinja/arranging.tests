@@ -159,3 +159,10 @@ test "what a filler does have is checked" {
   expect rendered(in_rows("2, '&' ~ title", `<p>{{ ` + code + ` }}`), "stories=[]")
     == "{code}: not_escaped"
 }
+
+test "markup that's built for an argument is only checked if it reaches the page" {
+  filter = each("reject('eq', '<b>' ~ title)", "select('in', [body ~ title])")
+  expect rendered(`{% for s in [clean]|` + filter + ` %}<p>{{ s }}{% endfor %}`) == "s: ok"
+  expect rendered(in_rows("2, '<b>' ~ title", `<p>{{ s }}`), "stories=[1]")
+    == "title: not_escaped; s: ok"
+}

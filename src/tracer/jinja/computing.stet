@@ -29,13 +29,7 @@ fn Tracer.compute_shape(edit self, here: Here, expression: syntax.Expression, si
       @slice(@compute(here, owner), site)
     }
     :call(callee, arguments) => @compute_call(here, callee, arguments, site)
-    :filtered(subject, name, arguments) => @apply_filter(
-      here,
-      name,
-      @operand(here, subject),
-      @compute_arguments(here, arguments, site),
-      site,
-    )
+    :filtered(subject, name, arguments) => @compute_filter(here, subject, name, arguments, site)
     :operation(operator, left, right) =>
       @compute_operation(operator, @operand(here, left), @operand(here, right))
     // Literals that are only joined to each other still fill their blank.
@@ -89,6 +83,28 @@ fn Tracer.operands(edit self, here: Here, expressions: [syntax.Expression]) -> L
   var operands = List<Passed>()
   for expression in expressions { operands.push(@operand(here, expression)) }
   operands
+}
+
+fn Tracer.compute_filter(
+  edit self,
+  here: Here,
+  source: syntax.Expression,
+  name: Str,
+  given: [syntax.Argument],
+  site: Site,
+) -> Value {
+  subject = @operand(here, source)
+  old_strings = @strings.count()
+  arguments = @compute_arguments(here, given, site)
+
+  // Markup that's only built to be compared with isn't a page in itself.
+  if Arranger.from_name(name) is not none {
+    for thing in @contents(arguments.all().flat_map(passed => passed.value)) {
+      if thing.text_id() is some(id) and id >= old_strings { @strings.supersede(id) }
+    }
+  }
+
+  @apply_filter(here, name, subject, arguments, site)
 }
 
 // A Markup escapes even a literal, which then has to be a part of the Markup's blank.

@@ -12,7 +12,9 @@ fn Tracer.apply_filter(
   all = Arguments { positional: [subject] }.followed_by(arguments)
   helper = @registered_filter(here, "{field_prefix}{name}")
   if not helper.is_empty() { return @call_from_template(here, helper, all, site) }
-  if @arranging_filter(here, name, subject, arguments, site) is some(items) { return items }
+  if Arranger.from_name(name) is some(filter) {
+    return @arrange(here, filter, subject, arguments, site)
+  }
 
   is_spread = arguments.rest is not none or not arguments.mappings.is_empty()
   if (not is_spread or name == "format")
