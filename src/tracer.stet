@@ -115,6 +115,7 @@ type Tracer {
   safe_objects: Set<ObjectId> = Set(),  // what `mark_safe` has made of outside data
   safe_texts: Set<Id> = Set(),  // and of strings
   rewrapped: Set<Id> = Set(),  // what textwrap has made, which Jinja won't take for a Markup
+  arranged_from: Map<ObjectId, Value> = Map(),  // for a filter's list, what its chain began with
   fillers: Set<Thing> = Set(),  // the text and numbers that `batch` has filled its rows with
   frames: List<Frame> = [],
   requests: Map<FunctionId, Request> = Map(),

@@ -19,6 +19,11 @@ data Facts { old_objects: Int, seen: Set<Fact> = Set() }
 fn Tracer.note(edit self, edit facts: Facts, name: Str, value: Value) {
   @effort -= value.size
   for thing in value {
+    // A recursion that sorts each level's list has to go as deep as one that doesn't.
+    if thing is :list(list) and copy @arranged_from.get(list) is some(source) {
+      @note(edit facts, name, source)
+    }
+
     gists: List<Gist> = match thing {
       :text(id) | :safe(id) => @digests.of(@strings, id).map(digest => Gist.text(digest))
       :outside(outside) => [:outside(@unseen(outside.object).origin)]

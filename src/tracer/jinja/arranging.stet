@@ -21,17 +21,30 @@ fn Tracer.arrange(
   site: Site,
 ) -> Value {
   match filter {
-    :list => @new_list(@sequence_of(subject), site)
+    :list => @new_arrangement(subject, @sequence_of(subject), site)
     :sort => @sort_filter(subject, site)
     :reverse => @reverse_filter(here, subject, site)
     :unique | :select | :reject | :selectattr | :rejectattr =>
-      @new_list(@sequences.picked(@sequence_of(subject)), site)
+      @new_arrangement(subject, @sequences.picked(@sequence_of(subject)), site)
     :batch => @batch_filter(subject, arguments, site)
   }
 }
 
+fn Tracer.new_arrangement(edit self, subject: Passed, items: SequenceId, site: Site) -> Value {
+  list = @allocate_list(items, site)
+  @arranged_from[list] = Set.of(subject.value.flat_map(thing => {
+    if thing is :list(earlier) and @arranged_from.get(earlier) is some(source) {
+      copy source
+    } else {
+      [thing]
+    }
+  })).keys()
+
+  [:list(list)]
+}
+
 fn Tracer.sort_filter(edit self, subject: Passed, site: Site) -> Value {
-  @new_list(@shuffled(@sequence_of(subject), subject.site), site)
+  @new_arrangement(subject, @shuffled(@sequence_of(subject), subject.site), site)
 }
 
 // Unlike the others, it gives text for text, with any entities spelled backward.
@@ -62,10 +75,10 @@ fn Tracer.batch_filter(edit self, subject: Passed, arguments: Arguments, site: S
     items = @sequences.append(items, @sequences.of([filler, filler]))
   }
 
-  if items == sequences.empty { return @new_list(items, site) }
+  if items == sequences.empty { return @new_arrangement(subject, items, site) }
 
-  row = @new_list(@sequences.picked(items), site)
-  @new_list(@any_number_of(row, subject.site), site)
+  row = @new_arrangement(subject, @sequences.picked(items), site)
+  @new_arrangement(subject, @any_number_of(row, subject.site), site)
 }
 
 // A loop over a row asks its filler for a story's fields too, since `if story` rules nothing out.

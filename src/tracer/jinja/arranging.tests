@@ -166,3 +166,16 @@ test "markup that's built for an argument is only checked if it reaches the page
   expect rendered(in_rows("2, '<b>' ~ title", `<p>{{ s }}`), "stories=[1]")
     == "title: not_escaped; s: ok"
 }
+
+test "a recursion that arranges each level is followed to the depth of its data" {
+  more = each("more|sort", "more|select|reverse|list", "more|batch(2)|first")
+  template = each(
+    `{% for a, more in tree recursive %}<li>{{ a }}{{ loop(` + more + `) }}{% endfor %}`,
+    `{% macro m(all) %}{% for a, more in all %}<li>{{ a }}{{ m(`
+      + more
+      + `) }}{% endfor %}{% endmacro %}{{ m(tree) }}`,
+  )
+
+  expect rendered(template, each("tree=x", "tree={"[(1, ".repeat(6)}[(x, [])]{")]".repeat(6)}"))
+    == "a: not_escaped"
+}
