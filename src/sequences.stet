@@ -33,7 +33,9 @@ fn Sequences.link(self, id: SequenceId) -> read Link { @links[id - 1] }
 // Returns whether the sequence has the same items on every route.
 pub fn Sequences.is_exact(self, id: SequenceId) -> Bool { id == empty or @link(id).is_exact }
 
-fn Sequences.is_reordered(self, id: SequenceId) -> Bool { id != empty and @link(id).is_reordered }
+pub fn Sequences.is_reordered(self, id: SequenceId) -> Bool {
+  id != empty and @link(id).is_reordered
+}
 
 // Returns whether each index has the same item on every route, and that's known.
 pub fn Sequences.is_indexed(self, id: SequenceId) -> Bool {

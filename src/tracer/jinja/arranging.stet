@@ -43,6 +43,13 @@ fn Tracer.new_arrangement(edit self, subject: Passed, items: SequenceId, site: S
   [:list(list)]
 }
 
+// Returns whether the value may be a filter's list whose order isn't known.
+fn Tracer.is_rearranged(self, value: Value) -> Bool {
+  value.any(thing => {
+    thing is :list(list) and @arranged_from.has(list) and @sequences.is_reordered(@items(list))
+  })
+}
+
 fn Tracer.sort_filter(edit self, subject: Passed, site: Site) -> Value {
   @new_arrangement(subject, @shuffled(@sequence_of(subject), subject.site), site)
 }

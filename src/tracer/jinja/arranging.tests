@@ -179,3 +179,10 @@ test "a recursion that arranges each level is followed to the depth of its data"
   expect rendered(template, each("tree=x", "tree={"[(1, ".repeat(6)}[(x, [])]{")]".repeat(6)}"))
     == "a: not_escaped"
 }
+
+test "any item may go to any parameter, once they're in another order" {
+  start = `{% macro m(a, b) %}<p>{{ a|e }}{{ b }}{% endmacro %}{{ m(*[title, clean]|`
+  expect rendered(start + `list) }}`) == "a|e: ok; b: ok"
+  expect rendered(start + each("sort", "reverse|list") + `) }}`)
+    == "a|e: escaped_again; b: not_escaped"
+}

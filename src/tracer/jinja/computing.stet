@@ -219,7 +219,11 @@ fn Tracer.compute_arguments(
     passed = @operand(here, argument.source)
     match argument.passing {
       :position => positional = @sequences.push(positional, :item(passed))
-      :spread => positional = @sequences.append(positional, @sequence_of(passed))
+      :spread => {
+        var items = @sequence_of(passed)
+        if @is_rearranged(passed.value) { items = @any_number_of(@any_item(items), passed.site) }
+        positional = @sequences.append(positional, items)
+      }
       :keyword(name) => named.keywords.push((name, passed))
       :spread_keywords => named.mappings.push(passed)
     }
