@@ -186,3 +186,14 @@ test "any item may go to any parameter, once they're in another order" {
   expect rendered(start + each("sort", "reverse|list") + `) }}`)
     == "a|e: escaped_again; b: not_escaped"
 }
+
+test "a namespace may carry any item out of a sorted loop, or into its next pass" {
+  start =
+    `{% set n = namespace(a=1) %}{% for s in [clean, title, clean]|` + each("sort", "reverse|list")
+  expect rendered(start + ` %}{% set n.a = s %}{% endfor %}<p>{{ n.a }}`) == "n.a: not_escaped"
+
+  template =
+    `{% set n = namespace(a=1) %}{% for s in items|sort %}<p>{{ n.a }}{% set n.a = s %}{% endfor %}`
+  expect rendered(template, "items=[1, x]") == "n.a: not_escaped"
+  expect rendered(template, "items=[1, escape(x)]") == "n.a: ok"
+}

@@ -14,6 +14,34 @@ fn Tracer.write_loop(edit self, outer: Here, index: Int, items: Passed) -> Id {
   counter = @new_jinja(:counter(outer, index, sequence), items.site)
   state = @allocate(:scope(none))
   @memory.seed(state, passes_key, [:nothing])
+  mark = @memory.mark()
+  @write_passes(outer, index, sequence, counter, state)
+
+  // If the order isn't known, a namespace may carry a value out of any pass, and into any other.
+  if @is_rearranged(items.value) and @has_set_namespace(mark, state, items.value) {
+    @write_passes(outer, index, @sequences.picked(sequence), counter, state)
+  }
+
+  written = @for_each_thing(@memory.get(state, passes_key), (edit tracer, thing) => {
+    if thing is :nothing {
+      [:text(tracer.write_block(tracer.inside(outer), code.otherwise))]
+    } else {
+      [thing]
+    }
+  })
+
+  @either_text(written)
+}
+
+fn Tracer.write_passes(
+  edit self,
+  outer: Here,
+  index: Int,
+  sequence: SequenceId,
+  counter: Value,
+  state: ObjectId,
+) {
+  code = outer.source.tree.loops[index]
   @for_each_item(sequence, (edit tracer, item) => {
     here = tracer.inside(outer)
     tracer.set_variable(here, code.target, item)
@@ -29,16 +57,14 @@ fn Tracer.write_loop(edit self, outer: Here, index: Int, items: Passed) -> Id {
       []
     })
   })
+}
 
-  written = @for_each_thing(@memory.get(state, passes_key), (edit tracer, thing) => {
-    if thing is :nothing {
-      [:text(tracer.write_block(tracer.inside(outer), code.otherwise))]
-    } else {
-      [thing]
-    }
+// A namespace is a dictionary that's older than the loop's state, and isn't a part of its items.
+fn Tracer.has_set_namespace(self, mark: Mark, state: ObjectId, items: Value) -> Bool {
+  parts = Set.of(objects_in(@contents(items)))
+  @memory.changes_since(mark).any((cell, _) => {
+    cell.object < state and @objects[cell.object] is :dict(_) and not parts.has(cell.object)
   })
-
-  @either_text(written)
 }
 
 fn Tracer.add_pass(edit self, state: ObjectId, body: Id) {
