@@ -77,7 +77,7 @@ fn Tracer.batch_filter(edit self, subject: Passed, arguments: Arguments, site: S
     filler.value.filter(thing => thing is :text(_) | :safe(_) | :number(_) | :truth(_))
   )
 
-  var items = @sequence_of(subject)
+  var items = @sequences.before_picking(@sequence_of(subject))
   if not filler.value.is_empty() {
     items = @sequences.append(items, @sequences.of([filler, filler]))
   }

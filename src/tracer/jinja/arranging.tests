@@ -101,7 +101,8 @@ test "a filter that picks never repeats an item" {
 
 test "the items of a long list aren't mixed up with each other" {
   pair = "dict(text=x, show=escape), dict(text=escape(x), show=str), "
-  template = `{% for s in stories|` + some_filter() + ` %}<p>{{ s.show(s.text) }}{% endfor %}`
+  chain = some_filter() + each("", "|batch(2, stories[0])|first")
+  template = `{% for s in stories|` + chain + ` %}<p>{{ s.show(s.text) }}{% endfor %}`
   expect rendered(template, "stories=[{pair.repeat(20)}]") == "s.show(s.text): ok"
 }
 
