@@ -88,9 +88,18 @@ fn Tracer.batch_filter(edit self, subject: Passed, arguments: Arguments, site: S
   @new_arrangement(subject, @any_number_of(row, subject.site), site)
 }
 
+fn Tracer.is_filler(self, thing: Thing) -> Bool {
+  if @fillers.has(thing) { return true }
+  if @fillers.is_empty() { return false }
+
+  // The strings that a value may be are merged into one.
+  :choice(options) = @strings.node(thing.text_id() else return false) else return false
+  keeping_safety(thing, options.map(id => Thing.text(id))).all(option => @is_filler(option))
+}
+
 // A loop over a row asks its filler for a story's fields too, since `if story` rules nothing out.
 fn Tracer.is_filler_without(self, thing: Thing, key: Value) -> Bool {
-  if not @fillers.has(thing) { return false }
+  if not @is_filler(thing) { return false }
   has_characters = thing.text_id() is not none and @constant([thing]) != ""
   not has_characters or @constant(key) is not none
 }

@@ -198,3 +198,8 @@ test "a namespace may carry any item out of a sorted loop, or into its next pass
   expect rendered(template, "items=[1, x]") == "n.a: not_escaped"
   expect rendered(template, "items=[1, escape(x)]") == "n.a: ok"
 }
+
+test "an item that may be either of two fillers has no fields" {
+  template = `{% set s = [dict(a=clean)]|batch(2, '')|first|batch(3, '-')|first|last %}<p>{{ s.a }}`
+  expect rendered(template) == "s.a: ok"
+}

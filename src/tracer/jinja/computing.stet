@@ -258,7 +258,7 @@ fn Tracer.compute_call(
   arguments = given_to(owner, @compute_arguments(here.calling(owner.value), given, site))
   @for_each_thing(owner.value, (edit tracer, thing) => {
     if thing is :nothing | :undefined { return [:undefined] }
-    if tracer.fillers.has(thing) and not string_methods.words().has(name) { return [:undefined] }
+    if tracer.is_filler(thing) and not string_methods.words().has(name) { return [:undefined] }
     is_member = match thing {
       :dict(dict) => tracer.field_names(dict).has(name) and View.from_name(name) is none
       :jinja(object) => tracer.jinja(object).1 is :module(_, _) | :layer(_) | :block(_)

@@ -97,7 +97,7 @@ fn Tracer.set_variable(edit self, here: Here, target: syntax.Expression, source:
 fn Tracer.template_attribute(edit self, owner: Value, name: Str, site: Site) -> Value {
   @for_each_thing(owner, (edit tracer, thing) => {
     is_key = thing is :dict(_) | :nothing | :undefined
-      or tracer.fillers.has(thing)
+      or tracer.is_filler(thing)
       or (thing is :instance(instance) and tracer.lacks_member(instance, name))
     if is_key {
       tracer.template_item([thing], tracer.key_of(name, site), site)
