@@ -54,6 +54,10 @@ TEMPLATES = {
     "nested": "{% for story in story.parts %}{% if c %}" * 8 + ITEM + "{% endif %}{% endfor %}" * 8,
     "deep": "{% if c %}" * 900 + ITEM + "{% endif %}" * 900,
     "filters": "{{ a|e" + "|trim" * 900 + " }}",
+    "sorts": numbered("{% for story in s|select|sort %}" + ITEM + "{% endfor %}"),
+    "arrangers": "{% for story in s" + "|sort|select|batch(2, '')|first" * 200 + " %}" + ITEM + "{% endfor %}",
+    "rows": "{% for row in [" + numbered("{'title': a#},") + "]|reverse|select|batch(3, '') %}"
+            "{% for story in row %}" + ITEM + "{% endfor %}{% endfor %}",
     "separators": numbered("""<a href="{{ url|e }}{{ '&' if c# else '?' }}k={{ x#|urlencode }}">"""),
     "text": "<p>text</p>" * 200_000,
 }
