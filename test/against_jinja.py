@@ -35,6 +35,7 @@ EXPRESSIONS = [
     "@|replace('z', 'y'|safe)", "'z'|replace('z', @)", "'z'|safe|replace('z', @)", "'%s'|format(@)",
     "'%s'|safe|format(@)", "[@]|first", "[0, @]|last", "[@]|join", "[@, ''|safe]|join", "[@]|join(''|safe)",
     "(@ ~ '')", "(@ ~ ''|safe)", "(@ + ''|safe)", "('%s' % @)", "dict(k=@).k", "(@ or '0')", "(@).strip()",
+    "[@]|sort|first", "[@]|reverse|list|last", "[@]|unique|reject('eq', '<i>')|join", "[@]|batch(2, '')|first|join",
 ]
 
 # Each passes the expression @ to BODY, as `v`. What follows `=>` is in the file that NAME stands for.
@@ -42,6 +43,7 @@ CARRIERS = [
     "{% set v = @ %}BODY",
     "{% with v = @ %}BODY{% endwith %}",
     "{% for v in [@] %}BODY{% endfor %}",
+    "{% for v in [@]|select|sort %}BODY{% endfor %}",
     "{% for i in [0] %}{% set v = @ %}{% endfor %}BODY",
     "{% set n = namespace() %}{% for i in [0] %}{% set n.v = @ %}{% endfor %}{% set v = n.v %}BODY",
     "{% if false %}{{ v }}{% else %}{% set v = @ %}BODY{% endif %}",
@@ -107,6 +109,11 @@ class Case:
         pathlib.Path(self.folder, name).write_text(text)
         return repr(name)
 
+    def may_be_empty_link(self):
+        """The command doesn't work out which items are kept, and what follows an empty link is uncertain."""
+        return self.position.name == "a double-quoted link" and any(
+            re.search(r"\|(reject|batch)", text) for text in self.files.values())
+
     def first_garbled(self):
         names = {"html": html, "jinja2": jinja2, "markupsafe": markupsafe, "urllib": urllib}
         exec(self.code.replace("return", "return lambda v:"), names)
@@ -131,6 +138,8 @@ def main():
     wrong = []
     for case in cases:
         garbled, verdict = case.first_garbled(), verdicts[case.folder]
+        if not garbled and verdict - {"ok"} == {"uncertain"} and case.may_be_empty_link():
+            continue
         if not verdict or (verdict == {"ok"}) == bool(garbled):
             wrong.append(f"{case.code}{case.files}\nis {verdict}, and garbles {garbled}\n")
 
