@@ -75,5 +75,6 @@ None.
 - Autoescaping also leaves alone what `mark_safe` gives, and an object with `__html__`. A constant with a tag in it is taken for markup there. As in Jinja, a `block` ignores an `autoescape` tag around it.
 - A `filter` tag is a step for each blank in it. It's only counted as a blank itself if something else in it is reported.
 - `sort`, `reverse`, `unique`, `list`, `select`, `reject`, `selectattr`, `rejectattr` and `batch` aren't steps. Each item keeps its own route, and an argument that only says how to pick or arrange doesn't reach the page.
-- No test, order or row's length is worked out. After any of those but `list`, an index, `first` or `last` may give any item. Those that pick may leave out any items, or all of them, so a loop's `else` is checked.
+- No test, order or row's length is worked out. After any of those but `list`, an index, `first` or `last` may give any item. `batch` and those that pick may leave out any items, or all of them, and items of markup that are sorted or reversed may come in any number. So a loop's `else` is checked, and a position that depends on those items is uncertain.
+- `reverse` leaves plain text plain. Escaped text or markup whose characters are picked or arranged is uncertain. Trusted data from outside that isn't a `Markup` is taken for a list there.
 - Any of `batch`'s rows may hold its filler, unless that's `none`. A filler that's text or a number has no fields, so `story.title` passes for it.
