@@ -69,3 +69,106 @@ README.md or NOTES.md allows each of these. I saw each exit with 0, and the like
 Two more that neither file names:
 - A macro that builds `<b class="x">…</b>` passes in `alt="{{ by(name) }}"`, though its quotation marks end the attribute.
 - `{% if a == "<b>" ~ title %}` reports `title` as missing, though it never reaches the page.
+
+## 2027-01-07, a second review, at a75b138
+I looked where the review above didn't, and ran about 350 more cases with the real Python and Jinja. They covered several scripts that share a module, imports, dataclasses, stories that are changed in place, hand-written escaping, `Markup`'s methods, an environment's globals, and ways to read a template or write a page. I also timed ten shapes of script at growing sizes, and checked 527 files from Python and its libraries, with no panic and none over 20 s. The code hasn't changed, so the bugs above still stand.
+
+### Bugs, worst first
+In each, `input()` gives `Q&A`, and stories.json has stories with the title `Q&A` and the body `<b>Hi</b>`. `escape` is `html.escape` unless it says otherwise.
+
+**1. One script's escaping hides another's raw headlines.**
+
+    # data.py
+    STORIES = json.load(open("stories.json"))
+
+    # email_issue.py
+    from data import STORIES
+    for s in STORIES:
+        s["title"] = escape(s["title"])
+        print(f"<h2>{s['title']}</h2>")
+
+    # web.py
+    from data import STORIES
+    for s in STORIES:
+        print(f"<h2>{s['title']}</h2>")
+
+- web.py never imports email_issue.py, and prints `<h2>Q&A</h2>`. It should be reported as missing (SPEC.md, and rules 1 and 2).
+- Given their folder, the command says `2 blanks checked: 2 passed, 0 reported`, and exits with 0. It does report it for `data.py web.py email_issue.py`, so the answer depends on the order of the names.
+- If web.py is a copy of email_issue.py, both pages are right, and web.py is reported as repeated (rule 3). Following the fix would leave its headlines raw.
+- A script that sets `autoescape = True` on a shared environment likewise makes another script's raw `{{ t }}` pass.
+
+**2. Twenty optional placeholders take 52 s and 5.6 GB.**
+
+    page = "<td>@f0@</td><td>@f1@</td>…<td>@f19@</td>"
+    for key in ["f0", "f1", …, "f19"]:
+        if issue.get(key):
+            page = page.replace(f"@{key}@", escape(issue[key]))
+        else:
+            page = page.replace(f"@{key}@", "")
+    print(page)
+
+- It should take a moment, as 40 placeholders do with no condition (0.1 s). README.md gives 3 seconds for twenty thousand lines.
+- Each further placeholder doubles the time and the memory: 16 take under 3 s and 0.3 GB. Writing the branches out is the same, and `try` with `except KeyError` is as slow.
+- So is `if code in text: text = text.replace(code, entity)`, over a constant table of emoji and an escaped `text`. With 22 entries it took 19 s and 2.5 GB. With 25, I stopped it at a minute and 10 GB.
+
+**3. The lead story loses its trust or its escaping.**
+
+    stories = json.load(open("stories.json"))
+    for s in stories:
+        s["body"] = Markup(s["body"])
+    lead = stories.pop(0)
+    print(f"<div>{lead['body']}</div>")
+
+- Python prints `<div><b>Hi</b></div>`, so it should pass, as it does with `stories[0]`. The command reports it as missing, with `fix: escape the value once, with html.escape`, which SPEC.md and rule 4 rule out.
+- It gives the same fix for `lead = max(stories, key=…)`, then `lead["body"] = Markup(lead["body"])`, and then that `print`.
+- If the loop escapes each title, `escape(lead['title'])` after the `pop(0)` prints `Q&amp;amp;A`. That should be repeated, and it exits with 0.
+
+**4. A global hides the outside data that overrides it.**
+
+    env = jinja2.Environment()
+    env.globals["title"] = "The Weekly"
+    for story in json.load(open("stories.json")):
+        print(env.from_string("<h1>{{ title }}</h1>").render(story))
+
+- Jinja prints `<h1>Q&A</h1>`, so it should be missing (rule 11). The command passes it, and exits with 0. So it does for `render(**story)`.
+
+**5. Garbled entities pass.** Each exits with 0, against rule 2, and rule 11 in a template.
+
+| Input | The page has | Right answer |
+|-|-|-|
+| `f'<p>{escape(title).replace(" ", "&nbsp;")}</p>'` with markupsafe's `escape`, also as a registered filter | `&amp;nbsp;` for each space | repeated, as `title\|e\|replace(" ", "&nbsp;")` is |
+| `Markup("<p>{}</p>").format(textwrap.fill(escape(title)))` with markupsafe's `escape` | `Q&amp;amp;A` | repeated |
+| `{% filter upper %}{{ title }} &mdash; news{% endfilter %}`, or Python's `upper()` | `&MDASH;`, which isn't an entity | reported |
+| `saxutils.escape(title, {"'": "&apos;"}).upper()` in text, on `it's` | `IT&APOS;S`, likewise | reported |
+
+**6. A dataclass's arguments reach the wrong fields.**
+
+    @dataclass
+    class Story:
+        kind: ClassVar[str] = "news"
+        title: str = "Untitled"
+    print(f"<p>{Story(input()).title}</p>")
+
+- Python prints `<p>Q&A</p>`, so it should be missing (rule 2). The command passes it, and exits with 0.
+- So it does if `kind` is a `field(init=False, default=…)` or is annotated in a plain base class, or if a plain base's `__init__` sets `title` to a constant.
+- A title that `__post_init__` escapes also passes when it's escaped again, if it's set by `object.__setattr__` in a frozen class. So does an escaped one that arrives by an `InitVar`.
+
+**7. Rarer routes.** The first four exit with 0, against rule 2.
+
+| Input | The page has | Right answer |
+|-|-|-|
+| Titles escaped in place by `for s, rank in zip(stories, ["first"])`, and then all printed | `Q&A` for the second | missing |
+| `getattr(self, "r_" + kind)(escape(title))`, where that method escapes it again | `Q&amp;amp;A` | repeated, or uncertain |
+| `f"<p>{io.StringIO(title).getvalue()}</p>"` | `Q&A` | missing |
+| `f"<td title={date.today():%c}>"` | spaces that end the attribute | reported |
+| `"".join(TABLE.get(c, c) for c in title)`, with a constant table of all five entities | `Q&amp;A` | a pass, or uncertain. It's reported as missing, and the fix would escape it twice (rule 3) |
+
+### Gaps for the owner to decide
+README.md or NOTES.md allows each of these, or can be read to. The likeliest come first, and all but the last exit with 0.
+- The usual tag stripper, an `HTMLParser` whose `handle_data` collects text, is taken to give nothing. `alt="{stripper.text}"` isn't counted as a blank, though it prints `alt="The "Q&A""`.
+- A template that's read by lines has no blanks, as in `for line in open("page.html"): print(line.replace("$TITLE", title))`. Nor has one from `pkgutil.get_data`, or `header + title + footer` where those come from `.inc` files.
+- A raw value in a link passes as part of a whole address after `urlunparse`, `urlparse(…)._replace(query=…).geturl()`, `os.path.join` or `re.sub`. README.md only names `urljoin`.
+- A page has no blanks if it's written in pieces by `click.echo`, by a helper that reopens its file to append, or into what a `@contextmanager` yields.
+- Escaping twice passes if one step is a pydantic validator or an attrs converter, or is done in place on what a `@cache` function returns. So it does through a `queue.Queue`, a `Counter`'s keys, a subclass of `list`, `importlib.import_module` or ElementTree.
+- If two scripts fit an import, the wrong one may be judged, with no warning. With `lib` on `sys.path`, an `archive/helpers.py` that escapes is taken for the `lib/helpers.py` that doesn't.
+- `escape(s) if s else s`, and `if title is not None: title = escape(title)`, are reported as missing, though only an empty value or `None` is left unescaped.
