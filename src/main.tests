@@ -1263,3 +1263,57 @@ test "a raw filler is reported" with scenarios {
       """,
   })
 }
+
+test "tags that a Markup escapes are reported, even if no other tag is left" with scenarios {
+  script = `
+    from markupsafe import escape
+    title = input()
+    print("<h1>" + escape(title) + "</h1>")
+
+    `
+
+  files = [("news/digest.py", script)]
+  expect_run(files, "news", CommandResult {
+    exit_code: 1,
+    stdout: """
+      news/digest.py:3: unsuitable: `"<h1>"` in text is markup that gets escaped, so its tags show as text
+        from `"<h1>"` at news/digest.py:3
+          then `"<h1>"` at news/digest.py:3
+        fix: remove the step that's applied to the markup
+      news/digest.py:3: unsuitable: `"</h1>"` in text is markup that gets escaped, so its tags show as text
+        from `"</h1>"` at news/digest.py:3
+          then `"</h1>"` at news/digest.py:3
+        fix: remove the step that's applied to the markup
+      3 blanks checked: 1 passed, 2 reported
+
+      """,
+  })
+}
+
+test "a title that's escaped twice is reported, even if its tags are escaped too" with scenarios {
+  script = `
+    from html import escape
+    title = input()
+    heading = f"<h1>{escape(title)}</h1>"
+    print(escape(heading))
+
+    `
+
+  files = [("news/digest.py", script)]
+  expect_run(files, "news", CommandResult {
+    exit_code: 1,
+    stdout: """
+      news/digest.py:4: unsuitable: `escape(heading)` in text is markup that gets escaped, so its tags show as text
+        from `escape(heading)` at news/digest.py:4
+          then `escape(heading)` at news/digest.py:4
+        fix: remove the step that's applied to the markup
+      news/digest.py:4: repeated: `escape(heading)` in text is escaped more than once
+        from `input()` at news/digest.py:2
+          then `escape(title)` at news/digest.py:3
+          then `escape(heading)` at news/digest.py:4
+        fix: remove the extra step
+      1 blank checked: 0 passed, 1 reported
+
+      """,
+  })
+}
