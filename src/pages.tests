@@ -1,3 +1,4 @@
+import ./checking { check }
 import ./escaping { html_escape }
 import ./verdict { Problem }
 
@@ -132,4 +133,54 @@ test "a constant passes in a link's path only if it could be a piece of a link" 
     each("a.html#top", "#top", "#", "find?", "a%20b", "?to=Jo Lee"),
     0,
   ) == []
+}
+
+// Each puts the text `t` between tags.
+const markups: List<Text> = [
+  `f"<h1>{t}</h1>"`,
+  `"<h1>" + t + "</h1>"`,
+  `"".join(["<h1>", t, "</h1>"])`,
+  `'<a title="%s">' % t`,
+  `t.replace("\n", "<br>")`,
+  `f"<h1>{t}</h1>" if c else t`,
+]
+
+// Each sets `page` to something whose tags are escaped, going by the markup `m` or the text `t`.
+const escapings: List<Text> = [
+  `page = escape(m)`,
+  `page = escape(escape(m)).strip()`,
+  `page = markupsafe.escape(str(m))`,
+  `page = m.replace("&", "&amp;").replace("<", "&lt;")`,
+  `page = str(m) + markupsafe.escape(t)`,
+  `page = "<h1>" + markupsafe.escape(t) + "</h1>"`,
+  `page = markupsafe.Markup("{}").format(str(m))`,
+  `page = "".join(escape(piece) for piece in ["<h1>", t, "</h1>"])`,
+  `page = escape(markupsafe.Markup(x))`,
+  `page = escape(markupsafe.Markup("<hr>"))`,
+  `page = jinja2.Template("{{ m }}", autoescape=True).render(m=m)`,
+  `page = jinja2.Template("{{ m }}", autoescape=True).render(m="<hr>")`,
+  `page = jinja2.Template("{{ m|e }} {{ t }}").render(m=m, t=t)`,
+  `page = jinja2.Template("{% filter forceescape %}<h1>{{ t }}{% endfilter %}").render(t=t)`,
+]
+
+test "another tag makes no difference to a page whose own tags are escaped" {
+  script = """
+    import jinja2, markupsafe
+    t = {each("x", "escape(x)")}
+    m = {each(markups)}
+    {each(escapings)}
+    """
+
+  (alone, with_tag) = each(
+    ("print(page)", "print(page); print('<p>')"),
+    ("send(page)", "send(f'\{page}<p>')"),
+    ("send([page])", "send([page, '<p>'])"),
+  )
+
+  expect check("{script}\n{alone}") == check("{script}\n{with_tag}")
+}
+
+test "a constant that's escaped on purpose isn't a page, and nor is markup in a link" {
+  expect check(`print(escape("<h1>Hi</h1>")); send(escape("<h1>A &amp; B</h1>"))`) == ""
+  expect check(`t = escape(x); send(quote(f"<h1>{t}</h1>"))`) == "t: ok"
 }
