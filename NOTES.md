@@ -16,6 +16,7 @@ None.
 10. A Jinja template that my scripts render is never skipped silently: its blanks are checked, or the command doesn't exit with 0. The limit is `thing.render(…)` on an object from outside. That's only taken for a template if a named script imports jinja2, or the object came from `get_template` or `from_string`.
 11. A value that passes in a template reaches the reader intact when Jinja really renders it, and one that's escaped once, rightly, by steps that are followed, isn't reported.
 12. My templates are read, and never run or changed. Nothing outside the files and folders that I name is read, whatever a script or a template asks for.
+13. A value that's escaped twice is reported, even if the tags around it are escaped too.
 
 ## Other rules
 - Trusting a template doesn't cover the values in it. In `Markup(f"<b>{name}</b>")`, an unescaped `name` is reported as uncertain.
@@ -23,7 +24,7 @@ None.
 - A query reads a bare `+` as a space, so `quote(s, safe="+")` and the constant `"C++"` are reported there, though not in a path or a fragment. A `+` that's written between two blanks is taken to mean a space.
 - A `mailto:` link's query takes no bare `+` in a value or between two, since some mail programs show it and others read a space. If only some branches make a link a mail link, its values have to suit both kinds, and aren't uncertain.
 - A run that finds no blanks exits with 0, and says that it checked none.
-- A string is HTML if it has a closing tag, a comment, a known element's tag, a tag with a quoted attribute, or trusted markup. `Ann <ann@example.com>` isn't.
+- A string is HTML if it has a closing tag, a comment, a known element's tag, a tag with a quoted attribute, or trusted markup. `Ann <ann@example.com>` isn't. It's still HTML once all its tags are escaped, unless it has no value and nothing trusted, as `escape("<h1>Hi</h1>")` hasn't.
 - All that's written or printed to one stream is one page, so a progress message that's printed beside the HTML is checked too. A list that's returned or handed to unseen code is one page, and a tuple isn't.
 - A result that's markup on one route is checked as markup on all of them.
 - The inside of Outlook's `<!--[if mso]>` comments is scanned as markup.

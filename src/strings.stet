@@ -56,6 +56,8 @@ pub type Node =
 
 pub data Traits {
   is_markup: Bool = false,
+  has_escaped_tag: Bool = false,
+  has_trusted_part: Bool = false,
   may_have_link: Bool = false,  // a literal in it has a link's scheme or query
   has_value: Bool = false,
   // Some part is escaped, trusted or opaque, so the string can't be taken for plain text.
@@ -63,6 +65,12 @@ pub data Traits {
   has_entities: Bool = false,  // some part has had HTML escaping
   // Some alternative is a single value, rather than a template with blanks of its own.
   is_bare: Bool = false,
+}
+
+// Returns whether the string is meant as HTML. Escaping all of its tags doesn't change that, unless
+// it's a mere constant, which may be an example.
+pub fn Traits.is_html(self) -> Bool {
+  @is_markup or (@has_escaped_tag and (@has_value or @has_trusted_part))
 }
 
 data Entry { node: Node, traits: Traits, is_superseded: Bool = false }
@@ -95,6 +103,8 @@ fn Strings.traits_of(self, node: Node) -> Traits {
   inner = node.children().map(id => @traits(id))
   joint = Traits {
     is_markup: inner.any(traits => traits.is_markup),
+    has_escaped_tag: inner.any(traits => traits.has_escaped_tag),
+    has_trusted_part: inner.any(traits => traits.has_trusted_part),
     may_have_link: inner.any(traits => traits.may_have_link),
     has_value: inner.any(traits => traits.has_value),
     is_processed: inner.any(traits => traits.is_processed),
@@ -105,6 +115,7 @@ fn Strings.traits_of(self, node: Node) -> Traits {
   match node {
     :literal(literal) => Traits {
       is_markup: markup.has_tag(literal.text),
+      has_trusted_part: literal.trust is :trusted,
       may_have_link: literal.text.contains("://") or literal.text.has('?'),
       is_processed: literal.trust is :trusted
         or markup.without_entities(literal.text) != literal.text,
@@ -112,6 +123,8 @@ fn Strings.traits_of(self, node: Node) -> Traits {
     }
     :value(_, trust) => Traits {
       is_markup: trust is :trusted,
+      has_escaped_tag: trust is :built_markup,
+      has_trusted_part: trust is :trusted,
       has_value: true,
       is_processed: trust is :trusted,
       is_bare: true,
@@ -128,6 +141,8 @@ fn Strings.traits_of(self, node: Node) -> Traits {
     :step(step, _, _) => Traits {
       ..joint,
       is_markup: joint.is_markup and step.apply(:less_than, :raw) is :raw,
+      has_escaped_tag: (joint.has_escaped_tag and step is not :to_percent(_))
+        or (joint.is_markup and step.apply(:less_than, :raw) is :entity),
       may_have_link: joint.may_have_link and step is not :to_percent(_),
       is_processed: joint.is_processed or step is :to_entities(_) | :to_percent(_) | :opaque,
       has_entities: joint.has_entities or step is :to_entities(_),
@@ -222,7 +237,7 @@ pub fn Strings.pages(self) -> List<Id> {
   var is_covered = List.filled(@entries.size, false), pages = List<Id>()
   for id, entry in reverse @entries {
     if entry.is_superseded { is_covered[id] = true }
-    is_template = entry.node is :concat(_) and entry.traits.is_markup
+    is_template = entry.node is :concat(_) and entry.traits.is_html()
     is_page = @outputs.has(id) or (is_template and not is_covered[id])
     if is_page { pages.push(id) }
     if is_page or is_covered[id] {

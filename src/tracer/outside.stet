@@ -140,9 +140,13 @@ fn Tracer.is_markup(self, value: Value) -> Bool {
   value.any(thing => thing.text_id() is some(id) and @strings.traits(id).is_markup)
 }
 
+fn Tracer.is_html(self, value: Value) -> Bool {
+  value.any(thing => thing.text_id() is some(id) and @strings.traits(id).is_html())
+}
+
 // What's markup on one route is taken to be used as markup on all of them.
 fn Tracer.send_text(edit self, passed: Passed) {
-  if @is_markup(passed.value) { @strings.output(@to_blank(passed)) }
+  if @is_html(passed.value) { @strings.output(@to_blank(passed)) }
 }
 
 // Hands a value to unseen code. A list is taken for the pieces of one page, but a tuple isn't.
@@ -163,7 +167,7 @@ fn Tracer.send_out(edit self, passed: Passed) {
     items = @sequences.items(@items(list))
     if @objects[list] is :list(_, true) {
       for item in items { @send_text(item) }
-    } else if items.any(item => @is_markup(item.value)) {
+    } else if items.any(item => @is_html(item.value)) {
       @strings.output(@join(@strings.literal("", passed.site), @items(list), passed.site))
     }
   }

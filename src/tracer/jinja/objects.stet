@@ -148,7 +148,7 @@ fn Tracer.jinja_method(
     (:module(_, _), _) => @call(@jinja_attribute(object, name, site), arguments, site)
     (:counter(_, _, _), "cycle") => @any_item(@positional_from(arguments, 0))
     (:counter(_, _, _), "changed") => truth_value(none)
-    (:unknown, _) => [:safe(@no_text())]
+    (:unknown, _) => text_or_markup(@no_text(), not is_rendering(name))
     else => none
   }
 }
