@@ -12,19 +12,23 @@ FakeFolders is Folders {
   fn read(self, name: Str) -> Folders.read { :text(@files[name]) }
 }
 
+fn trace_with(source: Str, files: [(Str, Str)]) -> tracer.Trace {
+  script =
+    Parser.parse("import html; from html import escape; from urllib.parse import quote\n{source}")
+  with Folders = FakeFolders { files: Map.of(files, ((name, text)) => (copy name, copy text)) } {
+    tracer.trace([script], ["a.py"])
+  }
+}
+
+// Returns how many strings a script is taken to build. Time and memory grow with that.
+pub fn string_count(source: Str) -> Int { trace_with(source, []).strings.count() }
+
 // Returns each blank of a script, with its problems or "ok", as in "title: not_escaped; url: ok".
 pub fn check(source: Str) -> Text { check_with(source, []) }
 
 // The same, with the names and texts of some files.
 pub fn check_with(source: Str, files: [(Str, Str)]) -> Text {
-  script =
-    Parser.parse("import html; from html import escape; from urllib.parse import quote\n{source}")
-  traced = with Folders = FakeFolders {
-    files: Map.of(files, ((name, text)) => (copy name, copy text)),
-  } {
-    tracer.trace([script], ["a.py"])
-  }
-
+  traced = trace_with(source, files)
   var results = Map<(Int, Int, Text), Set<Text>>()
   for filling in pages.fillings(traced.strings) {
     blank = filling.blank

@@ -1,4 +1,4 @@
-import /src/checking { check }
+import /src/checking { check, string_count }
 
 test "a hand-written escape is judged by what it replaces" {
   amp = `.replace("&", "&amp;")`
@@ -73,4 +73,18 @@ test "sixty optional replacements don't multiply" {
   names = List.filled_by(60, n => "[{n}]")
   steps = names.map(name => "if c: p = p.replace('{name}', t)\n").join("")
   expect check("t = escape(x); p = '<p>{names.join(" ")}'\n{steps}").count("t: ok") == 60
+}
+
+test "one more placeholder that's filled or emptied doesn't double the work" {
+  counts = [11, 12].map(size => {
+    names = List.filled_by(size, n => "[{n}]")
+    string_count("""
+      p = '<p>{names.join(" ")}'
+      for k in '{names.join(" ")}'.split(' '):
+        if c: p = p.replace(k, escape(x))
+        else: p = p.replace(k, '')
+      """)
+  })
+
+  expect counts[1] < counts[0] * 3 / 2
 }
