@@ -88,3 +88,67 @@ test "one more placeholder that's filled or emptied doesn't double the work" {
 
   expect counts[1] < counts[0] * 3 / 2
 }
+
+// Each may put `v` in place of `k`, in the text `p`.
+const optional_replacements: List<Text> = [
+  "if k in p: p = p.replace(k, v)",
+  "if c: p = p.replace(k, v)\nelse: p = p.replace(k, '')",
+  "if c: p = p.replace(k, v)\nelif d: p = p.replace(k, 'None')\nelse: p = p.replace(k, '')",
+  "if c:\n  if d: p = p.replace(k, v)",
+  "p = p.replace(k, v) if c else p.replace(k, '')",
+  "p = fill(p, k, v)",
+  "try: p = p.replace(k, v)\nexcept KeyError: pass",
+  "try: p = p.replace(k, v)\nexcept KeyError: p = p.replace(k, '')",
+  "try:\n  p = p.replace(k, v)\n  log(k)\nexcept KeyError: p = p.replace(k, '')",
+  "if c: p = p.replace(k, v).replace(k + 'b', v)\nelse: p = p.replace(k + 'b', '').replace(k, '')",
+  "if c: p = p.replace(k, v)\nelse: p = p.replace(k, '')\np += ' '",
+]
+
+// Each has the text, with KEYS where all of its placeholders go, their spelling, and `v`.
+const replaced_texts: List<(Text, Text, Text)> = [
+  ("'KEYS'", "<td>@</td>", "escape(x)"),
+  ("'KEYS'", "<td>@</td>", "x"),
+  ("'<p>KEYS</p><p>KEYS</p>'", "@", "escape(escape(x))"),
+  ("'KEYS'", "<a href=\"/s?q=@\">", "escape(x)"),
+  ("'KEYS'", "@ ", "escape(x)"),
+  ("escape(x)", "", "'&#9731;'"),
+  ("x", "", "'<img src=\"snow.png\">'"),
+  ("escape(x) if c else 'None'", "", "'&#9731;'"),
+  ("f'<b>\{escape(x)}</b>'", "", "'&#9731;'"),
+]
+
+fn replacing_script(step: Str, text: (Text, Text, Text), is_looped: Bool, size: Int) -> Text {
+  keys = List.filled_by(size, n => "[{n}]")
+  steps = if is_looped {
+    "for k in '{keys.join(" ")}'.split(' '):\n  {step.replace("\n", "\n  ")}"
+  } else {
+    keys.map(key => "k = '{key}'\n{step}").join("\n")
+  }
+
+  """
+    def fill(p, k, v):
+      if c: return p.replace(k, v)
+      return p.replace(k, '')
+    p = {text.0.replace("KEYS", keys.map(key => text.1.replace("@", key)).join(""))}
+    v = {text.2}
+    {steps}
+    print('<p>' + p)
+    """
+}
+
+fn different_verdicts(script: Str) -> Set<Text> {
+  Set.of(check(script).split_text("; ").map(blank => copy blank))
+}
+
+test "many optional replacements get the verdicts of a few, and don't multiply" {
+  set_time_limit(120s)
+  (step, text, is_looped) = (each(optional_replacements), each(replaced_texts), each(true, false))
+
+  // The smaller size comes first, so that a slip doesn't use up the machine.
+  for size in [11, 24] {
+    script = replacing_script(step, text, is_looped, size)
+    expect string_count(script) < 200 * size * size
+    expect different_verdicts(script)
+      == different_verdicts(replacing_script(step, text, is_looped, 2))
+  }
+}
