@@ -18,7 +18,9 @@ fn visit(strings: Strings, id: Id, edit done: Map<Id, List<Spelling>>) -> List<S
   spellings: List<Spelling> = match strings.node(id) {
     :blank(_, inner) | :tidied(inner) => visit(strings, inner, edit done)
     :choice(options) => Set.of(options.flat_map(option => visit(strings, option, edit done))).keys()
-    :concat(pieces) => combine(strings, pieces, edit done) else [[id]]
+    :compound([first, ..])
+      if strings.node(first) is :literal(literal) and literal.is_date_format => [[id]]
+    :concat(pieces) | :compound(pieces) => combine(strings, pieces, edit done) else [[id]]
     else => [[id]]
   }
 

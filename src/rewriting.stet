@@ -10,6 +10,13 @@ pub fn leaves(strings: Strings, id: Id) -> Map<Id, Bool> {
   visited.filter((each, _) => is_leaf(strings.node(each)))
 }
 
+// Returns whether the string is a single leaf on every route.
+pub fn is_choice_of_leaves(strings: Strings, id: Id) -> Bool {
+  var visited = Map<Id, Bool>()
+  visit(strings, id, true, edit visited)
+  visited.all((each, _) => is_leaf(strings.node(each)) or strings.node(each) is :choice(_))
+}
+
 pub fn is_leaf(node: Node) -> Bool {
   node is not :concat(_) | :compound(_) | :choice(_) | :blank(_, _) | :tidied(_)
 }
@@ -48,8 +55,15 @@ fn rebuild(edit strings: Strings, id: Id, edit done: Map<Id, Id>) -> Id {
   rebuilt
 }
 
-// Puts `fill` wherever a literal has `needle`. Returns none if no literal has.
-pub fn replace_in_literals(edit strings: Strings, id: Id, needle: Str, fill: Id) -> Id? {
+// Puts `fill` wherever a literal has `needle`. Returns none if no literal has. With `keeps_bare`,
+// a literal that's a single value stays one, and doesn't become a template.
+pub fn replace_in_literals(
+  edit strings: Strings,
+  id: Id,
+  needle: Str,
+  fill: Id,
+  keeps_bare: Bool,
+) -> Id? {
   var swaps = Map<Id, Id>()
   for leaf, _ in leaves(strings, id) {
     :literal(literal) = copy strings.node(leaf) else continue
@@ -67,7 +81,8 @@ pub fn replace_in_literals(edit strings: Strings, id: Id, needle: Str, fill: Id)
       pieces.push(strings.add(:literal(Literal { ..literal, text })))
     }
 
-    swaps[leaf] = strings.add(:concat(pieces))
+    is_bare = keeps_bare and strings.traits(leaf).is_bare
+    swaps[leaf] = strings.add(if is_bare { :compound(pieces) } else { :concat(pieces) })
   }
 
   if swaps.is_empty() { none } else { swap_leaves(edit strings, id, swaps) }

@@ -65,6 +65,7 @@ pub data Traits {
   has_entities: Bool = false,  // some part has had HTML escaping
   // Some alternative is a single value, rather than a template with blanks of its own.
   is_bare: Bool = false,
+  ways: F64 = 1.0,  // the most alternatives that any one stretch of it has
 }
 
 // Returns whether the string is meant as HTML. Escaping all of its tags doesn't change that, unless
@@ -110,6 +111,7 @@ fn Strings.traits_of(self, node: Node) -> Traits {
     is_processed: inner.any(traits => traits.is_processed),
     has_entities: inner.any(traits => traits.has_entities),
     is_bare: inner.any(traits => traits.is_bare),
+    ways: inner.max_by(traits => traits.ways)?.ways else 1.0,
   }
 
   match node {
@@ -136,7 +138,8 @@ fn Strings.traits_of(self, node: Node) -> Traits {
       is_markup: joint.is_markup or @spells_tag(ids),
       is_bare: false,
     }
-    :compound(_) | :choice(_) | :tidied(_) => joint
+    :choice(_) => Traits { ..joint, ways: inner.sum(traits => traits.ways) }
+    :compound(_) | :tidied(_) => joint
     :blank(_, _) => Traits { ..joint, is_bare: false }
     :step(step, _, _) => Traits {
       ..joint,

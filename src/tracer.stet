@@ -4,6 +4,7 @@ part tracer/access
 part tracer/arguments
 part tracer/attempts
 part tracer/builtins
+part tracer/choosing
 part tracer/classes
 part tracer/conditions
 part tracer/dates
@@ -97,7 +98,7 @@ type Tracer {
   called: Set<FunctionId> = Set(),
   appended: List<Value> = [],  // everything that has been added to a list
   reordered_objects: Int = 0,  // how many there were when a loop over a reordered list began
-  replacements: Map<Id, Replacement> = Map(),
+  replaced: Map<Id, Replaced> = Map(),
   paths: Map<ObjectId, List<Ending>> = Map(),  // of the outside data that's a path or an open file
   printed_paths: Map<Id, List<Ending>> = Map(),
   file_texts: Map<ObjectId, List<Ending>> = Map(),  // the paths that unseen text was read from

@@ -9,6 +9,8 @@ import time
 
 SIZE = 5000
 BLANK = 'f"<li>{escape(story.title)}</li>"'
+KEYS = [f"[{number}]" for number in range(100)]
+CELLS = "".join(f"<td>{key}</td>" for key in KEYS)
 
 
 def numbered(line, count=SIZE):
@@ -38,6 +40,12 @@ SCRIPTS = {
     "tracking": "from urllib.parse import urlencode\nu = url\n"
                 + numbered("if c#: u += ('&' if '?' in u else '?') + urlencode({'k#': x#})")
                 + """page = f'<a href="{escape(u)}">' + bad""",
+    "placeholders": f"page = {CELLS!r}\nfor key in {KEYS}:\n  if c: page = page.replace(key, escape(issue[key]))\n"
+                    "  else: page = page.replace(key, '')\npage += bad",
+    "attempts": f"page = {CELLS!r}\n" + numbered("try: page = page.replace('[#]', escape(issue[#]))\n"
+                                                "except KeyError: page = page.replace('[#]', '')", 100) + "page += bad",
+    "emoji": f"text = escape(a)\nfor code, entity in {dict.fromkeys(KEYS, '&#9731;')}.items():\n"
+             "  if code in text: text = text.replace(code, entity)\npage = '<p>' + text + bad",
     "literal": f"page = '{'<p>text</p>' * 200_000}' + bad",
 }
 

@@ -1,9 +1,6 @@
 // `replace`, which scripts use to escape by hand, to fill in templates and to add markup to text.
 part of tracer
 
-// How a string was made from another by filling in a placeholder.
-data Replacement { original: Id, needle: Literal, fill: Id }
-
 fn Tracer.replace_text(
   edit self,
   owner: Thing,
@@ -21,19 +18,17 @@ fn Tracer.replace_text(
 
   fill = @to_fill(given, owner is :safe(_))
   changed = if step is some(other) { @step_on_values(subject, other, site) } else { subject }
-  if rewriting.replace_in_literals(edit @strings, changed, needle, fill) is some(filled) {
-    literal = Literal { text: needle, site: sought.site }
-    if step is none {
-      @replacements[filled] = Replacement { original: subject, needle: literal, fill }
-    }
-
-    return [:text(filled)]
-  }
+  replacement = Replacement { needle: Literal { text: needle, site: sought.site }, fill }
+  if @make_replacement(changed, replacement) is some(filled) { return [:text(filled)] }
 
   // No literal has the needle, but a value may.
   if not @may_hide(subject, needle) { return [:text(changed)] }
   text = fill_text else return @add_unplaced(owner, changed, [given], site)
-  if matters_if_inserted(text) { return [:text(@insert_in_values(changed, fill))] }
+  if matters_if_inserted(text)
+      and @make_replacement(changed, Replacement { ..replacement, is_in_values: true })
+        is some(inserted) {
+    return [:text(inserted)]
+  }
 
   if changed == subject { [owner] } else { [:text(changed)] }
 }
@@ -117,25 +112,18 @@ fn Tracer.step_on_values(edit self, subject: Id, step: Step, site: Site) -> Id {
 // Returns the string with something that may turn up in any of its values, as <br> does for a
 // newline.
 fn Tracer.insert_in_values(edit self, subject: Id, insertion: Id) -> Id {
+  leaves = rewriting.leaves(@strings, subject).keys()
+
+  // A choice of values is one value, and needn't be copied.
+  if leaves.all(leaf => @holds_unseen_text(leaf))
+      and rewriting.is_choice_of_leaves(@strings, subject) {
+    return @strings.add(:inserted(subject, insertion))
+  }
+
   var swaps = Map<Id, Id>()
-  for leaf, _ in rewriting.leaves(@strings, subject) {
+  for leaf in leaves {
     if @holds_unseen_text(leaf) { swaps[leaf] = @strings.add(:inserted(leaf, insertion)) }
   }
 
   rewriting.swap_leaves(edit @strings, subject, swaps)
-}
-
-// When a placeholder is filled on one route only, the choice is put at the placeholder. Between two
-// whole pages, it would double the work of each later replacement.
-fn Tracer.choose_text(edit self, ids: [Id]) -> Id {
-  [one, other] = ids else return @strings.choice(ids)
-  filled = max(one, other)
-  replacement = copy @replacements.get(filled) else return @strings.choice(ids)
-  if replacement.original != min(one, other) { return @strings.choice(ids) }
-
-  @strings.supersede(filled)
-  needle = replacement.needle.text
-  optional = @strings.choice([@strings.add(:literal(replacement.needle)), replacement.fill])
-  rewriting.replace_in_literals(edit @strings, replacement.original, needle, optional)
-    else panic("the needle was found before")
 }

@@ -100,7 +100,7 @@ const optional_replacements: List<Text> = [
   "try: p = p.replace(k, v)\nexcept KeyError: pass",
   "try: p = p.replace(k, v)\nexcept KeyError: p = p.replace(k, '')",
   "try:\n  p = p.replace(k, v)\n  log(k)\nexcept KeyError: p = p.replace(k, '')",
-  "if c: p = p.replace(k, v).replace(k + 'b', v)\nelse: p = p.replace(k + 'b', '').replace(k, '')",
+  "if c: p = p.replace('n' + k, v).replace(k, v)\nelse: p = p.replace('n' + k, '').replace(k, '')",
   "if c: p = p.replace(k, v)\nelse: p = p.replace(k, '')\np += ' '",
 ]
 
@@ -112,6 +112,7 @@ const replaced_texts: List<(Text, Text, Text)> = [
   ("'KEYS'", "<a href=\"/s?q=@\">", "escape(x)"),
   ("'KEYS'", "@ ", "escape(x)"),
   ("escape(x)", "", "'&#9731;'"),
+  ("markupsafe.escape(x)", "", "markupsafe.Markup('&#9731;')"),
   ("x", "", "'<img src=\"snow.png\">'"),
   ("escape(x) if c else 'None'", "", "'&#9731;'"),
   ("f'<b>\{escape(x)}</b>'", "", "'&#9731;'"),
@@ -126,10 +127,11 @@ fn replacing_script(step: Str, text: (Text, Text, Text), is_looped: Bool, size: 
   }
 
   """
+    import markupsafe
     def fill(p, k, v):
       if c: return p.replace(k, v)
       return p.replace(k, '')
-    p = {text.0.replace("KEYS", keys.map(key => text.1.replace("@", key)).join(""))}
+    p = {text.0.replace("KEYS", keys.map(key => text.1.replace("@", "n{key}{key}")).join(""))}
     v = {text.2}
     {steps}
     print('<p>' + p)
@@ -151,4 +153,15 @@ test "many optional replacements get the verdicts of a few, and don't multiply" 
     expect different_verdicts(script)
       == different_verdicts(replacing_script(step, text, is_looped, 2))
   }
+}
+
+test "pieces of markup that one branch fills stay together, however many there are" {
+  cells = List.filled_by(6, n => "[{n}(][{n})]").join("")
+  steps = List.filled_by(6, n => """
+    if c: p = p.replace('[{n}(]', '<a title="').replace('[{n})]', '">')
+    else: p = p.replace('[{n}(]', '<!--').replace('[{n})]', '-->')
+
+    """)
+
+  expect check("p = '<p>{cells}@t'\n{steps.join("")}p.replace('@t', escape(t))") == "escape(t): ok"
 }
