@@ -2,11 +2,11 @@
 // pages doubles the work of each later replacement, so it's put at the placeholders instead.
 part of tracer
 
-data Replacement {
-  needle: Literal,
-  fill: Id,
-  is_in_values: Bool = false,  // no literal has the needle, but a value may
-}
+// If no literal has the needle, a value may. A constant is then taken to turn up in any value, and
+// anything else to come after the whole.
+type Placing = in_literals | in_values | after | maybe_after
+
+data Replacement { needle: Literal, fill: Id, placing: Placing = :in_literals }
 
 // How a string was made from another.
 data Replaced { original: Id, replacement: Replacement, first_original: Id }
@@ -22,15 +22,21 @@ fn Tracer.make_replacement(
   keeps_bare: Bool = false,
 ) -> Id? {
   (needle, fill) = (replacement.needle.text, replacement.fill)
-  result = if replacement.is_in_values {
-    @insert_in_values(original, fill)
-  } else {
-    try rewriting.replace_in_literals(edit @strings, original, needle, fill, keeps_bare)
+  result = match replacement.placing {
+    :in_literals =>
+      try rewriting.replace_in_literals(edit @strings, original, needle, fill, keeps_bare)
+    :in_values => @insert_in_values(original, fill)
+    :after => @strings.add(:concat([original, fill]))
+    :maybe_after => @strings.choice([original, @strings.add(:concat([original, fill]))])
   }
 
   if result == original { return none }
-  @replaced[result] = Replaced { original, replacement, first_original: @first_original(original) }
+  @note_replacement(original, replacement, result)
   result
+}
+
+fn Tracer.note_replacement(edit self, original: Id, replacement: Replacement, result: Id) {
+  @replaced[result] = Replaced { original, replacement, first_original: @first_original(original) }
 }
 
 fn Tracer.first_original(self, id: Id) -> Id { @replaced.get(id)?.first_original else id }
@@ -70,7 +76,7 @@ fn Tracer.choose_at_placeholders(edit self, ids: [Id], is_pair: Bool) -> Id? {
   if histories.all(history => history.is_empty()) { return none }
 
   // One route fills a placeholder, and the other leaves it.
-  is_simple = is_pair and histories is [[], [only]] | [[only], []] and not only.is_in_values
+  is_simple = is_pair and histories is [[], [only]] | [[only], []] and only.placing is :in_literals
   if not is_simple and @strings.traits(original).ways <= max_whole_pages { return none }
   slots = slots_of(histories.map(history => @without_repeats(history)))
   if slots.size > 1 and not slots.all(slot => slot.all(each => @stands_alone(each))) { return none }
@@ -78,14 +84,16 @@ fn Tracer.choose_at_placeholders(edit self, ids: [Id], is_pair: Bool) -> Id? {
   var merged = original
   for slot in slots {
     var fills = slot.map(replacement => replacement.fill)
-    if slot.size < ids.size and not slot[0].is_in_values {
-      fills.insert(0, @strings.add(:literal(slot[0].needle)))
+    var placing = slot[0].placing
+    if slot.size < ids.size {
+      if placing is :in_literals { fills.insert(0, @strings.add(:literal(slot[0].needle))) }
+      if placing is :after { placing = :maybe_after }
     }
 
     // A constant that only has constants put in it is still judged as one.
     fill = @strings.choice(fills)
     keeps_bare = not is_simple and @may_be_literal(fill)
-    merged = try @make_replacement(merged, Replacement { ..slot[0], fill }, keeps_bare)
+    merged = try @make_replacement(merged, Replacement { ..slot[0], fill, placing }, keeps_bare)
   }
 
   for id in ids { @strings.supersede(id) }
@@ -118,7 +126,9 @@ fn Tracer.replacements_since_parting(self, ids: [Id]) -> (Id, List<List<Replacem
 fn Tracer.without_repeats(edit self, history: [Replacement]) -> List<Replacement> {
   var route = List<Replacement>()
   for later in history {
-    if edit route.last() is some(earlier) and earlier.seeks_same(later) and not later.is_in_values {
+    if edit route.last() is some(earlier)
+        and earlier.seeks_same(later)
+        and later.placing is :in_literals {
       earlier.fill = @make_replacement(earlier.fill, later) else earlier.fill
     } else {
       route.push(later)
@@ -145,12 +155,12 @@ fn slots_of(routes: [List<Replacement>]) -> List<List<Replacement>> {
 }
 
 fn Replacement.seeks_same(self, other: Replacement) -> Bool {
-  @needle.text == other.needle.text and @is_in_values == other.is_in_values
+  @needle.text == other.needle.text and @placing == other.placing
 }
 
 // A fill such as `<a href="` or `?` moves what comes next, so it can't be parted from the others.
 fn Tracer.stands_alone(self, replacement: Replacement) -> Bool {
-  if replacement.is_in_values { return true }
+  if replacement.placing is not :in_literals { return true }
   leaves = rewriting.leaves(@strings, replacement.fill)
   text = leaves.map((leaf, _) => @strings.constant(leaf) else "x").join("")
   markup.State.text.after_text(text).position() is :text

@@ -23,9 +23,17 @@ fn Tracer.replace_text(
 
   // No literal has the needle, but a value may.
   if not @may_hide(subject, needle) { return [:text(changed)] }
-  text = fill_text else return @add_unplaced(owner, changed, [given], site)
+  text = fill_text else {
+    result = @add_unplaced(owner, changed, [given], site)
+    if result is [:text(id)] and id != changed and copy @strings.node(id) is :concat([_, added]) {
+      @note_replacement(changed, Replacement { ..replacement, fill: added, placing: :after }, id)
+    }
+
+    return result
+  }
+
   if matters_if_inserted(text)
-      and @make_replacement(changed, Replacement { ..replacement, is_in_values: true })
+      and @make_replacement(changed, Replacement { ..replacement, placing: :in_values })
         is some(inserted) {
     return [:text(inserted)]
   }

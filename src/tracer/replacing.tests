@@ -94,6 +94,7 @@ const optional_replacements: List<Text> = [
   "if k in p: p = p.replace(k, v)",
   "if c: p = p.replace(k, v)\nelse: p = p.replace(k, '')",
   "if c: p = p.replace(k, v)\nelif d: p = p.replace(k, 'None')\nelse: p = p.replace(k, '')",
+  "if c: p = p.replace(k, v)\nelse: p = p.replace(k, '&nbsp;')",
   "if c:\n  if d: p = p.replace(k, v)",
   "p = p.replace(k, v) if c else p.replace(k, '')",
   "p = fill(p, k, v)",
@@ -111,6 +112,7 @@ const replaced_texts: List<(Text, Text, Text)> = [
   ("'<p>KEYS</p><p>KEYS</p>'", "@", "escape(escape(x))"),
   ("'KEYS'", "<a href=\"/s?q=@\">", "escape(x)"),
   ("'KEYS'", "@ ", "escape(x)"),
+  ("open(name).read()", "", "escape(x)"),
   ("escape(x)", "", "'&#9731;'"),
   ("markupsafe.escape(x)", "", "markupsafe.Markup('&#9731;')"),
   ("x", "", "'<img src=\"snow.png\">'"),
