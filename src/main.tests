@@ -1346,3 +1346,36 @@ test "twenty optional placeholders are checked" with scenarios {
       """,
   })
 }
+
+test "a field that's given after a story is copied is judged by its new value" with scenarios {
+  script = `
+    import json
+    from html import escape
+    from markupsafe import Markup
+    feed = json.load(open("stories.json"))
+    stories = [{**s, "title": escape(s["title"]), "body": Markup(s["body"])} for s in feed]
+    for story in stories:
+        print(f"<h2>{story['title']}</h2>")
+        print(f"<div>{story['body']}</div>")
+        print(f"<p>{escape(story['author'])}</p>")
+        print(f"<p>More on {escape(story['title'])}</p>")
+
+    `
+
+  files = [("news/digest.py", script)]
+  expect_run(files, "--all news", CommandResult {
+    exit_code: 1,
+    stdout: """
+      news/digest.py:7: ok: `story['title']` in text
+      news/digest.py:8: ok: `story['body']` in text
+      news/digest.py:9: ok: `escape(story['author'])` in text
+      news/digest.py:10: repeated: `escape(story['title'])` in text is escaped more than once
+        from `s["title"]` at news/digest.py:5
+          then `escape(s["title"])` at news/digest.py:5
+          then `escape(story['title'])` at news/digest.py:10
+        fix: remove the extra step
+      4 blanks checked: 3 passed, 1 reported
+
+      """,
+  })
+}
