@@ -1,0 +1,131 @@
+#!/usr/bin/env python3
+"""Copies and changes stories in generated scripts, and runs them for real.
+
+Each blank has to be reported for just what can happen to it in a real run. Pass a number to try
+more cases.
+"""
+
+import collections
+import copy
+import html
+import itertools
+import os
+import pathlib
+import random
+import re
+import subprocess
+import sys
+import types
+
+HEADER = """import copy, json, random
+from html import escape
+from markupsafe import Markup
+"""
+
+# Each gives `stories`. FRESH is a story with raw fields.
+SOURCES = [
+    "stories = json.load(source)",
+    "stories = json.load(source)['stories']",
+    "stories = [FRESH for s in json.load(source)]",
+    "s = json.load(source)[0]\nstories = [FRESH, FRESH, FRESH]",
+]
+FRESH = "{'title': s['title'], 'body': s['body'], 'by': {'name': s['by']['name']}, 'votes': s['votes']}"
+
+# A field, and what may be done to it.
+CHANGES = [("['title']", "escape(@)"), ("['body']", "Markup(@)"), ("['title']", "@.strip()"), ("['body']", "@.strip()")]
+
+# Each sets `c` to a copy of `s`, with VALUE for its KEY.
+COPIES = [
+    "c = {**s, 'KEY': VALUE}",
+    "c = dict(s, KEY=VALUE)",
+    "c = s | {'KEY': VALUE}",
+    "c = {**s, **{'KEY': VALUE}}",
+    "c = dict(s); c['KEY'] = VALUE",
+    "c = {**s}; c.update(KEY=VALUE)",
+    "c = s.copy(); c['KEY'] = VALUE",
+]
+
+COPYINGS = [
+    "def one(s): COPY; return c\nstories = [one(s) for s in stories]",
+    "def one(s): COPY; return c\nstories = [one(s) for s in stories if s['votes'] < 9]",
+    "def one(s): COPY; return c\nstories = list(map(one, stories))",
+    "def one(s):\n  if s['votes'] < 9: COPY; return c\n  COPY; return c\nstories = [one(s) for s in stories]",
+    "out = []\nfor s in stories: COPY; out.append(c)\nstories = out",
+    "out = []\nfor s in stories:\n  if s['votes'] > 9: continue\n  COPY; out.append(c)\nstories = out",
+    "for s in stories: COPY",
+]
+
+
+def change(rng, name):
+    field, step = rng.choice(CHANGES)
+    return f"{name}{field} = {step.replace('@', name + field)}"
+
+
+def copying(rng):
+    field, step = rng.choice(CHANGES)
+    made = rng.choice(COPIES).replace("KEY", field[2:-2]).replace("VALUE", step.replace("@", "s" + field))
+    return rng.choice(COPYINGS).replace("COPY", made)
+
+
+def shows(start, name):
+    blanks = [form.replace("@", name + field) for field, _ in CHANGES[:2] for form in ("@", "escape(@)")]
+    return [f"{start}show(f\"<p>{{{blank}}}\")" for blank in blanks]
+
+
+def script(rng):
+    lines = [rng.choice(SOURCES).replace("FRESH", FRESH)]
+    for _ in range(rng.randint(1, 3)):
+        lines.append(copying(rng) if rng.random() < 0.7 else "for s in stories: " + change(rng, "s"))
+    return "\n".join(lines + shows("for s in stories: ", "s"))
+
+
+def real_problems(source):
+    """Returns what happens to the blank on each line, over all rankings of three stories."""
+    problems = collections.defaultdict(set)
+
+    def show(text):
+        escapes = text.count("amp;")
+        found = problems[sys._getframe(1).f_lineno]
+        if "trusted" in text:
+            found.update(["unsuitable"] if escapes else [])
+        elif escapes != 1:
+            found.add("repeated" if escapes else "missing")
+
+    class Feed(list):
+        def __getitem__(self, key):
+            return self if key == "stories" else super().__getitem__(key)
+
+    code = compile(source, "case", "exec")
+    for votes in itertools.permutations(range(3)):
+        feed = Feed(dict(title="&", body="&", by=dict(name="&"), votes=each) for each in votes)
+        exec(code, dict(
+            json=types.SimpleNamespace(load=lambda _: feed), source=None, show=show, copy=copy,
+            escape=html.escape, Markup=lambda text: "trusted" + text,
+            random=types.SimpleNamespace(choice=lambda items: items[votes[0] % len(items)])))
+    return problems
+
+
+def main():
+    sources = [script(random.Random(number)) for number in range(int(sys.argv[1]) if len(sys.argv) > 1 else 1500)]
+    for number, source in enumerate(sources):
+        pathlib.Path(f"case{number}.py").write_text(HEADER + source)
+    run = subprocess.run([os.environ["PROGRAM"], "--all", "."], capture_output=True, text=True)
+    assert run.returncode == 1, run.stderr
+    reports = collections.defaultdict(dict)
+    for number, line, kind in re.findall(r"^\./case(\d+)\.py:(\d+): (\w+):", run.stdout, re.MULTILINE):
+        reports[int(number)].setdefault(int(line) - HEADER.count("\n"), set()).update({kind} - {"ok"})
+
+    wrong = []
+    for number, source in enumerate(sources):
+        real = real_problems(source)
+        if reports[number] != real:
+            lines = [f"  line {line} gets {reports[number].get(line)}, not {found}"
+                     for line, found in real.items() if reports[number].get(line) != found]
+            wrong.append("\n".join([source, *lines]))
+
+    print("\n\n".join(sorted(wrong, key=len)[:5]))
+    print(f"{len(wrong)} of {len(sources)} cases got the wrong answer")
+    sys.exit(bool(wrong))
+
+
+main()
