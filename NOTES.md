@@ -48,6 +48,7 @@ None.
 - Any `timedelta`'s `days` is a number, and so is one span divided by another. A span that's put in whole is plain text, unless it has been divided, negated or given to `abs`. So is a date's `repr`, and any part of it that README.md doesn't list.
 - Data from outside is plain text. So is the result of unseen code, unless that code was given escaped text or markup with values in it, or its name suggests escaping. A method from an unseen base class counts as given all that its object holds.
 - What unseen code makes of any markup or escaped text may be a template, as gettext's result is. A value that fills it is uncertain, and so is one that `re.sub` puts in a template.
+- A field that's given after a story is copied, by `{**s}`, `dict(s)`, `|` or `s.copy()`, is judged by its new value alone. The others are judged as they are in the original.
 - Assigning to an outside list by an index that isn't known, as in `titles[i] = escape(t)`, may leave any item as it was. So the raw items are still reported.
 - A function that nothing in the scripts calls is checked with any data, or with what its annotations say: `int`, `float`, `bool`, `Markup`, a standard date or span of time, one of the scripts' classes, or a list of those. `Union[X, None]` is read as `Optional[X]` is, and any other union is plain text. A default that's a function or trusted markup is kept, and one that's text or `None` is checked as another route. A method or property that it asks of unannotated data is taken to be from the scripts' classes that have one by that name.
 - Both ways of a condition are followed, even for a constant setting, and two conditions are never related. Only a literal, or a constant that's passed for a parameter, rules one out.

@@ -23,6 +23,9 @@ pub fn Memory.get(self, object: ObjectId, key: Str) -> Value {
   @cells.get(Cell { object, key }) else []
 }
 
+// Returns whether any route has written the cell.
+pub fn Memory.has(self, cell: Cell) -> Bool { @cells.has(cell) }
+
 pub fn Memory.set(edit self, object: ObjectId, key: Str, take value: Value) {
   cell = @open(object, key)
   before = replace(edit @cells[cell], value)

@@ -157,6 +157,7 @@ pub fn trace(scripts: [Script], paths: [Text]) -> Trace {
 }
 
 fn Tracer.allocate(edit self, take object: Object) -> ObjectId {
+  if object is :dict(_) | :instance(_, _) { @note_made(@objects.size) }
   @objects.push(object)
   @objects.size - 1
 }

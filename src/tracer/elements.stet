@@ -96,6 +96,25 @@ fn Tracer.outside_slice(edit self, owner: Outside, site: Site) -> Value {
   slice
 }
 
+// Outside data that has been read by name is a mapping, so its copy has the same fields.
+fn Tracer.outside_copy(edit self, owner: Outside, site: Site) -> Value {
+  names = @field_names(owner.object)
+  if names.is_empty() or not @index_names(owner.object).is_empty() or @has_items(owner.object) {
+    slice = @outside_slice(owner, site)
+    for object in objects_in(slice) { @note_made(object) }
+    return slice
+  }
+
+  object = @new_part(owner.object, site).object
+  @note_made(object)
+  if @touched.has(owner.object) { @touched.add(object) }
+  for key in @memory.keys(owner.object) {
+    @memory.seed(object, key, @memory.get(owner.object, key))
+  }
+
+  [:outside(Outside { object, site })]
+}
+
 // Returns what `values` or `items` gives for an outside mapping.
 fn Tracer.outside_view(edit self, owner: ObjectId, view: View, site: Site) -> Value {
   if @memory.get(owner, values_key).is_empty() {

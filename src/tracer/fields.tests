@@ -1,4 +1,4 @@
-import /src/checking { check }
+import /src/checking { check, rendered }
 
 test "each key of a dictionary has its own value" {
   expect check(`d = {"a": escape(x), "b": y}; f"<p>{d['a']}{d.get('b')}{d[k]}"`)
@@ -183,4 +183,35 @@ test "looking at the characters of outside text changes no verdict" {
   use = "t = {each("{value}", "escape({value})", "escape(escape({value}))")}"
   page = each("send('<h1>' + t)", "send(t + '</h1>')", "p = '<h1>'; p += t", "send(f'<h1>\{t}')")
   expect verdicts(with_all([look, use, page])) == verdicts(with_all([use, page]))
+}
+
+test "a story that's only made on some routes has no raw field on the others" {
+  made = each("json.loads(s)", "copy.deepcopy(s)", "Story()")
+  expect check("""
+    import copy, json
+    class Story: title = 'Q&A'
+    all = []
+    for s in feed: c = {made}; c.title = escape(x); all.append(c)
+    for c in all: '<p>' + c.title
+    """)
+    == "c.title: ok"
+}
+
+test "a key that one branch sets may come from a copy on the other" {
+  (then, otherwise) =
+    each(("d['t'] = escape(x)", "d.update(s)"), ("d.update(s)", "d['t'] = escape(x)"))
+  expect check("d = \{}\nif c: {then}\nelse: {otherwise}\n'<p>' + d['t']") == "d['t']: not_escaped"
+}
+
+test "a field that's given before a copy may be replaced by it" {
+  expect check("c = [\{'t': escape(x), **s} for s in feed]; '<p>' + c[0]['t']")
+    == "c[0]['t']: not_escaped"
+}
+
+test "a template judges a copy's new field by its new value" {
+  made = each("dict(s, t=escape(s.t))", "s | \{'t': escape(s.t)}")
+  loop_over = `{% for s in all %}<p>{{ s.t }}{{ s.by }}{% endfor %}`
+  expect rendered(loop_over, "all=[{made} for s in feed]") == "s.t: ok; s.by: not_escaped"
+  inside = `{% for s in tags %}{% set c = dict(s, t=s.t|e) %}<p>{{ c.t }}{{ c.by }}{% endfor %}`
+  expect rendered(inside) == "c.t: ok; c.by: not_escaped"
 }

@@ -49,10 +49,14 @@ fn Tracer.new_part(edit self, parent: ObjectId, site: Site) -> Outside {
   Outside { object: @allocate(:outside(unseen)), site }
 }
 
-fn Tracer.is_part_of(self, object: ObjectId, whole: ObjectId) -> Bool {
-  object == whole
-    or (@objects[object] is :outside(Unseen { parent: some(parent), .. })
-      and @is_part_of(parent, whole))
+// Returns an object, and all that it's a part of.
+fn Tracer.wholes_of(self, object: ObjectId) -> List<ObjectId> {
+  var wholes: List<ObjectId> = [object]
+  while @objects[wholes[wholes.size - 1]] is :outside(Unseen { parent: some(parent), .. }) {
+    wholes.push(parent)
+  }
+
+  wholes
 }
 
 fn Tracer.outside_method(
@@ -93,7 +97,7 @@ fn Tracer.outside_method(
   match (name, arguments.all()[..]) {
     ("values", []) => @outside_view(owner.object, :values, site)
     ("items", []) => @outside_view(owner.object, :items, site)
-    ("copy", []) => @outside_slice(owner, site)
+    ("copy", []) => @outside_copy(owner, site)
     else => none
   }
 }
@@ -190,7 +194,9 @@ fn Tracer.call_unseen(edit self, subject: Value, arguments: Arguments, site: Sit
     inputs.push(value)
   }
 
-  @derived(inputs, site)
+  result = @derived(inputs, site)
+  for object in objects_in(result) { @note_made(object) }
+  result
 }
 
 fn Tracer.call_unseen_method(

@@ -24,12 +24,15 @@ fn Tracer.merge(edit self, mark: Mark, take outcomes: List<Outcome>) -> Value {
     before = @memory.get(cell.object, cell.key)
     var values = indexes.map(at => (at, outcomes[at].changes[cell]))
     if not before.is_empty() {
+      made = @wholes_of(cell.object).map(made_cell).first_where(each => writers.has(each))
       for at, outcome in outcomes {
         if outcome.changes.has(cell) or @is_absent(cell.object, outcome.absent) { continue }
+        if made is some(sign) and not outcome.changes.has(sign) { continue }
         values.push((at, before))
       }
     } else if indexes.size < outcomes.size and @objects[cell.object] is :dict(_) {
       @optional_keys.add(cell)
+      values.append(unnamed_values(cell, outcomes, writers))
     }
 
     @effort -= values.sum(((_, value)) => value.size)
@@ -37,6 +40,26 @@ fn Tracer.merge(edit self, mark: Mark, take outcomes: List<Outcome>) -> Value {
   }
 
   @union(outcomes.map(outcome => outcome.value))
+}
+
+// A route that makes an object writes this cell, though it stays empty. The object's other cells
+// may have been seeded, but they hold nothing on a route that never made it.
+fn made_cell(object: ObjectId) -> Cell { Cell { object, key: "<made>" } }
+
+fn Tracer.note_made(edit self, object: ObjectId) { @memory.set(object, made_cell(object).key, []) }
+
+// Returns what a dictionary's key may hold on the routes that only stored under unknown keys.
+fn unnamed_values(
+  cell: Cell,
+  outcomes: [Outcome],
+  writers: Map<Cell, List<Int>>,
+) -> List<(Int, Value)> {
+  if not cell.key.starts_with(field_prefix) { return [] }
+  unnamed = Cell { object: cell.object, key: any_field }
+  indexes = writers.get(unnamed) else return []
+  indexes
+    .filter(at => not outcomes[at].changes.has(cell))
+    .map(at => (at, outcomes[at].changes[unnamed]))
 }
 
 // Each value comes with the index of the outcome that has it.
@@ -52,10 +75,14 @@ fn Tracer.merge_cell(edit self, values: [(Int, Value)], outcomes: [Outcome]) -> 
 }
 
 fn Tracer.is_absent(self, object: ObjectId, absent: [Absence]) -> Bool {
+  if absent.is_empty() { return false }
+  wholes = @wholes_of(object)
   absent.any(absence => match absence {
-    // Outside data gets its object when it's first read, but it existed before that.
-    :made_between(from, to) => from <= object < to and @objects[object] is not :outside(_)
-    :element(element) => @is_part_of(object, element)
+    // Outside data may only get its object when it's first read, and have existed before that.
+    :made_between(from, to) => wholes.any(whole => {
+      from <= whole < to and (@objects[whole] is not :outside(_) or @memory.has(made_cell(whole)))
+    })
+    :element(element) => wholes.has(element)
   })
 }
 
@@ -71,14 +98,15 @@ fn Tracer.fork(
   if count == 1 { return follow(edit self, 0) }
   @effort -= count
 
-  mark = @memory.mark()
+  (mark, old_objects) = (@memory.mark(), @objects.size)
   var outcomes = List<Outcome>()
   for index in 0..count {
+    earlier = Absence.made_between(old_objects, @objects.size)
     @memory.rewind(mark)
     @is_live = true
     value = follow(edit self, index)
     for outcome in take @outcome(mark, value) {
-      outcomes.push(Outcome { ..outcome, absent: absences.get(index) else [] })
+      outcomes.push(Outcome { ..outcome, absent: (absences.get(index) else []) + [earlier] })
     }
   }
 
