@@ -1,12 +1,11 @@
 #!/usr/bin/env python3
-"""Copies and changes stories in generated scripts, and runs them for real.
+"""Copies, picks and changes stories in generated scripts, and runs them for real.
 
 Each blank has to be reported for just what can happen to it in a real run. Pass a number to try
 more cases.
 """
 
 import collections
-import copy
 import html
 import itertools
 import os
@@ -17,7 +16,7 @@ import subprocess
 import sys
 import types
 
-HEADER = """import copy, json, random
+HEADER = """import json, random
 from html import escape
 from markupsafe import Markup
 """
@@ -27,9 +26,9 @@ SOURCES = [
     "stories = json.load(source)",
     "stories = json.load(source)['stories']",
     "stories = [FRESH for s in json.load(source)]",
-    "s = json.load(source)[0]\nstories = [FRESH, FRESH, FRESH]",
+    "def fresh(s): return FRESH\na, b, d = json.load(source)\nstories = [fresh(a), fresh(b), fresh(d)]",
 ]
-FRESH = "{'title': s['title'], 'body': s['body'], 'by': {'name': s['by']['name']}, 'votes': s['votes']}"
+FRESH = "{'title': s['title'], 'body': s['body'], 'votes': s['votes']}"
 
 # A field, and what may be done to it.
 CHANGES = [("['title']", "escape(@)"), ("['body']", "Markup(@)"), ("['title']", "@.strip()"), ("['body']", "@.strip()")]
@@ -55,6 +54,24 @@ COPYINGS = [
     "for s in stories: COPY",
 ]
 
+# Each sets `lead`.
+PICKS = [
+    "lead = stories.pop(0)",
+    "lead = stories.pop()",
+    "lead = max(stories, key=lambda s: s['votes'])",
+    "lead = min(stories, key=lambda s: s['votes'], default=None)",
+    "lead = sorted(stories, key=lambda s: s['votes'])[0]",
+    "lead = random.choice(stories)",
+    "lead = next(s for s in stories if s['votes'] == 1)",
+    "lead = sorted(stories, key=lambda s: s['votes']).pop(0)",
+    "lead, *_ = sorted(stories, key=lambda s: s['votes'])",
+    "stories = sorted(stories, key=lambda s: s['votes'])\nlead = stories.pop(0)",
+    "stories.sort(key=lambda s: s['votes'])\nlead = stories.pop(-1)",
+    "if stories: lead = stories.pop(0)",
+    "if stories[0]['votes']: lead = random.choice(stories)\nelse: lead = max(stories, key=lambda s: s['votes'])",
+    "def best(all): return max(all, key=lambda s: s['votes'])\nlead = best(stories)",
+]
+
 
 def change(rng, name):
     field, step = rng.choice(CHANGES)
@@ -72,10 +89,21 @@ def shows(start, name):
     return [f"{start}show(f\"<p>{{{blank}}}\")" for blank in blanks]
 
 
+def after_picking(rng):
+    return rng.choice([
+        change(rng, "lead"),
+        change(rng, "lead"),
+        f"def mend(story): {change(rng, 'story')}\nmend(lead)",
+        "for s in stories: " + change(rng, "s"),
+    ])
+
+
 def script(rng):
     lines = [rng.choice(SOURCES).replace("FRESH", FRESH)]
-    for _ in range(rng.randint(1, 3)):
-        lines.append(copying(rng) if rng.random() < 0.7 else "for s in stories: " + change(rng, "s"))
+    for _ in range(rng.randint(0, 3)):
+        lines.append(copying(rng) if rng.random() < 0.5 else "for s in stories: " + change(rng, "s"))
+    if rng.random() < 0.7:
+        lines += [rng.choice(PICKS), *(after_picking(rng) for _ in range(rng.randint(0, 3))), *shows("", "lead")]
     return "\n".join(lines + shows("for s in stories: ", "s"))
 
 
@@ -97,16 +125,16 @@ def real_problems(source):
 
     code = compile(source, "case", "exec")
     for votes in itertools.permutations(range(3)):
-        feed = Feed(dict(title="&", body="&", by=dict(name="&"), votes=each) for each in votes)
+        feed = Feed(dict(title="&", body="&", votes=each) for each in votes)
         exec(code, dict(
-            json=types.SimpleNamespace(load=lambda _: feed), source=None, show=show, copy=copy,
+            json=types.SimpleNamespace(load=lambda _: feed), source=None, show=show,
             escape=html.escape, Markup=lambda text: "trusted" + text,
             random=types.SimpleNamespace(choice=lambda items: items[votes[0] % len(items)])))
     return problems
 
 
 def main():
-    sources = [script(random.Random(number)) for number in range(int(sys.argv[1]) if len(sys.argv) > 1 else 1500)]
+    sources = [script(random.Random(number)) for number in range(int(sys.argv[1]) if len(sys.argv) > 1 else 2500)]
     for number, source in enumerate(sources):
         pathlib.Path(f"case{number}.py").write_text(HEADER + source)
     run = subprocess.run([os.environ["PROGRAM"], "--all", "."], capture_output=True, text=True)
