@@ -8,7 +8,10 @@ pub const empty: SequenceId = 0
 
 // Objects that don't exist on a route. When a loop escapes a field of each item in place, this is
 // why the route on which the list was empty doesn't leave an unescaped item behind.
-pub type Absence = made_between(ObjectId, ObjectId) | element(ObjectId)
+pub type Absence =
+  | made_between(ObjectId, ObjectId)
+  | element(ObjectId)
+  | other_than(pick: ObjectId, chosen: ObjectId)  // the pick's views of its other objects
 
 // The parts that `to` has beyond `from`.
 pub data Branch { from: SequenceId, to: SequenceId, absent: List<Absence> = [] }

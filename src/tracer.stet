@@ -36,6 +36,7 @@ part tracer/lists
 part tracer/loops
 part tracer/outside
 part tracer/paths
+part tracer/picks
 part tracer/replacing
 part tracer/routes
 part tracer/statements
@@ -75,6 +76,8 @@ type Object =
   | dict(made_at: Site)
   | instance(class: ObjectId, made_at: Site)
   | jinja(made_at: Site, Frozen<Jinja>)
+  | pick(outer: ObjectId?)  // the pick that it's a field of
+  | view(pick: ObjectId, object: ObjectId)
 
 data Call { closure: Closure, arguments: Arguments, is_recursive: Bool }
 
@@ -90,6 +93,7 @@ type Tracer {
   sequences: Sequences = Sequences.new(),
   memory: Memory = Memory.new(),
   objects: List<Object> = [],
+  picks: Picks = Picks {},
   libraries: Map<Text, ObjectId> = Map(),
   captured_scopes: Set<ObjectId> = Set(),  // those that a nested function can still read
   classes: Map<ObjectId, Class> = Map(),

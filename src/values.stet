@@ -23,10 +23,12 @@ pub type Thing =
   | class(ObjectId)
   | instance(ObjectId)
   | inherited(ObjectId, Thing)  // what super() gives in a class, for an instance
-  | factory(Value)              // makes the default of a dataclass's field
-  | method(Thing, Text)         // a built-in method that's kept to be called later
-  | jinja(ObjectId)             // one of Jinja's objects, such as a template or a macro
-  | items(Int)                  // a list's sequence, which is only ever in that list's cell
+  | factory(Value)  // makes the default of a dataclass's field
+  | method(Thing, Text)  // a built-in method that's kept to be called later
+  | jinja(ObjectId)  // one of Jinja's objects, such as a template or a macro
+  | picked(ObjectId, Thing)  // a dictionary or an instance, if it's the one that was picked
+  | inherited_value  // in a pick's view of a cell, what the cell would hold without the view
+  | items(Int)  // a list's sequence, which is only ever in that list's cell
 
 pub type TimeKind =
   | date
@@ -49,7 +51,7 @@ pub data Closure {
 pub type Binding = instance | class | static | property(setter: Value)
 
 // Data or code that the scripts don't show, such as a parameter, a JSON field or a library.
-pub data Outside { object: ObjectId, site: Site }
+pub data Outside { object: ObjectId, site: Site, pick: ObjectId? = none }
 
 pub type Origin =
   | plain
@@ -91,7 +93,29 @@ pub fn Thing.object(self) -> ObjectId? {
   match self {
     :list(object) | :dict(object) | :instance(object) | :jinja(object) => object
     :outside(outside) => outside.object
+    :picked(_, thing) => thing.object()
     else => none
+  }
+}
+
+pub fn Thing.pick(self) -> ObjectId? {
+  match self {
+    :picked(pick, _) => pick
+    :outside(outside) => outside.pick
+    else => none
+  }
+}
+
+pub fn Thing.picked_as(self, pick: ObjectId) -> Thing {
+  if self is :outside(outside) { return :outside(Outside { ..outside, pick }) }
+  :picked(pick, @unpicked())
+}
+
+pub fn Thing.unpicked(self) -> Thing {
+  match self {
+    :picked(_, thing) => thing
+    :outside(outside) => :outside(Outside { ..outside, pick: none })
+    else => self
   }
 }
 

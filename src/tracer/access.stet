@@ -31,7 +31,7 @@ fn Tracer.attribute(edit self, owner: Value, name: Str, site: Site) -> Value {
 
 fn Tracer.subscript(edit self, owner: Value, key: Value, site: Site) -> Value {
   @for_each_thing(owner, (edit tracer, thing) => match thing {
-    :list(list) => tracer.item_at(tracer.items(list), key)
+    :list(list) => tracer.picked_by_index(list, key, tracer.item_at(tracer.items(list), key))
     :outside(outside) if is_numeric(key) => tracer.outside_item(outside.object, key, site)
     :outside(Outside { object, .. }) | :dict(object) => tracer.look_up(object, key, site)
     :instance(_)
@@ -163,7 +163,7 @@ fn Tracer.contents(self, value: Value) -> List<Thing> {
       }
     }
 
-    found.push(thing)
+    found.push(thing.unpicked())
   }
 
   found

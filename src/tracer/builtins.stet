@@ -79,6 +79,13 @@ fn Tracer.call_on_items(edit self, name: Str, arguments: Arguments, site: Site) 
       @new_list(@shuffled(@sequence_of(items), site), site)
     ("random.shuffle", [items]) if is_list(items.value) =>
       @call_method(items, "reverse", Arguments {}, site)
+    ("random.shuffle", [items]) => {
+      for thing in items.value {
+        if thing is :outside(outside) { @reorder_outside(outside.object, site) }
+      }
+
+      none
+    }
     ("filter", [_, items]) | ("itertools.islice", [items, ..]) =>
       @some_of(@sequence_of(items), site)
     ("itertools.chain.from_iterable", [lists]) => @flatten(sequences.empty, lists, site)

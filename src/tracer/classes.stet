@@ -46,7 +46,7 @@ fn Tracer.find_member(self, lineage: [ObjectId], name: Str) -> Value {
 }
 
 fn Tracer.class_of(self, thing: Thing) -> ObjectId? {
-  match thing {
+  match thing.unpicked() {
     :class(class) => class
     :instance(instance) if @objects[instance] is :instance(class, _) => class
     else => none
@@ -133,8 +133,9 @@ fn Tracer.call_unseen_base(
 
 // Returns the result of an operator's method, if the left operand has one on every route.
 fn Tracer.call_operator(edit self, name: Str, left: Passed, right: Passed) -> Value? {
-  has_method =
-    left.value.all(thing => thing is :instance(_) and @class_member(thing, name) is [:function(_)])
+  has_method = left.value.all(
+    thing => thing.unpicked() is :instance(_) and @class_member(thing, name) is [:function(_)]
+  )
   if not has_method { return none }
   @call_method(left, name, Arguments { positional: [right] }, left.site)
 }

@@ -46,7 +46,10 @@ fn Tracer.index_names(self, owner: ObjectId) -> List<Text> {
 }
 
 fn Tracer.outside_item(edit self, owner: ObjectId, index: Value, site: Site) -> Value {
-  if @has_items(owner) { return @any_item(@outside_items(owner, site)) }
+  if @has_items(owner) {
+    return @picked_by_index(owner, index, @any_item(@outside_items(owner, site)))
+  }
+
   if @key_name(index) is some(name) { return @field(owner, name, site) }
 
   // It may be an item that another index has picked, or a new one.
@@ -54,6 +57,12 @@ fn Tracer.outside_item(edit self, owner: ObjectId, index: Value, site: Site) -> 
   var values = List<Value>()
   for name in @index_names(owner) { values.push(@field(owner, name, site)) }
   @union(values)
+}
+
+// From now on, an index may give any item, and not just the one that it gave before.
+fn Tracer.reorder_outside(edit self, owner: ObjectId, site: Site) {
+  if not @index_names(owner).is_empty() { @open_items(owner, site) }
+  @forget_indexes(owner)
 }
 
 // Returns a sequence of some fields, and then the other elements. It has no object twice.

@@ -47,8 +47,11 @@ fn Tracer.run_round(edit self, entries: [FunctionId]) -> Bool {
     []
   })
 
-  @memory.changes_since(mark)
-    .any((cell, _) => cell.object < shared_objects and cell.key != written_key)
+  @memory.changes_since(mark).any((cell, _) => {
+    cell.object < shared_objects
+      and cell.key != written_key
+      and not cell.key.starts_with(picked_prefix)
+  })
 }
 
 fn Tracer.run_entry(edit self, id: FunctionId) {

@@ -95,7 +95,7 @@ fn is_only_text(value: Value) -> Bool { value.all(thing => thing.text_id() is no
 
 fn is_list(value: Value) -> Bool { value.any(thing => thing is :list(_)) and not is_text(value) }
 
-fn is_dict(value: Value) -> Bool { value.any(thing => thing is :dict(_)) }
+fn is_dict(value: Value) -> Bool { value.any(thing => thing.unpicked() is :dict(_)) }
 
 fn Tracer.is_tuple(self, value: Value) -> Bool {
   value.all(thing => thing is :list(list) and @objects[list] is :list(_, true))

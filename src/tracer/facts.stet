@@ -18,7 +18,7 @@ data Facts { old_objects: Int, seen: Set<Fact> = Set() }
 
 fn Tracer.note(edit self, edit facts: Facts, name: Str, value: Value) {
   @effort -= value.size
-  for thing in value {
+  for thing in value.map(each => each.unpicked()) {
     // A recursion that sorts each level's list has to go as deep as one that doesn't.
     if thing is :list(list) and copy @arranged_from.get(list) is some(source) {
       @note(edit facts, name, source)
@@ -44,7 +44,12 @@ fn Tracer.note(edit self, edit facts: Facts, name: Str, value: Value) {
         )
         []
       }
-      :inherited(_, _) | :factory(_) | :method(_, _) | :items(_) => []
+      :inherited(_, _)
+        | :factory(_)
+        | :method(_, _)
+        | :items(_)
+        | :picked(_, _)
+        | :inherited_value => []
     }
 
     for gist in gists { facts.seen.add(Fact { name, gist }) }
@@ -54,6 +59,7 @@ fn Tracer.note(edit self, edit facts: Facts, name: Str, value: Value) {
 fn Tracer.gist_of(self, object: ObjectId) -> Gist {
   match @objects[object] {
     :list(site, _) | :dict(site) | :instance(_, site) | :jinja(site, _) => :made_at(site)
-    :scope(_) | :outside(_) => panic("only the scripts' own data is known by where it's made")
+    :scope(_) | :outside(_) | :pick(_) | :view(_, _) =>
+      panic("only the scripts' own data is known by where it's made")
   }
 }

@@ -48,7 +48,7 @@ fn Tracer.field(edit self, object: ObjectId, name: Str, site: Site) -> Value {
   key = @open_field(object, name, site)
 
   // A report should show where a field was read this time, and not where it first was.
-  @memory.get(object, key).map(thing => match thing {
+  @read_field(object, key).map(thing => match thing {
     :outside(outside) if @objects[object] is :outside(_) =>
       Thing.outside(Outside { ..outside, site })
     else => thing
@@ -58,7 +58,7 @@ fn Tracer.field(edit self, object: ObjectId, name: Str, site: Site) -> Value {
 fn Tracer.set_field(edit self, object: ObjectId, name: Str, source: Passed) {
   key = @open_field(object, name, source.site)
   @touch(object)
-  @memory.set(object, key, @as_declared(object, name, source.value, source.site))
+  @write_field(object, key, @as_one(@as_declared(object, name, source.value, source.site)))
 }
 
 fn Tracer.any_field_value(edit self, object: ObjectId, site: Site) -> Value {
@@ -85,6 +85,7 @@ fn Tracer.store(edit self, object: ObjectId, key: Value, source: Passed) {
   // The key may be any that the object has, or a new one.
   for cell in @field_names(object).map(name => "{field_prefix}{name}") + [copy any_field] {
     @memory.set(object, cell, @union([@memory.get(object, cell), copy source.value]))
+    @add_to_views(object, cell, source.value)
   }
 
   @memory.set(object, any_key, @union([@memory.get(object, any_key), key]))

@@ -28,12 +28,14 @@ fn Tracer.items(self, list: ObjectId) -> SequenceId {
 }
 
 fn Tracer.set_items(edit self, list: ObjectId, sequence: SequenceId) {
+  @forget_indexes(list)
   @memory.set(list, items_key, [:items(sequence)])
 }
 
 fn Tracer.push_item(edit self, list: ObjectId, item: Passed) {
   @appended.push(item.value)
-  @grow(list, @sequences.push(@items(list), :item(item)))
+  one = Passed { ..item, value: @as_one(item.value) }
+  @grow(list, @sequences.push(@items(list), :item(one)))
 }
 
 fn Tracer.extend_items(edit self, list: ObjectId, items: Passed) {
@@ -50,7 +52,7 @@ fn Tracer.grow(edit self, list: ObjectId, longer: SequenceId) {
 // Returns what a loop over the value would be given.
 fn Tracer.sequence_of(edit self, passed: Passed) -> SequenceId {
   var options = List<(SequenceId, List<Absence>)>()
-  for thing in passed.value {
+  for thing in passed.value.map(each => each.unpicked()) {
     sequence = match thing {
       :list(list) => @items(list)
       :outside(outside) => @outside_items(outside.object, passed.site)

@@ -51,12 +51,11 @@ fn Tracer.new_part(edit self, parent: ObjectId, site: Site) -> Outside {
 
 // Returns an object, and all that it's a part of.
 fn Tracer.wholes_of(self, object: ObjectId) -> List<ObjectId> {
-  var wholes: List<ObjectId> = [object]
-  while @objects[wholes[wholes.size - 1]] is :outside(Unseen { parent: some(parent), .. }) {
-    wholes.push(parent)
+  [object] + match @objects[object] {
+    :outside(Unseen { parent: some(whole), .. }) | :pick(some(whole)) => @wholes_of(whole)
+    :view(pick, viewed) => @wholes_of(pick) + @wholes_of(viewed)
+    else => List<ObjectId>()
   }
-
-  wholes
 }
 
 fn Tracer.outside_method(
@@ -75,6 +74,7 @@ fn Tracer.outside_method(
     return @new_outside(site, :trusted)
   }
 
+  if name is "sort" | "reverse" | "remove" | "__delitem__" { @reorder_outside(owner.object, site) }
   if @file_method(owner, name, arguments, site) is some(result) { return result }
   if @stream_method(owner.object, name, arguments, site) is some(result) { return result }
   if @text_method(:outside(owner), owner.site, name, arguments, site) is some(result) {

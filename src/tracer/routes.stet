@@ -23,12 +23,15 @@ fn Tracer.merge(edit self, mark: Mark, take outcomes: List<Outcome>) -> Value {
   for cell, indexes in writers {
     before = @memory.get(cell.object, cell.key)
     var values = indexes.map(at => (at, outcomes[at].changes[cell]))
+    if @objects[cell.object] is :view(_, _) {
+      values.retain(((at, _)) => not @is_absent(cell.object, outcomes[at].absent))
+    }
+
     if not before.is_empty() {
-      made = @wholes_of(cell.object).map(made_cell).first_where(each => writers.has(each))
+      made = @wholes_of(cell.object).map(made_cell).filter(each => writers.has(each))
       for at, outcome in outcomes {
         if outcome.changes.has(cell) or @is_absent(cell.object, outcome.absent) { continue }
-        if made is some(sign) and not outcome.changes.has(sign) { continue }
-        values.push((at, before))
+        if made.all(each => outcome.changes.has(each)) { values.push((at, before)) }
       }
     } else if indexes.size < outcomes.size and @objects[cell.object] is :dict(_) {
       @optional_keys.add(cell)
@@ -37,6 +40,13 @@ fn Tracer.merge(edit self, mark: Mark, take outcomes: List<Outcome>) -> Value {
 
     @effort -= values.sum(((_, value)) => value.size)
     @memory.set(cell.object, cell.key, @merge_cell(values, outcomes))
+  }
+
+  for cell, _ in writers {
+    if @objects[cell.object] is not :scope(_) { continue }
+    value = @memory.get(cell.object, cell.key)
+    one = @as_one(value)
+    if one != value { @memory.set(cell.object, cell.key, one) }
   }
 
   @union(outcomes.map(outcome => outcome.value))
@@ -78,11 +88,16 @@ fn Tracer.is_absent(self, object: ObjectId, absent: [Absence]) -> Bool {
   if absent.is_empty() { return false }
   wholes = @wholes_of(object)
   absent.any(absence => match absence {
-    // Outside data may only get its object when it's first read, and have existed before that.
+    // Some objects, such as those of outside data, stand for what existed before it was first read.
     :made_between(from, to) => wholes.any(whole => {
-      from <= whole < to and (@objects[whole] is not :outside(_) or @memory.has(made_cell(whole)))
+      from <= whole < to
+        and (@objects[whole] is not :outside(_) | :pick(_) | :view(_, _)
+          or @memory.has(made_cell(whole)))
     })
     :element(element) => wholes.has(element)
+    :other_than(pick, chosen) => @objects[object] is :view(own_pick, viewed)
+      and viewed != chosen
+      and @picks.implied(own_pick, viewed).has(pick)
   })
 }
 
@@ -133,7 +148,9 @@ fn Tracer.for_each_thing(
   value: Value,
   operate: fn(edit Tracer, Thing) -> Value,
 ) -> Value {
-  @fork(value.size, (edit tracer, index) => operate(edit tracer, value[index]))
+  is_picked = value.any(thing => thing.pick() is not none)
+  absences = if is_picked { value.map(absent_if_chosen) } else { List<List<Absence>>() }
+  @fork(value.size, (edit tracer, index) => tracer.as_chosen(value[index], operate), absences)
 }
 
 data Exit { jump: Jump, outcome: Outcome }

@@ -12,11 +12,15 @@ fn Tracer.run_block(edit self, block: [Statement]) {
 fn Tracer.run(edit self, statement: Statement) {
   match statement {
     :evaluate(expression) => _ = @evaluate(expression)
+    :assign([target], source) =>
+      @for_each_role(target, (edit tracer) => tracer.assign(target, tracer.pass(source)))
     :assign(targets, source) => {
       passed = @pass(source)
-      for target in targets { @assign(target, passed) }
+      one = Passed { ..passed, value: @as_one(passed.value) }
+      for target in targets { @assign(target, one) }
     }
-    :update(target, operator, source) => @update(target, operator, source)
+    :update(target, operator, source) =>
+      @for_each_role(target, (edit tracer) => tracer.update(target, operator, source))
     :branch(condition, then, otherwise) => _ = @branch(@test(condition), (edit tracer, is_true) => {
       tracer.narrow(condition, is_true)
       if is_true { tracer.run_block(then) } else { tracer.run_block(otherwise) }
@@ -57,7 +61,7 @@ fn Tracer.update(edit self, target: Expression, operator: Operator, source: Expr
 
 fn Tracer.assign(edit self, target: Expression, source: Passed) {
   match target.shape {
-    :variable(name) => @memory.set(@scope_to_assign(name), name, source.value)
+    :variable(name) => @memory.set(@scope_to_assign(name), name, @as_one(source.value))
     :attribute(owner, name) => @set_attribute(@evaluate(owner), name, source)
     :subscript(owner, key) => @set_subscript(@evaluate(owner), @evaluate(key), source)
     :sliced(owner, _) => {

@@ -243,7 +243,7 @@ fn Tracer.add_unplaced(
   var fills = List<Id>()
   for passed in given {
     if passed.value.all(thing => @fits_anywhere(thing)) { continue }
-    is_collection = passed.value.any(thing => thing is :dict(_) | :list(_))
+    is_collection = passed.value.any(thing => thing.unpicked() is :dict(_) | :list(_))
     value = if is_collection {
       @subscript(passed.value, @new_outside(site), passed.site)
     } else {

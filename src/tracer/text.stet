@@ -12,8 +12,11 @@ fn Tracer.to_text(edit self, value: Value, site: Site) -> Id {
       :undefined => @strings.literal("", site)
       :time(kind, made_at) => @time_text(kind, made_at)
       :outside(outside) => @outside_text(outside)
+      :picked(_, _) => @either_text(@as_chosen(thing, (edit tracer, chosen) => {
+        [:text(tracer.to_text([copy chosen], site))]
+      }))
       :instance(_) if @own_text(thing, site) is some(text) =>
-        @to_text(@or_outside(text.filter(each => each is not :instance(_)), site), site)
+        @to_text(@or_outside(text.filter(each => each.unpicked() is not :instance(_)), site), site)
       else => @to_text(@derived([[thing]], site), site)
     })
   }

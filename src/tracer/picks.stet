@@ -1,0 +1,226 @@
+// A value that may be any of several objects, as the lead that `max` picks is. What's stored
+// through it only may be in each of them, but it's surely in the one that was picked. So the value
+// is marked with a pick, which has its own view of each object's fields.
+part of tracer
+
+type Picks {
+  views: Map<ObjectId, Map<ObjectId, ObjectId>> = Map(),  // by object, and then by pick
+  // For a pick and an object, the earlier pick that the object was picked as.
+  sources: Map<(ObjectId, ObjectId), ObjectId> = Map(),
+  inner: Map<(ObjectId, Text), ObjectId> = Map(),  // the pick for a field of a pick
+  chosen: Map<ObjectId, ObjectId> = Map(),         // the pick that an object is, on this route
+}
+
+// Returns a pick, and the others that an object is if it's that one.
+fn Picks.implied(self, pick: ObjectId, object: ObjectId) -> List<ObjectId> {
+  var picks: List<ObjectId> = [pick]
+  while @sources.get((picks[picks.size - 1], object)) is some(source) { picks.push(source) }
+  picks
+}
+
+// The start of the cells of a list that hold what an index has picked, or None once it's reordered.
+const picked_prefix = "<picked>"
+
+// Returns whether the thing may have fields.
+fn Tracer.is_record(self, thing: Thing) -> Bool {
+  thing is :dict(_) | :instance(_) | :picked(_, _)
+    or (thing is :outside(outside) and @unseen(outside.object).library_name is none)
+}
+
+// Returns the value as it's kept under a name, where it's the same object each time that it's read.
+fn Tracer.as_one(edit self, value: Value) -> Value {
+  if value.size < 2 { return value }
+  records = value.filter(thing => @is_record(thing))
+  if records.all(thing => thing.object() == records[0].object())
+      or records.all(thing => thing.pick() is not none and thing.pick() == records[0].pick()) {
+    return value
+  }
+
+  pick = @allocate(:pick(none))
+  @note_made(pick)
+  for object, things in records.group_by(thing => objects_in([thing])[0]) {
+    @inherit_views(pick, object, things.map(thing => thing.pick()))
+  }
+
+  Set.of(value.map(thing => if @is_record(thing) { thing.picked_as(pick) } else { thing })).keys()
+}
+
+// A pick that's made from others starts with what they know.
+fn Tracer.inherit_views(edit self, pick: ObjectId, object: ObjectId, others: [ObjectId?]) {
+  if others.has(none) { return }
+  picks = others.filter_map(other => other)
+  chains = picks.map(other => @picks.implied(other, object))
+  if chains[0].first_where(each => chains.all(chain => chain.has(each))) is some(common) {
+    @picks.sources[(pick, object)] = common
+  }
+
+  if picks.size == 1 or not @picks.views.has(object) { return }
+  for key in @memory.keys(object) {
+    inherited = @seen_by(pick, object, key)
+    values = picks.map(other => @seen_by(other, object, key))
+    if values.any(value => value != inherited) { @set_view(pick, object, key, @union(values)) }
+  }
+}
+
+fn Tracer.view_of(self, pick: ObjectId, object: ObjectId) -> ObjectId? {
+  (try @picks.views.get(object)).get(pick)
+}
+
+fn Tracer.set_view(edit self, pick: ObjectId, object: ObjectId, key: Str, value: Value) {
+  view = @view_of(pick, object) else @allocate(:view(pick, object))
+  @picks.views.get_or_insert(object, Map())[pick] = view
+  if @memory.get(view, key).is_empty() { @memory.seed(view, key, [:inherited_value]) }
+  @memory.set(view, key, value)
+}
+
+// Returns each pick that has stored something of its own in an object's cell, with its view.
+fn Tracer.differing_views(self, object: ObjectId, key: Str) -> List<(ObjectId, ObjectId)> {
+  views = @picks.views.get(object) else return []
+  views.filter_map((pick, view) => {
+    if @memory.get(view, key).all(thing => thing is :inherited_value) { none } else { (pick, view) }
+  })
+}
+
+// Does an operation on a thing, on a route where it's the one that was picked.
+fn Tracer.as_chosen(edit self, thing: Thing, operate: fn(edit Tracer, Thing) -> Value) -> Value {
+  (some(pick), some(object)) = (thing.pick(), thing.object()) else return operate(edit self, thing)
+  outer = copy @picks.chosen.get(object)
+  @picks.chosen[object] = pick
+  result = operate(edit self, thing.unpicked())
+  if outer is some(earlier) {
+    @picks.chosen[object] = earlier
+  } else {
+    _ = @picks.chosen.swap_remove(object)
+  }
+
+  result
+}
+
+// On such a route, the pick is no other object.
+fn absent_if_chosen(thing: Thing) -> List<Absence> {
+  (some(pick), some(object)) = (thing.pick(), thing.object()) else return []
+  [:other_than(pick, object)]
+}
+
+// Returns what an object's cell holds, if the object is this pick.
+fn Tracer.seen_by(edit self, pick: ObjectId, object: ObjectId, key: Str) -> Value {
+  var values = List<Value>()
+  for each in @picks.implied(pick, object) {
+    own = @memory.get(@view_of(each, object) else continue, key)
+    if own.is_empty() { continue }
+    values.push(own.filter(thing => thing is not :inherited_value))
+    if not own.has(:inherited_value) { return @union(values) }
+  }
+
+  if values.is_empty() {
+    @memory.get(object, key)
+  } else {
+    @union(values + [@memory.get(object, key)])
+  }
+}
+
+fn Tracer.read_field(edit self, object: ObjectId, key: Str) -> Value {
+  pick = copy @picks.chosen.get(object) else return @memory.get(object, key)
+  value = @seen_by(pick, object, key)
+
+  // A field of one object is one object too.
+  if not value.any(thing => @is_record(thing)) { return value }
+  name = (pick, copy key)
+  if not @picks.inner.has(name) { @picks.inner[name] = @allocate(:pick(pick)) }
+  value.map(thing => {
+    if @is_record(thing) and thing.pick() is none {
+      thing.picked_as(@picks.inner[name])
+    } else {
+      thing
+    }
+  })
+}
+
+fn Tracer.write_field(edit self, object: ObjectId, key: Str, value: Value) {
+  @memory.set(object, key, value)
+  chosen = copy @picks.chosen.get(object)
+  for (pick, view) in @differing_views(object, key) {
+    is_sure = chosen is none or @picks.implied(pick, object).any(each => each == chosen)
+    @memory.set(
+      view,
+      key,
+      if is_sure { [:inherited_value] } else { @union([@memory.get(view, key), copy value]) },
+    )
+  }
+
+  for pick in @picks.implied(chosen else return, object) { @set_view(pick, object, key, value) }
+}
+
+// Records that an object's cell may have been given a value, whichever pick the object is.
+fn Tracer.add_to_views(edit self, object: ObjectId, key: Str, value: Value) {
+  for (_, view) in @differing_views(object, key) {
+    @memory.set(view, key, @union([@memory.get(view, key), copy value]))
+  }
+}
+
+// A statement such as `s.body = s.body.strip()` makes something else of the lead's field than of
+// the others'. So it's followed once for each pick that `s` may be, and once for none of them.
+fn Tracer.for_each_role(edit self, target: Expression, run: fn(edit Tracer)) {
+  (variable, roles) = @roles_in(target) else return run(edit self)
+  whole = @memory.get(variable.object, variable.key)
+  absences = List.filled_by(roles.size + 1, index => {
+    others = roles.filter(role => roles.get(index) != role).map(role => Absence.element(role.view))
+    if roles.get(index) is some(role) { others + absent_if_chosen(role.thing) } else { others }
+  })
+
+  _ = @fork(absences.size, (edit tracer, index) => {
+    if roles.get(index) is some(role) {
+      tracer.memory.set(variable.object, variable.key, [role.thing.picked_as(role.pick)])
+    }
+
+    run(edit tracer)
+    tracer.memory.set(variable.object, variable.key, copy whole)
+    []
+  }, absences)
+}
+
+// A pick that one of a variable's things may be.
+data Role { thing: Thing, pick: ObjectId, view: ObjectId }
+
+// Returns the variable whose field is a target, and the picks that differ in that field, if any do.
+fn Tracer.roles_in(self, target: Expression) -> (Cell, List<Role>)? {
+  if @picks.views.is_empty() { return none }
+  :attribute(owner, name) | :subscript(owner, Expression { shape: :text(name), .. }) =
+    target.shape else return none
+  :variable(variable) = owner.shape else return none
+  scope = try @visible_scopes().first_where(each => not @memory.get(each, variable).is_empty())
+
+  var roles = List<Role>()
+  for thing in @memory.get(scope, variable) {
+    object = thing.object() else continue
+    if @picks.chosen.has(object) { continue }
+    for (pick, view) in @differing_views(object, "{field_prefix}{name}") {
+      sources = @picks.implied(pick, object)[1..]
+      if thing.pick() is none or sources.any(source => source == thing.pick()) {
+        roles.push(Role { thing, pick, view })
+      }
+    }
+  }
+
+  if roles.is_empty() { none } else { (Cell { object: scope, key: variable }, roles) }
+}
+
+// The same index picks the same item, until the list changes.
+fn Tracer.picked_by_index(edit self, list: ObjectId, index: Value, items: Value) -> Value {
+  if items.size < 2 { return items }
+  key = "{picked_prefix}{@key_name(index) else return items}"
+  known = @memory.get(list, key)
+  if not known.is_empty() and not known.has(:nothing) { return known }
+
+  item = @as_one(items)
+  if item == items { return items }
+  if known.is_empty() { @memory.seed(list, key, [:nothing]) }
+  @memory.set(list, key, item)
+  item
+}
+
+fn Tracer.forget_indexes(edit self, list: ObjectId) {
+  for key in @memory.keys(list) {
+    if key.starts_with(picked_prefix) { @memory.set(list, key, [:nothing]) }
+  }
+}
