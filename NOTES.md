@@ -7,7 +7,7 @@ None.
 1. A blank passes only if every traced route escapes its value in the way that its position requires.
 2. A value that passes reaches the reader intact: no garbled ampersand, and no quotation mark that ends its attribute. That holds in a mail link, and in a link inside another too.
 3. A value that's escaped once, in the right way, isn't reported. Nor is one that's encoded once as its place in a link needs, whether the link is followed or read.
-4. I'm never told to escape markup that I declared as trusted, even if it's optional.
+4. I'm never told to escape markup that I declared as trusted, even if it's optional, or its story is copied or picked.
 5. If branches leave the markup around a blank in different states, the blank is reported as uncertain.
 6. The command exits with 0 only if every blank passes.
 7. My scripts are read, and never run or changed.
@@ -53,7 +53,8 @@ None.
 - A function that nothing in the scripts calls is checked with any data, or with what its annotations say: `int`, `float`, `bool`, `Markup`, a standard date or span of time, one of the scripts' classes, or a list of those. `Union[X, None]` is read as `Optional[X]` is, and any other union is plain text. A default that's a function or trusted markup is kept, and one that's text or `None` is checked as another route. A method or property that it asks of unannotated data is taken to be from the scripts' classes that have one by that name.
 - Both ways of a condition are followed, even for a constant setting, and two conditions are never related. Only a literal, or a constant that's passed for a parameter, rules one out.
 - Loops and recursions of unknown length are followed twice, and then for as long as that carries a new kind of value somewhere.
-- An index into a list may pick any of its items once it has been reordered or has had one removed, other than its last by `pop()`.
+- An index into a list may pick any of its items once it has been reordered or has had one removed, other than its last by `pop()` or a story at a known index.
+- A story that's picked keeps what's done to its fields. Any other story of its list may be the same one, unless it was popped. So a lead that's escaped alone, and again in a loop over the list, is repeated. A story that a variable or a field also holds is only picked by `pop`, and may still be in its list.
 - Once branches have made more than four versions of a text by `replace`, each further placeholder is taken to be filled without regard to the others. That isn't so for those that one branch fills together, if a fill opens a tag, an attribute or a query.
 - A function with too many routes is reported as uncertain. One that was never seen to handle markup or escaped text may be taken for unseen code instead.
 - Any library's `Markup` or `mark_safe` declares trust. A comment on a `def` may follow the colon of a long signature, unless a parameter is on that line.

@@ -31,6 +31,8 @@ pub type Sequences { links: List<Link> = [] }
 
 pub fn Sequences.new() -> Sequences { Sequences {} }
 
+pub fn Sequences.count(self) -> Int { @links.size }
+
 fn Sequences.link(self, id: SequenceId) -> read Link { @links[id - 1] }
 
 // Returns whether the sequence has the same items on every route.
@@ -193,6 +195,11 @@ pub fn Sequences.items(self, id: SequenceId) -> List<Passed> {
   }
 
   items
+}
+
+// The same, with the sequence that each one ends.
+pub fn Sequences.linked_items(self, id: SequenceId) -> List<(SequenceId, Passed)> {
+  @links_in(id).filter_map(at => if @link(at).last is :item(item) { (at, item) } else { none })
 }
 
 // Returns the links on all of a sequence's branches, starting from its end.

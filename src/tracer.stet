@@ -37,6 +37,7 @@ part tracer/loops
 part tracer/outside
 part tracer/paths
 part tracer/picks
+part tracer/popping
 part tracer/replacing
 part tracer/routes
 part tracer/statements
@@ -81,7 +82,13 @@ type Object =
 
 data Call { closure: Closure, arguments: Arguments, is_recursive: Bool }
 
-data Frame { script: Int, scope: ObjectId, call: Call? = none, yields: ObjectId? = none }
+data Frame {
+  script: Int,
+  scope: ObjectId,
+  call: Call? = none,
+  yields: ObjectId? = none,
+  loops: Int = 0,  // how many of its own are running
+}
 
 type Tracer {
   modules: Modules,
@@ -94,6 +101,9 @@ type Tracer {
   memory: Memory = Memory.new(),
   objects: List<Object> = [],
   picks: Picks = Picks {},
+  popped: Map<ObjectId, Popped> = Map(),
+  held_in_fields: Set<ObjectId> = Set(),
+  set_in_loops: Set<Cell> = Set(),  // the variables that a pass of a loop has assigned
   libraries: Map<Text, ObjectId> = Map(),
   captured_scopes: Set<ObjectId> = Set(),  // those that a nested function can still read
   classes: Map<ObjectId, Class> = Map(),

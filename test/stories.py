@@ -103,7 +103,9 @@ def script(rng):
     for _ in range(rng.randint(0, 3)):
         lines.append(copying(rng) if rng.random() < 0.5 else "for s in stories: " + change(rng, "s"))
     if rng.random() < 0.7:
-        lines += [rng.choice(PICKS), *(after_picking(rng) for _ in range(rng.randint(0, 3))), *shows("", "lead")]
+        # Both ways of a condition are followed, and a list that's written out can't be run as empty.
+        picks = [pick for pick in PICKS if not (pick.startswith("if stories:") and "fresh" in lines[0])]
+        lines += [rng.choice(picks), *(after_picking(rng) for _ in range(rng.randint(0, 3))), *shows("", "lead")]
     return "\n".join(lines + shows("for s in stories: ", "s"))
 
 

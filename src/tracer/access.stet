@@ -31,8 +31,13 @@ fn Tracer.attribute(edit self, owner: Value, name: Str, site: Site) -> Value {
 
 fn Tracer.subscript(edit self, owner: Value, key: Value, site: Site) -> Value {
   @for_each_thing(owner, (edit tracer, thing) => match thing {
-    :list(list) => tracer.picked_by_index(list, key, tracer.item_at(tracer.items(list), key))
-    :outside(outside) if is_numeric(key) => tracer.outside_item(outside.object, key, site)
+    :list(list) => {
+      is_known = tracer.position_in(tracer.items(list), key) is not none
+      items = if is_known { tracer.items(list) } else { tracer.current_items(list) }
+      tracer.picked_by_index(list, key, tracer.item_at(items, key))
+    }
+    :outside(outside) if tracer.is_index(outside.object, key) =>
+      tracer.outside_item(outside.object, key, site)
     :outside(Outside { object, .. }) | :dict(object) => tracer.look_up(object, key, site)
     :instance(_)
       if tracer.call_special(
@@ -84,7 +89,7 @@ fn Tracer.set_attribute(edit self, owner: Value, name: Str, source: Passed) {
 
 fn Tracer.slice(edit self, owner: Value, site: Site) -> Value {
   @for_each_thing(owner, (edit tracer, thing) => match thing {
-    :list(list) => tracer.some_of(tracer.items(list), site)
+    :list(list) => tracer.some_of(tracer.current_items(list), site)
     :outside(outside) if tracer.has_items(outside.object) =>
       tracer.some_of(tracer.outside_items(outside.object, site), site)
     :outside(outside) => tracer.outside_slice(outside, site)
@@ -159,7 +164,7 @@ fn Tracer.contents(self, value: Value) -> List<Thing> {
       if visited.has(object) { continue }
       visited.add(object)
       for key in @memory.keys(object) {
-        if key != slices_key { waiting.extend(@memory.get(object, key)) }
+        if key != slices_key and key != popped_key { waiting.extend(@memory.get(object, key)) }
       }
     }
 

@@ -33,7 +33,7 @@ fn Tracer.open_items(edit self, owner: ObjectId, site: Site) {
 // Every loop over the same outside data meets the same elements, and sees what others did to them.
 fn Tracer.outside_items(edit self, owner: ObjectId, site: Site) -> SequenceId {
   @open_items(owner, site)
-  var sequence = @items(owner)
+  var sequence = @current_items(owner)
   for slice in objects_in(@memory.get(owner, slices_key)) {
     sequence = @sequences.append(@outside_items(slice, site), sequence)
   }
@@ -43,6 +43,13 @@ fn Tracer.outside_items(edit self, owner: ObjectId, site: Site) -> SequenceId {
 
 fn Tracer.index_names(self, owner: ObjectId) -> List<Text> {
   @field_names(owner).filter(name => name.starts_with(index_prefix))
+}
+
+// A key that isn't known is taken for an index, once a loop has changed the data's items.
+fn Tracer.is_index(self, owner: ObjectId, key: Value) -> Bool {
+  is_numeric(key)
+    or (not is_text(key)
+      and @sequences.items(@items(owner)).any(item => item.value.any(thing => @is_touched(thing))))
 }
 
 fn Tracer.outside_item(edit self, owner: ObjectId, index: Value, site: Site) -> Value {

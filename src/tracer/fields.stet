@@ -58,6 +58,7 @@ fn Tracer.field(edit self, object: ObjectId, name: Str, site: Site) -> Value {
 fn Tracer.set_field(edit self, object: ObjectId, name: Str, source: Passed) {
   key = @open_field(object, name, source.site)
   @touch(object)
+  @held_in_fields.extend(objects_in(source.value))
   @write_field(object, key, @as_one(@as_declared(object, name, source.value, source.site)))
 }
 
@@ -81,6 +82,8 @@ fn Tracer.store(edit self, object: ObjectId, key: Value, source: Passed) {
     @open_items(object, source.site)
     @insert_anywhere(object, source)
   }
+
+  @held_in_fields.extend(objects_in(source.value))
 
   // The key may be any that the object has, or a new one.
   for cell in @field_names(object).map(name => "{field_prefix}{name}") + [copy any_field] {

@@ -54,7 +54,7 @@ fn Tracer.sequence_of(edit self, passed: Passed) -> SequenceId {
   var options = List<(SequenceId, List<Absence>)>()
   for thing in passed.value.map(each => each.unpicked()) {
     sequence = match thing {
-      :list(list) => @items(list)
+      :list(list) => @current_items(list)
       :outside(outside) => @outside_items(outside.object, passed.site)
       :dict(dict) => @view(dict, :keys, passed.site)
       :instance(_)
@@ -167,14 +167,17 @@ fn Tracer.list_method(
     ("insert", [_, item]) => @insert_anywhere(list, item)
     ("sort" | "reverse", []) | ("rotate", _) => @set_items(list, @shuffled(sequence, site))
     ("clear", []) => @set_items(list, sequences.empty)
-    ("copy", []) => return @new_list(sequence, site)
+    ("copy", []) => return @new_list(@current_items(list), site)
     ("index" | "count", _) => return [:number(none)]
     ("pop", []) if @sequences.pop(sequence) is some((rest, last)) => {
       @set_items(list, rest)
       return last.value
     }
+    ("pop", []) => return @pop_item(list, [:number(-1)], site)
+    ("pop", [index]) => return @pop_item(list, index.value, site)
+    ("popleft", []) => return @pop_item(list, [:number(0)], site)
     // Which item goes isn't known, so each is still checked, and any may have moved.
-    ("pop" | "popleft" | "remove" | "discard" | "__delitem__", _) => {
+    ("pop" | "remove" | "discard" | "__delitem__", _) => {
       @set_items(list, @sequences.reordered(sequence))
       return @any_item(sequence)
     }

@@ -73,6 +73,12 @@ fn Tracer.visit_items(
   }
 }
 
+fn Tracer.in_loop(edit self, run: fn(edit Tracer)) {
+  @frames[@frames.size - 1].loops += 1
+  run(edit self)
+  @frames[@frames.size - 1].loops -= 1
+}
+
 fn Tracer.run_body(edit self, body: [Statement]) {
   mark = @memory.mark()
   exits = @catch_jumps([:continuing], (edit tracer) => tracer.run_block(body))

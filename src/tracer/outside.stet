@@ -87,6 +87,12 @@ fn Tracer.outside_method(
   }
 
   if library is not none { return none }
+  if name == "pop"
+      and arguments.positional[..] is [index]
+      and @is_index(owner.object, index.value) {
+    return @pop_outside(owner.object, index.value, site)
+  }
+
   if @mapping_method(owner.object, name, arguments, site) is some(result) { return result }
 
   instances = @guessed_instances(owner.object, name, wants_property: false)
@@ -97,6 +103,7 @@ fn Tracer.outside_method(
   match (name, arguments.all()[..]) {
     ("values", []) => @outside_view(owner.object, :values, site)
     ("items", []) => @outside_view(owner.object, :items, site)
+    ("pop", []) => @pop_outside(owner.object, [:number(-1)], site)
     ("copy", []) => @outside_copy(owner, site)
     else => none
   }

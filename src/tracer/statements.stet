@@ -26,8 +26,10 @@ fn Tracer.run(edit self, statement: Statement) {
       if is_true { tracer.run_block(then) } else { tracer.run_block(otherwise) }
       []
     })
-    :for_loop(target, items, body, after) => @run_for(target, items, body, after)
-    :while_loop(condition, body, after) => @run_while(condition, body, after)
+    :for_loop(target, items, body, after) =>
+      @in_loop((edit tracer) => tracer.run_for(target, items, body, after))
+    :while_loop(condition, body, after) =>
+      @in_loop((edit tracer) => tracer.run_while(condition, body, after))
     :attempt(attempt) => @run_attempt(attempt)
     :deep_block(index) => {
       script = copy @scripts[@frame().script]
@@ -61,7 +63,11 @@ fn Tracer.update(edit self, target: Expression, operator: Operator, source: Expr
 
 fn Tracer.assign(edit self, target: Expression, source: Passed) {
   match target.shape {
-    :variable(name) => @memory.set(@scope_to_assign(name), name, @as_one(source.value))
+    :variable(name) => {
+      scope = @scope_to_assign(name)
+      if @frame().loops > 0 { @set_in_loops.add(Cell { object: scope, key: name }) }
+      @memory.set(scope, name, @as_one(source.value))
+    }
     :attribute(owner, name) => @set_attribute(@evaluate(owner), name, source)
     :subscript(owner, key) => @set_subscript(@evaluate(owner), @evaluate(key), source)
     :sliced(owner, _) => {

@@ -1,0 +1,175 @@
+// A story that's popped may be any of a list's items, but it's no longer one of those that are
+// left. So it gets an object of its own, with all that any of them may hold.
+part of tracer
+
+// The cell of an item that holds the popped stories which it may have been.
+const popped_key = "<popped>"
+
+// Where a story was popped from, and how many sequences there were by then.
+data Popped { list: ObjectId, sequence_count: Int }
+
+// Returns the item that's taken out of a list, which may be any of these.
+fn Tracer.take_out(edit self, list: ObjectId, items: Value, site: Site) -> Value {
+  stories = items.filter(thing => @is_story(thing))
+  taken = @merged_copies(stories, site)
+  for object in objects_in(taken) {
+    @popped[object] = Popped { list, sequence_count: @sequences.count() }
+  }
+
+  for object in Set.of(objects_in(stories)) {
+    @memory.set(object, popped_key, @memory.get(object, popped_key) + taken)
+  }
+
+  @as_one(items.filter(thing => not @is_story(thing)) + taken)
+}
+
+// Paths, templates and the like are known by their objects, so they can't be copied.
+fn Tracer.is_story(self, thing: Thing) -> Bool {
+  object = thing.object() else return false
+  @is_record(thing)
+    and not (@paths.has(object) or @file_texts.has(object) or @asked.has(object))
+    and not @safe_objects.has(object)
+}
+
+fn Tracer.pop_item(edit self, list: ObjectId, index: Value, site: Site) -> Value {
+  sequence = @current_items(list)
+  if @position_in(sequence, index) is some(at) {
+    var items = @sequences.items(sequence)
+    item = items.remove(at)
+    if item.value.all(thing => thing.unpicked() is :dict(_) | :instance(_) or @is_touched(thing)) {
+      @set_items(list, @sequences.of(items))
+      return item.value
+    }
+  }
+
+  // Which item goes isn't known, so each is still checked, and any may have moved.
+  items = @picked_by_index(list, index, @any_item(sequence))
+  @set_items(list, @sequences.reordered(@items(list)))
+  if @has_other_names(items) { items } else { @take_out(list, items, site) }
+}
+
+// A copy would miss what's done through a variable or a field that holds the story.
+fn Tracer.has_other_names(self, items: Value) -> Bool {
+  objects = Set.of(objects_in(items))
+  if objects.any(object => @held_in_fields.has(object)) { return true }
+  scopes = Set.of(@frames.flat_map(frame => @scopes_from(frame.scope)))
+  not objects.is_empty() and scopes.any(scope => @memory.keys(scope).any(name => {
+    // What a loop leaves behind is seldom used again.
+    not @set_in_loops.has(Cell { object: scope, key: name })
+      and objects_in(@memory.get(scope, name)).any(object => objects.has(object))
+  }))
+}
+
+fn Tracer.pop_outside(edit self, owner: ObjectId, index: Value, site: Site) -> Value {
+  if not @has_items(owner) and @index_names(owner).is_empty() {
+    return [:outside(@new_part(owner, site))]
+  }
+
+  // An item that only an index has reached is an object of its own, and leaves the list.
+  if not @has_items(owner) and @key_name(index) is some(name) and @index_names(owner).has(name) {
+    item = @field(owner, name, site)
+    @reorder_outside(owner, site)
+    @memory.set(owner, "{field_prefix}{name}", [])
+    return item
+  }
+
+  items = @outside_item(owner, index, site).map(thing => match thing {
+    :outside(outside) => Thing.outside(Outside { ..outside, site })
+    else => thing
+  })
+
+  @reorder_outside(owner, site)
+  @take_out(owner, items, site)
+}
+
+// Returns a list's items. Those that it had when a story was popped from another may be that story.
+fn Tracer.with_popped(edit self, list: ObjectId, sequence: SequenceId) -> SequenceId {
+  if @popped.is_empty() { return sequence }
+  held = Set.of(@sequences.items(sequence).flat_map(item => objects_in(item.value)))
+  var whole = sequence, met = copy held
+  for (link, item) in @sequences.linked_items(sequence) {
+    for thing in objects_in(item.value).flat_map(object => @memory.get(object, popped_key)) {
+      story = objects_in([thing])[0]
+      popped = @popped[story]
+      if met.has(story) or popped.list == list or list > story or link > popped.sequence_count {
+        continue
+      }
+
+      met.add(story)
+      whole = @sequences.push_optional(whole, Passed { ..item, value: [thing] }, [story])
+    }
+  }
+
+  whole
+}
+
+fn Tracer.current_items(edit self, list: ObjectId) -> SequenceId {
+  @with_popped(list, @items(list))
+}
+
+// Returns a new object for each kind of thing among these.
+fn Tracer.merged_copies(edit self, things: Value, site: Site) -> Value {
+  var copies = Value()
+  for _, alike in things.group_by(thing => @kind_of(thing)) {
+    objects = objects_in(alike)
+    object = @allocate(copy @objects[objects[0]])
+    @note_made(object)
+    if objects.any(each => @touched.has(each)) { @touched.add(object) }
+    if objects.any(each => @handed_over.has(each)) { @handed_over.add(object) }
+    for key in Set.of(objects.flat_map(each => @memory.keys(each))) {
+      if key == popped_key or key == slices_key or key.starts_with(picked_prefix) { continue }
+      @memory.seed(object, key, @merged_cell(alike, key, site))
+    }
+
+    copies.push(match alike[0].unpicked() {
+      :outside(outside) => :outside(Outside { ..outside, object })
+      :dict(_) => :dict(object)
+      else => :instance(object)
+    })
+  }
+
+  copies
+}
+
+// Things of one kind can be stood for by one object.
+data Kind { class: ObjectId?, origin: Origin?, read_at: Site? }
+
+fn Tracer.kind_of(self, thing: Thing) -> Kind {
+  read_at: Site? = if thing is :outside(outside) { outside.site } else { none }
+  Kind { class: @class_of(thing), origin: @origin_of(thing), read_at }
+}
+
+fn Tracer.merged_cell(edit self, owners: Value, key: Str, site: Site) -> Value {
+  var values = List<Value>()
+  for owner in owners {
+    object = objects_in([owner])[0]
+    values.push(@as_chosen(owner, (edit tracer, _) => {
+      if key == items_key { return tracer.any_item(tracer.outside_items(object, site)) }
+      name = key.strip_prefix(field_prefix) else return tracer.memory.get(object, key)
+      tracer.field(object, name, site)
+    }))
+  }
+
+  // The parts of outside data go with it. Anything else may be shared with other stories.
+  objects = objects_in(owners)
+  whole = @union(values)
+  parts = whole.filter(thing => {
+    @is_story(thing) and @wholes_of(objects_in([thing])[0])[1..].any(each => objects.has(each))
+  })
+
+  shared = whole.filter(thing => not parts.has(thing))
+  first = @as_one(shared + @merged_copies(parts, site))
+  if key != items_key { return first }
+
+  second = @as_one(shared + @merged_copies(parts, site))
+  copies = (first + second).filter(thing => not shared.has(thing))
+  [
+    :items(
+      @sequences.open_ended(
+        Passed { value: first, site },
+        Passed { value: second, site },
+        objects_in(copies),
+      )
+    ),
+  ]
+}
