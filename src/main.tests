@@ -1430,3 +1430,90 @@ test "a story that's picked can be given trusted markup" with scenarios {
       """,
   })
 }
+
+test "one script's escaping doesn't hide another's raw headlines" with scenarios {
+  shared_data = `
+    import json
+    STORIES = json.load(open("stories.json"))
+
+    `
+
+  email_issue = `
+    from html import escape
+    from data import STORIES
+    for s in STORIES:
+        s["title"] = escape(s["title"])
+        print(f"<h2>{s['title']}</h2>")
+
+    `
+
+  web = `
+    from data import STORIES
+    for s in STORIES:
+        print(f"<h2>{s['title']}</h2>")
+
+    `
+
+  files = [
+    ("news/data.py", shared_data),
+    ("news/email_issue.py", email_issue),
+    ("news/web.py", web),
+  ]
+  expect_run(files, "news", CommandResult {
+    exit_code: 1,
+    stdout: """
+      news/web.py:3: missing: `s['title']` in text isn't escaped
+        from `s['title']` at news/web.py:3
+        fix: escape the value once, with html.escape
+      2 blanks checked: 1 passed, 1 reported
+
+      """,
+  })
+}
+
+test "a script's escaping counts where it's run or imported, and nowhere else" with scenarios {
+  archive = `
+    import email_issue
+    from data import STORIES
+    for s in STORIES:
+        print(f"<h2>{s['title']}</h2>")
+
+    `
+
+  shared_data = `
+    import json
+    STORIES = json.load(open("stories.json"))
+
+    `
+
+  email_issue = `
+    from html import escape
+    from data import STORIES
+    for s in STORIES:
+        s["title"] = escape(s["title"])
+        print(f"<h2>{s['title']}</h2>")
+
+    `
+
+  web = `
+    from html import escape
+    from data import STORIES
+    for s in STORIES:
+        s["title"] = escape(s["title"])
+        print(f"<h2>{s['title']}</h2>")
+
+    `
+
+  files = [
+    ("news/archive.py", archive),
+    ("news/data.py", shared_data),
+    ("news/email_issue.py", email_issue),
+    ("news/web.py", web),
+  ]
+  expect_run(files, "news", CommandResult {
+    stdout: """
+      3 blanks checked: 3 passed, 0 reported
+
+      """,
+  })
+}
