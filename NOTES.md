@@ -1,7 +1,8 @@
 # Notes
 
 ## Open questions
-None.
+- Should a script that another imports also be checked as if it were run alone? It is, so a module that relies on its importer to escape shared data, or to turn autoescaping on, is reported.
+- Should a lead that's picked without `pop` be told apart from the rest, as in `ranked[0]` and `ranked[1:]`, or after `remove`? It isn't, so escaping the lead in place and then the rest is reported as repeated.
 
 ## Rules that must always hold
 1. A blank passes only if every traced route escapes its value in the way that its position requires.
@@ -17,6 +18,7 @@ None.
 11. A value that passes in a template reaches the reader intact when Jinja really renders it, and one that's escaped once, rightly, by steps that are followed, isn't reported.
 12. My templates are read, and never run or changed. Nothing outside the files and folders that I name is read, whatever a script or a template asks for.
 13. A value that's escaped twice is reported, even if the tags around it are escaped too.
+14. A script's raw value is reported, and its rightly escaped one isn't, whatever unrelated scripts I name with it. The order of the names never changes a verdict.
 
 ## Other rules
 - Trusting a template doesn't cover the values in it. In `Markup(f"<b>{name}</b>")`, an unescaped `name` is reported as uncertain.
@@ -25,7 +27,7 @@ None.
 - A `mailto:` link's query takes no bare `+` in a value or between two, since some mail programs show it and others read a space. If only some branches make a link a mail link, its values have to suit both kinds, and aren't uncertain.
 - A run that finds no blanks exits with 0, and says that it checked none.
 - A string is HTML if it has a closing tag, a comment, a known element's tag, a tag with a quoted attribute, or trusted markup. `Ann <ann@example.com>` isn't. It's still HTML once all its tags are escaped, unless it has no value and nothing trusted, as `escape("<h1>Hi</h1>")` hasn't.
-- All that's written or printed to one stream is one page, so a progress message that's printed beside the HTML is checked too. A list that's returned or handed to unseen code is one page, and a tuple isn't.
+- All that a script and its imports write or print to one stream is one page, so a progress message that's printed beside the HTML is checked too. A list that's returned or handed to unseen code is one page, and a tuple isn't.
 - A result that's markup on one route is checked as markup on all of them.
 - The inside of Outlook's `<!--[if mso]>` comments is scanned as markup.
 - Branches that differ only in a tag's or an attribute's name leave the same position, and aren't uncertain.
@@ -50,7 +52,7 @@ None.
 - What unseen code makes of any markup or escaped text may be a template, as gettext's result is. A value that fills it is uncertain, and so is one that `re.sub` puts in a template.
 - A field that's given after a story is copied, by `{**s}`, `dict(s)`, `|` or `s.copy()`, is judged by its new value alone. The others are judged as they are in the original.
 - Assigning to an outside list by an index that isn't known, as in `titles[i] = escape(t)`, may leave any item as it was. So the raw items are still reported.
-- A function that nothing in the scripts calls is checked with any data, or with what its annotations say: `int`, `float`, `bool`, `Markup`, a standard date or span of time, one of the scripts' classes, or a list of those. `Union[X, None]` is read as `Optional[X]` is, and any other union is plain text. A default that's a function or trusted markup is kept, and one that's text or `None` is checked as another route. A method or property that it asks of unannotated data is taken to be from the scripts' classes that have one by that name.
+- A function that nothing in the scripts calls is checked with any data, or with what its annotations say: `int`, `float`, `bool`, `Markup`, a standard date or span of time, one of the scripts' classes, or a list of those. `Union[X, None]` is read as `Optional[X]` is, and any other union is plain text. A default that's a function or trusted markup is kept, and one that's text or `None` is checked as another route. A method or property that it asks of unannotated data is taken to be from the scripts' classes that have one by that name, if some script runs or imports both.
 - Both ways of a condition are followed, even for a constant setting, and two conditions are never related. Only a literal, or a constant that's passed for a parameter, rules one out.
 - Loops and recursions of unknown length are followed twice, and then for as long as that carries a new kind of value somewhere.
 - An index into a list may pick any of its items once it has been reordered or has had one removed, other than its last by `pop()` or a story at a known index.
@@ -59,7 +61,8 @@ None.
 - A function with too many routes is reported as uncertain. One that was never seen to handle markup or escaped text may be taken for unseen code instead.
 - Any library's `Markup` or `mark_safe` declares trust. A comment on a `def` may follow the colon of a long signature, unless a parameter is on that line.
 - A decorator that the scripts don't define is taken to change nothing.
-- An import is looked for beside its script, then in the folders above, and then among all the scripts given. A library that's followed, such as `html` or `datetime`, is only hidden by a namesake beside a script that isn't in a package. A folder is searched for .py files, apart from hidden folders and site-packages.
+- Each script is followed as if it were run alone, with what it imports. What's under `if __name__ == "__main__"` doesn't count where it's imported. A function that nothing calls is checked wherever its script is run or imported.
+- An import is looked for beside its script, then in the folders above, and then among all the scripts given, in the order of their paths. A library that's followed, such as `html` or `datetime`, is only hidden by a namesake beside a script that isn't in a package. A folder is searched for .py files, apart from hidden folders and site-packages.
 - One script that can't be parsed stops the whole check.
 
 ### Templates
@@ -72,7 +75,7 @@ None.
 - A list of folders, loaders or names gives the first that fits under the named folders. `FileSystemLoader`, `PackageLoader`, `DictLoader` and `ChoiceLoader` are followed, and Jinja's others give unknown templates. So does a name with `..`. `ignore missing` doesn't excuse a template that isn't found.
 - A used file that can't be read, or that has zero bytes as UTF-16 does, stops the check. A tag that isn't closed is named at the line where it opens. The lines of a template that a script has cut or filled in first may be off.
 - An unknown tag is uncertain and not broken, and its body isn't checked. With other delimiters, line statements or `finalize`, the setting is the only blank. With an extension that isn't Jinja's own, or an environment or options that can't be seen, the template is checked too.
-- A template that's only handed to unseen code is uncertain, and so is a `render` method that is.
+- A template that's only handed to unseen code is uncertain, even if an unrelated script renders it, and so is a `render` method that is.
 - A variable that's never given passes, since Jinja writes nothing, unless unseen code may have added it. A loop's body is checked even if it has no items. A macro that's never called and a block that's overridden have no blanks.
 - In a template, only a literal or a constant for a macro's parameter rules out a branch. `default`'s argument is always a route, and `truncate` may always cut an entity, which `safe` doesn't excuse.
 - `d` and `count` are `default` and `length`. `tojson`, `urlize`, `xmlattr`, and `map` with a filter that may escape, are uncertain even on plain text.

@@ -1517,3 +1517,86 @@ test "a script's escaping counts where it's run or imported, and nowhere else" w
       """,
   })
 }
+
+// Returns the last line of the report on some scripts, which is the same in either order.
+fn summary_of(files: [(Str, Str)]) -> Text {
+  var summaries = Set<Text>()
+  names = files.map(((name, _)) => name)
+  scenarios.run(main, autostart: false, files: files.map(x => (x.0, x.1.bytes)), () => {
+    for order in [names, names.reversed()] {
+      summaries.add(run_command(order.join(" ")).stdout.lines().last() else "")
+    }
+  })
+
+  summaries.keys().join(" or ")
+}
+
+const one_passes = "1 blank checked: 1 passed, 0 reported"
+const one_is_reported = "1 blank checked: 0 passed, 1 reported"
+
+test "a function that nothing calls sees what a script that imports it has stored" with scenarios {
+  expect summary_of([
+    ("page.py", "ITEMS = []\ndef show(): return '<p>' + ''.join(ITEMS)"),
+    ("extra.py", "import page; page.ITEMS.append(input())"),
+  ]) == one_is_reported
+}
+
+test "a method that nothing calls gets the instance that another script makes" with scenarios {
+  expect summary_of([
+    (
+      "card.py",
+      "class Card:\n  def __init__(self, t): self.t = t\n  def show(self): '<p>' + self.t",
+    ),
+    ("issue.py", "import card, html; card.Card(html.escape(x))"),
+  ]) == one_passes
+}
+
+test "a class is known where it's inherited from, or imported with its user" with scenarios {
+  base = "class Block:\n  def text(self): raise Missing\n  def show(self): '<p>' + self.text()"
+  kind = "import base, html\nclass Story(base.Block):\n  def text(self): return html.escape(x)"
+  expect summary_of([("base.py", base), ("kind.py", kind)]) == one_passes
+
+  files = [
+    ("story.py", "import html\nclass Story:\n  def text(self): return html.escape(x)"),
+    ("page.py", "def show(story): '<p>' + story.text()"),
+    ("issue.py", "import story, page"),
+  ]
+
+  expect summary_of(files) == one_passes
+  expect summary_of(files[..2]) == one_is_reported
+}
+
+const escaping_script = "import data, html\nif @:\n  for s in data.ALL: s.t = html.escape(s.t)"
+
+test "what a script only does when it's run doesn't count where it's imported" with scenarios {
+  expect summary_of([
+    ("data.py", "ALL = load()"),
+    ("mail.py", escaping_script.replace("@", "__name__ == '__main__'")),
+    ("web.py", "import data, html, mail\nfor s in data.ALL: '<p>' + html.escape(s.t)"),
+  ]) == one_passes
+}
+
+test "a script that a function imports has been run once, when the function goes on"
+    with scenarios {
+  expect summary_of([
+    ("data.py", "ALL = load()\nfor s in ALL: pass"),
+    ("mail.py", escaping_script.replace("@", "True")),
+    ("web.py", "import data\ndef show():\n  import mail\n  for s in data.ALL: '<p>' + s.t"),
+  ]) == one_passes
+}
+
+test "scripts that import each other are followed from either" with scenarios {
+  expect summary_of([
+    ("app.py", "from html import escape\nfrom views import clean\n'<p>' + clean(x)"),
+    ("views.py", "from app import escape\ndef clean(t): return escape(t)"),
+  ]) == one_passes
+}
+
+test "a template that's handed over isn't excused by an unrelated script's rendering"
+    with scenarios {
+  expect summary_of([
+    ("shared.py", "import jinja2\nPAGE = jinja2.Template('Hi')"),
+    ("mail.py", "import shared; shared.PAGE.render()"),
+    ("web.py", "import shared; serve(shared.PAGE)"),
+  ]) == one_is_reported
+}

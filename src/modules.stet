@@ -1,6 +1,6 @@
 // Finds which of the given scripts an import means. A module is named by its path, without the .py.
 
-pub type Modules { names: List<Text> }
+pub type Modules { names: List<Text>, order: List<Int> }
 
 // A folder that happens to have one of these names doesn't hide the library.
 const libraries = """
@@ -8,7 +8,15 @@ const libraries = """
   collections dataclasses datetime functools inspect itertools math random re typing
   """
 
-pub fn Modules.new(paths: [Text]) -> Modules { Modules { names: paths.map(module_name) } }
+pub fn Modules.new(paths: [Text]) -> Modules {
+  names = paths.map(module_name)
+  order =
+    List.filled_by(names.size, index => index).sorted_by(index => names[index].split('/').list())
+  Modules { names, order }
+}
+
+// Returns the scripts in an order that doesn't depend on the one that they were named in.
+pub fn Modules.in_order(self) -> List<Int> { @order }
 
 pub fn module_name(path: Str) -> Text {
   path.trim_suffix(".py").split('/').filter(each => each != "." and each != "").join("/")
@@ -62,7 +70,8 @@ pub fn Modules.resolve(self, importer: Int, level: Int, dotted_name: Str) -> Tex
     folder = parent(folder)
   }
 
-  for index, name in @names {
+  for index in @order {
+    name = @names[index]
     at = "/{name}/".bytes.find_bytes("/{relative}/") else continue
     if index != importer { return name[..at + relative.size] }
   }

@@ -141,11 +141,13 @@ class Lowering:
         self.deep_expressions, self.deep_blocks, self.nesting = [], [], 0
         self.f_string_depth = 0
         self.line_starts = {}
+        self.packages = set()  # those that the script imports
 
     def script(self, module):
         body = self.block(module.body)
         return Script(
-            body, self.functions, self.deep_expressions, self.deep_blocks, self.excerpts, self.line_starts)
+            body, self.functions, self.deep_expressions, self.deep_blocks, self.excerpts, self.line_starts,
+            "jinja2" in self.packages)
 
     def site(self, node):
         if self.f_string_depth:
@@ -275,9 +277,12 @@ class Lowering:
             case ast.Import(names):
                 for alias in names:
                     top = alias.name.partition(".")[0]
+                    self.packages.add(top)
                     module = self.at(alias, Shape.imported(0, alias.name if alias.asname else top))
                     yield self.assign(alias, alias.asname or top, module)
             case ast.ImportFrom(name, names, level):
+                if not level:
+                    self.packages.add(name.partition(".")[0])
                 for alias in names:
                     module = self.at(node, Shape.imported(level, name or ""))
                     if alias.name == "*":

@@ -11,6 +11,7 @@ pub data Script {
   // For a constant that may be a Jinja template, the byte at which each later line of the script
   // starts.
   line_starts: Map<Int, List<Int>>,
+  imports_jinja: Bool,
 }
 
 pub data Excerpt { line: Int, text: Text }

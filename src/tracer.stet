@@ -38,6 +38,7 @@ part tracer/outside
 part tracer/paths
 part tracer/picks
 part tracer/popping
+part tracer/processes
 part tracer/replacing
 part tracer/routes
 part tracer/statements
@@ -93,8 +94,11 @@ data Frame {
 type Tracer {
   modules: Modules,
   scripts: List<Frozen<Script>>,
-  module_scopes: List<ObjectId> = [],
   functions: List<List<Frozen<Function>>>,
+  has_jinja: Bool,  // some script imports it
+  processes: List<Process>,
+  current_process: Int = 0,
+  companions: Map<Int, Set<Int>> = Map(),  // for each script, those that it's ever loaded with
   strings: Strings = Strings.new(),
   digests: Digests = Digests.new(),
   sequences: Sequences = Sequences.new(),
@@ -103,26 +107,22 @@ type Tracer {
   picks: Picks = Picks {},
   popped: Map<ObjectId, Popped> = Map(),
   held_in_fields: Set<ObjectId> = Set(),
-  set_in_loops: Set<Cell> = Set(),  // the variables that a pass of a loop has assigned
-  libraries: Map<Text, ObjectId> = Map(),
+  set_in_loops: Set<Cell> = Set(),         // the variables that a pass of a loop has assigned
   captured_scopes: Set<ObjectId> = Set(),  // those that a nested function can still read
   classes: Map<ObjectId, Class> = Map(),
+  class_examples: Map<Site, ObjectId> = Map(),
   latest_instances: Map<ObjectId, ObjectId> = Map(),  // by class
-  defined: Map<FunctionId, Closure> = Map(),
-  called: Set<FunctionId> = Set(),
   appended: List<Value> = [],  // everything that has been added to a list
   reordered_objects: Int = 0,  // how many there were when a loop over a reordered list began
   replaced: Map<Id, Replaced> = Map(),
   paths: Map<ObjectId, List<Ending>> = Map(),  // of the outside data that's a path or an open file
   printed_paths: Map<Id, List<Ending>> = Map(),
   file_texts: Map<ObjectId, List<Ending>> = Map(),  // the paths that unseen text was read from
-  sources: Map<(Content, Spacing), Frozen<Source>?> = Map(),
   span_ids: Map<(Int, Int?, Int, Text), Int> = Map(),
   files: Map<Text, File> = Map(),
   listings: List<Listing>,  // without the scripts' own excerpts, which come first in theirs
   failures: List<Text> = [],
-  effort: Int,
-  markup_handlers: Set<FunctionId> = Set(),  // those that have made, escaped or returned markup
+  effort: Int = starting_effort,
   abandoned: Set<FunctionId> = Set(),
   touched: Set<ObjectId> = Set(),
   handed_over: Set<ObjectId> = Set(),  // the dictionaries that unseen code may have added to
@@ -131,12 +131,10 @@ type Tracer {
   safe_texts: Set<Id> = Set(),  // and of strings
   rewrapped: Set<Id> = Set(),  // what textwrap has made, which Jinja won't take for a Markup
   arranged_from: Map<ObjectId, Value> = Map(),  // for a filter's list, what its chain began with
-  fillers: Set<Thing> = Set(),  // the text and numbers that `batch` has filled its rows with
   frames: List<Frame> = [],
   requests: Map<FunctionId, Request> = Map(),
   asked: Map<ObjectId, Asked> = Map(),
-  handed_templates: Map<Content, Site> = Map(),
-  rendered_templates: Set<Content> = Set(),
+  handed_templates: Map<(Content, Int), Site> = Map(),  // with the script that hands each over
   activations: List<Activation> = [],
   catchers: List<Catcher> = [],
   is_live: Bool = true,  // false once the current route has left by a jump
@@ -151,13 +149,13 @@ pub fn trace(scripts: [Script], paths: [Text]) -> Trace {
   var tracer = Tracer {
     modules: Modules.new(paths),
     listings: paths.map(path => Listing { path, excerpts: [] }),
-    effort: starting_effort + effort_per_expression * scripts.sum(script => script.excerpts.size),
+    has_jinja: scripts.any(script => script.imports_jinja),
+    processes: List.filled_by(scripts.size, script => Process { script }),
     scripts: scripts.map(script => Frozen.of(script)),
     functions: scripts.map(script => script.functions.map(function => Frozen.of(function))),
   }
 
-  for _ in scripts { tracer.module_scopes.push(tracer.allocate(:scope(none))) }
-  for script in 0..scripts.size { _ = tracer.load(script) }
+  tracer.run_scripts()
   tracer.run_entries()
   tracer.report_unrendered()
   if tracer.failures.first() is some(message) { fail BadTemplate { message } }

@@ -85,3 +85,11 @@ for name, source in SCRIPTS.items():
     print(f"{name}: {time.monotonic() - start:.1f} s")
     assert run.returncode == 1, (name, run.returncode, run.stderr)
     assert "missing: `bad` in text" in run.stdout and run.stdout.endswith(", 1 reported\n"), run.stdout[-999:]
+
+# Each script is followed afresh, with all that it imports.
+os.mkdir("many")
+pathlib.Path("many/helpers.py").write_text("from html import escape\n" + numbered(f"def f#(story): return {BLANK}", 200))
+for number in range(200):
+    pathlib.Path(f"many/s{number}.py").write_text("import helpers\nprint(helpers.f0(story), bad)\n")
+run = subprocess.run([os.environ["PROGRAM"], "many"], capture_output=True, text=True)
+assert run.stdout.endswith("400 blanks checked: 200 passed, 200 reported\n"), run.stdout[-999:]

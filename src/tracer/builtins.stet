@@ -24,7 +24,7 @@ fn Tracer.call_builtin(edit self, name: Str, arguments: Arguments, site: Site) -
     ("repr", [subject]) => [:text(@present(subject, true, ""))]
     ("format", [subject, format]) => [:text(try @format_value(subject, format))]
     ("locals" | "vars", []) => @scope_as_dict(@frame().scope, site)
-    ("globals", []) => @scope_as_dict(@module_scopes[@frame().script], site)
+    ("globals", []) => @scope_as_dict(@module_scope(), site)
     ("print", _) => @print(arguments, site)
     ("dict" | "collections.OrderedDict", _) => @new_dict(arguments, site)
     ("collections.defaultdict", [factory]) => {

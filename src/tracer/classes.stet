@@ -28,6 +28,7 @@ fn Tracer.define_class(
 
   class = @allocate(:scope(@frame().scope))
   @classes[class] = Class { site, bases: known_bases, fields: all_fields }
+  @process().classes.push(class)
   @frames.push(Frame { script: @frame().script, scope: class })
   @run_block(body)
   _ = @frames.pop()
@@ -273,7 +274,11 @@ fn Tracer.binding_for(self, decorator: Thing) -> Binding? {
 
 // Returns the classes that an unseen instance of this one may be of.
 fn Tracer.descendants(self, ancestor: ObjectId) -> List<ObjectId> {
-  @concrete(@classes.keys().filter(class => @lineage(class).has(ancestor)))
+  site = @classes[ancestor].site
+  own = Set.of(@process().classes)
+  @concrete(@known_classes().filter(class => @lineage(class).any(each => {
+    each == ancestor or (not own.has(class) and @classes[each].site == site)
+  })))
 }
 
 // Leaves out a class that has a method for its subclasses to fill in, unless they all have.
@@ -290,9 +295,10 @@ fn Tracer.concrete(self, classes: [ObjectId]) -> List<ObjectId> {
 // that's asked of its data is taken to be from those that have one by that name.
 fn Tracer.guessed_instances(edit self, object: ObjectId, name: Str, wants_property: Bool) -> Value {
   if not @unseen(object).is_parameter { return [] }
-  classes = @classes.keys().filter(class => {
+  classes = @known_classes().filter(class => {
     @class_member(:class(class), name) is [:function(closure)]
       and (closure.binding is :property(_)) == wants_property
+      and @is_related(class)
   })
 
   var instances = Value()

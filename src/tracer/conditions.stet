@@ -59,6 +59,12 @@ fn Tracer.narrow(edit self, condition: Expression, is_true: Bool) {
 }
 
 fn Tracer.equals(edit self, left: Expression, right: Expression) -> Bool? {
+  // What a script only does when it's run is checked in its own process.
+  is_imported = @frame().script != @process().script
+  if is_imported and left.shape is :variable("__name__") and right.shape is :text("__main__") {
+    return false
+  }
+
   first = @evaluate(left)
   second = @evaluate(right)
   if @is_settled(left) and @is_settled(right) { @are_equal(first, second) } else { none }

@@ -21,7 +21,7 @@ fn Tracer.renew_effort(edit self) {
 // Once effort has run out, a function that has already been followed isn't followed again.
 fn Tracer.is_too_costly(edit self, id: FunctionId) -> Bool {
   @renew_effort()
-  @effort <= 0 and @called.has(id)
+  @effort <= 0 and @process().called.has(id)
 }
 
 fn Tracer.skip_call(edit self, id: FunctionId, arguments: Arguments) -> Value {
@@ -29,7 +29,7 @@ fn Tracer.skip_call(edit self, id: FunctionId, arguments: Arguments) -> Value {
   given = @contents(arguments.all().flat_map(passed => passed.value))
   @effort -= given.size
   @handed_over.extend(objects_in(given))
-  matters = @markup_handlers.has(id) or given.any(thing => @is_itself_processed(thing))
+  matters = @process().markup_handlers.has(id) or given.any(thing => @is_itself_processed(thing))
   if not matters { return @new_outside(site) }
   @abandon(id)
   @new_outside(site, :opaque)

@@ -166,7 +166,7 @@ fn Tracer.decorate(edit self, decorator: Value, target: Passed, site: Site) -> V
     if target.value is [:function(closure)] {
       if tracer.binding_for(thing) is some(binding) {
         bound = Closure { ..closure, binding }
-        tracer.defined[closure.id] = bound
+        tracer.process().defined[closure.id] = bound
         return [:function(bound)]
       }
 

@@ -28,7 +28,7 @@ fn Tracer.define_function(edit self, index: Int) -> Value {
   }
 
   @captured_scopes.add(closure.scope)
-  if not @defined.has(id) { @defined[id] = closure }
+  if not @process().defined.has(id) { @process().defined[id] = closure }
   [:function(closure)]
 }
 
@@ -59,7 +59,7 @@ fn Tracer.call_function(edit self, closure: Closure, arguments: Arguments, site:
   if @is_too_costly(closure.id) { return @skip_call(closure.id, arguments) }
 
   markup_count = @strings.markup_count
-  @called.add(closure.id)
+  @process().called.add(closure.id)
   function = copy @function(closure.id)
   is_recursive = @frames.any(frame => frame.is_running(closure))
   scope = @allocate(:scope(closure.scope))
@@ -79,7 +79,9 @@ fn Tracer.call_function(edit self, closure: Closure, arguments: Arguments, site:
   _ = @frames.pop()
   returns_markup =
     result.any(thing => thing.text_id() is some(id) and @strings.traits(id).is_processed)
-  if returns_markup or @strings.markup_count > markup_count { @markup_handlers.add(closure.id) }
+  if returns_markup or @strings.markup_count > markup_count {
+    @process().markup_handlers.add(closure.id)
+  }
 
   if @is_live {
     value: Value = if yields is some(list) { [:list(list)] } else { result }

@@ -15,7 +15,13 @@ const starred_names = """
 
 // Follows a script's top level, unless that has been done, and returns its scope.
 fn Tracer.load(edit self, script: Int) -> ObjectId {
-  scope = @module_scopes[script]
+  if not @process().scopes.has(script) {
+    scope = @allocate(:scope(none))
+    @process().scopes[script] = scope
+    @effort += effort_per_expression * @scripts[script].excerpts.size
+  }
+
+  scope = @process().scopes[script]
   if not @is_live or not @memory.get(scope, loaded_key).is_empty() { return scope }
 
   @memory.set(scope, loaded_key, [:nothing])
@@ -43,7 +49,20 @@ fn Tracer.module_member(edit self, module: Str, name: Str) -> Value {
     if not value.is_empty() { return value }
   }
 
-  if @modules.submodule(module, name) is some(inner) { [:module(inner)] } else { [] }
+  if @modules.submodule(module, name) is some(inner) { return [:module(inner)] }
+
+  // The script that's run isn't the module of that name, so Python loads it again for an import
+  // that leads back to it. That only matters if it hasn't yet defined the name.
+  own = @process().script
+  if @modules.script(module) != own or not @is_waiting_for_import(own) { return [] }
+  _ = @process().scopes.swap_remove(own)
+  @memory.get(@load(own), name)
+}
+
+// Returns whether a script's top level is running, only once, and is importing another.
+fn Tracer.is_waiting_for_import(self, script: Int) -> Bool {
+  loading = @frames.filter(frame => frame.call is none and @objects[frame.scope] is :scope(none))
+  loading.size > 1 and loading[0].script == script and @process().scopes[script] == loading[0].scope
 }
 
 fn Tracer.import_all(edit self, source: Passed) {

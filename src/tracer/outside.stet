@@ -32,11 +32,12 @@ fn Tracer.or_outside(edit self, take value: Value, site: Site) -> Value {
 
 // Returns what a dotted name such as html.escape stands for, when it isn't in the scripts.
 fn Tracer.library(edit self, name: Str, site: Site) -> Value {
-  if not @libraries.has(name) {
-    @libraries[name] = @allocate(:outside(Unseen { library_name: name }))
+  if not @process().libraries.has(name) {
+    object = @allocate(:outside(Unseen { library_name: name }))
+    @process().libraries[name] = object
   }
 
-  [:outside(Outside { object: @libraries[name], site })]
+  [:outside(Outside { object: @process().libraries[name], site })]
 }
 
 fn Tracer.library_name(self, thing: Thing) -> Text? {

@@ -82,6 +82,10 @@ fn Tracer.assign(edit self, target: Expression, source: Passed) {
 // Returns the scopes that a name is looked up in, from the innermost to the module's.
 fn Tracer.visible_scopes(self) -> List<ObjectId> { @scopes_from(@frame().scope) }
 
+fn Tracer.module_scope(self) -> ObjectId {
+  @visible_scopes().last() else panic("a frame has a scope")
+}
+
 fn Tracer.scopes_from(self, innermost: ObjectId) -> List<ObjectId> {
   var scopes = List<ObjectId>(), next: ObjectId? = innermost
   while next is some(scope) {
@@ -96,7 +100,7 @@ fn Tracer.scope_to_assign(self, name: Str) -> ObjectId {
   call = @frame().call else return @frame().scope
   function = @function(call.closure.id)
   scopes = @visible_scopes()
-  if function.globals.has(name) { return scopes[scopes.size - 1] }
+  if function.globals.has(name) { return @module_scope() }
   if not function.nonlocals.has(name) { return scopes[0] }
   scopes[1..].first_where(scope => not @memory.get(scope, name).is_empty()) else scopes[1]
 }

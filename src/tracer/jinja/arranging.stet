@@ -73,9 +73,8 @@ fn Tracer.batch_filter(edit self, subject: Passed, arguments: Arguments, site: S
   given = arguments.get(1, "fill_with")?.value
     else @spread_argument(arguments, "fill_with", by_position: true)
   filler = Passed { ..subject, value: given.filter(thing => thing is not :nothing) }
-  @fillers.extend(
-    filler.value.filter(thing => thing is :text(_) | :safe(_) | :number(_) | :truth(_))
-  )
+  @process().fillers
+    .extend(filler.value.filter(thing => thing is :text(_) | :safe(_) | :number(_) | :truth(_)))
 
   var items = @sequences.before_picking(@sequence_of(subject))
   if not filler.value.is_empty() {
@@ -89,8 +88,8 @@ fn Tracer.batch_filter(edit self, subject: Passed, arguments: Arguments, site: S
 }
 
 fn Tracer.is_filler(self, thing: Thing) -> Bool {
-  if @fillers.has(thing) { return true }
-  if @fillers.is_empty() { return false }
+  if @process().fillers.has(thing) { return true }
+  if @process().fillers.is_empty() { return false }
 
   // The strings that a value may be are merged into one.
   :choice(options) = @strings.node(thing.text_id() else return false) else return false

@@ -31,7 +31,7 @@ fn Tracer.for_each_compilation(
 ) -> Value {
   :jinja(object) = template else panic("a template is one of Jinja's objects")
   (named_at, :template(compiled)) = @jinja(object) else return [template]
-  @rendered_templates.add(compiled.content)
+  @process().rendered_templates.add(compiled.content)
   if not @report_doubts(compiled.environment) { return @new_jinja(:unknown, named_at) }
   source = @source_of(compiled.content, settings.spacing, named_at)
     else return @new_jinja(:unknown, named_at)

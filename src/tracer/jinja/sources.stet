@@ -84,7 +84,7 @@ fn Tracer.span_site(edit self, passages: [Passage], text: Str, span: syntax.Span
 // Returns none if it can't be read or parsed, which stops the check once the tracing is over.
 fn Tracer.source_of(edit self, content: Content, spacing: Spacing, site: Site) -> Frozen<Source>? {
   key = (copy content, spacing)
-  if not @sources.has(key) {
+  if not @process().sources.has(key) {
     literals: List<Literal> = match content {
       :constant(pieces) => pieces
       :file(name) => {
@@ -94,10 +94,10 @@ fn Tracer.source_of(edit self, content: Content, spacing: Spacing, site: Site) -
     }
 
     source = @parse_source(literals, spacing)
-    @sources[key] = source
+    @process().sources[key] = source
   }
 
-  @sources[key]
+  @process().sources[key]
 }
 
 fn Tracer.parse_source(edit self, literals: [Literal], spacing: Spacing) -> Frozen<Source>? {

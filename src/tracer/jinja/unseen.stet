@@ -17,12 +17,12 @@ fn is_rendering(method: Str) -> Bool {
 fn is_in(packages: Str, library_name: Str) -> Bool { packages.words().has(library_name.cut('.').0) }
 
 fn Tracer.imports_any(self, packages: Str) -> Bool {
-  @libraries.any((name, _) => is_in(packages, name))
+  @process().libraries.any((name, _) => is_in(packages, name))
 }
 
 fn Tracer.may_be_jinja(self, thing: Thing) -> Bool {
   if @library_name(thing) is some(name) and is_in(other_engines, name) { return false }
-  @imports_any("jinja2") or not @imports_any(other_engines)
+  @has_jinja or not @imports_any(other_engines)
 }
 
 // Other libraries have a `from_string` too, so this only matters once the result is rendered.
@@ -57,9 +57,7 @@ fn Tracer.render_unseen(
 
 // Much else has a `render`, such as a Markdown parser, which is made by a call and is given text.
 fn Tracer.looks_like_template(self, thing: Thing, arguments: Arguments) -> Bool {
-  if not (@activations.is_empty() and @imports_any("jinja2") and @may_be_jinja(thing)) {
-    return false
-  }
+  if not (@activations.is_empty() and @has_jinja and @may_be_jinja(thing)) { return false }
 
   is_given = thing is :outside(outside)
     and (@unseen(outside.object).is_parameter
@@ -73,12 +71,10 @@ fn Tracer.looks_like_template(self, thing: Thing, arguments: Arguments) -> Bool 
 
 // A class's `render` that calls `self.template.render` isn't taken to be calling itself.
 fn Tracer.delegates_to_jinja(self, guesses: Value, method: Str) -> Bool {
-  (is_loading(method) or is_rendering(method))
-    and @imports_any("jinja2")
-    and guesses.all(instance => {
-      @class_member(instance, method) is [:function(closure)]
-        and @frames.any(frame => frame.is_running(closure))
-    })
+  (is_loading(method) or is_rendering(method)) and @has_jinja and guesses.all(instance => {
+    @class_member(instance, method) is [:function(closure)]
+      and @frames.any(frame => frame.is_running(closure))
+  })
 }
 
 fn Tracer.hand_over_jinja(edit self, passed: Passed, contents: [Thing]) {
@@ -94,7 +90,8 @@ fn Tracer.note_unseen_use(edit self, things: [Thing]) {
     if has_jinja_method([thing]) { continue }  // That's reported where it's handed over.
     :jinja(object) | :method(:jinja(object), _) = thing else continue
     if @jinja(object) is (named_at, :template(compiled)) {
-      @handed_templates[compiled.content] = named_at
+      @handed_templates[(compiled.content, @frames.last()?.script else @process().script)] =
+        named_at
     }
   }
 }
@@ -109,7 +106,10 @@ fn has_jinja_method(value: Value) -> Bool {
 
 // A template that only unseen code is given can only be rendered there.
 fn Tracer.report_unrendered(edit self) {
-  for content, site in @handed_templates {
-    if not @rendered_templates.has(content) { @strings.gaps.add((site, :rendered_unseen)) }
+  for (content, script), site in @handed_templates {
+    is_rendered = @processes.any(
+      process => process.scopes.has(script) and process.rendered_templates.has(content)
+    )
+    if not is_rendered { @strings.gaps.add((site, :rendered_unseen)) }
   }
 }
