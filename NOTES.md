@@ -56,7 +56,7 @@
 - Both ways of a condition are followed, even for a constant setting, and two conditions are never related. Only a literal, or a constant that's passed for a parameter, rules one out.
 - Loops and recursions of unknown length are followed twice, and then for as long as that carries a new kind of value somewhere.
 - An index into a list may pick any of its items once it has been reordered or has had one removed, other than its last by `pop()` or a story at a known index.
-- A story that's picked keeps what's done to its fields. Any other story of its list may be the same one, unless it was popped. So a lead that's escaped alone, and again in a loop over the list, is repeated. A story that a variable or a field also holds is only picked by `pop`, and may still be in its list.
+- A story that's picked keeps what's done to its fields. Any other story of its list may be the same one, unless it was popped. So a lead that's escaped alone, and again in a loop over the list, is repeated. A story that's popped from one of the scripts' own lists may still be among the rest, if a variable or a field also holds one of them.
 - Once branches have made more than four versions of a text by `replace`, each further placeholder is taken to be filled without regard to the others. That isn't so for those that one branch fills together, if a fill opens a tag, an attribute or a query.
 - A function with too many routes is reported as uncertain. One that was never seen to handle markup or escaped text may be taken for unseen code instead.
 - Any library's `Markup` or `mark_safe` declares trust. A comment on a `def` may follow the colon of a long signature, unless a parameter is on that line.

@@ -11,7 +11,7 @@ data Popped { list: ObjectId, sequence_count: Int }
 // Returns the item that's taken out of a list, which may be any of these.
 fn Tracer.take_out(edit self, list: ObjectId, items: Value, site: Site) -> Value {
   stories = items.filter(thing => @is_story(thing))
-  taken = @merged_copies(stories, site)
+  taken = @merged_copies(stories, site, is_whole: true)
   for object in objects_in(taken) {
     @popped[object] = Popped { list, sequence_count: @sequences.count() }
   }
@@ -45,10 +45,11 @@ fn Tracer.pop_item(edit self, list: ObjectId, index: Value, site: Site) -> Value
   // Which item goes isn't known, so each is still checked, and any may have moved.
   items = @picked_by_index(list, index, @any_item(sequence))
   @set_items(list, @sequences.reordered(@items(list)))
-  if @has_other_names(items) { items } else { @take_out(list, items, site) }
+  taken = @take_out(list, items, site)
+  if @has_other_names(items) { @as_one(items + taken) } else { taken }
 }
 
-// A copy would miss what's done through a variable or a field that holds the story.
+// A copy alone would miss what's done through a variable or a field that holds the story.
 fn Tracer.has_other_names(self, items: Value) -> Bool {
   objects = Set.of(objects_in(items))
   if objects.any(object => @held_in_fields.has(object)) { return true }
@@ -108,7 +109,7 @@ fn Tracer.current_items(edit self, list: ObjectId) -> SequenceId {
 }
 
 // Returns a new object for each kind of thing among these.
-fn Tracer.merged_copies(edit self, things: Value, site: Site) -> Value {
+fn Tracer.merged_copies(edit self, things: Value, site: Site, is_whole: Bool = false) -> Value {
   var copies = Value()
   for _, alike in things.group_by(thing => @kind_of(thing)) {
     objects = objects_in(alike)
@@ -118,7 +119,7 @@ fn Tracer.merged_copies(edit self, things: Value, site: Site) -> Value {
     if objects.any(each => @handed_over.has(each)) { @handed_over.add(object) }
     for key in Set.of(objects.flat_map(each => @memory.keys(each))) {
       if key == popped_key or key == slices_key or key.starts_with(picked_prefix) { continue }
-      @memory.seed(object, key, @merged_cell(alike, key, site))
+      @memory.seed(object, key, @merged_cell(alike, key, site, is_whole))
     }
 
     copies.push(match alike[0].unpicked() {
@@ -139,7 +140,7 @@ fn Tracer.kind_of(self, thing: Thing) -> Kind {
   Kind { class: @class_of(thing), origin: @origin_of(thing), read_at }
 }
 
-fn Tracer.merged_cell(edit self, owners: Value, key: Str, site: Site) -> Value {
+fn Tracer.merged_cell(edit self, owners: Value, key: Str, site: Site, is_whole: Bool) -> Value {
   var values = List<Value>()
   for owner in owners {
     object = objects_in([owner])[0]
@@ -150,11 +151,14 @@ fn Tracer.merged_cell(edit self, owners: Value, key: Str, site: Site) -> Value {
     }))
   }
 
-  // The parts of outside data go with it. Anything else may be shared with other stories.
+  // The parts of outside data go with it, and so does an object that was made for each story.
+  // Anything else may be shared with the other stories.
+  is_one_each = is_whole and @are_made_alike(values)
   objects = objects_in(owners)
   whole = @union(values)
   parts = whole.filter(thing => {
-    @is_story(thing) and @wholes_of(objects_in([thing])[0])[1..].any(each => objects.has(each))
+    @is_story(thing)
+      and (is_one_each or @wholes_of(objects_in([thing])[0])[1..].any(each => objects.has(each)))
   })
 
   shared = whole.filter(thing => not parts.has(thing))
@@ -172,4 +176,16 @@ fn Tracer.merged_cell(edit self, owners: Value, key: Str, site: Site) -> Value {
       )
     ),
   ]
+}
+
+// Returns whether each value is another dictionary or instance, from the same place in the scripts.
+fn Tracer.are_made_alike(self, values: [Value]) -> Bool {
+  objects = Set.of(values.filter_map(value => {
+    [thing] = value else return none
+    if thing.unpicked() is :dict(_) | :instance(_) { thing.object() } else { none }
+  }))
+
+  values.size > 1
+    and objects.size == values.size
+    and Set.of(objects.map(object => @gist_of(object))).size == 1
 }

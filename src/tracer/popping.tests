@@ -77,3 +77,20 @@ test "an index that comes from outside picks one of the stories that a loop has 
     "lead = {each("all[i]", "all.pop(i)")}; '<p>' + lead.t",
   ]) == "ok"
 }
+
+test "a popped story misses what's then done to the rest, even if it may have another name" {
+  expect verdicts_of([
+    each(looped_lists),
+    "top = max(all); lead = all.pop(0)",
+    "for s in all: s.t = escape(s.t)",
+    "'<p>' + lead.t",
+  ]) == "not_escaped"
+}
+
+test "an object that was made for a story is popped with it" {
+  expect verdicts_of([
+    "all = [dict(by=dict(name=s.name)) for s in load()]; lead = all.pop(0)",
+    "for s in all: s['by']['name'] = escape(s['by']['name'])",
+    "'<p>' + lead['by']['name'] + escape(lead['by']['name']) + all[0]['by']['name']",
+  ]) == "not_escaped ok ok"
+}
