@@ -46,6 +46,13 @@ SCRIPTS = {
                                                 "except KeyError: page = page.replace('[#]', '')", 100) + "page += bad",
     "emoji": f"text = escape(a)\nfor code, entity in {dict.fromkeys(KEYS, '&#9731;')}.items():\n"
              "  if code in text: text = text.replace(code, entity)\npage = '<p>' + text + bad",
+    "leads": numbered("lead = max(all); lead.title = escape(a#); print('<p>' + lead.title)", 1000)
+             + "for story in all: story.title = story.title.strip()\nprint(bad)",
+    "pops": "for story in all: story.title = escape(story.title)\n"
+            + numbered("print('<p>' + all.pop(0).title)", 500) + "print(bad)",
+    "copies": numbered("all = [{**s, 'k#': escape(s['k#'])} for s in all]", 100)
+              + "for s in all: print('<p>' + s['k0'] + bad)",
+    "choices": "s = {}\n" + numbered("if c#: s = {'t': escape(a#)}", 1000) + "page = '<p>' + s['t'] + bad",
     "literal": f"page = '{'<p>text</p>' * 200_000}' + bad",
 }
 

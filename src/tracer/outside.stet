@@ -87,13 +87,11 @@ fn Tracer.outside_method(
     return @replace_pattern(given, subject, site)
   }
 
-  if library is not none { return none }
-  if name == "pop"
-      and arguments.positional[..] is [index]
-      and @is_index(owner.object, index.value) {
-    return @pop_outside(owner.object, index.value, site)
+  if name == "pop" and @popped_index(owner.object, arguments) is some(index) {
+    return @pop_outside(owner.object, index, site)
   }
 
+  if library is not none { return none }
   if @mapping_method(owner.object, name, arguments, site) is some(result) { return result }
 
   instances = @guessed_instances(owner.object, name, wants_property: false)
@@ -104,7 +102,6 @@ fn Tracer.outside_method(
   match (name, arguments.all()[..]) {
     ("values", []) => @outside_view(owner.object, :values, site)
     ("items", []) => @outside_view(owner.object, :items, site)
-    ("pop", []) => @pop_outside(owner.object, [:number(-1)], site)
     ("copy", []) => @outside_copy(owner, site)
     else => none
   }

@@ -18,6 +18,9 @@ fn Picks.implied(self, pick: ObjectId, object: ObjectId) -> List<ObjectId> {
   picks
 }
 
+// An object has all that its views may hold, so forgetting the oldest passes nothing wrongly.
+const max_views = 32
+
 // The start of the cells of a list that hold what an index has picked, or None once it's reordered.
 const picked_prefix = "<picked>"
 
@@ -68,7 +71,13 @@ fn Tracer.view_of(self, pick: ObjectId, object: ObjectId) -> ObjectId? {
 
 fn Tracer.set_view(edit self, pick: ObjectId, object: ObjectId, key: Str, value: Value) {
   view = @view_of(pick, object) else @allocate(:view(pick, object))
-  @picks.views.get_or_insert(object, Map())[pick] = view
+  edit views = @picks.views.get_or_insert(object, Map())
+  views[pick] = view
+  if views.size > max_views {
+    oldest = views.keys()[0]
+    views.retain((each, _) => each != oldest)
+  }
+
   if @memory.get(view, key).is_empty() { @memory.seed(view, key, [:inherited_value]) }
   @memory.set(view, key, value)
 }

@@ -61,6 +61,15 @@ fn Tracer.has_other_names(self, items: Value) -> Bool {
   }))
 }
 
+// Returns none if outside data's `pop` may be a mapping's, or that of one of the scripts' classes.
+fn Tracer.popped_index(edit self, owner: ObjectId, arguments: Arguments) -> Value? {
+  match arguments.all()[..] {
+    [] if @guessed_instances(owner, "pop", wants_property: false).is_empty() => [:number(-1)]
+    [index] if @is_index(owner, index.value) => index.value
+    else => none
+  }
+}
+
 fn Tracer.pop_outside(edit self, owner: ObjectId, index: Value, site: Site) -> Value {
   if not @has_items(owner) and @index_names(owner).is_empty() {
     return [:outside(@new_part(owner, site))]

@@ -11,6 +11,7 @@ const looped_lists: List<Text> = [
   "all = load()",
   "all = load()\nfor s in all: s.seen = s.by.name",
   "all = sorted(load())",
+  "from unseen import all",
   "class S:\n  def __init__(self, s): self.t = s.t; self.links = s.links\nall = [S(s) for s in load()]",
 ]
 

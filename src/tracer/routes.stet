@@ -42,9 +42,11 @@ fn Tracer.merge(edit self, mark: Mark, take outcomes: List<Outcome>) -> Value {
     @memory.set(cell.object, cell.key, @merge_cell(values, outcomes))
   }
 
+  // A variable holds one object, whichever route set it.
   for cell, _ in writers {
     if @objects[cell.object] is not :scope(_) { continue }
     value = @memory.get(cell.object, cell.key)
+    if value.size > max_distinct_items { continue }
     one = @as_one(value)
     if one != value { @memory.set(cell.object, cell.key, one) }
   }
