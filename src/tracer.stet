@@ -126,6 +126,8 @@ type Tracer {
   abandoned: Set<FunctionId> = Set(),
   touched: Set<ObjectId> = Set(),
   handed_over: Set<ObjectId> = Set(),  // the dictionaries that unseen code may have added to
+  // of the fields of outside data that may have been copied
+  first_values: Map<Cell, Value> = Map(),
   optional_keys: Set<Cell> = Set(),  // those that a dictionary only has on some routes
   safe_objects: Set<ObjectId> = Set(),  // what `mark_safe` has made of outside data
   safe_texts: Set<Id> = Set(),  // and of strings

@@ -98,6 +98,10 @@ pub fn Thing.object(self) -> ObjectId? {
   }
 }
 
+pub fn Thing.read_at(self, site: Site) -> Thing {
+  if self is :outside(outside) { :outside(Outside { ..outside, site }) } else { self }
+}
+
 pub fn Thing.pick(self) -> ObjectId? {
   match self {
     :picked(pick, _) => pick

@@ -28,6 +28,7 @@ fn Tracer.open_field(edit self, object: ObjectId, name: Str, site: Site) -> Text
   key = "{field_prefix}{name}"
   if @memory.get(object, key).is_empty() {
     var value = @memory.get(object, any_field)
+    if @objects[object] is :dict(_) { value = value.flat_map(thing => @as_copied(thing, name)) }
     if @objects[object] is :outside(Unseen { library_name, .. }) {
       value.append(
         if library_name is some(library) {
@@ -38,21 +39,36 @@ fn Tracer.open_field(edit self, object: ObjectId, name: Str, site: Site) -> Text
       )
     }
 
-    if not value.is_empty() { @memory.seed(object, key, value) }
+    if value.is_empty() { return key }
+    if @memory.has(Cell { object, key: "{field_prefix}{any_field}" }) {
+      @first_values[Cell { object, key }] = value
+    }
+
+    @memory.seed(object, key, value)
   }
 
   key
+}
+
+// A copy of outside data has one thing for all the fields that hadn't been read. Returns the one of
+// those that has this name, as it was when it was copied.
+fn Tracer.as_copied(edit self, thing: Thing, name: Str) -> Value {
+  :outside(unread) = thing else return [thing]
+  original = @unseen(unread.object).parent else return [thing]
+  is_unread = objects_in(@memory.get(original, "{field_prefix}{any_field}")).has(unread.object)
+  if not is_unread or name == any_field { return [thing] }
+
+  cell = Cell { object: original, key: @open_field(original, name, unread.site) }
+  first = @first_values.get(cell) else return [thing]
+  first.map(each => each.read_at(unread.site))
 }
 
 fn Tracer.field(edit self, object: ObjectId, name: Str, site: Site) -> Value {
   key = @open_field(object, name, site)
 
   // A report should show where a field was read this time, and not where it first was.
-  @read_field(object, key).map(thing => match thing {
-    :outside(outside) if @objects[object] is :outside(_) =>
-      Thing.outside(Outside { ..outside, site })
-    else => thing
-  })
+  value = @read_field(object, key)
+  if @objects[object] is :outside(_) { value.map(thing => thing.read_at(site)) } else { value }
 }
 
 fn Tracer.set_field(edit self, object: ObjectId, name: Str, source: Passed) {

@@ -215,3 +215,19 @@ test "a template judges a copy's new field by its new value" {
   inside = `{% for s in tags %}{% set c = dict(s, t=s.t|e) %}<p>{{ c.t }}{{ c.by }}{% endfor %}`
   expect rendered(inside) == "c.t: ok; c.by: not_escaped"
 }
+
+test "each other field of a copy is the original's own" {
+  made = "c = {each("\{**s}", "dict(s, n=1)", "s | \{'n': 1}")}"
+  mend = each("c", "s")
+  expect check("""
+    s = load(); {made}; s['t'] = escape(s['t'])
+    {mend}['by']['name'] = escape({mend}['by']['name'])
+    f"<p>\{c['t']}\{c['by']['name']}\{c['editor']['name']}"
+    """)
+    == "c['t']: not_escaped; c['by']['name']: ok; c['editor']['name']: not_escaped"
+}
+
+test "|= changes a story from outside in place" {
+  expect check("for s in feed: s |= \{'t': escape(s['t'])}\nfor s in feed: '<p>' + s['t']")
+    == "s['t']: ok"
+}

@@ -83,11 +83,7 @@ fn Tracer.pop_outside(edit self, owner: ObjectId, index: Value, site: Site) -> V
     return item
   }
 
-  items = @outside_item(owner, index, site).map(thing => match thing {
-    :outside(outside) => Thing.outside(Outside { ..outside, site })
-    else => thing
-  })
-
+  items = @outside_item(owner, index, site).map(thing => thing.read_at(site))
   @reorder_outside(owner, site)
   @take_out(owner, items, site)
 }

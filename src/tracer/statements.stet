@@ -54,7 +54,9 @@ fn Tracer.update(edit self, target: Expression, operator: Operator, source: Expr
   like = if is_outside and operator is :add { right.value } else { left.value }
   if operator is :add | :merge and is_list(like) and not @is_tuple(like) {
     _ = @call_method(left, "extend", Arguments { positional: [right] }, left.site)
-  } else if operator is :merge and is_dict(left.value) {
+  } else if operator is :merge
+      and (is_dict(left.value)
+        or (is_dict(right.value) and left.value.all(thing => @is_record(thing)))) {
     _ = @call_method(left, "update", Arguments { positional: [right] }, left.site)
   } else {
     @assign(target, Passed { value: @operate(operator, left, right), site: left.site })
