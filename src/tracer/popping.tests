@@ -95,3 +95,11 @@ test "an object that was made for a story is popped with it" {
     "'<p>' + lead['by']['name'] + escape(lead['by']['name']) + all[0]['by']['name']",
   ]) == "not_escaped ok ok"
 }
+
+test "stories can be declared as trusted after one has been popped" {
+  expect verdicts_of([
+    "all = [dict(t=s.t) for s in load()]; all.pop(0)",
+    "rest = all  # html: trusted",
+    "for s in rest: '<p>' + s['t']",
+  ]) == "ok"
+}

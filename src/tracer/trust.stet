@@ -16,7 +16,7 @@ fn Tracer.declare_trusted(edit self, value: Value, site: Site, within: [ObjectId
     })
     :dict(dict) | :instance(dict) => {
       trusted = tracer.allocate(copy tracer.objects[dict])
-      for key in tracer.memory.keys(dict) {
+      for key in tracer.memory.keys(dict).filter(each => each != popped_key) {
         field = tracer.memory.get(dict, key)
         tracer.memory.set(
           trusted,
