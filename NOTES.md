@@ -18,7 +18,7 @@
 11. A value that passes in a template reaches the reader intact when Jinja really renders it, and one that's escaped once, rightly, by steps that are followed, isn't reported.
 12. My templates are read, and never run or changed. Nothing outside the files and folders that I name is read, whatever a script or a template asks for.
 13. A value that's escaped twice is reported, even if the tags around it are escaped too.
-14. A script's raw value is reported, and its rightly escaped one isn't, whatever unrelated scripts I name with it. The order of the names never changes a verdict.
+14. A script's raw value is reported, and its rightly escaped one isn't, whatever unrelated scripts I name with it. The order of the names never changes a verdict. Rule 10 comes first, so any named script's import of jinja2 makes an outside `thing.render(…)` uncertain.
 
 ## Other rules
 - Trusting a template doesn't cover the values in it. In `Markup(f"<b>{name}</b>")`, an unescaped `name` is reported as uncertain.
