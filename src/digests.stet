@@ -41,7 +41,7 @@ pub fn Digests.of(edit self, strings: Strings, id: Id) -> List<Digest> {
         for special in specials_in(literal.text) {
           digests.push(Digest { trust: literal.trust, forms: holding([special]), ends_in })
         }
-      } else if strings.traits(id).is_markup {
+      } else if strings.traits(id).has_tag {
         digests.push(Digest { forms: holding([:less_than]), ends_in })
       }
     }

@@ -357,7 +357,7 @@ fn Scan.visit_step(
     // A constant with a tag in it may well be meant as an example, but markup with blanks isn't.
     context = outer.inside(step, site, point.states)
     traits = strings.traits(inner)
-    if traits.is_markup and traits.has_value and step.apply(:less_than, :raw) is :entity {
+    if traits.has_tag and traits.has_value and step.apply(:less_than, :raw) is :entity {
       route = Route { trust: :built_markup, holds: [:less_than], steps: context.steps }
       @record(site, route, point.states, context)
     }
@@ -508,13 +508,13 @@ fn joins_words(text: Str) -> Bool {
 fn constant_routes(literal: Literal, context: Context, states: States) -> List<Route> {
   trust = literal.trust
   steps = context.steps
-  is_markup = is_markup_syntax(literal.text)
+  is_syntax = is_markup_syntax(literal.text)
 
   // A template can't spare one constant from autoescaping, so that only counts if it changes it.
   is_unchanged = steps.is_empty()
     or (context.blank?.role is some(:output | :filter_tag)
       and shown(literal.text, steps) == literal.text.bytes)
-  if is_unchanged and (trust is :trusted or is_markup or is_in_code(states)) { return [] }
+  if is_unchanged and (trust is :trusted or is_syntax or is_in_code(states)) { return [] }
   if trust is :trusted {
     return [Route { trust, holds: specials_in(literal.text), steps }]
   }
@@ -553,7 +553,7 @@ fn constant_routes(literal: Literal, context: Context, states: States) -> List<R
     routes[0].holds.retain(special => special is not :percent_sign)
   }
 
-  if is_markup or states.any(state => is_link_piece(literal.text, context, state)) {
+  if is_syntax or states.any(state => is_link_piece(literal.text, context, state)) {
     for edit route in routes {
       route.holds = route.holds.filter(special => {
         form_after(route.steps, special) is not :raw | :entity

@@ -100,7 +100,7 @@ fn move_blanks(edit strings: Strings, id: Id, site: Site, edit done: Map<Id, Id>
 
   node = copy strings.node(id)
   moved = match node {
-    :concat(_) | :literal(_) if strings.traits(id).is_markup => id
+    :concat(_) | :literal(_) if strings.traits(id).has_tag => id
     :blank(Site { role: :output | :filter_tag, .. }, _) => id
     :blank(_, inner) => move_blanks(edit strings, inner, site, edit done)
     :concat(_) | :choice(_) | :tidied(_) => {
@@ -124,13 +124,13 @@ fn move_blanks(edit strings: Strings, id: Id, site: Site, edit done: Map<Id, Id>
 // Returns the string with one value for each alternative that's markup, so that escaping it is one
 // mistake, and not another for each value inside.
 pub fn with_markup_whole(edit strings: Strings, id: Id) -> Id {
-  if not strings.traits(id).is_markup { return id }
+  if not strings.traits(id).has_tag { return id }
   strings.supersede(id)
   var options = List<Id>(), waiting: List<Id> = [id], visited = Set<Id>()
   while waiting.pop() is some(next) {
     if visited.has(next) { continue }
     visited.add(next)
-    if not strings.traits(next).is_markup {
+    if not strings.traits(next).has_tag {
       options.push(next)
     } else if strings.node(next) is :choice(_) | :tidied(_) | :blank(_, _) {
       waiting.append(strings.node(next).children().reversed())
@@ -156,7 +156,7 @@ fn markup_site(strings: Strings, markup: Id) -> Site {
     }
 
     children = strings.node(id).children().reversed()
-    waiting.append(children.sorted_by(child => strings.traits(child).is_markup))
+    waiting.append(children.sorted_by(child => strings.traits(child).has_tag))
   }
 
   panic("markup has some text")
@@ -196,7 +196,7 @@ fn apply_trust(edit strings: Strings, id: Id, cover: Cover, edit done: Map<(Id, 
     else => {
       inner_cover: Cover = match node {
         :step(_, _, _) => :nothing
-        :concat(_) | :inserted(_, _) if traits.is_markup and cover is :everything => :literals
+        :concat(_) | :inserted(_, _) if traits.has_tag and cover is :everything => :literals
         :blank(Site { role: :output, .. }, _) if cover is :everything => :literals
         else => cover
       }

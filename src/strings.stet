@@ -55,7 +55,7 @@ pub type Node =
   | unplaced(Id)      // put in a template that isn't in the scripts
 
 pub data Traits {
-  is_markup: Bool = false,
+  has_tag: Bool = false,  // trusted data and an unseen template are taken to have one
   has_escaped_tag: Bool = false,
   has_trusted_part: Bool = false,
   may_have_link: Bool = false,  // a literal in it has a link's scheme or query
@@ -71,7 +71,7 @@ pub data Traits {
 // Returns whether the string is meant as HTML. Escaping all of its tags doesn't change that, unless
 // it's a mere constant, which may be an example.
 pub fn Traits.is_html(self) -> Bool {
-  @is_markup or (@has_escaped_tag and (@has_value or @has_trusted_part))
+  @has_tag or (@has_escaped_tag and (@has_value or @has_trusted_part))
 }
 
 data Entry { node: Node, traits: Traits, is_superseded: Bool = false }
@@ -103,7 +103,7 @@ pub fn Node.children(self) -> List<Id> {
 fn Strings.traits_of(self, node: Node) -> Traits {
   inner = node.children().map(id => @traits(id))
   joint = Traits {
-    is_markup: inner.any(traits => traits.is_markup),
+    has_tag: inner.any(traits => traits.has_tag),
     has_escaped_tag: inner.any(traits => traits.has_escaped_tag),
     has_trusted_part: inner.any(traits => traits.has_trusted_part),
     may_have_link: inner.any(traits => traits.may_have_link),
@@ -116,7 +116,7 @@ fn Strings.traits_of(self, node: Node) -> Traits {
 
   match node {
     :literal(literal) => Traits {
-      is_markup: markup.has_tag(literal.text),
+      has_tag: markup.has_tag(literal.text),
       has_trusted_part: literal.trust is :trusted,
       may_have_link: literal.text.contains("://") or literal.text.has('?'),
       is_processed: literal.trust is :trusted
@@ -124,7 +124,7 @@ fn Strings.traits_of(self, node: Node) -> Traits {
       is_bare: not literal.text.is_blank() and not markup.has_tag(literal.text),
     }
     :value(_, trust) => Traits {
-      is_markup: trust is :trusted,
+      has_tag: trust is :trusted,
       has_escaped_tag: trust is :built_markup,
       has_trusted_part: trust is :trusted,
       has_value: true,
@@ -133,26 +133,22 @@ fn Strings.traits_of(self, node: Node) -> Traits {
     }
     :number(_) => Traits { is_bare: true }
     :date(_) | :moment(_, _) | :zoned(_, _) => Traits { has_value: true, is_bare: true }
-    :concat(ids) => Traits {
-      ..joint,
-      is_markup: joint.is_markup or @spells_tag(ids),
-      is_bare: false,
-    }
+    :concat(ids) => Traits { ..joint, has_tag: joint.has_tag or @spells_tag(ids), is_bare: false }
     :choice(_) => Traits { ..joint, ways: inner.sum(traits => traits.ways) }
     :compound(_) | :tidied(_) => joint
     :blank(_, _) => Traits { ..joint, is_bare: false }
     :step(step, _, _) => Traits {
       ..joint,
-      is_markup: joint.is_markup and step.apply(:less_than, :raw) is :raw,
+      has_tag: joint.has_tag and step.apply(:less_than, :raw) is :raw,
       has_escaped_tag: (joint.has_escaped_tag and step is not :to_percent(_))
-        or (joint.is_markup and step.apply(:less_than, :raw) is :entity),
+        or (joint.has_tag and step.apply(:less_than, :raw) is :entity),
       may_have_link: joint.may_have_link and step is not :to_percent(_),
       is_processed: joint.is_processed or step is :to_entities(_) | :to_percent(_) | :opaque,
       has_entities: joint.has_entities or step is :to_entities(_),
       is_bare: true,
     }
     :inserted(_, _) => Traits { ..joint, is_bare: true }
-    :unplaced(_) => Traits { ..joint, is_markup: true, is_bare: true }
+    :unplaced(_) => Traits { ..joint, has_tag: true, is_bare: true }
   }
 }
 
@@ -169,7 +165,7 @@ fn Strings.spells_tag(self, ids: [Id]) -> Bool {
 
 pub fn Strings.add(edit self, take node: Node) -> Id {
   traits = @traits_of(node)
-  if traits.is_markup or traits.is_processed { @markup_count += 1 }
+  if traits.has_tag or traits.is_processed { @markup_count += 1 }
   @entries.push(Entry { node, traits })
   @entries.size - 1
 }

@@ -4,7 +4,6 @@ part tracer/access
 part tracer/arguments
 part tracer/attempts
 part tracer/builtins
-part tracer/choosing
 part tracer/classes
 part tracer/conditions
 part tracer/dates
@@ -14,6 +13,7 @@ part tracer/entries
 part tracer/expressions
 part tracer/facts
 part tracer/fields
+part tracer/formatting
 part tracer/functions
 part tracer/imports
 part tracer/jinja/arranging
@@ -34,6 +34,7 @@ part tracer/jinja/variables
 part tracer/library
 part tracer/lists
 part tracer/loops
+part tracer/merging_replacements
 part tracer/outside
 part tracer/paths
 part tracer/picks
@@ -42,7 +43,6 @@ part tracer/processes
 part tracer/replacing
 part tracer/routes
 part tracer/statements
-part tracer/templates
 part tracer/text
 part tracer/trust
 

@@ -93,7 +93,7 @@ fn Tracer.slice(edit self, owner: Value, site: Site) -> Value {
     :outside(outside) if tracer.has_items(outside.object) =>
       tracer.some_of(tracer.outside_items(outside.object, site), site)
     :outside(outside) => tracer.outside_slice(outside, site)
-    :text(_) | :safe(_) if not tracer.is_markup([thing]) =>
+    :text(_) | :safe(_) if not tracer.has_tag([thing]) =>
       keeping_safety(thing, [:text(tracer.apply_step(:cut, [thing], site))])
     :nothing => []
     else => tracer.derived([[thing]], site)

@@ -46,7 +46,7 @@ fn Tracer.spread_argument(edit self, arguments: Arguments, name: Str, by_positio
   if by_position and arguments.rest is some(rest) { values.push(@any_item(@sequence_of(rest))) }
   for mapping in arguments.mappings {
     site = mapping.site.with_field(name)
-    values.push(@subscript(mapping.value, @key_of(name, site), site))
+    values.push(@subscript(mapping.value, @new_constant(name, site), site))
   }
 
   @union(values)

@@ -87,7 +87,7 @@ fn Tracer.instance_attribute(edit self, instance: ObjectId, name: Str, site: Sit
   if not own.is_empty() { return own }
   if not member.is_empty() { return @bind(member, :instance(instance), site) }
 
-  key = Arguments { positional: [Passed { value: @key_of(name, site), site }] }
+  key = Arguments { positional: [Passed { value: @new_constant(name, site), site }] }
   if @call_special(:instance(instance), "__getattr__", key, site) is some(value) { return value }
 
   // It comes from a base class or a caller that can't be seen.

@@ -89,6 +89,6 @@ fn Tracer.shortened(edit self, sequence: SequenceId) -> SequenceId {
   weight = @sequences.weight(sequence)
   if weight <= F64(max_distinct_items) { return sequence }
   items = @sequences.items(sequence)
-  if weight < F64(@effort) and items.any(item => @is_markup(item.value)) { return sequence }
+  if weight < F64(@effort) and items.any(item => @has_tag(item.value)) { return sequence }
   @any_number_of(@any_item(sequence), items[0].site)
 }

@@ -163,7 +163,7 @@ type View = keys | values | items
 fn Tracer.view(edit self, dict: ObjectId, view: View, site: Site) -> SequenceId {
   var known = List<Passed>()
   for name in @field_names(dict) {
-    known.push(@view_item(view, @key_of(name, site), @field(dict, name, site), site))
+    known.push(@view_item(view, @new_constant(name, site), @field(dict, name, site), site))
   }
 
   sequence = @sequences.of(known)

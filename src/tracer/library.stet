@@ -152,7 +152,7 @@ fn Tracer.escape_xml(edit self, subject: Passed, arguments: Arguments, site: Sit
   entities = arguments.get(1, "entities") else return text
   [:dict(dict)] = entities.value else return @strings.add(:step(:opaque, site, text))
   for name in @field_names(dict) {
-    sought = Passed { value: @key_of(name, site), site }
+    sought = Passed { value: @new_constant(name, site), site }
     given = Passed { value: @field(dict, name, site), site }
     text = @to_text(@replace_text(:text(text), sought, given, site), site)
   }

@@ -89,7 +89,7 @@ fn Tracer.any_item(edit self, sequence: SequenceId) -> Value {
 // Returns the items in an order that isn't known. That only matters to an index, or if they're
 // pieces of markup.
 fn Tracer.shuffled(edit self, sequence: SequenceId, site: Site) -> SequenceId {
-  if not @sequences.items(sequence).any(item => @is_markup(item.value)) {
+  if not @sequences.items(sequence).any(item => @has_tag(item.value)) {
     return @sequences.reordered(sequence)
   }
 

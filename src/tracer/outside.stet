@@ -12,7 +12,7 @@ data Unseen {
 }
 
 fn Tracer.unseen(self, object: ObjectId) -> read Unseen {
-  :outside(unseen) = @objects[object] else panic("an Outside's object is made in this file")
+  :outside(unseen) = @objects[object] else panic("an Outside's object is outside data")
   unseen
 }
 
@@ -118,7 +118,7 @@ fn Tracer.is_itself_processed(self, thing: Thing) -> Bool {
   }
 
   traits = @strings.traits(thing.text_id() else return false)
-  traits.is_processed or (traits.is_markup and traits.has_value)
+  traits.is_processed or (traits.has_tag and traits.has_value)
 }
 
 // Returns what unseen code makes of these inputs. That's plain text if they are, but otherwise
@@ -131,7 +131,7 @@ fn Tracer.derived(edit self, inputs: [Value], site: Site) -> Value {
 fn Tracer.origin_after(self, inputs: [Value]) -> Origin {
   given = inputs.flat_map(input => @contents(input))
   if given.any(thing => @is_itself_processed(thing)) { return :opaque }
-  has_markup = @is_markup(given) or given.any(thing => @origin_of(thing) == :template)
+  has_markup = @has_tag(given) or given.any(thing => @origin_of(thing) == :template)
   if has_markup { :template } else { :plain }
 }
 
@@ -142,11 +142,11 @@ fn Tracer.origin_of(self, thing: Thing) -> Origin? {
 
 // Returns whether it's markup, or is unseen text that may be.
 fn Tracer.may_be_template(self, thing: Thing) -> Bool {
-  @is_markup([thing]) or @origin_of(thing) is some(:file | :template | :opaque)
+  @has_tag([thing]) or @origin_of(thing) is some(:file | :template | :opaque)
 }
 
-fn Tracer.is_markup(self, value: Value) -> Bool {
-  value.any(thing => thing.text_id() is some(id) and @strings.traits(id).is_markup)
+fn Tracer.has_tag(self, value: Value) -> Bool {
+  value.any(thing => thing.text_id() is some(id) and @strings.traits(id).has_tag)
 }
 
 fn Tracer.is_html(self, value: Value) -> Bool {

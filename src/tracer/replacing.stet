@@ -74,7 +74,7 @@ fn Tracer.replace_unknown(
   given: Passed,
   site: Site,
 ) -> Value {
-  if @strings.traits(subject).is_markup or not @is_processed([owner]) {
+  if @strings.traits(subject).has_tag or not @is_processed([owner]) {
     return @add_unplaced(owner, subject, [given], site)
   }
 

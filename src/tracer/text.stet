@@ -1,6 +1,10 @@
 // Turning values into text, and putting pieces of text together.
 part of tracer
 
+fn Tracer.new_constant(edit self, text: Str, site: Site) -> Value {
+  [:text(@strings.literal(text, site))]
+}
+
 // Returns the string that `str` would make of a value.
 fn Tracer.to_text(edit self, value: Value, site: Site) -> Id {
   var options = List<Id>()
@@ -88,7 +92,7 @@ table side_padded_by(method: Str) -> Side? {
 fn Tracer.is_single_value(self, thing: Thing) -> Bool {
   id = thing.text_id() else return true
   if @strings.traits(id).is_bare { return true }
-  not @is_markup([thing])
+  not @has_tag([thing])
     and rewriting.leaves(@strings, id).count((leaf, _) => @strings.constant(leaf) != "") <= 1
 }
 

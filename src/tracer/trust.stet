@@ -81,8 +81,8 @@ fn Tracer.escape_unless_safe(edit self, value: Value, site: Site) -> Value {
 }
 
 // Returns the blank that a value makes in some text, which escapes it if that's a Markup.
-fn Tracer.to_fill(edit self, passed: Passed, is_in_markup: Bool) -> Id {
-  if not is_in_markup { return @to_blank(passed) }
+fn Tracer.to_fill(edit self, passed: Passed, is_in_safe_text: Bool) -> Id {
+  if not is_in_safe_text { return @to_blank(passed) }
 
   // Nobody asked for this step, so a constant with a tag in it was meant as markup.
   is_tag =

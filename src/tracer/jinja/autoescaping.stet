@@ -11,8 +11,8 @@ fn Tracer.is_escaping(self, here: Here) -> Bool {
 
 fn Tracer.escapes_output(self, here: Here) -> Bool { here.escapes else @is_escaping(here) }
 
-fn text_or_markup(id: Id, is_markup: Bool) -> Value {
-  [if is_markup { :safe(id) } else { :text(id) }]
+fn text_or_safe(id: Id, is_safe: Bool) -> Value {
+  [if is_safe { :safe(id) } else { :text(id) }]
 }
 
 // Returns each thing that the setting may be: a truth, or a function of a template's name.
@@ -27,7 +27,7 @@ fn Tracer.autoescape_settings(self, setting: Value) -> Value {
 
 fn Tracer.is_autoescaped(edit self, setting: Thing, name: Text?, site: Site) -> Bool? {
   if setting is :truth(truth) { return truth }
-  value: Value = if name is some(text) { @key_of(text, site) } else { [:nothing] }
+  value: Value = if name is some(text) { @new_constant(text, site) } else { [:nothing] }
   answer = @call([setting], Arguments { positional: [Passed { value, site }] }, site)
   @common_truth(@or_outside(answer, site))
 }

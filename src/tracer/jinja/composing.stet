@@ -153,5 +153,5 @@ fn Tracer.call_block(edit self, block: Block) -> Value {
     here.scope,
     (edit tracer) => tracer.write_block(here, here.source.tree.blocks[block.name]),
   )
-  text_or_markup(written, @is_escaping(here))
+  text_or_safe(written, @is_escaping(here))
 }

@@ -36,7 +36,7 @@ fn Tracer.compute_shape(edit self, here: Here, expression: syntax.Expression, si
     :joined(operands) if operands.all(each => each.shape is :text(_)) => {
       texts =
         operands.filter_map(each => if each.shape is :text(text) { some(copy text) } else { none })
-      @key_of(texts.join(""), site)
+      @new_constant(texts.join(""), site)
     }
     :joined(operands) => @join_operands(here, @operands(here, operands), here.blank else site)
     :conditional(condition, then, otherwise) => @branch(
@@ -68,7 +68,7 @@ fn Tracer.compute_shape(edit self, here: Here, expression: syntax.Expression, si
       [:dict(dict)]
     }
     :captured(body) =>
-      text_or_markup(@write_block(Here { ..@inside(here), top: none }, body), @escapes_output(here))
+      text_or_safe(@write_block(Here { ..@inside(here), top: none }, body), @escapes_output(here))
     :set_block(inner) => @compute(here, inner).map(thing => match thing {
       :text(id) if @is_escaping(here) => Thing.safe(id)
       :safe(id) if inner.shape is :captured(_) and not @is_escaping(here) => :text(id)
@@ -129,7 +129,7 @@ fn Tracer.compute_operation(edit self, operator: Operator, left: Passed, right: 
 
 // Does what ~ does. Where autoescaping is on, a Markup among the operands escapes the others.
 fn Tracer.join_operands(edit self, here: Here, operands: [Passed], site: Site) -> Value {
-  nothing = Passed { value: @key_of("", site), site }
+  nothing = Passed { value: @new_constant("", site), site }
   @join_items(nothing, @new_list(@sequences.of(operands), site), here.escapes == true, site)
 }
 

@@ -45,7 +45,7 @@ fn Tracer.standard_filter(
     "length" | "count" | "round" => [:number(none)]
     "int" => @union([[:number(none)], arguments.get(0, "default")?.value else []])
     "default" | "d" => {
-      default = arguments.get(0, "default_value")?.value else @key_of("", site)
+      default = arguments.get(0, "default_value")?.value else @new_constant("", site)
       @union([value.filter(thing => thing is not :undefined), default])
     }
     "join" => @join_filter(here, subject, arguments, site)
@@ -122,7 +122,7 @@ fn Tracer.join_filter(
     value
   })
 
-  separator = arguments.get(0, "d") else Passed { value: @key_of("", site), site }
+  separator = arguments.get(0, "d") else Passed { value: @new_constant("", site), site }
   @join_items(separator, list, @is_escaping(here), blank)
 }
 
@@ -194,7 +194,7 @@ fn Tracer.replace_in(edit self, text: Thing, sought: Passed, given: Passed, site
       and @constant([text]) is none
       and @is_single_value(text)
       and not @may_be_template(text) {
-    rest = @replace_text(text, sought, Passed { value: @key_of("", site), site }, site)
+    rest = @replace_text(text, sought, Passed { value: @new_constant("", site), site }, site)
     inserted = @strings.add(:inserted(@to_text(rest, site), @to_fill(given, is_safe(text))))
     return keeping_safety(text, [:text(inserted)])
   }

@@ -44,7 +44,7 @@ fn Tracer.folder_loader(edit self, take paths: List<Ending>, site: Site) -> Valu
 
 // The folder is in the package, or beside it if that's really a module.
 fn Tracer.package_loader(edit self, arguments: Arguments, site: Site) -> Loader {
-  paths = @endings(arguments.get(1, "package_path")?.value else @key_of("templates", site))
+  paths = @endings(arguments.get(1, "package_path")?.value else @new_constant("templates", site))
   package = @constant(@named_by(arguments, "package_name", site).value) else return :folder(paths)
   inner = paths.map(path => endings.whole(package.replace(".", "/")).joined(path))
   :first_of([@folder_loader(inner, site), @folder_loader(paths, site)], true)
@@ -69,7 +69,7 @@ fn Tracer.look_for(edit self, loaders: Value, name: Ending, site: Site) -> List<
         first_found(tries, is_in_order)
       }
       :mapping(texts) if name.is_whole => {
-        text = @subscript(texts, @key_of(name.text, site), site)
+        text = @subscript(texts, @new_constant(name.text, site), site)
         if text.is_empty() { [:missing] } else { @contents_of(text) }
       }
       :mapping(_) | :other => [:unknown]

@@ -34,7 +34,7 @@ fn Tracer.call_macro(
   }
 
   written = @write_nested(site, here.scope, (edit tracer) => tracer.write_block(here, macro.body))
-  text_or_markup(written, is_escaping)
+  text_or_safe(written, is_escaping)
 }
 
 // Its macros run later, and see the variables as they are now.

@@ -114,14 +114,14 @@ fn Tracer.call_jinja(edit self, object: ObjectId, arguments: Arguments) -> Value
       @memory.seed(here.scope, "<level>", items.value)
       written =
         @write_nested(made_at, here.scope, (edit tracer) => tracer.write_loop(here, index, items))
-      text_or_markup(written, @escapes_output(here))
+      text_or_safe(written, @escapes_output(here))
     }
     :block(block) => @call_block(block)
     // A script is calling it, so what it writes may be a page.
     :macro(definition, index) => {
       is_escaping = @is_escaping(definition)
       written = @either_text(@call_macro(definition, index, arguments, is_escaping))
-      text_or_markup(@strings.add(:concat([written])), is_escaping)
+      text_or_safe(@strings.add(:concat([written])), is_escaping)
     }
     :selector(options) => truth_value(@selects(options, (try arguments.get(0)).value))
     :unknown => [:safe(@no_text())]
@@ -148,7 +148,7 @@ fn Tracer.jinja_method(
     (:module(_, _), _) => @call(@jinja_attribute(object, name, site), arguments, site)
     (:counter(_, _, _), "cycle") => @any_item(@positional_from(arguments, 0))
     (:counter(_, _, _), "changed") => truth_value(none)
-    (:unknown, _) => text_or_markup(@no_text(), not is_rendering(name))
+    (:unknown, _) => text_or_safe(@no_text(), not is_rendering(name))
     else => none
   }
 }

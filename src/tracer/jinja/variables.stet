@@ -83,7 +83,7 @@ fn Tracer.set_variable(edit self, here: Here, target: syntax.Expression, source:
       }
     }
     :attribute(owner, name) =>
-      @set_subscript(@compute(here, owner), @key_of(name, source.site), source)
+      @set_subscript(@compute(here, owner), @new_constant(name, source.site), source)
     :list_of(targets, _) => for at, inner in targets {
       site = here.site(inner.id)
       value = @or_outside(@template_item(source.value, [:number(at)], site), site)
@@ -100,7 +100,7 @@ fn Tracer.template_attribute(edit self, owner: Value, name: Str, site: Site) -> 
       or tracer.is_filler(thing)
       or (thing is :instance(instance) and tracer.lacks_member(instance, name))
     if is_key {
-      tracer.template_item([thing], tracer.key_of(name, site), site)
+      tracer.template_item([thing], tracer.new_constant(name, site), site)
     } else {
       tracer.attribute([thing], name, site)
     }

@@ -1,4 +1,4 @@
-// Filling in templates, by an f-string, `format`, `%` or `substitute`.
+// Putting values in Python's own templates, by an f-string, `format`, `%` or `substitute`.
 part of tracer
 
 fn Tracer.f_string(edit self, fields: [Field]) -> Value {
@@ -21,11 +21,11 @@ fn Tracer.present(
   is_repr: Bool,
   written_format: Str,
   nested: [Value] = [],
-  is_in_markup: Bool = false,
+  is_in_safe_text: Bool = false,
 ) -> Id {
   site = passed.site
   format = placeholders.plain_format(written_format)
-  specification = Passed { value: @key_of(format, site), site }
+  specification = Passed { value: @new_constant(format, site), site }
   value: Value = match placeholders.presentation(format) {
     _
       if not is_repr
@@ -41,7 +41,7 @@ fn Tracer.present(
   var padded = copy value
   for each in @paddings(written_format, nested, site) { padded = @pad(padded, each, site) }
 
-  blank = @to_fill(Passed { value: padded, site }, is_in_markup)
+  blank = @to_fill(Passed { value: padded, site }, is_in_safe_text)
   if not is_repr or is_numeric(without_none(value)) { return blank }
   quote = @strings.literal("'", site)
   @strings.add(:concat([quote, blank, quote]))
@@ -96,9 +96,9 @@ fn Tracer.percent_arguments(self, operand: Passed) -> Arguments {
 }
 
 // The state of one call that fills a template.
-data Filling {
+data Formatting {
   arguments: Arguments,
-  is_markup: Bool,
+  is_safe: Bool,  // the template is a Markup, which escapes its arguments
   next_position: Int = 0,
   used: Set<Site> = Set(),
 }
@@ -122,20 +122,20 @@ fn Tracer.format(
     )
   }
 
-  var filling = Filling { arguments: copy arguments, is_markup: owner is :safe(_) }
+  var formatting = Formatting { arguments: copy arguments, is_safe: owner is :safe(_) }
   var swaps = Map<Id, Id>()
   var has_unseen_text = false
   for leaf, _ in leaves {
     match copy @strings.node(leaf) {
       :literal(literal) =>
-        swaps[leaf] = @fill_literal(literal, notation, edit filling) else continue
+        swaps[leaf] = @fill_literal(literal, notation, edit formatting) else continue
       :number(_) | :date(_) | :zoned(_, _) => {}
       else => has_unseen_text = true
     }
   }
 
   filled = rewriting.swap_leaves(edit @strings, template, swaps)
-  unused = arguments.all().filter(passed => not filling.used.has(passed.site))
+  unused = arguments.all().filter(passed => not formatting.used.has(passed.site))
   if has_unseen_text { @add_unplaced(owner, filled, unused, site) } else { [:text(filled)] }
 }
 
@@ -154,7 +154,7 @@ fn Tracer.fill_literal(
   edit self,
   literal: Literal,
   notation: Notation,
-  edit filling: Filling,
+  edit formatting: Formatting,
 ) -> Id? {
   parts = placeholders.split(literal.text, notation)
   if parts is [:text(text)] and text == literal.text { return none }
@@ -163,10 +163,10 @@ fn Tracer.fill_literal(
   for piece in parts {
     pieces.push(match piece {
       :text(text) => @strings.add(:literal(Literal { ..literal, text }))
-      :placeholder(placeholder) => match @argument_for(placeholder, edit filling) {
+      :placeholder(placeholder) => match @argument_for(placeholder, edit formatting) {
         some(passed) => {
-          nested = @nested_arguments(placeholder.format, edit filling)
-          @present(passed, placeholder.is_repr, placeholder.format, nested, filling.is_markup)
+          nested = @nested_arguments(placeholder.format, edit formatting)
+          @present(passed, placeholder.is_repr, placeholder.format, nested, formatting.is_safe)
         }
         // safe_substitute leaves it for a later call, and the others raise an error.
         none => @strings.add(:literal(Literal { ..literal, text: "$\{{placeholder.name}}" }))
@@ -177,20 +177,29 @@ fn Tracer.fill_literal(
   @strings.add(:concat(pieces))
 }
 
-fn Tracer.argument_for(edit self, placeholder: Placeholder, edit filling: Filling) -> Passed? {
+fn Tracer.argument_for(
+  edit self,
+  placeholder: Placeholder,
+  edit formatting: Formatting,
+) -> Passed? {
   var passed = if placeholder.name.is_empty() {
-    filling.next_position += placeholder.stars + 1
-    try @argument_at(filling.next_position - 1, filling.arguments)
+    formatting.next_position += placeholder.stars + 1
+    try @argument_at(formatting.next_position - 1, formatting.arguments)
   } else if placeholder.name.to_int() is some(position) {
-    try @argument_at(position, filling.arguments)
+    try @argument_at(position, formatting.arguments)
   } else {
-    try @argument_named(placeholder.name, filling.arguments)
+    try @argument_named(placeholder.name, formatting.arguments)
   }
 
-  filling.used.add(Site { ..passed.site, field: "" })
+  formatting.used.add(Site { ..passed.site, field: "" })
   for name in placeholder.path {
     site = passed.site.with_field(name)
-    key: Value = if name.to_int() is some(index) { [:number(index)] } else { @key_of(name, site) }
+    key: Value = if name.to_int() is some(index) {
+      [:number(index)]
+    } else {
+      @new_constant(name, site)
+    }
+
     passed = Passed { value: @or_outside(@subscript(passed.value, key, site), site), site }
   }
 
@@ -198,18 +207,14 @@ fn Tracer.argument_for(edit self, placeholder: Placeholder, edit filling: Fillin
 }
 
 // Takes the arguments for the placeholders in a format, as in {:{}}.
-fn Tracer.nested_arguments(edit self, format: Str, edit filling: Filling) -> List<Value> {
+fn Tracer.nested_arguments(edit self, format: Str, edit formatting: Formatting) -> List<Value> {
   var nested = List<Value>()
   for piece in placeholders.split(format, :braces) {
     :placeholder(placeholder) = piece else continue
-    if @argument_for(placeholder, edit filling) is some(passed) { nested.push(passed.value) }
+    if @argument_for(placeholder, edit formatting) is some(passed) { nested.push(passed.value) }
   }
 
   nested
-}
-
-fn Tracer.key_of(edit self, name: Str, site: Site) -> Value {
-  [:text(@strings.literal(name, site))]
 }
 
 fn Tracer.argument_at(edit self, position: Int, arguments: Arguments) -> Passed? {
@@ -225,7 +230,7 @@ fn Tracer.argument_named(edit self, name: Str, arguments: Arguments) -> Passed? 
   site = (try arguments.mappings.first()).site.with_field(name)
   var values = List<Value>()
   for mapping in arguments.mappings {
-    values.push(@subscript(mapping.value, @key_of(name, site), site))
+    values.push(@subscript(mapping.value, @new_constant(name, site), site))
   }
 
   value = @union(values)
@@ -257,15 +262,15 @@ fn Tracer.add_unplaced(
 
   if fills.is_empty() { return [:text(template)] }
   traits = @strings.traits(template)
-  is_page = traits.is_markup
+  is_page = traits.has_tag
     or @may_be_template(owner)
-    or fills.any(fill => @strings.traits(fill).has_entities or @strings.traits(fill).is_markup)
+    or fills.any(fill => @strings.traits(fill).has_entities or @strings.traits(fill).has_tag)
 
   // In a mere line of text, each value is in the same position wherever it goes.
   if not is_page { return [:text(@strings.add(:concat([template] + fills)))] }
 
   // The unseen text is the page's markup, so it isn't a value that needs escaping.
-  var pieces: List<Id> = if owner is :outside(_) and not traits.is_markup { [] } else { [template] }
+  var pieces: List<Id> = if owner is :outside(_) and not traits.has_tag { [] } else { [template] }
   for fill in fills { pieces.push(@strings.add(:unplaced(fill))) }
   [:text(@strings.add(:concat(pieces)))]
 }
