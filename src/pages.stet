@@ -1,7 +1,7 @@
 // Scans each page from its start, and lists what can fill each blank and where that blank is.
 import ./escaping { Encoding, Special, Step, form_after, shown, specials_except, specials_in }
 import ./links { Rest, Stretch }
-import ./lookahead { Lookahead, View, before_text, before_value, distinct }
+import ./lookahead { Lookahead, Surroundings, before_text, before_value, distinct }
 import ./markup { LinkPart, Position, State }
 import ./strings { Id, Literal, Site, Strings }
 import ./verdict { Route, Trust }
@@ -281,7 +281,7 @@ fn Scan.rests_after(
 ) -> List<List<Rest>> {
   var rests = List.filled(pieces.size, context.rests)
   for at in reverse 1..pieces.size {
-    rests[at - 1] = @lookahead.rests_from(strings, pieces[at], View {
+    rests[at - 1] = @lookahead.rests_from(strings, pieces[at], Surroundings {
       steps: context.own_steps(),
       rests: copy rests[at],
     })

@@ -11,7 +11,7 @@ pub const empty: SequenceId = 0
 pub type Absence =
   | made_between(ObjectId, ObjectId)
   | element(ObjectId)
-  | other_than(pick: ObjectId, chosen: ObjectId)  // the pick's views of its other objects
+  | other_than(pick: ObjectId, chosen: ObjectId)  // the pick's overrides of its other objects
 
 // The parts that `to` has beyond `from`.
 pub data Branch { from: SequenceId, to: SequenceId, absent: List<Absence> = [] }
@@ -24,7 +24,7 @@ data Link {
   is_exact: Bool,
   is_reordered: Bool,
   weight: F64,
-  picked_from: SequenceId? = none,
+  selected_from: SequenceId? = none,
 }
 
 pub type Sequences { links: List<Link> = [] }
@@ -99,8 +99,8 @@ pub fn Sequences.push_optional(
 }
 
 // Returns a sequence that has any of these items, in the same order.
-pub fn Sequences.picked(edit self, id: SequenceId) -> SequenceId {
-  if id == empty or @before_picking(id) != id { return id }
+pub fn Sequences.selected(edit self, id: SequenceId) -> SequenceId {
+  if id == empty or @before_selecting(id) != id { return id }
 
   // A link only refers to older ones.
   var copies = Map.of_pairs([(empty, empty)])
@@ -114,13 +114,13 @@ pub fn Sequences.picked(edit self, id: SequenceId) -> SequenceId {
     }
   }
 
-  @links.push(Link { ..@link(copies[id]), is_reordered: @is_reordered(id), picked_from: id })
+  @links.push(Link { ..@link(copies[id]), is_reordered: @is_reordered(id), selected_from: id })
   @links.size
 }
 
-// Returns the sequence that this was picked from, or else itself.
-pub fn Sequences.before_picking(self, id: SequenceId) -> SequenceId {
-  if id == empty { id } else { @link(id).picked_from else id }
+// Returns the sequence that this was selected from, or else itself.
+pub fn Sequences.before_selecting(self, id: SequenceId) -> SequenceId {
+  if id == empty { id } else { @link(id).selected_from else id }
 }
 
 // Returns a sequence that stands for any number of items, by having none, the first or both.

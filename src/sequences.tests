@@ -47,12 +47,12 @@ fn selections(numbers: [Int]) -> List<List<Int>> {
   all
 }
 
-test "picking gives every selection from each route, and nothing else" (changes: Changes) {
+test "selecting gives every selection from each route, and nothing else" (changes: Changes) {
   var sequences = Sequences.new()
   whole = sequences.after(changes)
-  picked = sequences.picked(whole)
-  expect Set.of(sequences.routes(empty, picked))
+  selected = sequences.selected(whole)
+  expect Set.of(sequences.routes(empty, selected))
     == Set.of(sequences.routes(empty, whole).flat_map(route => selections(route)))
-  expect sequences.before_picking(picked) == whole
-  expect sequences.picked(picked) == picked
+  expect sequences.before_selecting(selected) == whole
+  expect sequences.selected(selected) == selected
 }

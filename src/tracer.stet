@@ -78,8 +78,8 @@ type Object =
   | dict(made_at: Site)
   | instance(class: ObjectId, made_at: Site)
   | jinja(made_at: Site, Frozen<Jinja>)
-  | pick(outer: ObjectId?)  // the pick that it's a field of
-  | view(pick: ObjectId, object: ObjectId)
+  | pick(outer: ObjectId?)                      // the pick that it's a field of
+  | override(pick: ObjectId, object: ObjectId)  // the object's fields, if it's that pick
 
 data Call { closure: Closure, arguments: Arguments, is_recursive: Bool }
 
@@ -124,7 +124,7 @@ type Tracer {
   failures: List<Text> = [],
   effort: Int = starting_effort,
   abandoned: Set<FunctionId> = Set(),
-  touched: Set<ObjectId> = Set(),
+  changed: Set<ObjectId> = Set(),
   handed_over: Set<ObjectId> = Set(),  // the dictionaries that unseen code may have added to
   // of the fields of outside data that may have been copied
   first_values: Map<Cell, Value> = Map(),

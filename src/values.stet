@@ -27,7 +27,7 @@ pub type Thing =
   | method(Thing, Text)  // a built-in method that's kept to be called later
   | jinja(ObjectId)  // one of Jinja's objects, such as a template or a macro
   | picked(ObjectId, Thing)  // a dictionary or an instance, if it's the one that was picked
-  | inherited_value  // in a pick's view of a cell, what the cell would hold without the view
+  | inherited_value  // in a pick's override of a cell, what the cell would hold without it
   | items(Int)  // a list's sequence, which is only ever in that list's cell
 
 pub type TimeKind =

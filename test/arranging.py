@@ -1,5 +1,5 @@
 #!/usr/bin/env python3
-"""Checks the filters that pick and arrange, on loops over generated stories.
+"""Checks the filters that select and arrange, on loops over generated stories.
 
 A loop's whole report has to be the same with a chain of them as it is without. If Python has Jinja,
 a loop that passes is also rendered, and its values have to arrive. Pass a number to try more cases.

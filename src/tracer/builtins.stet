@@ -156,7 +156,7 @@ fn Tracer.written(edit self, stream: ObjectId, site: Site) -> Value {
 }
 
 fn Tracer.write(edit self, stream: ObjectId, passed: Passed) {
-  @touch(stream)
+  @note_change(stream)
   before = @to_text(@written(stream, passed.site), passed.site)
   after = @strings.add(:concat([before, @to_blank(passed)]))
   @memory.set(stream, written_key, [:text(after)])

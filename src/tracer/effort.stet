@@ -56,7 +56,7 @@ fn Tracer.abandon(edit self, id: FunctionId) {
 fn Tracer.without_lookalikes(self, things: [Thing]) -> Value {
   var plain_count = 0, time_counts = Map<TimeKind, Int>(), kept = Value()
   for thing in things {
-    if thing is :outside(outside) and @is_untouched(outside.object) {
+    if thing is :outside(outside) and @is_interchangeable(outside.object) {
       plain_count += 1
       if plain_count > max_plain_alternatives { continue }
     }
@@ -72,15 +72,16 @@ fn Tracer.without_lookalikes(self, things: [Thing]) -> Value {
   kept
 }
 
-fn Tracer.is_untouched(self, object: ObjectId) -> Bool {
+// Returns whether it's plain data that the scripts haven't changed, so any other would do as well.
+fn Tracer.is_interchangeable(self, object: ObjectId) -> Bool {
   unseen = @unseen(object)
-  unseen.origin is :plain and unseen.library_name is none and not @touched.has(object)
+  unseen.origin is :plain and unseen.library_name is none and not @changed.has(object)
 }
 
 // Records that the scripts have changed some outside data, and so whatever it's a part of.
-fn Tracer.touch(edit self, object: ObjectId) {
-  @touched.add(object)
-  if @objects[object] is :outside(Unseen { parent: some(parent), .. }) { @touch(parent) }
+fn Tracer.note_change(edit self, object: ObjectId) {
+  @changed.add(object)
+  if @objects[object] is :outside(Unseen { parent: some(parent), .. }) { @note_change(parent) }
 }
 
 // Returns a long list of uncertain length as any number of any of its items. The order of pieces of

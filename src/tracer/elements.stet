@@ -49,7 +49,8 @@ fn Tracer.index_names(self, owner: ObjectId) -> List<Text> {
 fn Tracer.is_index(self, owner: ObjectId, key: Value) -> Bool {
   is_numeric(key)
     or (not is_text(key)
-      and @sequences.items(@items(owner)).any(item => item.value.any(thing => @is_touched(thing))))
+      and @sequences.items(@items(owner))
+        .any(item => item.value.any(thing => @is_changed_outside(thing))))
 }
 
 fn Tracer.outside_item(edit self, owner: ObjectId, index: Value, site: Site) -> Value {
@@ -123,7 +124,7 @@ fn Tracer.outside_copy(edit self, owner: Outside, site: Site) -> Value {
 
   object = @new_part(owner.object, site).object
   @note_made(object)
-  if @touched.has(owner.object) { @touched.add(object) }
+  if @changed.has(owner.object) { @changed.add(object) }
   for key in @memory.keys(owner.object) {
     @memory.seed(object, key, @memory.get(owner.object, key))
   }
@@ -132,7 +133,7 @@ fn Tracer.outside_copy(edit self, owner: Outside, site: Site) -> Value {
 }
 
 // Returns what `values` or `items` gives for an outside mapping.
-fn Tracer.outside_view(edit self, owner: ObjectId, view: View, site: Site) -> Value {
+fn Tracer.outside_dict_view(edit self, owner: ObjectId, view: DictView, site: Site) -> Value {
   if @memory.get(owner, values_key).is_empty() {
     @memory.seed(owner, values_key, [:outside(@new_part(owner, site))])
   }
@@ -152,16 +153,17 @@ fn Tracer.outside_view(edit self, owner: ObjectId, view: View, site: Site) -> Va
 // Returns what a key of outside data has when it's first met. That may be something which the
 // scripts have already changed, in a loop over the values or by a key that wasn't known.
 fn Tracer.first_met(edit self, owner: ObjectId, site: Site) -> Value {
-  values = @memory.get(owner, values_key).filter(thing => @is_touched(thing))
+  values = @memory.get(owner, values_key).filter(thing => @is_changed_outside(thing))
   if not values.is_empty() {
     return @any_item(@sequence_of(Passed { value: values, site }))
   }
 
   unknown = [copy any_field, any_index].flat_map(name => @memory.get(owner, "{field_prefix}{name}"))
-  changed = unknown.filter(thing => @is_touched(thing))
+  changed = unknown.filter(thing => @is_changed_outside(thing))
   changed + [Thing.outside(@new_part(owner, site))]
 }
 
-fn Tracer.is_touched(self, thing: Thing) -> Bool {
-  thing is :outside(outside) and @touched.has(outside.object)
+// Returns whether it's outside data that the scripts have changed.
+fn Tracer.is_changed_outside(self, thing: Thing) -> Bool {
+  thing is :outside(outside) and @changed.has(outside.object)
 }

@@ -59,7 +59,7 @@ fn Tracer.note(edit self, edit facts: Facts, name: Str, value: Value) {
 fn Tracer.gist_of(self, object: ObjectId) -> Gist {
   match @objects[object] {
     :list(site, _) | :dict(site) | :instance(_, site) | :jinja(site, _) => :made_at(site)
-    :scope(_) | :outside(_) | :pick(_) | :view(_, _) =>
+    :scope(_) | :outside(_) | :pick(_) | :override(_, _) =>
       panic("only the scripts' own data is known by where it's made")
   }
 }

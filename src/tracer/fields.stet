@@ -73,7 +73,7 @@ fn Tracer.field(edit self, object: ObjectId, name: Str, site: Site) -> Value {
 
 fn Tracer.set_field(edit self, object: ObjectId, name: Str, source: Passed) {
   key = @open_field(object, name, source.site)
-  @touch(object)
+  @note_change(object)
   @held_in_fields.extend(objects_in(source.value))
   @write_field(object, key, @as_one(@as_declared(object, name, source.value, source.site)))
 }
@@ -93,7 +93,7 @@ fn Tracer.look_up(edit self, object: ObjectId, key: Value, site: Site) -> Value 
 fn Tracer.store(edit self, object: ObjectId, key: Value, source: Passed) {
   if @key_name(key) is some(name) { return @set_field(object, name, source) }
 
-  @touch(object)
+  @note_change(object)
   if @objects[object] is :outside(_) and is_numeric(key) {
     @open_items(object, source.site)
     @insert_anywhere(object, source)
@@ -104,7 +104,7 @@ fn Tracer.store(edit self, object: ObjectId, key: Value, source: Passed) {
   // The key may be any that the object has, or a new one.
   for cell in @field_names(object).map(name => "{field_prefix}{name}") + [copy any_field] {
     @memory.set(object, cell, @union([@memory.get(object, cell), copy source.value]))
-    @add_to_views(object, cell, source.value)
+    @add_to_overrides(object, cell, source.value)
   }
 
   @memory.set(object, any_key, @union([@memory.get(object, any_key), key]))
@@ -158,22 +158,29 @@ fn Tracer.copy_fields(edit self, from: ObjectId, to: ObjectId, site: Site) {
   }
 }
 
-type View = keys | values | items
+// What a dictionary's method of this name gives.
+type DictView = keys | values | items
 
-fn Tracer.view(edit self, dict: ObjectId, view: View, site: Site) -> SequenceId {
+fn Tracer.dict_view(edit self, dict: ObjectId, view: DictView, site: Site) -> SequenceId {
   var known = List<Passed>()
   for name in @field_names(dict) {
-    known.push(@view_item(view, @new_constant(name, site), @field(dict, name, site), site))
+    known.push(@dict_view_item(view, @new_constant(name, site), @field(dict, name, site), site))
   }
 
   sequence = @sequences.of(known)
   others = @memory.get(dict, any_field)
   if others.is_empty() { return sequence }
-  item = @view_item(view, @or_outside(@memory.get(dict, any_key), site), others, site)
+  item = @dict_view_item(view, @or_outside(@memory.get(dict, any_key), site), others, site)
   @sequences.append(sequence, @any_number_of(item.value, site))
 }
 
-fn Tracer.view_item(edit self, view: View, key: Value, value: Value, site: Site) -> Passed {
+fn Tracer.dict_view_item(
+  edit self,
+  view: DictView,
+  key: Value,
+  value: Value,
+  site: Site,
+) -> Passed {
   match view {
     :keys => Passed { value: key, site }
     :values => Passed { value, site }
@@ -213,7 +220,7 @@ fn Tracer.dict_method(
   arguments: Arguments,
   site: Site,
 ) -> Value? {
-  if View.from_name(name) is some(view) { return @new_list(@view(dict, view, site), site) }
+  if DictView.from_name(name) is some(view) { return @new_list(@dict_view(dict, view, site), site) }
   if name != "copy" { return @mapping_method(dict, name, arguments, site) }
   @new_dict(Arguments { positional: [Passed { value: [:dict(dict)], site }] }, site)
 }

@@ -56,7 +56,7 @@ fn Tracer.sequence_of(edit self, passed: Passed) -> SequenceId {
     sequence = match thing {
       :list(list) => @current_items(list)
       :outside(outside) => @outside_items(outside.object, passed.site)
-      :dict(dict) => @view(dict, :keys, passed.site)
+      :dict(dict) => @dict_view(dict, :keys, passed.site)
       :instance(_)
         if @call_special(thing, "__iter__", Arguments {}, passed.site) is some(items)
           and items is [:list(list)] => @items(list)

@@ -27,7 +27,7 @@ fn Tracer.run_pass(edit self, edit progress: Progress, run: fn(edit Tracer)) {
 }
 
 fn Tracer.for_each_item(edit self, sequence: SequenceId, body: fn(edit Tracer, Passed)) {
-  whole = @sequences.before_picking(sequence)
+  whole = @sequences.before_selecting(sequence)
   if @sequences.is_exact(whole) {
     outer = @reordered_objects
     if not @sequences.is_indexed(sequence) { @reordered_objects = @objects.size }

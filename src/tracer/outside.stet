@@ -54,7 +54,7 @@ fn Tracer.new_part(edit self, parent: ObjectId, site: Site) -> Outside {
 fn Tracer.wholes_of(self, object: ObjectId) -> List<ObjectId> {
   [object] + match @objects[object] {
     :outside(Unseen { parent: some(whole), .. }) | :pick(some(whole)) => @wholes_of(whole)
-    :view(pick, viewed) => @wholes_of(pick) + @wholes_of(viewed)
+    :override(pick, overridden) => @wholes_of(pick) + @wholes_of(overridden)
     else => List<ObjectId>()
   }
 }
@@ -100,8 +100,8 @@ fn Tracer.outside_method(
   }
 
   match (name, arguments.all()[..]) {
-    ("values", []) => @outside_view(owner.object, :values, site)
-    ("items", []) => @outside_view(owner.object, :items, site)
+    ("values", []) => @outside_dict_view(owner.object, :values, site)
+    ("items", []) => @outside_dict_view(owner.object, :items, site)
     ("copy", []) => @outside_copy(owner, site)
     else => none
   }

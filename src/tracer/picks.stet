@@ -1,10 +1,10 @@
 // A value that may be any of several objects, as the lead that `max` picks is. What's stored
 // through it only may be in each of them, but it's surely in the one that was picked. So the value
-// is marked with a pick, which has its own view of each object's fields.
+// is marked with a pick, which has its own override of each object's fields.
 part of tracer
 
 type Picks {
-  views: Map<ObjectId, Map<ObjectId, ObjectId>> = Map(),  // by object, and then by pick
+  overrides: Map<ObjectId, Map<ObjectId, ObjectId>> = Map(),  // by object, and then by pick
   // For a pick and an object, the earlier pick that the object was picked as.
   sources: Map<(ObjectId, ObjectId), ObjectId> = Map(),
   inner: Map<(ObjectId, Text), ObjectId> = Map(),  // the pick for a field of a pick
@@ -18,8 +18,8 @@ fn Picks.implied(self, pick: ObjectId, object: ObjectId) -> List<ObjectId> {
   picks
 }
 
-// An object has all that its views may hold, so forgetting the oldest passes nothing wrongly.
-const max_views = 32
+// An object has all that its overrides may hold, so forgetting the oldest passes nothing wrongly.
+const max_overrides = 32
 
 // The start of the cells of a list that hold what an index has picked, or None once it's reordered.
 const picked_prefix = "<picked>"
@@ -42,14 +42,14 @@ fn Tracer.as_one(edit self, value: Value) -> Value {
   pick = @allocate(:pick(none))
   @note_made(pick)
   for object, things in records.group_by(thing => objects_in([thing])[0]) {
-    @inherit_views(pick, object, things.map(thing => thing.pick()))
+    @inherit_overrides(pick, object, things.map(thing => thing.pick()))
   }
 
   Set.of(value.map(thing => if @is_record(thing) { thing.picked_as(pick) } else { thing })).keys()
 }
 
 // A pick that's made from others starts with what they know.
-fn Tracer.inherit_views(edit self, pick: ObjectId, object: ObjectId, others: [ObjectId?]) {
+fn Tracer.inherit_overrides(edit self, pick: ObjectId, object: ObjectId, others: [ObjectId?]) {
   if others.has(none) { return }
   picks = others.filter_map(other => other)
   chains = picks.map(other => @picks.implied(other, object))
@@ -57,36 +57,40 @@ fn Tracer.inherit_views(edit self, pick: ObjectId, object: ObjectId, others: [Ob
     @picks.sources[(pick, object)] = common
   }
 
-  if picks.size == 1 or not @picks.views.has(object) { return }
+  if picks.size == 1 or not @picks.overrides.has(object) { return }
   for key in @memory.keys(object) {
     inherited = @seen_by(pick, object, key)
     values = picks.map(other => @seen_by(other, object, key))
-    if values.any(value => value != inherited) { @set_view(pick, object, key, @union(values)) }
+    if values.any(value => value != inherited) { @set_override(pick, object, key, @union(values)) }
   }
 }
 
-fn Tracer.view_of(self, pick: ObjectId, object: ObjectId) -> ObjectId? {
-  (try @picks.views.get(object)).get(pick)
+fn Tracer.override_of(self, pick: ObjectId, object: ObjectId) -> ObjectId? {
+  (try @picks.overrides.get(object)).get(pick)
 }
 
-fn Tracer.set_view(edit self, pick: ObjectId, object: ObjectId, key: Str, value: Value) {
-  view = @view_of(pick, object) else @allocate(:view(pick, object))
-  edit views = @picks.views.get_or_insert(object, Map())
-  views[pick] = view
-  if views.size > max_views {
-    oldest = views.keys()[0]
-    views.retain((each, _) => each != oldest)
+fn Tracer.set_override(edit self, pick: ObjectId, object: ObjectId, key: Str, value: Value) {
+  override = @override_of(pick, object) else @allocate(:override(pick, object))
+  edit overrides = @picks.overrides.get_or_insert(object, Map())
+  overrides[pick] = override
+  if overrides.size > max_overrides {
+    oldest = overrides.keys()[0]
+    overrides.retain((each, _) => each != oldest)
   }
 
-  if @memory.get(view, key).is_empty() { @memory.seed(view, key, [:inherited_value]) }
-  @memory.set(view, key, value)
+  if @memory.get(override, key).is_empty() { @memory.seed(override, key, [:inherited_value]) }
+  @memory.set(override, key, value)
 }
 
-// Returns each pick that has stored something of its own in an object's cell, with its view.
-fn Tracer.differing_views(self, object: ObjectId, key: Str) -> List<(ObjectId, ObjectId)> {
-  views = @picks.views.get(object) else return []
-  views.filter_map((pick, view) => {
-    if @memory.get(view, key).all(thing => thing is :inherited_value) { none } else { (pick, view) }
+// Returns each pick that has stored something of its own in an object's cell, with its override.
+fn Tracer.differing_overrides(self, object: ObjectId, key: Str) -> List<(ObjectId, ObjectId)> {
+  overrides = @picks.overrides.get(object) else return []
+  overrides.filter_map((pick, override) => {
+    if @memory.get(override, key).all(thing => thing is :inherited_value) {
+      none
+    } else {
+      (pick, override)
+    }
   })
 }
 
@@ -115,7 +119,7 @@ fn absent_if_chosen(thing: Thing) -> List<Absence> {
 fn Tracer.seen_by(edit self, pick: ObjectId, object: ObjectId, key: Str) -> Value {
   var values = List<Value>()
   for each in @picks.implied(pick, object) {
-    own = @memory.get(@view_of(each, object) else continue, key)
+    own = @memory.get(@override_of(each, object) else continue, key)
     if own.is_empty() { continue }
     values.push(own.filter(thing => thing is not :inherited_value))
     if not own.has(:inherited_value) { return @union(values) }
@@ -148,22 +152,22 @@ fn Tracer.read_field(edit self, object: ObjectId, key: Str) -> Value {
 fn Tracer.write_field(edit self, object: ObjectId, key: Str, value: Value) {
   @memory.set(object, key, value)
   chosen = copy @picks.chosen.get(object)
-  for (pick, view) in @differing_views(object, key) {
+  for (pick, override) in @differing_overrides(object, key) {
     is_sure = chosen is none or @picks.implied(pick, object).any(each => each == chosen)
     @memory.set(
-      view,
+      override,
       key,
-      if is_sure { [:inherited_value] } else { @union([@memory.get(view, key), copy value]) },
+      if is_sure { [:inherited_value] } else { @union([@memory.get(override, key), copy value]) },
     )
   }
 
-  for pick in @picks.implied(chosen else return, object) { @set_view(pick, object, key, value) }
+  for pick in @picks.implied(chosen else return, object) { @set_override(pick, object, key, value) }
 }
 
 // Records that an object's cell may have been given a value, whichever pick the object is.
-fn Tracer.add_to_views(edit self, object: ObjectId, key: Str, value: Value) {
-  for (_, view) in @differing_views(object, key) {
-    @memory.set(view, key, @union([@memory.get(view, key), copy value]))
+fn Tracer.add_to_overrides(edit self, object: ObjectId, key: Str, value: Value) {
+  for (_, override) in @differing_overrides(object, key) {
+    @memory.set(override, key, @union([@memory.get(override, key), copy value]))
   }
 }
 
@@ -173,7 +177,8 @@ fn Tracer.for_each_role(edit self, target: Expression, run: fn(edit Tracer)) {
   (variable, roles) = @roles_in(target) else return run(edit self)
   whole = @memory.get(variable.object, variable.key)
   absences = List.filled_by(roles.size + 1, index => {
-    others = roles.filter(role => roles.get(index) != role).map(role => Absence.element(role.view))
+    others =
+      roles.filter(role => roles.get(index) != role).map(role => Absence.element(role.override))
     if roles.get(index) is some(role) { others + absent_if_chosen(role.thing) } else { others }
   })
 
@@ -189,11 +194,11 @@ fn Tracer.for_each_role(edit self, target: Expression, run: fn(edit Tracer)) {
 }
 
 // A pick that one of a variable's things may be.
-data Role { thing: Thing, pick: ObjectId, view: ObjectId }
+data Role { thing: Thing, pick: ObjectId, override: ObjectId }
 
 // Returns the variable whose field is a target, and the picks that differ in that field, if any do.
 fn Tracer.roles_in(self, target: Expression) -> (Cell, List<Role>)? {
-  if @picks.views.is_empty() { return none }
+  if @picks.overrides.is_empty() { return none }
   :attribute(owner, name) | :subscript(owner, Expression { shape: :text(name), .. }) =
     target.shape else return none
   :variable(variable) = owner.shape else return none
@@ -203,10 +208,10 @@ fn Tracer.roles_in(self, target: Expression) -> (Cell, List<Role>)? {
   for thing in @memory.get(scope, variable) {
     object = thing.object() else continue
     if @picks.chosen.has(object) { continue }
-    for (pick, view) in @differing_views(object, "{field_prefix}{name}") {
+    for (pick, override) in @differing_overrides(object, "{field_prefix}{name}") {
       sources = @picks.implied(pick, object)[1..]
       if thing.pick() is none or sources.any(source => source == thing.pick()) {
-        roles.push(Role { thing, pick, view })
+        roles.push(Role { thing, pick, override })
       }
     }
   }

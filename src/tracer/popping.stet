@@ -36,7 +36,9 @@ fn Tracer.pop_item(edit self, list: ObjectId, index: Value, site: Site) -> Value
   if @position_in(sequence, index) is some(at) {
     var items = @sequences.items(sequence)
     item = items.remove(at)
-    if item.value.all(thing => thing.unpicked() is :dict(_) | :instance(_) or @is_touched(thing)) {
+    if item.value.all(
+      thing => thing.unpicked() is :dict(_) | :instance(_) or @is_changed_outside(thing)
+    ) {
       @set_items(list, @sequences.of(items))
       return item.value
     }
@@ -120,7 +122,7 @@ fn Tracer.merged_copies(edit self, things: Value, site: Site, is_whole: Bool = f
     objects = objects_in(alike)
     object = @allocate(copy @objects[objects[0]])
     @note_made(object)
-    if objects.any(each => @touched.has(each)) { @touched.add(object) }
+    if objects.any(each => @changed.has(each)) { @changed.add(object) }
     if objects.any(each => @handed_over.has(each)) { @handed_over.add(object) }
     for key in Set.of(objects.flat_map(each => @memory.keys(each))) {
       if key == popped_key or key == slices_key or key.starts_with(picked_prefix) { continue }

@@ -23,7 +23,7 @@ fn Tracer.merge(edit self, mark: Mark, take outcomes: List<Outcome>) -> Value {
   for cell, indexes in writers {
     before = @memory.get(cell.object, cell.key)
     var values = indexes.map(at => (at, outcomes[at].changes[cell]))
-    if @objects[cell.object] is :view(_, _) {
+    if @objects[cell.object] is :override(_, _) {
       values.retain(((at, _)) => not @is_absent(cell.object, outcomes[at].absent))
     }
 
@@ -93,13 +93,13 @@ fn Tracer.is_absent(self, object: ObjectId, absent: [Absence]) -> Bool {
     // Some objects, such as those of outside data, stand for what existed before it was first read.
     :made_between(from, to) => wholes.any(whole => {
       from <= whole < to
-        and (@objects[whole] is not :outside(_) | :pick(_) | :view(_, _)
+        and (@objects[whole] is not :outside(_) | :pick(_) | :override(_, _)
           or @memory.has(made_cell(whole)))
     })
     :element(element) => wholes.has(element)
-    :other_than(pick, chosen) => @objects[object] is :view(own_pick, viewed)
-      and viewed != chosen
-      and @picks.implied(own_pick, viewed).has(pick)
+    :other_than(pick, chosen) => @objects[object] is :override(own_pick, overridden)
+      and overridden != chosen
+      and @picks.implied(own_pick, overridden).has(pick)
   })
 }
 

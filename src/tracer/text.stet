@@ -42,7 +42,7 @@ fn Tracer.outside_text(edit self, outside: Outside) -> Id {
   // It may really be a list, as in `stories + extras`, whose items the scripts have escaped.
   is_opaque = origin is :opaque
     or (origin is not :trusted
-      and @touched.has(outside.object)
+      and @changed.has(outside.object)
       and @is_processed([:outside(outside)]))
   if is_opaque { @strings.add(:step(:opaque, outside.site, value)) } else { value }
 }

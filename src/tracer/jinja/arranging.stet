@@ -1,4 +1,4 @@
-// The filters that only pick and arrange items. No test or order is worked out.
+// The filters that only select and arrange items. No test or order is worked out.
 part of tracer
 
 // Those of a str, a Markup and a string.Template.
@@ -25,7 +25,7 @@ fn Tracer.arrange(
     :sort => @sort_filter(subject, site)
     :reverse => @reverse_filter(here, subject, site)
     :unique | :select | :reject | :selectattr | :rejectattr =>
-      @new_arrangement(subject, @sequences.picked(@sequence_of(subject)), site)
+      @new_arrangement(subject, @sequences.selected(@sequence_of(subject)), site)
     :batch => @batch_filter(subject, arguments, site)
   }
 }
@@ -59,7 +59,7 @@ fn Tracer.reverse_filter(edit self, here: Here, subject: Passed, site: Site) -> 
   @for_each_thing(without_none(subject.value), (edit tracer, thing) => match thing {
     :text(_) | :safe(_) => tracer.derived([[thing]], site)
     // Plain data is judged alike in either order, and still may be text or a list.
-    :outside(outside) if tracer.is_untouched(outside.object) => {
+    :outside(outside) if tracer.is_interchangeable(outside.object) => {
       // A loop's items should be traced to the data, and not to this filter.
       if here.blank is none { tracer.open_items(outside.object, subject.site) }
       [thing]
@@ -76,14 +76,14 @@ fn Tracer.batch_filter(edit self, subject: Passed, arguments: Arguments, site: S
   @process().fillers
     .extend(filler.value.filter(thing => thing is :text(_) | :safe(_) | :number(_) | :truth(_)))
 
-  var items = @sequences.before_picking(@sequence_of(subject))
+  var items = @sequences.before_selecting(@sequence_of(subject))
   if not filler.value.is_empty() {
     items = @sequences.append(items, @sequences.of([filler, filler]))
   }
 
   if items == sequences.empty { return @new_arrangement(subject, items, site) }
 
-  row = @new_arrangement(subject, @sequences.picked(items), site)
+  row = @new_arrangement(subject, @sequences.selected(items), site)
   @new_arrangement(subject, @any_number_of(row, subject.site), site)
 }
 

@@ -84,7 +84,7 @@ test "map and groupby are still unseen code" {
     .ends_with("s: unseen_step")
 }
 
-test "a filter that picks may leave out any item, or all of them" {
+test "a filter that selects may leave out any item, or all of them" {
   filter = each("select", "reject", "selectattr('a')", "rejectattr('a')", "unique")
   loop_over = `{% for s in items|` + filter + ` %}`
   expect rendered(loop_over + `{% else %}<p>{{ title }}{% endfor %}`, "items=[1]")
@@ -95,7 +95,7 @@ test "a filter that picks may leave out any item, or all of them" {
     .ends_with("clean: branches_differ")
 }
 
-test "a filter that picks never repeats an item" {
+test "a filter that selects never repeats an item" {
   expect autoescaped(`<a href="{% for url in [title]|select %}{{ url }}{% endfor %}">`) == "url: ok"
 }
 

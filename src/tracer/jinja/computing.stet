@@ -260,7 +260,7 @@ fn Tracer.compute_call(
     if thing is :nothing | :undefined { return [:undefined] }
     if tracer.is_filler(thing) and not string_methods.words().has(name) { return [:undefined] }
     is_member = match thing {
-      :dict(dict) => tracer.field_names(dict).has(name) and View.from_name(name) is none
+      :dict(dict) => tracer.field_names(dict).has(name) and DictView.from_name(name) is none
       :jinja(object) => tracer.jinja(object).1 is :module(_, _) | :layer(_) | :block(_)
       else => false
     }

@@ -130,7 +130,7 @@ fn Tracer.end_item(edit self, thing: Thing, is_first: Bool, site: Site) -> Value
   index: Value = [:number(if is_first { 0 } else { -1 })]
   match thing {
     :text(_) | :safe(_) => @slice([thing], site)
-    :dict(dict) => @item_at(@view(dict, :keys, site), index)
+    :dict(dict) => @item_at(@dict_view(dict, :keys, site), index)
     :list(list) if @items(list) == sequences.empty => [:undefined]
     else => @template_item([thing], index, site)
   }

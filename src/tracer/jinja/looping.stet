@@ -19,7 +19,7 @@ fn Tracer.write_loop(edit self, outer: Here, index: Int, items: Passed) -> Id {
 
   // If the order isn't known, a namespace may carry a value out of any pass, and into any other.
   if @is_rearranged(items.value) and @has_set_namespace(mark, state, items.value) {
-    @write_passes(outer, index, @sequences.picked(sequence), counter, state)
+    @write_passes(outer, index, @sequences.selected(sequence), counter, state)
   }
 
   written = @for_each_thing(@memory.get(state, passes_key), (edit tracer, thing) => {

@@ -45,7 +45,7 @@ fn Tracer.template_variable(edit self, here: Here, name: Str, site: Site) -> Val
   var unnamed = List<Value>()
   for thing in dicts.flat_map(dict => @memory.get(dict, any_field)) {
     unnamed.push(match thing {
-      :outside(outside) if @is_unchanged_data(outside.object) =>
+      :outside(outside) if @has_part_for_each_name(outside.object) =>
         @field(outside.object, name, outside.site)
       else => [thing]
     })
@@ -54,9 +54,11 @@ fn Tracer.template_variable(edit self, here: Here, name: Str, site: Site) -> Val
   @or_missing(@union(unnamed), dicts, site)
 }
 
-fn Tracer.is_unchanged_data(self, object: ObjectId) -> Bool {
+// Returns whether outside data that's given under unknown names can stand for many values. A
+// library's member is one value, and so is data that the scripts have changed.
+fn Tracer.has_part_for_each_name(self, object: ObjectId) -> Bool {
   is_named = @unseen(object).library_name is some(name) and not name.ends_with(any_field)
-  not is_named and not @touched.has(object)
+  not is_named and not @changed.has(object)
 }
 
 // Jinja writes nothing for what's missing, but unseen code may have put it there.
