@@ -1,9 +1,10 @@
 // The variables, attributes and keys of the traced scripts. A scope is an object like any other.
 //
 // Every write can be undone, so that a branch costs only as much as it changes.
+import ./slots { Slot }
 import ./values { ObjectId, Value }
 
-pub data Cell { object: ObjectId, key: Text }
+pub data Cell { object: ObjectId, slot: Slot }
 
 pub type Changes = Map<Cell, Value>
 
@@ -13,45 +14,55 @@ pub type Mark = Int
 pub type Memory {
   cells: Map<Cell, Value> = Map(),
   overwritten: List<(Cell, Value)> = [],
-  known_keys: Map<ObjectId, List<Text>> = Map(),
+  known_slots: Map<ObjectId, List<Slot>> = Map(),
 }
 
 pub fn Memory.new() -> Memory { Memory {} }
 
 // Returns an empty value if the cell isn't set.
-pub fn Memory.get(self, object: ObjectId, key: Str) -> Value {
-  @cells.get(Cell { object, key }) else []
+pub fn Memory.get(self, object: ObjectId, take slot: Slot) -> Value {
+  @cells.get(Cell { object, slot }) else []
+}
+
+// Returns what the first of these objects that has set the slot holds there.
+pub fn Memory.first_set(self, objects: [ObjectId], slot: Slot) -> Value {
+  for object in objects {
+    value = @get(object, slot)
+    if not value.is_empty() { return value }
+  }
+
+  []
 }
 
 // Returns whether any route has written the cell.
 pub fn Memory.has(self, cell: Cell) -> Bool { @cells.has(cell) }
 
-pub fn Memory.set(edit self, object: ObjectId, key: Str, take value: Value) {
-  cell = @open(object, key)
+pub fn Memory.set(edit self, object: ObjectId, slot: Slot, take value: Value) {
+  cell = @open(object, slot)
   before = replace(edit @cells[cell], value)
   @overwritten.push((cell, before))
 }
 
 // Gives an unset cell the value that it has had all along, on every route.
-pub fn Memory.seed(edit self, object: ObjectId, key: Str, take value: Value) {
-  cell = @open(object, key)
+pub fn Memory.seed(edit self, object: ObjectId, slot: Slot, take value: Value) {
+  cell = @open(object, slot)
   @cells[cell] = value
 }
 
-fn Memory.open(edit self, object: ObjectId, key: Str) -> Cell {
-  cell = Cell { object, key }
+fn Memory.open(edit self, object: ObjectId, slot: Slot) -> Cell {
+  cell = Cell { object, slot }
   if not @cells.has(cell) {
     @cells[cell] = []
-    @known_keys.get_or_insert(object, []).push(key)
+    @known_slots.get_or_insert(object, []).push(slot)
   }
 
   cell
 }
 
-// Returns the keys of an object's cells that are set, in the order that they first were.
-pub fn Memory.keys(self, object: ObjectId) -> List<Text> {
-  keys = @known_keys.get(object) else return []
-  keys.filter(key => not @cells[Cell { object, key }].is_empty())
+// Returns an object's slots that are set, in the order that they first were.
+pub fn Memory.slots(self, object: ObjectId) -> List<Slot> {
+  slots = @known_slots.get(object) else return []
+  slots.filter(slot => not @cells[Cell { object, slot }].is_empty())
 }
 
 pub fn Memory.mark(self) -> Mark { @overwritten.size }

@@ -64,6 +64,7 @@ import ./python {
 }
 import ./rewriting
 import ./sequences { Absence, Branch, SequenceId, Sequences }
+import ./slots { Slot }
 import ./strings { Id, Literal, Site, Strings }
 import ./values {
   Arguments, Binding, Closure, FunctionId, ObjectId, Origin, Outside, Passed, Thing, TimeKind,

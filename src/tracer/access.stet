@@ -77,9 +77,9 @@ fn Tracer.set_attribute(edit self, owner: Value, name: Str, source: Passed) {
       :outside(outside) => tracer.set_field(outside.object, name, source)
       :instance(instance) => tracer.set_instance_attribute(instance, name, source)
       :module(module) if tracer.modules.script(module) is some(script) =>
-        tracer.memory.set(tracer.load(script), name, source.value)
+        tracer.memory.set(tracer.load(script), :variable(name), source.value)
       :jinja(object) => tracer.change_setting(object, name, source)
-      :class(class) => tracer.memory.set(class, name, source.value)
+      :class(class) => tracer.memory.set(class, :variable(name), source.value)
       else => {}
     }
 
@@ -163,8 +163,8 @@ fn Tracer.contents(self, value: Value) -> List<Thing> {
     if thing.object() is some(object) {
       if visited.has(object) { continue }
       visited.add(object)
-      for key in @memory.keys(object) {
-        if key != slices_key and key != popped_key { waiting.extend(@memory.get(object, key)) }
+      for slot in @memory.slots(object) {
+        if slot.purpose().is_content { waiting.extend(@memory.get(object, slot)) }
       }
     }
 

@@ -80,7 +80,7 @@ fn Tracer.bind_parameters(
     }
 
     declared = if parameter.is_trusted { @declare_trusted(value, site) } else { value }
-    @memory.set(@frame().scope, parameter.name, @as_one(declared))
+    @memory.set(@frame().scope, :variable(parameter.name), @as_one(declared))
   }
 }
 

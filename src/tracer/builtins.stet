@@ -29,7 +29,7 @@ fn Tracer.call_builtin(edit self, name: Str, arguments: Arguments, site: Site) -
     ("dict" | "collections.OrderedDict", _) => @new_dict(arguments, site)
     ("collections.defaultdict", [factory]) => {
       dict = @allocate(:dict(site))
-      @memory.set(dict, any_field, @call(factory.value, Arguments {}, site))
+      @memory.set(dict, :other_fields, @call(factory.value, Arguments {}, site))
       [:dict(dict)]
     }
     ("getattr", [owner, key, ..]) => {
@@ -63,8 +63,10 @@ fn wrapping_additions(arguments: Arguments) -> List<Passed> {
 
 fn Tracer.scope_as_dict(edit self, scope: ObjectId, site: Site) -> Value {
   dict = @allocate(:dict(site))
-  for name in @memory.keys(scope) {
-    @set_field(dict, name, Passed { value: @memory.get(scope, name), site })
+  for slot in @memory.slots(scope) {
+    // A module's has one more key, where Python's has names of its own, such as `__doc__`.
+    name = if slot is :loaded { "<loaded>" } else { slot.variable_name() else continue }
+    @set_field(dict, name, Passed { value: @memory.get(scope, slot), site })
   }
 
   [:dict(dict)]
@@ -144,22 +146,19 @@ fn Tracer.zip(edit self, first: Passed, others: [Passed], site: Site) -> Value {
   })
 }
 
-// The cell of a file or another stream that holds all that has been written to it.
-const written_key = "<written>"
-
 fn Tracer.written(edit self, stream: ObjectId, site: Site) -> Value {
-  if @memory.get(stream, written_key).is_empty() {
-    @memory.seed(stream, written_key, [:text(@strings.literal("", site))])
+  if @memory.get(stream, :written).is_empty() {
+    @memory.seed(stream, :written, [:text(@strings.literal("", site))])
   }
 
-  @memory.get(stream, written_key)
+  @memory.get(stream, :written)
 }
 
 fn Tracer.write(edit self, stream: ObjectId, passed: Passed) {
   @note_change(stream)
   before = @to_text(@written(stream, passed.site), passed.site)
   after = @strings.add(:concat([before, @to_blank(passed)]))
-  @memory.set(stream, written_key, [:text(after)])
+  @memory.set(stream, :written, [:text(after)])
 }
 
 fn Tracer.write_all(edit self, stream: ObjectId, pieces: Passed, site: Site) {

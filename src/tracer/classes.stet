@@ -41,11 +41,6 @@ fn Tracer.lineage(self, class: ObjectId) -> List<ObjectId> {
   Set.of(all.reversed()).keys().reversed()
 }
 
-fn Tracer.find_member(self, lineage: [ObjectId], name: Str) -> Value {
-  class = lineage.first_where(each => not @memory.get(each, name).is_empty()) else return []
-  @memory.get(class, name)
-}
-
 fn Tracer.class_of(self, thing: Thing) -> ObjectId? {
   match thing.unpicked() {
     :class(class) => class
@@ -55,7 +50,7 @@ fn Tracer.class_of(self, thing: Thing) -> ObjectId? {
 }
 
 fn Tracer.class_member(self, thing: Thing, name: Str) -> Value {
-  @find_member(@lineage(@class_of(thing) else return []), name)
+  @memory.first_set(@lineage(@class_of(thing) else return []), :variable(name))
 }
 
 // Returns what a class's member is when it's read through an instance, or through the class.
@@ -82,7 +77,7 @@ fn Tracer.instance_attribute(edit self, instance: ObjectId, name: Str, site: Sit
   member = @class_member(:instance(instance), name)
 
   // Data that's stored under names that aren't known isn't taken to hide a method.
-  is_method = member is [:function(_)] and @memory.get(instance, "{field_prefix}{name}").is_empty()
+  is_method = member is [:function(_)] and @memory.get(instance, :field(name)).is_empty()
   own = if is_method { [] } else { @field(instance, name, site) }
   if not own.is_empty() { return own }
   if not member.is_empty() { return @bind(member, :instance(instance), site) }
@@ -91,23 +86,20 @@ fn Tracer.instance_attribute(edit self, instance: ObjectId, name: Str, site: Sit
   if @call_special(:instance(instance), "__getattr__", key, site) is some(value) { return value }
 
   // It comes from a base class or a caller that can't be seen.
-  base = @memory.get(instance, base_key)
+  base = @memory.get(instance, :base)
   value = if base.is_empty() { @new_outside(site) } else { @attribute(base, name, site) }
-  @memory.seed(instance, "{field_prefix}{name}", @as_declared(instance, name, value, site))
+  @memory.seed(instance, :field(name), @as_declared(instance, name, value, site))
   @field(instance, name, site)
 }
 
-// The cell of an instance that holds what an unseen constructor has made of its arguments.
-const base_key = "<base>"
-
 fn Tracer.construct_base(edit self, instance: ObjectId, given: [Passed], site: Site) {
   if given.is_empty() { return }
-  @memory.set(instance, base_key, @derived(given.map(passed => passed.value), site))
+  @memory.set(instance, :base, @derived(given.map(passed => passed.value), site))
 }
 
 // Returns whether the scripts show nothing that an instance has by this name.
 fn Tracer.lacks_member(self, instance: ObjectId, name: Str) -> Bool {
-  ["{field_prefix}{name}", copy any_field].all(key => @memory.get(instance, key).is_empty())
+  [Slot.field(name), :other_fields].all(slot => @memory.get(instance, slot).is_empty())
     and [name, "__getattr__"].all(member => @class_member(:instance(instance), member).is_empty())
 }
 
@@ -124,7 +116,7 @@ fn Tracer.call_unseen_base(
   if name == "__init__" { @construct_base(instance, arguments.all(), site) }
 
   // It's a kind of string.Template.
-  base = @memory.get(instance, base_key)
+  base = @memory.get(instance, :base)
   if name is "substitute" | "safe_substitute" and base.any(thing => @may_be_template(thing)) {
     return @call_method(Passed { value: base, site }, name, arguments, site)
   }
@@ -151,7 +143,7 @@ fn Tracer.set_instance_attribute(edit self, instance: ObjectId, name: Str, sourc
 
   // On a route that doesn't set it, the class's value still shows through.
   if @field(instance, name, source.site).is_empty() and not member.is_empty() {
-    @memory.seed(instance, "{field_prefix}{name}", member)
+    @memory.seed(instance, :field(name), member)
   }
 
   @set_field(instance, name, source)
@@ -259,7 +251,7 @@ fn Tracer.inherited_member(
   own = @lineage(@class_of(receiver) else owner)
   lineage = if own.has(owner) { own } else { @lineage(owner) }
   after = lineage.find(owner) else panic("a lineage has its own class")
-  @bind(@find_member(lineage[after + 1..], name), receiver, site)
+  @bind(@memory.first_set(lineage[after + 1..], :variable(name)), receiver, site)
 }
 
 // Returns how a decorator makes a method take its first argument, if it's one that does.
@@ -283,8 +275,8 @@ fn Tracer.descendants(self, ancestor: ObjectId) -> List<ObjectId> {
 
 // Leaves out a class that has a method for its subclasses to fill in, unless they all have.
 fn Tracer.concrete(self, classes: [ObjectId]) -> List<ObjectId> {
-  kept = classes.filter(class => not @memory.keys(class).any(name => {
-    @memory.get(class, name) is [:function(closure)]
+  kept = classes.filter(class => not @memory.slots(class).any(slot => {
+    @memory.get(class, slot) is [:function(closure)]
       and @function(closure.id).body[..] is [] | [:evaluate(_), :jump(:raising)]
   }))
 

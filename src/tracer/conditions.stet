@@ -50,11 +50,11 @@ fn Tracer.narrow(edit self, condition: Expression, is_true: Bool) {
   :call(Expression { shape: :variable("isinstance"), .. }, [subject, class]) =
     condition.shape else return
   :variable(name) = subject.source.shape else return
-  if is_true or @memory.get(@frame().scope, name) is not [:nothing, :safe(_)] { return }
+  if is_true or @memory.get(@frame().scope, :variable(name)) is not [:nothing, :safe(_)] { return }
   if @evaluate(class.source) is [thing]
       and @library_name(thing) is some(library)
       and is_markup_class(library) {
-    @memory.set(@frame().scope, name, [:nothing])
+    @memory.set(@frame().scope, :variable(name), [:nothing])
   }
 }
 

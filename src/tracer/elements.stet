@@ -2,18 +2,11 @@
 // nothing shows which are the same, and a loop over the whole meets them all.
 part of tracer
 
-// These cells hold the slices that have been taken of some outside data, and the list of its
-// values.
-const slices_key = "<slices>"
-const values_key = "<values>"
-
 // The name of the field for an index that isn't known.
 const any_index: Text = "{index_prefix}?"
 
 // Returns whether the scripts have looped over some outside data, which shows that it's a list.
-fn Tracer.has_items(self, object: ObjectId) -> Bool {
-  not @memory.get(object, items_key).is_empty()
-}
+fn Tracer.has_items(self, object: ObjectId) -> Bool { not @memory.get(object, :items).is_empty() }
 
 // Gives some outside data the elements that no index or slice has picked out.
 fn Tracer.open_items(edit self, owner: ObjectId, site: Site) {
@@ -27,14 +20,14 @@ fn Tracer.open_items(edit self, owner: ObjectId, site: Site) {
     [first.object, second.object],
   )
 
-  @memory.seed(owner, items_key, [:items(sequence)])
+  @memory.seed(owner, :items, [:items(sequence)])
 }
 
 // Every loop over the same outside data meets the same elements, and sees what others did to them.
 fn Tracer.outside_items(edit self, owner: ObjectId, site: Site) -> SequenceId {
   @open_items(owner, site)
   var sequence = @current_items(owner)
-  for slice in objects_in(@memory.get(owner, slices_key)) {
+  for slice in objects_in(@memory.get(owner, :slices)) {
     sequence = @sequences.append(@outside_items(slice, site), sequence)
   }
 
@@ -107,7 +100,7 @@ fn Tracer.outside_slice(edit self, owner: Outside, site: Site) -> Value {
 
   // Doubt about a slice isn't passed on to the whole.
   if origin is not :opaque {
-    @memory.seed(owner.object, slices_key, @memory.get(owner.object, slices_key) + slice)
+    @memory.seed(owner.object, :slices, @memory.get(owner.object, :slices) + slice)
   }
 
   slice
@@ -125,8 +118,8 @@ fn Tracer.outside_copy(edit self, owner: Outside, site: Site) -> Value {
   object = @new_part(owner.object, site).object
   @note_made(object)
   if @changed.has(owner.object) { @changed.add(object) }
-  for key in @memory.keys(owner.object) {
-    @memory.seed(object, key, @memory.get(owner.object, key))
+  for slot in @memory.slots(owner.object) {
+    @memory.seed(object, slot, @memory.get(owner.object, slot))
   }
 
   [:outside(Outside { object, site })]
@@ -134,12 +127,12 @@ fn Tracer.outside_copy(edit self, owner: Outside, site: Site) -> Value {
 
 // Returns what `values` or `items` gives for an outside mapping.
 fn Tracer.outside_dict_view(edit self, owner: ObjectId, view: DictView, site: Site) -> Value {
-  if @memory.get(owner, values_key).is_empty() {
-    @memory.seed(owner, values_key, [:outside(@new_part(owner, site))])
+  if @memory.get(owner, :values).is_empty() {
+    @memory.seed(owner, :values, [:outside(@new_part(owner, site))])
   }
 
-  stored = @any_number_of(@memory.get(owner, any_field), site)
-  unnamed = @sequence_of(Passed { value: @memory.get(owner, values_key), site })
+  stored = @any_number_of(@memory.get(owner, :other_fields), site)
+  unnamed = @sequence_of(Passed { value: @memory.get(owner, :values), site })
   values = @after_fields(owner, @field_names(owner), @sequences.append(stored, unnamed), site)
   list = @new_list(values, site)
   if view is :values { return list }
@@ -153,12 +146,12 @@ fn Tracer.outside_dict_view(edit self, owner: ObjectId, view: DictView, site: Si
 // Returns what a key of outside data has when it's first met. That may be something which the
 // scripts have already changed, in a loop over the values or by a key that wasn't known.
 fn Tracer.first_met(edit self, owner: ObjectId, site: Site) -> Value {
-  values = @memory.get(owner, values_key).filter(thing => @is_changed_outside(thing))
+  values = @memory.get(owner, :values).filter(thing => @is_changed_outside(thing))
   if not values.is_empty() {
     return @any_item(@sequence_of(Passed { value: values, site }))
   }
 
-  unknown = [copy any_field, any_index].flat_map(name => @memory.get(owner, "{field_prefix}{name}"))
+  unknown = [unread_name, any_index].flat_map(name => @memory.get(owner, :field(name)))
   changed = unknown.filter(thing => @is_changed_outside(thing))
   changed + [Thing.outside(@new_part(owner, site))]
 }

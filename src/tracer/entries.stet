@@ -103,9 +103,7 @@ fn Tracer.run_round(edit self, entries: [Entry]) -> Bool {
   })
 
   @memory.changes_since(mark).any((cell, _) => {
-    cell.object < shared_objects
-      and cell.key != written_key
-      and not cell.key.starts_with(picked_prefix)
+    cell.object < shared_objects and cell.slot.purpose().is_shared
   })
 }
 
@@ -116,7 +114,7 @@ fn Tracer.run_entry(edit self, entry: Entry) {
   // What each one prints is a separate page.
   for thing in @library("sys.stdout", site) {
     if thing.object() is some(stream) {
-      @memory.set(stream, written_key, [:text(@strings.literal("", site))])
+      @memory.set(stream, :written, [:text(@strings.literal("", site))])
     }
   }
 

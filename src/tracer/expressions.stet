@@ -77,12 +77,8 @@ fn Tracer.evaluate_shape(edit self, expression: Expression, site: Site) -> Value
 }
 
 fn Tracer.variable(edit self, name: Str, site: Site) -> Value {
-  for scope in @visible_scopes() {
-    value = @memory.get(scope, name)
-    if not value.is_empty() { return value }
-  }
-
-  @library("builtins.{name}", site)
+  value = @memory.first_set(@visible_scopes(), :variable(name))
+  if value.is_empty() { @library("builtins.{name}", site) } else { value }
 }
 
 fn is_numeric(value: Value) -> Bool {

@@ -2,8 +2,8 @@
 // always comes.
 part of tracer
 
-// Says that a variable can hold a certain kind of thing.
-data Fact { name: Text, gist: Gist }
+// Says that a slot can hold a certain kind of thing.
+data Fact { slot: Slot, gist: Gist }
 
 type Gist =
   | text(Digest)
@@ -16,12 +16,12 @@ type Gist =
 // Objects with ids below `old_objects` are told apart. Newer ones are known by where they're made.
 data Facts { old_objects: Int, seen: Set<Fact> = Set() }
 
-fn Tracer.note(edit self, edit facts: Facts, name: Str, value: Value) {
+fn Tracer.note(edit self, edit facts: Facts, slot: Slot, value: Value) {
   @effort -= value.size
   for thing in value.map(each => each.unpicked()) {
     // A recursion that sorts each level's list has to go as deep as one that doesn't.
     if thing is :list(list) and copy @arranged_from.get(list) is some(source) {
-      @note(edit facts, name, source)
+      @note(edit facts, slot, source)
     }
 
     gists: List<Gist> = match thing {
@@ -39,7 +39,7 @@ fn Tracer.note(edit self, edit facts: Facts, name: Str, value: Value) {
       :partial(function, arguments) => {
         @note(
           edit facts,
-          name,
+          slot,
           function + arguments.positional.flat_map(passed => copy passed.value),
         )
         []
@@ -52,7 +52,7 @@ fn Tracer.note(edit self, edit facts: Facts, name: Str, value: Value) {
         | :inherited_value => []
     }
 
-    for gist in gists { facts.seen.add(Fact { name, gist }) }
+    for gist in gists { facts.seen.add(Fact { slot, gist }) }
   }
 }
 

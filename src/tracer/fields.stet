@@ -1,33 +1,30 @@
 // Dictionaries, and the keys and attributes of outside data.
 part of tracer
 
-// A known key's cell has a prefix, so that it can't be mistaken for one of the tracer's own.
-const field_prefix = ":"
-
 // A key that's a number has a name with this prefix.
 const index_prefix = "#"
 
-// These cells hold whatever was stored under keys that aren't known, and those keys.
-const any_field = "<any field>"
-const any_key = "<any key>"
+// The field of outside data that stands for all those which haven't been read by name. It's listed,
+// copied and looked up with the others, so it needs a name too.
+const unread_name: Text = "<any field>"
 
 fn Tracer.key_name(self, key: Value) -> Text? {
   if key is [:number(some(number))] { "{index_prefix}{number}" } else { @constant(key) }
 }
 
 fn Tracer.field_names(self, object: ObjectId) -> List<Text> {
-  @memory.keys(object).filter_map(key => key.strip_prefix(field_prefix).map(name => copy name))
+  @memory.slots(object).filter_map(slot => slot.field_name())
 }
 
 fn Tracer.may_be_unset(self, object: ObjectId, name: Str) -> Bool {
-  @optional_keys.has(Cell { object, key: "{field_prefix}{name}" })
+  @optional_keys.has(Cell { object, slot: :field(name) })
 }
 
-// Returns a field's cell, having given it what it held before anything was stored there.
-fn Tracer.open_field(edit self, object: ObjectId, name: Str, site: Site) -> Text {
-  key = "{field_prefix}{name}"
-  if @memory.get(object, key).is_empty() {
-    var value = @memory.get(object, any_field)
+// Returns a field's slot, having given it what it held before anything was stored there.
+fn Tracer.open_field(edit self, object: ObjectId, name: Str, site: Site) -> Slot {
+  slot = Slot.field(name)
+  if @memory.get(object, slot).is_empty() {
+    var value = @memory.get(object, :other_fields)
     if @objects[object] is :dict(_) { value = value.flat_map(thing => @as_copied(thing, name)) }
     if @objects[object] is :outside(Unseen { library_name, .. }) {
       value.append(
@@ -39,15 +36,15 @@ fn Tracer.open_field(edit self, object: ObjectId, name: Str, site: Site) -> Text
       )
     }
 
-    if value.is_empty() { return key }
-    if @memory.has(Cell { object, key: "{field_prefix}{any_field}" }) {
-      @first_values[Cell { object, key }] = value
+    if value.is_empty() { return slot }
+    if @memory.has(Cell { object, slot: :field(unread_name) }) {
+      @first_values[Cell { object, slot }] = value
     }
 
-    @memory.seed(object, key, value)
+    @memory.seed(object, slot, value)
   }
 
-  key
+  slot
 }
 
 // A copy of outside data has one thing for all the fields that hadn't been read. Returns the one of
@@ -55,32 +52,32 @@ fn Tracer.open_field(edit self, object: ObjectId, name: Str, site: Site) -> Text
 fn Tracer.as_copied(edit self, thing: Thing, name: Str) -> Value {
   :outside(unread) = thing else return [thing]
   original = @unseen(unread.object).parent else return [thing]
-  is_unread = objects_in(@memory.get(original, "{field_prefix}{any_field}")).has(unread.object)
-  if not is_unread or name == any_field { return [thing] }
+  is_unread = objects_in(@memory.get(original, :field(unread_name))).has(unread.object)
+  if not is_unread or name == unread_name { return [thing] }
 
-  cell = Cell { object: original, key: @open_field(original, name, unread.site) }
+  cell = Cell { object: original, slot: @open_field(original, name, unread.site) }
   first = @first_values.get(cell) else return [thing]
   first.map(each => each.read_at(unread.site))
 }
 
 fn Tracer.field(edit self, object: ObjectId, name: Str, site: Site) -> Value {
-  key = @open_field(object, name, site)
+  slot = @open_field(object, name, site)
 
   // A report should show where a field was read this time, and not where it first was.
-  value = @read_field(object, key)
+  value = @read_field(object, slot)
   if @objects[object] is :outside(_) { value.map(thing => thing.read_at(site)) } else { value }
 }
 
 fn Tracer.set_field(edit self, object: ObjectId, name: Str, source: Passed) {
-  key = @open_field(object, name, source.site)
+  slot = @open_field(object, name, source.site)
   @note_change(object)
   @held_in_fields.extend(objects_in(source.value))
-  @write_field(object, key, @as_one(@as_declared(object, name, source.value, source.site)))
+  @write_field(object, slot, @as_one(@as_declared(object, name, source.value, source.site)))
 }
 
 fn Tracer.any_field_value(edit self, object: ObjectId, site: Site) -> Value {
-  var values: List<Value> = [@memory.get(object, any_field)]
-  if @objects[object] is :outside(_) { values.push(@field(object, any_field, site)) }
+  var values: List<Value> = [@memory.get(object, :other_fields)]
+  if @objects[object] is :outside(_) { values.push(@field(object, unread_name, site)) }
   for name in @field_names(object) { values.push(@field(object, name, site)) }
   @union(values)
 }
@@ -102,12 +99,12 @@ fn Tracer.store(edit self, object: ObjectId, key: Value, source: Passed) {
   @held_in_fields.extend(objects_in(source.value))
 
   // The key may be any that the object has, or a new one.
-  for cell in @field_names(object).map(name => "{field_prefix}{name}") + [copy any_field] {
-    @memory.set(object, cell, @union([@memory.get(object, cell), copy source.value]))
-    @add_to_overrides(object, cell, source.value)
+  for slot in @field_names(object).map(name => Slot.field(name)) + [Slot.other_fields] {
+    @memory.set(object, slot, @union([@memory.get(object, slot), copy source.value]))
+    @add_to_overrides(object, slot, source.value)
   }
 
-  @memory.set(object, any_key, @union([@memory.get(object, any_key), key]))
+  @memory.set(object, :other_keys, @union([@memory.get(object, :other_keys), key]))
 }
 
 fn Tracer.evaluate_dict(edit self, entries: [Argument], site: Site) -> Value {
@@ -141,18 +138,16 @@ fn Tracer.update_dict(edit self, dict: ObjectId, source: Passed) {
 }
 
 fn Tracer.copy_fields(edit self, from: ObjectId, to: ObjectId, site: Site) {
-  if @handed_over.has(from) or not @memory.get(from, base_key).is_empty() { @handed_over.add(to) }
-  var others = @memory.get(from, any_field), keys = @memory.get(from, any_key)
+  if @handed_over.has(from) or not @memory.get(from, :base).is_empty() { @handed_over.add(to) }
+  var others = @memory.get(from, :other_fields), keys = @memory.get(from, :other_keys)
   if @objects[from] is :outside(_) {
-    others.append(@field(from, any_field, site))
+    others.append(@field(from, unread_name, site))
     keys.append(@new_outside(site))
   }
 
   if not others.is_empty() { @store(to, keys, Passed { value: others, site }) }
   for name in @field_names(from) {
-    if @may_be_unset(from, name) {
-      @optional_keys.add(Cell { object: to, key: "{field_prefix}{name}" })
-    }
+    if @may_be_unset(from, name) { @optional_keys.add(Cell { object: to, slot: :field(name) }) }
 
     @set_field(to, name, Passed { value: @field(from, name, site), site })
   }
@@ -168,9 +163,9 @@ fn Tracer.dict_view(edit self, dict: ObjectId, view: DictView, site: Site) -> Se
   }
 
   sequence = @sequences.of(known)
-  others = @memory.get(dict, any_field)
+  others = @memory.get(dict, :other_fields)
   if others.is_empty() { return sequence }
-  item = @dict_view_item(view, @or_outside(@memory.get(dict, any_key), site), others, site)
+  item = @dict_view_item(view, @or_outside(@memory.get(dict, :other_keys), site), others, site)
   @sequences.append(sequence, @any_number_of(item.value, site))
 }
 

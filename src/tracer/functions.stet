@@ -126,8 +126,11 @@ fn Tracer.repeats_itself(edit self, closure: Closure, arguments: Arguments) -> B
 // Returns whether they bring a new fact.
 fn Tracer.note_arguments(edit self, edit facts: Facts, arguments: Arguments) -> Bool {
   before = facts.seen.size
-  for index, passed in arguments.positional { @note(edit facts, "{index}", passed.value) }
-  for (name, passed) in arguments.keywords { @note(edit facts, name, passed.value) }
-  for passed in arguments.mappings { @note(edit facts, "**", passed.value) }
+  for index, passed in arguments.positional {
+    @note(edit facts, :variable("{index}"), passed.value)
+  }
+
+  for (name, passed) in arguments.keywords { @note(edit facts, :variable(name), passed.value) }
+  for passed in arguments.mappings { @note(edit facts, :other_fields, passed.value) }
   facts.seen.size > before
 }

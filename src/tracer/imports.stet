@@ -1,8 +1,6 @@
 // Following imports from one of the scripts to another.
 part of tracer
 
-const loaded_key = "<loaded>"
-
 // What `import *` brings from a library, as far as it matters here.
 const starred_names = """
   html.escape html.unescape markupsafe.escape markupsafe.Markup string.Template textwrap.dedent
@@ -22,9 +20,9 @@ fn Tracer.load(edit self, script: Int) -> ObjectId {
   }
 
   scope = @process().scopes[script]
-  if not @is_live or not @memory.get(scope, loaded_key).is_empty() { return scope }
+  if not @is_live or not @memory.get(scope, :loaded).is_empty() { return scope }
 
-  @memory.set(scope, loaded_key, [:nothing])
+  @memory.set(scope, :loaded, [:nothing])
   source = copy @scripts[script]
   @frames.push(Frame { script, scope })
   @run_block(source.body)
@@ -45,7 +43,7 @@ fn Tracer.import_module(edit self, level: Int, dotted_name: Str, site: Site) -> 
 
 fn Tracer.module_member(edit self, module: Str, name: Str) -> Value {
   if @modules.script(module) is some(script) {
-    value = @memory.get(@load(script), name)
+    value = @memory.get(@load(script), :variable(name))
     if not value.is_empty() { return value }
   }
 
@@ -56,7 +54,7 @@ fn Tracer.module_member(edit self, module: Str, name: Str) -> Value {
   own = @process().script
   if @modules.script(module) != own or not @is_waiting_for_import(own) { return [] }
   _ = @process().scopes.swap_remove(own)
-  @memory.get(@load(own), name)
+  @memory.get(@load(own), :variable(name))
 }
 
 // Returns whether a script's top level is running, only once, and is importing another.
@@ -70,15 +68,16 @@ fn Tracer.import_all(edit self, source: Passed) {
   for thing in source.value {
     if thing is :module(module) and @modules.script(module) is some(script) {
       from = @load(script)
-      for name in @memory.keys(from) {
-        if not name.starts_with("_") { @memory.set(scope, name, @memory.get(from, name)) }
+      for slot in @memory.slots(from) {
+        is_private = slot is :variable(name) and name.starts_with("_")
+        if not is_private { @memory.set(scope, slot, @memory.get(from, slot)) }
       }
     }
 
     library = @library_name(thing) else continue
     for dotted_name in starred_names.words() {
       name = dotted_name.strip_prefix("{library}.") else continue
-      @memory.set(scope, name, @library(dotted_name, source.site))
+      @memory.set(scope, :variable(name), @library(dotted_name, source.site))
     }
   }
 }

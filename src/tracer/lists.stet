@@ -1,9 +1,6 @@
 // Lists, tuples and sets.
 part of tracer
 
-// The cell of an object that holds its sequence.
-const items_key = "<items>"
-
 fn Tracer.allocate_list(
   edit self,
   sequence: SequenceId,
@@ -24,12 +21,12 @@ fn Tracer.new_tuple(edit self, values: [Value], site: Site) -> Value {
 }
 
 fn Tracer.items(self, list: ObjectId) -> SequenceId {
-  if @memory.get(list, items_key) is [:items(sequence)] { sequence } else { sequences.empty }
+  if @memory.get(list, :items) is [:items(sequence)] { sequence } else { sequences.empty }
 }
 
 fn Tracer.set_items(edit self, list: ObjectId, sequence: SequenceId) {
   @forget_indexes(list)
-  @memory.set(list, items_key, [:items(sequence)])
+  @memory.set(list, :items, [:items(sequence)])
 }
 
 fn Tracer.push_item(edit self, list: ObjectId, item: Passed) {

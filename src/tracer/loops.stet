@@ -17,10 +17,10 @@ fn Tracer.run_pass(edit self, edit progress: Progress, run: fn(edit Tracer)) {
 
   if @is_live {
     for cell, value in @memory.changes_since(mark) {
-      if cell.object < progress.outer_objects { @note(edit progress.facts, cell.key, value) }
+      if cell.object < progress.outer_objects { @note(edit progress.facts, cell.slot, value) }
     }
 
-    for value in copy @appended[appended..] { @note(edit progress.facts, items_key, value) }
+    for value in copy @appended[appended..] { @note(edit progress.facts, :items, value) }
   }
 
   progress.is_settled = progress.facts.seen.size == known

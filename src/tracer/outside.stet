@@ -167,8 +167,8 @@ fn Tracer.send_out(edit self, passed: Passed) {
   for thing in contents {
     if thing is :dict(dict) | :instance(dict) {
       @handed_over.add(dict)
-      for key in @memory.keys(dict) {
-        @send_text(Passed { value: @memory.get(dict, key), site: passed.site })
+      for slot in @memory.slots(dict) {
+        @send_text(Passed { value: @memory.get(dict, slot), site: passed.site })
       }
     }
 

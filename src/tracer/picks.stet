@@ -7,7 +7,7 @@ type Picks {
   overrides: Map<ObjectId, Map<ObjectId, ObjectId>> = Map(),  // by object, and then by pick
   // For a pick and an object, the earlier pick that the object was picked as.
   sources: Map<(ObjectId, ObjectId), ObjectId> = Map(),
-  inner: Map<(ObjectId, Text), ObjectId> = Map(),  // the pick for a field of a pick
+  inner: Map<(ObjectId, Slot), ObjectId> = Map(),  // the pick for a field of a pick
   chosen: Map<ObjectId, ObjectId> = Map(),         // the pick that an object is, on this route
 }
 
@@ -20,9 +20,6 @@ fn Picks.implied(self, pick: ObjectId, object: ObjectId) -> List<ObjectId> {
 
 // An object has all that its overrides may hold, so forgetting the oldest passes nothing wrongly.
 const max_overrides = 32
-
-// The start of the cells of a list that hold what an index has picked, or None once it's reordered.
-const picked_prefix = "<picked>"
 
 // Returns whether the thing may have fields.
 fn Tracer.is_record(self, thing: Thing) -> Bool {
@@ -58,10 +55,10 @@ fn Tracer.inherit_overrides(edit self, pick: ObjectId, object: ObjectId, others:
   }
 
   if picks.size == 1 or not @picks.overrides.has(object) { return }
-  for key in @memory.keys(object) {
-    inherited = @seen_by(pick, object, key)
-    values = picks.map(other => @seen_by(other, object, key))
-    if values.any(value => value != inherited) { @set_override(pick, object, key, @union(values)) }
+  for slot in @memory.slots(object) {
+    inherited = @seen_by(pick, object, slot)
+    values = picks.map(other => @seen_by(other, object, slot))
+    if values.any(value => value != inherited) { @set_override(pick, object, slot, @union(values)) }
   }
 }
 
@@ -69,7 +66,7 @@ fn Tracer.override_of(self, pick: ObjectId, object: ObjectId) -> ObjectId? {
   (try @picks.overrides.get(object)).get(pick)
 }
 
-fn Tracer.set_override(edit self, pick: ObjectId, object: ObjectId, key: Str, value: Value) {
+fn Tracer.set_override(edit self, pick: ObjectId, object: ObjectId, slot: Slot, value: Value) {
   override = @override_of(pick, object) else @allocate(:override(pick, object))
   edit overrides = @picks.overrides.get_or_insert(object, Map())
   overrides[pick] = override
@@ -78,15 +75,15 @@ fn Tracer.set_override(edit self, pick: ObjectId, object: ObjectId, key: Str, va
     overrides.retain((each, _) => each != oldest)
   }
 
-  if @memory.get(override, key).is_empty() { @memory.seed(override, key, [:inherited_value]) }
-  @memory.set(override, key, value)
+  if @memory.get(override, slot).is_empty() { @memory.seed(override, slot, [:inherited_value]) }
+  @memory.set(override, slot, value)
 }
 
 // Returns each pick that has stored something of its own in an object's cell, with its override.
-fn Tracer.differing_overrides(self, object: ObjectId, key: Str) -> List<(ObjectId, ObjectId)> {
+fn Tracer.differing_overrides(self, object: ObjectId, slot: Slot) -> List<(ObjectId, ObjectId)> {
   overrides = @picks.overrides.get(object) else return []
   overrides.filter_map((pick, override) => {
-    if @memory.get(override, key).all(thing => thing is :inherited_value) {
+    if @memory.get(override, slot).all(thing => thing is :inherited_value) {
       none
     } else {
       (pick, override)
@@ -116,29 +113,29 @@ fn absent_if_chosen(thing: Thing) -> List<Absence> {
 }
 
 // Returns what an object's cell holds, if the object is this pick.
-fn Tracer.seen_by(edit self, pick: ObjectId, object: ObjectId, key: Str) -> Value {
+fn Tracer.seen_by(edit self, pick: ObjectId, object: ObjectId, slot: Slot) -> Value {
   var values = List<Value>()
   for each in @picks.implied(pick, object) {
-    own = @memory.get(@override_of(each, object) else continue, key)
+    own = @memory.get(@override_of(each, object) else continue, slot)
     if own.is_empty() { continue }
     values.push(own.filter(thing => thing is not :inherited_value))
     if not own.has(:inherited_value) { return @union(values) }
   }
 
   if values.is_empty() {
-    @memory.get(object, key)
+    @memory.get(object, slot)
   } else {
-    @union(values + [@memory.get(object, key)])
+    @union(values + [@memory.get(object, slot)])
   }
 }
 
-fn Tracer.read_field(edit self, object: ObjectId, key: Str) -> Value {
-  pick = copy @picks.chosen.get(object) else return @memory.get(object, key)
-  value = @seen_by(pick, object, key)
+fn Tracer.read_field(edit self, object: ObjectId, slot: Slot) -> Value {
+  pick = copy @picks.chosen.get(object) else return @memory.get(object, slot)
+  value = @seen_by(pick, object, slot)
 
   // A field of one object is one object too.
   if not value.any(thing => @is_record(thing)) { return value }
-  name = (pick, copy key)
+  name = (pick, copy slot)
   if not @picks.inner.has(name) { @picks.inner[name] = @allocate(:pick(pick)) }
   value.map(thing => {
     if @is_record(thing) and thing.pick() is none {
@@ -149,25 +146,27 @@ fn Tracer.read_field(edit self, object: ObjectId, key: Str) -> Value {
   })
 }
 
-fn Tracer.write_field(edit self, object: ObjectId, key: Str, value: Value) {
-  @memory.set(object, key, value)
+fn Tracer.write_field(edit self, object: ObjectId, slot: Slot, value: Value) {
+  @memory.set(object, slot, value)
   chosen = copy @picks.chosen.get(object)
-  for (pick, override) in @differing_overrides(object, key) {
+  for (pick, override) in @differing_overrides(object, slot) {
     is_sure = chosen is none or @picks.implied(pick, object).any(each => each == chosen)
     @memory.set(
       override,
-      key,
-      if is_sure { [:inherited_value] } else { @union([@memory.get(override, key), copy value]) },
+      slot,
+      if is_sure { [:inherited_value] } else { @union([@memory.get(override, slot), copy value]) },
     )
   }
 
-  for pick in @picks.implied(chosen else return, object) { @set_override(pick, object, key, value) }
+  for pick in @picks.implied(chosen else return, object) {
+    @set_override(pick, object, slot, value)
+  }
 }
 
 // Records that an object's cell may have been given a value, whichever pick the object is.
-fn Tracer.add_to_overrides(edit self, object: ObjectId, key: Str, value: Value) {
-  for (_, override) in @differing_overrides(object, key) {
-    @memory.set(override, key, @union([@memory.get(override, key), copy value]))
+fn Tracer.add_to_overrides(edit self, object: ObjectId, slot: Slot, value: Value) {
+  for (_, override) in @differing_overrides(object, slot) {
+    @memory.set(override, slot, @union([@memory.get(override, slot), copy value]))
   }
 }
 
@@ -175,7 +174,7 @@ fn Tracer.add_to_overrides(edit self, object: ObjectId, key: Str, value: Value) 
 // the others'. So it's followed once for each pick that `s` may be, and once for none of them.
 fn Tracer.for_each_role(edit self, target: Expression, run: fn(edit Tracer)) {
   (variable, roles) = @roles_in(target) else return run(edit self)
-  whole = @memory.get(variable.object, variable.key)
+  whole = @memory.get(variable.object, variable.slot)
   absences = List.filled_by(roles.size + 1, index => {
     others =
       roles.filter(role => roles.get(index) != role).map(role => Absence.element(role.override))
@@ -184,11 +183,11 @@ fn Tracer.for_each_role(edit self, target: Expression, run: fn(edit Tracer)) {
 
   _ = @fork(absences.size, (edit tracer, index) => {
     if roles.get(index) is some(role) {
-      tracer.memory.set(variable.object, variable.key, [role.thing.picked_as(role.pick)])
+      tracer.memory.set(variable.object, variable.slot, [role.thing.picked_as(role.pick)])
     }
 
     run(edit tracer)
-    tracer.memory.set(variable.object, variable.key, copy whole)
+    tracer.memory.set(variable.object, variable.slot, copy whole)
     []
   }, absences)
 }
@@ -202,13 +201,14 @@ fn Tracer.roles_in(self, target: Expression) -> (Cell, List<Role>)? {
   :attribute(owner, name) | :subscript(owner, Expression { shape: :text(name), .. }) =
     target.shape else return none
   :variable(variable) = owner.shape else return none
-  scope = try @visible_scopes().first_where(each => not @memory.get(each, variable).is_empty())
+  scope =
+    try @visible_scopes().first_where(each => not @memory.get(each, :variable(variable)).is_empty())
 
   var roles = List<Role>()
-  for thing in @memory.get(scope, variable) {
+  for thing in @memory.get(scope, :variable(variable)) {
     object = thing.object() else continue
     if @picks.chosen.has(object) { continue }
-    for (pick, override) in @differing_overrides(object, "{field_prefix}{name}") {
+    for (pick, override) in @differing_overrides(object, :field(name)) {
       sources = @picks.implied(pick, object)[1..]
       if thing.pick() is none or sources.any(source => source == thing.pick()) {
         roles.push(Role { thing, pick, override })
@@ -216,25 +216,25 @@ fn Tracer.roles_in(self, target: Expression) -> (Cell, List<Role>)? {
     }
   }
 
-  if roles.is_empty() { none } else { (Cell { object: scope, key: variable }, roles) }
+  if roles.is_empty() { none } else { (Cell { object: scope, slot: :variable(variable) }, roles) }
 }
 
 // The same index picks the same item, until the list changes.
 fn Tracer.picked_by_index(edit self, list: ObjectId, index: Value, items: Value) -> Value {
   if items.size < 2 { return items }
-  key = "{picked_prefix}{@key_name(index) else return items}"
-  known = @memory.get(list, key)
+  slot = Slot.picked(@key_name(index) else return items)
+  known = @memory.get(list, slot)
   if not known.is_empty() and not known.has(:nothing) { return known }
 
   item = @as_one(items)
   if item == items { return items }
-  if known.is_empty() { @memory.seed(list, key, [:nothing]) }
-  @memory.set(list, key, item)
+  if known.is_empty() { @memory.seed(list, slot, [:nothing]) }
+  @memory.set(list, slot, item)
   item
 }
 
 fn Tracer.forget_indexes(edit self, list: ObjectId) {
-  for key in @memory.keys(list) {
-    if key.starts_with(picked_prefix) { @memory.set(list, key, [:nothing]) }
+  for slot in @memory.slots(list) {
+    if slot is :picked(_) { @memory.set(list, slot, [:nothing]) }
   }
 }

@@ -2,9 +2,6 @@
 // left. So it gets an object of its own, with all that any of them may hold.
 part of tracer
 
-// The cell of an item that holds the popped stories which it may have been.
-const popped_key = "<popped>"
-
 // Where a story was popped from, and how many sequences there were by then.
 data Popped { list: ObjectId, sequence_count: Int }
 
@@ -17,7 +14,7 @@ fn Tracer.take_out(edit self, list: ObjectId, items: Value, site: Site) -> Value
   }
 
   for object in Set.of(objects_in(stories)) {
-    @memory.set(object, popped_key, @memory.get(object, popped_key) + taken)
+    @memory.set(object, :popped, @memory.get(object, :popped) + taken)
   }
 
   @as_one(items.filter(thing => not @is_story(thing)) + taken)
@@ -56,10 +53,10 @@ fn Tracer.has_other_names(self, items: Value) -> Bool {
   objects = Set.of(objects_in(items))
   if objects.any(object => @held_in_fields.has(object)) { return true }
   scopes = Set.of(@frames.flat_map(frame => @scopes_from(frame.scope)))
-  not objects.is_empty() and scopes.any(scope => @memory.keys(scope).any(name => {
+  not objects.is_empty() and scopes.any(scope => @memory.slots(scope).any(slot => {
     // What a loop leaves behind is seldom used again.
-    not @set_in_loops.has(Cell { object: scope, key: name })
-      and objects_in(@memory.get(scope, name)).any(object => objects.has(object))
+    not @set_in_loops.has(Cell { object: scope, slot })
+      and objects_in(@memory.get(scope, slot)).any(object => objects.has(object))
   }))
 }
 
@@ -81,7 +78,7 @@ fn Tracer.pop_outside(edit self, owner: ObjectId, index: Value, site: Site) -> V
   if not @has_items(owner) and @key_name(index) is some(name) and @index_names(owner).has(name) {
     item = @field(owner, name, site)
     @reorder_outside(owner, site)
-    @memory.set(owner, "{field_prefix}{name}", [])
+    @memory.set(owner, :field(name), [])
     return item
   }
 
@@ -96,7 +93,7 @@ fn Tracer.with_popped(edit self, list: ObjectId, sequence: SequenceId) -> Sequen
   held = Set.of(@sequences.items(sequence).flat_map(item => objects_in(item.value)))
   var whole = sequence, met = copy held
   for (link, item) in @sequences.linked_items(sequence) {
-    for thing in objects_in(item.value).flat_map(object => @memory.get(object, popped_key)) {
+    for thing in objects_in(item.value).flat_map(object => @memory.get(object, :popped)) {
       story = objects_in([thing])[0]
       popped = @popped[story]
       if met.has(story) or popped.list == list or list > story or link > popped.sequence_count {
@@ -124,9 +121,9 @@ fn Tracer.merged_copies(edit self, things: Value, site: Site, is_whole: Bool = f
     @note_made(object)
     if objects.any(each => @changed.has(each)) { @changed.add(object) }
     if objects.any(each => @handed_over.has(each)) { @handed_over.add(object) }
-    for key in Set.of(objects.flat_map(each => @memory.keys(each))) {
-      if key == popped_key or key == slices_key or key.starts_with(picked_prefix) { continue }
-      @memory.seed(object, key, @merged_cell(alike, key, site, is_whole))
+    for slot in Set.of(objects.flat_map(each => @memory.slots(each))) {
+      if not slot.purpose().is_copied { continue }
+      @memory.seed(object, slot, @merged_cell(alike, slot, site, is_whole))
     }
 
     copies.push(match alike[0].unpicked() {
@@ -147,13 +144,13 @@ fn Tracer.kind_of(self, thing: Thing) -> Kind {
   Kind { class: @class_of(thing), origin: @origin_of(thing), read_at }
 }
 
-fn Tracer.merged_cell(edit self, owners: Value, key: Str, site: Site, is_whole: Bool) -> Value {
+fn Tracer.merged_cell(edit self, owners: Value, slot: Slot, site: Site, is_whole: Bool) -> Value {
   var values = List<Value>()
   for owner in owners {
     object = objects_in([owner])[0]
     values.push(@as_chosen(owner, (edit tracer, _) => {
-      if key == items_key { return tracer.any_item(tracer.outside_items(object, site)) }
-      name = key.strip_prefix(field_prefix) else return tracer.memory.get(object, key)
+      if slot is :items { return tracer.any_item(tracer.outside_items(object, site)) }
+      :field(name) = slot else return tracer.memory.get(object, slot)
       tracer.field(object, name, site)
     }))
   }
@@ -170,7 +167,7 @@ fn Tracer.merged_cell(edit self, owners: Value, key: Str, site: Site, is_whole: 
 
   shared = whole.filter(thing => not parts.has(thing))
   first = @as_one(shared + @merged_copies(parts, site))
-  if key != items_key { return first }
+  if slot is not :items { return first }
 
   second = @as_one(shared + @merged_copies(parts, site))
   copies = (first + second).filter(thing => not shared.has(thing))

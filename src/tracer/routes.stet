@@ -21,7 +21,7 @@ fn Tracer.merge(edit self, mark: Mark, take outcomes: List<Outcome>) -> Value {
   }
 
   for cell, indexes in writers {
-    before = @memory.get(cell.object, cell.key)
+    before = @memory.get(cell.object, cell.slot)
     var values = indexes.map(at => (at, outcomes[at].changes[cell]))
     if @objects[cell.object] is :override(_, _) {
       values.retain(((at, _)) => not @is_absent(cell.object, outcomes[at].absent))
@@ -39,26 +39,26 @@ fn Tracer.merge(edit self, mark: Mark, take outcomes: List<Outcome>) -> Value {
     }
 
     @effort -= values.sum(((_, value)) => value.size)
-    @memory.set(cell.object, cell.key, @merge_cell(values, outcomes))
+    @memory.set(cell.object, cell.slot, @merge_cell(values, outcomes))
   }
 
   // A variable holds one object, whichever route set it.
   for cell, _ in writers {
     if @objects[cell.object] is not :scope(_) { continue }
-    value = @memory.get(cell.object, cell.key)
+    value = @memory.get(cell.object, cell.slot)
     if value.size > max_distinct_items { continue }
     one = @as_one(value)
-    if one != value { @memory.set(cell.object, cell.key, one) }
+    if one != value { @memory.set(cell.object, cell.slot, one) }
   }
 
   @union(outcomes.map(outcome => outcome.value))
 }
 
-// A route that makes an object writes this cell, though it stays empty. The object's other cells
-// may have been seeded, but they hold nothing on a route that never made it.
-fn made_cell(object: ObjectId) -> Cell { Cell { object, key: "<made>" } }
+// An object's other cells may have been seeded, but they hold nothing on a route that never made
+// it.
+fn made_cell(object: ObjectId) -> Cell { Cell { object, slot: :made } }
 
-fn Tracer.note_made(edit self, object: ObjectId) { @memory.set(object, made_cell(object).key, []) }
+fn Tracer.note_made(edit self, object: ObjectId) { @memory.set(object, :made, []) }
 
 // Returns what a dictionary's key may hold on the routes that only stored under unknown keys.
 fn unnamed_values(
@@ -66,8 +66,8 @@ fn unnamed_values(
   outcomes: [Outcome],
   writers: Map<Cell, List<Int>>,
 ) -> List<(Int, Value)> {
-  if not cell.key.starts_with(field_prefix) { return [] }
-  unnamed = Cell { object: cell.object, key: any_field }
+  if cell.slot is not :field(_) { return [] }
+  unnamed = Cell { object: cell.object, slot: :other_fields }
   indexes = writers.get(unnamed) else return []
   indexes
     .filter(at => not outcomes[at].changes.has(cell))

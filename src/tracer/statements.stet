@@ -67,8 +67,11 @@ fn Tracer.assign(edit self, target: Expression, source: Passed) {
   match target.shape {
     :variable(name) => {
       scope = @scope_to_assign(name)
-      if @frame().loops > 0 { @set_in_loops.add(Cell { object: scope, key: name }) }
-      @memory.set(scope, name, @as_one(source.value))
+      if @frame().loops > 0 {
+        @set_in_loops.add(Cell { object: scope, slot: :variable(name) })
+      }
+
+      @memory.set(scope, :variable(name), @as_one(source.value))
     }
     :attribute(owner, name) => @set_attribute(@evaluate(owner), name, source)
     :subscript(owner, key) => @set_subscript(@evaluate(owner), @evaluate(key), source)
@@ -104,5 +107,6 @@ fn Tracer.scope_to_assign(self, name: Str) -> ObjectId {
   scopes = @visible_scopes()
   if function.globals.has(name) { return @module_scope() }
   if not function.nonlocals.has(name) { return scopes[0] }
-  scopes[1..].first_where(scope => not @memory.get(scope, name).is_empty()) else scopes[1]
+  scopes[1..].first_where(scope => not @memory.get(scope, :variable(name)).is_empty())
+    else scopes[1]
 }

@@ -16,12 +16,16 @@ fn Tracer.declare_trusted(edit self, value: Value, site: Site, within: [ObjectId
     })
     :dict(dict) | :instance(dict) => {
       trusted = tracer.allocate(copy tracer.objects[dict])
-      for key in tracer.memory.keys(dict).filter(each => each != popped_key) {
-        field = tracer.memory.get(dict, key)
+      for slot in tracer.memory.slots(dict).filter(each => each.purpose().is_copied) {
+        field = tracer.memory.get(dict, slot)
         tracer.memory.set(
           trusted,
-          key,
-          if key == any_key { field } else { tracer.declare_trusted(field, site, within + [dict]) },
+          slot,
+          if slot is :other_keys {
+            field
+          } else {
+            tracer.declare_trusted(field, site, within + [dict])
+          },
         )
       }
 

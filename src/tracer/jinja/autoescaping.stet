@@ -2,11 +2,9 @@
 part of tracer
 
 // Jinja fixes whether a {{ … }} is escaped when it compiles the template. But macros, captured text
-// and some filters go by the rendering's current setting, which this cell holds.
-const escaping_key = "<escaping>"
-
+// and some filters go by the rendering's current setting, which this returns.
 fn Tracer.is_escaping(self, here: Here) -> Bool {
-  @memory.get(here.run, escaping_key) is [:truth(true)]
+  @memory.get(here.run, :jinja(:escaping)) is [:truth(true)]
 }
 
 fn Tracer.escapes_output(self, here: Here) -> Bool { here.escapes else @is_escaping(here) }
@@ -68,12 +66,12 @@ fn Tracer.write_autoescape(
 ) -> Id {
   is_fixed =
     outer.escapes is not none and setting.shape is :truth(_) | :number(_) | :text(_) | :nothing
-  before = @memory.get(outer.run, escaping_key)
+  before = @memory.get(outer.run, :jinja(:escaping))
   @either_text(@branch(@common_truth(@compute(outer, setting)), (edit tracer, is_on) => {
-    tracer.memory.set(outer.run, escaping_key, truth_value(is_on))
+    tracer.memory.set(outer.run, :jinja(:escaping), truth_value(is_on))
     here = Here { ..tracer.inside(outer), escapes: if is_fixed { is_on } else { none } }
     written = tracer.write_block(here, body)
-    tracer.memory.set(outer.run, escaping_key, before)
+    tracer.memory.set(outer.run, :jinja(:escaping), before)
     [:text(written)]
   }))
 }

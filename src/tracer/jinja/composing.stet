@@ -1,12 +1,6 @@
 // Templates that include and extend each other.
 part of tracer
 
-// The cell of a run that holds its template's layer, and then those of the ones that it extends.
-const layers_key = "<layers>"
-
-// The cell of a template's top level that holds the one that it extends, or None.
-const parent_key = "<parent>"
-
 // Runs a template from its start, and returns each module that it may make. `outer` is the scope
 // that has the variables which it's given.
 fn Tracer.run_template(
@@ -17,7 +11,7 @@ fn Tracer.run_template(
 ) -> Value {
   @for_each_compilation(template, settings, (edit tracer, named_at, source, escapes) => {
     run = tracer.allocate(:scope(outer))
-    tracer.memory.seed(run, escaping_key, truth_value(escapes))
+    tracer.memory.seed(run, :jinja(:escaping), truth_value(escapes))
     written = tracer.write_layer(tracer.top_level(settings, source, escapes, run), named_at)
     tracer.new_jinja(:module(run, written), named_at)
   })
@@ -59,7 +53,7 @@ fn Tracer.top_level(
   run: ObjectId,
 ) -> Here {
   top = @allocate(:scope(run))
-  @memory.seed(top, parent_key, [:nothing])
+  @memory.seed(top, :jinja(:parent), [:nothing])
   Here { settings, source, escapes, run, context: run, top, scope: top }
 }
 
@@ -75,8 +69,8 @@ fn Tracer.written_by(edit self, modules: Value) -> Id {
 
 fn Tracer.write_layer(edit self, here: Here, named_at: Site) -> Id {
   layer = @new_jinja(:layer(here), named_at)
-  @memory.set(here.run, layers_key, @memory.get(here.run, layers_key) + layer)
-  @memory.seed(here.scope, "self", layer)
+  @memory.set(here.run, :jinja(:layers), @memory.get(here.run, :jinja(:layers)) + layer)
+  @memory.seed(here.scope, :variable("self"), layer)
   @write_nested(named_at, here.scope, (edit tracer) => {
     own = tracer.write_block(here, here.source.tree.body)
     inherited = tracer.for_each_thing(tracer.parents(here), (edit inner, parent) => [
@@ -99,14 +93,14 @@ fn Tracer.write_parent(edit self, child: Here, parent: Thing) -> Id {
 
 // Once a template extends another, its top level writes no text of its own.
 fn Tracer.parents(self, here: Here) -> Value {
-  if here.top is some(top) { @memory.get(top, parent_key) } else { [:nothing] }
+  if here.top is some(top) { @memory.get(top, :jinja(:parent)) } else { [:nothing] }
 }
 
 // Follows some statements apart for the routes that have extended a template, and those that
 // haven't.
 fn Tracer.write_by_parent(edit self, here: Here, top: ObjectId, block: [syntax.Statement]) -> Id {
   @either_text(@for_each_thing(@parents(here), (edit tracer, parent) => {
-    tracer.memory.set(top, parent_key, [parent])
+    tracer.memory.set(top, :jinja(:parent), [parent])
     [:text(tracer.write_block(here, block))]
   }))
 }
@@ -128,7 +122,7 @@ fn Tracer.run_named(edit self, here: Here, name: syntax.Expression, outer: Objec
 data Block { name: Text, layers: List<ObjectId>, context: ObjectId }
 
 fn Tracer.block_named(self, here: Here, name: Str, is_scoped: Bool = false) -> Block {
-  layers = objects_in(@memory.get(here.run, layers_key))
+  layers = objects_in(@memory.get(here.run, :jinja(:layers)))
     .filter(layer => @layer(layer).1.source.tree.blocks.has(name))
   Block { name, layers, context: if is_scoped { here.scope } else { here.context } }
 }
@@ -146,8 +140,8 @@ fn Tracer.call_block(edit self, block: Block) -> Value {
   (named_at, top) = @layer(block.layers.first() else return [:undefined])
   site = named_at.with_field(block.name)
   here = Here { ..top, context: block.context, top: none, scope: @allocate(:scope(block.context)) }
-  @memory.seed(here.scope, "self", @new_jinja(:layer(here), site))
-  @memory.seed(here.scope, "super", @new_jinja(:block(block.overridden()), site))
+  @memory.seed(here.scope, :variable("self"), @new_jinja(:layer(here), site))
+  @memory.seed(here.scope, :variable("super"), @new_jinja(:block(block.overridden()), site))
   written = @write_nested(
     site,
     here.scope,

@@ -1,11 +1,11 @@
 // An environment's settings, which are its fields.
 part of tracer
 
-// These cells hold an outside value from each site that has a setting which isn't followed.
-table Doubt      | key: Str            | gap: Gap {
-  other_language | "<other language>"  | :not_followed
-  extension      | "<extension>"       | :not_followed
-  unseen         | "<unseen settings>" | :unseen_settings
+// A kind of setting that isn't followed.
+table Doubt      | slot: Slot               | gap: Gap {
+  other_language | :jinja(:other_language)  | :not_followed
+  extension      | :jinja(:extension)       | :not_followed
+  unseen         | :jinja(:unseen_settings) | :unseen_settings
 }
 
 table usual_delimiter(setting: Str) -> Text? {
@@ -34,11 +34,13 @@ fn Tracer.new_environment(
 
   for name in "filters globals".words() { _ = @registry(environment, name, site) }
   if base is some(original) {
-    for key in @memory.keys(original) { @memory.set(environment, key, @memory.get(original, key)) }
+    for slot in @memory.slots(original) {
+      @memory.set(environment, slot, @memory.get(original, slot))
+    }
   }
 
   options = objects_in(@new_dict(Arguments { ..arguments, positional: [] }, site))[0]
-  unnamed = @memory.get(options, any_field)
+  unnamed = @memory.get(options, :other_fields)
   if not unnamed.is_empty() {
     @doubt(environment, :unseen, site)
     for name in followed_settings.words() {
@@ -64,8 +66,8 @@ fn Tracer.new_environment(
 }
 
 fn Tracer.doubt(edit self, environment: ObjectId, doubt: Doubt, site: Site) {
-  if @memory.get(environment, doubt.key).is_empty() {
-    @memory.set(environment, doubt.key, @new_outside(site))
+  if @memory.get(environment, doubt.slot).is_empty() {
+    @memory.set(environment, doubt.slot, @new_outside(site))
   }
 }
 
@@ -97,12 +99,12 @@ fn Tracer.add_extension(edit self, environment: ObjectId, extension: Passed) {
 // Reports the settings that aren't followed. Returns whether a template can be checked even so.
 fn Tracer.report_doubts(edit self, environment: ObjectId) -> Bool {
   for doubt in Doubt.all {
-    for thing in @memory.get(environment, doubt.key) {
+    for thing in @memory.get(environment, doubt.slot) {
       if thing is :outside(setting) { _ = @add_gap(doubt.gap, setting.site) }
     }
   }
 
-  @memory.get(environment, Doubt.other_language.key).is_empty()
+  @memory.get(environment, Doubt.other_language.slot).is_empty()
 }
 
 // One way that an environment may be set for a whole rendering.

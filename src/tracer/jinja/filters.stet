@@ -10,7 +10,7 @@ fn Tracer.apply_filter(
   site: Site,
 ) -> Value {
   all = Arguments { positional: [subject] }.followed_by(arguments)
-  helper = @registered_filter(here, "{field_prefix}{name}")
+  helper = @registered_filter(here, :field(name))
   if not helper.is_empty() { return @call_from_template(here, helper, all, site) }
   if Arranger.from_name(name) is some(filter) {
     return @arrange(here, filter, subject, arguments, site)
@@ -82,9 +82,7 @@ fn Tracer.filter_may_escape(self, here: Here, name: Str, arguments: Arguments) -
 
   name is "e" | "urlencode" | "safe" | "replace" | "tojson" | "urlize" | "xmlattr"
     or may_escape(name)
-    or ["{field_prefix}{name}", copy any_field].any(
-      key => not @registered_filter(here, key).is_empty()
-    )
+    or [Slot.field(name), :other_fields].any(slot => not @registered_filter(here, slot).is_empty())
 }
 
 // Turns all but a Markup into text. Outside data already stands for text.

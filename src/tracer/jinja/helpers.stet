@@ -13,9 +13,12 @@ table request_by(decorator: Str) -> Request? {
 
 // Returns the dictionary of `filters` or `globals` that an environment or a template has.
 fn Tracer.registry(edit self, owner: ObjectId, name: Str, site: Site) -> Value {
-  key = "{field_prefix}{name}"
-  if @memory.get(owner, key).is_empty() { @memory.seed(owner, key, @new_dict(Arguments {}, site)) }
-  @memory.get(owner, key)
+  slot = Slot.field(name)
+  if @memory.get(owner, slot).is_empty() {
+    @memory.seed(owner, slot, @new_dict(Arguments {}, site))
+  }
+
+  @memory.get(owner, slot)
 }
 
 fn Tracer.with_globals(edit self, take templates: Value, globals: Passed?) -> Value {
@@ -27,9 +30,9 @@ fn Tracer.with_globals(edit self, take templates: Value, globals: Passed?) -> Va
   templates
 }
 
-// `key` is a filter's cell, or the one for those whose names aren't known.
-fn Tracer.registered_filter(self, here: Here, key: Str) -> Value {
-  @find_member(objects_in(@memory.get(here.settings.environment, "{field_prefix}filters")), key)
+// `slot` is a filter's field, or the one for those whose names aren't known.
+fn Tracer.registered_filter(self, here: Here, slot: Slot) -> Value {
+  @memory.first_set(objects_in(@memory.get(here.settings.environment, :field("filters"))), slot)
 }
 
 fn Tracer.request_of(self, helper: Thing) -> Request? {
@@ -59,12 +62,12 @@ fn Tracer.call_helper(
 
 fn Tracer.context_dict(edit self, here: Here, site: Site) -> Value {
   dict = @allocate(:dict(site))
-  for given in reverse objects_in(@visible(here.context, given_key)) {
+  for given in reverse objects_in(@visible(here.context, :jinja(:given))) {
     @copy_fields(given, dict, site)
   }
 
-  for name, value in @variables_in(here.context) {
-    if not name.starts_with("<") { @set_field(dict, name, Passed { value, site }) }
+  for slot, value in @visible_slots(here.context) {
+    if slot is :variable(name) { @set_field(dict, name, Passed { value, site }) }
   }
 
   [:dict(dict)]

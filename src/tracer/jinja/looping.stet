@@ -1,9 +1,6 @@
 // A template's loops, and the bounds on anything in one that can repeat.
 part of tracer
 
-// The cell that holds what a loop has written, or None if it has made no pass.
-const passes_key = "<passes>"
-
 fn Tracer.write_loop(edit self, outer: Here, index: Int, items: Passed) -> Id {
   code = outer.source.tree.loops[index]
   var sequence = @sequence_of(items)
@@ -13,7 +10,7 @@ fn Tracer.write_loop(edit self, outer: Here, index: Int, items: Passed) -> Id {
 
   counter = @new_jinja(:counter(outer, index, sequence), items.site)
   state = @allocate(:scope(none))
-  @memory.seed(state, passes_key, [:nothing])
+  @memory.seed(state, :jinja(:passes), [:nothing])
   mark = @memory.mark()
   @write_passes(outer, index, sequence, counter, state)
 
@@ -22,7 +19,7 @@ fn Tracer.write_loop(edit self, outer: Here, index: Int, items: Passed) -> Id {
     @write_passes(outer, index, @sequences.selected(sequence), counter, state)
   }
 
-  written = @for_each_thing(@memory.get(state, passes_key), (edit tracer, thing) => {
+  written = @for_each_thing(@memory.get(state, :jinja(:passes)), (edit tracer, thing) => {
     if thing is :nothing {
       [:text(tracer.write_block(tracer.inside(outer), code.otherwise))]
     } else {
@@ -51,7 +48,7 @@ fn Tracer.write_passes(
       true
     }
 
-    tracer.memory.seed(here.scope, "loop", counter)
+    tracer.memory.seed(here.scope, :variable("loop"), counter)
     _ = tracer.branch(is_kept, (edit inner, is_true) => {
       if is_true { inner.add_pass(state, inner.write_block(here, code.body)) }
       []
@@ -69,8 +66,8 @@ fn Tracer.has_set_namespace(self, mark: Mark, state: ObjectId, items: Value) -> 
 
 fn Tracer.add_pass(edit self, state: ObjectId, body: Id) {
   var starts = List<Id>()
-  for thing in @memory.get(state, passes_key) { starts.push(thing.text_id() else @no_text()) }
-  @memory.set(state, passes_key, [:text(@fragment([@strings.choice(starts), body]))])
+  for thing in @memory.get(state, :jinja(:passes)) { starts.push(thing.text_id() else @no_text()) }
+  @memory.set(state, :jinja(:passes), [:text(@fragment([@strings.choice(starts), body]))])
 }
 
 fn Tracer.counter_attribute(edit self, items: SequenceId, name: Str) -> Value {
@@ -92,7 +89,7 @@ fn Tracer.write_nested(edit self, site: Site, scope: ObjectId, write: fn(edit Tr
   if @activations.last_where(each => each.site == site) is some(earlier) {
     facts = copy earlier.facts
     known = facts.seen.size
-    for name, value in @variables_in(scope) { @note(edit facts, name, value) }
+    for slot, value in @visible_slots(scope) { @note(edit facts, slot, value) }
     if known > 0 and facts.seen.size == known { return @no_text() }
   }
 

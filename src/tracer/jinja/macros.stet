@@ -19,7 +19,7 @@ fn Tracer.call_macro(
       @union([@spread_argument(arguments, name, by_position: true), usual])
     }
 
-    @memory.seed(here.scope, name, value)
+    @memory.seed(here.scope, :variable(name), value)
   }
 
   keywords = arguments.keywords.filter(((name, _)) => name != "caller" and not names.has(name))
@@ -30,7 +30,7 @@ fn Tracer.call_macro(
   ]
 
   for (name, value) in take extras {
-    if not names.has(name) { @memory.seed(here.scope, name, value) }
+    if not names.has(name) { @memory.seed(here.scope, :variable(name), value) }
   }
 
   written = @write_nested(site, here.scope, (edit tracer) => tracer.write_block(here, macro.body))
@@ -46,7 +46,7 @@ fn Tracer.import_template(
 ) -> Value {
   scope = @scope_with(here.settings.globals)
   if with_context {
-    for variable, value in @variables_in(here.scope) { @memory.seed(scope, variable, value) }
+    for slot, value in @visible_slots(here.scope) { @memory.seed(scope, slot, value) }
   }
 
   @run_named(here, name, scope)

@@ -97,7 +97,7 @@ fn Tracer.jinja_attribute(edit self, object: ObjectId, name: Str, site: Site) ->
       :method(:jinja(object), name),
     ]
     :counter(_, _, items) => @counter_attribute(items, name)
-    :module(run, _) => @or_missing(@memory.get(run, name), [], site)
+    :module(run, _) => @or_missing(@memory.get(run, :variable(name)), [], site)
     :layer(here) => @new_jinja(:block(@block_named(here, name)), site)
     :block(block) => @new_jinja(:block(block.overridden()), site)  // Its only attribute is `super`.
     :unknown => [:jinja(object)]
@@ -111,7 +111,7 @@ fn Tracer.call_jinja(edit self, object: ObjectId, arguments: Arguments) -> Value
     :counter(outer, index, _) => {
       items = try arguments.get(0)
       here = @inside(outer)
-      @memory.seed(here.scope, "<level>", items.value)
+      @memory.seed(here.scope, :jinja(:level), items.value)
       written =
         @write_nested(made_at, here.scope, (edit tracer) => tracer.write_loop(here, index, items))
       text_or_safe(written, @escapes_output(here))

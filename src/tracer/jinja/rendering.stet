@@ -109,7 +109,7 @@ fn Tracer.write_statement(edit self, here: Here, statement: syntax.Statement) ->
     )
     :extends(name) => {
       top = here.top else return @write_statement(here, :unfollowed(name.id))
-      @memory.set(top, parent_key, @templates_named(here, name))
+      @memory.set(top, :jinja(:parent), @templates_named(here, name))
       @no_text()
     }
     :block(id, name, is_scoped) =>

@@ -1,10 +1,6 @@
 // A template's variables, and the parts of their values.
 part of tracer
 
-// The cell of a scope that holds the dictionaries which the scripts have given, in the order that
-// they're searched.
-const given_key = "<given>"
-
 fn Tracer.given_by(edit self, arguments: Arguments, site: Site) -> Value {
   positional = @sequences.items(@positional_from(arguments, 0))
   @new_dict(Arguments { ..arguments, positional }, site)
@@ -12,30 +8,30 @@ fn Tracer.given_by(edit self, arguments: Arguments, site: Site) -> Value {
 
 fn Tracer.scope_with(edit self, take given: Value) -> ObjectId {
   scope = @allocate(:scope(none))
-  @memory.seed(scope, given_key, given)
+  @memory.seed(scope, :jinja(:given), given)
   scope
 }
 
-fn Tracer.visible(self, innermost: ObjectId, name: Str) -> Value {
-  @find_member(@scopes_from(innermost), name)
+fn Tracer.visible(self, innermost: ObjectId, slot: Slot) -> Value {
+  @memory.first_set(@scopes_from(innermost), slot)
 }
 
-fn Tracer.variables_in(self, innermost: ObjectId) -> Map<Text, Value> {
-  var variables = Map<Text, Value>()
+fn Tracer.visible_slots(self, innermost: ObjectId) -> Map<Slot, Value> {
+  var visible = Map<Slot, Value>()
   for scope in reverse @scopes_from(innermost) {
-    for name in @memory.keys(scope) { variables[name] = @memory.get(scope, name) }
+    for slot in @memory.slots(scope) { visible[slot] = @memory.get(scope, slot) }
   }
 
-  variables
+  visible
 }
 
 fn Tracer.template_variable(edit self, here: Here, name: Str, site: Site) -> Value {
-  own = @visible(here.scope, name)
+  own = @visible(here.scope, :variable(name))
   if not own.is_empty() { return own }
 
   // Data that's given under names that aren't known isn't taken to hide a global.
-  dicts = objects_in(@visible(here.scope, given_key))
-  named = @find_member(dicts, "{field_prefix}{name}")
+  dicts = objects_in(@visible(here.scope, :jinja(:given)))
+  named = @memory.first_set(dicts, :field(name))
   if not named.is_empty() { return named }
   if name == "range" { return @library("builtins.range", site) }
   if name is "dict" | "namespace" { return @library("builtins.dict", site) }
@@ -43,7 +39,7 @@ fn Tracer.template_variable(edit self, here: Here, name: Str, site: Site) -> Val
 
   // Each name is its own part of some outside data, so a loop over one doesn't make all lists.
   var unnamed = List<Value>()
-  for thing in dicts.flat_map(dict => @memory.get(dict, any_field)) {
+  for thing in dicts.flat_map(dict => @memory.get(dict, :other_fields)) {
     unnamed.push(match thing {
       :outside(outside) if @has_part_for_each_name(outside.object) =>
         @field(outside.object, name, outside.site)
@@ -57,7 +53,7 @@ fn Tracer.template_variable(edit self, here: Here, name: Str, site: Site) -> Val
 // Returns whether outside data that's given under unknown names can stand for many values. A
 // library's member is one value, and so is data that the scripts have changed.
 fn Tracer.has_part_for_each_name(self, object: ObjectId) -> Bool {
-  is_named = @unseen(object).library_name is some(name) and not name.ends_with(any_field)
+  is_named = @unseen(object).library_name is some(name) and not name.ends_with(unread_name)
   not is_named and not @changed.has(object)
 }
 
@@ -75,11 +71,15 @@ fn Tracer.set_variable(edit self, here: Here, target: syntax.Expression, source:
   match target.shape {
     :variable(name) => {
       // On a route that doesn't set it, the outer value still shows through.
-      if @memory.get(here.scope, name).is_empty() {
-        @memory.seed(here.scope, name, @template_variable(here, name, here.site(target.id)))
+      if @memory.get(here.scope, :variable(name)).is_empty() {
+        @memory.seed(
+          here.scope,
+          :variable(name),
+          @template_variable(here, name, here.site(target.id)),
+        )
       }
 
-      @memory.set(here.scope, name, copy source.value)
+      @memory.set(here.scope, :variable(name), copy source.value)
       if here.top == here.scope {
         @set_variable(Here { ..here, scope: here.run }, target, source)
       }
