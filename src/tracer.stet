@@ -35,6 +35,7 @@ part tracer/library
 part tracer/lists
 part tracer/loops
 part tracer/merging_replacements
+part tracer/objects
 part tracer/outside
 part tracer/paths
 part tracer/picks
@@ -72,16 +73,6 @@ import ./values {
 }
 import ./verdict { Gap }
 
-type Object =
-  | scope(parent: ObjectId?)
-  | outside(Unseen)
-  | list(made_at: Site, is_tuple: Bool)
-  | dict(made_at: Site)
-  | instance(class: ObjectId, made_at: Site)
-  | jinja(made_at: Site, Frozen<Jinja>)
-  | pick(outer: ObjectId?)                      // the pick that it's a field of
-  | override(pick: ObjectId, object: ObjectId)  // the object's fields, if it's that pick
-
 data Call { closure: Closure, arguments: Arguments, is_recursive: Bool }
 
 data Frame {
@@ -107,36 +98,28 @@ type Tracer {
   objects: List<Object> = [],
   picks: Picks = Picks {},
   popped: Map<ObjectId, Popped> = Map(),
-  held_in_fields: Set<ObjectId> = Set(),
-  set_in_loops: Set<Cell> = Set(),         // the variables that a pass of a loop has assigned
-  captured_scopes: Set<ObjectId> = Set(),  // those that a nested function can still read
+  set_in_loops: Set<Cell> = Set(),  // the variables that a pass of a loop has assigned
   classes: Map<ObjectId, Class> = Map(),
   class_examples: Map<Site, ObjectId> = Map(),
   latest_instances: Map<ObjectId, ObjectId> = Map(),  // by class
   appended: List<Value> = [],  // everything that has been added to a list
   reordered_objects: Int = 0,  // how many there were when a loop over a reordered list began
   replaced: Map<Id, Replaced> = Map(),
-  paths: Map<ObjectId, List<Ending>> = Map(),  // of the outside data that's a path or an open file
   printed_paths: Map<Id, List<Ending>> = Map(),
-  file_texts: Map<ObjectId, List<Ending>> = Map(),  // the paths that unseen text was read from
   span_ids: Map<(Int, Int?, Int, Text), Int> = Map(),
   files: Map<Text, File> = Map(),
   listings: List<Listing>,  // without the scripts' own excerpts, which come first in theirs
   failures: List<Text> = [],
   effort: Int = starting_effort,
   abandoned: Set<FunctionId> = Set(),
-  changed: Set<ObjectId> = Set(),
-  handed_over: Set<ObjectId> = Set(),  // the dictionaries that unseen code may have added to
   // of the fields of outside data that may have been copied
   first_values: Map<Cell, Value> = Map(),
   optional_keys: Set<Cell> = Set(),  // those that a dictionary only has on some routes
-  safe_objects: Set<ObjectId> = Set(),  // what `mark_safe` has made of outside data
-  safe_texts: Set<Id> = Set(),  // and of strings
+  safe_texts: Set<Id> = Set(),  // what `mark_safe` has made of strings
   rewrapped: Set<Id> = Set(),  // what textwrap has made, which Jinja won't take for a Markup
   arranged_from: Map<ObjectId, Value> = Map(),  // for a filter's list, what its chain began with
   frames: List<Frame> = [],
   requests: Map<FunctionId, Request> = Map(),
-  asked: Map<ObjectId, Asked> = Map(),
   handed_templates: Map<(Content, Int), Site> = Map(),  // with the script that hands each over
   activations: List<Activation> = [],
   catchers: List<Catcher> = [],
@@ -169,12 +152,6 @@ pub fn trace(scripts: [Script], paths: [Text]) -> Trace {
   }
 
   Trace { strings: take tracer.strings, listings }
-}
-
-fn Tracer.allocate(edit self, take object: Object) -> ObjectId {
-  if object is :dict(_) | :instance(_, _) { @note_made(@objects.size) }
-  @objects.push(object)
-  @objects.size - 1
 }
 
 fn Tracer.frame(self) -> read Frame { @frames.last() else panic("code is only traced in a frame") }

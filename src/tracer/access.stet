@@ -5,7 +5,7 @@ fn Tracer.attribute(edit self, owner: Value, name: Str, site: Site) -> Value {
   @for_each_thing(owner, (edit tracer, thing) => match thing {
     :outside(_) if name == "write" or name == "append" => [:method(thing, name)]
     :outside(_) if name == "format" and tracer.may_be_template(thing) => [:method(thing, name)]
-    :outside(outside) if name == "parent" and tracer.paths.has(outside.object) => {
+    :outside(outside) if name == "parent" and tracer.path_of(outside.object) is not none => {
       path = tracer.endings([thing]).map(ending => ending.parent())
       tracer.with_path(tracer.field(outside.object, name, site), path)
     }

@@ -44,7 +44,7 @@ fn Tracer.lineage(self, class: ObjectId) -> List<ObjectId> {
 fn Tracer.class_of(self, thing: Thing) -> ObjectId? {
   match thing.unpicked() {
     :class(class) => class
-    :instance(instance) if @objects[instance] is :instance(class, _) => class
+    :instance(instance) if @objects[instance].form is :instance(class, _) => class
     else => none
   }
 }

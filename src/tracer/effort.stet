@@ -28,7 +28,7 @@ fn Tracer.skip_call(edit self, id: FunctionId, arguments: Arguments) -> Value {
   site = @function_site(id)
   given = @contents(arguments.all().flat_map(passed => passed.value))
   @effort -= given.size
-  @handed_over.extend(objects_in(given))
+  @hand_over(given)
   matters = @process().markup_handlers.has(id) or given.any(thing => @is_itself_processed(thing))
   if not matters { return @new_outside(site) }
   @abandon(id)
@@ -75,13 +75,7 @@ fn Tracer.without_lookalikes(self, things: [Thing]) -> Value {
 // Returns whether it's plain data that the scripts haven't changed, so any other would do as well.
 fn Tracer.is_interchangeable(self, object: ObjectId) -> Bool {
   unseen = @unseen(object)
-  unseen.origin is :plain and unseen.library_name is none and not @changed.has(object)
-}
-
-// Records that the scripts have changed some outside data, and so whatever it's a part of.
-fn Tracer.note_change(edit self, object: ObjectId) {
-  @changed.add(object)
-  if @objects[object] is :outside(Unseen { parent: some(parent), .. }) { @note_change(parent) }
+  unseen.origin is :plain and unseen.library_name is none and not @objects[object].is_changed
 }
 
 // Returns a long list of uncertain length as any number of any of its items. The order of pieces of

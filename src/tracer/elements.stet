@@ -90,8 +90,6 @@ fn Tracer.after_fields(
   @sequences.append(sequence, others)
 }
 
-fn objects_in(value: Value) -> List<ObjectId> { value.filter_map(thing => thing.object()) }
-
 // Returns a slice or a copy of some outside data, which may be text or may be a list.
 fn Tracer.outside_slice(edit self, owner: Outside, site: Site) -> Value {
   origin = @origin_after([[Thing.outside(owner)]])
@@ -117,7 +115,7 @@ fn Tracer.outside_copy(edit self, owner: Outside, site: Site) -> Value {
 
   object = @new_part(owner.object, site).object
   @note_made(object)
-  if @changed.has(owner.object) { @changed.add(object) }
+  @objects[object].is_changed = @objects[owner.object].is_changed
   for slot in @memory.slots(owner.object) {
     @memory.seed(object, slot, @memory.get(owner.object, slot))
   }
@@ -154,9 +152,4 @@ fn Tracer.first_met(edit self, owner: ObjectId, site: Site) -> Value {
   unknown = [unread_name, any_index].flat_map(name => @memory.get(owner, :field(name)))
   changed = unknown.filter(thing => @is_changed_outside(thing))
   changed + [Thing.outside(@new_part(owner, site))]
-}
-
-// Returns whether it's outside data that the scripts have changed.
-fn Tracer.is_changed_outside(self, thing: Thing) -> Bool {
-  thing is :outside(outside) and @changed.has(outside.object)
 }

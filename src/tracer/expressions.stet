@@ -94,7 +94,7 @@ fn is_list(value: Value) -> Bool { value.any(thing => thing is :list(_)) and not
 fn is_dict(value: Value) -> Bool { value.any(thing => thing.unpicked() is :dict(_)) }
 
 fn Tracer.is_tuple(self, value: Value) -> Bool {
-  value.all(thing => thing is :list(list) and @objects[list] is :list(_, true))
+  value.all(thing => thing is :list(list) and @objects[list].form is :list(_, true))
 }
 
 fn Tracer.operate(edit self, operator: Operator, before: Passed, after: Passed) -> Value {

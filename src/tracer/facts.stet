@@ -57,7 +57,7 @@ fn Tracer.note(edit self, edit facts: Facts, slot: Slot, value: Value) {
 }
 
 fn Tracer.gist_of(self, object: ObjectId) -> Gist {
-  match @objects[object] {
+  match @objects[object].form {
     :list(site, _) | :dict(site) | :instance(_, site) | :jinja(site, _) => :made_at(site)
     :scope(_) | :outside(_) | :pick(_) | :override(_, _) =>
       panic("only the scripts' own data is known by where it's made")

@@ -25,8 +25,11 @@ fn Tracer.open_field(edit self, object: ObjectId, name: Str, site: Site) -> Slot
   slot = Slot.field(name)
   if @memory.get(object, slot).is_empty() {
     var value = @memory.get(object, :other_fields)
-    if @objects[object] is :dict(_) { value = value.flat_map(thing => @as_copied(thing, name)) }
-    if @objects[object] is :outside(Unseen { library_name, .. }) {
+    if @objects[object].form is :dict(_) {
+      value = value.flat_map(thing => @as_copied(thing, name))
+    }
+
+    if @objects[object].form is :outside(Unseen { library_name, .. }) {
       value.append(
         if library_name is some(library) {
           @library("{library}.{name}", site)
@@ -65,19 +68,23 @@ fn Tracer.field(edit self, object: ObjectId, name: Str, site: Site) -> Value {
 
   // A report should show where a field was read this time, and not where it first was.
   value = @read_field(object, slot)
-  if @objects[object] is :outside(_) { value.map(thing => thing.read_at(site)) } else { value }
+  if @objects[object].form is :outside(_) { value.map(thing => thing.read_at(site)) } else { value }
 }
 
 fn Tracer.set_field(edit self, object: ObjectId, name: Str, source: Passed) {
   slot = @open_field(object, name, source.site)
   @note_change(object)
-  @held_in_fields.extend(objects_in(source.value))
+  @note_held_in_field(source.value)
   @write_field(object, slot, @as_one(@as_declared(object, name, source.value, source.site)))
+}
+
+fn Tracer.note_held_in_field(edit self, value: Value) {
+  for object in objects_in(value) { @objects[object].is_in_field = true }
 }
 
 fn Tracer.any_field_value(edit self, object: ObjectId, site: Site) -> Value {
   var values: List<Value> = [@memory.get(object, :other_fields)]
-  if @objects[object] is :outside(_) { values.push(@field(object, unread_name, site)) }
+  if @objects[object].form is :outside(_) { values.push(@field(object, unread_name, site)) }
   for name in @field_names(object) { values.push(@field(object, name, site)) }
   @union(values)
 }
@@ -91,12 +98,12 @@ fn Tracer.store(edit self, object: ObjectId, key: Value, source: Passed) {
   if @key_name(key) is some(name) { return @set_field(object, name, source) }
 
   @note_change(object)
-  if @objects[object] is :outside(_) and is_numeric(key) {
+  if @objects[object].form is :outside(_) and is_numeric(key) {
     @open_items(object, source.site)
     @insert_anywhere(object, source)
   }
 
-  @held_in_fields.extend(objects_in(source.value))
+  @note_held_in_field(source.value)
 
   // The key may be any that the object has, or a new one.
   for slot in @field_names(object).map(name => Slot.field(name)) + [Slot.other_fields] {
@@ -138,9 +145,12 @@ fn Tracer.update_dict(edit self, dict: ObjectId, source: Passed) {
 }
 
 fn Tracer.copy_fields(edit self, from: ObjectId, to: ObjectId, site: Site) {
-  if @handed_over.has(from) or not @memory.get(from, :base).is_empty() { @handed_over.add(to) }
+  if @objects[from].is_handed_over or not @memory.get(from, :base).is_empty() {
+    @objects[to].is_handed_over = true
+  }
+
   var others = @memory.get(from, :other_fields), keys = @memory.get(from, :other_keys)
-  if @objects[from] is :outside(_) {
+  if @objects[from].form is :outside(_) {
     others.append(@field(from, unread_name, site))
     keys.append(@new_outside(site))
   }

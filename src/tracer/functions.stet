@@ -27,7 +27,7 @@ fn Tracer.define_function(edit self, index: Int) -> Value {
     Closure { id, scope: scopes[0], defaults, annotated_times }
   }
 
-  @captured_scopes.add(closure.scope)
+  @objects[closure.scope].is_captured = true
   if not @process().defined.has(id) { @process().defined[id] = closure }
   [:function(closure)]
 }
@@ -98,7 +98,7 @@ fn Tracer.run_scope(edit self, scope: ObjectId, run: fn(edit Tracer)) -> Value {
   mark = @memory.mark()
   exits = @catch_jumps([:returning], run)
   var outcomes = exits.map(exit => exit.outcome) + @outcome(mark, [:nothing])
-  if not @captured_scopes.has(scope) {
+  if not @objects[scope].is_captured {
     for edit outcome in outcomes { outcome.changes.retain((cell, _) => cell.object != scope) }
   }
 

@@ -59,7 +59,8 @@ fn Tracer.module_member(edit self, module: Str, name: Str) -> Value {
 
 // Returns whether a script's top level is running, only once, and is importing another.
 fn Tracer.is_waiting_for_import(self, script: Int) -> Bool {
-  loading = @frames.filter(frame => frame.call is none and @objects[frame.scope] is :scope(none))
+  loading =
+    @frames.filter(frame => frame.call is none and @objects[frame.scope].form is :scope(none))
   loading.size > 1 and loading[0].script == script and @process().scopes[script] == loading[0].scope
 }
 

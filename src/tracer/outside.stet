@@ -4,18 +4,6 @@ part of tracer
 // These only hand over parts of some data, so they keep it trusted.
 const part_methods = "items values copy split splitlines read read_text"
 
-data Unseen {
-  origin: Origin = :plain,
-  library_name: Text? = none,
-  parent: ObjectId? = none,
-  is_parameter: Bool = false,  // it's from an unseen caller, or is a part of what is
-}
-
-fn Tracer.unseen(self, object: ObjectId) -> read Unseen {
-  :outside(unseen) = @objects[object] else panic("an Outside's object is outside data")
-  unseen
-}
-
 fn Tracer.new_outside(edit self, site: Site, origin: Origin = :plain) -> Value {
   [:outside(Outside { object: @allocate(:outside(Unseen { origin })), site })]
 }
@@ -48,15 +36,6 @@ fn Tracer.library_name(self, thing: Thing) -> Text? {
 fn Tracer.new_part(edit self, parent: ObjectId, site: Site) -> Outside {
   unseen = Unseen { ..@unseen(parent), library_name: none, parent }
   Outside { object: @allocate(:outside(unseen)), site }
-}
-
-// Returns an object, and all that it's a part of.
-fn Tracer.wholes_of(self, object: ObjectId) -> List<ObjectId> {
-  [object] + match @objects[object] {
-    :outside(Unseen { parent: some(whole), .. }) | :pick(some(whole)) => @wholes_of(whole)
-    :override(pick, overridden) => @wholes_of(pick) + @wholes_of(overridden)
-    else => List<ObjectId>()
-  }
 }
 
 fn Tracer.outside_method(
@@ -166,7 +145,7 @@ fn Tracer.send_out(edit self, passed: Passed) {
   @hand_over_jinja(passed, contents)
   for thing in contents {
     if thing is :dict(dict) | :instance(dict) {
-      @handed_over.add(dict)
+      @objects[dict].is_handed_over = true
       for slot in @memory.slots(dict) {
         @send_text(Passed { value: @memory.get(dict, slot), site: passed.site })
       }
@@ -174,7 +153,7 @@ fn Tracer.send_out(edit self, passed: Passed) {
 
     :list(list) = thing else continue
     items = @sequences.items(@items(list))
-    if @objects[list] is :list(_, true) {
+    if @objects[list].form is :list(_, true) {
       for item in items { @send_text(item) }
     } else if items.any(item => @is_html(item.value)) {
       @strings.output(@join(@strings.literal("", passed.site), @items(list), passed.site))

@@ -1,5 +1,5 @@
 // Following paths to the files that the scripts read. A path, an open file and a file's text are
-// outside data like any other, whose endings are remembered on the side.
+// outside data like any other, whose identity has its endings.
 part of tracer
 
 // A file that has been read, with the index of its listing.
@@ -9,7 +9,7 @@ fn Tracer.endings(self, value: Value) -> List<Ending> {
   Set.of(without_none(value).flat_map(thing => match thing {
     :text(id) | :safe(id) =>
       alternatives.of(@strings, id).flat_map(spelling => @spelled_endings(spelling))
-    :outside(outside) if @paths.get(outside.object) is some(known) => known
+    :outside(outside) if @path_of(outside.object) is some(known) => known
     else => List.filled(1, Ending {})
   })).keys()
 }
@@ -39,8 +39,14 @@ fn Tracer.joined_path(self, first: [Ending], arguments: Arguments) -> List<Endin
   if arguments.rest is none { paths } else { [Ending {}] }
 }
 
+// A path's `parent` is a field, so the scripts may have stored something else there.
 fn Tracer.with_path(edit self, take value: Value, path: List<Ending>?) -> Value {
-  if value is [:outside(outside)] and path is some(known) { @paths[outside.object] = known }
+  if value is [:outside(outside)]
+      and path is some(known)
+      and @objects[outside.object].identity is none | some(:path(_)) {
+    @identify(value, :path(known))
+  }
+
   value
 }
 
@@ -73,7 +79,8 @@ fn Tracer.method_path(self, owner: Thing, name: Str, arguments: Arguments) -> Li
 
 // Returns what `left / right` makes, if they may be paths. Nothing else can be divided by text.
 fn Tracer.divided_path(self, left: Value, right: Passed) -> List<Ending>? {
-  if not (is_text(right.value) or objects_in(right.value).any(object => @paths.has(object))) {
+  if not (is_text(right.value)
+      or objects_in(right.value).any(object => @path_of(object) is not none)) {
     return none
   }
 
@@ -88,11 +95,11 @@ fn Tracer.file_method(
   arguments: Arguments,
   site: Site,
 ) -> Value? {
-  path = copy try @paths.get(file.object)
+  path = try @path_of(file.object)
   is_whole = name is "read_text" | "read_bytes" or (name == "read" and arguments.all().is_empty())
   if not is_whole {
     if name is "read" | "readline" | "readlines" | "seek" | "write" | "writelines" {
-      _ = @paths.swap_remove(file.object)
+      @objects[file.object].identity = none
     }
 
     return none
@@ -112,7 +119,7 @@ fn Tracer.file_method(
   if not others.is_empty() {
     unseen = @stream_method(file.object, name, arguments, site)
       else @call_unseen([:outside(file)], arguments, site)
-    for object in objects_in(unseen) { @file_texts[object] = others }
+    @identify(unseen, :file_text(others))
     texts.push(unseen)
   }
 

@@ -23,9 +23,7 @@ fn Tracer.take_out(edit self, list: ObjectId, items: Value, site: Site) -> Value
 // Paths, templates and the like are known by their objects, so they can't be copied.
 fn Tracer.is_story(self, thing: Thing) -> Bool {
   object = thing.object() else return false
-  @is_record(thing)
-    and not (@paths.has(object) or @file_texts.has(object) or @asked.has(object))
-    and not @safe_objects.has(object)
+  @is_record(thing) and @objects[object].identity is none
 }
 
 fn Tracer.pop_item(edit self, list: ObjectId, index: Value, site: Site) -> Value {
@@ -51,7 +49,7 @@ fn Tracer.pop_item(edit self, list: ObjectId, index: Value, site: Site) -> Value
 // A copy alone would miss what's done through a variable or a field that holds the story.
 fn Tracer.has_other_names(self, items: Value) -> Bool {
   objects = Set.of(objects_in(items))
-  if objects.any(object => @held_in_fields.has(object)) { return true }
+  if objects.any(object => @objects[object].is_in_field) { return true }
   scopes = Set.of(@frames.flat_map(frame => @scopes_from(frame.scope)))
   not objects.is_empty() and scopes.any(scope => @memory.slots(scope).any(slot => {
     // What a loop leaves behind is seldom used again.
@@ -117,10 +115,10 @@ fn Tracer.merged_copies(edit self, things: Value, site: Site, is_whole: Bool = f
   var copies = Value()
   for _, alike in things.group_by(thing => @kind_of(thing)) {
     objects = objects_in(alike)
-    object = @allocate(copy @objects[objects[0]])
+    object = @allocate(copy @objects[objects[0]].form)
     @note_made(object)
-    if objects.any(each => @changed.has(each)) { @changed.add(object) }
-    if objects.any(each => @handed_over.has(each)) { @handed_over.add(object) }
+    @objects[object].is_changed = objects.any(each => @objects[each].is_changed)
+    @objects[object].is_handed_over = objects.any(each => @objects[each].is_handed_over)
     for slot in Set.of(objects.flat_map(each => @memory.slots(each))) {
       if not slot.purpose().is_copied { continue }
       @memory.seed(object, slot, @merged_cell(alike, slot, site, is_whole))

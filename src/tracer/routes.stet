@@ -23,7 +23,7 @@ fn Tracer.merge(edit self, mark: Mark, take outcomes: List<Outcome>) -> Value {
   for cell, indexes in writers {
     before = @memory.get(cell.object, cell.slot)
     var values = indexes.map(at => (at, outcomes[at].changes[cell]))
-    if @objects[cell.object] is :override(_, _) {
+    if @objects[cell.object].form is :override(_, _) {
       values.retain(((at, _)) => not @is_absent(cell.object, outcomes[at].absent))
     }
 
@@ -33,7 +33,7 @@ fn Tracer.merge(edit self, mark: Mark, take outcomes: List<Outcome>) -> Value {
         if outcome.changes.has(cell) or @is_absent(cell.object, outcome.absent) { continue }
         if made.all(each => outcome.changes.has(each)) { values.push((at, before)) }
       }
-    } else if indexes.size < outcomes.size and @objects[cell.object] is :dict(_) {
+    } else if indexes.size < outcomes.size and @objects[cell.object].form is :dict(_) {
       @optional_keys.add(cell)
       values.append(unnamed_values(cell, outcomes, writers))
     }
@@ -44,7 +44,7 @@ fn Tracer.merge(edit self, mark: Mark, take outcomes: List<Outcome>) -> Value {
 
   // A variable holds one object, whichever route set it.
   for cell, _ in writers {
-    if @objects[cell.object] is not :scope(_) { continue }
+    if @objects[cell.object].form is not :scope(_) { continue }
     value = @memory.get(cell.object, cell.slot)
     if value.size > max_distinct_items { continue }
     one = @as_one(value)
@@ -93,11 +93,11 @@ fn Tracer.is_absent(self, object: ObjectId, absent: [Absence]) -> Bool {
     // Some objects, such as those of outside data, stand for what existed before it was first read.
     :made_between(from, to) => wholes.any(whole => {
       from <= whole < to
-        and (@objects[whole] is not :outside(_) | :pick(_) | :override(_, _)
+        and (@objects[whole].form is not :outside(_) | :pick(_) | :override(_, _)
           or @memory.has(made_cell(whole)))
     })
     :element(element) => wholes.has(element)
-    :other_than(pick, chosen) => @objects[object] is :override(own_pick, overridden)
+    :other_than(pick, chosen) => @objects[object].form is :override(own_pick, overridden)
       and overridden != chosen
       and @picks.implied(own_pick, overridden).has(pick)
   })

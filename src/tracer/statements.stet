@@ -95,7 +95,7 @@ fn Tracer.scopes_from(self, innermost: ObjectId) -> List<ObjectId> {
   var scopes = List<ObjectId>(), next: ObjectId? = innermost
   while next is some(scope) {
     scopes.push(scope)
-    next = if @objects[scope] is :scope(parent) { parent } else { none }
+    next = if @objects[scope].form is :scope(parent) { parent } else { none }
   }
 
   scopes

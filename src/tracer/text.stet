@@ -37,12 +37,12 @@ fn Tracer.own_text(edit self, instance: Thing, site: Site) -> Value? {
 fn Tracer.outside_text(edit self, outside: Outside) -> Id {
   origin = @unseen(outside.object).origin
   value = @strings.add(:value(outside.site, if origin is :trusted { :trusted } else { :untrusted }))
-  if @paths.get(outside.object) is some(path) { @printed_paths[value] = path }
+  if @path_of(outside.object) is some(path) { @printed_paths[value] = path }
 
   // It may really be a list, as in `stories + extras`, whose items the scripts have escaped.
   is_opaque = origin is :opaque
     or (origin is not :trusted
-      and @changed.has(outside.object)
+      and @objects[outside.object].is_changed
       and @is_processed([:outside(outside)]))
   if is_opaque { @strings.add(:step(:opaque, outside.site, value)) } else { value }
 }

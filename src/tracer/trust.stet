@@ -15,7 +15,7 @@ fn Tracer.declare_trusted(edit self, value: Value, site: Site, within: [ObjectId
       inner.declare_trusted(item.value, item.site, within + [list])
     })
     :dict(dict) | :instance(dict) => {
-      trusted = tracer.allocate(copy tracer.objects[dict])
+      trusted = tracer.allocate(copy tracer.objects[dict].form)
       for slot in tracer.memory.slots(dict).filter(each => each.purpose().is_copied) {
         field = tracer.memory.get(dict, slot)
         tracer.memory.set(
@@ -37,7 +37,7 @@ fn Tracer.declare_trusted(edit self, value: Value, site: Site, within: [ObjectId
 
 // Returns a value as it is in an object's field, which its class may declare as trusted.
 fn Tracer.as_declared(edit self, object: ObjectId, name: Str, value: Value, site: Site) -> Value {
-  :instance(class, _) = @objects[object] else return value
+  :instance(class, _) = @objects[object].form else return value
   is_trusted = @classes[class].fields.get(name)?.declared.is_trusted == true
   if is_trusted { @declare_trusted(value, site) } else { value }
 }
@@ -60,7 +60,7 @@ fn Tracer.call_markup_function(edit self, name: Str, arguments: Arguments, site:
     (_, [subject]) if is_markup_class(name) => @new_markup(subject.value, site)
     _ if name.ends_with(".mark_safe") => {
       marked = @declare_trusted((try arguments.get(0, "s")).value, site)
-      @safe_objects.extend(objects_in(marked))
+      @identify(marked, :marked_safe)
       @safe_texts.extend(marked.filter_map(thing => thing.text_id()))
       marked
     }

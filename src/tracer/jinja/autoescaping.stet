@@ -82,7 +82,7 @@ fn Tracer.as_markup(edit self, value: Value, site: Site) -> Value {
     :instance(_) if tracer.call_special(thing, "__html__", Arguments {}, site) is some(text) => [
       :safe(tracer.to_text(text, site)),
     ]
-    :outside(outside) if tracer.safe_objects.has(outside.object) => [
+    :outside(outside) if tracer.objects[outside.object].identity is some(:marked_safe) => [
       :safe(tracer.outside_text(outside)),
     ]
     :safe(id) if tracer.rewrapped.has(id) => [:text(id)]

@@ -161,7 +161,7 @@ fn Tracer.environment_method(
       [:nothing]
     }
     else => {
-      @handed_over.extend(objects_in(@registry(environment, "globals", site)))
+      @hand_over(@registry(environment, "globals", site))
       none
     }
   }

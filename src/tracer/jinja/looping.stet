@@ -60,7 +60,7 @@ fn Tracer.write_passes(
 fn Tracer.has_set_namespace(self, mark: Mark, state: ObjectId, items: Value) -> Bool {
   parts = Set.of(objects_in(@contents(items)))
   @memory.changes_since(mark).any((cell, _) => {
-    cell.object < state and @objects[cell.object] is :dict(_) and not parts.has(cell.object)
+    cell.object < state and @objects[cell.object].form is :dict(_) and not parts.has(cell.object)
   })
 }
 

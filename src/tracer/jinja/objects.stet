@@ -25,7 +25,7 @@ fn Tracer.new_jinja(edit self, take jinja: Jinja, site: Site) -> Value {
 }
 
 fn Tracer.jinja(self, object: ObjectId) -> (Site, Frozen<Jinja>) {
-  :jinja(made_at, jinja) = @objects[object] else panic("a Jinja object is made by new_jinja")
+  :jinja(made_at, jinja) = @objects[object].form else panic("a Jinja object is made by new_jinja")
   (made_at, jinja)
 }
 

@@ -36,7 +36,7 @@ fn Tracer.make_modules(edit self, template: ObjectId, given: Value) -> Value {
   )
 
   // No other route can reach the rendering's own scopes.
-  @memory.settle(mark, object => object >= old_objects and @objects[object] is :scope(_))
+  @memory.settle(mark, object => object >= old_objects and @objects[object].form is :scope(_))
   made
 }
 

@@ -127,7 +127,7 @@ fn Tracer.contents_of(edit self, value: Value) -> List<Lookup> {
   for thing in without_none(value) {
     id = thing.text_id() else {
       path: List<Ending> = if thing.object() is some(object)
-          and @file_texts.get(object) is some(known) {
+          and @objects[object].identity is some(:file_text(known)) {
         known
       } else {
         [Ending {}]

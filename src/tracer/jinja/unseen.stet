@@ -28,9 +28,7 @@ fn Tracer.may_be_jinja(self, thing: Thing) -> Bool {
 // Other libraries have a `from_string` too, so this only matters once the result is rendered.
 fn Tracer.note_loading(edit self, owner: Passed, method: Str, arguments: Arguments, result: Value) {
   if not (is_loading(method) and owner.value.all(thing => @may_be_jinja(thing))) { return }
-  for object in objects_in(result) {
-    @asked[object] = Asked { environment: owner.site, method, arguments }
-  }
+  @identify(result, :template(Frozen.of(Asked { environment: owner.site, method, arguments })))
 }
 
 // Returns the result of an unseen object's method, if that's taken to render a Jinja template.
@@ -43,7 +41,7 @@ fn Tracer.render_unseen(
 ) -> Value? {
   [thing] = owner.value else return none
   if not is_rendering(method) { return none }
-  if copy @asked.get(try thing.object()) is some(asked) {
+  if copy @objects[try thing.object()].identity is some(:template(asked)) {
     options = Passed { value: @new_outside(site), site }
     environment = @new_environment(Arguments { mappings: [options] }, asked.environment)
     @set_field(environment, "globals", options)

@@ -54,13 +54,13 @@ fn Tracer.template_variable(edit self, here: Here, name: Str, site: Site) -> Val
 // library's member is one value, and so is data that the scripts have changed.
 fn Tracer.has_part_for_each_name(self, object: ObjectId) -> Bool {
   is_named = @unseen(object).library_name is some(name) and not name.ends_with(unread_name)
-  not is_named and not @changed.has(object)
+  not is_named and not @objects[object].is_changed
 }
 
 // Jinja writes nothing for what's missing, but unseen code may have put it there.
 fn Tracer.or_missing(edit self, take value: Value, dicts: [ObjectId], site: Site) -> Value {
   if not value.is_empty() { return value }
-  if dicts.any(dict => @handed_over.has(dict) or @objects[dict] is :outside(_)) {
+  if dicts.any(dict => @objects[dict].is_handed_over or @objects[dict].form is :outside(_)) {
     @new_outside(site)
   } else {
     [:undefined]
