@@ -28,6 +28,7 @@ part tracer/jinja/looping
 part tracer/jinja/macros
 part tracer/jinja/objects
 part tracer/jinja/rendering
+part tracer/jinja/safety
 part tracer/jinja/sources
 part tracer/jinja/unseen
 part tracer/jinja/variables
@@ -115,13 +116,8 @@ type Tracer {
   // of the fields of outside data that may have been copied
   first_values: Map<Cell, Value> = Map(),
   optional_keys: Set<Cell> = Set(),  // those that a dictionary only has on some routes
-  safe_texts: Set<Id> = Set(),  // what `mark_safe` has made of strings
-  rewrapped: Set<Id> = Set(),  // what textwrap has made, which Jinja won't take for a Markup
-  arranged_from: Map<ObjectId, Value> = Map(),  // for a filter's list, what its chain began with
   frames: List<Frame> = [],
-  requests: Map<FunctionId, Request> = Map(),
-  handed_templates: Map<(Content, Int), Site> = Map(),  // with the script that hands each over
-  activations: List<Activation> = [],
+  templates: Templates = Templates {},
   catchers: List<Catcher> = [],
   is_live: Bool = true,  // false once the current route has left by a jump
 }

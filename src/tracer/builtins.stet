@@ -51,7 +51,7 @@ fn Tracer.call_builtin(edit self, name: Str, arguments: Arguments, site: Site) -
 
 fn Tracer.rewrap(edit self, text: Value) -> Value {
   result = @tidy(text)
-  @rewrapped.extend(result.filter_map(thing => thing.text_id()))
+  @note_rewrapped(result)
   result
 }
 

@@ -14,7 +14,7 @@ const max_distinct_items = 12
 const max_plain_alternatives = 3
 
 fn Tracer.renew_effort(edit self) {
-  is_top_level = @activations.is_empty() and @frames.all(frame => frame.call is none)
+  is_top_level = @templates.activations.is_empty() and @frames.all(frame => frame.call is none)
   if is_top_level { @effort = max(@effort, effort_per_entry) }
 }
 

@@ -20,7 +20,7 @@ fn Tracer.note(edit self, edit facts: Facts, slot: Slot, value: Value) {
   @effort -= value.size
   for thing in value.map(each => each.unpicked()) {
     // A recursion that sorts each level's list has to go as deep as one that doesn't.
-    if thing is :list(list) and copy @arranged_from.get(list) is some(source) {
+    if thing is :list(list) and copy @templates.arranged_from.get(list) is some(source) {
       @note(edit facts, slot, source)
     }
 

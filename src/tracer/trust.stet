@@ -60,8 +60,7 @@ fn Tracer.call_markup_function(edit self, name: Str, arguments: Arguments, site:
     (_, [subject]) if is_markup_class(name) => @new_markup(subject.value, site)
     _ if name.ends_with(".mark_safe") => {
       marked = @declare_trusted((try arguments.get(0, "s")).value, site)
-      @identify(marked, :marked_safe)
-      @safe_texts.extend(marked.filter_map(thing => thing.text_id()))
+      @note_marked_safe(marked)
       marked
     }
     (

@@ -32,8 +32,8 @@ fn Tracer.arrange(
 
 fn Tracer.new_arrangement(edit self, subject: Passed, items: SequenceId, site: Site) -> Value {
   list = @allocate_list(items, site)
-  @arranged_from[list] = Set.of(subject.value.flat_map(thing => {
-    if thing is :list(earlier) and @arranged_from.get(earlier) is some(source) {
+  @templates.arranged_from[list] = Set.of(subject.value.flat_map(thing => {
+    if thing is :list(earlier) and @templates.arranged_from.get(earlier) is some(source) {
       copy source
     } else {
       [thing]
@@ -46,7 +46,9 @@ fn Tracer.new_arrangement(edit self, subject: Passed, items: SequenceId, site: S
 // Returns whether the value may be a filter's list whose order isn't known.
 fn Tracer.is_rearranged(self, value: Value) -> Bool {
   value.any(thing => {
-    thing is :list(list) and @arranged_from.has(list) and @sequences.is_reordered(@items(list))
+    thing is :list(list)
+      and @templates.arranged_from.has(list)
+      and @sequences.is_reordered(@items(list))
   })
 }
 

@@ -76,24 +76,9 @@ fn Tracer.write_autoescape(
   }))
 }
 
-// Jinja takes anything with an `__html__` method for a Markup. What `mark_safe` gives has one.
-fn Tracer.as_markup(edit self, value: Value, site: Site) -> Value {
-  @for_each_thing(value, (edit tracer, thing) => match thing {
-    :instance(_) if tracer.call_special(thing, "__html__", Arguments {}, site) is some(text) => [
-      :safe(tracer.to_text(text, site)),
-    ]
-    :outside(outside) if tracer.objects[outside.object].identity is some(:marked_safe) => [
-      :safe(tracer.outside_text(outside)),
-    ]
-    :safe(id) if tracer.rewrapped.has(id) => [:text(id)]
-    :text(id) if tracer.safe_texts.has(id) => [:safe(id)]
-    else => [thing]
-  })
-}
-
 fn Tracer.autoescape(edit self, value: Value, site: Site) -> Value {
   var shown = Value()
-  for thing in @as_markup(value, site) {
+  for thing in @as_jinja_takes(value, site) {
     shown.push(
       if thing is :safe(_) {
         thing

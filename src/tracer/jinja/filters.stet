@@ -38,10 +38,10 @@ fn Tracer.standard_filter(
 ) -> Value? {
   value = subject.value
   match name {
-    "e" | "escape" => @escape_unless_safe(@as_markup(value, site), site)
-    "forceescape" => [:safe(@apply_step(html_escape(true), @as_markup(value, site), site))]
+    "e" | "escape" => @escape_unless_safe(@as_jinja_takes(value, site), site)
+    "forceescape" => [:safe(@apply_step(html_escape(true), @as_jinja_takes(value, site), site))]
     "urlencode" => @for_each_thing(value, (edit tracer, thing) => tracer.urlencode(thing, site))
-    "safe" => @new_markup(@as_markup(value, site), site)
+    "safe" => @new_markup(@as_jinja_takes(value, site), site)
     "length" | "count" | "round" => [:number(none)]
     "int" => @union([[:number(none)], arguments.get(0, "default")?.value else []])
     "default" | "d" => {

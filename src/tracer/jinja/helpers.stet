@@ -37,7 +37,7 @@ fn Tracer.registered_filter(self, here: Here, slot: Slot) -> Value {
 
 fn Tracer.request_of(self, helper: Thing) -> Request? {
   match helper {
-    :function(closure) => @requests.get(closure.id)
+    :function(closure) => @templates.requests.get(closure.id)
     :partial([function], _) => @request_of(function)
     else => none
   }

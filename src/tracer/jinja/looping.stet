@@ -86,22 +86,22 @@ data Activation { site: Site, facts: Facts }
 // as its variables bring something new.
 fn Tracer.write_nested(edit self, site: Site, scope: ObjectId, write: fn(edit Tracer) -> Id) -> Id {
   var facts = Facts { old_objects: @objects.size }
-  if @activations.last_where(each => each.site == site) is some(earlier) {
+  if @templates.activations.last_where(each => each.site == site) is some(earlier) {
     facts = copy earlier.facts
     known = facts.seen.size
     for slot, value in @visible_slots(scope) { @note(edit facts, slot, value) }
     if known > 0 and facts.seen.size == known { return @no_text() }
   }
 
-  @activations.push(Activation { site, facts })
+  @templates.activations.push(Activation { site, facts })
   written = write(edit self)
-  _ = @activations.pop()
+  _ = @templates.activations.pop()
   written
 }
 
 // Returns whether the rest of a rendering has to be given up, which is then reported.
 fn Tracer.gives_up(edit self) -> Bool {
   if @effort > -max_overspend { return false }
-  _ = @add_gap(:too_costly, @activations[0].site)
+  _ = @add_gap(:too_costly, @templates.activations[0].site)
   true
 }

@@ -20,6 +20,16 @@ data Compiled {
   autoescape: Value,  // the setting when it was compiled
 }
 
+// What the tracer keeps for the sake of Jinja's templates.
+type Templates {
+  activations: List<Activation> = [],
+  requests: Map<FunctionId, Request> = Map(),
+  arranged_from: Map<ObjectId, Value> = Map(),     // for a filter's list, what its chain began with
+  handed_over: Map<(Content, Int), Site> = Map(),  // with the script that hands each over
+  // The plain strings that Jinja takes for a Markup, and the Markups that it takes for plain.
+  misleading: Set<Thing> = Set(),
+}
+
 fn Tracer.new_jinja(edit self, take jinja: Jinja, site: Site) -> Value {
   [:jinja(@allocate(:jinja(site, Frozen.of(jinja))))]
 }
@@ -53,7 +63,7 @@ fn Tracer.call_jinja_function(edit self, name: Str, arguments: Arguments, site: 
     decorator if request_by(decorator) is some(request) => {
       helper = (try arguments.get(0)).value
       for thing in helper {
-        if thing is :function(closure) { @requests[closure.id] = request }
+        if thing is :function(closure) { @templates.requests[closure.id] = request }
       }
 
       helper

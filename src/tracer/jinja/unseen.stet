@@ -55,7 +55,9 @@ fn Tracer.render_unseen(
 
 // Much else has a `render`, such as a Markdown parser, which is made by a call and is given text.
 fn Tracer.looks_like_template(self, thing: Thing, arguments: Arguments) -> Bool {
-  if not (@activations.is_empty() and @has_jinja and @may_be_jinja(thing)) { return false }
+  if not (@templates.activations.is_empty() and @has_jinja and @may_be_jinja(thing)) {
+    return false
+  }
 
   is_given = thing is :outside(outside)
     and (@unseen(outside.object).is_parameter
@@ -88,7 +90,7 @@ fn Tracer.note_unseen_use(edit self, things: [Thing]) {
     if has_jinja_method([thing]) { continue }  // That's reported where it's handed over.
     :jinja(object) | :method(:jinja(object), _) = thing else continue
     if @jinja(object) is (named_at, :template(compiled)) {
-      @handed_templates[(compiled.content, @frames.last()?.script else @process().script)] =
+      @templates.handed_over[(compiled.content, @frames.last()?.script else @process().script)] =
         named_at
     }
   }
@@ -104,7 +106,7 @@ fn has_jinja_method(value: Value) -> Bool {
 
 // A template that only unseen code is given can only be rendered there.
 fn Tracer.report_unrendered(edit self) {
-  for (content, script), site in @handed_templates {
+  for (content, script), site in @templates.handed_over {
     is_rendered = @processes.any(
       process => process.scopes.has(script) and process.rendered_templates.has(content)
     )
