@@ -89,9 +89,7 @@ type Tracer {
   scripts: List<Frozen<Script>>,
   functions: List<List<Frozen<Function>>>,
   has_jinja: Bool,  // some script imports it
-  processes: List<Process>,
-  current_process: Int = 0,
-  companions: Map<Int, Set<Int>> = Map(),  // for each script, those that it's ever loaded with
+  processes: Processes,
   strings: Strings = Strings.new(),
   digests: Digests = Digests.new(),
   sequences: Sequences = Sequences.new(),
@@ -111,7 +109,6 @@ type Tracer {
   files: Map<Text, File> = Map(),
   listings: List<Listing>,  // without the scripts' own excerpts, which come first in theirs
   failures: List<Text> = [],
-  effort: Int = starting_effort,
   abandoned: Set<FunctionId> = Set(),
   // of the fields of outside data that may have been copied
   first_values: Map<Cell, Value> = Map(),
@@ -132,7 +129,7 @@ pub fn trace(scripts: [Script], paths: [Text]) -> Trace {
     modules: Modules.new(paths),
     listings: paths.map(path => Listing { path, excerpts: [] }),
     has_jinja: scripts.any(script => script.imports_jinja),
-    processes: List.filled_by(scripts.size, script => Process { script }),
+    processes: Processes { all: List.filled_by(scripts.size, script => Process { script }) },
     scripts: scripts.map(script => Frozen.of(script)),
     functions: scripts.map(script => script.functions.map(function => Frozen.of(function))),
   }

@@ -2,8 +2,8 @@
 // the work in bounds, and nothing that they leave out is passed in silence.
 part of tracer
 
-// Effort is counted in expressions, merged cells and the like. A run starts with plenty, and each
-// top-level call gets a little.
+// Effort is counted in expressions, merged cells and the like. A process starts with plenty, and
+// each top-level call gets a little.
 const starting_effort = 500_000
 const effort_per_expression = 50
 const effort_per_entry = 20_000
@@ -13,21 +13,23 @@ const max_overspend = 20_000
 const max_distinct_items = 12
 const max_plain_alternatives = 3
 
+fn Tracer.spend(edit self, effort: Int) { @process().effort -= effort }
+
 fn Tracer.renew_effort(edit self) {
   is_top_level = @templates.activations.is_empty() and @frames.all(frame => frame.call is none)
-  if is_top_level { @effort = max(@effort, effort_per_entry) }
+  if is_top_level { @process().effort = max(@process().effort, effort_per_entry) }
 }
 
 // Once effort has run out, a function that has already been followed isn't followed again.
 fn Tracer.is_too_costly(edit self, id: FunctionId) -> Bool {
   @renew_effort()
-  @effort <= 0 and @process().called.has(id)
+  @process().effort <= 0 and @process().called.has(id)
 }
 
 fn Tracer.skip_call(edit self, id: FunctionId, arguments: Arguments) -> Value {
   site = @function_site(id)
   given = @contents(arguments.all().flat_map(passed => passed.value))
-  @effort -= given.size
+  @spend(given.size)
   @hand_over(given)
   matters = @process().markup_handlers.has(id) or given.any(thing => @is_itself_processed(thing))
   if not matters { return @new_outside(site) }
@@ -37,7 +39,7 @@ fn Tracer.skip_call(edit self, id: FunctionId, arguments: Arguments) -> Value {
 
 // If skipping calls hasn't been enough, the running functions are given up.
 fn Tracer.stop_if_overspent(edit self) {
-  if @effort > -max_overspend { return }
+  if @process().effort > -max_overspend { return }
   id = @frame().call?.closure.id else return
   @abandon(id)
   @is_live = false
@@ -84,6 +86,6 @@ fn Tracer.shortened(edit self, sequence: SequenceId) -> SequenceId {
   weight = @sequences.weight(sequence)
   if weight <= F64(max_distinct_items) { return sequence }
   items = @sequences.items(sequence)
-  if weight < F64(@effort) and items.any(item => @has_tag(item.value)) { return sequence }
+  if weight < F64(@process().effort) and items.any(item => @has_tag(item.value)) { return sequence }
   @any_number_of(@any_item(sequence), items[0].site)
 }

@@ -8,8 +8,8 @@ fn Tracer.run_entries(edit self) {
     if entries.is_empty() { return }
 
     made = Set.of(@latest_instances.keys().map(class => @classes[class].site))
-    for index in 0..@processes.size {
-      @enter_process(index)
+    for index in 0..@processes.all.size {
+      @processes.current = index
       own = @process().defined.keys().filter(id => entries.has(id))
       @process().called.extend(own)
 
@@ -64,10 +64,10 @@ fn Tracer.forget_definitions(edit self, script: Int) {
 // A helper is only judged by what its callers pass, so each function is first tried on a copy of
 // the tracer, to see which others it calls. Callers tend to come last, so they're tried first.
 fn Tracer.find_entries(self) -> List<FunctionId> {
-  called = Set.of(@processes.flat_map(process => process.called.keys()))
+  called = Set.of(@processes.all.flat_map(process => process.called.keys()))
   var waiting = Map<FunctionId, Int>()  // with the process to try it in
   for index in @modules.in_order() {
-    for id, _ in @processes[index].defined {
+    for id, _ in @processes.all[index].defined {
       if not called.has(id) and (id.script == index or not waiting.has(id)) { waiting[id] = index }
     }
   }
@@ -78,7 +78,7 @@ fn Tracer.find_entries(self) -> List<FunctionId> {
   for id in reverse waiting.keys() {
     if helpers.has(id) { continue }
     mark = trial.memory.mark()
-    trial.enter_process(waiting[id])
+    trial.processes.current = waiting[id]
     trial.process().called = Set()
     trial.latest_instances = copy @latest_instances
     trial.run_entry(Entry { id, classes: trial.receiving_classes(id) })
@@ -89,7 +89,7 @@ fn Tracer.find_entries(self) -> List<FunctionId> {
 
   // Methods wait, so that they're given the instances that the functions make.
   found = entries.filter(id => not helpers.has(id)).reversed()
-  functions = found.filter(id => @processes[waiting[id]].defined[id].owner is none)
+  functions = found.filter(id => @processes.all[waiting[id]].defined[id].owner is none)
   if functions.is_empty() { found } else { functions }
 }
 

@@ -2,7 +2,7 @@ part of tracer
 
 fn Tracer.evaluate(edit self, expression: Expression) -> Value {
   site = @site(expression)
-  @effort -= 1
+  @spend(1)
   @or_outside(@evaluate_shape(expression, site), site)
 }
 

@@ -17,7 +17,7 @@ type Gist =
 data Facts { old_objects: Int, seen: Set<Fact> = Set() }
 
 fn Tracer.note(edit self, edit facts: Facts, slot: Slot, value: Value) {
-  @effort -= value.size
+  @spend(value.size)
   for thing in value.map(each => each.unpicked()) {
     // A recursion that sorts each level's list has to go as deep as one that doesn't.
     if thing is :list(list) and copy @templates.arranged_from.get(list) is some(source) {

@@ -16,7 +16,7 @@ fn Tracer.load(edit self, script: Int) -> ObjectId {
   if not @process().scopes.has(script) {
     scope = @allocate(:scope(none))
     @process().scopes[script] = scope
-    @effort += effort_per_expression * @scripts[script].excerpts.size
+    @process().effort += effort_per_expression * @scripts[script].excerpts.size
   }
 
   scope = @process().scopes[script]

@@ -213,7 +213,7 @@ fn Tracer.join_parts(edit self, edit joining: Joining, from: SequenceId, to: Seq
       }
     }
 
-    @effort -= 1
+    @spend(1)
     joined = @join_two(joining, joined, next)
   }
 

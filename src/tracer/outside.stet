@@ -141,7 +141,7 @@ fn Tracer.send_text(edit self, passed: Passed) {
 fn Tracer.send_out(edit self, passed: Passed) {
   @send_text(passed)
   contents = @contents(passed.value)
-  @effort -= contents.size
+  @spend(contents.size)
   @hand_over_jinja(passed, contents)
   for thing in contents {
     if thing is :dict(dict) | :instance(dict) {

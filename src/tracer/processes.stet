@@ -4,7 +4,7 @@ part of tracer
 
 data Process {
   script: Int,
-  effort: Int = starting_effort,       // what's left, while another process is followed
+  effort: Int = starting_effort,       // what's left
   scopes: Map<Int, ObjectId> = Map(),  // by script
   libraries: Map<Text, ObjectId> = Map(),
   classes: List<ObjectId> = [],
@@ -16,25 +16,24 @@ data Process {
   fillers: Set<Thing> = Set(),  // the text and numbers that `batch` has filled its rows with
 }
 
-fn Tracer.process(self) -> edit Process { @processes[@current_process] }
-
-// A process has the same index as its script.
-fn Tracer.enter_process(edit self, index: Int) {
-  @process().effort = @effort
-  @current_process = index
-  @effort = @process().effort
+type Processes {
+  all: List<Process>,  // each has the same index as its script
+  current: Int = 0,
+  companions: Map<Int, Set<Int>> = Map(),  // for each script, those that it's ever loaded with
 }
+
+fn Tracer.process(self) -> edit Process { @processes.all[@processes.current] }
 
 fn Tracer.run_scripts(edit self) {
   for script in 0..@scripts.size {
-    @enter_process(script)
+    @processes.current = script
     _ = @load(script)
   }
 
   for index in @modules.in_order() {
-    process = @processes[index]
+    process = @processes.all[index]
     for script, _ in process.scopes {
-      @companions.get_or_insert(script, Set()).extend(process.scopes.keys())
+      @processes.companions.get_or_insert(script, Set()).extend(process.scopes.keys())
     }
 
     for class in process.classes {
@@ -55,6 +54,6 @@ fn Tracer.known_classes(self) -> List<ObjectId> {
 fn Tracer.is_related(self, class: ObjectId) -> Bool {
   script = @classes[class].site.script
   @process().scopes.has(script)
-    or (@companions.get(@frames.first()?.script else @process().script) is some(scripts)
+    or (@processes.companions.get(@frames.first()?.script else @process().script) is some(scripts)
       and scripts.has(script))
 }

@@ -38,7 +38,7 @@ fn Tracer.merge(edit self, mark: Mark, take outcomes: List<Outcome>) -> Value {
       values.append(unnamed_values(cell, outcomes, writers))
     }
 
-    @effort -= values.sum(((_, value)) => value.size)
+    @spend(values.sum(((_, value)) => value.size))
     @memory.set(cell.object, cell.slot, @merge_cell(values, outcomes))
   }
 
@@ -113,7 +113,7 @@ fn Tracer.fork(
 ) -> Value {
   if count == 0 or not @is_live { return [] }
   if count == 1 { return follow(edit self, 0) }
-  @effort -= count
+  @spend(count)
 
   (mark, old_objects) = (@memory.mark(), @objects.size)
   var outcomes = List<Outcome>()
@@ -184,7 +184,7 @@ fn Tracer.jump(edit self, jump: Jump, value: Value = []) {
 
 fn Tracer.add_exit(edit self, catcher: Int, jump: Jump, value: Value) {
   for outcome in take @outcome(@catchers[catcher].mark, value) {
-    @effort -= outcome.changes.size
+    @spend(outcome.changes.size)
     @catchers[catcher].exits.push(Exit { jump, outcome })
   }
 }

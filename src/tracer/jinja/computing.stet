@@ -3,7 +3,7 @@ part of tracer
 
 fn Tracer.compute(edit self, here: Here, expression: syntax.Expression) -> Value {
   site = here.site(expression.id)
-  @effort -= 1
+  @spend(1)
   @or_outside(@compute_shape(here, expression, site), site)
 }
 

@@ -101,7 +101,7 @@ fn Tracer.write_nested(edit self, site: Site, scope: ObjectId, write: fn(edit Tr
 
 // Returns whether the rest of a rendering has to be given up, which is then reported.
 fn Tracer.gives_up(edit self) -> Bool {
-  if @effort > -max_overspend { return false }
+  if @process().effort > -max_overspend { return false }
   _ = @add_gap(:too_costly, @templates.activations[0].site)
   true
 }

@@ -62,7 +62,7 @@ fn Tracer.write_block(edit self, here: Here, block: [syntax.Statement]) -> Id {
   var pieces = List<Id>()
   for at, statement in block {
     if not @is_live or @gives_up() { break }
-    @effort -= 1
+    @spend(1)
     parents = @parents(here)
     if here.top is some(top) and parents.size > 1 and parents.has(:nothing) {
       pieces.push(@write_by_parent(here, top, block[at..]))

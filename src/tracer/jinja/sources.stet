@@ -115,7 +115,7 @@ fn Tracer.parse_source(edit self, literals: [Literal], spacing: Spacing) -> Froz
     return none
   }
 
-  @effort += effort_per_expression * tree.spans.size
+  @process().effort += effort_per_expression * tree.spans.size
   var sites = List<Site>()
   for span in tree.spans { sites.push(@span_site(passages, text, span)) }
   Frozen.of(Source { tree, sites })

@@ -107,7 +107,7 @@ fn has_jinja_method(value: Value) -> Bool {
 // A template that only unseen code is given can only be rendered there.
 fn Tracer.report_unrendered(edit self) {
   for (content, script), site in @templates.handed_over {
-    is_rendered = @processes.any(
+    is_rendered = @processes.all.any(
       process => process.scopes.has(script) and process.rendered_templates.has(content)
     )
     if not is_rendered { @strings.gaps.add((site, :rendered_unseen)) }
