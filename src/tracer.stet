@@ -55,6 +55,7 @@ import ./escaping { Encoding, Step, html_escape, specials_except }
 import ./folders { Folders }
 import ./jinja/syntax
 import ./jinja/tokens { Spacing }
+import ./listings { Listings }
 import ./markup
 import ./memory { Cell, Changes, Mark, Memory }
 import ./modules { Modules }
@@ -105,10 +106,7 @@ type Tracer {
   reordered_objects: Int = 0,  // how many there were when a loop over a reordered list began
   replaced: Map<Id, Replaced> = Map(),
   printed_paths: Map<Id, List<Ending>> = Map(),
-  span_ids: Map<(Int, Int?, Int, Text), Int> = Map(),
-  files: Map<Text, File> = Map(),
-  listings: List<Listing>,  // without the scripts' own excerpts, which come first in theirs
-  failures: List<Text> = [],
+  listings: Listings,
   abandoned: Set<FunctionId> = Set(),
   // of the fields of outside data that may have been copied
   first_values: Map<Cell, Value> = Map(),
@@ -127,7 +125,7 @@ pub data BadTemplate { message: Text }
 pub fn trace(scripts: [Script], paths: [Text]) -> Trace {
   var tracer = Tracer {
     modules: Modules.new(paths),
-    listings: paths.map(path => Listing { path, excerpts: [] }),
+    listings: Listings.new(scripts, paths),
     has_jinja: scripts.any(script => script.imports_jinja),
     processes: Processes { all: List.filled_by(scripts.size, script => Process { script }) },
     scripts: scripts.map(script => Frozen.of(script)),
@@ -137,14 +135,8 @@ pub fn trace(scripts: [Script], paths: [Text]) -> Trace {
   tracer.run_scripts()
   tracer.run_entries()
   tracer.report_unrendered()
-  if tracer.failures.first() is some(message) { fail BadTemplate { message } }
-
-  var listings = take tracer.listings
-  for at, script in scripts {
-    listings[at].excerpts = script.excerpts + copy listings[at].excerpts
-  }
-
-  Trace { strings: take tracer.strings, listings }
+  if tracer.listings.failures.first() is some(message) { fail BadTemplate { message } }
+  Trace { strings: take tracer.strings, listings: (take tracer.listings).with_scripts(scripts) }
 }
 
 fn Tracer.frame(self) -> read Frame { @frames.last() else panic("code is only traced in a frame") }

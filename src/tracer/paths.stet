@@ -2,9 +2,6 @@
 // outside data like any other, whose identity has its endings.
 part of tracer
 
-// A file that has been read, with the index of its listing.
-data File { listing: Int, text: Text }
-
 fn Tracer.endings(self, value: Value) -> List<Ending> {
   Set.of(without_none(value).flat_map(thing => match thing {
     :text(id) | :safe(id) =>
@@ -108,7 +105,9 @@ fn Tracer.file_method(
   if @has_items(file.object) { return none }  // A loop has read some of its lines.
   var texts = List<Value>(), others = List<Ending>()
   for ending in path {
-    if ending.is_html() and Folders.find(ending) is [only] and @read_file(only) is some(found) {
+    if ending.is_html()
+        and Folders.find(ending) is [only]
+        and @listings.read_file(only) is some(found) {
       literal = Literal { text: found.text, site, file: found.listing }
       texts.push([:text(@strings.add(:literal(literal)))])
     } else {
@@ -124,20 +123,4 @@ fn Tracer.file_method(
   }
 
   @union(texts)
-}
-
-// Returns none if it can't be read, which stops the check once the tracing is over.
-fn Tracer.read_file(edit self, name: Str) -> File? {
-  if @files.get(name) is some(file) { return copy file }
-  match Folders.read(name) {
-    :text(text) => {
-      @files[name] = File { listing: @listings.size, text }
-      @listings.push(Listing { path: name, excerpts: [], is_template: true })
-      return @files[name]
-    }
-    :unreadable(message) => @failures.push(message)
-    else => @failures.push("{name}: the file couldn't be read")
-  }
-
-  none
 }

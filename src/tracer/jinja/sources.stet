@@ -34,12 +34,11 @@ fn Tracer.passage(self, literal: Literal, start: Int) -> Passage {
 
   site = literal.site
   if site.role is not :script {
-    line = @listings[site.script].excerpts[site.expression - @own_excerpts(site.script)].line
     return Passage {
       start,
       listing: site.script,
       constant: site.expression,
-      first_line: line,
+      first_line: @listings.line_of(site),
       line_starts: [],
     }
   }
@@ -54,8 +53,6 @@ fn Tracer.passage(self, literal: Literal, start: Int) -> Passage {
   }
 }
 
-fn Tracer.own_excerpts(self, listing: Int) -> Int { @scripts.get(listing)?.excerpts.size else 0 }
-
 const excerpt_size = 60  // as in python.py
 
 fn excerpt_of(code: Str) -> Text {
@@ -64,7 +61,6 @@ fn excerpt_of(code: Str) -> Text {
   if text.char_count() > excerpt_size { "{text.first_chars(excerpt_size - 1)}…" } else { text }
 }
 
-// An expression keeps its site, however many templates its passage is a part of.
 fn Tracer.span_site(edit self, passages: [Passage], text: Str, span: syntax.Span) -> Site {
   passage = passage_at(passages, span.start)
   excerpt = Excerpt {
@@ -72,13 +68,13 @@ fn Tracer.span_site(edit self, passages: [Passage], text: Str, span: syntax.Span
     text: excerpt_of(text[span.start..span.end]),
   }
 
-  key = (passage.listing, passage.constant, span.start - passage.start, copy excerpt.text)
-  if not @span_ids.has(key) {
-    @span_ids[key] = @own_excerpts(passage.listing) + @listings[passage.listing].excerpts.size
-    @listings[passage.listing].excerpts.push(excerpt)
+  written_at = listings.Span {
+    listing: passage.listing,
+    constant: passage.constant,
+    offset: span.start - passage.start,
   }
 
-  Site { script: passage.listing, expression: @span_ids[key], role: :template }
+  @listings.site_of(written_at, excerpt)
 }
 
 // Returns none if it can't be read or parsed, which stops the check once the tracing is over.
@@ -88,7 +84,7 @@ fn Tracer.source_of(edit self, content: Content, spacing: Spacing, site: Site) -
     literals: List<Literal> = match content {
       :constant(pieces) => pieces
       :file(name) => {
-        file = try @read_file(name)
+        file = try @listings.read_file(name)
         [Literal { text: file.text, site, file: file.listing }]
       }
     }
@@ -109,9 +105,7 @@ fn Tracer.parse_source(edit self, literals: [Literal], spacing: Spacing) -> Froz
 
   tree = syntax.parse(text, spacing) catch broken {
     passage = passage_at(passages, broken.at)
-    @failures.push(
-      "{@listings[passage.listing].path}:{passage.line_at(broken.at)}: {broken.message}"
-    )
+    @listings.note_broken(passage.listing, passage.line_at(broken.at), broken.message)
     return none
   }
 
