@@ -85,36 +85,49 @@ data Frame {
   loops: Int = 0,  // how many of its own are running
 }
 
-type Tracer {
+// The scripts, as they were given.
+data Program {
   modules: Modules,
   scripts: List<Frozen<Script>>,
   functions: List<List<Frozen<Function>>>,
   has_jinja: Bool,  // some script imports it
+}
+
+fn Program.new(scripts: [Script], paths: [Text]) -> Program {
+  Program {
+    modules: Modules.new(paths),
+    scripts: scripts.map(script => Frozen.of(script)),
+    functions: scripts.map(script => script.functions.map(function => Frozen.of(function))),
+    has_jinja: scripts.any(script => script.imports_jinja),
+  }
+}
+
+type Tracer {
+  program: Program,
+  listings: Listings,
   processes: Processes,
+
+  // What the scripts have built.
   strings: Strings = Strings.new(),
   digests: Digests = Digests.new(),
   sequences: Sequences = Sequences.new(),
-  memory: Memory = Memory.new(),
   objects: List<Object> = [],
+
+  // Where the current route has got to.
+  memory: Memory = Memory.new(),
+  frames: List<Frame> = [],
+  catchers: List<Catcher> = [],
+  is_live: Bool = true,  // false once it has left by a jump
+
+  // Each feature has one field, whose type is in that feature's part.
+  classes: Classes = Classes {},
+  fields: Fields = Fields {},
+  loops: Loops = Loops {},
   picks: Picks = Picks {},
   popped: Map<ObjectId, Popped> = Map(),
-  set_in_loops: Set<Cell> = Set(),  // the variables that a pass of a loop has assigned
-  classes: Map<ObjectId, Class> = Map(),
-  class_examples: Map<Site, ObjectId> = Map(),
-  latest_instances: Map<ObjectId, ObjectId> = Map(),  // by class
-  appended: List<Value> = [],  // everything that has been added to a list
-  reordered_objects: Int = 0,  // how many there were when a loop over a reordered list began
   replaced: Map<Id, Replaced> = Map(),
-  printed_paths: Map<Id, List<Ending>> = Map(),
-  listings: Listings,
-  abandoned: Set<FunctionId> = Set(),
-  // of the fields of outside data that may have been copied
-  first_values: Map<Cell, Value> = Map(),
-  optional_keys: Set<Cell> = Set(),  // those that a dictionary only has on some routes
-  frames: List<Frame> = [],
+  printed_paths: PrintedPaths = Map(),
   templates: Templates = Templates {},
-  catchers: List<Catcher> = [],
-  is_live: Bool = true,  // false once the current route has left by a jump
 }
 
 pub data Trace { strings: Strings, listings: List<Listing> }
@@ -124,12 +137,9 @@ pub data BadTemplate { message: Text }
 
 pub fn trace(scripts: [Script], paths: [Text]) -> Trace {
   var tracer = Tracer {
-    modules: Modules.new(paths),
+    program: Program.new(scripts, paths),
     listings: Listings.new(scripts, paths),
-    has_jinja: scripts.any(script => script.imports_jinja),
     processes: Processes { all: List.filled_by(scripts.size, script => Process { script }) },
-    scripts: scripts.map(script => Frozen.of(script)),
-    functions: scripts.map(script => script.functions.map(function => Frozen.of(function))),
   }
 
   tracer.run_scripts()

@@ -76,7 +76,7 @@ fn Tracer.set_attribute(edit self, owner: Value, name: Str, source: Passed) {
     match thing {
       :outside(outside) => tracer.set_field(outside.object, name, source)
       :instance(instance) => tracer.set_instance_attribute(instance, name, source)
-      :module(module) if tracer.modules.script(module) is some(script) =>
+      :module(module) if tracer.program.modules.script(module) is some(script) =>
         tracer.memory.set(tracer.load(script), :variable(name), source.value)
       :jinja(object) => tracer.change_setting(object, name, source)
       :class(class) => tracer.memory.set(class, :variable(name), source.value)

@@ -6,6 +6,12 @@ data Class { site: Site, bases: List<ObjectId>, fields: Map<Text, ClassField> }
 // `time` is what the annotation meant where the class was defined.
 data ClassField { declared: Parameter, time: TimeKind? }
 
+type Classes {
+  all: Map<ObjectId, Class> = Map(),
+  examples: Map<Site, ObjectId> = Map(),  // one for each definition, of any process that has it
+  latest_instances: Map<ObjectId, ObjectId> = Map(),  // by class
+}
+
 fn Tracer.define_class(
   edit self,
   bases: [Expression],
@@ -18,7 +24,7 @@ fn Tracer.define_class(
     for thing in @evaluate(base) {
       :class(class) = thing else continue
       known_bases.push(class)
-      for name, field in @classes[class].fields { all_fields[name] = field }
+      for name, field in @classes.all[class].fields { all_fields[name] = field }
     }
   }
 
@@ -27,7 +33,7 @@ fn Tracer.define_class(
   }
 
   class = @allocate(:scope(@frame().scope))
-  @classes[class] = Class { site, bases: known_bases, fields: all_fields }
+  @classes.all[class] = Class { site, bases: known_bases, fields: all_fields }
   @process().classes.push(class)
   @frames.push(Frame { script: @frame().script, scope: class })
   @run_block(body)
@@ -36,9 +42,9 @@ fn Tracer.define_class(
 }
 
 // Returns a class and its ancestors, in the order that their members are looked up.
-fn Tracer.lineage(self, class: ObjectId) -> List<ObjectId> {
-  all = [class] + @classes[class].bases.flat_map(base => @lineage(base))
-  Set.of(all.reversed()).keys().reversed()
+fn Classes.lineage(self, class: ObjectId) -> List<ObjectId> {
+  found = [class] + @all[class].bases.flat_map(base => @lineage(base))
+  Set.of(found.reversed()).keys().reversed()
 }
 
 fn Tracer.class_of(self, thing: Thing) -> ObjectId? {
@@ -50,7 +56,7 @@ fn Tracer.class_of(self, thing: Thing) -> ObjectId? {
 }
 
 fn Tracer.class_member(self, thing: Thing, name: Str) -> Value {
-  @memory.first_set(@lineage(@class_of(thing) else return []), :variable(name))
+  @memory.first_set(@classes.lineage(@class_of(thing) else return []), :variable(name))
 }
 
 // Returns what a class's member is when it's read through an instance, or through the class.
@@ -164,16 +170,16 @@ fn Tracer.call_special(
 
 fn Tracer.instantiate(edit self, class: ObjectId, arguments: Arguments, site: Site) -> Value {
   instance = @allocate(:instance(class, site))
-  @latest_instances[class] = instance
+  @classes.latest_instances[class] = instance
   if @call_special(:instance(instance), "__init__", arguments, site) is none {
     // It's a dataclass, or something like one.
-    for index, field in @classes[class].fields.values() {
+    for index, field in @classes.all[class].fields.values() {
       name = field.declared.name
       value = arguments.get(index, name)?.value else @missing_field(class, field, arguments, site)
       @set_field(instance, name, Passed { value, site })
     }
 
-    fields = @classes[class].fields.keys()
+    fields = @classes.all[class].fields.keys()
     others = Arguments {
       ..arguments,
       positional: arguments.positional[min(fields.size, arguments.positional.size)..],
@@ -248,8 +254,8 @@ fn Tracer.inherited_member(
   name: Str,
   site: Site,
 ) -> Value {
-  own = @lineage(@class_of(receiver) else owner)
-  lineage = if own.has(owner) { own } else { @lineage(owner) }
+  own = @classes.lineage(@class_of(receiver) else owner)
+  lineage = if own.has(owner) { own } else { @classes.lineage(owner) }
   after = lineage.find(owner) else panic("a lineage has its own class")
   @bind(@memory.first_set(lineage[after + 1..], :variable(name)), receiver, site)
 }
@@ -266,10 +272,10 @@ fn Tracer.binding_for(self, decorator: Thing) -> Binding? {
 
 // Returns the classes that an unseen instance of this one may be of.
 fn Tracer.descendants(self, ancestor: ObjectId) -> List<ObjectId> {
-  site = @classes[ancestor].site
+  site = @classes.all[ancestor].site
   own = Set.of(@process().classes)
-  @concrete(@known_classes().filter(class => @lineage(class).any(each => {
-    each == ancestor or (not own.has(class) and @classes[each].site == site)
+  @concrete(@known_classes().filter(class => @classes.lineage(class).any(each => {
+    each == ancestor or (not own.has(class) and @classes.all[each].site == site)
   })))
 }
 
@@ -299,5 +305,5 @@ fn Tracer.guessed_instances(edit self, object: ObjectId, name: Str, wants_proper
 }
 
 fn Tracer.unseen_instance(edit self, class: ObjectId) -> Value {
-  @instantiate(class, Arguments { unseen: :plain }, copy @classes[class].site)
+  @instantiate(class, Arguments { unseen: :plain }, copy @classes.all[class].site)
 }

@@ -15,7 +15,8 @@ fn Tracer.is_settled(self, expression: Expression) -> Bool {
     :variable(name) => @frame().call is some(call)
       and @function(call.closure.id).parameters.any(parameter => parameter.name == name)
     :call(Expression { shape: :variable("isinstance"), .. }, _) => true
-    :deep_expression(index) => @is_settled(@scripts[@frame().script].deep_expressions[index])
+    :deep_expression(index) =>
+      @is_settled(@program.scripts[@frame().script].deep_expressions[index])
     else => false
   }
 }

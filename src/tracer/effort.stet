@@ -47,8 +47,8 @@ fn Tracer.stop_if_overspent(edit self) {
 
 // Has the function reported as uncertain.
 fn Tracer.abandon(edit self, id: FunctionId) {
-  if @abandoned.has(id) { return }
-  @abandoned.add(id)
+  if @processes.abandoned.has(id) { return }
+  @processes.abandoned.add(id)
   site = @function_site(id)
   @strings.output(@apply_step(:abandoned, @new_outside(site), site))
 }

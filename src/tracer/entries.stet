@@ -7,7 +7,7 @@ fn Tracer.run_entries(edit self) {
     entries = Set.of(@find_entries())
     if entries.is_empty() { return }
 
-    made = Set.of(@latest_instances.keys().map(class => @classes[class].site))
+    made = Set.of(@classes.latest_instances.keys().map(class => @classes.all[class].site))
     for index in 0..@processes.all.size {
       @processes.current = index
       own = @process().defined.keys().filter(id => entries.has(id))
@@ -28,7 +28,7 @@ fn Tracer.entry(edit self, id: FunctionId, made: Set<Site>) -> Entry? {
   all = @receiving_classes(id)
   classes = all.filter(class => {
     @process().classes.has(class)
-      and (@latest_instances.has(class) or not made.has(@classes[class].site))
+      and (@classes.latest_instances.has(class) or not made.has(@classes.all[class].site))
   })
 
   if classes.is_empty() and not all.is_empty() { return none }
@@ -56,7 +56,7 @@ fn Tracer.run_together(edit self, entries: [Entry]) {
 }
 
 fn Tracer.forget_definitions(edit self, script: Int) {
-  classes = @process().classes.filter(class => @classes[class].site.script != script)
+  classes = @process().classes.filter(class => @classes.all[class].site.script != script)
   @process().classes = classes
   @process().defined.retain((id, _) => id.script != script)
 }
@@ -66,7 +66,7 @@ fn Tracer.forget_definitions(edit self, script: Int) {
 fn Tracer.find_entries(self) -> List<FunctionId> {
   called = Set.of(@processes.all.flat_map(process => process.called.keys()))
   var waiting = Map<FunctionId, Int>()  // with the process to try it in
-  for index in @modules.in_order() {
+  for index in @program.modules.in_order() {
     for id, _ in @processes.all[index].defined {
       if not called.has(id) and (id.script == index or not waiting.has(id)) { waiting[id] = index }
     }
@@ -80,7 +80,7 @@ fn Tracer.find_entries(self) -> List<FunctionId> {
     mark = trial.memory.mark()
     trial.processes.current = waiting[id]
     trial.process().called = Set()
-    trial.latest_instances = copy @latest_instances
+    trial.classes.latest_instances = copy @classes.latest_instances
     trial.run_entry(Entry { id, classes: trial.receiving_classes(id) })
     trial.memory.rewind(mark)
     helpers.add_all(trial.process().called.filter(other => other != id))
@@ -150,8 +150,8 @@ fn Tracer.receivers(edit self, entry: Entry) -> List<Thing> {
 
   var instances = Value()
   for class in entry.classes {
-    if not @latest_instances.has(class) { _ = @unseen_instance(class) }
-    instances.push(:instance(@latest_instances[class]))
+    if not @classes.latest_instances.has(class) { _ = @unseen_instance(class) }
+    instances.push(:instance(@classes.latest_instances[class]))
   }
 
   instances

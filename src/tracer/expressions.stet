@@ -30,7 +30,7 @@ fn Tracer.evaluate_shape(edit self, expression: Expression, site: Site) -> Value
     :dict_of(entries) => @evaluate_dict(entries, site)
     :trusted(source) => @declare_trusted(@evaluate(source), site)
     :deep_expression(index) => {
-      script = copy @scripts[site.script]
+      script = copy @program.scripts[site.script]
       @evaluate(script.deep_expressions[index])
     }
     :comprehension(body) => @run_comprehension(body, site)

@@ -33,7 +33,7 @@ fn Tracer.note(edit self, edit facts: Facts, slot: Slot, value: Value) {
         if object < facts.old_objects { :plain(thing) } else { @gist_of(object) },
       ]
       :jinja(object) => [@gist_of(object)]
-      :class(class) => [:made_at(@classes[class].site)]
+      :class(class) => [:made_at(@classes.all[class].site)]
       :number(_) => [:plain(:number(none))]
       :truth(_) | :nothing | :undefined | :module(_) => [:plain(thing)]
       :partial(function, arguments) => {

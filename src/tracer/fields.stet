@@ -8,6 +8,11 @@ const index_prefix = "#"
 // copied and looked up with the others, so it needs a name too.
 const unread_name: Text = "<any field>"
 
+type Fields {
+  first_values: Map<Cell, Value> = Map(),  // of those of outside data that may have been copied
+  optional_keys: Set<Cell> = Set(),        // those that a dictionary only has on some routes
+}
+
 fn Tracer.key_name(self, key: Value) -> Text? {
   if key is [:number(some(number))] { "{index_prefix}{number}" } else { @constant(key) }
 }
@@ -17,7 +22,7 @@ fn Tracer.field_names(self, object: ObjectId) -> List<Text> {
 }
 
 fn Tracer.may_be_unset(self, object: ObjectId, name: Str) -> Bool {
-  @optional_keys.has(Cell { object, slot: :field(name) })
+  @fields.optional_keys.has(Cell { object, slot: :field(name) })
 }
 
 // Returns a field's slot, having given it what it held before anything was stored there.
@@ -41,7 +46,7 @@ fn Tracer.open_field(edit self, object: ObjectId, name: Str, site: Site) -> Slot
 
     if value.is_empty() { return slot }
     if @memory.has(Cell { object, slot: :field(unread_name) }) {
-      @first_values[Cell { object, slot }] = value
+      @fields.first_values[Cell { object, slot }] = value
     }
 
     @memory.seed(object, slot, value)
@@ -59,7 +64,7 @@ fn Tracer.as_copied(edit self, thing: Thing, name: Str) -> Value {
   if not is_unread or name == unread_name { return [thing] }
 
   cell = Cell { object: original, slot: @open_field(original, name, unread.site) }
-  first = @first_values.get(cell) else return [thing]
+  first = @fields.first_values.get(cell) else return [thing]
   first.map(each => each.read_at(unread.site))
 }
 
@@ -157,7 +162,9 @@ fn Tracer.copy_fields(edit self, from: ObjectId, to: ObjectId, site: Site) {
 
   if not others.is_empty() { @store(to, keys, Passed { value: others, site }) }
   for name in @field_names(from) {
-    if @may_be_unset(from, name) { @optional_keys.add(Cell { object: to, slot: :field(name) }) }
+    if @may_be_unset(from, name) {
+      @fields.optional_keys.add(Cell { object: to, slot: :field(name) })
+    }
 
     @set_field(to, name, Passed { value: @field(from, name, site), site })
   }

@@ -2,7 +2,7 @@
 part of tracer
 
 fn Tracer.function(self, id: FunctionId) -> read Frozen<Function> {
-  @functions[id.script][id.index]
+  @program.functions[id.script][id.index]
 }
 
 fn Tracer.function_site(self, id: FunctionId) -> Site {
@@ -21,7 +21,7 @@ fn Tracer.define_function(edit self, index: Int) -> Value {
 
   // A method doesn't see its class's names.
   scopes = @visible_scopes()
-  closure = if @classes.has(scopes[0]) {
+  closure = if @classes.all.has(scopes[0]) {
     Closure { id, scope: scopes[1], defaults, annotated_times, owner: scopes[0] }
   } else {
     Closure { id, scope: scopes[0], defaults, annotated_times }

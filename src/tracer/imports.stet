@@ -16,14 +16,14 @@ fn Tracer.load(edit self, script: Int) -> ObjectId {
   if not @process().scopes.has(script) {
     scope = @allocate(:scope(none))
     @process().scopes[script] = scope
-    @process().effort += effort_per_expression * @scripts[script].excerpts.size
+    @process().effort += effort_per_expression * @program.scripts[script].excerpts.size
   }
 
   scope = @process().scopes[script]
   if not @is_live or not @memory.get(scope, :loaded).is_empty() { return scope }
 
   @memory.set(scope, :loaded, [:nothing])
-  source = copy @scripts[script]
+  source = copy @program.scripts[script]
   @frames.push(Frame { script, scope })
   @run_block(source.body)
   _ = @frames.pop()
@@ -34,25 +34,25 @@ fn Tracer.load(edit self, script: Int) -> ObjectId {
 }
 
 fn Tracer.import_module(edit self, level: Int, dotted_name: Str, site: Site) -> Value {
-  module = @modules.resolve(@frame().script, level, dotted_name)
+  module = @program.modules.resolve(@frame().script, level, dotted_name)
     else return @library("{".".repeat(level)}{dotted_name}", site)
 
-  if @modules.script(module) is some(script) { _ = @load(script) }
+  if @program.modules.script(module) is some(script) { _ = @load(script) }
   [:module(module)]
 }
 
 fn Tracer.module_member(edit self, module: Str, name: Str) -> Value {
-  if @modules.script(module) is some(script) {
+  if @program.modules.script(module) is some(script) {
     value = @memory.get(@load(script), :variable(name))
     if not value.is_empty() { return value }
   }
 
-  if @modules.submodule(module, name) is some(inner) { return [:module(inner)] }
+  if @program.modules.submodule(module, name) is some(inner) { return [:module(inner)] }
 
   // The script that's run isn't the module of that name, so Python loads it again for an import
   // that leads back to it. That only matters if it hasn't yet defined the name.
   own = @process().script
-  if @modules.script(module) != own or not @is_waiting_for_import(own) { return [] }
+  if @program.modules.script(module) != own or not @is_waiting_for_import(own) { return [] }
   _ = @process().scopes.swap_remove(own)
   @memory.get(@load(own), :variable(name))
 }
@@ -67,7 +67,7 @@ fn Tracer.is_waiting_for_import(self, script: Int) -> Bool {
 fn Tracer.import_all(edit self, source: Passed) {
   scope = @frame().scope
   for thing in source.value {
-    if thing is :module(module) and @modules.script(module) is some(script) {
+    if thing is :module(module) and @program.modules.script(module) is some(script) {
       from = @load(script)
       for slot in @memory.slots(from) {
         is_private = slot is :variable(name) and name.starts_with("_")

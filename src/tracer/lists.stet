@@ -30,7 +30,7 @@ fn Tracer.set_items(edit self, list: ObjectId, sequence: SequenceId) {
 }
 
 fn Tracer.push_item(edit self, list: ObjectId, item: Passed) {
-  @appended.push(item.value)
+  @loops.appended.push(item.value)
   one = Passed { ..item, value: @as_one(item.value) }
   @grow(list, @sequences.push(@items(list), :item(one)))
 }
@@ -42,7 +42,7 @@ fn Tracer.extend_items(edit self, list: ObjectId, items: Passed) {
 
 // A list that outlasts a pass of a loop gets its items in the order of the passes.
 fn Tracer.grow(edit self, list: ObjectId, longer: SequenceId) {
-  is_reordered = list < @reordered_objects
+  is_reordered = list < @loops.reordered_objects
   @set_items(list, if is_reordered { @sequences.reordered(longer) } else { longer })
 }
 

@@ -2,6 +2,12 @@
 // pass carries something new into a variable or a list.
 part of tracer
 
+type Loops {
+  appended: List<Value> = [],   // everything that has been added to a list
+  assigned: Set<Cell> = Set(),  // the variables that a pass has assigned
+  reordered_objects: Int = 0,   // how many there were when a loop over a reordered list began
+}
+
 data Progress {
   facts: Facts,
   outer_objects: Int,  // the objects with lower ids are those that outlast a pass
@@ -11,7 +17,7 @@ data Progress {
 
 fn Tracer.run_pass(edit self, edit progress: Progress, run: fn(edit Tracer)) {
   mark = @memory.mark()
-  appended = @appended.size
+  appended = @loops.appended.size
   known = progress.facts.seen.size
   run(edit self)
 
@@ -20,7 +26,7 @@ fn Tracer.run_pass(edit self, edit progress: Progress, run: fn(edit Tracer)) {
       if cell.object < progress.outer_objects { @note(edit progress.facts, cell.slot, value) }
     }
 
-    for value in copy @appended[appended..] { @note(edit progress.facts, :items, value) }
+    for value in copy @loops.appended[appended..] { @note(edit progress.facts, :items, value) }
   }
 
   progress.is_settled = progress.facts.seen.size == known
@@ -29,8 +35,8 @@ fn Tracer.run_pass(edit self, edit progress: Progress, run: fn(edit Tracer)) {
 fn Tracer.for_each_item(edit self, sequence: SequenceId, body: fn(edit Tracer, Passed)) {
   whole = @sequences.before_selecting(sequence)
   if @sequences.is_exact(whole) {
-    outer = @reordered_objects
-    if not @sequences.is_indexed(sequence) { @reordered_objects = @objects.size }
+    outer = @loops.reordered_objects
+    if not @sequences.is_indexed(sequence) { @loops.reordered_objects = @objects.size }
     for item in @sequences.items(whole) {
       if not @is_live { break }
       if whole == sequence {
@@ -40,7 +46,7 @@ fn Tracer.for_each_item(edit self, sequence: SequenceId, body: fn(edit Tracer, P
       }
     }
 
-    @reordered_objects = outer
+    @loops.reordered_objects = outer
     return
   }
 

@@ -2,6 +2,9 @@
 // outside data like any other, whose identity has its endings.
 part of tracer
 
+// The endings of each string that's a path which has been turned into text.
+type PrintedPaths = Map<Id, List<Ending>>
+
 fn Tracer.endings(self, value: Value) -> List<Ending> {
   Set.of(without_none(value).flat_map(thing => match thing {
     :text(id) | :safe(id) =>

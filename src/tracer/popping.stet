@@ -53,7 +53,7 @@ fn Tracer.has_other_names(self, items: Value) -> Bool {
   scopes = Set.of(@frames.flat_map(frame => @scopes_from(frame.scope)))
   not objects.is_empty() and scopes.any(scope => @memory.slots(scope).any(slot => {
     // What a loop leaves behind is seldom used again.
-    not @set_in_loops.has(Cell { object: scope, slot })
+    not @loops.assigned.has(Cell { object: scope, slot })
       and objects_in(@memory.get(scope, slot)).any(object => objects.has(object))
   }))
 }

@@ -34,7 +34,7 @@ fn Tracer.merge(edit self, mark: Mark, take outcomes: List<Outcome>) -> Value {
         if made.all(each => outcome.changes.has(each)) { values.push((at, before)) }
       }
     } else if indexes.size < outcomes.size and @objects[cell.object].form is :dict(_) {
-      @optional_keys.add(cell)
+      @fields.optional_keys.add(cell)
       values.append(unnamed_values(cell, outcomes, writers))
     }
 

@@ -32,7 +32,7 @@ fn Tracer.run(edit self, statement: Statement) {
       @in_loop((edit tracer) => tracer.run_while(condition, body, after))
     :attempt(attempt) => @run_attempt(attempt)
     :deep_block(index) => {
-      script = copy @scripts[@frame().script]
+      script = copy @program.scripts[@frame().script]
       @run_block(script.deep_blocks[index])
     }
     :give(source) => @jump(:returning, @evaluate(source))
@@ -68,7 +68,7 @@ fn Tracer.assign(edit self, target: Expression, source: Passed) {
     :variable(name) => {
       scope = @scope_to_assign(name)
       if @frame().loops > 0 {
-        @set_in_loops.add(Cell { object: scope, slot: :variable(name) })
+        @loops.assigned.add(Cell { object: scope, slot: :variable(name) })
       }
 
       @memory.set(scope, :variable(name), @as_one(source.value))

@@ -38,7 +38,7 @@ fn Tracer.declare_trusted(edit self, value: Value, site: Site, within: [ObjectId
 // Returns a value as it is in an object's field, which its class may declare as trusted.
 fn Tracer.as_declared(edit self, object: ObjectId, name: Str, value: Value, site: Site) -> Value {
   :instance(class, _) = @objects[object].form else return value
-  is_trusted = @classes[class].fields.get(name)?.declared.is_trusted == true
+  is_trusted = @classes.all[class].fields.get(name)?.declared.is_trusted == true
   if is_trusted { @declare_trusted(value, site) } else { value }
 }
 

@@ -43,7 +43,7 @@ fn Tracer.passage(self, literal: Literal, start: Int) -> Passage {
     }
   }
 
-  script = @scripts[site.script]
+  script = @program.scripts[site.script]
   Passage {
     start,
     listing: site.script,

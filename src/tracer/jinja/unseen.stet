@@ -22,7 +22,7 @@ fn Tracer.imports_any(self, packages: Str) -> Bool {
 
 fn Tracer.may_be_jinja(self, thing: Thing) -> Bool {
   if @library_name(thing) is some(name) and is_in(other_engines, name) { return false }
-  @has_jinja or not @imports_any(other_engines)
+  @program.has_jinja or not @imports_any(other_engines)
 }
 
 // Other libraries have a `from_string` too, so this only matters once the result is rendered.
@@ -55,7 +55,7 @@ fn Tracer.render_unseen(
 
 // Much else has a `render`, such as a Markdown parser, which is made by a call and is given text.
 fn Tracer.looks_like_template(self, thing: Thing, arguments: Arguments) -> Bool {
-  if not (@templates.activations.is_empty() and @has_jinja and @may_be_jinja(thing)) {
+  if not (@templates.activations.is_empty() and @program.has_jinja and @may_be_jinja(thing)) {
     return false
   }
 
@@ -71,7 +71,7 @@ fn Tracer.looks_like_template(self, thing: Thing, arguments: Arguments) -> Bool 
 
 // A class's `render` that calls `self.template.render` isn't taken to be calling itself.
 fn Tracer.delegates_to_jinja(self, guesses: Value, method: Str) -> Bool {
-  (is_loading(method) or is_rendering(method)) and @has_jinja and guesses.all(instance => {
+  (is_loading(method) or is_rendering(method)) and @program.has_jinja and guesses.all(instance => {
     @class_member(instance, method) is [:function(closure)]
       and @frames.any(frame => frame.is_running(closure))
   })
