@@ -1,5 +1,6 @@
 // Scans each page from its start, and lists what can fill each blank and where that blank is.
-import ./escaping { Encoding, Special, Step, form_after, shown, specials_except, specials_in }
+import ./constants
+import ./escaping { Encoding, Special, Step, shown, specials_except }
 import ./links { Rest, Stretch }
 import ./lookahead { Lookahead, Surroundings, before_text, before_value, distinct }
 import ./markup { LinkPart, Position, State }
@@ -18,9 +19,9 @@ pub data Filling {
 data Context {
   // The innermost blank that's outside every step, since that's where the result meets the markup.
   blank: Site? = none,
-  steps: List<Step> = [],     // in the order that they're applied
-  is_template: Bool = false,  // this is the text between the blanks of a string that has steps
-  whole_link: States = [],    // where the link starts, if its innermost encoding is of all of it
+  steps: List<Step> = [],  // in the order that they're applied
+  is_between_blanks: Bool = false,  // this is the literal text of a string that has steps
+  whole_link: States = [],  // where the link starts, if its innermost encoding is of all of it
   // The innermost step that encodes a string to go in a link. That string is decoded before it's
   // read, so it may have links of its own.
   wrapper: Int? = none,
@@ -28,9 +29,11 @@ data Context {
   rests: List<Rest>,       // what may follow, in the page or in the wrapper's string
 }
 
-fn Context.in_template(self) -> Context { Context { ..self, is_template: not @steps.is_empty() } }
+fn Context.between_blanks(self) -> Context {
+  Context { ..self, is_between_blanks: not @steps.is_empty() }
+}
 
-fn Context.fills_blank(self) -> Bool { @blank is not none and not @is_template }
+fn Context.fills_blank(self) -> Bool { @blank is not none and not @is_between_blanks }
 
 // Returns the steps that are applied inside the wrapper's string.
 fn Context.own_steps(self) -> List<Step> { @steps[..(@wrapper else @steps.size)] }
@@ -204,7 +207,10 @@ fn Scan.first_part(edit self, strings: Strings, id: Id, context: Context) -> (Id
     :choice(options) => (try options.first(), copy context)
     :concat(pieces) => {
       first = try pieces.first()
-      (first, Context { ..context.in_template(), rests: @rests_after(strings, pieces, context)[0] })
+      (
+        first,
+        Context { ..context.between_blanks(), rests: @rests_after(strings, pieces, context)[0] },
+      )
     }
     else => none
   }
@@ -215,7 +221,7 @@ fn Scan.visit_node(edit self, strings: Strings, id: Id, point: Point, context: C
     :literal(literal) if literal.is_padding and literal.trust is not :trusted => @visit_value(
       literal.site,
       literal.trust,
-      specials_at(literal.text, point.states),
+      constants.specials_in_value(literal.text, point.states),
       point,
       context,
     )
@@ -223,8 +229,9 @@ fn Scan.visit_node(edit self, strings: Strings, id: Id, point: Point, context: C
     :value(site, trust) => @visit_value(site, trust, specials_except(""), point, context)
     :number(site) | :date(site) => @visit_value(site, :untrusted, [], point, context)
     :moment(site, trust) => @visit_value(site, trust, [:space, :colon, :plus_sign], point, context)
-    :zoned(site, trust) => @visit_value(site, trust, specials_at("+", point.states), point, context)
-    :concat(pieces) => @visit_pieces(strings, pieces, point, context.in_template())
+    :zoned(site, trust) =>
+      @visit_value(site, trust, constants.specials_in_value("+", point.states), point, context)
+    :concat(pieces) => @visit_pieces(strings, pieces, point, context.between_blanks())
     :compound(pieces) => @visit_pieces(strings, pieces, point, copy context)
     :choice(options) => any_of(options.map(option => @visit(strings, option, point, context)))
     :blank(site, inner)
@@ -234,7 +241,7 @@ fn Scan.visit_node(edit self, strings: Strings, id: Id, point: Point, context: C
     :blank(site, inner) if context.steps.is_empty() =>
       @visit(strings, inner, point, Context { blank: site, rests: copy context.rests })
     :blank(_, inner) =>
-      @visit(strings, inner, point, Context { ..copy context, is_template: false })
+      @visit(strings, inner, point, Context { ..copy context, is_between_blanks: false })
     :tidied(inner) => @visit(strings, inner, point, context)
     :step(step, site, inner) => @visit_step(strings, step, site, inner, point, context)
     :inserted(value, constant) => {
@@ -256,7 +263,7 @@ fn Scan.visit_output(
   point: Point,
   outer: Context,
 ) -> Point {
-  context = Context { ..copy outer, blank: site, is_template: false }
+  context = Context { ..copy outer, blank: site, is_between_blanks: false }
 
   // It's a blank even if its constant has nothing to judge.
   if not strings.traits(inner).has_value {
@@ -305,26 +312,6 @@ fn Scan.visit_pieces(
   }
 
   current
-}
-
-// No special character suits these positions, but an = or a + does no harm there.
-fn takes_signs(states: States) -> Bool {
-  states.all(state => state.position() is :unquoted_attribute | :tag | :code | :code_attribute)
-}
-
-fn is_in_mail_query(states: States) -> Bool {
-  states.any(state => state.link_part() == :mail_query)
-}
-
-fn is_in_code(states: States) -> Bool {
-  states.all(state => state.position() is :tag | :code | :code_attribute)
-}
-
-// Returns those of some known characters that have to be judged here.
-fn specials_at(text: Str, states: States) -> List<Special> {
-  if is_in_code(states) { return [] }
-  specials_in(text)
-    .filter(special => special is not :equals_sign | :plus_sign or not takes_signs(states))
 }
 
 fn encodes_whole_link(encoding: Encoding, states: States) -> Bool {
@@ -380,7 +367,7 @@ fn Context.inside(self, step: Step, site: Site, states: States) -> Context {
     ..self,
     blank: @blank else site,
     steps: [step] + @steps,
-    is_template: false,
+    is_between_blanks: false,
     whole_link,
     wrapper: @wrapper.map(at => at + 1),
   }
@@ -421,29 +408,28 @@ fn Scan.record(edit self, source: Site, take route: Route, states: States, conte
 fn Scan.visit_literal(edit self, literal: Literal, point: Point, context: Context) -> Point {
   text = shown(literal.text, context.own_steps())
   in_markup = escaping.shown_in_markup(literal.text, context.steps)
-  if context.blank is not none or (literal.text == "+" and is_in_mail_query(point.states)) {
+  if context.blank is not none or constants.is_judged_outside_blanks(literal.text, point.states) {
     states = constant_states(point.states, states_after(point.states, in_markup.first_items(1)))
     for link in point.link_parts(before_text(text, context.fills_blank(), context.rests), context) {
       placed = context.placed(link)
-      is_piece = context.is_template
-        or not links.goes_on(text)
-        or (link is not none | some(:whole)
-          and point.stretches.all(stretch => continues(stretch, literal.text)))
-      for route in take constant_routes(literal, placed, states) {
-        @record(
-          literal.site,
-          Route { ..route, link: placed.link, is_link_piece: is_piece },
-          states,
-          context,
-        )
+      place = constants.Place {
+        states,
+        stretches: point.stretches,
+        link,
+        steps: placed.steps,
+        shown: text,
+        is_between_blanks: context.is_between_blanks,
+        is_written_by_jinja: context.blank?.role is some(:output | :filter_tag),
+      }
+
+      for route in take constants.routes(literal, place) {
+        @record(literal.site, Route { ..route, link: placed.link }, states, context)
       }
     }
   }
 
-  // A whole link keeps the signs that come after one of its values too.
-  if context.is_template and not context.whole_link.is_empty() {
-    holds = specials_in(literal.text).filter(special => special is :equals_sign | :plus_sign)
-    route = Route { trust: literal.trust, holds, steps: context.steps }
+  if context.is_between_blanks and not context.whole_link.is_empty() {
+    route = constants.route_in_whole_link(literal, context.steps)
     @record(literal.site, route, context.whole_link, context)
   }
 
@@ -454,113 +440,4 @@ fn Scan.visit_literal(edit self, literal: Literal, point: Point, context: Contex
   }
 
   context.point(states_after(point.states, in_markup), stretches)
-}
-
-// Returns whether a constant is a piece of the markup itself, such as `<b>`, ` alt="` or `">`.
-fn is_markup_syntax(text: Str) -> Bool {
-  markup.has_tag(text)
-    or ["=\"", "='", "\">", "'>"].any(syntax => text.contains(syntax))
-    or text.trim_chars(ascii_set("\"'<>/ \n")).is_empty()
-}
-
-// Returns whether each % in the text starts a code, as in %20.
-fn is_percent_encoded(text: Str) -> Bool { text.bytes.percent_decode() is not none }
-
-// Returns whether a constant is a piece of a link, as `?a=1&b=2` is and `C#` or `50% off` isn't.
-fn is_link_piece(text: Str, context: Context, state: State) -> Bool {
-  // In a srcset, a space between two blanks ends a link.
-  if state.is_in_image() and (context.is_template or text.trim() == ",") { return true }
-
-  has_syntax = has_link_syntax(text)
-  position = state.position()
-  if position is :link(_) { return has_syntax }
-  if not has_syntax or not position.is_link_part() { return false }
-  context.is_template or (not state.starts_query_value() and adds_to_link(text))
-}
-
-// The same, for a constant that fills a blank in a link that's written out.
-fn continues(stretch: Stretch, text: Str) -> Bool {
-  // A query's value may have been encoded by hand.
-  if stretch.link is :query_equals {
-    return is_percent_encoded(text) and text.find_in(ascii_set("&?#+ ")) is none
-  }
-
-  text == "+" or (has_link_syntax(text) and adds_to_link(text))
-}
-
-fn has_link_syntax(text: Str) -> Bool {
-  text.contains("://") or text.starts_with("&") or text.find_in(ascii_set("=?#%")) is not none
-}
-
-fn adds_to_link(text: Str) -> Bool {
-  if text.starts_with("?") or text.starts_with("&") or text == "#" { return true }
-  not text.has(' ') and not text.ends_with("#") and is_percent_encoded(text)
-}
-
-// Returns whether it goes on with a query's value that has a plus, and isn't a mail address.
-fn joins_words(text: Str) -> Bool {
-  value = text.cut('&').0
-  value.has('+') and not value.has('@')
-}
-
-// A constant in a blank is judged by the characters that it has. Where it's a piece of markup or of
-// a link, its punctuation is meant, and only counts if a step spoils it.
-fn constant_routes(literal: Literal, context: Context, states: States) -> List<Route> {
-  trust = literal.trust
-  steps = context.steps
-  is_syntax = is_markup_syntax(literal.text)
-
-  // A template can't spare one constant from autoescaping, so that only counts if it changes it.
-  is_unchanged = steps.is_empty()
-    or (context.blank?.role is some(:output | :filter_tag)
-      and shown(literal.text, steps) == literal.text.bytes)
-  if is_unchanged and (trust is :trusted or is_syntax or is_in_code(states)) { return [] }
-  if trust is :trusted {
-    return [Route { trust, holds: specials_in(literal.text), steps }]
-  }
-
-  plain = markup.without_entities(literal.text)
-  var routes: List<Route> = [Route { trust, holds: specials_in(plain), steps }]
-
-  if takes_signs(states) {
-    routes[0].holds.retain(special => special is not :equals_sign)
-  }
-
-  // A plus that the script puts between two blanks stands for a space.
-  if (context.is_template or literal.text == "+") and form_after(steps, :plus_sign) is :raw {
-    routes[0].holds.retain(special => special is not :plus_sign)
-    if is_in_mail_query(states) and joins_words(literal.text) {
-      routes.push(Route {
-        trust,
-        holds: [:space],
-        steps: [Step.respell_space(:raw, :plus)] + steps,
-      })
-    }
-  }
-
-  if plain != literal.text {
-    routes.push(Route {
-      trust,
-      holds: [:ampersand],
-      steps: [Step.to_entities([:ampersand])] + steps,
-    })
-  }
-
-  // A query's value may have been encoded by hand.
-  if states.any(state => state.starts_query_value())
-      and is_percent_encoded(literal.text)
-      and form_after(steps, :percent_sign) is :raw {
-    routes[0].holds.retain(special => special is not :percent_sign)
-  }
-
-  if is_syntax or states.any(state => is_link_piece(literal.text, context, state)) {
-    for edit route in routes {
-      route.holds = route.holds.filter(special => {
-        form_after(route.steps, special) is not :raw | :entity
-          or (not markup.has_tag(literal.text) and special is :double_quote | :single_quote)
-      })
-    }
-  }
-
-  routes
 }
