@@ -1,4 +1,4 @@
-import /src/checking { check }
+import /src/checking { verdicts }
 
 // Each of these gets the value in `a` into `b` unchanged, on at least one route.
 const carriers: List<Text> = [
@@ -47,6 +47,5 @@ test "a value gets the same verdict however it's carried" {
     ("x  # html: trusted", "escape(b)", "markup_escaped"),
   )
 
-  blanks = check("a = {value}\n{carrier}\nsend('<p>' + {used})").split_text("; ")
-  expect Set.of(blanks.map(blank => copy (blank.cut_last(' ').1 else blank))).keys() == [expected]
+  expect Set.of(verdicts("a = {value}\n{carrier}\nsend('<p>' + {used})")).keys() == [expected]
 }

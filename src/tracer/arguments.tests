@@ -1,4 +1,5 @@
-import /src/checking { check }
+import /src/checking { findings }
+import /src/verdict { Problem }
 
 const imports = """
   import datetime as dt, typing
@@ -36,20 +37,21 @@ const holders: List<Text> = [
   "def f(all: list[T]): v = all[0]; return USE",
 ]
 
-fn reported(holder: Str, annotation: Str, use: Str) -> List<Text> {
-  blanks = check(imports + holder.replace("T", annotation).replace("USE", use))
-  blanks.split_text("; ").map(blank => copy blank).filter(blank => not blank.ends_with(": ok"))
+fn annotated(holder: Str, annotation: Str, use: Str) -> Text {
+  imports + holder.replace("T", annotation).replace("USE", use)
 }
 
 test "making an annotation optional, or quoting it, changes no verdict" {
   (plain, use) = each(uses)
   holder = each(holders)
-  expect reported(holder, each(spellings).replace("X", plain), use) == reported(holder, plain, use)
+  expect findings(annotated(holder, each(spellings).replace("X", plain), use))
+    == findings(annotated(holder, plain, use))
 }
 
 test "an optional value may be None" {
   annotation = each("int | None", "Optional[Markup]", "'list[int] | None'")
-  expect reported(holders[0], annotation, `f"<p>{x}" if v is None else ""`) == ["x: not_escaped"]
+  expect findings(annotated(holders[0], annotation, `f"<p>{x}" if v is None else ""`))
+    == [("x", :not_escaped)]
 }
 
 test "a union with text is plain text, and so is an annotation that can't be read" {
@@ -63,7 +65,7 @@ test "a union with text is plain text, and so is an annotation that can't be rea
     "None",
     "Literal['int']",
   )
-  expect reported(each(holders), annotation, `f"<p>{v}"`) == ["v: not_escaped"]
+  expect findings(annotated(each(holders), annotation, `f"<p>{v}"`)) == [("v", :not_escaped)]
 }
 
 test "optional markup isn't escaped by a helper that leaves a Markup alone" {
@@ -71,7 +73,8 @@ test "optional markup isn't escaped by a helper that leaves a Markup alone" {
     "return v if isinstance(v, C) else escape(str(v))",
     "if not isinstance(v, C): v = escape(str(v))\n  return v",
   )
-  (class, expected) = each(("Markup", ""), ("bytes", "safe(v): markup_escaped"))
+  (class, expected): (Str, List<(Text, Problem)>) =
+    each(("Markup", []), ("bytes", [("safe(v)", :markup_escaped)]))
   holder = "C = {class}\ndef safe(v):\n  {body}\n{holders[0]}"
-  expect reported(holder, "Markup | None", `f"<p>{safe(v)}"`).join("") == expected
+  expect findings(annotated(holder, "Markup | None", `f"<p>{safe(v)}"`)) == expected
 }

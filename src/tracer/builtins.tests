@@ -1,4 +1,4 @@
-import /src/checking { check }
+import /src/checking { blanks, check }
 
 test "what's written to a stream is one page" {
   expect check(`f = open(p, "w"); f.write('<a href="/'); f.write(escape(u))`)
@@ -20,7 +20,8 @@ test "numbers and dates need no escaping" {
     == "len(x) * 2: ok; n + 1: ok; day.strftime('%d %B'): ok"
   expect check(`"<p>" + feed.find("title")`) == `feed.find("title"): not_escaped`
   expect check(`"<p>" + day.strftime(format)`) == "day.strftime(format): not_escaped"
-  expect check(`"<p>" + x * 2 + "&nbsp;" * n`).starts_with("x * 2: not_escaped;")
+  expect blanks(`"<p>" + x * 2 + "&nbsp;" * n`)[..] is [first, _, ..]
+    and first.text() == "x * 2: not_escaped"
 }
 
 test "tidying keeps a value's escaping, but splitting an entity doesn't" {

@@ -1,4 +1,4 @@
-import /src/checking { check }
+import /src/checking { check, last_blank }
 
 const item = """
   class Item:
@@ -139,10 +139,10 @@ const hiding_places: List<Text> = [
 
 test "escaped text that's hidden in an object isn't taken for plain text" {
   place = each(hiding_places)
-  once = check("{place}\n'<p>' + b")
-  expect once.ends_with(": ok") or once.ends_with(": unseen_step")
-  twice = check("{place}\n'<p>' + escape(b)")
-  expect twice.ends_with(": escaped_again") or twice.ends_with(": unseen_step")
+  once = last_blank("{place}\n'<p>' + b").verdict()
+  expect once is "ok" | "unseen_step"
+  twice = last_blank("{place}\n'<p>' + escape(b)").verdict()
+  expect twice is "escaped_again" | "unseen_step"
 }
 
 test "plain text that's hidden in an object is still plain" {

@@ -1,4 +1,4 @@
-import /src/checking { check }
+import /src/checking { check, last_blank, passes }
 
 const imports = "import datetime as dt; from datetime import date, datetime, timedelta\n"
 
@@ -19,8 +19,10 @@ test "text that's put in a date's format is still checked" {
 
 test "text that replaces a part of a number or a date is still checked" {
   expect check(`"<p>" + f"{n:,}".replace(",", mark)`) == "n: ok; mark: not_escaped"
-  expect check(`t = day.isoformat(); "<p>" + t.replace("-", mark)`).ends_with("mark: not_escaped")
-  expect check(`t = day.strftime("%B"); "<p>" + t.replace("May", x)`).ends_with("x: not_escaped")
+  expect last_blank(`t = day.isoformat(); "<p>" + t.replace("-", mark)`).text()
+    == "mark: not_escaped"
+  expect last_blank(`t = day.strftime("%B"); "<p>" + t.replace("May", x)`).text()
+    == "x: not_escaped"
   expect check(`f"<p>{n:,}{day.isoformat()}".replace("TITLE", x)`) == "n: ok; day.isoformat(): ok"
 }
 
@@ -30,7 +32,9 @@ test "text isn't mistaken for a width or a date by its format" {
 }
 
 // Returns the problems of the variable t in a link's path, where a space isn't allowed.
-fn in_path(script: Str) -> Text { check("{imports}{script}\n'<a href=\"/%s\">' % (t,)") }
+fn with_path(script: Str) -> Text { "{imports}{script}\n'<a href=\"/%s\">' % (t,)" }
+
+fn in_path(script: Str) -> Text { check(with_path(script)) }
 
 test "a known date's parts are numbers" {
   part = each("year", "second", "weekday()", "isocalendar().week", "isocalendar()[1]", "date()")
@@ -52,7 +56,7 @@ test "a name proves nothing" {
     "film.ceil(1)",
   )
 
-  expect in_path("t = {source}").ends_with("t: not_encoded")
+  expect last_blank(with_path("t = {source}")).text() == "t: not_encoded"
   expect in_path("from almanac import date\nt = date.today().year") == "t: not_encoded"
   expect in_path("class date:\n  year = x\nt = date().year") == "t: not_encoded"
 }
@@ -157,9 +161,7 @@ test "a trusted timestamp is never recommended for encoding" {
 
 test "a timestamp doesn't hide a template's placeholders" {
   fill = each(`(t + "<p>{}").format(1, x)`, `(t + "<p>").replace("TITLE", x)`)
-  expect check("{imports}t = {each(stamps)}{each("", ".replace(':', '')")}; {fill}")
-    .split_text("; ")
-    .all(blank => blank.ends_with(": ok"))
+  expect passes("{imports}t = {each(stamps)}{each("", ".replace(':', '')")}; {fill}")
 }
 
 test "an offset is judged where it is in its format" {

@@ -1,4 +1,4 @@
-import /src/checking { check }
+import /src/checking { blanks, check }
 
 // Returns functions that each call the next one twice, so the last is called 2^depth times.
 fn doubling(depth: Int, last: Str) -> Text {
@@ -8,8 +8,9 @@ fn doubling(depth: Int, last: Str) -> Text {
 
 test "a helper with too many routes is reported, if it has to do with markup" {
   set_time_limit(120s)
-  result = check("{doubling(40, "escape(s)")}'<p>' + f0(x)")
-  expect result.contains("too_many_routes") and result.ends_with("f0(x): unseen_step")
+  found = blanks("{doubling(40, "escape(s)")}'<p>' + f0(x)")
+  expect found.any(blank => blank.problems.has(:too_many_routes))
+  expect found.last()?.text() == "f0(x): unseen_step"
 }
 
 test "a helper with too many routes is plain outside data, if it hasn't" {

@@ -1,4 +1,4 @@
-import /src/checking { check, rendered }
+import /src/checking { check, problems, rendered, verdicts }
 
 test "each key of a dictionary has its own value" {
   expect check(`d = {"a": escape(x), "b": y}; f"<p>{d['a']}{d.get('b')}{d[k]}"`)
@@ -85,8 +85,8 @@ const mapping_items: List<Text> = [
   "s = all[key]; @",
 ]
 
-// Returns the results for a function that's given outside data as `all`.
-fn with_all(lines: [Str]) -> Text { check("def page(all, key, x):\n  {lines.join("\n  ")}") }
+// Returns a function that's given outside data as `all`.
+fn with_all(lines: [Str]) -> Text { "def page(all, key, x):\n  {lines.join("\n  ")}" }
 
 test "an item that's escaped in place never passes with another escape, however it's reached" {
   (first, second) = each(
@@ -99,12 +99,12 @@ test "an item that's escaped in place never passes with another escape, however 
     (each(mapping_items), each(mapping_items)),
   )
 
-  result = with_all([
+  found = problems(with_all([
     first.replace("@", "s.title = escape(s.title)"),
     second.replace("@", "send('<p>' + escape(s.title))"),
-  ])
+  ]))
 
-  expect result.contains("escaped_again") or result.contains("unseen_step")
+  expect found.has(:escaped_again) or found.has(:unseen_step)
 }
 
 test "a loop that escapes every item reaches those that were picked out before it" {
@@ -113,20 +113,20 @@ test "a loop that escapes every item reaches those that were picked out before i
     ("all.values()", each("[all['lead']]", "[all[key]]", "all.values()")),
   )
 
-  expect with_all([
+  expect check(with_all([
     "picked = {pick}",
     "for s in {all}: s.title = escape(s.title)",
     "for s in picked: send('<p>' + s.title + escape(s.title))",
-  ]) == "s.title: ok; escape(s.title): escaped_again"
+  ])) == "s.title: ok; escape(s.title): escaped_again"
 }
 
 test "a lead story and the rest can each be escaped once" {
-  expect with_all([
+  expect check(with_all([
     "lead, *rest = all",
     "lead.title = escape(lead.title)",
     "for s in rest: s.title = escape(s.title)",
     "return '<h1>' + lead.title + ''.join(s.title for s in rest)",
-  ]) == "lead.title: ok; s.title: ok"
+  ])) == "lead.title: ok; s.title: ok"
 }
 
 test "escaped text that's put in an outside list is met by a loop over it" {
@@ -140,41 +140,42 @@ test "escaped text that's put in an outside list is met by a loop over it" {
     "for i, t in enumerate(all): all[i] = escape(t)",
   )
 
-  expect with_all([put, "for t in all: send('<p>' + escape(t))"]).contains("escaped_again")
+  expect problems(with_all([put, "for t in all: send('<p>' + escape(t))"])).has(:escaped_again)
 }
 
 test "pieces that are added to an outside list are one page, however they're added" {
   add = each("all.append(x)", "all.extend([x])", "all += [x]")
-  expect with_all(["all.append('<h1>')", add]) == "x: not_escaped"
+  expect check(with_all(["all.append('<h1>')", add])) == "x: not_escaped"
 }
 
 test "a trusted list is still trusted once a slice has been taken of it" {
-  expect with_all(["b = all  # html: trusted", "b[:3]", "for t in b: send('<p>' + t)"]) == "t: ok"
+  expect check(with_all(["b = all  # html: trusted", "b[:3]", "for t in b: send('<p>' + t)"]))
+    == "t: ok"
 }
 
 test "escaping a copy leaves the original plain" {
-  expect with_all(["c = all.copy()", "c.t = escape(c.t)", "t = escape(tidy(all))", "'<p>' + t"])
-    == "t: ok"
+  expect check(with_all([
+    "c = all.copy()",
+    "c.t = escape(c.t)",
+    "t = escape(tidy(all))",
+    "'<p>' + t",
+  ])) == "t: ok"
 }
 
 test "an item can be escaped in place, however it's picked" {
   pick = each("s = all[len(all) - 1]; @", "for i in range(9):\n   for s in all[i:i + 2]: @")
-  expect with_all([pick.replace("@", "s.t = escape(s.t); send('<p>' + s.t)")]) == "s.t: ok"
+  expect check(with_all([pick.replace("@", "s.t = escape(s.t); send('<p>' + s.t)")])) == "s.t: ok"
 }
 
 test "stories that are escaped in place stay so when their list is added to another" {
-  expect with_all([
+  expect check(with_all([
     "for s in all: s.t = escape(s.t)",
     "for s in all + x: send('<p>' + escape(s.t))",
-  ]) == "escape(s.t): unseen_step"
+  ])) == "escape(s.t): unseen_step"
 }
 
 test "a slice of a title is still text once the script has looped over its characters" {
-  expect with_all(["for c in x: pass", "t = x[:40]", "'<h1>' + t"]) == "t: not_escaped"
-}
-
-fn verdicts(results: Str) -> Set<Text> {
-  Set.of(results.split_text("; ").map(blank => copy (blank.cut_last(':').1 else blank)))
+  expect check(with_all(["for c in x: pass", "t = x[:40]", "'<h1>' + t"])) == "t: not_escaped"
 }
 
 test "looking at the characters of outside text changes no verdict" {
@@ -182,7 +183,7 @@ test "looking at the characters of outside text changes no verdict" {
   value = each("x", "x[:40]", "x[0]", "x[:40] + '...'", "x[1:] + key", "x[:1].upper() + x[1:]")
   use = "t = {each("{value}", "escape({value})", "escape(escape({value}))")}"
   page = each("send('<h1>' + t)", "send(t + '</h1>')", "p = '<h1>'; p += t", "send(f'<h1>\{t}')")
-  expect verdicts(with_all([look, use, page])) == verdicts(with_all([use, page]))
+  expect Set.of(verdicts(with_all([look, use, page]))) == Set.of(verdicts(with_all([use, page])))
 }
 
 test "a story that's only made on some routes has no raw field on the others" {

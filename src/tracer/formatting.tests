@@ -1,4 +1,4 @@
-import /src/checking { check }
+import /src/checking { check, problems }
 
 test "each kind of template puts its values in the same places" {
   call = each(
@@ -81,8 +81,8 @@ test "a raw value in a template is reported, whatever was done to the template f
   )
 
   start = "import re; from string import Template\nx = story.title; T = ' <h1>{placeholder}'"
-  result = check("{start}\nT = {change}\nsend({fill})")
-  expect result.contains("not_escaped") or result.contains("unseen_template")
+  found = problems("{start}\nT = {change}\nsend({fill})")
+  expect found.has(:not_escaped) or found.has(:unseen_template)
 }
 
 test "a template's method can be kept and called later" {

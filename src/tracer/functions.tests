@@ -1,4 +1,4 @@
-import /src/checking { check }
+import /src/checking { check, findings }
 
 test "a value is followed through helpers" {
   helpers = "def clean(s): return escape(s)\ndef item(body): return '<li>' + body\n"
@@ -75,19 +75,6 @@ test "a function is checked for a caller that has left out its number" {
   expect check(script) == "story.title: not_escaped; escape(story.title): ok"
 }
 
-// Returns each blank that's reported, with each of its problems.
-fn findings(source: Str) -> Set<(Text, Text)> {
-  var found = Set<(Text, Text)>()
-  for line in check(source).split_text("; ") {
-    (blank, some(problems)) = line.cut_last(':') else continue
-    for problem in problems.words() {
-      if problem != "ok" { found.add((blank, problem)) }
-    }
-  }
-
-  found
-}
-
 test "a function that nothing calls is reported for all that its defaults would do" {
   annotation = each("", ": int", ": bool", ": Markup", ": date", ": Story", ": list[Story]")
   default = each("None", "0", "True", "'Q&A'", "'Q&amp;A'", "'<p>\{}'")
@@ -105,5 +92,5 @@ test "a function that nothing calls is reported for all that its defaults would 
     "class A:\n  p{annotation} = {default}\ndef g(x, p):\n  {body}\ndef f(x, a: A = A()): g(x, a.p)\n",
   )
 
-  expect findings(start + function).has_all(findings("{start}{function}f(y)"))
+  expect Set.of(findings(start + function)).has_all(Set.of(findings("{start}{function}f(y)")))
 }

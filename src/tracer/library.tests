@@ -1,4 +1,4 @@
-import /src/checking { check }
+import /src/checking { blanks, check, last_blank, passes }
 
 test "a value is followed through variables" {
   expect check(`t = story.title; page = f"<h1>{t}</h1>"`) == "t: not_escaped"
@@ -143,8 +143,7 @@ test "a srcset can be joined, or escaped as a whole" {
     `escape(", ".join(f"/i/{quote(u)} {int(w)}w" for u, w in all))`,
   )
 
-  blanks = check("t = {images}; '<img srcset=\"' + t").split_text("; ")
-  expect blanks.all(blank => blank.ends_with(": ok"))
+  expect passes("t = {images}; '<img srcset=\"' + t")
 }
 
 test "a tracking parameter that's added to a whole link is in its query" {
@@ -304,7 +303,7 @@ test "a link in text runs across blanks and branches, up to a space or a tag" {
     ),
   )
 
-  expect check("t = quote(x); {page}").split_text("; ").has(expected)
+  expect blanks("t = quote(x); {page}").any(blank => blank.text() == expected)
 }
 
 test "a value in a link in text may still be escaped as text" {
@@ -389,7 +388,7 @@ test "what follows urlencode is judged as it is after a query that's spelled out
   rest = "'{each("", "#", "#a&b=", "#/?b=", "&b=", "&#38;b=", "&amp;b=")}' + v"
   start = "from urllib.parse import *; v = {each("quote_plus(y)", "quote(y, '+')")}; '<a href=\"?'"
   step = each("str", "escape")
-  encoded = check("{start} + {step}(urlencode(x)) + {rest}")
-  spelled = check("{start} + {step}('a=' + quote_plus(x)) + {rest}")
-  expect encoded.cut_last(';').1 == spelled.cut_last(';').1
+  encoded = last_blank("{start} + {step}(urlencode(x)) + {rest}")
+  spelled = last_blank("{start} + {step}('a=' + quote_plus(x)) + {rest}")
+  expect encoded == spelled
 }

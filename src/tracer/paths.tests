@@ -1,7 +1,7 @@
-import /src/checking { check_with }
+import /src/checking { check }
 
 fn with_files(source: Str) -> Text {
-  check_with("import os; from pathlib import Path\n{source}", [
+  check("import os; from pathlib import Path\n{source}", [
     ("news/parts/card.html", `<a href="/{title}">`),
     ("news/parts/card.txt", `<a href="/{title}">`),
     ("news/parts/head.HTM", `<h1>{title}`),

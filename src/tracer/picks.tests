@@ -1,4 +1,4 @@
-import /src/checking { check }
+import /src/checking { check, last_blank }
 
 // Each gives `all`, whose stories have a `title`.
 const lists: List<Text> = [
@@ -18,10 +18,7 @@ const classes = """
     def __init__(self, s): self.name = s.name
   """
 
-// Returns the last blank's verdict.
-fn last_verdict(lines: [Str]) -> Text {
-  copy (check("{classes}\n{lines.join("\n")}").cut_last(' ').1 else "")
-}
+fn with_classes(lines: [Str]) -> Text { "{classes}\n{lines.join("\n")}" }
 
 test "what's done to the lead holds for the lead, and not for the others" {
   (start, field) = (each(lists), each("title", "by.name"))
@@ -43,19 +40,26 @@ test "what's done to the lead holds for the lead, and not for the others" {
     ("'<p>' + all[1].{field}", "not_escaped"),
   )
 
-  expect last_verdict([start, pick, mend, show]) == expected
+  expect last_blank(with_classes([start, pick, mend, show])).verdict() == expected
 }
 
 test "the lead's own methods change it, and see what it has" {
   start = each(lists[1..].map(list => list))
-  expect last_verdict([start, "lead = max(all); lead.mend()", "f'<p>\{lead}'"]) == "ok"
+  expect last_blank(with_classes([start, "lead = max(all); lead.mend()", "f'<p>\{lead}'"]))
+      .verdict()
+    == "ok"
 }
 
 test "a change that only some routes make to the lead leaves it raw" {
   (pick, lead) = each(("lead = max(all)", "lead"), ("", "all[0]"))
   mend = "{lead}.title = escape({lead}.title)"
-  maybe = each("if c: {mend}", "try: {mend}\nexcept E: pass", "for _ in x: {mend}")
-  expect last_verdict([each(lists), pick, maybe, "'<p>' + {lead}.title"]) == "not_escaped"
+  (maybe, expected) = each(
+    (each("if c: {mend}", "try: {mend}\nexcept E: pass"), "not_escaped"),
+    ("for _ in x: {mend}", "escaped_again not_escaped"),  // A second pass escapes it again.
+  )
+
+  expect last_blank(with_classes([each(lists), pick, maybe, "'<p>' + {lead}.title"])).verdict()
+    == expected
 }
 
 test "the lead sees what's stored through another name for it" {
@@ -67,18 +71,19 @@ test "the lead sees what's stored through another name for it" {
   )
 
   mend = "lead = max(all); lead.title = escape(lead.title)"
-  expect last_verdict([each(lists), mend, spoil, "'<p>' + lead.title"]) == "not_escaped"
+  expect last_blank(with_classes([each(lists), mend, spoil, "'<p>' + lead.title"])).verdict()
+    == "not_escaped"
 }
 
 test "an index picks another story once the list has changed" {
   move = each("all.sort()", "all.reverse()", "del all[0]", "random.shuffle(all)", "all.remove(x)")
-  expect last_verdict([
+  expect last_blank(with_classes([
     "import random",
     each(lists + ["all = load()"]),
     "all[0].title = escape(all[0].title)",
     each(move, "if c: {move}"),
     "'<p>' + all[0].title",
-  ]) == "not_escaped"
+  ])).verdict() == "not_escaped"
 }
 
 test "a template is given the lead as it is" {

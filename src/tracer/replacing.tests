@@ -1,4 +1,4 @@
-import /src/checking { check, string_count }
+import /src/checking { blanks, check, string_count }
 
 test "a hand-written escape is judged by what it replaces" {
   amp = `.replace("&", "&amp;")`
@@ -72,7 +72,9 @@ test "a placeholder that can't be found is uncertain" {
 test "sixty optional replacements don't multiply" {
   names = List.filled_by(60, n => "[{n}]")
   steps = names.map(name => "if c: p = p.replace('{name}', t)\n").join("")
-  expect check("t = escape(x); p = '<p>{names.join(" ")}'\n{steps}").count("t: ok") == 60
+  expect blanks("t = escape(x); p = '<p>{names.join(" ")}'\n{steps}")
+      .count(blank => blank.text() == "t: ok")
+    == 60
 }
 
 test "one more placeholder that's filled or emptied doesn't double the work" {
@@ -140,10 +142,6 @@ fn replacing_script(step: Str, text: (Text, Text, Text), is_looped: Bool, size: 
     """
 }
 
-fn different_verdicts(script: Str) -> Set<Text> {
-  Set.of(check(script).split_text("; ").map(blank => copy blank))
-}
-
 test "many optional replacements get the verdicts of a few, and don't multiply" {
   set_time_limit(120s)
   (step, text, is_looped) = (each(optional_replacements), each(replaced_texts), each(true, false))
@@ -152,8 +150,7 @@ test "many optional replacements get the verdicts of a few, and don't multiply" 
   for size in [11, 24] {
     script = replacing_script(step, text, is_looped, size)
     expect string_count(script) < 200 * size * size
-    expect different_verdicts(script)
-      == different_verdicts(replacing_script(step, text, is_looped, 2))
+    expect Set.of(blanks(script)) == Set.of(blanks(replacing_script(step, text, is_looped, 2)))
   }
 }
 

@@ -1,4 +1,4 @@
-import /src/checking { check }
+import /src/checking { check, passes }
 
 test "a value passes only if every branch escapes it" {
   expect check("t = x\nif c: t = escape(t)\n'<p>' + t") == "t: not_escaped"
@@ -59,6 +59,5 @@ test "a route with None adds no report where Python would raise" {
   )
 
   maybe = each("", " if c else None")
-  blanks = check("v = {value}{maybe}\n{use}\nf'<p>\{t}'")
-  expect blanks.split_text("; ").all(blank => blank.ends_with(": ok"))
+  expect passes("v = {value}{maybe}\n{use}\nf'<p>\{t}'")
 }

@@ -1,4 +1,4 @@
-import /src/checking { autoescaped, composed, rendered }
+import /src/checking { autoescaped, composed, last_blank, rendered, rendering }
 
 const story = "dict(raw=s.a, clean=escape(s.b), body=Markup(s.c))"
 const fields = `<p>{{ s.raw }}{{ s.clean }}{{ s.body }}`
@@ -58,7 +58,7 @@ test "only list keeps an item at its index" {
 
 test "pieces of markup that are put in another order leave a position uncertain" {
   template = `{% for s in ['<img alt="', '">']|reverse %}{{ s }}{% endfor %}{{ clean }}`
-  expect rendered(template).ends_with("clean: branches_differ")
+  expect last_blank(rendering(template)).text() == "clean: branches_differ"
 }
 
 test "plain text that's reversed is still plain text" {
@@ -80,8 +80,9 @@ test "a registered filter hides one that arranges" {
 
 test "map and groupby are still unseen code" {
   template = `{% for s in stories|sort|` + each("map(attribute='raw')", "groupby('raw')")
-  expect autoescaped(template + ` %}<p>{{ s }}{% endfor %}`, "stories=[{story}]")
-    .ends_with("s: unseen_step")
+  expect last_blank(
+    rendering(template + ` %}<p>{{ s }}{% endfor %}`, "stories=[{story}]", "autoescape=True")
+  ).text() == "s: unseen_step"
 }
 
 test "a filter that selects may leave out any item, or all of them" {
@@ -91,8 +92,8 @@ test "a filter that selects may leave out any item, or all of them" {
     == "title: not_escaped"
 
   pieces = each(`items=['<img alt="', '"><p>']`, `items=['<img alt="', '"><p>'] if c else []`)
-  expect rendered(loop_over + `{{ s }}{% endfor %}{{ clean }}`, pieces)
-    .ends_with("clean: branches_differ")
+  expect last_blank(rendering(loop_over + `{{ s }}{% endfor %}{{ clean }}`, pieces)).text()
+    == "clean: branches_differ"
 }
 
 test "a filter that selects never repeats an item" {

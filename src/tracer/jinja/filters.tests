@@ -1,10 +1,13 @@
-import /src/checking { autoescaped, rendered }
+import /src/checking { autoescaped, blanks, rendered, rendering }
 
 // Returns the verdicts on one expression, without autoescaping and then with it.
 fn both_ways(code: Str, before: Str = "<p>") -> Text {
   template = before + `{{ ` + code + ` }}`
-  [rendered(template), autoescaped(template)]
-    .map(result => copy result.trim_prefix("{code}: "))
+  ["", "autoescape=True"]
+    .map(options => {
+      found = blanks(rendering(template, options: options))
+      found.map(blank => if blank.code == code { blank.verdict() } else { blank.text() }).join("; ")
+    })
     .join(", ")
 }
 

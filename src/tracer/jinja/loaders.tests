@@ -1,7 +1,7 @@
-import /src/checking { check_with }
+import /src/checking { check }
 
 fn loaded(loader: Str, getting: Str = "get_template('card.html')") -> Text {
-  check_with(
+  check(
     """
       from jinja2 import *; import jinja2
       env = Environment(loader={loader}, autoescape=select_autoescape())
@@ -55,6 +55,6 @@ test "a template is checked however it's rendered" {
     "r = t.render; r(t=x)",
     "list(map(t.render, rows))",
   )
-  expect check_with(`import jinja2; t = jinja2.Template("<p>{{ t }}")` + "\n{use}", [])
+  expect check(`import jinja2; t = jinja2.Template("<p>{{ t }}")` + "\n{use}", [])
     == "t: not_escaped"
 }

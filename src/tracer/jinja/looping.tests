@@ -1,4 +1,4 @@
-import /src/checking { rendered }
+import /src/checking { last_blank, rendered, rendering }
 
 test "every branch is followed, unless a literal rules it out" {
   expect rendered(
@@ -65,6 +65,7 @@ test "an extension's tag is uncertain" {
 }
 
 test "a template with too many routes is uncertain" {
+  set_time_limit(120s)
   template = `{% for t in tags %}`.repeat(40) + `{% endfor %}`.repeat(40)
-  expect rendered(template).ends_with(": too_many_routes")
+  expect last_blank(rendering(template)).verdict() == "too_many_routes"
 }

@@ -1,4 +1,4 @@
-import /src/checking { autoescaped, check, composed, rendered }
+import /src/checking { autoescaped, check, composed, last_blank, rendered, rendering }
 
 test "a macro's blanks are judged where it's called, by what it's given" {
   macro =
@@ -19,8 +19,8 @@ test "a macro takes extra arguments" {
 test "a constant for a macro's parameter rules out a branch" {
   condition = each("raw", "raw == true", "raw is not none")
   macro = `{% macro m(t, raw=none) %}<p>{{ t if @ else t|e }}{% endmacro %}`.replace("@", condition)
-  expect rendered(macro + `{{ m(clean, true) }}`).ends_with(": ok")
-  expect rendered(macro + `{{ m(clean, tags) }}`).ends_with(": escaped_again")
+  expect last_blank(rendering(macro + `{{ m(clean, true) }}`)).verdict() == "ok"
+  expect last_blank(rendering(macro + `{{ m(clean, tags) }}`)).verdict() == "escaped_again"
 }
 
 test "a call block is written where the macro calls it" {

@@ -1,4 +1,4 @@
-import /src/checking { check, check_with, rendered }
+import /src/checking { check, rendered }
 
 test "each output of a constant template is a blank" {
   expect rendered(`<p>{{ title }}{{ clean }}{{ " " }}{# {{ no }} #}`)
@@ -27,9 +27,8 @@ test "a template may be put together from constants" {
 
 test "a template may be read from a file of any kind" {
   name = each("card.html", "card.j2")
-  expect check_with(importing + "Template(open('{name}').read()).render(t=x)", [
-    (name, `<p>{{ t }}`),
-  ]) == "t: not_escaped"
+  expect check(importing + "Template(open('{name}').read()).render(t=x)", [(name, `<p>{{ t }}`)])
+    == "t: not_escaped"
 }
 
 test "a template that isn't known is one uncertain blank" {

@@ -1,7 +1,7 @@
-import /src/checking { check, check_with, rendered }
+import /src/checking { check, rendered }
 
 fn with_card(source: Str) -> Text {
-  check_with(source, [("card.html", `<p>{{ t }}{{ t|e }}{{ global }}`)])
+  check(source, [("card.html", `<p>{{ t }}{{ t|e }}{{ global }}`)])
 }
 
 test "a template is checked, and doubted, if its environment can't be seen" {
