@@ -1,40 +1,36 @@
 // These tests run the real main on a simulated machine.
-import server/scenarios { CommandResult, run_command }
+import server/scenarios { CommandResult }
+import ./command/running { run }
 
 const good = "from html import escape\nprint(f'<h1>\{escape(title)}</h1>')\n"
 const bad = "title = input()\nprint(f'<h1>\{title}</h1>')\n"
 
-fn with_tool(scene: fn()) {
-  files = [("good.py", good), ("bad.py", bad), ("broken.py", "a = 1\nb = (\n")]
-  scenarios.run(main, autostart: false, files: files.map(x => (x.0, x.1.bytes)), scene)
+fn samples() -> List<(Str, Str)> {
+  [("good.py", good), ("bad.py", bad), ("broken.py", "a = 1\nb = (\n")]
 }
 
 test "the exit code says whether every blank passes" with scenarios {
-  with_tool(() => {
-    expect run_command("good.py")
-      == CommandResult { stdout: "1 blank checked: 1 passed, 0 reported\n" }
-    expect run_command("--all good.py bad.py") == CommandResult {
-      exit_code: 1,
-      stdout: """
-        good.py:2: ok: `escape(title)` in text
-        bad.py:2: missing: `title` in text isn't escaped
-          from `input()` at bad.py:1
-          fix: escape the value once, with html.escape
-        2 blanks checked: 1 passed, 1 reported
+  expect run(samples(), "good.py")
+    == CommandResult { stdout: "1 blank checked: 1 passed, 0 reported\n" }
+  expect run(samples(), "--all good.py bad.py") == CommandResult {
+    exit_code: 1,
+    stdout: """
+      good.py:2: ok: `escape(title)` in text
+      bad.py:2: missing: `title` in text isn't escaped
+        from `input()` at bad.py:1
+        fix: escape the value once, with html.escape
+      2 blanks checked: 1 passed, 1 reported
 
-        """,
-    }
-  })
+      """,
+  }
 }
 
 test "a script that can't be read stops the check" with scenarios {
-  with_tool(() => {
-    expect run_command("good.py x.py")
-      == CommandResult { exit_code: 2, stderr: "escaped-once: x.py: no such file or folder\n" }
-    expect run_command("good.py broken.py")
-      == CommandResult { exit_code: 2, stderr: "escaped-once: broken.py:2: '(' was never closed\n" }
-    expect run_command("").exit_code == 2
-  })
+  expect run(samples(), "good.py x.py")
+    == CommandResult { exit_code: 2, stderr: "escaped-once: x.py: no such file or folder\n" }
+  expect run(samples(), "good.py broken.py")
+    == CommandResult { exit_code: 2, stderr: "escaped-once: broken.py:2: '(' was never closed\n" }
+  expect run(samples(), "").exit_code == 2
 }
 
 const helpers =
@@ -48,39 +44,25 @@ test "a value is followed from one script to another" with scenarios {
     "from helpers import *\nitem(clean(clean(x)))",
   )
 
-  files = [
-    ("news/page.py", page.bytes),
-    ("news/parts/helpers.py", helpers.bytes),
-    ("news/.venv/x.py", "(".bytes),
-  ]
-  scenarios.run(main, autostart: false, files: files, () => {
-    expect run_command(each("news", "news/parts/helpers.py news/page.py ./news/")).stdout
-        .replace("./", "")
-      == """
-        news/parts/helpers.py:2: repeated: `body` in text is escaped more than once
-          from `x` at news/page.py:2
-            then `escape(s)` at news/parts/helpers.py:3
-            then `escape(s)` at news/parts/helpers.py:3
-          fix: remove the extra step
-        1 blank checked: 0 passed, 1 reported
+  files = [("news/page.py", page), ("news/parts/helpers.py", helpers), ("news/.venv/x.py", "(")]
+  expect run(files, each("news", "news/parts/helpers.py news/page.py ./news/")).stdout
+      .replace("./", "")
+    == """
+      news/parts/helpers.py:2: repeated: `body` in text is escaped more than once
+        from `x` at news/page.py:2
+          then `escape(s)` at news/parts/helpers.py:3
+          then `escape(s)` at news/parts/helpers.py:3
+        fix: remove the extra step
+      1 blank checked: 0 passed, 1 reported
 
-        """
-  })
+      """
 }
 
 test "a folder without scripts isn't passed" with scenarios {
-  scenarios.run(main, autostart: false, files: [("news/a.txt", "".bytes)], () => {
-    expect run_command("news") == CommandResult {
-      exit_code: 2,
-      stderr: "escaped-once: news: the folder has no Python scripts\n",
-    }
-  })
-}
-
-fn expect_report(script: Str, options: Str, expected: CommandResult) {
-  scenarios.run(main, autostart: false, files: [("issue.py", script.bytes)], () => {
-    expect run_command("{options}issue.py") == expected
-  })
+  expect run([("news/a.txt", "")], "news") == CommandResult {
+    exit_code: 2,
+    stderr: "escaped-once: news: the folder has no Python scripts\n",
+  }
 }
 
 test "the year in a footer passes" with scenarios {
@@ -89,13 +71,13 @@ test "the year in a footer passes" with scenarios {
     print(f"<p>&copy; \{datetime.date.today().year}</p>")
     """
 
-  expect_report(script, "--all ", CommandResult {
+  expect run([("issue.py", script)], "--all issue.py") == CommandResult {
     stdout: """
       issue.py:2: ok: `datetime.date.today().year` in text
       1 blank checked: 1 passed, 0 reported
 
       """,
-  })
+  }
 }
 
 test "the parts of a parsed date pass" with scenarios {
@@ -109,7 +91,8 @@ test "the parts of a parsed date pass" with scenarios {
         return f'<a href="/archive/\{sent.year}/\{sent.month}?w=\{week}">Day \{sent.day}</a>'
     """
 
-  expect_report(script, "", CommandResult { stdout: "4 blanks checked: 4 passed, 0 reported\n" })
+  expect run([("issue.py", script)], "issue.py")
+    == CommandResult { stdout: "4 blanks checked: 4 passed, 0 reported\n" }
 }
 
 test "a plain date and a countdown pass" with scenarios {
@@ -122,7 +105,8 @@ test "a plain date and a countdown pass" with scenarios {
     print(f'<a href="/issues/\{today}">Next on \{following}, with \{left} days left</a>')
     """
 
-  expect_report(script, "", CommandResult { stdout: "3 blanks checked: 3 passed, 0 reported\n" })
+  expect run([("issue.py", script)], "issue.py")
+    == CommandResult { stdout: "3 blanks checked: 3 passed, 0 reported\n" }
 }
 
 test "a rounded number passes" with scenarios {
@@ -135,7 +119,8 @@ test "a rounded number passes" with scenarios {
         return f'<td width=\{math.floor(story["width"])}>\{minutes} min</td>'
     """
 
-  expect_report(script, "", CommandResult { stdout: "2 blanks checked: 2 passed, 0 reported\n" })
+  expect run([("issue.py", script)], "issue.py")
+    == CommandResult { stdout: "2 blanks checked: 2 passed, 0 reported\n" }
 }
 
 test "an annotated date's parts pass" with scenarios {
@@ -153,7 +138,8 @@ test "an annotated date's parts pass" with scenarios {
         return f"<p>\{story.published.day} of \{today.year}</p>"
     """
 
-  expect_report(script, "", CommandResult { stdout: "2 blanks checked: 2 passed, 0 reported\n" })
+  expect run([("issue.py", script)], "issue.py")
+    == CommandResult { stdout: "2 blanks checked: 2 passed, 0 reported\n" }
 }
 
 test "the year of outside data is reported" with scenarios {
@@ -165,7 +151,7 @@ test "the year of outside data is reported" with scenarios {
         return f"<p>Made in \{film.year}, reviewed in \{date.today().year}</p>"
     """
 
-  expect_report(script, "", CommandResult {
+  expect run([("issue.py", script)], "issue.py") == CommandResult {
     exit_code: 1,
     stdout: """
       issue.py:5: missing: `film.year` in text isn't escaped
@@ -174,7 +160,7 @@ test "the year of outside data is reported" with scenarios {
       2 blanks checked: 1 passed, 1 reported
 
       """,
-  })
+  }
 }
 
 test "a year that only one branch brings from outside is reported" with scenarios {
@@ -187,7 +173,7 @@ test "a year that only one branch brings from outside is reported" with scenario
         return f"<p>&copy; \{year}</p>"
     """
 
-  expect_report(script, "", CommandResult {
+  expect run([("issue.py", script)], "issue.py") == CommandResult {
     exit_code: 1,
     stdout: """
       issue.py:6: missing: `year` in text isn't escaped
@@ -196,25 +182,20 @@ test "a year that only one branch brings from outside is reported" with scenario
       1 blank checked: 0 passed, 1 reported
 
       """,
-  })
+  }
 }
 
 test "a package with an html.py of its own still imports the library" with scenarios {
   files = [("news/__init__.py", ""), ("news/html.py", ""), ("news/good.py", good)]
-  scenarios.run(main, autostart: false, files: files.map(x => (x.0, x.1.bytes)), () => {
-    expect run_command("news")
-      == CommandResult { stdout: "1 blank checked: 1 passed, 0 reported\n" }
-  })
+  expect run(files, "news") == CommandResult { stdout: "1 blank checked: 1 passed, 0 reported\n" }
 }
 
 const issue = "from helpers import *\nprint(item(clean(input())))\n"
 
 test "a helper that's named twice is only judged by what its callers pass" with scenarios {
-  files = [("news/issue.py", issue.bytes), ("news/helpers.py", helpers.bytes)]
-  scenarios.run(main, autostart: false, files: files, () => {
-    expect run_command("news news/../news/helpers.py")
-      == CommandResult { stdout: "1 blank checked: 1 passed, 0 reported\n" }
-  })
+  files = [("news/issue.py", issue), ("news/helpers.py", helpers)]
+  expect run(files, "news news/../news/helpers.py")
+    == CommandResult { stdout: "1 blank checked: 1 passed, 0 reported\n" }
 }
 
 test "a space written as a plus is reported in a mail link" with scenarios {
@@ -231,7 +212,7 @@ test "a space written as a plus is reported in a mail link" with scenarios {
         return first + second + third
     """
 
-  expect_report(script, "", CommandResult {
+  expect run([("issue.py", script)], "issue.py") == CommandResult {
     exit_code: 1,
     stdout: """
       issue.py:7: unsuitable: `quote_plus(title)` in the query of a double-quoted link isn't encoded as a part of a link
@@ -241,7 +222,7 @@ test "a space written as a plus is reported in a mail link" with scenarios {
       3 blanks checked: 2 passed, 1 reported
 
       """,
-  })
+  }
 }
 
 test "a whole link whose equals signs are encoded is reported" with scenarios {
@@ -256,7 +237,7 @@ test "a whole link whose equals signs are encoded is reported" with scenarios {
         return f'<a href="\{escape(spoiled)}">Read</a><a href="\{escape(kept)}">Read</a>'
     """
 
-  expect_report(script, "", CommandResult {
+  expect run([("issue.py", script)], "issue.py") == CommandResult {
     exit_code: 1,
     stdout: """
       issue.py:8: unsuitable: `escape(spoiled)` in a double-quoted link is percent-encoded where HTML escaping is needed
@@ -267,7 +248,7 @@ test "a whole link whose equals signs are encoded is reported" with scenarios {
       2 blanks checked: 1 passed, 1 reported
 
       """,
-  })
+  }
 }
 
 test "a question isn't a link" with scenarios {
@@ -281,7 +262,7 @@ test "a question isn't a link" with scenarios {
         return f'<a href="/share?a=\{good}&amp;b=\{bad}">Share</a>'
     """
 
-  expect_report(script, "", CommandResult {
+  expect run([("issue.py", script)], "issue.py") == CommandResult {
     exit_code: 1,
     stdout: """
       issue.py:7: repeated: `bad` in the query of a double-quoted link is escaped more than once
@@ -292,7 +273,7 @@ test "a question isn't a link" with scenarios {
       2 blanks checked: 1 passed, 1 reported
 
       """,
-  })
+  }
 }
 
 test "a raw value in a link that's shared is reported" with scenarios {
@@ -308,7 +289,7 @@ test "a raw value in a link that's shared is reported" with scenarios {
         return f'<a href="/share?a=\{raw}&amp;b=\{right}&amp;c=\{whole}">Share</a>'
     """
 
-  expect_report(script, "", CommandResult {
+  expect run([("issue.py", script)], "issue.py") == CommandResult {
     exit_code: 1,
     stdout: """
       issue.py:9: missing: `raw` in the query of a double-quoted link has a value that isn't encoded for the inner link
@@ -318,7 +299,7 @@ test "a raw value in a link that's shared is reported" with scenarios {
       3 blanks checked: 2 passed, 1 reported
 
       """,
-  })
+  }
 }
 
 test "a link that readers see may have encoded values" with scenarios {
@@ -335,7 +316,7 @@ test "a link that readers see may have encoded values" with scenarios {
         return first + second + third
     """
 
-  expect_report(script, "", CommandResult {
+  expect run([("issue.py", script)], "issue.py") == CommandResult {
     exit_code: 1,
     stdout: """
       issue.py:9: unsuitable: `quote(address)` in text is percent-encoded where HTML escaping is needed
@@ -345,7 +326,7 @@ test "a link that readers see may have encoded values" with scenarios {
       4 blanks checked: 3 passed, 1 reported
 
       """,
-  })
+  }
 }
 
 test "an optional or quoted annotation means what the plain one does" with scenarios {
@@ -366,7 +347,7 @@ test "an optional or quoted annotation means what the plain one does" with scena
         return f"<h1>\{title}</h1>\{body}\{note or ''}<p>No. \{issue}, \{year}</p>"
     """
 
-  expect_report(script, "", CommandResult {
+  expect run([("issue.py", script)], "issue.py") == CommandResult {
     exit_code: 1,
     stdout: """
       issue.py:14: missing: `title` in text isn't escaped
@@ -375,7 +356,7 @@ test "an optional or quoted annotation means what the plain one does" with scena
       5 blanks checked: 4 passed, 1 reported
 
       """,
-  })
+  }
 }
 
 test "a timestamp is reported in a query" with scenarios {
@@ -388,7 +369,7 @@ test "a timestamp is reported in a query" with scenarios {
     print(f'<img src="/open?a=\{sent}&amp;b=\{quote(sent)}&amp;c=\{day}" alt="\{sent}">')
     """
 
-  expect_report(script, "", CommandResult {
+  expect run([("issue.py", script)], "issue.py") == CommandResult {
     exit_code: 1,
     stdout: """
       issue.py:6: missing: `sent` in the query of a double-quoted link isn't percent-encoded
@@ -397,7 +378,7 @@ test "a timestamp is reported in a query" with scenarios {
       4 blanks checked: 3 passed, 1 reported
 
       """,
-  })
+  }
 }
 
 test "a padding character is checked, and a width isn't" with scenarios {
@@ -408,7 +389,7 @@ test "a padding character is checked, and a width isn't" with scenarios {
         return first + second
     """
 
-  expect_report(script, "", CommandResult {
+  expect run([("issue.py", script)], "issue.py") == CommandResult {
     exit_code: 1,
     stdout: """
       issue.py:2: missing: `len(items)` in text isn't escaped
@@ -417,13 +398,7 @@ test "a padding character is checked, and a width isn't" with scenarios {
       2 blanks checked: 1 passed, 1 reported
 
       """,
-  })
-}
-
-fn expect_run(files: [(Str, Str)], command: Str, expected: CommandResult) {
-  scenarios.run(main, autostart: false, files: files.map(x => (x.0, x.1.bytes)), () => {
-    expect run_command(command) == expected
-  })
+  }
 }
 
 test "an HTML file that's read whole is a part of its script" with scenarios {
@@ -471,7 +446,7 @@ test "an HTML file that's read whole is a part of its script" with scenarios {
     ),
   ]
 
-  expect_run(files, "issue.py parts", CommandResult {
+  expect run(files, "issue.py parts") == CommandResult {
     exit_code: 1,
     stdout: """
       issue.py:7: unsuitable: `escape(topic)` in the query of a double-quoted link isn't encoded as a part of a link
@@ -484,7 +459,7 @@ test "an HTML file that's read whole is a part of its script" with scenarios {
       3 blanks checked: 1 passed, 2 reported
 
       """,
-  })
+  }
 }
 
 test "a template in a script is reported at its lines there" with scenarios {
@@ -507,7 +482,7 @@ test "a template in a script is reported at its lines there" with scenarios {
     ),
   ]
 
-  expect_run(files, "issue.py", CommandResult {
+  expect run(files, "issue.py") == CommandResult {
     exit_code: 1,
     stdout: """
       issue.py:5: missing: `title` in a double-quoted attribute isn't escaped
@@ -519,7 +494,7 @@ test "a template in a script is reported at its lines there" with scenarios {
       3 blanks checked: 1 passed, 2 reported
 
       """,
-  })
+  }
 }
 
 test "a value is followed from a script into the template that it loads" with scenarios {
@@ -561,7 +536,7 @@ test "a value is followed from a script into the template that it loads" with sc
     ),
   ]
 
-  expect_run(files, "news", CommandResult {
+  expect run(files, "news") == CommandResult {
     exit_code: 1,
     stdout: """
       news/templates/issue.html:2: repeated: `story.title` in text is escaped more than once
@@ -576,7 +551,7 @@ test "a value is followed from a script into the template that it loads" with sc
       5 blanks checked: 3 passed, 2 reported
 
       """,
-  })
+  }
 }
 
 test "autoescaping goes by a template's name, unless its tag says otherwise" with scenarios {
@@ -618,7 +593,7 @@ test "autoescaping goes by a template's name, unless its tag says otherwise" wit
     ),
   ]
 
-  expect_run(files, "issue.py templates", CommandResult {
+  expect run(files, "issue.py templates") == CommandResult {
     exit_code: 1,
     stdout: """
       templates/issue.html.j2:1: missing: `title` in text isn't escaped
@@ -630,7 +605,7 @@ test "autoescaping goes by a template's name, unless its tag says otherwise" wit
       3 blanks checked: 1 passed, 2 reported
 
       """,
-  })
+  }
 }
 
 test "a used template with broken syntax stops the check" with scenarios {
@@ -658,10 +633,10 @@ test "a used template with broken syntax stops the check" with scenarios {
     ),
   ]
 
-  expect_run(files, "issue.py templates", CommandResult {
+  expect run(files, "issue.py templates") == CommandResult {
     exit_code: 2,
     stderr: "escaped-once: templates/issue.html:2: expected a name\n",
-  })
+  }
 }
 
 const loading = `
@@ -671,29 +646,23 @@ const loading = `
 
 test "a folder without scripts needs a template that's found" with scenarios {
   files = [("issue.py", loading), ("t/a.html", `<p>{{ a }}`), ("sent/a.html", "")]
-  expect_run(files, "issue.py t sent", CommandResult {
+  expect run(files, "issue.py t sent") == CommandResult {
     exit_code: 2,
     stderr: "escaped-once: sent: the folder has no Python scripts\n",
-  })
+  }
 }
 
 test "a template that's under two of the named folders is one file" with scenarios {
-  expect_run(
-    [("news/issue.py", loading), ("news/t/a.html", `<p>{{ a }}`)],
-    "news ./news/t/",
-    CommandResult { stdout: "1 blank checked: 1 passed, 0 reported\n" },
-  )
+  expect run([("news/issue.py", loading), ("news/t/a.html", `<p>{{ a }}`)], "news ./news/t/")
+    == CommandResult { stdout: "1 blank checked: 1 passed, 0 reported\n" }
 }
 
 test "a template in UTF-16 isn't taken for one without blanks" with scenarios {
-  expect_run(
-    [("issue.py", loading), ("t/a.html", "<\u{0}p\u{0}>\u{0}")],
-    "issue.py t",
-    CommandResult {
+  expect run([("issue.py", loading), ("t/a.html", "<\u{0}p\u{0}>\u{0}")], "issue.py t")
+    == CommandResult {
       exit_code: 2,
       stderr: "escaped-once: t/a.html: the file isn't text in UTF-8\n",
-    },
-  )
+    }
 }
 
 test "what can't be told about a template is uncertain" with scenarios {
@@ -727,7 +696,7 @@ test "what can't be told about a template is uncertain" with scenarios {
     ),
   ]
 
-  expect_run(files, "issue.py templates", CommandResult {
+  expect run(files, "issue.py templates") == CommandResult {
     exit_code: 1,
     stdout: """
       issue.py:11: uncertain: `name` is a template that can't be found
@@ -741,7 +710,7 @@ test "what can't be told about a template is uncertain" with scenarios {
       3 blanks checked: 0 passed, 3 reported
 
       """,
-  })
+  }
 }
 
 test "blanks are listed across the templates that make up a page" with scenarios {
@@ -803,7 +772,7 @@ test "blanks are listed across the templates that make up a page" with scenarios
     ),
   ]
 
-  expect_run(files, "--all issue.py templates", CommandResult {
+  expect run(files, "--all issue.py templates") == CommandResult {
     stdout: """
       templates/issue.html:3: ok: `title|e` in a double-quoted attribute
       templates/issue.html:5: ok: `intro|safe` in text
@@ -814,7 +783,7 @@ test "blanks are listed across the templates that make up a page" with scenarios
       6 blanks checked: 6 passed, 0 reported
 
       """,
-  })
+  }
 }
 
 test "a template's filters are judged by what they do" with scenarios {
@@ -853,7 +822,7 @@ test "a template's filters are judged by what they do" with scenarios {
     ),
   ]
 
-  expect_run(files, "issue.py templates", CommandResult {
+  expect run(files, "issue.py templates") == CommandResult {
     exit_code: 1,
     stdout: """
       templates/card.html:1: repeated: `title|clean` in text is escaped more than once
@@ -869,7 +838,7 @@ test "a template's filters are judged by what they do" with scenarios {
       5 blanks checked: 3 passed, 2 reported
 
       """,
-  })
+  }
 }
 
 test "a tracking link passes, whichever separator it gets" with scenarios {
@@ -883,9 +852,8 @@ test "a tracking link passes, whichever separator it gets" with scenarios {
 
     `
 
-  expect_run([("a.py", script)], "a.py", CommandResult {
-    stdout: "1 blank checked: 1 passed, 0 reported\n",
-  })
+  expect run([("a.py", script)], "a.py")
+    == CommandResult { stdout: "1 blank checked: 1 passed, 0 reported\n" }
 }
 
 test "a tracking link passes when a filter builds it" with scenarios {
@@ -908,7 +876,7 @@ test "a tracking link passes when a filter builds it" with scenarios {
     `
 
   files = [("news/a.py", script), ("news/templates/m.html", template)]
-  expect_run(files, "news", CommandResult { stdout: "2 blanks checked: 2 passed, 0 reported\n" })
+  expect run(files, "news") == CommandResult { stdout: "2 blanks checked: 2 passed, 0 reported\n" }
 }
 
 test "a tracking link passes when its template picks the separator" with scenarios {
@@ -927,7 +895,7 @@ test "a tracking link passes when its template picks the separator" with scenari
     `
 
   files = [("news/a.py", script), ("news/templates/m.html", template)]
-  expect_run(files, "news", CommandResult { stdout: "3 blanks checked: 3 passed, 0 reported\n" })
+  expect run(files, "news") == CommandResult { stdout: "3 blanks checked: 3 passed, 0 reported\n" }
 }
 
 test "an escaped & continues a whole link's query" with scenarios {
@@ -944,9 +912,8 @@ test "an escaped & continues a whole link's query" with scenarios {
 
     `
 
-  expect_run([("a.py", script)], "a.py", CommandResult {
-    stdout: "2 blanks checked: 2 passed, 0 reported\n",
-  })
+  expect run([("a.py", script)], "a.py")
+    == CommandResult { stdout: "2 blanks checked: 2 passed, 0 reported\n" }
 }
 
 test "a raw campaign name is reported in the query" with scenarios {
@@ -960,7 +927,7 @@ test "a raw campaign name is reported in the query" with scenarios {
 
     `
 
-  expect_run([("a.py", script)], "a.py", CommandResult {
+  expect run([("a.py", script)], "a.py") == CommandResult {
     exit_code: 1,
     stdout: """
       a.py:6: unsuitable: `escape(link)` in the query of a double-quoted link isn't encoded as a part of a link
@@ -970,7 +937,7 @@ test "a raw campaign name is reported in the query" with scenarios {
       1 blank checked: 0 passed, 1 reported
 
       """,
-  })
+  }
 }
 
 test "a campaign name that keeps its pluses is reported after an escaped &" with scenarios {
@@ -984,7 +951,7 @@ test "a campaign name that keeps its pluses is reported after an escaped &" with
 
     `
 
-  expect_run([("a.py", script)], "a.py", CommandResult {
+  expect run([("a.py", script)], "a.py") == CommandResult {
     exit_code: 1,
     stdout: """
       a.py:6: unsuitable: `escape(link)` in the query of a double-quoted link isn't encoded as a part of a link
@@ -995,7 +962,7 @@ test "a campaign name that keeps its pluses is reported after an escaped &" with
       1 blank checked: 0 passed, 1 reported
 
       """,
-  })
+  }
 }
 
 test "a separator that's escaped twice is only reported as repeated" with scenarios {
@@ -1009,7 +976,7 @@ test "a separator that's escaped twice is only reported as repeated" with scenar
 
     `
 
-  expect_run([("a.py", script)], "a.py", CommandResult {
+  expect run([("a.py", script)], "a.py") == CommandResult {
     exit_code: 1,
     stdout: """
       a.py:6: repeated: `escape(link)` in the path of a double-quoted link is escaped more than once
@@ -1019,7 +986,7 @@ test "a separator that's escaped twice is only reported as repeated" with scenar
       1 blank checked: 0 passed, 1 reported
 
       """,
-  })
+  }
 }
 
 test "separators that lead to different parts of a link are uncertain" with scenarios {
@@ -1033,7 +1000,7 @@ test "separators that lead to different parts of a link are uncertain" with scen
 
     `
 
-  expect_run([("a.py", script)], "a.py", CommandResult {
+  expect run([("a.py", script)], "a.py") == CommandResult {
     exit_code: 1,
     stdout: """
       a.py:6: uncertain: `escape(link)` in the path of a double-quoted link or the query of a double-quoted link is in a position that depends on which branch ran
@@ -1044,7 +1011,7 @@ test "separators that lead to different parts of a link are uncertain" with scen
       1 blank checked: 0 passed, 1 reported
 
       """,
-  })
+  }
 }
 
 test "the fields of sorted stories pass" with scenarios {
@@ -1070,7 +1037,7 @@ test "the fields of sorted stories pass" with scenarios {
     `
 
   files = [("news/digest.py", script), ("news/templates/digest.html", template)]
-  expect_run(files, "news", CommandResult { stdout: "3 blanks checked: 3 passed, 0 reported\n" })
+  expect run(files, "news") == CommandResult { stdout: "3 blanks checked: 3 passed, 0 reported\n" }
 }
 
 test "stories from outside may be sorted" with scenarios {
@@ -1092,14 +1059,14 @@ test "stories from outside may be sorted" with scenarios {
     `
 
   files = [("news/digest.py", script), ("news/templates/digest.html", template)]
-  expect_run(files, "--all news", CommandResult {
+  expect run(files, "--all news") == CommandResult {
     stdout: """
       news/templates/digest.html:2: ok: `loop.index` in text
       news/templates/digest.html:2: ok: `story.title` in text
       2 blanks checked: 2 passed, 0 reported
 
       """,
-  })
+  }
 }
 
 test "a title that's escaped twice is reported after a chain of filters" with scenarios {
@@ -1125,7 +1092,7 @@ test "a title that's escaped twice is reported after a chain of filters" with sc
     `
 
   files = [("news/digest.py", script), ("news/templates/digest.html", template)]
-  expect_run(files, "news", CommandResult {
+  expect run(files, "news") == CommandResult {
     exit_code: 1,
     stdout: """
       news/templates/digest.html:2: repeated: `story.title` in text is escaped more than once
@@ -1136,7 +1103,7 @@ test "a title that's escaped twice is reported after a chain of filters" with sc
       2 blanks checked: 1 passed, 1 reported
 
       """,
-  })
+  }
 }
 
 test "a raw field is reported after some stories are left out" with scenarios {
@@ -1161,7 +1128,7 @@ test "a raw field is reported after some stories are left out" with scenarios {
     `
 
   files = [("news/digest.py", script), ("news/templates/digest.html", template)]
-  expect_run(files, "--all news", CommandResult {
+  expect run(files, "--all news") == CommandResult {
     exit_code: 1,
     stdout: """
       news/templates/digest.html:2: ok: `story.title` in text
@@ -1171,7 +1138,7 @@ test "a raw field is reported after some stories are left out" with scenarios {
       2 blanks checked: 1 passed, 1 reported
 
       """,
-  })
+  }
 }
 
 test "a value to compare with doesn't reach the page" with scenarios {
@@ -1193,7 +1160,7 @@ test "a value to compare with doesn't reach the page" with scenarios {
     `
 
   files = [("news/digest.py", script), ("news/templates/digest.html", template)]
-  expect_run(files, "news", CommandResult { stdout: "1 blank checked: 1 passed, 0 reported\n" })
+  expect run(files, "news") == CommandResult { stdout: "1 blank checked: 1 passed, 0 reported\n" }
 }
 
 test "the fields of stories in rows pass" with scenarios {
@@ -1219,14 +1186,14 @@ test "the fields of stories in rows pass" with scenarios {
     `
 
   files = [("news/digest.py", script), ("news/templates/digest.html", template)]
-  expect_run(files, "--all news", CommandResult {
+  expect run(files, "--all news") == CommandResult {
     stdout: """
       news/templates/digest.html:3: ok: `story.title` in a double-quoted attribute
       news/templates/digest.html:3: ok: `story.body` in text
       2 blanks checked: 2 passed, 0 reported
 
       """,
-  })
+  }
 }
 
 test "a raw filler is reported" with scenarios {
@@ -1252,7 +1219,7 @@ test "a raw filler is reported" with scenarios {
     `
 
   files = [("news/digest.py", script), ("news/templates/digest.html", template)]
-  expect_run(files, "news", CommandResult {
+  expect run(files, "news") == CommandResult {
     exit_code: 1,
     stdout: """
       news/templates/digest.html:3: missing: `title` in text isn't escaped
@@ -1261,7 +1228,7 @@ test "a raw filler is reported" with scenarios {
       1 blank checked: 0 passed, 1 reported
 
       """,
-  })
+  }
 }
 
 test "tags that a Markup escapes are reported, even if no other tag is left" with scenarios {
@@ -1273,7 +1240,7 @@ test "tags that a Markup escapes are reported, even if no other tag is left" wit
     `
 
   files = [("news/digest.py", script)]
-  expect_run(files, "news", CommandResult {
+  expect run(files, "news") == CommandResult {
     exit_code: 1,
     stdout: """
       news/digest.py:3: unsuitable: `"<h1>"` in text is markup that gets escaped, so its tags show as text
@@ -1287,7 +1254,7 @@ test "tags that a Markup escapes are reported, even if no other tag is left" wit
       3 blanks checked: 1 passed, 2 reported
 
       """,
-  })
+  }
 }
 
 test "a title that's escaped twice is reported, even if its tags are escaped too" with scenarios {
@@ -1300,7 +1267,7 @@ test "a title that's escaped twice is reported, even if its tags are escaped too
     `
 
   files = [("news/digest.py", script)]
-  expect_run(files, "news", CommandResult {
+  expect run(files, "news") == CommandResult {
     exit_code: 1,
     stdout: """
       news/digest.py:4: unsuitable: `escape(heading)` in text is markup that gets escaped, so its tags show as text
@@ -1315,7 +1282,7 @@ test "a title that's escaped twice is reported, even if its tags are escaped too
       1 blank checked: 0 passed, 1 reported
 
       """,
-  })
+  }
 }
 
 test "twenty optional placeholders are checked" with scenarios {
@@ -1335,7 +1302,7 @@ test "twenty optional placeholders are checked" with scenarios {
     `
 
   files = [("news/digest.py", script)]
-  expect_run(files, "news", CommandResult {
+  expect run(files, "news") == CommandResult {
     exit_code: 1,
     stdout: """
       news/digest.py:10: missing: `issue["note"]` in text isn't escaped
@@ -1344,7 +1311,7 @@ test "twenty optional placeholders are checked" with scenarios {
       2 blanks checked: 1 passed, 1 reported
 
       """,
-  })
+  }
 }
 
 test "a field that's given after a story is copied is judged by its new value" with scenarios {
@@ -1363,7 +1330,7 @@ test "a field that's given after a story is copied is judged by its new value" w
     `
 
   files = [("news/digest.py", script)]
-  expect_run(files, "--all news", CommandResult {
+  expect run(files, "--all news") == CommandResult {
     exit_code: 1,
     stdout: """
       news/digest.py:7: ok: `story['title']` in text
@@ -1377,7 +1344,7 @@ test "a field that's given after a story is copied is judged by its new value" w
       4 blanks checked: 3 passed, 1 reported
 
       """,
-  })
+  }
 }
 
 test "a story that's popped keeps what was done to its fields" with scenarios {
@@ -1396,7 +1363,7 @@ test "a story that's popped keeps what was done to its fields" with scenarios {
     `
 
   files = [("news/digest.py", script)]
-  expect_run(files, "--all news", CommandResult {
+  expect run(files, "--all news") == CommandResult {
     exit_code: 1,
     stdout: """
       news/digest.py:9: repeated: `escape(lead['title'])` in text is escaped more than once
@@ -1408,7 +1375,7 @@ test "a story that's popped keeps what was done to its fields" with scenarios {
       2 blanks checked: 1 passed, 1 reported
 
       """,
-  })
+  }
 }
 
 test "a story that's picked can be given trusted markup" with scenarios {
@@ -1423,12 +1390,12 @@ test "a story that's picked can be given trusted markup" with scenarios {
     `
 
   files = [("news/digest.py", script)]
-  expect_run(files, "news", CommandResult {
+  expect run(files, "news") == CommandResult {
     stdout: """
       1 blank checked: 1 passed, 0 reported
 
       """,
-  })
+  }
 }
 
 test "one script's escaping doesn't hide another's raw headlines" with scenarios {
@@ -1459,7 +1426,7 @@ test "one script's escaping doesn't hide another's raw headlines" with scenarios
     ("news/email_issue.py", email_issue),
     ("news/web.py", web),
   ]
-  expect_run(files, "news", CommandResult {
+  expect run(files, "news") == CommandResult {
     exit_code: 1,
     stdout: """
       news/web.py:3: missing: `s['title']` in text isn't escaped
@@ -1468,7 +1435,7 @@ test "one script's escaping doesn't hide another's raw headlines" with scenarios
       2 blanks checked: 1 passed, 1 reported
 
       """,
-  })
+  }
 }
 
 test "a script's escaping counts where it's run or imported, and nowhere else" with scenarios {
@@ -1510,23 +1477,21 @@ test "a script's escaping counts where it's run or imported, and nowhere else" w
     ("news/email_issue.py", email_issue),
     ("news/web.py", web),
   ]
-  expect_run(files, "news", CommandResult {
+  expect run(files, "news") == CommandResult {
     stdout: """
       3 blanks checked: 3 passed, 0 reported
 
       """,
-  })
+  }
 }
 
 // Returns the last line of the report on some scripts, which is the same in either order.
 fn summary_of(files: [(Str, Str)]) -> Text {
-  var summaries = Set<Text>()
   names = files.map(((name, _)) => name)
-  scenarios.run(main, autostart: false, files: files.map(x => (x.0, x.1.bytes)), () => {
-    for order in [names, names.reversed()] {
-      summaries.add(run_command(order.join(" ")).stdout.lines().last() else "")
-    }
-  })
+  var summaries = Set<Text>()
+  for order in [names, names.reversed()] {
+    summaries.add(run(files, order.join(" ")).stdout.lines().last() else "")
+  }
 
   summaries.keys().join(" or ")
 }
