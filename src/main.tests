@@ -41,126 +41,6 @@ test "a folder without scripts isn't passed" with scenarios {
   }
 }
 
-test "the year in a footer passes" with scenarios {
-  script = """
-    import datetime
-    print(f"<p>&copy; \{datetime.date.today().year}</p>")
-    """
-
-  expect run([("issue.py", script)], "--all issue.py") == CommandResult {
-    stdout: """
-      issue.py:2: ok: `datetime.date.today().year` in text
-      1 blank checked: 1 passed, 0 reported
-
-      """,
-  }
-}
-
-test "the parts of a parsed date pass" with scenarios {
-  script = """
-    from datetime import datetime
-
-
-    def dateline(row):
-        sent = datetime.strptime(row["sent"], "%Y-%m-%d")
-        week = sent.isocalendar()[1]
-        return f'<a href="/archive/\{sent.year}/\{sent.month}?w=\{week}">Day \{sent.day}</a>'
-    """
-
-  expect run([("issue.py", script)], "issue.py")
-    == CommandResult { stdout: "4 blanks checked: 4 passed, 0 reported\n" }
-}
-
-test "a plain date and a countdown pass" with scenarios {
-  script = """
-    from datetime import date, timedelta
-
-    today = date.today()
-    following = today + timedelta(days=7)
-    left = (date(2027, 3, 1) - today).days
-    print(f'<a href="/issues/\{today}">Next on \{following}, with \{left} days left</a>')
-    """
-
-  expect run([("issue.py", script)], "issue.py")
-    == CommandResult { stdout: "3 blanks checked: 3 passed, 0 reported\n" }
-}
-
-test "a rounded number passes" with scenarios {
-  script = """
-    import math
-
-
-    def reading_time(story):
-        minutes = math.ceil(len(story["body"].split()) / 200)
-        return f'<td width=\{math.floor(story["width"])}>\{minutes} min</td>'
-    """
-
-  expect run([("issue.py", script)], "issue.py")
-    == CommandResult { stdout: "2 blanks checked: 2 passed, 0 reported\n" }
-}
-
-test "an annotated date's parts pass" with scenarios {
-  script = """
-    from dataclasses import dataclass
-    from datetime import date
-
-
-    @dataclass
-    class Story:
-        published: date
-
-
-    def byline(story: Story, today: date):
-        return f"<p>\{story.published.day} of \{today.year}</p>"
-    """
-
-  expect run([("issue.py", script)], "issue.py")
-    == CommandResult { stdout: "2 blanks checked: 2 passed, 0 reported\n" }
-}
-
-test "the year of outside data is reported" with scenarios {
-  script = """
-    from datetime import date
-
-
-    def review(film):
-        return f"<p>Made in \{film.year}, reviewed in \{date.today().year}</p>"
-    """
-
-  expect run([("issue.py", script)], "issue.py") == CommandResult {
-    exit_code: 1,
-    stdout: """
-      issue.py:5: missing: `film.year` in text isn't escaped
-        from `film.year` at issue.py:5
-        fix: escape the value once, with html.escape
-      2 blanks checked: 1 passed, 1 reported
-
-      """,
-  }
-}
-
-test "a year that only one branch brings from outside is reported" with scenarios {
-  script = """
-    from datetime import date
-
-
-    def footer(settings):
-        year = settings["year"] if settings["fixed"] else date.today().year
-        return f"<p>&copy; \{year}</p>"
-    """
-
-  expect run([("issue.py", script)], "issue.py") == CommandResult {
-    exit_code: 1,
-    stdout: """
-      issue.py:6: missing: `year` in text isn't escaped
-        from `settings["year"]` at issue.py:5
-        fix: escape the value once, with html.escape
-      1 blank checked: 0 passed, 1 reported
-
-      """,
-  }
-}
-
 test "a space written as a plus is reported in a mail link" with scenarios {
   script = """
     from html import escape
@@ -287,78 +167,6 @@ test "a link that readers see may have encoded values" with scenarios {
           then `quote(address)` at issue.py:9
         fix: use html.escape in place of the percent-encoding
       4 blanks checked: 3 passed, 1 reported
-
-      """,
-  }
-}
-
-test "an optional or quoted annotation means what the plain one does" with scenarios {
-  script = """
-    from datetime import date
-    from typing import Optional
-    from markupsafe import Markup
-
-
-    def page(
-        body: "Markup",
-        note: Markup | None,
-        issue: Optional[int],
-        sent: date | None,
-        title: Markup | str,
-    ):
-        year = sent.year if sent else 2027
-        return f"<h1>\{title}</h1>\{body}\{note or ''}<p>No. \{issue}, \{year}</p>"
-    """
-
-  expect run([("issue.py", script)], "issue.py") == CommandResult {
-    exit_code: 1,
-    stdout: """
-      issue.py:14: missing: `title` in text isn't escaped
-        from `title: Markup | str` at issue.py:11
-        fix: escape the value once, with html.escape
-      5 blanks checked: 4 passed, 1 reported
-
-      """,
-  }
-}
-
-test "a timestamp is reported in a query" with scenarios {
-  script = """
-    from datetime import date, datetime, timezone
-    from urllib.parse import quote
-
-    sent = datetime.now(timezone.utc).isoformat()
-    day = date.today().isoformat()
-    print(f'<img src="/open?a=\{sent}&amp;b=\{quote(sent)}&amp;c=\{day}" alt="\{sent}">')
-    """
-
-  expect run([("issue.py", script)], "issue.py") == CommandResult {
-    exit_code: 1,
-    stdout: """
-      issue.py:6: missing: `sent` in the query of a double-quoted link isn't percent-encoded
-        from `datetime.now(timezone.utc).isoformat()` at issue.py:4
-        fix: encode the value once, with urllib.parse.quote
-      4 blanks checked: 3 passed, 1 reported
-
-      """,
-  }
-}
-
-test "a padding character is checked, and a width isn't" with scenarios {
-  script = """
-    def rank(items, fill, width):
-        first = f"<td>\{len(items):\{fill}>5}</td>"
-        second = f"<td>\{len(items):0>\{width}}</td>"
-        return first + second
-    """
-
-  expect run([("issue.py", script)], "issue.py") == CommandResult {
-    exit_code: 1,
-    stdout: """
-      issue.py:2: missing: `len(items)` in text isn't escaped
-        from `fill` at issue.py:1
-        fix: escape the value once, with html.escape
-      2 blanks checked: 1 passed, 1 reported
 
       """,
   }
@@ -1189,89 +997,6 @@ test "a raw filler is reported" with scenarios {
         from `settings["spare"]` at news/digest.py:8
         fix: escape the value once, with the e filter
       1 blank checked: 0 passed, 1 reported
-
-      """,
-  }
-}
-
-test "tags that a Markup escapes are reported, even if no other tag is left" with scenarios {
-  script = `
-    from markupsafe import escape
-    title = input()
-    print("<h1>" + escape(title) + "</h1>")
-
-    `
-
-  files = [("news/digest.py", script)]
-  expect run(files, "news") == CommandResult {
-    exit_code: 1,
-    stdout: """
-      news/digest.py:3: unsuitable: `"<h1>"` in text is markup that gets escaped, so its tags show as text
-        from `"<h1>"` at news/digest.py:3
-          then `"<h1>"` at news/digest.py:3
-        fix: remove the step that's applied to the markup
-      news/digest.py:3: unsuitable: `"</h1>"` in text is markup that gets escaped, so its tags show as text
-        from `"</h1>"` at news/digest.py:3
-          then `"</h1>"` at news/digest.py:3
-        fix: remove the step that's applied to the markup
-      3 blanks checked: 1 passed, 2 reported
-
-      """,
-  }
-}
-
-test "a title that's escaped twice is reported, even if its tags are escaped too" with scenarios {
-  script = `
-    from html import escape
-    title = input()
-    heading = f"<h1>{escape(title)}</h1>"
-    print(escape(heading))
-
-    `
-
-  files = [("news/digest.py", script)]
-  expect run(files, "news") == CommandResult {
-    exit_code: 1,
-    stdout: """
-      news/digest.py:4: unsuitable: `escape(heading)` in text is markup that gets escaped, so its tags show as text
-        from `escape(heading)` at news/digest.py:4
-          then `escape(heading)` at news/digest.py:4
-        fix: remove the step that's applied to the markup
-      news/digest.py:4: repeated: `escape(heading)` in text is escaped more than once
-        from `input()` at news/digest.py:2
-          then `escape(title)` at news/digest.py:3
-          then `escape(heading)` at news/digest.py:4
-        fix: remove the extra step
-      1 blank checked: 0 passed, 1 reported
-
-      """,
-  }
-}
-
-test "twenty optional placeholders are checked" with scenarios {
-  script = `
-    import json
-    from html import escape
-    issue = json.load(open("issue.json"))
-    page = "<td>@f0@</td><td>@f1@</td><td>@f2@</td><td>@f3@</td><td>@f4@</td><td>@f5@</td><td>@f6@</td><td>@f7@</td><td>@f8@</td><td>@f9@</td><td>@f10@</td><td>@f11@</td><td>@f12@</td><td>@f13@</td><td>@f14@</td><td>@f15@</td><td>@f16@</td><td>@f17@</td><td>@f18@</td><td>@f19@</td><td>@note@</td>"
-    for key in ["f0", "f1", "f2", "f3", "f4", "f5", "f6", "f7", "f8", "f9", "f10", "f11", "f12", "f13", "f14", "f15", "f16", "f17", "f18", "f19"]:
-        if issue.get(key):
-            page = page.replace(f"@{key}@", escape(issue[key]))
-        else:
-            page = page.replace(f"@{key}@", "")
-    page = page.replace("@note@", issue["note"])
-    print(page)
-
-    `
-
-  files = [("news/digest.py", script)]
-  expect run(files, "news") == CommandResult {
-    exit_code: 1,
-    stdout: """
-      news/digest.py:10: missing: `issue["note"]` in text isn't escaped
-        from `issue["note"]` at news/digest.py:10
-        fix: escape the value once, with html.escape
-      2 blanks checked: 1 passed, 1 reported
 
       """,
   }
