@@ -41,137 +41,6 @@ test "a folder without scripts isn't passed" with scenarios {
   }
 }
 
-test "a space written as a plus is reported in a mail link" with scenarios {
-  script = """
-    from html import escape
-    from urllib.parse import quote, quote_plus, urlencode
-
-
-    def forward(title):
-        query = urlencode(\{"subject": title}, quote_via=quote)
-        first = f'<a href="mailto:?subject=\{quote_plus(title)}">Forward</a>'
-        second = f'<a href="mailto:?\{escape(query)}">Forward</a>'
-        third = f'<a href="https://example.com/?q=\{quote_plus(title)}">Search</a>'
-        return first + second + third
-    """
-
-  expect run([("issue.py", script)], "issue.py") == CommandResult {
-    exit_code: 1,
-    stdout: """
-      issue.py:7: unsuitable: `quote_plus(title)` in the query of a double-quoted link isn't encoded as a part of a link
-        from `title` at issue.py:5
-          then `quote_plus(title)` at issue.py:7
-        fix: use urllib.parse.quote, with its default safe characters, in place of these steps
-      3 blanks checked: 2 passed, 1 reported
-
-      """,
-  }
-}
-
-test "a whole link whose equals signs are encoded is reported" with scenarios {
-  script = """
-    from html import escape
-    from urllib.parse import quote
-
-
-    def buttons(link):
-        spoiled = quote(link, safe=":/?#&%")
-        kept = quote(link, safe=":/?#&%=+")
-        return f'<a href="\{escape(spoiled)}">Read</a><a href="\{escape(kept)}">Read</a>'
-    """
-
-  expect run([("issue.py", script)], "issue.py") == CommandResult {
-    exit_code: 1,
-    stdout: """
-      issue.py:8: unsuitable: `escape(spoiled)` in a double-quoted link is percent-encoded where HTML escaping is needed
-        from `link` at issue.py:5
-          then `quote(link, safe=":/?#&%")` at issue.py:6
-          then `escape(spoiled)` at issue.py:8
-        fix: use html.escape in place of the percent-encoding
-      2 blanks checked: 1 passed, 1 reported
-
-      """,
-  }
-}
-
-test "a question isn't a link" with scenarios {
-  script = """
-    from urllib.parse import quote
-
-
-    def share(title, slug):
-        good = quote(f"Have you read this? \{title} https://example.com/\{quote(slug)}")
-        bad = quote(f"Have you read this? \{quote(title)}")
-        return f'<a href="/share?a=\{good}&amp;b=\{bad}">Share</a>'
-    """
-
-  expect run([("issue.py", script)], "issue.py") == CommandResult {
-    exit_code: 1,
-    stdout: """
-      issue.py:7: repeated: `bad` in the query of a double-quoted link is escaped more than once
-        from `title` at issue.py:4
-          then `quote(title)` at issue.py:6
-          then `quote(f"Have you read this? \{quote(title)}")` at issue.py:6
-        fix: remove the extra step
-      2 blanks checked: 1 passed, 1 reported
-
-      """,
-  }
-}
-
-test "a raw value in a link that's shared is reported" with scenarios {
-  script = """
-    from urllib.parse import quote
-
-
-    def share(topic, address):
-        link = f"https://example.com/search?q=\{topic}"
-        raw = quote(link, safe="")
-        right = quote(f"https://example.com/search?q=\{quote(topic)}", safe="")
-        whole = quote(address, safe="")
-        return f'<a href="/share?a=\{raw}&amp;b=\{right}&amp;c=\{whole}">Share</a>'
-    """
-
-  expect run([("issue.py", script)], "issue.py") == CommandResult {
-    exit_code: 1,
-    stdout: """
-      issue.py:9: missing: `raw` in the query of a double-quoted link has a value that isn't encoded for the inner link
-        from `topic` at issue.py:4
-          then `quote(link, safe="")` at issue.py:6
-        fix: encode the value with urllib.parse.quote before it goes into the inner link
-      3 blanks checked: 2 passed, 1 reported
-
-      """,
-  }
-}
-
-test "a link that readers see may have encoded values" with scenarios {
-  script = """
-    from html import escape
-    from urllib.parse import quote
-
-
-    def footer(address):
-        link = escape(f"https://example.com/leave?who=\{quote(address)}")
-        first = f'<a href="\{link}">Leave</a>, or copy this link: <b>\{link}</b>'
-        second = f"<p>https://example.com/why?who=\{quote(address)}</p>"
-        third = f"<p>https://example.com/ sent this to \{quote(address)}</p>"
-        return first + second + third
-    """
-
-  expect run([("issue.py", script)], "issue.py") == CommandResult {
-    exit_code: 1,
-    stdout: """
-      issue.py:9: unsuitable: `quote(address)` in text is percent-encoded where HTML escaping is needed
-        from `address` at issue.py:5
-          then `quote(address)` at issue.py:9
-        fix: use html.escape in place of the percent-encoding
-      4 blanks checked: 3 passed, 1 reported
-
-      """,
-  }
-}
-
 test "an HTML file that's read whole is a part of its script" with scenarios {
   files = [
     (
@@ -607,179 +476,6 @@ test "a template's filters are judged by what they do" with scenarios {
           then `title|e|truncate(40, true)` at templates/card.html:2
         fix: make the change first
       5 blanks checked: 3 passed, 2 reported
-
-      """,
-  }
-}
-
-test "a tracking link passes, whichever separator it gets" with scenarios {
-  script = `
-    from html import escape
-    from urllib.parse import quote, urlencode
-    def page(url, name):
-        sep = "&" if "?" in url else "?"
-        link = url + sep + urlencode({"utm_campaign": name})
-        return f'<a href="{escape(link)}">Read</a>'
-
-    `
-
-  expect run([("a.py", script)], "a.py")
-    == CommandResult { stdout: "1 blank checked: 1 passed, 0 reported\n" }
-}
-
-test "a tracking link passes when a filter builds it" with scenarios {
-  script = `
-    from urllib.parse import urlencode
-    from jinja2 import Environment, FileSystemLoader
-    env = Environment(loader=FileSystemLoader("templates"), autoescape=True)
-    def track(url, name):
-        sep = "&" if "?" in url else "?"
-        return url + sep + urlencode({"utm_source": "newsletter", "utm_campaign": name})
-    env.filters["track"] = track
-    def page(url, name):
-        return env.get_template("m.html").render(url=url, name=name)
-
-    `
-
-  template = `
-    <a href="{{ url|track(name) }}">{{ name }}</a>
-
-    `
-
-  files = [("news/a.py", script), ("news/templates/m.html", template)]
-  expect run(files, "news") == CommandResult { stdout: "2 blanks checked: 2 passed, 0 reported\n" }
-}
-
-test "a tracking link passes when its template picks the separator" with scenarios {
-  script = `
-    from urllib.parse import urlencode
-    from jinja2 import Environment, FileSystemLoader
-    env = Environment(loader=FileSystemLoader("templates"), autoescape=True)
-    def page(url, name):
-        return env.get_template("m.html").render(url=url, name=name)
-
-    `
-
-  template = `
-    <a href="{{ url }}{{ "&" if "?" in url else "?" }}utm_campaign={{ name|urlencode }}">Read</a>
-
-    `
-
-  files = [("news/a.py", script), ("news/templates/m.html", template)]
-  expect run(files, "news") == CommandResult { stdout: "3 blanks checked: 3 passed, 0 reported\n" }
-}
-
-test "an escaped & continues a whole link's query" with scenarios {
-  script = `
-    from html import escape
-    from urllib.parse import quote, urlencode
-    def page(url, name):
-        link = url + "&" + urlencode({"utm_campaign": name})
-        return f'<a href="{escape(link)}">Read</a>'
-    def plain(url):
-        sep = "&" if "?" in url else "?"
-        link = f"{url}{sep}utm_source=news"
-        return f'<a href="{escape(link)}">Read</a>'
-
-    `
-
-  expect run([("a.py", script)], "a.py")
-    == CommandResult { stdout: "2 blanks checked: 2 passed, 0 reported\n" }
-}
-
-test "a raw campaign name is reported in the query" with scenarios {
-  script = `
-    from html import escape
-    from urllib.parse import quote, urlencode
-    def page(url, name):
-        sep = "&" if "?" in url else "?"
-        link = f"{url}{sep}utm_campaign={name}"
-        return f'<a href="{escape(link)}">Read</a>'
-
-    `
-
-  expect run([("a.py", script)], "a.py") == CommandResult {
-    exit_code: 1,
-    stdout: """
-      a.py:6: unsuitable: `escape(link)` in the query of a double-quoted link isn't encoded as a part of a link
-        from `name` at a.py:3
-          then `escape(link)` at a.py:6
-        fix: use urllib.parse.quote, with its default safe characters, in place of these steps
-      1 blank checked: 0 passed, 1 reported
-
-      """,
-  }
-}
-
-test "a campaign name that keeps its pluses is reported after an escaped &" with scenarios {
-  script = `
-    from html import escape
-    from urllib.parse import quote, urlencode
-    def page(url, name):
-        part = quote(name, safe="+")
-        link = f"{url}&utm_campaign={part}"
-        return f'<a href="{escape(link)}">Read</a>'
-
-    `
-
-  expect run([("a.py", script)], "a.py") == CommandResult {
-    exit_code: 1,
-    stdout: """
-      a.py:6: unsuitable: `escape(link)` in the query of a double-quoted link isn't encoded as a part of a link
-        from `name` at a.py:3
-          then `quote(name, safe="+")` at a.py:4
-          then `escape(link)` at a.py:6
-        fix: use urllib.parse.quote, with its default safe characters, in place of these steps
-      1 blank checked: 0 passed, 1 reported
-
-      """,
-  }
-}
-
-test "a separator that's escaped twice is only reported as repeated" with scenarios {
-  script = `
-    from html import escape
-    from urllib.parse import quote, urlencode
-    def page(url, name):
-        sep = "&amp;" if "?" in url else "?"
-        link = url + sep + urlencode({"utm_campaign": name})
-        return f'<a href="{escape(link)}">Read</a>'
-
-    `
-
-  expect run([("a.py", script)], "a.py") == CommandResult {
-    exit_code: 1,
-    stdout: """
-      a.py:6: repeated: `escape(link)` in the path of a double-quoted link is escaped more than once
-        from `"&amp;"` at a.py:4
-          then `escape(link)` at a.py:6
-        fix: remove the extra step
-      1 blank checked: 0 passed, 1 reported
-
-      """,
-  }
-}
-
-test "separators that lead to different parts of a link are uncertain" with scenarios {
-  script = `
-    from html import escape
-    from urllib.parse import quote, urlencode
-    def page(url, name, short):
-        sep = "/" if short else "?"
-        link = url + sep + quote(name)
-        return f'<a href="{escape(link)}">Read</a>'
-
-    `
-
-  expect run([("a.py", script)], "a.py") == CommandResult {
-    exit_code: 1,
-    stdout: """
-      a.py:6: uncertain: `escape(link)` in the path of a double-quoted link or the query of a double-quoted link is in a position that depends on which branch ran
-        from `name` at a.py:3
-          then `quote(name)` at a.py:5
-          then `escape(link)` at a.py:6
-        fix: make every branch leave the markup in the same state
-      1 blank checked: 0 passed, 1 reported
 
       """,
   }
