@@ -74,6 +74,9 @@ pub fn check(source: Str, files: [(Str, Str)] = []) -> Text {
   blanks(source, files).map(blank => blank.text()).join("; ")
 }
 
+// Puts `t` in a link's query.
+pub const in_query = `'<a href="/s?q=' + t`
+
 const usual_values = "title=x, clean=escape(x), body=Markup(x), tags=y, count=3"
 
 // Returns a script that renders a constant template, with the usual values and any others.
