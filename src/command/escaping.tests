@@ -84,3 +84,90 @@ test "twenty optional placeholders are checked" with scenarios {
       """,
   }
 }
+
+test "trusted markup passes in text, and is reported in an attribute" with scenarios {
+  script = `
+    body = input()  # html: trusted
+    print(f"<div>{body}</div>")
+    print(f'<img alt="{body}">')
+
+    `
+
+  files = [("issue.py", script)]
+  expect run(files, "--all issue.py") == CommandResult {
+    exit_code: 1,
+    stdout: """
+      issue.py:2: ok: `body` in text
+      issue.py:3: unsuitable: `body` in a double-quoted attribute is trusted markup, whose quotes can end the attribute
+        from `input()` at issue.py:1
+        fix: move the markup out of the attribute
+      2 blanks checked: 1 passed, 1 reported
+
+      """,
+  }
+}
+
+test "escaping by hand is judged by its order, and by what it leaves" with scenarios {
+  script = `
+    from xml.sax import saxutils
+    title = input()
+    right = title.replace("&", "&amp;").replace("<", "&lt;")
+    less = title.replace("<", "&lt;")
+    wrong = less.replace("&", "&amp;")
+    print(f"<h1>{right}</h1>")
+    print(f"<h2>{wrong}</h2>")
+    print(f'<img alt="{saxutils.escape(title)}">')
+
+    `
+
+  files = [("issue.py", script)]
+  expect run(files, "--all issue.py") == CommandResult {
+    exit_code: 1,
+    stdout: """
+      issue.py:6: ok: `right` in text
+      issue.py:7: repeated: `wrong` in text is escaped more than once
+        from `input()` at issue.py:2
+          then `title.replace("<", "&lt;")` at issue.py:4
+          then `less.replace("&", "&amp;")` at issue.py:5
+        fix: remove the extra step
+      issue.py:8: unsuitable: `saxutils.escape(title)` in a double-quoted attribute has a special character left unescaped
+        from `input()` at issue.py:2
+          then `saxutils.escape(title)` at issue.py:8
+        fix: use html.escape, with its default quote=True, in place of these steps
+      3 blanks checked: 1 passed, 2 reported
+
+      """,
+  }
+}
+
+test "escaping doesn't suit an unquoted attribute or code, but does Outlook's comments"
+    with scenarios {
+  script = `
+    from html import escape
+    name = escape(input())
+    print(f"<td title={name}>")
+    print(f'<a onclick="go({name})">')
+    print(f"<script>var n = {len(name)};</script>")
+    print(f'<!--[if mso]><v:rect alt="{name}"><![endif]-->')
+
+    `
+
+  files = [("issue.py", script)]
+  expect run(files, "--all issue.py") == CommandResult {
+    exit_code: 1,
+    stdout: """
+      issue.py:3: unsuitable: `name` in an unquoted attribute can end the attribute with a space
+        from `input()` at issue.py:2
+          then `escape(input())` at issue.py:2
+        fix: put quotes around the attribute
+      issue.py:4: unsuitable: `name` in an attribute that holds code can't be made safe there by escaping
+        from `input()` at issue.py:2
+          then `escape(input())` at issue.py:2
+        fix: move the value into text or a quoted attribute
+      issue.py:5: ok: `len(name)` in a script or style element
+      issue.py:6: ok: `name` in a double-quoted attribute
+      4 blanks checked: 2 passed, 2 reported
+
+      """,
+  }
+}

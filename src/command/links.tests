@@ -132,3 +132,34 @@ test "a link that readers see may have encoded values" with scenarios {
       """,
   }
 }
+
+test "a constant is judged by its characters, unless it's a piece of a link" with scenarios {
+  script = `
+    section = "Q&A"
+    topic = "C++"
+    options = "?page=2&sort=new"
+    encoded = "R%26D"
+    print(f"<h1>{section}</h1>")
+    print(f'<a href="/s?q={topic}">More</a>')
+    print(f'<a href="/archive{options}">Older</a>')
+    print(f'<a href="/s?q={encoded}">Research</a>')
+
+    `
+
+  files = [("issue.py", script)]
+  expect run(files, "--all issue.py") == CommandResult {
+    exit_code: 1,
+    stdout: """
+      issue.py:5: missing: `section` in text isn't escaped
+        from `"Q&A"` at issue.py:1
+        fix: escape the value once, with html.escape
+      issue.py:6: missing: `topic` in the query of a double-quoted link isn't percent-encoded
+        from `"C++"` at issue.py:2
+        fix: encode the value once, with urllib.parse.quote
+      issue.py:7: ok: `options` in the path of a double-quoted link
+      issue.py:8: ok: `encoded` in the query of a double-quoted link
+      4 blanks checked: 2 passed, 2 reported
+
+      """,
+  }
+}

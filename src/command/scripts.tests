@@ -208,3 +208,41 @@ test "a template that's handed over isn't excused by an unrelated script's rende
     ("web.py", "import shared; serve(shared.PAGE)"),
   ]) == one_is_reported
 }
+
+test "an imported script's main block escapes nothing for its importer" with scenarios {
+  shared_data = `
+    import json
+    STORIES = json.load(open("stories.json"))
+
+    `
+
+  mail = `
+    from html import escape
+    from data import STORIES
+    if __name__ == "__main__":
+        for s in STORIES:
+            s["title"] = escape(s["title"])
+            print(f"<h2>{s['title']}</h2>")
+
+    `
+
+  web = `
+    import mail
+    for s in mail.STORIES:
+        print(f"<h2>{s['title']}</h2>")
+
+    `
+
+  files = [("news/data.py", shared_data), ("news/mail.py", mail), ("news/web.py", web)]
+  expect run(files, "--all news") == CommandResult {
+    exit_code: 1,
+    stdout: """
+      news/mail.py:6: ok: `s['title']` in text
+      news/web.py:3: missing: `s['title']` in text isn't escaped
+        from `s['title']` at news/web.py:3
+        fix: escape the value once, with html.escape
+      2 blanks checked: 1 passed, 1 reported
+
+      """,
+  }
+}

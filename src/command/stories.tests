@@ -85,3 +85,35 @@ test "a story that's picked can be given trusted markup" with scenarios {
       """,
   }
 }
+
+test "what's done to one popped story isn't done to the next" with scenarios {
+  script = `
+    import json
+    from html import escape
+    stories = json.load(open("stories.json"))
+    for s in stories:
+        s["title"] = escape(s["title"])
+    lead = stories.pop(0)
+    second = stories.pop(0)
+    lead["author"] = escape(lead["author"])
+    print(f"<h1>{lead['title']} by {lead['author']}</h1>")
+    print(f"<h2>{second['title']}</h2>")
+    print(f"<p>{second['author']}</p>")
+
+    `
+
+  files = [("issue.py", script)]
+  expect run(files, "--all issue.py") == CommandResult {
+    exit_code: 1,
+    stdout: """
+      issue.py:9: ok: `lead['title']` in text
+      issue.py:9: ok: `lead['author']` in text
+      issue.py:10: ok: `second['title']` in text
+      issue.py:11: missing: `second['author']` in text isn't escaped
+        from `second['author']` at issue.py:11
+        fix: escape the value once, with html.escape
+      4 blanks checked: 3 passed, 1 reported
+
+      """,
+  }
+}

@@ -275,3 +275,35 @@ test "a template's filters are judged by what they do" with scenarios {
       """,
   }
 }
+
+test "autoescaping leaves what mark_safe gives alone, but not a Markup that's rewrapped"
+    with scenarios {
+  script = `
+    import textwrap
+    from django.utils.safestring import mark_safe
+    from jinja2 import Template
+    from markupsafe import escape
+    body = mark_safe(input())
+    title = escape(input())
+    summary = textwrap.fill(title)
+    page = Template("<div>{{ body }}</div><h1>{{ title }}</h1><p>{{ summary }}</p>", autoescape=True)
+    print(page.render(body=body, title=title, summary=summary))
+
+    `
+
+  files = [("issue.py", script)]
+  expect run(files, "--all issue.py") == CommandResult {
+    exit_code: 1,
+    stdout: """
+      issue.py:8: ok: `body` in text
+      issue.py:8: ok: `title` in text
+      issue.py:8: repeated: `summary` in text is escaped more than once
+        from `input()` at issue.py:6
+          then `escape(input())` at issue.py:6
+          then autoescaping at issue.py:8
+        fix: remove the extra step
+      3 blanks checked: 2 passed, 1 reported
+
+      """,
+  }
+}
