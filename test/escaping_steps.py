@@ -8,15 +8,11 @@ real on awkward values. Pass a number to try more of the long ones.
 import functools
 import html
 import itertools
-import os
-import pathlib
 import random
-import re
 import string
-import subprocess
-import sys
 import urllib.parse
 
+import command
 import reader
 
 HEADER = """\
@@ -87,14 +83,10 @@ def first_garbled(chain, position):
 
 
 def main():
-    count = int(sys.argv[1]) if len(sys.argv) > 1 else 1000
+    count = command.case_count(1000)
     cases = list(itertools.product(chains(count), reader.POSITIONS + reader.MAIL_QUERIES))
     lines = [f"{position.before!r} + {expression(chain)} + {position.after!r}" for chain, position in cases]
-    pathlib.Path("steps.py").write_text(HEADER + "\n".join(lines))
-
-    run = subprocess.run([os.environ["PROGRAM"], "--all", "steps.py"], capture_output=True, text=True)
-    assert run.returncode == 1, run.stderr
-    verdicts = [*dict(re.findall(r"^steps.py:(\d+): (\w+):", run.stdout, re.MULTILINE)).values()]
+    verdicts = [entries[-1].kind for entries in command.entries_by_line("steps.py", HEADER, lines)]
 
     wrong = []
     for (chain, position), line, verdict in zip(cases, lines, verdicts, strict=True):
@@ -104,9 +96,7 @@ def main():
         if verdict != "ok" and not garbled and all(step in ENCODERS for step in chain):
             wrong.append(f"{line} is {verdict}, but garbles nothing")
 
-    print(*wrong[:20], sep="\n")
-    print(f"{len(wrong)} of {len(cases)} blanks got the wrong answer, and {verdicts.count('ok')} passed")
-    sys.exit(bool(wrong))
+    command.finish(wrong, len(cases), "blanks", f"{verdicts.count('ok')} passed")
 
 
 main()

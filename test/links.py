@@ -8,14 +8,11 @@ arrive changed. Pass a number to try more.
 
 import collections
 import html
-import os
-import pathlib
 import random
 import re
-import subprocess
-import sys
 from urllib.parse import unquote, unquote_plus
 
+import command
 import reader
 
 HEADER = "from html import escape\nfrom urllib.parse import quote, quote_plus\n"
@@ -114,26 +111,19 @@ def shown(rng):
 
 
 def main():
-    count = int(sys.argv[1]) if len(sys.argv) > 1 else 4000
+    count = command.case_count(4000)
     cases = [draw(random.Random(seed)) for seed in range(count) for draw in [shared, shown]]
-    pathlib.Path("links.py").write_text(HEADER + "\n".join(f"send({case.expression})" for case in cases))
-
-    run = subprocess.run([os.environ["PROGRAM"], "--all", "links.py"], capture_output=True, text=True)
-    assert run.returncode == 1, run.stderr
-    verdicts = collections.defaultdict(set)
-    for line, kind in re.findall(r"^links.py:(\d+): (\w+):", run.stdout, re.MULTILINE):
-        verdicts[line].add(kind)
+    lines = [f"send({case.expression})" for case in cases]
+    verdicts = [command.kinds(entries) for entries in command.entries_by_line("links.py", HEADER, lines)]
 
     wrong = [
-        f"{case.expression} is {' and '.join(kinds)}"
-        for case, kinds in zip(cases, verdicts.values(), strict=True)
-        if not is_right(kinds == {"ok"}, case)
+        f"{case.expression} is {' and '.join(kinds) or 'skipped'}"
+        for case, kinds in zip(cases, verdicts, strict=True)
+        if not kinds or not is_right(kinds == {"ok"}, case)
     ]
-    passed = [*verdicts.values()].count({"ok"})
-    print(*wrong[:20], sep="\n")
-    print(f"{len(wrong)} of {len(cases)} messages got the wrong answer, and {passed} passed")
+    passed = verdicts.count({"ok"})
+    command.finish(wrong, len(cases), "messages", f"{passed} passed")
     assert 0.1 < passed / len(cases) < 0.9, "the messages should be a mix of good and bad"
-    sys.exit(bool(wrong))
 
 
 main()

@@ -6,12 +6,8 @@ The program has to report just the blanks where the padding can spoil what the r
 
 import functools
 import itertools
-import os
-import pathlib
-import re
-import subprocess
-import sys
 
+import command
 import reader
 
 MARKS = "0*=&<>\"'#%+?"
@@ -59,16 +55,10 @@ def expected(expression, position):
 def main():
     cases = list(itertools.product(expressions(), reader.POSITIONS))
     lines = [f"send({position.before!r} + {expression} + {position.after!r})" for expression, position in cases]
-    pathlib.Path("padded.py").write_text("\n".join(lines))
-
-    run = subprocess.run([os.environ["PROGRAM"], "padded.py"], capture_output=True, text=True)
-    assert run.returncode == 1, run.stderr
-    kinds = dict(re.findall(r"^padded.py:(\d+): (\w+):", run.stdout, re.MULTILINE))
-    verdicts = [kinds.get(str(number + 1), "ok") for number in range(len(cases))]
-    wrong = [f"{line} is {verdict}" for case, line, verdict in zip(cases, lines, verdicts) if verdict != expected(*case)]
-    print(*wrong[:20], sep="\n")
-    print(f"{len(wrong)} of {len(cases)} blanks got the wrong answer, and {len(kinds)} were reported")
-    sys.exit(bool(wrong))
+    found = command.entries_by_line("padded.py", "", lines)
+    verdicts = [command.kinds(entries) - {"ok"} or {"ok"} for entries in found]
+    wrong = [f"{line} is {kinds}" for case, line, kinds in zip(cases, lines, verdicts) if kinds != {expected(*case)}]
+    command.finish(wrong, len(cases), "blanks", f"{len(cases) - verdicts.count({'ok'})} were reported")
 
 
 main()

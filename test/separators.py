@@ -8,14 +8,11 @@ to try more.
 
 import collections
 import importlib.util
-import os
-import pathlib
 import random
 import re
-import subprocess
-import sys
 from urllib.parse import unquote_plus
 
+import command
 import reader
 
 HAS_JINJA = importlib.util.find_spec("jinja2") is not None
@@ -103,11 +100,11 @@ def arrives(case):
     return True
 
 
-def mistake(case, reports):
-    kinds = {kind for kind, _ in reports}
+def mistake(case, entries):
+    kinds = command.kinds(entries)
     if "uncertain" in kinds:
         return "is uncertain"
-    if any("from `value`" in text and " in the query of " not in text for _, text in reports):
+    if any("from `value`" in entry.text and " in the query of " not in entry.text for entry in entries):
         return "has its value outside the query"
     if not kinds or (kinds == {"ok"}) != arrives(case):
         return f"is wrongly {' and '.join(kinds) or 'skipped'}"
@@ -115,21 +112,13 @@ def mistake(case, reports):
 
 
 def main():
-    cases = [drawn(random.Random(seed)) for seed in range(int(sys.argv[1]) if len(sys.argv) > 1 else 3000)]
-    pathlib.Path("added.py").write_text(HEADER + "\n".join(f"send({case.expression})" for case in cases))
-
-    run = subprocess.run([os.environ["PROGRAM"], "--all", "added.py"], capture_output=True, text=True)
-    assert run.returncode == 1, run.stderr
-    reports = [[] for _ in cases]
-    for line, kind, text in re.findall(r"^added.py:(\d+): (\w+):(.*(?:\n .*)*)", run.stdout, re.MULTILINE):
-        reports[int(line) - HEADER.count("\n") - 1].append((kind, text))
+    cases = [drawn(random.Random(seed)) for seed in range(command.case_count(3000))]
+    reports = command.entries_by_line("added.py", HEADER, [f"send({case.expression})" for case in cases])
 
     wrong = [f"{case.expression} {why}" for case, found in zip(cases, reports) if (why := mistake(case, found))]
-    passed = sum(all(kind == "ok" for kind, _ in found) for found in reports)
-    print(*wrong[:20], sep="\n")
-    print(f"{len(wrong)} of {len(cases)} links got the wrong answer, and {passed} passed")
+    passed = sum(command.kinds(found) == {"ok"} for found in reports)
+    command.finish(wrong, len(cases), "links", f"{passed} passed")
     assert 0.1 < passed / len(cases) < 0.9, "the links should be a mix of good and bad"
-    sys.exit(bool(wrong))
 
 
 main()
