@@ -6,14 +6,12 @@ be reported exactly when Jinja garbles some value. Pass a number to try more cas
 """
 
 import html
-import os
-import pathlib
 import random
 import re
-import subprocess
 import sys
 import urllib.parse
 
+import command
 import reader
 
 try:
@@ -105,8 +103,7 @@ class Case:
     def add_file(self, text):
         name = f"{len(self.files)}.{self.rng.choice(['html', 'j2'])}"
         self.files[name] = text
-        os.makedirs(self.folder, exist_ok=True)
-        pathlib.Path(self.folder, name).write_text(text)
+        command.write({name: text}, self.folder)
         return repr(name)
 
     def may_be_empty_link(self):
@@ -126,14 +123,12 @@ class Case:
 
 
 def main():
-    cases = [Case(number) for number in range(int(sys.argv[1]) if len(sys.argv) > 1 else 3000)]
-    pathlib.Path("cases.py").write_text(HEADER + "".join(case.code for case in cases))
-    run = subprocess.run([os.environ["PROGRAM"], "--all", "."], capture_output=True, text=True)
-    assert run.returncode == 1, run.stderr
-    assert not re.search(r"^\./cases.py", run.stdout, re.MULTILINE), "a blank was found in the script"
+    cases = [Case(number) for number in range(command.case_count(3000))]
+    command.write({"cases.py": HEADER + "".join(case.code for case in cases)})
     verdicts = {case.folder: set() for case in cases}
-    for folder, verdict in re.findall(r"^\./(case\d+)/\S+ (\w+):", run.stdout, re.MULTILINE):
-        verdicts[folder].add(verdict)
+    for entry in command.run("--all", ".").entries:
+        assert entry.path != "cases.py", "a blank was found in the script"
+        verdicts[entry.path.partition("/")[0]].add(entry.kind)
 
     wrong = []
     for case in cases:
@@ -141,12 +136,10 @@ def main():
         if not garbled and verdict - {"ok"} == {"uncertain"} and case.may_be_empty_link():
             continue
         if not verdict or (verdict == {"ok"}) == bool(garbled):
-            wrong.append(f"{case.code}{case.files}\nis {verdict}, and garbles {garbled}\n")
+            wrong.append(f"{case.code}{case.files}\nis {verdict}, and garbles {garbled}")
 
-    print(*wrong[:10], sep="\n")
     passed = sum(verdict == {"ok"} for verdict in verdicts.values())
-    print(f"{len(wrong)} of {len(cases)} cases got the wrong answer, and {passed} passed")
-    sys.exit(bool(wrong))
+    command.finish(wrong, len(cases), "cases", f"{passed} passed")
 
 
 main()

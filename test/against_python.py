@@ -10,15 +10,13 @@ page on a loop's third pass. The program doesn't list it if it brings no new kin
 """
 
 import collections
-import os
-import pathlib
 import random
 import re
-import subprocess
 import sys
 import types
 import urllib.parse
 
+import command
 import reader
 
 VALUE = "/a b?c=&amp;<i>\"'#%41:+"
@@ -271,49 +269,43 @@ def expected_report(source):
 
 
 POSITION = "|".join(position.name for position in reader.POSITIONS)
-HEADING = re.compile(rf"^(\S+):(\d+): (\w+): `.*?` in ((?:{POSITION}| or )+).*((?:\n  .*)*)", re.MULTILINE)
+HEADING = re.compile(rf"`.*?` in ((?:{POSITION}| or )+)")
 ASKS_FOR_ESCAPING = re.compile("fix: .*(escape the|encode the|html.escape|parse.quote)")
 
 
-def read_reports(output):
+def read_reports(entries):
     """Returns what the program says of each script, in the same form."""
     reports = collections.defaultdict(lambda: (set(), set()))
-    headings = HEADING.findall(output)
-    assert len(headings) == output.count("\nscripts/") + 1, "a blank has a position that no script has"
-    for path, line, kind, position, details in headings:
-        lines, findings = reports[path]
-        lines.add(int(line))
-        for source in re.findall("from `(.*)` at", details):
-            findings.add((int(line), kind, position, source != "value"))
-            assert source == "value" or not ASKS_FOR_ESCAPING.search(details), (path, details)
+    for entry in entries:
+        heading = HEADING.match(entry.heading)
+        assert heading, f"a blank has a position that no script has: {entry.text}"
+        lines, findings = reports[entry.path]
+        lines.add(entry.line)
+        for source in re.findall("from `(.*)` at", entry.details):
+            findings.add((entry.line, entry.kind, heading[1], source != "value"))
+            assert source == "value" or not ASKS_FOR_ESCAPING.search(entry.details), entry.text
     return reports
 
 
 def main():
-    count = int(sys.argv[1]) if len(sys.argv) > 1 else 400
+    count = command.case_count(400)
     sources = {f"scripts/s{seed}.py": script(random.Random(seed)) for seed in range(count)}
-    os.makedirs("scripts", exist_ok=True)
-    for path, source in sources.items():
-        pathlib.Path(path).write_text(re.sub("[«»]", "", source))
+    command.write({path: re.sub("[«»]", "", source) for path, source in sources.items()})
+    reports = read_reports(command.run("--all", *sources).entries)
 
-    run = subprocess.run([os.environ["PROGRAM"], "--all", *sources], capture_output=True, text=True)
-    assert run.returncode == 1, run.stderr
-    reports = read_reports(run.stdout)
-
-    wrong, kinds = 0, collections.Counter()
+    wrong, kinds = [], collections.Counter()
     for path, source in sources.items():
         expected = expected_report(source)
         kinds.update({"trusted" if trusted else kind for _, kind, _, trusted in expected[1]} or ["ok"])
         if reports[path] != expected:
-            wrong += 1
-            print(*(f"{number:3} {line}" for number, line in enumerate(source.splitlines(), 1)), sep="\n")
+            lines = [f"{number:3} {line}" for number, line in enumerate(source.splitlines(), 1)]
             for real, reported in zip(expected, reports[path]):
-                print(path, "missed", real - reported, "and wrongly had", reported - real)
+                lines.append(f"{path} missed {real - reported} and wrongly had {reported - real}")
+            wrong.append("\n".join(lines))
 
-    print(f"{wrong} of {count} scripts got the wrong report. Scripts with each verdict: {dict(kinds)}")
+    command.finish(wrong, count, "scripts", f"the scripts with each verdict number {dict(kinds)}")
     assert count / 10 < kinds["ok"] < count * 9 / 10, "the scripts should be a mix of good and bad"
     assert all(kinds[kind] > count / 50 for kind in ["missing", "repeated", "unsuitable", "uncertain", "trusted"])
-    sys.exit(bool(wrong))
 
 
 main()

@@ -5,13 +5,10 @@ A loop's whole report has to be the same with a chain of them as it is without. 
 a loop that passes is also rendered, and its values have to arrive. Pass a number to try more cases.
 """
 
-import os
-import pathlib
 import random
 import re
-import subprocess
-import sys
 
+import command
 import reader
 
 HEADER = """
@@ -88,20 +85,17 @@ class Case:
 
 
 def reports(templates):
-    for name, text in templates.items():
-        pathlib.Path(f"{name}.html").write_text(text)
-    run = subprocess.run([os.environ["PROGRAM"], "--all", "."], capture_output=True, text=True)
-    assert run.returncode == 1, run.stderr
+    command.write({f"{name}.html": text for name, text in templates.items()})
     found = dict.fromkeys(templates, "")
-    for entry, name in re.findall(r"^(\./(\w+)\..*\n(?: .*\n)*)", run.stdout, re.MULTILINE):
-        found[name] += entry
+    for entry in command.run("--all", ".").entries:
+        found[entry.path.removesuffix(".html")] += entry.text
     return found
 
 
 def main():
-    cases = [Case(number) for number in range(int(sys.argv[1]) if len(sys.argv) > 1 else 2000)]
+    cases = [Case(number) for number in range(command.case_count(2000))]
     script = HEADER + "".join(case.code for case in cases)
-    pathlib.Path("cases.py").write_text(script)
+    command.write({"cases.py": script})
     plain = reports({case.name: case.plain for case in cases})
     arranged = reports({case.name: case.arranged for case in cases})
     wrong = [case for case in cases if not plain[case.name] or plain[case.name] != arranged[case.name]]
@@ -117,10 +111,11 @@ def main():
         assert sum(map(bool, arrivals.values())) > len(passed) / 2, "most loops should show a story"
         wrong += [case for case in passed if not all(arrivals[case])]
 
-    for case in wrong[:5]:
-        print(f"{case.code}{case.arranged}\ngives\n{arranged[case.name]}and without the filters\n{plain[case.name]}")
-    print(f"{len(wrong)} of {len(cases)} cases got the wrong answer, and {len(passed)} passed")
-    sys.exit(bool(wrong))
+    mistakes = [
+        f"{case.code}{case.arranged}\ngives\n{arranged[case.name]}and without the filters\n{plain[case.name]}"
+        for case in wrong
+    ]
+    command.finish(mistakes, len(cases), "cases", f"{len(passed)} passed")
 
 
 main()

@@ -2,10 +2,9 @@
 """Runs the built program on scripts that are large in different ways. Each has one bad blank."""
 
 import itertools
-import os
-import pathlib
-import subprocess
 import time
+
+import command
 
 SIZE = 5000
 BLANK = 'f"<li>{escape(story.title)}</li>"'
@@ -77,26 +76,23 @@ TEMPLATES = {
     "text": "<p>text</p>" * 200_000,
 }
 
-os.mkdir("templates")
-pathlib.Path("templates/item.html").write_text(ITEM)
+command.write({"item.html": ITEM}, "templates")
 for name, text in TEMPLATES.items():
-    pathlib.Path(f"templates/{name}.html").write_text("<ul>" + text + "{{ bad }}")
+    command.write({f"{name}.html": "<ul>" + text + "{{ bad }}"}, "templates")
     SCRIPTS[name] = ("from jinja2 import Environment, FileSystemLoader\n"
                      f"Environment(loader=FileSystemLoader('templates')).get_template('{name}.html').render(data)")
 
 for name, source in SCRIPTS.items():
-    pathlib.Path(f"{name}.py").write_text(f"from html import escape\n{source}\n")
+    command.write({f"{name}.py": f"from html import escape\n{source}\n"})
     start = time.monotonic()
     folders = ["templates"] if name in TEMPLATES else []
-    run = subprocess.run([os.environ["PROGRAM"], f"{name}.py", *folders], capture_output=True, text=True)
+    report = command.run(f"{name}.py", *folders)
     print(f"{name}: {time.monotonic() - start:.1f} s")
-    assert run.returncode == 1, (name, run.returncode, run.stderr)
-    assert "missing: `bad` in text" in run.stdout and run.stdout.endswith(", 1 reported\n"), run.stdout[-999:]
+    assert any("missing: `bad` in text" in entry.text for entry in report.entries), report.entries[:3]
+    assert report.summary.endswith(", 1 reported"), report.summary
 
 # Each script is followed afresh, with all that it imports.
-os.mkdir("many")
-pathlib.Path("many/helpers.py").write_text("from html import escape\n" + numbered(f"def f#(story): return {BLANK}", 200))
-for number in range(200):
-    pathlib.Path(f"many/s{number}.py").write_text("import helpers\nprint(helpers.f0(story), bad)\n")
-run = subprocess.run([os.environ["PROGRAM"], "many"], capture_output=True, text=True)
-assert run.stdout.endswith("400 blanks checked: 200 passed, 200 reported\n"), run.stdout[-999:]
+command.write({"helpers.py": "from html import escape\n" + numbered(f"def f#(story): return {BLANK}", 200)}, "many")
+command.write({f"s{number}.py": "import helpers\nprint(helpers.f0(story), bad)\n" for number in range(200)}, "many")
+summary = command.run("many").summary
+assert summary == "400 blanks checked: 200 passed, 200 reported", summary

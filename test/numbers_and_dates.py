@@ -5,14 +5,12 @@ Pass a number to try more scripts.
 """
 
 import datetime
-import os
-import pathlib
 import random
 import re
-import subprocess
-import sys
 import types
 import urllib.parse
+
+import command
 
 # Data from outside. NOTE is one character, since some arguments can be no longer.
 NOTE = "&"
@@ -146,22 +144,16 @@ def stamps(count):
 
 
 def main():
-    count = int(sys.argv[1]) if len(sys.argv) > 1 else 1000
+    count = command.case_count(1000)
     drawn = [*leaks(count), *numbers_and_dates(count), *stamps(count // 2)]
     cases = {f"dated/s{number}.py": case for number, case in enumerate(drawn)}
-    os.makedirs("dated", exist_ok=True)
-    for path, (source, _) in cases.items():
-        pathlib.Path(path).write_text(source)
-
-    run = subprocess.run([os.environ["PROGRAM"], *cases], capture_output=True, text=True)
-    assert run.returncode == 1, run.stderr
-    reported = {line.partition(":")[0] for line in run.stdout.splitlines()}
-    wrong = [path for path, (_, is_bad) in cases.items() if is_bad != (path in reported)]
-    for path in wrong[:10]:
-        print(path, "was wrongly reported:" if path in reported else "was missed:")
-        print(cases[path][0])
-    print(f"{len(wrong)} of {len(cases)} scripts got the wrong answer")
-    sys.exit(bool(wrong))
+    command.write({path: source for path, (source, _) in cases.items()})
+    reported = {entry.path for entry in command.run(*cases).entries}
+    wrong = [
+        f"{path} was {'missed' if is_bad else 'wrongly reported'}:\n{source}"
+        for path, (source, is_bad) in cases.items() if is_bad != (path in reported)
+    ]
+    command.finish(wrong, len(cases), "scripts")
 
 
 main()

@@ -8,13 +8,11 @@ more cases.
 import collections
 import html
 import itertools
-import os
-import pathlib
 import random
-import re
-import subprocess
 import sys
 import types
+
+import command
 
 HEADER = """import json, random
 from html import escape
@@ -136,26 +134,22 @@ def real_problems(source):
 
 
 def main():
-    sources = [script(random.Random(number)) for number in range(int(sys.argv[1]) if len(sys.argv) > 1 else 2500)]
-    for number, source in enumerate(sources):
-        pathlib.Path(f"case{number}.py").write_text(HEADER + source)
-    run = subprocess.run([os.environ["PROGRAM"], "--all", "."], capture_output=True, text=True)
-    assert run.returncode == 1, run.stderr
+    sources = [script(random.Random(number)) for number in range(command.case_count(2500))]
+    paths = [f"case{number}.py" for number in range(len(sources))]
+    command.write({path: HEADER + source for path, source in zip(paths, sources)})
     reports = collections.defaultdict(dict)
-    for number, line, kind in re.findall(r"^\./case(\d+)\.py:(\d+): (\w+):", run.stdout, re.MULTILINE):
-        reports[int(number)].setdefault(int(line) - HEADER.count("\n"), set()).update({kind} - {"ok"})
+    for entry in command.run("--all", ".").entries:
+        reports[entry.path].setdefault(entry.line - HEADER.count("\n"), set()).update({entry.kind} - {"ok"})
 
     wrong = []
-    for number, source in enumerate(sources):
+    for path, source in zip(paths, sources):
         real = real_problems(source)
-        if reports[number] != real:
-            lines = [f"  line {line} gets {reports[number].get(line)}, not {found}"
-                     for line, found in real.items() if reports[number].get(line) != found]
+        if reports[path] != real:
+            lines = [f"  line {line} gets {reports[path].get(line)}, not {found}"
+                     for line, found in real.items() if reports[path].get(line) != found]
             wrong.append("\n".join([source, *lines]))
 
-    print("\n\n".join(sorted(wrong, key=len)[:5]))
-    print(f"{len(wrong)} of {len(sources)} cases got the wrong answer")
-    sys.exit(bool(wrong))
+    command.finish(wrong, len(sources), "cases")
 
 
 main()

@@ -6,12 +6,9 @@ more cases.
 """
 
 import concurrent.futures
-import os
-import pathlib
 import random
-import re
-import subprocess
-import sys
+
+import command
 
 SHARED = {
     "data.py": "import json\nSTORIES = json.load(open('stories.json'))\nFOOTER = 'Bye'\nEXTRAS = []\n",
@@ -68,17 +65,14 @@ def script(rng):
 
 def entries(folder, names):
     """Returns the report's entries, each with its lines in order, since routes are listed as they're met."""
-    run = subprocess.run([os.environ["PROGRAM"], "--all", *names], cwd=folder, capture_output=True, text=True)
-    assert run.returncode in (0, 1), run.stderr
-    return {"\n".join(sorted(entry.splitlines())) for entry in re.findall(r"^\S+:\d+: .*\n(?: .*\n)*", run.stdout, re.M)}
+    report = command.run("--all", *names, folder=folder, exit_codes=(0, 1))
+    return {"\n".join(sorted(entry.text.splitlines())) for entry in report.entries}
 
 
 def mistake(number):
-    rng, folder = random.Random(number), pathlib.Path(f"case{number}")
+    rng, folder = random.Random(number), f"case{number}"
     scripts = {f"{name}.py": script(rng) for name in ("archive", "email_issue", "web")}
-    for name, text in (SHARED | scripts).items():
-        (folder / name).parent.mkdir(parents=True, exist_ok=True)
-        (folder / name).write_text(text)
+    command.write(SHARED | scripts, folder)
 
     alone = set().union(*(entries(folder, [*SHARED, name]) for name in scripts))
     for _ in range(2):
@@ -88,12 +82,10 @@ def mistake(number):
 
 
 def main():
-    count = int(sys.argv[1]) if len(sys.argv) > 1 else 120
+    count = command.case_count(120)
     with concurrent.futures.ThreadPoolExecutor(4) as pool:
         wrong = [text for text in pool.map(mistake, range(count)) if text]
-    print(min(wrong, key=len, default=""))
-    print(f"{len(wrong)} of {count} cases got the wrong answer")
-    sys.exit(bool(wrong))
+    command.finish(wrong, count, "cases")
 
 
 main()
