@@ -116,6 +116,8 @@ fn Tracer.outside_copy(edit self, owner: Outside, site: Site) -> Value {
   object = @new_part(owner.object, site).object
   @note_made(object)
   @objects[object].is_changed = @objects[owner.object].is_changed
+
+  // It's a shallow copy that the script makes, and not a stand-in, so it shares every slot's value.
   for slot in @memory.slots(owner.object) {
     @memory.seed(object, slot, @memory.get(owner.object, slot))
   }
